@@ -1,0 +1,25 @@
+# Notes
+
+## Open questions
+- **Earlier or later than what?** We measure the teacher's day by her weekly timetable. If the first lesson of a day is released, a makeup may take its place, since she'd have started then anyway. If she'd rather have the later start, she can withdraw that opening.
+- **When is a lesson's credit "unused"?** A family's minutes are one balance, and aren't tied to the lesson that earned them. So the credit is unused while the balance still covers all of it.
+- **May a family use time that it released itself,** as for a brother or sister? The brief says "gaps that other families have left", so it may not.
+- **Do minutes expire with the term?** The brief doesn't say, so they carry over until they're spent or the teacher writes them off.
+
+## Rules that always hold
+Who may see and do what:
+- A visitor sees only the sign-in form. Nobody joins without the teacher's invitation.
+- The teacher sees everything. Only she sets the notice, the terms, the families and their weekly lessons, cancels a lesson, waives the notice or adjusts a balance. She can also do for a family whatever its parents can.
+- A parent sees their own family's lessons and minutes, and the openings. They release, reclaim and book for their own children only, and only before the lesson starts.
+- Families never see each other's names.
+
+The calendar:
+- The teacher never has two lessons at once.
+- A makeup lies wholly in time that other families have released.
+- A makeup never makes the teacher start earlier or finish later.
+
+The minutes:
+- A parent earns minutes only by releasing a lesson with the notice that the teacher asks for.
+- A makeup never costs more minutes than the family has. No balance is ever below zero.
+- A balance is the minutes earned, less those spent, plus the teacher's adjustments.
+- A released lesson can be reclaimed only while both its time and its credit are unused.
