@@ -1,0 +1,49 @@
+// Joins a day's neighboring vacancies into openings, leaving out the makeups that are booked in
+// them.
+import ../share/times { minutes_a_day, shortest_lesson, Span }
+import ./lesson { Lesson }
+
+// The openings in which this family could book. For those that any family has left, pass "".
+pub fn on_day(day: [Lesson], family_id: Str) -> List<Span> {
+  if not day.any(lesson => lesson.is_vacancy()) { return [] }
+  open_stretches(day, family_id).filter(span => span.minutes() >= shortest_lesson)
+}
+
+fn is_open(day: [Lesson], family_id: Str, minute: Int) -> Bool {
+  day.any(lesson => lesson.offers(minute, family_id))
+    and not day.any(lesson => lesson.is_taught() and lesson.span.has(minute))
+}
+
+fn open_stretches(day: [Lesson], family_id: Str) -> List<Span> {
+  // They have every open minute, and no other.
+  claim every span in result {
+    every minute in span.start..span.end { is_open(day, family_id, minute) }
+  }
+
+  claim every minute in 0..minutes_a_day {
+    if is_open(day, family_id, minute) {
+      any span in result { span.has(minute) }
+    }
+  }
+
+  // They're in order, and no two touch, so none could be joined any further.
+  claim every i in 1..result.size { result[i - 1].end < result[i].start }
+
+  var stretches = List<Span>(), start = 0
+  for now in 0..=minutes_a_day {
+    invariant 0 <= start <= now and (now <= minutes_a_day or start == now)
+    invariant every minute in start..now { is_open(day, family_id, minute) }
+    invariant every span in stretches { span.end < start }
+    invariant every minute in 0..min(start, minutes_a_day) {
+      if is_open(day, family_id, minute) {
+        any span in stretches { span.has(minute) }
+      }
+    }
+
+    if now < minutes_a_day and is_open(day, family_id, now) { continue }
+    if start < now { stretches.push(Span { start, end: now }) }
+    start = now + 1
+  }
+
+  stretches
+}
