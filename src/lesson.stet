@@ -35,8 +35,13 @@ pub fn Lesson.is_booked_makeup(self) -> Bool { @kind is :makeup and @is_taught()
 pub fn Lesson.credit(self) -> Int {
   spec minutes = @span.end - @span.start
   spec is_given_back = @is_canceled or @status is :released
-  claim if @kind is :weekly { result == if is_given_back { minutes } else { 0 } }
-  claim if @kind is :makeup { result == if is_given_back { 0 } else { -minutes } }
+  claim if @kind is :weekly {
+    result == if is_given_back { minutes } else { 0 }
+  }
+
+  claim if @kind is :makeup {
+    result == if is_given_back { 0 } else { -minutes }
+  }
 
   credit_per_minute(@kind, @status, @is_canceled) * @span.minutes()
 }

@@ -4,7 +4,9 @@ import server/members
 import server/private_rows { Private }
 import server/saved_state
 import server/store
+import ./diary { Diary }
 import ./roles { Role }
+import ./rules
 
 // A form shows the message that follows each `where`.
 pub type Name = Text
@@ -24,6 +26,7 @@ pub ProfileIndexes is store.Indexes<Text, Private<Profile>> {
 pub type State {
   pub families: Profiles = store.Table(),
   pub parents: Profiles = store.Table(),  // A parent's id is their account's.
+  pub diary: Diary = Diary(),
 }
 
 pub State is store.Tables
@@ -47,7 +50,7 @@ pub State is saved_state.Stored {
 
   // This runs after every change, whatever made it. If a rule is broken, nothing is saved.
   fn rules(before: State, after: State, edit tx: saved_state.Tx) {
-    State { families, parents } = after
+    State { families, parents, diary } = after
     is_teacher = tx.role >= Role.teacher.rank()
 
     is_set_up_as_before = families.all_changes(before.families, (_, _, _) => false)
@@ -55,5 +58,39 @@ pub State is saved_state.Stored {
     kept_set_up =
       tx.keeps_rule("only the teacher sets up the studio", is_teacher or is_set_up_as_before)
     proved require kept_set_up
+
+    // This proves what `invariants` guards about the calendar.
+    if not tx.skips_proof {
+      proved require if before.diary.is_sound() { diary.is_sound() }
+    }
+  }
+
+  // These run after every change too, and a new release tests them on the rows that it starts with.
+  fn invariants(before: State, after: State, edit checks: saved_state.Checks) {
+    was = before.diary
+    now = after.diary
+    checks.guard_rule(
+      "the teacher never has two lessons at once",
+      rules.all_changed_days(was, now, rules.has_no_clash),
+    )
+    checks.guard_rule(
+      "a makeup never lengthens the teacher's day",
+      rules.all_changed_days(was, now, rules.has_makeups_in_hours),
+    )
+    checks.guard_rule(
+      "a makeup lies in time that others have released",
+      rules.all_changed_days(was, now, rules.has_makeups_in_vacancies),
+    )
+
+    kept_sums = checks.keeps_rule("each balance adds up", rules.balances_add_up(was, now))
+    proved require kept_sums
+
+    is_in_credit = now.balances.all_new_values(
+      was.balances,
+      balance => balance.minutes(),
+      minutes => minutes >= 0,
+    )
+    kept_in_credit = checks.keeps_rule("no balance is below zero", is_in_credit)
+    proved require kept_in_credit
   }
 }

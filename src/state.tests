@@ -1,11 +1,80 @@
 // These tests break each rule on purpose. The mutations never do, so nothing else would notice if a
 // rule were weakened or removed.
+import ./diary { force, force_credit }
+import ./lesson { between, makeup, march, weekly }
+
+// On March 9, Ames has released 3:00 and Bell 3:30, and Ames has another lesson at 4:00. Ann is a
+// parent in Ames.
+fn studio() -> State {
+  var db = State {}
+  db.parents.put("ann", Private("ames", Profile { name: "Ann" }))
+  force(edit db.diary, "3:00", weekly("ames", between(1500, 1530), :released))
+  force(edit db.diary, "3:30", weekly("bell", between(1530, 1600), :released))
+  force(edit db.diary, "4:00", weekly("ames", between(1600, 1630)))
+  db
+}
+
+// Returns the name of the first rule that this change breaks.
+fn broken_rule(
+  user_id: Str,
+  now: Moment = march(1).start_of_day(),
+  change: fn(edit State),
+) -> Text? {
+  role: Role = if user_id == "teacher" { :teacher } else { :parent }
+  before = studio()
+  var after = copy before, tx = saved_state.fake_tx(user_id, now, role.rank())
+  change(edit after)
+  saved_state.run_rules(before, after, edit tx)
+  tx.broken_rule.map(error => "{error.text()}")
+}
 
 test "only the teacher sets up the studio" {
-  role = each(Role.parent, Role.teacher)
-  before = State {}
-  var after = copy before, tx = saved_state.fake_tx("ann", Moment.epoch(), role.rank())
-  after.families.put("ames", Private("ames", Profile { name: "Ames" }))
-  saved_state.run_rules(before, after, edit tx)
-  expect (tx.broken_rule is none) == (role is :teacher)
+  (rule, profile) =
+    ("only the teacher sets up the studio", Private("bell", Profile { name: "Ann" }))
+  expect broken_rule("teacher", db => db.parents.put("ann", profile)) is none
+  expect broken_rule("ann", db => db.parents.put("ann", profile)) == rule
+  expect broken_rule("ann", db => db.families.put("bell", profile)) == rule
+}
+
+test "the teacher never has two lessons at once" {
+  expect broken_rule(
+    "teacher",
+    db => force(edit db.diary, "new", weekly("cole", between(1625, 1655))),
+  ) == "the teacher never has two lessons at once"
+}
+
+test "a makeup never lengthens the teacher's day" {
+  span = each(between(1455, 1525), between(1630, 1700))
+  expect broken_rule("teacher", db => force(edit db.diary, "new", makeup("bell", span)))
+    == "a makeup never lengthens the teacher's day"
+}
+
+test "a makeup lies in time that others have released" {
+  rule = "a makeup lies in time that others have released"
+  expect broken_rule(
+    "teacher",
+    db => force(edit db.diary, "new", makeup("ames", between(1530, 1600))),
+  ) is none
+  expect broken_rule(
+    "teacher",
+    db => force(edit db.diary, "new", makeup("ames", between(1525, 1555))),
+  ) == rule
+  after_removal = broken_rule("teacher", db => {
+    force(edit db.diary, "new", makeup("ames", between(1530, 1600)))
+    force(edit db.diary, "3:30", none)
+  })
+
+  expect after_removal == rule
+}
+
+test "each balance adds up" {
+  expect broken_rule("teacher", db => force_credit(edit db.diary, "ames", 5))
+    == "each balance adds up"
+}
+
+test "no balance is below zero" {
+  expect broken_rule(
+    "teacher",
+    db => force(edit db.diary, "new", makeup("cole", between(1500, 1515))),
+  ) == "no balance is below zero"
 }

@@ -1,0 +1,138 @@
+// Every lesson, and each family's minutes. Only this module can change them, and each change to a
+// lesson goes through `Diary.set`, whether it's a release, a booking or a new timetable.
+part diary_proofs
+
+import time { Date }
+import server/store
+import ./lesson { Lesson }
+
+pub type Diary {
+  pub readonly lessons: store.Table<Text, Lesson, store.InMemory, LessonIndexes> = store.Table(),
+  pub readonly balances: store.Table<Text, Balance> = store.Table(),  // by family id
+}
+
+pub Diary is store.Tables
+
+pub data Balance { from_lessons: Int = 0 }
+
+pub data LessonIndexes { date: store.Index<Date>, family: store.Index<Text> }
+
+pub LessonIndexes is store.Indexes<Text, Lesson> {
+  fn add_keys(edit self, _id: Text, lesson: Lesson) {
+    @date.add(lesson.date)
+    @family.add(lesson.family_id)
+  }
+}
+
+// What stands in the way of a change. Each caller words it, since a parent mustn't be told whose
+// lesson is in the way.
+pub type Obstacle = clashes_with(Lesson) | not_vacant | time_used_by(Lesson) | too_few_minutes
+
+pub fn Diary.new() -> Diary { Diary {} }
+
+pub fn Balance.minutes(self) -> Int { @from_lessons }
+
+pub fn Diary.balance(self, family_id: Str) -> Balance { @balances.get(family_id) else Balance {} }
+
+pub fn Diary.day(self, date: Date) -> List<Lesson> {
+  @lessons.all_with_key(it => it.date, date).values()
+}
+
+// Adds or replaces the lesson with this id, or removes it if `wanted` is none.
+pub fn Diary.set(edit self, id: Str, wanted: Lesson?) fails Obstacle {
+  claim succeeds == ((old self).obstacle(id, wanted) is none)
+  claim if fails { identical(self, old self) }
+  claim if (old self).is_sound() { @is_sound() }
+
+  if @obstacle(id, wanted) is some(obstacle) { fail obstacle }
+  if @lessons.get(id) is some(saved) { @add_credit(saved.family_id, -saved.credit()) }
+  if wanted is some(lesson) {
+    @add_credit(lesson.family_id, lesson.credit())
+    @lessons.put(id, lesson)
+  } else {
+    @lessons.remove(id)
+  }
+
+  proof stays_sound(old self, self, id)
+}
+
+fn Diary.add_credit(edit self, family_id: Str, minutes: Int) {
+  var balance = @balance(family_id)
+  balance.from_lessons += minutes
+  @balances.put(family_id, balance)
+}
+
+// Why `set` would refuse. Queries ask this too, so the page offers just what the server allows.
+pub fn Diary.obstacle(self, id: Str, wanted: Lesson?) -> Obstacle? {
+  claim (result is none) == (@has_time_for(id, wanted) and @can_afford(@lessons.row(id), wanted))
+
+  saved = @lessons.get(id)
+  if saved is some(vacancy) and vacancy.is_vacancy() and not still_offers(vacancy, wanted) {
+    if @taught_during(id, vacancy) is some(makeup) { return :time_used_by(makeup) }
+  }
+
+  if wanted is some(lesson) and lesson.is_taught() {
+    if @taught_during(id, lesson) is some(other) { return :clashes_with(other) }
+    if lesson.kind is :makeup and not @is_vacant_for(id, lesson) { return :not_vacant }
+  }
+
+  if not @can_afford(saved, wanted) { return :too_few_minutes }
+  none
+}
+
+fn still_offers(vacancy: Lesson, wanted: Lesson?) -> Bool {
+  lesson = wanted else return false
+  lesson.is_vacancy()
+    and (lesson.family_id, lesson.date) == (vacancy.family_id, vacancy.date)
+    and lesson.span.start <= vacancy.span.start
+    and vacancy.span.end <= lesson.span.end
+}
+
+// Finds another lesson that's taught at the same time as the one with this id.
+fn Diary.taught_during(self, id: Str, lesson: Lesson) -> Lesson? {
+  claim (result is none) == @is_free_during(lesson, id)
+
+  for row in @lessons.all_with_key(it => it.date, lesson.date) {
+    other = row.value()
+    if row.key() != id and other.is_taught() and other.span.overlaps(lesson.span) { return other }
+  }
+
+  none
+}
+
+fn Diary.is_vacant_for(self, id: Str, makeup: Lesson) -> Bool {
+  claim result == @has_room_for(makeup, id)
+
+  for minute in makeup.span.start..makeup.span.end {
+    if @vacancy_at(makeup, minute, id) is none { return false }
+  }
+
+  true
+}
+
+// The id of another lesson that has left this minute free for the makeup.
+fn Diary.vacancy_at(self, makeup: Lesson, minute: Int, id: Str) -> Text? {
+  claim if result is some(found) { found != id and @hosts(found, makeup, minute) }
+  claim if result is none {
+    every other: Text { other == id or not @hosts(other, makeup, minute) }
+  }
+
+  for row in @lessons.all_with_key(it => it.date, makeup.date) {
+    if row.key() != id and row.value().offers(minute, makeup.family_id) { return row.key() }
+  }
+
+  none
+}
+
+fn Diary.can_afford(self, saved: Lesson?, wanted: Lesson?) -> Bool {
+  (saved is not some(was) or @minutes_after(was.family_id, saved, wanted) >= 0)
+    and (wanted is not some(now) or @minutes_after(now.family_id, saved, wanted) >= 0)
+}
+
+fn Diary.minutes_after(self, family_id: Str, saved: Lesson?, wanted: Lesson?) -> Int {
+  @balance(family_id).minutes() - credit_to(family_id, saved) + credit_to(family_id, wanted)
+}
+
+fn credit_to(family_id: Str, lesson: Lesson?) -> Int {
+  if lesson is some(theirs) and theirs.family_id == family_id { theirs.credit() } else { 0 }
+}

@@ -1,0 +1,63 @@
+import ./lesson { between, makeup, march, weekly }
+
+// Saves a lesson without any of `set`'s checks, for the tests that break a rule on purpose.
+pub fn force(edit diary: Diary, id: Str, wanted: Lesson?) {
+  if diary.lessons.get(id) is some(saved) { diary.add_credit(saved.family_id, -saved.credit()) }
+  diary.lessons.remove(id)
+  lesson = wanted else return
+  diary.add_credit(lesson.family_id, lesson.credit())
+  diary.lessons.put(id, lesson)
+}
+
+pub fn force_credit(edit diary: Diary, family_id: Str, minutes: Int) {
+  diary.add_credit(family_id, minutes)
+}
+
+// Ames and Bell have released 3:00 to 4:15 between them, and Cole has 45 minutes from another day.
+fn tuesday() -> Diary {
+  var diary = Diary()
+  force(edit diary, "ames", weekly("ames", between(1500, 1530), :released))
+  force(edit diary, "bell", weekly("bell", between(1530, 1615), :released))
+  force(edit diary, "dunn", weekly("dunn", between(1630, 1700)))
+  force(edit diary, "cole", Lesson {
+    ..weekly("cole", between(1500, 1545), :released),
+    date: march(10),
+  })
+
+  diary
+}
+
+test "a makeup may lie across two vacancies, and costs its minutes" {
+  var diary = tuesday()
+  diary.set("makeup", makeup("cole", between(1515, 1600)))
+  expect diary.balance("cole").minutes() == 0
+}
+
+test "a makeup can't begin early, run into a break, or take its own family's time" {
+  var diary = tuesday()
+  expect diary.set("makeup", makeup("cole", between(1455, 1525))) fails :not_vacant
+  expect diary.set("makeup", makeup("cole", between(1600, 1620))) fails :not_vacant
+  expect diary.set("makeup", makeup("cole", between(1700, 1730))) fails :not_vacant
+  expect diary.set("makeup", makeup("ames", between(1525, 1555))) fails :not_vacant
+  expect diary.set("makeup", makeup("cole", between(1630, 1700))) fails :clashes_with(_)
+}
+
+test "a makeup can't cost more than the family has" {
+  var diary = tuesday()
+  expect diary.set("makeup", makeup("cole", between(1500, 1550))) fails :too_few_minutes
+}
+
+test "a lesson isn't reclaimed or removed once any of its time or its credit is used" {
+  var diary = tuesday()
+  diary.set("makeup", makeup("cole", between(1530, 1545)))
+  is_removed = each(false, true)
+  for id in ["bell", "cole", "ames"] {
+    reclaimed = Lesson { ..(diary.lessons.get(id) else never), status: :booked }
+    obstacle = diary.obstacle(id, if is_removed { none } else { reclaimed })
+    expect match id {
+      "bell" => obstacle is some(:time_used_by(_))
+      "cole" => obstacle is some(:too_few_minutes)
+      else => obstacle is none
+    }
+  }
+}

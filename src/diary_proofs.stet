@@ -1,0 +1,119 @@
+// What's proved of every diary that the server can reach. None of this runs.
+part of diary
+
+pub spec fn Diary.is_sound(self) -> Bool {
+  opaque
+
+  @has_no_clash() and @has_makeups_in_vacancies()
+}
+
+spec fn Diary.has_no_clash(self) -> Bool {
+  every id: Text {
+    if @lessons.row(id) is some(lesson) and lesson.is_taught() { @is_free_during(lesson, id) }
+  }
+}
+
+spec fn Diary.has_makeups_in_vacancies(self) -> Bool {
+  every id: Text {
+    if @lessons.row(id) is some(makeup) and makeup.is_booked_makeup() { @has_room_for(makeup, id) }
+  }
+}
+
+// Whether the teacher has no other lesson at this one's time.
+spec fn Diary.is_free_during(self, lesson: Lesson, id: Str) -> Bool {
+  every other_id: Text {
+    if other_id != id and @lessons.row(other_id) is some(other) and other.is_taught() {
+      other.date != lesson.date
+        or other.span.end <= lesson.span.start
+        or lesson.span.end <= other.span.start
+    }
+  }
+}
+
+// Whether other families have released each of the makeup's minutes.
+spec fn Diary.has_room_for(self, makeup: Lesson, id: Str) -> Bool {
+  every minute in makeup.span.start..makeup.span.end {
+    any host_id: Text { host_id != id and @hosts(host_id, makeup, minute) }
+  }
+}
+
+spec fn Diary.hosts(self, id: Str, makeup: Lesson, minute: Int) -> Bool {
+  @lessons.row(id) is some(host)
+    and host.date == makeup.date
+    and host.is_vacancy()
+    and host.family_id != makeup.family_id
+    and host.span.start <= minute < host.span.end
+}
+
+// All that the calendar asks of a change.
+spec fn Diary.has_time_for(self, id: Str, wanted: Lesson?) -> Bool {
+  strands_nobody = if @lessons.row(id) is some(saved) and saved.is_vacancy() {
+    still_offers(saved, wanted) or @is_free_during(saved, id)
+  } else {
+    true
+  }
+
+  fits = if wanted is some(lesson) and lesson.is_taught() {
+    @is_free_during(lesson, id) and (lesson.kind is :weekly or @has_room_for(lesson, id))
+  } else {
+    true
+  }
+
+  strands_nobody and fits
+}
+
+pub proof fn a_new_diary_is_sound() { claim Diary.new().is_sound() }
+
+proof fn stays_sound(before: Diary, after: Diary, changed: Str) {
+  require after.lessons.differs_only_at(before.lessons, changed)
+  require before.has_time_for(changed, after.lessons.row(changed))
+  claim if before.is_sound() { after.is_sound() }
+
+  if not before.is_sound() { return }
+  prove after.has_no_clash()
+  prove every id: Text {
+    if after.lessons.row(id) is some(makeup) and makeup.is_booked_makeup() {
+      after.has_room_for(makeup, id)
+    }
+  } by {
+    if id != changed and after.lessons.row(id) is some(makeup) and makeup.is_booked_makeup() {
+      keeps_its_room(before, after, changed, id, makeup)
+    }
+  }
+}
+
+// The vacancy that had each of a makeup's minutes before another lesson changed still has it.
+proof fn keeps_its_room(before: Diary, after: Diary, changed: Str, id: Str, makeup: Lesson) {
+  require after.lessons.differs_only_at(before.lessons, changed)
+  require before.has_time_for(changed, after.lessons.row(changed))
+  require id != changed and before.lessons.row(id) == makeup and makeup.is_taught()
+  require before.has_room_for(makeup, id)
+  claim after.has_room_for(makeup, id)
+
+  prove every minute in makeup.span.start..makeup.span.end {
+    any host_id: Text { host_id != id and after.hosts(host_id, makeup, minute) }
+  } by {
+    prove before.vacancy_at(makeup, minute, id) is some(host) and after.hosts(host, makeup, minute)
+  }
+}
+
+// On a makeup's day, some weekly lesson starts no later than it does, and some ends no earlier.
+pub proof fn a_makeup_never_lengthens_the_day(diary: Diary, id: Text, makeup: Lesson) {
+  require diary.is_sound() and diary.lessons.row(id) == makeup and makeup.is_booked_makeup()
+  claim any other: Text {
+    diary.lessons.row(other) is some(first)
+      and first.kind is :weekly
+      and first.date == makeup.date
+      and first.span.start <= makeup.span.start
+  }
+
+  claim any other: Text {
+    diary.lessons.row(other) is some(last)
+      and last.kind is :weekly
+      and last.date == makeup.date
+      and makeup.span.end <= last.span.end
+  }
+
+  prove diary.vacancy_at(makeup, makeup.span.start, id) is not none
+  prove diary.vacancy_at(makeup, makeup.span.end - 1, id) is not none
+}
