@@ -11,6 +11,10 @@
 
 .brand { font-family: var(--font-heading) }
 
+/* Forms */
+.pair { display: grid; grid-template-columns: repeat(auto-fit, minmax(8rem, 1fr)); gap: 1rem }
+.dialog-title { flex-wrap: nowrap }
+
 /* Signing in */
 .lobby { display: grid; gap: 1.5rem; max-width: 26.5rem; margin-inline: auto; padding: 10vh 1rem 2rem }
 .signed-out { visibility: hidden }

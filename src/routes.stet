@@ -7,6 +7,7 @@ import ./families
 import ./parents
 import ./reset
 import ./state { database }
+import ./studio
 
 pub fn config() -> http.Config {
   http.Config {
@@ -20,6 +21,7 @@ pub fn add(edit router: backend.Router) {
   families.add_routes(edit router)
   parents.add_routes(edit router)
   reset.add_routes(edit router)
+  studio.add_routes(edit router)
   backend.add_sign_out(edit router, database)
   router.background(() => account_mail.send_links(database))
 }

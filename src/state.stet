@@ -1,10 +1,12 @@
 // What the server saves. Rows are held in memory, and each change is synced to a log on disk before
 // the reply is sent.
+import time { Date }
 import server/members
 import server/private_rows { Private }
 import server/saved_state
 import server/store
 import ./diary { Diary }
+import ./notice { Settings }
 import ./roles { Role }
 import ./rules
 
@@ -23,13 +25,22 @@ pub ProfileIndexes is store.Indexes<Text, Private<Profile>> {
   fn add_keys(edit self, _id: Text, profile: Private<Profile>) { @family.add(profile.owner) }
 }
 
+pub type PeriodKind = term | time_off
+
+// The teacher works on each day that's in a term and isn't in any time off.
+pub data Period { kind: PeriodKind, name: Name, first: Date, last: Date } where first <= last
+
 pub type State {
+  pub saved_settings: Settings? = none,
+  pub periods: store.Table<Text, Period> = store.Table(),
   pub families: Profiles = store.Table(),
   pub parents: Profiles = store.Table(),  // A parent's id is their account's.
   pub diary: Diary = Diary(),
 }
 
 pub State is store.Tables
+
+pub fn State.settings(self) -> Settings { @saved_settings else Settings {} }
 
 pub const database = saved_state.Database<State>.new()
 
@@ -50,10 +61,12 @@ pub State is saved_state.Stored {
 
   // This runs after every change, whatever made it. If a rule is broken, nothing is saved.
   fn rules(before: State, after: State, edit tx: saved_state.Tx) {
-    State { families, parents, diary } = after
+    State { saved_settings, periods, families, parents, diary } = after
     is_teacher = tx.role >= Role.teacher.rank()
 
-    is_set_up_as_before = families.all_changes(before.families, (_, _, _) => false)
+    is_set_up_as_before = saved_settings == before.saved_settings
+      and periods.all_changes(before.periods, (_, _, _) => false)
+      and families.all_changes(before.families, (_, _, _) => false)
       and parents.all_changes(before.parents, (_, _, _) => false)
     kept_set_up =
       tx.keeps_rule("only the teacher sets up the studio", is_teacher or is_set_up_as_before)

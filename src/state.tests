@@ -33,6 +33,9 @@ test "only the teacher sets up the studio" {
     ("only the teacher sets up the studio", Private("bell", Profile { name: "Ann" }))
   expect broken_rule("teacher", db => db.parents.put("ann", profile)) is none
   expect broken_rule("ann", db => db.parents.put("ann", profile)) == rule
+  expect broken_rule("ann", db => { db.saved_settings = Settings { notice_hours: 0 } }) == rule
+  term = Period { kind: :term, name: "Spring", first: march(1), last: march(26) }
+  expect broken_rule("ann", db => db.periods.put("spring", term)) == rule
   expect broken_rule("ann", db => db.families.put("bell", profile)) == rule
 }
 

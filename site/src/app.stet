@@ -8,6 +8,7 @@ import ./account_screen
 import ./families_screen
 import ./reset_screens
 import ./sign_in { SignInForm }
+import ./term_screen
 
 const config = site.Config {}
 

@@ -1,6 +1,7 @@
 // The teacher's list of families.
 import ../../src/families
-import ./layout { Field, Shell }
+import ./layout { Shell }
+import ./parts { Field }
 
 view FamiliesScreen() at "/families" in Shell {
   live listed = await Server.families.list()

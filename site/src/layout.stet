@@ -45,6 +45,9 @@ pub view Shell(children: view()) in Layout {
           <a href="/families" aria-current={if @path.first() == "families" { "page" }}>
             <Icon name={icons.users}/>"Families"
           </a>
+          <a href="/term" aria-current={if @path.first() == "term" { "page" }}>
+            <Icon name={icons.calendar_cog}/>"Term"
+          </a>
         }
       </nav>
       <div class="row">
@@ -61,7 +64,3 @@ pub view Shell(children: view()) in Layout {
     <main class="flow">children()</main>
   </div>
 }
-
-// An input and its label. If what's typed is refused, Stet puts the reason after the label, inside
-// the div.
-pub view Field(label: Str, ...input) {<div><label>{label} <input .../></label></div>}

@@ -1,0 +1,30 @@
+// The notice that the teacher asks for, and the clock by which it's counted.
+import time { Date }
+import tzdata
+import zone { LocalTime, Zone }
+import ../share/times
+import ./lesson { Lesson }
+
+pub type NoticeHours = Int where 0 <= it <= 720, "Enter from 0 to 720 hours, which is 30 days."
+
+pub data Settings { notice_hours: NoticeHours = 24, time_zone: Text = "UTC" }
+
+fn Settings.zone(self) -> Zone {
+  tzdata.load(@time_zone) else panic("a time zone is looked up before it's saved")
+}
+
+pub fn Settings.today(self, now: Moment) -> Date { @zone().to_local(now).date }
+
+// When the clocks change, a time that they repeat is taken the first time, and one that they skip
+// moves forward.
+pub fn Settings.start_of(self, lesson: Lesson) -> Moment {
+  match @zone()
+      .to_moment(LocalTime { date: lesson.date, time: times.on_the_clock(lesson.span.start) }) {
+    :unique(moment) | :ambiguous(moment, _) | :skipped(_, moment) => moment
+  }
+}
+
+pub fn Settings.has_started(self, lesson: Lesson, now: Moment) -> Bool { now >= @start_of(lesson) }
+
+// The last moment at which releasing the lesson earns its minutes.
+pub fn Settings.deadline(self, lesson: Lesson) -> Moment { @start_of(lesson) - 1h * @notice_hours }

@@ -1,0 +1,52 @@
+import test_tabs { BrowserTab, css }
+import server/scenarios
+import ./account { signed_in }
+import ./main { play }
+
+pub fn add_dates(tab: BrowserTab, button: Str, name: Str, first: Str, last: Str) {
+  tab.click(button)
+  tab.type("Name", name)
+  tab.type("First day", first)
+  tab.type("Last day", last)
+  tab.click("Add")
+}
+
+test "the teacher saves her notice, in a time zone that exists" with scenarios, test_tabs {
+  play(() => {
+    teacher = signed_in("teacher")
+    tab = teacher.open_tab("/term")
+    tab.type("Hours of notice", "48")
+    tab.type("Time zone", "Narnia")
+    tab.click("Save notice")
+    expect tab.has_text(css("form"), "Choose a time zone from the list")
+    tab.type("Time zone", "new york")
+    tab.click("America/New_York")
+    tab.click("Save notice")
+    expect teacher.send(Server.studio.settings())
+      == Notice { notice_hours: 48, time_zone: "America/New_York" }
+  })
+}
+
+test "the teacher adds, edits and removes dates, and is told of a slip" with scenarios, test_tabs {
+  play(() => {
+    tab = signed_in("teacher").open_tab("/term")
+    tab.click("Save notice")
+    add_dates(tab, "Add a break", "Recital", "2027-03-17", "2027-03-17")
+    add_dates(tab, "Add a term", "Spring", "2027-03-01", "2027-02-26")
+    expect tab.has_text(css("dialog"), "The last day can't be before the first.")
+    tab.type("Last day", "2072-03-26")
+    tab.click("Add")
+    expect tab.has_text(css("dialog"), "A term or a break can last a year at most.")
+    tab.type("Last day", "2027-03-26")
+    tab.click("Add")
+    expect tab.texts(css(".periods small"))
+      == ["Mon, Mar 1 – Fri, Mar 26, 2027", "Wed, Mar 17, 2027"]
+
+    tab.click("Edit Spring")
+    tab.type("Last day", "2027-04-02")
+    tab.click("Save")
+    tab.click("Remove Recital")
+    tab.click("Remove")
+    expect tab.texts(css(".periods small")) == ["Mon, Mar 1 – Fri, Apr 2, 2027"]
+  })
+}
