@@ -23,3 +23,11 @@ The minutes:
 - A makeup never costs more minutes than the family has. No balance is ever below zero.
 - A balance is the minutes earned, less those spent, plus the teacher's adjustments.
 - A released lesson can be reclaimed only while both its time and its credit are unused.
+
+## Other rules
+- Lessons start on five-minute marks, last from 15 to 240 minutes, and end by midnight. An opening of under 15 minutes isn't offered.
+- Only vacancies that touch are joined. A gap in the timetable stays the teacher's.
+- Times are the studio's, wherever the reader is. Notice is counted in real hours, and a change to it doesn't affect lessons that are already released.
+- A weekly lesson goes on from term to term, and skips breaks. A term lasts a year at most.
+- A change to the timetable leaves alone the lessons that have started. Moving a weekly lesson doesn't give its pupil two in that week, and if the new time has gone by, they keep the old one for that week.
+- A released lesson that leaves the timetable, or moves to another day, takes its minutes with it, and the teacher is asked first. The change is refused if those minutes are spent, or if a makeup needs that time.

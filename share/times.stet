@@ -37,3 +37,11 @@ pub fn Span.overlaps(self, other: Span) -> Bool { @start < other.end and other.s
 pub fn on_the_clock(minute: Minute) -> TimeOfDay {
   TimeOfDay { hour: minute / 60 % 24, minute: minute % 60, second: 0, ms: 0 }
 }
+
+// For the server's messages, as in "3:05 PM". The page writes times in its reader's own way.
+pub fn in_words(minute: Minute) -> Text {
+  TimeOfDay { hour, minute: past, .. } = on_the_clock(minute)
+  "{(hour + 11) % 12 + 1}:{past.zero_pad(2)} {if hour < 12 { "AM" } else { "PM" }}"
+}
+
+pub fn Span.in_words(self) -> Text { "{in_words(@start)} to {in_words(@end)}" }

@@ -11,3 +11,5 @@ test "lessons that only touch don't overlap" {
   expect first.overlaps(Span { start: 925, end: 960 })
   expect first.overlaps(Span { start: 905, end: 920 })
 }
+
+expect Span { start: 5, end: 725 }.in_words() == "12:05 AM to 12:05 PM"

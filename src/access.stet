@@ -34,6 +34,7 @@ pub fn any_family(db: State, teacher: Staff, id: Str) -> Family {
   family(db, User.of_staff(teacher), id)
 }
 
+pub fn Family.pupils(self, db: State) -> List<Person> { @people_in(db.pupils) }
 pub fn Family.parents(self, db: State) -> List<Person> { @people_in(db.parents) }
 
 fn Family.people_in(self, profiles: Profiles) -> List<Person> {

@@ -36,7 +36,7 @@ fn set_up_family(name: Str) -> Customer {
   Customer {
     people: [parent],
     staff: [signed_in("teacher")],
-    staff_only: ["/_calls/families/*", "/_calls/parents/*", "/_calls/studio/*"],
+    staff_only: ["/_calls/families/*", "/_calls/parents/*", "/_calls/pupils/*", "/_calls/studio/*"],
     refused: [(signed_out, "/_calls/account/me")],
   }
 }

@@ -1,5 +1,6 @@
 // One lesson on one date, and what it means for the teacher's time and the family's minutes.
 import time { Date }
+import zone
 import ../share/times { Span }
 
 pub type Kind = weekly | makeup
@@ -58,4 +59,9 @@ table credit_per_minute(kind: Kind, status: Status, is_canceled: Bool) -> Int {
 // Whether this lesson has left that minute of its day free for that family.
 pub fn Lesson.offers(self, minute: Int, family_id: Str) -> Bool {
   @is_vacancy() and @span.has(minute) and @family_id != family_id
+}
+
+// For messages, as in "Tue, Mar 9 at 3:00 PM".
+pub fn Lesson.when(self) -> Text {
+  "{zone.format("%a, %b %-d", @date.start_of_day())} at {times.in_words(@span.start)}"
 }

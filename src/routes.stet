@@ -5,6 +5,7 @@ import ./account
 import ./account_mail
 import ./families
 import ./parents
+import ./pupils
 import ./reset
 import ./state { database }
 import ./studio
@@ -20,6 +21,7 @@ pub fn add(edit router: backend.Router) {
   account.add_routes(edit router)
   families.add_routes(edit router)
   parents.add_routes(edit router)
+  pupils.add_routes(edit router)
   reset.add_routes(edit router)
   studio.add_routes(edit router)
   backend.add_sign_out(edit router, database)

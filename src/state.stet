@@ -5,6 +5,7 @@ import server/members
 import server/private_rows { Private }
 import server/saved_state
 import server/store
+import ../share/times { Span }
 import ./diary { Diary }
 import ./notice { Settings }
 import ./roles { Role }
@@ -30,11 +31,38 @@ pub type PeriodKind = term | time_off
 // The teacher works on each day that's in a term and isn't in any time off.
 pub data Period { kind: PeriodKind, name: Name, first: Date, last: Date } where first <= last
 
+pub fn Period.has(self, date: Date) -> Bool { @first <= date <= @last }
+
+pub type Weekday = monday | tuesday | wednesday | thursday | friday | saturday | sunday
+
+// It goes on from term to term, unless it has a first or a last day.
+pub data WeeklyLesson {
+  family_id: Text,
+  pupil_id: Text,
+  weekday: Weekday,
+  span: Span,
+  first: Date? = none,
+  last: Date? = none,
+}
+
+pub fn WeeklyLesson.falls_on(self, date: Date) -> Bool {
+  date.weekday() == Int(@weekday) + 1 and (@first else date) <= date <= (@last else date)
+}
+
+pub data WeeklyIndexes { pupil: store.Index<Text> }
+
+pub WeeklyIndexes is store.Indexes<Text, WeeklyLesson> {
+  fn add_keys(edit self, _id: Text, weekly: WeeklyLesson) { @pupil.add(weekly.pupil_id) }
+}
+
 pub type State {
   pub saved_settings: Settings? = none,
   pub periods: store.Table<Text, Period> = store.Table(),
   pub families: Profiles = store.Table(),
   pub parents: Profiles = store.Table(),  // A parent's id is their account's.
+  pub pupils: Profiles = store.Table(),
+  pub weekly_lessons: store.Table<Text, WeeklyLesson, store.InMemory, WeeklyIndexes> =
+    store.Table(),
   pub diary: Diary = Diary(),
 }
 
@@ -61,13 +89,15 @@ pub State is saved_state.Stored {
 
   // This runs after every change, whatever made it. If a rule is broken, nothing is saved.
   fn rules(before: State, after: State, edit tx: saved_state.Tx) {
-    State { saved_settings, periods, families, parents, diary } = after
+    State { saved_settings, periods, families, parents, pupils, weekly_lessons, diary } = after
     is_teacher = tx.role >= Role.teacher.rank()
 
     is_set_up_as_before = saved_settings == before.saved_settings
       and periods.all_changes(before.periods, (_, _, _) => false)
       and families.all_changes(before.families, (_, _, _) => false)
       and parents.all_changes(before.parents, (_, _, _) => false)
+      and pupils.all_changes(before.pupils, (_, _, _) => false)
+      and weekly_lessons.all_changes(before.weekly_lessons, (_, _, _) => false)
     kept_set_up =
       tx.keeps_rule("only the teacher sets up the studio", is_teacher or is_set_up_as_before)
     proved require kept_set_up

@@ -36,6 +36,15 @@ test "only the teacher sets up the studio" {
   expect broken_rule("ann", db => { db.saved_settings = Settings { notice_hours: 0 } }) == rule
   term = Period { kind: :term, name: "Spring", first: march(1), last: march(26) }
   expect broken_rule("ann", db => db.periods.put("spring", term)) == rule
+  mondays = WeeklyLesson {
+    family_id: "ames",
+    pupil_id: "ada",
+    weekday: :monday,
+    span: between(1500, 1530),
+  }
+
+  expect broken_rule("ann", db => db.weekly_lessons.put("mondays", mondays)) == rule
+  expect broken_rule("ann", db => db.pupils.put("ada", profile)) == rule
   expect broken_rule("ann", db => db.families.put("bell", profile)) == rule
 }
 

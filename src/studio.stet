@@ -6,6 +6,7 @@ import tzdata
 import server/backend { Staff, Tx }
 import ./notice { NoticeHours, Settings }
 import ./state { Name, Period, PeriodKind, State }
+import ./timetable
 
 pub data Notice { notice_hours: NoticeHours = 24, time_zone: Text = "UTC" }
 
@@ -39,19 +40,35 @@ export query periods(_: Staff, db: State) -> List<ListedPeriod> {
   db.periods.all().keys().map(id => listed(db, id)).sorted_by(it => it.period.first)
 }
 
-export mutation add_period(_: Staff, edit db: State, edit tx: Tx, dates: Dates) {
+export mutation add_period(
+  _: Staff,
+  edit db: State,
+  edit tx: Tx,
+  may_drop_releases: Bool,
+  dates: Dates,
+) {
   db.periods.insert(tx.new_id(), checked(dates))
+  timetable.update(edit db, tx.now, may_drop_releases)
 }
 
-export mutation change_period(_: Staff, edit db: State, id: Text, change: Edit<Dates>) -> Dates {
+export mutation change_period(
+  _: Staff,
+  edit db: State,
+  edit tx: Tx,
+  id: Text,
+  may_drop_releases: Bool,
+  change: Edit<Dates>,
+) -> Dates {
   dates = change.over(listed(db, id).period)
   db.periods.put(id, checked(dates))
+  timetable.update(edit db, tx.now, may_drop_releases)
   dates
 }
 
-export mutation remove_period(_: Staff, edit db: State, seen: Seen<ListedPeriod>) {
+export mutation remove_period(_: Staff, edit db: State, edit tx: Tx, seen: Seen<ListedPeriod>) {
   seen.check_unchanged(listed(db, seen.value.id))
   db.periods.remove(seen.value.id)
+  timetable.update(edit db, tx.now, may_drop_releases: true)
 }
 
 fn shown_settings(saved: Settings) -> Notice {

@@ -1,4 +1,5 @@
 // Small views that several screens use.
+import calls { CallError }
 import icons { Icon }
 import widgets/dialog
 
@@ -25,4 +26,25 @@ pub view FormButtons(submit: Str, on.cancel) {
     <button type="button" on.click={on.cancel()}>"Cancel"</button>
     <button class="primary">{submit}</button>
   </footer>
+}
+
+// Where a form stands on a change to the timetable that would drop what families have released.
+pub type DropConsent = not_needed | asked | given
+
+// The server refuses such a change the first time, and the form then asks.
+pub fn DropConsent.after(self, refusal: CallError) -> DropConsent {
+  if refusal.code == "drops_releases" { :asked } else { self }
+}
+
+pub view DropConsentBox(edit consent: DropConsent) {
+  if @consent is not :not_needed {
+    <label class="alert warning">
+      <input
+        type="checkbox"
+        checked={@consent is :given}
+        on.change={@consent = if checked { :given } else { :asked }}
+      />
+      "Go ahead, and take back those minutes"
+    </label>
+  }
 }

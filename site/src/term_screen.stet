@@ -9,7 +9,7 @@ import widgets/toasts
 import ../../src/state { PeriodKind }
 import ../../src/studio { Dates, ListedPeriod, Notice }
 import ./layout { Shell }
-import ./parts { Field, FormButtons, TitledDialog }
+import ./parts { DropConsent, DropConsentBox, Field, FormButtons, TitledDialog }
 import ./wording
 
 view TermScreen() at "/term" in Shell {
@@ -130,17 +130,22 @@ view PeriodRow(listed: ListedPeriod) {
 
 view NewPeriod(kind: PeriodKind, on.close) {
   var draft = Draft<Dates>.blank().preset((edit new) => new.kind.set(kind))
+  var consent = DropConsent.not_needed
 
   <TitledDialog title="New {kind_name(kind)}" on.close={on.close()}>
     <form
       edits={edit @draft}
       key={kind}
       on.submit={
-        await Server.studio.add_period(form)
+        await Server.studio.add_period(@consent is :given, form) catch refusal {
+          @consent = @consent.after(refusal)
+          fail refusal
+        }
         on.close()
       }
     >
       <PeriodFields period={edit @draft}/>
+      <DropConsentBox consent={edit @consent}/>
       <FormButtons submit="Add" on.cancel={on.close()}/>
     </form>
   </TitledDialog>
@@ -148,17 +153,22 @@ view NewPeriod(kind: PeriodKind, on.close) {
 
 view PeriodEditor(listed: ListedPeriod, on.close) {
   var draft = Draft.of(listed.period)
+  var consent = DropConsent.not_needed
 
   <TitledDialog title="Edit the {kind_name(listed.period.kind)}" on.close={on.close()}>
     <form
       edits={edit @draft}
       key={listed.id}
       on.submit={
-        await Server.studio.change_period(listed.id, form)
+        await Server.studio.change_period(listed.id, @consent is :given, form) catch refusal {
+          @consent = @consent.after(refusal)
+          fail refusal
+        }
         on.close()
       }
     >
       <PeriodFields period={edit @draft}/>
+      <DropConsentBox consent={edit @consent}/>
       <FormButtons submit="Save" on.cancel={on.close()}/>
     </form>
   </TitledDialog>
