@@ -11,8 +11,18 @@
 
 .brand { font-family: var(--font-heading) }
 
+/* The teacher's way round one family's screens */
+.family-bar { justify-content: space-between; padding: 0.5rem 0.5rem 0.5rem 1rem; border-radius: var(--radius); background: var(--muted) }
+.family-bar strong { font: 600 1.1rem var(--font-heading) }
+.family-bar nav { gap: 0.25rem }
+.family-bar a { display: flex; align-items: center; gap: 0.4rem; padding: 0.35rem 0.7rem; border-radius: var(--radius); color: inherit; text-decoration: none }
+.family-bar a:is(:hover, [aria-current]) { background: var(--card) }
+.family-bar a[aria-current] { color: var(--primary-text); font-weight: 600 }
+@media (max-width: 40rem) { .family-bar svg { display: none } }
+
 /* Forms */
-.pair { display: grid; grid-template-columns: repeat(auto-fit, minmax(8rem, 1fr)); gap: 1rem }
+.pair { display: grid; grid-template-columns: repeat(auto-fit, minmax(8rem, 1fr)); gap: 1rem; align-items: start }
+.short-form { max-width: 28rem }
 .dialog-title { flex-wrap: nowrap }
 
 /* Signing in */

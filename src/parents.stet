@@ -7,9 +7,10 @@ import server/password_reset
 import server/private_rows { Private }
 import ./access
 import ./account_mail
+import ./roles { Role }
 import ./state { database, Name, Profile, State }
 
-pub data Account { key id: Text, name: Text, email: Text, is_invited: Bool }
+pub data Account { key id: Text, name: Name, email: Text, is_invited: Bool }
 
 export query list(teacher: Staff, family_id: Text) -> List<Account> {
   (db, accounts) = (database.state(), database.members())
@@ -44,4 +45,24 @@ Invitation is backend.Change {
 
     db.parents.put(member.id, Private(family.id, Profile { name: @name }))
   }
+}
+
+// Signs them out, ends any invitation, and frees their address.
+export mutation remove(teacher: Staff, edit db: State, edit tx: Tx, id: Text) {
+  if id == teacher.id { fail calls.forbidden("You can't remove your own account.") }
+  members.remove_account(edit tx, id, members.as_staff(teacher), database)
+  db.parents.remove(id)
+}
+
+// A new ADMIN_EMAIL gives the teacher a second account, and she then removes the one before.
+export query other_teachers(teacher: Staff) -> List<Account> {
+  database.members()
+    .list().items
+    .filter(member => member.role >= Role.teacher.rank() and member.id != teacher.id)
+    .map(member => Account {
+      id: member.id,
+      name: "Teacher",
+      email: member.name,
+      is_invited: false,
+    })
 }

@@ -1,8 +1,10 @@
+import test_tabs { css }
 import server/scenarios { TestClient, anonymous, checkpoint }
 import ./account { mailed_code, signed_in }
 import ./main { play }
 import ./reset
 import ./families
+import ./family
 
 // Invites a parent to a family, and signs them in.
 pub fn invited(teacher: TestClient, family_id: Str, name: Str) -> TestClient {
@@ -27,5 +29,26 @@ test "an invitation can be sent again, but not to a second family" with scenario
     teacher.send(Server.parents.invite(ames, "ann", "ann@example.com"))
     expect teacher.send(Server.parents.invite(bell, "ann", "ann@example.com")) fails e
       and e.message == "That address has been invited to another family."
+  })
+}
+
+test "the teacher invites a parent, and removing them signs them out" with scenarios, test_tabs {
+  play(() => {
+    (teacher, since) = (signed_in("teacher"), checkpoint())
+    ames = teacher.send(Server.families.add("Ames"))
+    tab = teacher.open_tab("/families/{ames}/people")
+    tab.click("Invite a parent")
+    tab.type("Their name", "Ann")
+    tab.type("Their email", "ann@example.com")
+    tab.click("Invite")
+    expect tab.texts(css(".parents small")) == ["ann@example.com"] and tab.is_visible("Invited")
+
+    anonymous().send(Server.reset.set_password(mailed_code("ann", since), "a-password"))
+    ann = signed_in("ann")
+    expect ann.send(Server.family.summary(ames)).name == "Ames"
+    tab.reload()
+    tab.click("Remove ann@example.com")
+    tab.click("Remove")
+    expect ann.send(Server.family.summary(ames)) fails e and e.kind is :signed_out
   })
 }

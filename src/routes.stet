@@ -4,6 +4,7 @@ import server/http
 import ./account
 import ./account_mail
 import ./families
+import ./family
 import ./parents
 import ./pupils
 import ./reset
@@ -20,6 +21,7 @@ pub fn config() -> http.Config {
 pub fn add(edit router: backend.Router) {
   account.add_routes(edit router)
   families.add_routes(edit router)
+  family.add_routes(edit router)
   parents.add_routes(edit router)
   pupils.add_routes(edit router)
   reset.add_routes(edit router)

@@ -6,6 +6,7 @@ import ../../src/account
 import ./layout { Lobby, Shell }
 import ./account_screen
 import ./families_screen
+import ./people_screen
 import ./reset_screens
 import ./sign_in { SignInForm }
 import ./term_screen
