@@ -3,6 +3,7 @@
 import calls
 import server/backend { Staff, User }
 import server/private_rows { Private, Reader }
+import ./lesson { Lesson }
 import ./roles { Role }
 import ./state { Name, Profile, Profiles, State }
 
@@ -15,6 +16,10 @@ pub fn is_teacher(user: User) -> Bool { user.role >= Role.teacher.rank() }
 
 pub fn own_family_id(db: State, user: User) -> Text? { db.parents.get(user.id)?.owner }
 
+fn may_act_for(db: State, user: User, family_id: Str) -> Bool {
+  is_teacher(user) or own_family_id(db, user) == family_id
+}
+
 // Another family gets the same answer as one that doesn't exist.
 pub fn family(db: State, user: User, id: Str) -> Family {
   claim if succeeds { result.id == id and result.reader.owner == id }
@@ -23,7 +28,7 @@ pub fn family(db: State, user: User, id: Str) -> Family {
   }
 
   missing = calls.not_found("There's no such family.")
-  if not is_teacher(user) and own_family_id(db, user) != id { fail missing }
+  if not may_act_for(db, user, id) { fail missing }
   stored = db.families.get(id) else fail missing
   reader = private_rows.read_as(id)
   name = copy (stored.read(reader) else fail missing).name
@@ -32,6 +37,26 @@ pub fn family(db: State, user: User, id: Str) -> Family {
 
 pub fn any_family(db: State, teacher: Staff, id: Str) -> Family {
   family(db, User.of_staff(teacher), id)
+}
+
+pub fn own_lesson(db: State, user: User, id: Str) -> Lesson {
+  missing = calls.not_found("That lesson is no longer on the calendar.")
+  saved = db.diary.lessons.get(id) else fail missing
+  if not may_act_for(db, user, saved.family_id) { fail missing }
+  saved
+}
+
+// Each with its id.
+pub fn Family.lessons(self, db: State) -> List<(Text, Lesson)> {
+  db.diary.lessons.all_with_key(it => it.family, @id).to_list()
+}
+
+pub fn Family.pupil_name(self, db: State, pupil_id: Str) -> Text {
+  if db.pupils.get(pupil_id) is some(stored) and @name_in(stored) is some(name) {
+    name
+  } else {
+    "Former pupil"
+  }
 }
 
 pub fn Family.pupils(self, db: State) -> List<Person> { @people_in(db.pupils) }

@@ -117,3 +117,10 @@ pub proof fn a_makeup_never_lengthens_the_day(diary: Diary, id: Text, makeup: Le
   prove diary.vacancy_at(makeup, makeup.span.start, id) is not none
   prove diary.vacancy_at(makeup, makeup.span.end - 1, id) is not none
 }
+
+pub proof fn reclaiming_needs_just_time_and_credit(diary: Diary, id: Text, lesson: Lesson) {
+  require diary.lessons.row(id) == lesson and lesson.is_vacancy() and lesson.status is :released
+  claim (diary.obstacle(id, Lesson { ..lesson, status: :booked }) is none)
+    == (diary.is_free_during(lesson, id)
+      and diary.balance(lesson.family_id).minutes() >= lesson.span.end - lesson.span.start)
+}

@@ -5,6 +5,7 @@ import ./account
 import ./account_mail
 import ./families
 import ./family
+import ./lessons
 import ./parents
 import ./pupils
 import ./reset
@@ -22,6 +23,7 @@ pub fn add(edit router: backend.Router) {
   account.add_routes(edit router)
   families.add_routes(edit router)
   family.add_routes(edit router)
+  lessons.add_routes(edit router)
   parents.add_routes(edit router)
   pupils.add_routes(edit router)
   reset.add_routes(edit router)

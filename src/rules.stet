@@ -2,6 +2,35 @@
 // that a mistake there isn't repeated here.
 import ./diary { Diary }
 import ./lesson { Lesson }
+import ./notice { Settings }
+
+// ## What a parent may do
+
+pub fn only_own_bookings(before: Diary, after: Diary, family_id: Text?) -> Bool {
+  after.lessons.all_changes(before.lessons, (_, was, now) => match (was, now) {
+    (none, some(added)) => added.family_id == family_id and added.is_booked_makeup()
+    (some(saved), some(changed)) => saved.family_id == family_id
+      and changed == Lesson { ..saved, status: changed.status, changed_at: changed.changed_at }
+    (_, none) => false
+  })
+}
+
+pub fn only_lessons_ahead(before: Diary, after: Diary, settings: Settings, now: Moment) -> Bool {
+  after.lessons.all_changes(
+    before.lessons,
+    (_, _, changed) => changed is not some(lesson) or now < settings.start_of(lesson),
+  )
+}
+
+pub fn earns_only_in_time(before: Diary, after: Diary, settings: Settings, now: Moment) -> Bool {
+  after.lessons.all_changes(before.lessons, (_, was, changed) => {
+    lesson = changed else return true
+    lesson.credit() <= (was?.credit() else 0)
+      or now <= settings.start_of(lesson) - 1h * settings.notice_hours
+  })
+}
+
+// ## What's true of the diary, whoever changes it
 
 // Whether `rule` is true of each day on which a lesson has been added, changed or removed.
 pub fn all_changed_days(before: Diary, after: Diary, rule: fn([Lesson]) -> Bool) -> Bool {

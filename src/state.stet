@@ -102,6 +102,23 @@ pub State is saved_state.Stored {
       tx.keeps_rule("only the teacher sets up the studio", is_teacher or is_set_up_as_before)
     proved require kept_set_up
 
+    own_family = before.parents.get(tx.user_id)?.owner
+    is_own = rules.only_own_bookings(before.diary, diary, own_family)
+    kept_own = tx.keeps_rule(
+      "a parent only releases, reclaims and books for their own family",
+      is_teacher or is_own,
+    )
+    proved require kept_own
+
+    is_ahead = rules.only_lessons_ahead(before.diary, diary, before.settings(), tx.now)
+    kept_ahead = tx.keeps_rule("a parent can't change the past", is_teacher or is_ahead)
+    proved require kept_ahead
+
+    has_notice = rules.earns_only_in_time(before.diary, diary, before.settings(), tx.now)
+    kept_notice =
+      tx.keeps_rule("a parent earns minutes only by giving notice", is_teacher or has_notice)
+    proved require kept_notice
+
     // This proves what `invariants` guards about the calendar.
     if not tx.skips_proof {
       proved require if before.diary.is_sound() { diary.is_sound() }

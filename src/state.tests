@@ -1,7 +1,7 @@
 // These tests break each rule on purpose. The mutations never do, so nothing else would notice if a
 // rule were weakened or removed.
 import ./diary { force, force_credit }
-import ./lesson { between, makeup, march, weekly }
+import ./lesson { between, Lesson, makeup, march, Status, weekly }
 
 // On March 9, Ames has released 3:00 and Bell 3:30, and Ames has another lesson at 4:00. Ann is a
 // parent in Ames.
@@ -89,4 +89,41 @@ test "no balance is below zero" {
     "teacher",
     db => force(edit db.diary, "new", makeup("cole", between(1500, 1515))),
   ) == "no balance is below zero"
+}
+
+test "a parent only releases, reclaims and books for their own family" {
+  expect broken_rule("ann", db => force(edit db.diary, "new", makeup("ames", between(1530, 1600))))
+    is none
+  changes: List<(Text, Lesson?)> = [
+    ("3:30", weekly("bell", between(1530, 1600))),
+    ("new", makeup("bell", between(1500, 1530))),
+    ("new", weekly("ames", between(1700, 1730), :released)),
+    ("4:00", weekly("ames", between(1600, 1700))),
+    ("4:00", Lesson { ..weekly("ames", between(1600, 1630)), is_canceled: true }),
+    ("4:00", none),
+  ]
+  for (id, lesson) in changes {
+    expect broken_rule("ann", db => force(edit db.diary, id, lesson))
+      == "a parent only releases, reclaims and books for their own family"
+  }
+}
+
+fn release_at(now: Moment, status: Status) -> Text? {
+  broken_rule(
+    "ann",
+    now,
+    db => force(edit db.diary, "4:00", weekly("ames", between(1600, 1630), status)),
+  )
+}
+
+test "a parent earns minutes only by giving notice" {
+  deadline = march(8).start_of_day() + 16h
+  expect release_at(deadline, :released) is none
+  expect release_at(deadline + 1ms, :released) == "a parent earns minutes only by giving notice"
+}
+
+test "a parent can't change the past" {
+  start = march(9).start_of_day() + 16h
+  expect release_at(start - 1ms, :released_late) is none
+  expect release_at(start, :released_late) == "a parent can't change the past"
 }

@@ -1,0 +1,130 @@
+// A family's lessons, and releasing and reclaiming them.
+import calls { Seen }
+import time { Date }
+import server/backend { Now, Tx, User }
+import ../share/times { Span }
+import ./access { Family }
+import ./diary { Obstacle }
+import ./lesson { Kind, Lesson, Status }
+import ./state { State }
+
+// A lesson as someone saw it. Their screen may be out of date, so the page passes this back in
+// place of an id, and a mutation refuses if any of it has changed since.
+pub data ShownLesson {
+  key id: Text,
+  kind: Kind,
+  date: Date,
+  span: Span,
+  status: Status,
+  is_canceled: Bool,
+}
+
+// What its family can do about a lesson.
+pub type Choice = release | release_late | reclaim | cannot_reclaim(reason: Text) | nothing
+
+pub data ListedLesson {
+  lesson: ShownLesson,
+  pupil: Text,
+  credit: Int,
+  deadline: Moment,
+  choice: Choice,
+}
+
+// The lessons that haven't started, in order. That leaves out makeups that were given back.
+export query upcoming(user: User, db: State, now: Now, family_id: Text) -> List<ListedLesson> {
+  family = access.family(db, user, family_id)
+  settings = db.settings()
+  today = settings.today(now)
+  var found = List<ListedLesson>()
+  for (id, saved) in family.lessons(db) {
+    if saved.date < today or settings.has_started(saved, now) { continue }
+    if saved.kind is :makeup and saved.status is :released { continue }
+    found.push(listed(db, family, id, saved, now))
+  }
+
+  found.sorted_by(it => (it.lesson.date, it.lesson.span.start))
+}
+
+// The deadline may pass while a screen is open. So a late release is refused unless the person has
+// been told that it earns nothing, which is what `accepts_nothing` says.
+export mutation release(
+  user: User,
+  edit db: State,
+  edit tx: Tx,
+  seen: Seen<ShownLesson>,
+  accepts_nothing: Bool,
+) {
+  saved = still_to_come(db, user, seen, tx.now)
+  if not saved.is_taught() { fail calls.invalid("That lesson has already been given up.") }
+
+  is_in_time = tx.now <= db.settings().deadline(saved)
+  if not is_in_time and not accepts_nothing {
+    fail calls.invalid(
+      "It's now too late to get minutes for that lesson, so it hasn't been released."
+    )
+  }
+
+  status: Status = if is_in_time { :released } else { :released_late }
+  save(edit db, seen.value.id, Lesson { ..saved, status, changed_at: tx.now })
+}
+
+export mutation reclaim(user: User, edit db: State, edit tx: Tx, seen: Seen<ShownLesson>) {
+  saved = still_to_come(db, user, seen, tx.now)
+  if saved.is_canceled { fail calls.invalid("The teacher has canceled that lesson.") }
+  if saved.status is :booked { fail calls.invalid("That lesson hasn't been released.") }
+  save(edit db, seen.value.id, Lesson { ..saved, status: :booked, changed_at: tx.now })
+}
+
+fn still_to_come(db: State, user: User, seen: Seen<ShownLesson>, now: Moment) -> Lesson {
+  saved = as_seen(db, user, seen)
+  if db.settings().has_started(saved, now) {
+    fail calls.invalid("That lesson has already started.")
+  }
+
+  saved
+}
+
+pub fn as_seen(db: State, user: User, seen: Seen<ShownLesson>) -> Lesson {
+  saved = access.own_lesson(db, user, seen.value.id)
+  seen.check_unchanged(shown(seen.value.id, saved))
+  saved
+}
+
+pub fn save(edit db: State, id: Str, changed: Lesson) {
+  db.diary.set(id, changed) catch obstacle {
+    fail calls.invalid("That lesson can't be brought back. {reason(obstacle)}")
+  }
+}
+
+// Nothing stands in the way of giving a lesson up, so these are all about getting it back.
+fn reason(obstacle: Obstacle) -> Text {
+  match obstacle {
+    :time_used_by(_) | :clashes_with(_) | :not_vacant => "Its time has been taken."
+    :too_few_minutes => "Its minutes have been spent."
+  }
+}
+
+pub fn listed(db: State, family: Family, id: Str, saved: Lesson, now: Moment) -> ListedLesson {
+  ListedLesson {
+    lesson: shown(id, saved),
+    pupil: family.pupil_name(db, saved.pupil_id),
+    credit: saved.credit(),
+    deadline: db.settings().deadline(saved),
+    choice: choice(db, id, saved, now),
+  }
+}
+
+fn shown(id: Str, saved: Lesson) -> ShownLesson {
+  Lesson { kind, date, span, status, is_canceled, .. } = saved
+  ShownLesson { id, kind, date, span, status, is_canceled }
+}
+
+fn choice(db: State, id: Str, saved: Lesson, now: Moment) -> Choice {
+  if saved.is_canceled or db.settings().has_started(saved, now) { return :nothing }
+  if saved.status is :booked {
+    return if now <= db.settings().deadline(saved) { :release } else { :release_late }
+  }
+
+  obstacle = db.diary.obstacle(id, Lesson { ..saved, status: :booked }) else return :reclaim
+  :cannot_reclaim(reason(obstacle))
+}

@@ -1,0 +1,69 @@
+import calls { Edit }
+import server/scenarios { wait }
+import ./lesson { between }
+import ./main { play }
+import ./pupils
+import ./spring_term { Cast, weekly_time }
+
+with scenarios
+
+test "a release earns its minutes once, and reclaiming gives them back" {
+  play(() => {
+    Cast { ann, bo, .. } = spring_term.begin()
+    bo.release(9)
+    expect bo.release(9) fails e and e.message == "That lesson has already been given up."
+    expect bo.balance() == 45 and ann.balance() == 0
+    bo.reclaim(9)
+    expect bo.reclaim(9) fails e and e.message == "That lesson hasn't been released."
+    expect bo.balance() == 0
+  })
+}
+
+test "a late release earns nothing, and has to say that it knows" {
+  play(() => {
+    Cast { ann, bo, .. } = spring_term.begin()
+    wait(6h + 15m)  // Ada's deadline for tomorrow has passed, and Ben's hasn't.
+    bo.release(2)
+    expect ann.release(2) fails e and e.message.starts_with("It's now too late")
+    ann.client.send(Server.lessons.release(ann.lesson(2), true))
+    expect ann.balance() == 0 and bo.balance() == 45
+    ann.reclaim(2)
+    expect ann.balance() == 0
+  })
+}
+
+test "a lesson that has started can't be released or reclaimed" {
+  play(() => {
+    Cast { ann, bo, .. } = spring_term.begin()
+    bo.release(2)
+    (adas, bens) = (ann.lesson(2), bo.lesson(2))
+    wait(30h + 30m)
+    expect ann.client.send(Server.lessons.release(adas, true)) fails e
+      and e.message == "That lesson has already started."
+    expect bo.client.send(Server.lessons.reclaim(bens)) fails e
+      and e.message == "That lesson has already started."
+  })
+}
+
+test "the teacher can release a family's lesson, and another family can't" {
+  play(() => {
+    Cast { teacher, ann, bo, .. } = spring_term.begin()
+    releasing = Server.lessons.release(ann.lesson(9), false)
+    expect bo.client.send(releasing) fails e and e.kind is :not_found
+    expect bo.client.send(Server.lessons.upcoming(ann.family_id)) fails e and e.kind is :not_found
+    teacher.send(releasing)
+    expect ann.balance() == 30
+  })
+}
+
+test "a lesson that has moved isn't released from a screen that's behind" {
+  play(() => {
+    Cast { teacher, ann, .. } = spring_term.begin()
+    tuesday = ann.lesson(9)
+    weekly = copy teacher.send(Server.pupils.list(ann.family_id))[0].weekly_lessons[0]
+    to_friday = Edit.of(weekly.time, weekly_time(:friday, between(1500, 1530)))
+    _ = teacher.send(Server.pupils.change_weekly(weekly.id, false, to_friday))
+    expect ann.client.send(Server.lessons.release(tuesday, false)) fails e
+      and e.code == "changed_elsewhere"
+  })
+}

@@ -1,0 +1,74 @@
+// The studio that most scenes start from, at 9:00 on Monday, March 1. Its term ends on the 26th,
+// and it asks for 24 hours' notice.
+//
+//     Tuesdays    3:00 to 3:30  Ada Ames, whose parent is Ann
+//                 3:30 to 4:15  Ben Bell, whose parent is Bo
+//     Wednesdays  4:00 to 5:00  Cleo Cole, whose parent is Cy
+import calls { ExportCall, Seen }
+import test_tabs { BrowserTab }
+import server/scenarios { TestClient }
+import ../share/times { Span }
+import ./account { signed_in }
+import ./families
+import ./family
+import ./lesson { between, Kind, march }
+import ./lessons { ShownLesson }
+import ./parents { invited }
+import ./pupils { WeeklyTime }
+import ./state { Weekday }
+import ./studio { Dates, Notice }
+
+pub data Parent { client: TestClient, family_id: Text, pupil_id: Text }
+pub data Cast { teacher: TestClient, ann: Parent, bo: Parent, cy: Parent }
+
+pub fn begin() -> Cast {
+  teacher = signed_in("teacher")
+  enter_term(teacher)
+  ann = enroll(teacher, "Ames", "Ada", "ann", weekly_time(:tuesday, between(1500, 1530)))
+  bo = enroll(teacher, "Bell", "Ben", "bo", weekly_time(:tuesday, between(1530, 1615)))
+  cy = enroll(teacher, "Cole", "Cleo", "cy", weekly_time(:wednesday, between(1600, 1700)))
+  Cast { teacher, ann, bo, cy }
+}
+
+pub fn enter_term(teacher: TestClient) {
+  _ = teacher.send(Server.studio.save_settings(calls.Edit.of(Notice {}, Notice {})))
+  teacher.send(Server.studio.add_period(false, Dates {
+    kind: :term,
+    name: "Spring",
+    first: march(1),
+    last: march(26),
+  }))
+}
+
+pub fn weekly_time(weekday: Weekday, span: Span) -> WeeklyTime {
+  WeeklyTime { weekday, start: times.on_the_clock(span.start), minutes: span.minutes() }
+}
+
+pub fn enroll(
+  teacher: TestClient,
+  surname: Str,
+  pupil: Str,
+  parent: Str,
+  time: WeeklyTime,
+) -> Parent {
+  family_id = teacher.send(Server.families.add(surname))
+  pupil_id = teacher.send(Server.pupils.add(family_id, pupil, time))
+  Parent { client: invited(teacher, family_id, parent), family_id, pupil_id }
+}
+
+pub fn Parent.open_tab(self, screen: Str = "") -> BrowserTab {
+  @client.open_tab("/families/{@family_id}{screen}")
+}
+
+pub fn Parent.balance(self) -> Int { @client.send(Server.family.summary(@family_id)).balance }
+
+// Their lesson on that day of March.
+pub fn Parent.lesson(self, day: Int, kind: Kind = :weekly) -> Seen<ShownLesson> {
+  upcoming = @client.send(Server.lessons.upcoming(@family_id))
+  found = upcoming.first_where(it => it.lesson.date == march(day) and it.lesson.kind == kind)
+  Seen.of((found else panic("they have no such lesson")).lesson)
+}
+
+pub fn Parent.release(self, day: Int) { @client.send(Server.lessons.release(@lesson(day), false)) }
+
+pub fn Parent.reclaim(self, day: Int) { @client.send(Server.lessons.reclaim(@lesson(day))) }
