@@ -32,3 +32,4 @@ The minutes:
 - A change to the timetable leaves alone the lessons that have started. Moving a weekly lesson doesn't give its pupil two in that week, and if the new time has gone by, they keep the old one for that week.
 - A released lesson that leaves the timetable, or moves to another day, takes its minutes with it, and the teacher is asked first. The change is refused if those minutes are spent, or if a makeup needs that time.
 - A lesson can be released after its deadline, which frees its time and earns nothing. The parent is told so first. A release at the very deadline is in time.
+- A makeup may be any length, anywhere in an opening, for any of the family's pupils, and can be booked until it starts. Releasing one follows the same notice as any lesson.

@@ -46,12 +46,20 @@ pub fn own_lesson(db: State, user: User, id: Str) -> Lesson {
   saved
 }
 
+pub fn family_id_of_pupil(db: State, user: User, pupil_id: Str) -> Text {
+  if db.pupils.get(pupil_id) is some(pupil) and may_act_for(db, user, pupil.owner) {
+    return pupil.owner
+  }
+
+  fail calls.not_found("There's no such pupil.")
+}
+
 // Each with its id.
 pub fn Family.lessons(self, db: State) -> List<(Text, Lesson)> {
   db.diary.lessons.all_with_key(it => it.family, @id).to_list()
 }
 
-pub fn Family.pupil_name(self, db: State, pupil_id: Str) -> Text {
+pub fn Family.pupil_name(self, db: State, pupil_id: Str) -> Name {
   if db.pupils.get(pupil_id) is some(stored) and @name_in(stored) is some(name) {
     name
   } else {

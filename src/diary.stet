@@ -56,6 +56,11 @@ pub fn Diary.set(edit self, id: Str, wanted: Lesson?) fails Obstacle {
   proof stays_sound(old self, self, id)
 }
 
+pub fn Diary.add(edit self, new_id: Str, lesson: Lesson) fails Obstacle {
+  if @lessons.has(new_id) { panic("a new id is already in use") }
+  @set(new_id, lesson)
+}
+
 fn Diary.add_credit(edit self, family_id: Str, minutes: Int) {
   var balance = @balance(family_id)
   balance.from_lessons += minutes

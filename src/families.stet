@@ -1,4 +1,5 @@
 // The teacher's list of families.
+import calls { Edit }
 import server/backend { Staff, Tx }
 import server/private_rows { Private }
 import ./access
@@ -16,4 +17,10 @@ export mutation add(_: Staff, edit db: State, edit tx: Tx, name: Name) -> Text {
   id = tx.new_id()
   db.families.insert(id, Private(id, Profile { name }))
   id
+}
+
+export mutation rename(teacher: Staff, edit db: State, id: Text, change: Edit<Name>) -> Name {
+  name = change.over(access.any_family(db, teacher, id).name)
+  db.families.put(id, Private(id, Profile { name }))
+  name
 }

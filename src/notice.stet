@@ -2,7 +2,7 @@
 import time { Date }
 import tzdata
 import zone { LocalTime, Zone }
-import ../share/times
+import ../share/times { Minute }
 import ./lesson { Lesson }
 
 pub type NoticeHours = Int where 0 <= it <= 720, "Enter from 0 to 720 hours, which is 30 days."
@@ -17,14 +17,19 @@ pub fn Settings.today(self, now: Moment) -> Date { @zone().to_local(now).date }
 
 // When the clocks change, a time that they repeat is taken the first time, and one that they skip
 // moves forward.
-pub fn Settings.start_of(self, lesson: Lesson) -> Moment {
-  match @zone()
-      .to_moment(LocalTime { date: lesson.date, time: times.on_the_clock(lesson.span.start) }) {
+pub fn Settings.moment_at(self, date: Date, minute: Minute) -> Moment {
+  match @zone().to_moment(LocalTime { date, time: times.on_the_clock(minute) }) {
     :unique(moment) | :ambiguous(moment, _) | :skipped(_, moment) => moment
   }
+}
+
+pub fn Settings.notice(self) -> Duration { 1h * @notice_hours }
+
+pub fn Settings.start_of(self, lesson: Lesson) -> Moment {
+  @moment_at(lesson.date, lesson.span.start)
 }
 
 pub fn Settings.has_started(self, lesson: Lesson, now: Moment) -> Bool { now >= @start_of(lesson) }
 
 // The last moment at which releasing the lesson earns its minutes.
-pub fn Settings.deadline(self, lesson: Lesson) -> Moment { @start_of(lesson) - 1h * @notice_hours }
+pub fn Settings.deadline(self, lesson: Lesson) -> Moment { @start_of(lesson) - @notice() }

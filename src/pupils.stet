@@ -1,7 +1,7 @@
 // A family's pupils and their weekly lessons, which the teacher enters.
 import calls { Edit, Seen }
 import time { Date }
-import server/backend { Staff, Tx }
+import server/backend { Staff, Tx, User }
 import server/private_rows { Private }
 import ../share/times { Length, Span, StartTime }
 import ./access
@@ -43,6 +43,13 @@ export mutation add(
   save_weekly(edit db, tx.new_id(), id, weekly)
   timetable.update(edit db, tx.now, may_drop_releases: false)
   id
+}
+
+export mutation rename(teacher: Staff, edit db: State, id: Text, change: Edit<Name>) -> Name {
+  family = access.any_family(db, teacher, access.family_id_of_pupil(db, User.of_staff(teacher), id))
+  name = change.over(family.pupil_name(db, id))
+  db.pupils.put(id, Private(family.id, Profile { name }))
+  name
 }
 
 export mutation add_weekly(

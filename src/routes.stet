@@ -6,6 +6,7 @@ import ./account_mail
 import ./families
 import ./family
 import ./lessons
+import ./makeups
 import ./parents
 import ./pupils
 import ./reset
@@ -24,6 +25,7 @@ pub fn add(edit router: backend.Router) {
   families.add_routes(edit router)
   family.add_routes(edit router)
   lessons.add_routes(edit router)
+  makeups.add_routes(edit router)
   parents.add_routes(edit router)
   pupils.add_routes(edit router)
   reset.add_routes(edit router)

@@ -13,6 +13,7 @@ import ./families
 import ./family
 import ./lesson { between, Kind, march }
 import ./lessons { ShownLesson }
+import ./makeups
 import ./parents { invited }
 import ./pupils { WeeklyTime }
 import ./state { Weekday }
@@ -28,6 +29,15 @@ pub fn begin() -> Cast {
   bo = enroll(teacher, "Bell", "Ben", "bo", weekly_time(:tuesday, between(1530, 1615)))
   cy = enroll(teacher, "Cole", "Cleo", "cy", weekly_time(:wednesday, between(1600, 1700)))
   Cast { teacher, ann, bo, cy }
+}
+
+// Ada and Ben are away on the 9th, and Cleo on the 17th. So Ann has 30 minutes, Bo 45 and Cy 60.
+pub fn with_releases() -> Cast {
+  cast = begin()
+  cast.ann.release(9)
+  cast.bo.release(9)
+  cast.cy.release(17)
+  cast
 }
 
 pub fn enter_term(teacher: TestClient) {
@@ -72,3 +82,9 @@ pub fn Parent.lesson(self, day: Int, kind: Kind = :weekly) -> Seen<ShownLesson> 
 pub fn Parent.release(self, day: Int) { @client.send(Server.lessons.release(@lesson(day), false)) }
 
 pub fn Parent.reclaim(self, day: Int) { @client.send(Server.lessons.reclaim(@lesson(day))) }
+
+pub fn Parent.booking(self, day: Int, span: Span) -> ExportCall<()> {
+  Server.makeups.book(@pupil_id, march(day), times.on_the_clock(span.start), span.minutes())
+}
+
+pub fn Parent.book(self, day: Int, span: Span) { @client.send(@booking(day, span)) }
