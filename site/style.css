@@ -11,6 +11,33 @@
 
 .brand { font-family: var(--font-heading) }
 
+/* Each kind of time has one color, in the calendar, its legend and the badges. */
+.is-weekly { --tint: light-dark(#ece4d6, #3a332e); --ink: light-dark(#3a302a, #f1e9dc) }
+.is-makeup { --tint: light-dark(#8c2439, #a63850); --ink: #fff }
+.is-open, .is-released { --tint: light-dark(#e0f2e7, #16332a); --ink: light-dark(#17603f, #93dcb8) }
+.is-late { --tint: light-dark(#fcefcf, #3d3012); --ink: light-dark(#75500a, #f0cd80) }
+.is-canceled { --tint: var(--muted); --ink: var(--muted-foreground) }
+.badge[class*="is-"] { background: var(--tint); color: var(--ink) }
+
+/* A family's lessons and balance */
+.with-aside { display: grid; gap: 1.5rem 3rem; align-items: start }
+@media (min-width: 56rem) {
+  .with-aside { grid-template-columns: 1fr 18rem }
+  .with-aside > aside { order: 1; position: sticky; top: 5rem }
+}
+.balance { overflow: hidden; border: 1px solid light-dark(var(--ebony), #4a403d); border-radius: var(--radius); background: var(--ebony); color: var(--ivory) }
+.balance > :first-child { display: grid; justify-items: start; gap: 0.5rem; padding: 1.25rem }
+.balance h2 { font: 500 0.8rem var(--font-sans); letter-spacing: 0.08em; text-transform: uppercase }
+.balance :is(h2, small) { color: #d8ccbf }
+.balance strong { font: 3.5rem / 1.1 var(--font-heading) }
+.balance .button { border: 0; background: var(--ivory); color: var(--ebony) }
+.balance .keyboard { height: 3.25rem; border-width: 0.3rem 0 0 }
+.date-tile { display: grid; flex: none; width: 3.1rem; padding-block: 0.3rem; border-radius: var(--radius); background: var(--muted); line-height: 1.2; text-align: center }
+.date-tile span { color: var(--primary-text); font-size: 0.7rem; font-weight: 600; text-transform: uppercase }
+.date-tile b { font: 600 1.3rem var(--font-heading) }
+.times { margin-inline: 0.25rem; white-space: nowrap }
+.given-up .times { color: var(--muted-foreground); text-decoration: line-through }
+
 /* The teacher's way round one family's screens */
 .family-bar { justify-content: space-between; padding: 0.5rem 0.5rem 0.5rem 1rem; border-radius: var(--radius); background: var(--muted) }
 .family-bar strong { font: 600 1.1rem var(--font-heading) }

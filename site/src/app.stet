@@ -6,6 +6,7 @@ import ../../src/account
 import ./layout { Lobby, Shell }
 import ./account_screen
 import ./families_screen
+import ./lessons_screen
 import ./people_screen
 import ./reset_screens
 import ./sign_in { SignInForm }
@@ -18,7 +19,11 @@ view Home() at "/" in Shell {
   live me = await Server.account.me()
 
   task go_on {
-    router.replace(if @me.is_teacher { "/families" } else { "/account" })
+    if @me.family_id is some(id) {
+      router.replace("/families/{id}")
+    } else {
+      router.replace("/families")
+    }
   }
 }
 

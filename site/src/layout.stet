@@ -6,6 +6,7 @@ import widgets/dialog
 import widgets/menus
 import widgets/toasts
 import ../../src/account
+import ./family_layout { FamilyLinks }
 import ./sign_in { SignInAgain }
 
 // Goes around every screen.
@@ -41,7 +42,9 @@ pub view Shell(children: view()) in Layout {
     <header>
       <a class="brand" href="/"><Icon name={icons.piano}/>"Piano Makeups"</a>
       <nav aria-label="Main">
-        if @me.is_teacher {
+        if @me.family_id is some(id) {
+          <FamilyLinks id={id}/>
+        } else {
           <a href="/families" aria-current={if @path.first() == "families" { "page" }}>
             <Icon name={icons.users}/>"Families"
           </a>

@@ -1,11 +1,29 @@
 // Small views that several screens use.
 import calls { CallError }
 import icons { Icon }
+import locale
+import time { Date }
 import widgets/dialog
+import ../../src/lessons { ShownLesson }
+import ./wording
 
 // An input and its label. If what's typed is refused, Stet puts the reason after the label, inside
 // the div.
 pub view Field(label: Str, ...input) {<div><label>{label} <input .../></label></div>}
+
+pub view DateTile(date: Date) {
+  <time class="date-tile" datetime="{date}">
+    <span>{locale.date(date, :short_weekday)}</span>" "<b>"{date.day}"</b>
+  </time>
+}
+
+pub view LessonBadge(lesson: ShownLesson) {
+  live standing = wording.standing(lesson)
+
+  if @standing is not :weekly {
+    <span class="badge is-{@standing.name}">{@standing.label}</span>
+  }
+}
 
 pub view TitledDialog(title: Str, on.close, children: view()) {
   <dialog.Dialog aria-label={title} on.close={on.close()}>

@@ -1,0 +1,136 @@
+// A family's first screen has its balance and the lessons that are still to come.
+import calls
+import icons { Icon }
+import locale
+import time { YearMonth }
+import widgets/dialog
+import widgets/toasts
+import ../../src/family { Summary }
+import ../../src/lessons { ListedLesson }
+import ../../src/makeups
+import ./family_layout { FamilyLayout }
+import ./parts { DateTile, LessonBadge }
+import ./wording
+
+view LessonsScreen(id: Text) at "/families/{id}" in FamilyLayout {
+  live summary = await Server.family.summary(id)
+  live upcoming = await Server.lessons.upcoming(id)
+  live openings = await Server.makeups.offered(id)
+
+  <title>"Lessons"</title>
+  <header>
+    <hgroup>
+      <h1>"Lessons"</h1>
+      <p>{wording.notice(@summary.notice_hours)}</p>
+    </hgroup>
+  </header>
+  <div class="with-aside">
+    <BalanceCard summary={@summary} opening_count={@openings.size}/>
+    <div class="stack">
+      if @upcoming.is_empty() { <p class="empty">"There are no lessons coming up."</p> }
+      for month in months_of(@upcoming) key "{month}" {
+        <h2>{locale.date(month.first_day(), :month_and_year)}</h2>
+        <ul class="list lessons">
+          for listed in @upcoming.filter(it => it.lesson.date.year_month() == month)
+              key listed.lesson.id {
+            <LessonRow listed={listed} time_zone={@summary.time_zone}/>
+          }
+        </ul>
+      }
+    </div>
+  </div>
+}
+
+fn months_of(upcoming: [ListedLesson]) -> List<YearMonth> {
+  var months = List<YearMonth>()
+  for month in upcoming.map(listed => listed.lesson.date.year_month()) {
+    if not months.has(month) { months.push(month) }
+  }
+
+  months
+}
+
+view BalanceCard(summary: Summary, opening_count: Int) {
+  <aside class="balance">
+    <div>
+      <h2>"Makeup balance"</h2>
+      <p><strong>"{summary.balance}"</strong>" minutes"</p>
+      if opening_count == 0 {
+        <small>"There are no openings just now."</small>
+      } else {
+        <a class="button" href="/families/{summary.id}/openings">
+          "See {opening_count.with_noun("opening", "openings")}"<Icon name={icons.arrow_right}/>
+        </a>
+      }
+    </div>
+    <div class="keyboard" aria-hidden="true"></div>
+  </aside>
+}
+
+view LessonRow(listed: ListedLesson, time_zone: Str) {
+  live lesson = listed.lesson
+
+  <li tabindex="-1" class.given-up={@lesson.status is not :booked or @lesson.is_canceled}>
+    <DateTile date={@lesson.date}/>
+    <div>
+      <p>
+        <strong>{listed.pupil}</strong>" "
+        <span class="times">{wording.span(@lesson.span)}</span>" "
+        <LessonBadge lesson={@lesson}/>
+      </p>
+      <small>{explanation(listed, time_zone)}</small>
+    </div>
+    <ChoiceButton listed={listed}/>
+  </li>
+}
+
+pub fn explanation(listed: ListedLesson, time_zone: Str) -> Text {
+  worth = wording.credit(listed.credit)
+  match listed.choice {
+    :release => "Release by {wording.moment(listed.deadline, time_zone)} to keep the minutes."
+    :release_late => "It's too late to get minutes for this one."
+    :cannot_reclaim(reason) => "{worth} It can't be reclaimed. {reason}"
+    :reclaim | :nothing => worth
+  }
+}
+
+pub view ChoiceButton(listed: ListedLesson) {
+  live decision = calls.deciding_on(listed.lesson)
+  live title = wording.lesson_title(listed)
+
+  fn release(is_late: Bool) {
+    minutes = listed.lesson.span.minutes()
+    detail = if is_late {
+      "It's too late to get any minutes for it, but the teacher will know, and another family can use the time."
+    } else {
+      "This adds {minutes} minutes to the balance, and offers the time to other families."
+    }
+
+    if await dialog.confirm(
+      "Release {@title}?",
+      detail: detail,
+      accept: "Release it",
+      decline: "Keep it",
+    ) {
+      await Server.lessons.release(@decision.seen, is_late)
+    }
+  }
+
+  fn reclaim() {
+    await Server.lessons.reclaim(@decision.seen)
+    toasts.show("{@title} is back on.", kind: :success)
+  }
+
+  match listed.choice {
+    :release | :release_late => <button
+      aria-label="Release {@title}"
+      on.click={await release(listed.choice is :release_late)}
+    >
+      "Release"
+    </button>
+    :reclaim => <button aria-label="Reclaim {@title}" on.click={await reclaim()}>
+      <Icon name={icons.undo_2}/>"Reclaim"
+    </button>
+    else => {}
+  }
+}
