@@ -38,6 +38,15 @@
 .times { margin-inline: 0.25rem; white-space: nowrap }
 .given-up .times { color: var(--muted-foreground); text-decoration: line-through }
 
+/* Openings */
+.openings { display: grid; grid-template-columns: repeat(auto-fill, minmax(15rem, 1fr)); gap: 1rem; padding: 0; list-style: none }
+.openings > li { display: grid; gap: 0.25rem }
+.openings .row { margin-top: 0.5rem }
+.placement { margin: 0 }
+.placement > div { border: 1px dashed var(--ink); border-radius: var(--radius); background: var(--tint) }
+.placement .is-makeup { display: grid; place-items: center; height: 3rem; overflow: hidden; border-radius: inherit; background: var(--tint); color: var(--ink); font-size: 0.8rem; line-height: 1.2; text-align: center }
+.placement figcaption { display: flex; justify-content: space-between; margin-top: 0.25rem; color: var(--muted-foreground); font-size: 0.8rem }
+
 /* The teacher's way round one family's screens */
 .family-bar { justify-content: space-between; padding: 0.5rem 0.5rem 0.5rem 1rem; border-radius: var(--radius); background: var(--muted) }
 .family-bar strong { font: 600 1.1rem var(--font-heading) }

@@ -1,5 +1,6 @@
 import tasks
-import server/scenarios { kill, start, wait }
+import test_tabs { css }
+import server/scenarios { becomes_true, kill, start, wait }
 import ./lesson { between, march }
 import ./lessons
 import ./main { play }
@@ -106,5 +107,74 @@ test "a makeup is paid for once, through crashes, a failing disk and a restart" 
     kill()
     start([])
     expect cy.balance() == 30 and spans_for(cy) == [between(1530, 1615)]
+  })
+}
+
+// ## Through the page
+
+test "a parent chooses a length and a start, and sees what's left" with test_tabs {
+  play(() => {
+    tab = spring_term.with_releases().cy.open_tab("/openings")
+    expect tab.texts(css(".openings :is(h2, p, .badge)"))
+      == ["Tue, Mar 9", "3:00 – 4:15 PM", "75 minutes"]
+    tab.click("Book on Tue, Mar 9 from 3:00 PM")
+    expect tab.is_visible("This spends 60 of your 60 minutes, and leaves 0.")
+    tab.type("Length", "15 minutes")
+    tab.type("Starts at", "4:00 PM")
+    tab.type("Length", "45 minutes")
+    expect tab.texts(css(".placement .is-makeup")) == ["3:30 – 4:15 PM"]
+    drawn = tab.attribute(css(".placement .is-makeup"), "style") else ""
+    expect drawn.contains("start: 40%") and drawn.contains("width: 60%")
+    expect tab.is_visible("This spends 45 of your 60 minutes, and leaves 15.")
+
+    tab.click("Book the makeup")
+    expect tab.texts(css(".openings p")) == ["3:00 – 3:30 PM"]
+      and tab.texts(css("hgroup strong")) == ["15 minutes"]
+    tab.click("Lessons")
+    expect tab.texts(css(".lessons p"))[1] == "Cleo 3:30 – 4:15 PM Makeup"
+  })
+}
+
+test "a family with no minutes sees the openings, but can't book" with test_tabs {
+  play(() => {
+    Cast { ann, bo, .. } = spring_term.begin()
+    bo.release(9)
+    expect ann.open_tab("/openings").is_disabled("Book on Tue, Mar 9 from 3:30 PM")
+    expect ann.book(9, between(1530, 1545)) fails e and e.message.ends_with("the family has 0.")
+  })
+}
+
+test "of two parents who choose one opening, the slower is told" with test_tabs {
+  play(() => {
+    Cast { bo, cy, .. } = spring_term.with_releases()
+    tab = cy.open_tab("/openings")
+    tab.click("Book on Tue, Mar 9 from 3:00 PM")
+    bo.book(9, between(1500, 1515))
+    expect becomes_true(5s, () => tab.has_text(css(".openings"), "3:15 – 4:15 PM"))
+    tab.click("Book the makeup")
+    expect tab.has_text(css("dialog"), not_open) and cy.balance() == 60
+  })
+}
+
+test "a makeup is booked once, whatever the network does" with test_tabs {
+  play(() => {
+    Cast { bo, .. } = spring_term.with_releases()
+    tab = bo.open_tab("/openings")
+    tab.click("Book on Tue, Mar 9 from 3:00 PM")
+    tab.set_network(each(:lost_request(1), :lost_reply(1), :repeat(5s)))
+    tab.click("Book the makeup")
+    wait(45s)
+    expect bo.balance() == 15 and tab.count(css("dialog")) == 0
+  })
+}
+
+test "a parent is warned when a makeup couldn't be released in time" with test_tabs {
+  play(() => {
+    Cast { cy, .. } = spring_term.with_releases()
+    hours = each(5, 7)  // The deadline is at 3:00 on the 8th.
+    wait(24h * 7 + 1h * hours)
+    tab = cy.open_tab("/openings")
+    tab.click("Book on Tue, Mar 9 from 3:00 PM")
+    expect tab.has_text(css("dialog"), "This is at short notice.") == (hours == 7)
   })
 }

@@ -26,6 +26,9 @@ pub view FamilyLayout(id: Text, children: view()) at "/families/{id}" in Shell {
 
 pub view FamilyLinks(id: Str) {
   <a href="/families/{id}" aria-current={current("")}><Icon name={icons.music}/>"Lessons"</a>
+  <a href="/families/{id}/openings" aria-current={current("openings")}>
+    <Icon name={icons.calendar_plus}/>"Openings"
+  </a>
 }
 
 fn current(screen: Str) -> Literal? {
