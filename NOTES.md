@@ -33,3 +33,4 @@ The minutes:
 - A released lesson that leaves the timetable, or moves to another day, takes its minutes with it, and the teacher is asked first. The change is refused if those minutes are spent, or if a makeup needs that time.
 - A lesson can be released after its deadline, which frees its time and earns nothing. The parent is told so first. A release at the very deadline is in time.
 - A makeup may be any length, anywhere in an opening, for any of the family's pupils, and can be booked until it starts. Releasing one follows the same notice as any lesson.
+- Brothers and sisters share one balance. The teacher owes a family that balance, plus the makeups that it has booked and she hasn't yet taught.

@@ -3,6 +3,7 @@
 import calls
 import server/backend { Staff, User }
 import server/private_rows { Private, Reader }
+import ./diary { Adjustment }
 import ./lesson { Lesson }
 import ./roles { Role }
 import ./state { Name, Profile, Profiles, State }
@@ -57,6 +58,15 @@ pub fn family_id_of_pupil(db: State, user: User, pupil_id: Str) -> Text {
 // Each with its id.
 pub fn Family.lessons(self, db: State) -> List<(Text, Lesson)> {
   db.diary.lessons.all_with_key(it => it.family, @id).to_list()
+}
+
+pub fn Family.adjustments(self, db: State) -> List<(Text, Adjustment)> {
+  db.diary.adjustments.all().under(@id).map(row => (row.key().1, row.value()))
+}
+
+pub fn Family.note(self, db: State, adjustment_id: Str) -> Text {
+  stored = db.notes.get(adjustment_id) else return ""
+  stored.read(@reader)?.text else ""
 }
 
 pub fn Family.pupil_name(self, db: State, pupil_id: Str) -> Name {

@@ -108,7 +108,10 @@ fn set_up_family(name: Str) -> Customer {
   Customer {
     people: [parent.client],
     staff: [teacher],
-    staff_only: ["/_calls/families/*", "/_calls/parents/*", "/_calls/pupils/*", "/_calls/studio/*"],
+    staff_only: [
+      "/_calls/families/*", "/_calls/minutes/adjust", "/_calls/parents/*", "/_calls/pupils/*",
+      "/_calls/studio/*",
+    ],
     refused: [(signed_out, "/_calls/account/me")],
   }
 }

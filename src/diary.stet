@@ -8,12 +8,17 @@ import ./lesson { Lesson }
 
 pub type Diary {
   pub readonly lessons: store.Table<Text, Lesson, store.InMemory, LessonIndexes> = store.Table(),
+  // by family and id
+  pub readonly adjustments: store.Table<(Text, Text), Adjustment> = store.Table(),
   pub readonly balances: store.Table<Text, Balance> = store.Table(),  // by family id
 }
 
 pub Diary is store.Tables
 
-pub data Balance { from_lessons: Int = 0 }
+pub data Adjustment { family_id: Text, date: Date, minutes: Int }
+
+// Each part is the sum of one table's rows.
+pub data Balance { from_lessons: Int = 0, adjusted: Int = 0 }
 
 pub data LessonIndexes { date: store.Index<Date>, family: store.Index<Text> }
 
@@ -30,7 +35,7 @@ pub type Obstacle = clashes_with(Lesson) | not_vacant | time_used_by(Lesson) | t
 
 pub fn Diary.new() -> Diary { Diary {} }
 
-pub fn Balance.minutes(self) -> Int { @from_lessons }
+pub fn Balance.minutes(self) -> Int { @from_lessons + @adjusted }
 
 pub fn Diary.balance(self, family_id: Str) -> Balance { @balances.get(family_id) else Balance {} }
 
@@ -59,6 +64,16 @@ pub fn Diary.set(edit self, id: Str, wanted: Lesson?) fails Obstacle {
 pub fn Diary.add(edit self, new_id: Str, lesson: Lesson) fails Obstacle {
   if @lessons.has(new_id) { panic("a new id is already in use") }
   @set(new_id, lesson)
+}
+
+pub fn Diary.adjust(edit self, new_id: Str, adjustment: Adjustment) fails Obstacle {
+  claim if (old self).is_sound() { @is_sound() }
+
+  var balance = @balance(adjustment.family_id)
+  balance.adjusted += adjustment.minutes
+  if balance.minutes() < 0 { fail Obstacle.too_few_minutes }
+  @adjustments.insert((adjustment.family_id, new_id), adjustment)
+  @balances.put(adjustment.family_id, balance)
 }
 
 fn Diary.add_credit(edit self, family_id: Str, minutes: Int) {

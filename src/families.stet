@@ -1,16 +1,39 @@
 // The teacher's list of families.
 import calls { Edit }
-import server/backend { Staff, Tx }
+import fields
+import server/backend { Now, Staff, Tx }
 import server/private_rows { Private }
 import ./access
+import ./minutes { Tally }
 import ./state { Name, Profile, State }
 
-pub data ListedFamily { key id: Text, name: Text }
+// The teacher owes a family its balance, and the makeups that are booked but not yet taught.
+pub data ListedFamily {
+  key id: Text,
+  name: Text,
+  pupils: Text,
+  has_parents: Bool,
+  balance: Int,
+  booked: Int,
+  owed: Int,
+}
 
-export query list(teacher: Staff, db: State) -> List<ListedFamily> {
-  db.families.all()
-    .keys()
-    .map(id => ListedFamily { id, name: access.any_family(db, teacher, id).name })
+pub ListedFamily is fields.Fields
+
+export query list(teacher: Staff, db: State, now: Now) -> List<ListedFamily> {
+  db.families.all().keys().map(id => {
+    family = access.any_family(db, teacher, id)
+    Tally { balance, booked, .. } = minutes.tally(db, family, now)
+    ListedFamily {
+      id,
+      name: family.name,
+      pupils: family.pupils(db).map(pupil => Text(pupil.name)).join(", "),
+      has_parents: not family.parents(db).is_empty(),
+      balance,
+      booked,
+      owed: balance + booked,
+    }
+  })
 }
 
 export mutation add(_: Staff, edit db: State, edit tx: Tx, name: Name) -> Text {

@@ -7,6 +7,7 @@ import ./families
 import ./family
 import ./lessons
 import ./makeups
+import ./minutes
 import ./parents
 import ./pupils
 import ./reset
@@ -26,6 +27,7 @@ pub fn add(edit router: backend.Router) {
   family.add_routes(edit router)
   lessons.add_routes(edit router)
   makeups.add_routes(edit router)
+  minutes.add_routes(edit router)
   parents.add_routes(edit router)
   pupils.add_routes(edit router)
   reset.add_routes(edit router)

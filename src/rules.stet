@@ -73,4 +73,12 @@ pub fn balances_add_up(before: Diary, after: Diary) -> Bool {
     totals_before: before.balances,
     total: balance => balance.from_lessons,
   )
+    and after.adjustments.totals_match(
+      before.adjustments,
+      key: adjustment => adjustment.family_id,
+      amount: adjustment => adjustment.minutes,
+      totals: after.balances,
+      totals_before: before.balances,
+      total: balance => balance.adjusted,
+    )
 }

@@ -26,6 +26,11 @@ pub ProfileIndexes is store.Indexes<Text, Private<Profile>> {
   fn add_keys(edit self, _id: Text, profile: Private<Profile>) { @family.add(profile.owner) }
 }
 
+pub type Reason = Text
+  where not it.is_blank() and it.char_count() <= 200, "Give a reason of up to 200 characters."
+
+pub data Note { text: Reason }
+
 pub type PeriodKind = term | time_off
 
 // The teacher works on each day that's in a term and isn't in any time off.
@@ -63,6 +68,7 @@ pub type State {
   pub pupils: Profiles = store.Table(),
   pub weekly_lessons: store.Table<Text, WeeklyLesson, store.InMemory, WeeklyIndexes> =
     store.Table(),
+  pub notes: store.Table<Text, Private<Note>> = store.Table(),  // by their adjustment's id
   pub diary: Diary = Diary(),
 }
 
@@ -89,7 +95,8 @@ pub State is saved_state.Stored {
 
   // This runs after every change, whatever made it. If a rule is broken, nothing is saved.
   fn rules(before: State, after: State, edit tx: saved_state.Tx) {
-    State { saved_settings, periods, families, parents, pupils, weekly_lessons, diary } = after
+    State { saved_settings, periods, families, parents, pupils, weekly_lessons, notes, diary } =
+      after
     is_teacher = tx.role >= Role.teacher.rank()
 
     is_set_up_as_before = saved_settings == before.saved_settings
@@ -101,6 +108,12 @@ pub State is saved_state.Stored {
     kept_set_up =
       tx.keeps_rule("only the teacher sets up the studio", is_teacher or is_set_up_as_before)
     proved require kept_set_up
+
+    is_unadjusted = diary.adjustments.all_changes(before.diary.adjustments, (_, _, _) => false)
+      and notes.all_changes(before.notes, (_, _, _) => false)
+    kept_adjustments =
+      tx.keeps_rule("only the teacher adjusts a balance", is_teacher or is_unadjusted)
+    proved require kept_adjustments
 
     own_family = before.parents.get(tx.user_id)?.owner
     is_own = rules.only_own_bookings(before.diary, diary, own_family)

@@ -1,6 +1,6 @@
 // These tests break each rule on purpose. The mutations never do, so nothing else would notice if a
 // rule were weakened or removed.
-import ./diary { force, force_credit }
+import ./diary { Adjustment, force, force_credit }
 import ./lesson { between, Lesson, makeup, march, Status, weekly }
 
 // On March 9, Ames has released 3:00 and Bell 3:30, and Ames has another lesson at 4:00. Ann is a
@@ -126,4 +126,11 @@ test "a parent can't change the past" {
   start = march(9).start_of_day() + 16h
   expect release_at(start - 1ms, :released_late) is none
   expect release_at(start, :released_late) == "a parent can't change the past"
+}
+
+test "only the teacher adjusts a balance" {
+  gift = Adjustment { family_id: "ames", date: march(1), minutes: 30 }
+  user_id = each("ann", "teacher")
+  broken = broken_rule(user_id, db => db.diary.adjust("gift", gift) catch _ { never })
+  expect broken == if user_id == "ann" { some("only the teacher adjusts a balance") } else { none }
 }

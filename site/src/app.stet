@@ -7,6 +7,7 @@ import ./layout { Lobby, Shell }
 import ./account_screen
 import ./families_screen
 import ./lessons_screen
+import ./minutes_screen
 import ./openings_screen
 import ./people_screen
 import ./reset_screens

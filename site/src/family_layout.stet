@@ -29,6 +29,9 @@ pub view FamilyLinks(id: Str) {
   <a href="/families/{id}/openings" aria-current={current("openings")}>
     <Icon name={icons.calendar_plus}/>"Openings"
   </a>
+  <a href="/families/{id}/minutes" aria-current={current("minutes")}>
+    <Icon name={icons.hourglass}/>"Minutes"
+  </a>
 }
 
 fn current(screen: Str) -> Literal? {

@@ -11,6 +11,11 @@ import ./wording
 // the div.
 pub view Field(label: Str, ...input) {<div><label>{label} <input .../></label></div>}
 
+// Goes in a `<dl class="stats">`.
+pub view MinutesStat(label: Str, minutes: Int) {
+  <div><dt>{label}</dt><dd>"{minutes} "<small>"min"</small></dd></div>
+}
+
 pub view DateTile(date: Date) {
   <time class="date-tile" datetime="{date}">
     <span>{locale.date(date, :short_weekday)}</span>" "<b>"{date.day}"</b>
