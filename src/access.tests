@@ -110,7 +110,7 @@ fn set_up_family(name: Str) -> Customer {
     staff: [teacher],
     staff_only: [
       "/_calls/families/*", "/_calls/minutes/adjust", "/_calls/parents/*", "/_calls/pupils/*",
-      "/_calls/studio/*",
+      "/_calls/studio/*", "/_calls/week/*",
     ],
     refused: [(signed_out, "/_calls/account/me")],
   }

@@ -20,12 +20,17 @@ pub data Adjustment { family_id: Text, date: Date, minutes: Int }
 // Each part is the sum of one table's rows.
 pub data Balance { from_lessons: Int = 0, adjusted: Int = 0 }
 
-pub data LessonIndexes { date: store.Index<Date>, family: store.Index<Text> }
+pub data LessonIndexes {
+  date: store.Index<Date>,
+  family: store.Index<Text>,
+  changed: store.Index<Moment>,
+}
 
 pub LessonIndexes is store.Indexes<Text, Lesson> {
   fn add_keys(edit self, _id: Text, lesson: Lesson) {
     @date.add(lesson.date)
     @family.add(lesson.family_id)
+    if lesson.changed_at is some(at) { @changed.add(at) }
   }
 }
 

@@ -32,6 +32,9 @@ pub fn Lesson.is_vacancy(self) -> Bool {
 
 pub fn Lesson.is_booked_makeup(self) -> Bool { @kind is :makeup and @is_taught() }
 
+// Lists leave these out, since it's as if they had never been booked.
+pub fn Lesson.is_makeup_given_back(self) -> Bool { @kind is :makeup and @status is :released }
+
 // What it adds to its family's balance, in minutes.
 pub fn Lesson.credit(self) -> Int {
   spec minutes = @span.end - @span.start

@@ -30,7 +30,7 @@ pub data ListedLesson {
   choice: Choice,
 }
 
-// The lessons that haven't started, in order. That leaves out makeups that were given back.
+// The lessons that haven't started, in order.
 export query upcoming(user: User, db: State, now: Now, family_id: Text) -> List<ListedLesson> {
   family = access.family(db, user, family_id)
   settings = db.settings()
@@ -38,7 +38,7 @@ export query upcoming(user: User, db: State, now: Now, family_id: Text) -> List<
   var found = List<ListedLesson>()
   for (id, saved) in family.lessons(db) {
     if saved.date < today or settings.has_started(saved, now) { continue }
-    if saved.kind is :makeup and saved.status is :released { continue }
+    if saved.is_makeup_given_back() { continue }
     found.push(listed(db, family, id, saved, now))
   }
 

@@ -13,6 +13,7 @@ import ./pupils
 import ./reset
 import ./state { database }
 import ./studio
+import ./week
 
 pub fn config() -> http.Config {
   http.Config {
@@ -32,6 +33,7 @@ pub fn add(edit router: backend.Router) {
   pupils.add_routes(edit router)
   reset.add_routes(edit router)
   studio.add_routes(edit router)
+  week.add_routes(edit router)
   backend.add_sign_out(edit router, database)
   router.background(() => account_mail.send_links(database))
 }

@@ -13,6 +13,7 @@ import ./people_screen
 import ./reset_screens
 import ./sign_in { SignInForm }
 import ./term_screen
+import ./week_screen
 
 const config = site.Config {}
 
@@ -24,7 +25,7 @@ view Home() at "/" in Shell {
     if @me.family_id is some(id) {
       router.replace("/families/{id}")
     } else {
-      router.replace("/families")
+      router.replace("/week")
     }
   }
 }

@@ -45,6 +45,9 @@ pub view Shell(children: view()) in Layout {
         if @me.family_id is some(id) {
           <FamilyLinks id={id}/>
         } else {
+          <a href="/week" aria-current={if @path.first() == "week" { "page" }}>
+            <Icon name={icons.calendar_days}/>"Week"
+          </a>
           <a href="/families" aria-current={if @path.first() == "families" { "page" }}>
             <Icon name={icons.users}/>"Families"
           </a>

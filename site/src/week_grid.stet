@@ -1,0 +1,126 @@
+// Draws a week, with a column for each day. On a phone the same markup is a list.
+import locale
+import ../../share/times { Span }
+import ../../src/week { Appointment, Day, Week }
+import ./lesson_dialog { LessonDialog }
+import ./wording
+
+// It's an opening if it has no appointment.
+data Block { span: Span, appointment: Appointment? }
+
+pub view WeekGrid(shown: Week) {
+  live appointments = shown.days.flat_map(day => day.appointments)
+  live hours = hours_in_use(@appointments)
+  var open_id: Text? = none
+
+  if @appointments.is_empty() {
+    <p class="empty">
+      "There are no lessons this week."
+      if shown.days.filter_map(day => day.time_off).first() is some(name) { " ({name})" }
+    </p>
+  } else {
+    <div class="week" style.--hours="{@hours.size}">
+      <div class="hours" aria-hidden="true">
+        for i, hour in @hours key hour {
+          <span class.after-gap={i > 0 and not @hours.has(hour - 1)}>
+            {wording.clock(hour * 60)}
+          </span>
+        }
+      </div>
+      for day in shown.days.filter(is_worth_showing) key "{day.date}" {
+        <DayColumn
+          day={day}
+          hours={@hours}
+          is_today={day.date == shown.today}
+          on.open={@open_id = value}
+        />
+      }
+    </div>
+  }
+  if @appointments.first_where(it => it.listed.lesson.id == @open_id) is some(appointment) {
+    <LessonDialog appointment={appointment} time_zone={shown.time_zone} on.close={@open_id = none}/>
+  }
+}
+
+fn is_worth_showing(day: Day) -> Bool { day.date.weekday() <= 5 or not day.appointments.is_empty() }
+
+// The others are left out, so that Saturday mornings don't put a long blank above the afternoons.
+fn hours_in_use(appointments: [Appointment]) -> List<Int> {
+  List.filled_by(24, hour => hour).filter(hour => {
+    appointments.any(it => it.listed.lesson.span.overlaps(Span {
+      start: hour * 60,
+      end: hour * 60 + 60,
+    }))
+  })
+}
+
+// How far down the column a time is drawn, in minutes.
+fn offset(hours: [Int], minute: Int) -> Int {
+  hours.count(hour => hour < minute / 60) * 60 + minute % 60
+}
+
+fn is_taught(appointment: Appointment) -> Bool {
+  wording.standing(appointment.listed.lesson) is :weekly | :makeup
+}
+
+fn blocks(day: Day) -> List<Block> {
+  taught = day.appointments.filter(is_taught)
+    .map(it => Block { span: it.listed.lesson.span, appointment: it })
+  open = day.openings.map(span => Block { span, appointment: none })
+  (taught + open).sorted_by(block => block.span.start)
+}
+
+view DayColumn(day: Day, hours: [Int], is_today: Bool, on.open: Text) {
+  <div class="day" role="group" aria-label={wording.day(day.date)}>
+    <div class="day-title">
+      <h2 aria-current={if is_today { "date" }}>
+        {locale.date(day.date, :short_weekday)}" "<b>"{day.date.day}"</b>
+      </h2>
+    </div>
+    <div class="track">
+      if day.time_off is some(name) { <p class="time-off">{name}</p> }
+      for block in blocks(day) key block.span.start {
+        <div
+          class="slot"
+          class.brief={block.span.minutes() < 25}
+          style.--from="{offset(hours, block.span.start)}"
+          style.--minutes="{block.span.minutes()}"
+        >
+          if block.appointment is some(appointment) {
+            standing = wording.standing(appointment.listed.lesson)
+            <button
+              class="plain is-{standing.name}"
+              aria-label={wording.lesson_title(appointment.listed)}
+              on.click={on.open(appointment.listed.lesson.id)}
+            >
+              <b>
+                {appointment.listed.pupil} if standing is :makeup { " · makeup" }
+              </b>" "
+              <small>{wording.span(block.span)}</small>
+            </button>
+          } else {
+            <p class="is-open">
+              <b>"{block.span.minutes()} min open"</b>" "<small>{wording.span(block.span)}</small>
+            </p>
+          }
+        </div>
+      }
+    </div>
+    <Absences absent={day.appointments.filter(it => not is_taught(it))} on.open={on.open(value)}/>
+  </div>
+}
+
+view Absences(absent: [Appointment], on.open: Text) {
+  <div class="absences">
+    for appointment in absent key appointment.listed.lesson.id {
+      listed = appointment.listed
+      <button
+        class="plain badge is-{wording.standing(listed.lesson).name}"
+        aria-label={wording.lesson_title(listed)}
+        on.click={on.open(listed.lesson.id)}
+      >
+        "{listed.pupil} {if listed.lesson.is_canceled { "canceled" } else { "away" }}"
+      </button>
+    }
+  </div>
+}

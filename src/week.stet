@@ -1,0 +1,73 @@
+// The teacher's week.
+import time { Date }
+import server/backend { Now, Staff }
+import ../share/times { Span }
+import ./access
+import ./lesson { Lesson }
+import ./lessons { ListedLesson }
+import ./makeups
+import ./state { PeriodKind, State }
+
+pub data Appointment { listed: ListedLesson, family_id: Text, family: Text }
+
+// `time_off` is the name of a break that the day is in.
+pub data Day { date: Date, time_off: Text?, appointments: List<Appointment>, openings: List<Span> }
+
+pub data Week { monday: Date, today: Date, time_zone: Text, term: Text?, days: List<Day> }
+
+pub data News { at: Moment, listed: ListedLesson }
+
+const most_news = 6
+
+// The week that has this date in it, or else today.
+export query around(teacher: Staff, db: State, now: Now, date: Date?) -> Week {
+  today = db.settings().today(now)
+  monday = (date else today).monday()
+  dates = monday.through(monday.plus_days(6) else monday)
+  Week {
+    monday,
+    today,
+    time_zone: db.settings().time_zone,
+    term: dates.filter_map(it => period_name(db, :term, it)).first(),
+    days: dates.map(it => day(db, teacher, it, now)),
+  }
+}
+
+// The lessons that have changed most recently.
+export query news(teacher: Staff, db: State, now: Now) -> List<News> {
+  var latest = List<News>()
+  for row in db.diary.lessons.all_by(it => it.changed).reversed().limit(most_news) {
+    latest.push(News {
+      at: row.walk_key(),
+      listed: appointment(db, teacher, row.key(), row.value(), now).listed,
+    })
+  }
+
+  latest
+}
+
+fn day(db: State, teacher: Staff, date: Date, now: Moment) -> Day {
+  rows = db.diary.lessons.all_with_key(it => it.date, date).to_list()
+  Day {
+    date,
+    time_off: period_name(db, :time_off, date),
+    appointments: rows
+      .filter(((_, lesson)) => not lesson.is_makeup_given_back())
+      .map(((id, lesson)) => appointment(db, teacher, id, lesson, now))
+      .sorted_by(it => it.listed.lesson.span.start),
+    openings: makeups.still_open(db, date, "", now),
+  }
+}
+
+fn appointment(db: State, teacher: Staff, id: Str, lesson: Lesson, now: Moment) -> Appointment {
+  family = access.any_family(db, teacher, lesson.family_id)
+  Appointment {
+    listed: lessons.listed(db, family, id, lesson, now),
+    family_id: family.id,
+    family: family.name,
+  }
+}
+
+fn period_name(db: State, kind: PeriodKind, date: Date) -> Text? {
+  db.periods.all().values().first_where(period => period.kind == kind and period.has(date))?.name
+}
