@@ -3,8 +3,10 @@ import server/backend
 import server/http
 import ./account
 import ./account_mail
+import ./cancellations
 import ./families
 import ./family
+import ./lesson_mail
 import ./lessons
 import ./makeups
 import ./minutes
@@ -24,6 +26,7 @@ pub fn config() -> http.Config {
 // A file's add_routes serves its queries and mutations.
 pub fn add(edit router: backend.Router) {
   account.add_routes(edit router)
+  cancellations.add_routes(edit router)
   families.add_routes(edit router)
   family.add_routes(edit router)
   lessons.add_routes(edit router)
@@ -36,6 +39,7 @@ pub fn add(edit router: backend.Router) {
   week.add_routes(edit router)
   backend.add_sign_out(edit router, database)
   router.background(() => account_mail.send_links(database))
+  router.background(() => lesson_mail.send_queued())
 }
 
 // Says who sent each request.

@@ -1,6 +1,9 @@
 // Draws a week, with a column for each day. On a phone the same markup is a list.
+import icons { Icon }
 import locale
+import widgets/dialog
 import ../../share/times { Span }
+import ../../src/cancellations
 import ../../src/week { Appointment, Day, Week }
 import ./lesson_dialog { LessonDialog }
 import ./wording
@@ -76,6 +79,7 @@ view DayColumn(day: Day, hours: [Int], is_today: Bool, on.open: Text) {
       <h2 aria-current={if is_today { "date" }}>
         {locale.date(day.date, :short_weekday)}" "<b>"{day.date.day}"</b>
       </h2>
+      if day.appointments.any(it => it.listed.choice is not :nothing) { <DayOffButton day={day}/> }
     </div>
     <div class="track">
       if day.time_off is some(name) { <p class="time-off">{name}</p> }
@@ -108,6 +112,30 @@ view DayColumn(day: Day, hours: [Int], is_today: Bool, on.open: Text) {
     </div>
     <Absences absent={day.appointments.filter(it => not is_taught(it))} on.open={on.open(value)}/>
   </div>
+}
+
+view DayOffButton(day: Day) {
+  fn cancel() {
+    detail = "Everyone who's still to come gets their minutes, and an email. No makeups can be booked that day."
+    if await dialog.confirm(
+      "Cancel {wording.day(day.date)}?",
+      detail: detail,
+      accept: "Cancel the lessons",
+      decline: "Keep them",
+      is_destructive: true,
+    ) {
+      await Server.cancellations.cancel_day(day.date)
+    }
+  }
+
+  <button
+    class="ghost icon small muted"
+    aria-label="Cancel {wording.day(day.date)}"
+    data-tip="Cancel this day"
+    on.click={await cancel()}
+  >
+    <Icon name={icons.calendar_off}/>
+  </button>
 }
 
 view Absences(absent: [Appointment], on.open: Text) {

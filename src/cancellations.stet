@@ -1,0 +1,71 @@
+// What only the teacher may do to a lesson. She may do these to one that has passed too, since
+// illness doesn't wait for anyone to get to a keyboard.
+import calls { Seen }
+import time { Date }
+import server/backend { Staff, Tx, User }
+import ./diary { Obstacle }
+import ./lesson { Lesson }
+import ./lesson_mail
+import ./lessons { ShownLesson }
+import ./state { State }
+
+// The family gets the lesson's minutes, and its time isn't offered to anyone.
+export mutation cancel(teacher: Staff, edit db: State, edit tx: Tx, seen: Seen<ShownLesson>) {
+  set_canceled(
+    edit db,
+    edit tx,
+    seen.value.id,
+    lessons.as_seen(db, User.of_staff(teacher), seen),
+    true,
+  )
+}
+
+export mutation restore(teacher: Staff, edit db: State, edit tx: Tx, seen: Seen<ShownLesson>) {
+  set_canceled(
+    edit db,
+    edit tx,
+    seen.value.id,
+    lessons.as_seen(db, User.of_staff(teacher), seen),
+    false,
+  )
+}
+
+// Cancels whichever of the day's lessons haven't started. Makeups go first, since a vacancy can't
+// be withdrawn from under one.
+export mutation cancel_day(_: Staff, edit db: State, edit tx: Tx, date: Date) {
+  rows = db.diary.lessons.all_with_key(it => it.date, date).to_list()
+  left = rows.filter(
+    ((_, lesson)) => not lesson.is_canceled and not db.settings().has_started(lesson, tx.now)
+  )
+  if left.is_empty() {
+    fail calls.invalid("That day has no lessons left to cancel.")
+  }
+
+  for (id, lesson) in left.sorted_by(row => row.1.kind is :weekly) {
+    set_canceled(edit db, edit tx, id, lesson, true)
+  }
+}
+
+// Treats a late release as if it had been in time.
+export mutation waive_notice(teacher: Staff, edit db: State, edit tx: Tx, seen: Seen<ShownLesson>) {
+  saved = lessons.as_seen(db, User.of_staff(teacher), seen)
+  if saved.status is not :released_late { fail calls.invalid("That lesson wasn't released late.") }
+  lessons.save(edit db, seen.value.id, Lesson { ..saved, status: :released, changed_at: tx.now })
+}
+
+fn set_canceled(edit db: State, edit tx: Tx, id: Str, saved: Lesson, is_canceled: Bool) {
+  changed = Lesson { ..saved, is_canceled, changed_at: tx.now }
+  db.diary.set(id, changed) catch obstacle { fail calls.invalid(explain(obstacle)) }
+  if changed.is_taught() != saved.is_taught() {
+    lesson_mail.tell_family(db, edit tx, id, saved.family_id)
+  }
+}
+
+fn explain(obstacle: Obstacle) -> Text {
+  match obstacle {
+    :time_used_by(makeup) => "The makeup on {makeup.when()} needs that time. Cancel it first."
+    :clashes_with(other) => "There's now another lesson on {other.when()}."
+    :not_vacant => "That makeup's opening has gone, so it can't be put back."
+    :too_few_minutes => "The family has spent those minutes, so that lesson can't be put back."
+  }
+}

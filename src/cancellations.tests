@@ -1,0 +1,84 @@
+import test_tabs { css, role }
+import server/scenarios { becomes_true, Checkpoint, checkpoint, last_as_reply, wait }
+import ./lesson { between, march }
+import ./main { play }
+import ./makeups
+import ./spring_term { Cast }
+
+with scenarios
+
+fn was_mailed(name: Str, since: Checkpoint, words: Str) -> Bool {
+  to_them: Text = "MAIL {name}@example.com"
+  becomes_true(20s, () => not since.outgoing_calls(to_them).is_empty())
+    and last_as_reply(since.outgoing_calls(to_them)).contains(words)
+}
+
+test "a day off refunds its makeups, closes its openings, and tells who was coming" with test_tabs {
+  play(() => {
+    Cast { teacher, ann, bo, cy } = spring_term.with_releases()
+    ann.reclaim(9)
+    cy.book(9, between(1530, 1600))
+    (tab, since) = (teacher.open_tab("/week?date=2027-03-09"), checkpoint())
+    tab.click("Cancel Tue, Mar 9")
+    tab.click("Cancel the lessons")
+    expect (ann.balance(), bo.balance(), cy.balance()) == (30, 45, 60)
+    expect tab.texts(css(".absences button")) == ["Ada canceled", "Ben canceled", "Cleo canceled"]
+    expect cy.client.send(Server.makeups.offered(cy.family_id)).is_empty()
+    expect cy.book(9, between(1530, 1600)) fails _
+    expect ann.reclaim(9) fails e and e.message == "The teacher has canceled that lesson."
+    expect was_mailed("ann", since, "Tue, Mar 9 at 3:00 PM is canceled")
+    expect was_mailed("cy", since, "Tue, Mar 9 at 3:30 PM is canceled")
+    expect not was_mailed("bo", since, "")
+  })
+}
+
+test "canceling the rest of today leaves the lessons that have been given" {
+  play(() => {
+    Cast { teacher, ann, bo, .. } = spring_term.begin()
+    wait(30h + 20m)
+    teacher.send(Server.cancellations.cancel_day(march(2)))
+    expect (ann.balance(), bo.balance()) == (0, 45)
+  })
+}
+
+test "undoing a cancellation brings back what the family had said" with test_tabs {
+  play(() => {
+    Cast { teacher, ann, .. } = spring_term.with_releases()
+    for day in [2, 9] { teacher.send(Server.cancellations.cancel(ann.lesson(day))) }
+    wait(1m)
+    (tab, since) = (teacher.open_tab("/week"), checkpoint())
+    tab.click(role(:button, "Ada's lesson on Tue, Mar 2"))
+    tab.click("Undo")
+    teacher.send(Server.cancellations.restore(ann.lesson(9)))
+    expect ann.lesson(9).value.status is :released and ann.balance() == 30
+    expect was_mailed("ann", since, "Tue, Mar 2 at 3:00 PM is back on")
+  })
+}
+
+test "the teacher can't strand a makeup, or take back minutes that are spent" {
+  play(() => {
+    Cast { teacher, ann, cy, .. } = spring_term.begin()
+    cy.release(10)
+    teacher.send(Server.cancellations.cancel(ann.lesson(9)))
+    ann.book(10, between(1600, 1630))
+    expect teacher.send(Server.cancellations.cancel(cy.lesson(10))) fails e
+      and e.message.ends_with("Cancel it first.")
+    expect teacher.send(Server.cancellations.restore(ann.lesson(9))) fails e
+      and e.message.starts_with("The family has spent those minutes")
+  })
+}
+
+test "only the teacher waives the notice, and she may do it afterward" with test_tabs {
+  play(() => {
+    Cast { teacher, ann, .. } = spring_term.begin()
+    wait(24h)
+    ann.client.send(Server.lessons.release(ann.lesson(2), true))
+    expect ann.client.send(Server.cancellations.waive_notice(ann.lesson(2))) fails e
+      and e.kind is :forbidden
+    wait(24h)
+    tab = teacher.open_tab("/week")
+    tab.click(role(:button, "Ada's lesson on Tue, Mar 2"))
+    tab.click("Waive the notice")
+    expect ann.balance() == 30
+  })
+}
