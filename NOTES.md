@@ -35,3 +35,4 @@ The minutes:
 - A makeup may be any length, anywhere in an opening, for any of the family's pupils, and can be booked until it starts. Releasing one follows the same notice as any lesson.
 - Brothers and sisters share one balance. The teacher owes a family that balance, plus the makeups that it has booked and she hasn't yet taught.
 - When the teacher cancels a lesson, even one that has passed, the family gets its minutes and the time isn't offered. Parents who were coming are emailed, and again if she undoes it. No other change to a lesson sends mail.
+- Removing a pupil or a family deletes their names and their coming lessons, and is refused while they have a makeup to come. A family's accounts and balance go with it. Past lessons stay in the teacher's calendar, as "Former pupil".

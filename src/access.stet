@@ -13,6 +13,8 @@ pub check Family { pub readonly id: Text, pub readonly name: Name, reader: Reade
 
 pub data Person { key id: Text, name: Name }
 
+pub const former_pupil = "Former pupil"
+
 pub fn is_teacher(user: User) -> Bool { user.role >= Role.teacher.rank() }
 
 pub fn own_family_id(db: State, user: User) -> Text? { db.parents.get(user.id)?.owner }
@@ -73,7 +75,7 @@ pub fn Family.pupil_name(self, db: State, pupil_id: Str) -> Name {
   if db.pupils.get(pupil_id) is some(stored) and @name_in(stored) is some(name) {
     name
   } else {
-    "Former pupil"
+    former_pupil
   }
 }
 

@@ -109,8 +109,9 @@ fn set_up_family(name: Str) -> Customer {
     people: [parent.client],
     staff: [teacher],
     staff_only: [
-      "/_calls/cancellations/*", "/_calls/families/*", "/_calls/minutes/adjust",
-      "/_calls/parents/*", "/_calls/pupils/*", "/_calls/studio/*", "/_calls/week/*",
+      "/_calls/cancellations/*", "/_calls/families/*", "/_calls/leaving/*",
+      "/_calls/minutes/adjust", "/_calls/parents/*", "/_calls/pupils/*", "/_calls/studio/*",
+      "/_calls/week/*",
     ],
     refused: [(signed_out, "/_calls/account/me")],
   }

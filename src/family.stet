@@ -1,11 +1,11 @@
 // What a family sees of its own affairs. The teacher may ask for any family's.
 import server/backend { User }
 import ./access { Person }
-import ./state { State }
+import ./state { Name, State }
 
 pub data Summary {
   id: Text,
-  name: Text,
+  name: Name,
   pupils: List<Person>,
   balance: Int,
   notice_hours: Int,

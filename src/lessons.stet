@@ -3,7 +3,7 @@ import calls { Seen }
 import time { Date }
 import server/backend { Now, Tx, User }
 import ../share/times { Span }
-import ./access { Family }
+import ./access
 import ./diary { Obstacle }
 import ./lesson { Kind, Lesson, Status }
 import ./state { State }
@@ -39,7 +39,7 @@ export query upcoming(user: User, db: State, now: Now, family_id: Text) -> List<
   for (id, saved) in family.lessons(db) {
     if saved.date < today or settings.has_started(saved, now) { continue }
     if saved.is_makeup_given_back() { continue }
-    found.push(listed(db, family, id, saved, now))
+    found.push(listed(db, id, saved, family.pupil_name(db, saved.pupil_id), now))
   }
 
   found.sorted_by(it => (it.lesson.date, it.lesson.span.start))
@@ -104,10 +104,10 @@ fn reason(obstacle: Obstacle) -> Text {
   }
 }
 
-pub fn listed(db: State, family: Family, id: Str, saved: Lesson, now: Moment) -> ListedLesson {
+pub fn listed(db: State, id: Str, saved: Lesson, pupil: Str, now: Moment) -> ListedLesson {
   ListedLesson {
     lesson: shown(id, saved),
-    pupil: family.pupil_name(db, saved.pupil_id),
+    pupil,
     credit: saved.credit(),
     deadline: db.settings().deadline(saved),
     choice: choice(db, id, saved, now),

@@ -6,6 +6,7 @@ import ./account_mail
 import ./cancellations
 import ./families
 import ./family
+import ./leaving
 import ./lesson_mail
 import ./lessons
 import ./makeups
@@ -29,6 +30,7 @@ pub fn add(edit router: backend.Router) {
   cancellations.add_routes(edit router)
   families.add_routes(edit router)
   family.add_routes(edit router)
+  leaving.add_routes(edit router)
   lessons.add_routes(edit router)
   makeups.add_routes(edit router)
   minutes.add_routes(edit router)

@@ -2,13 +2,14 @@
 import time { Date }
 import server/backend { Now, Staff }
 import ../share/times { Span }
-import ./access
+import ./access { Person }
 import ./lesson { Lesson }
 import ./lessons { ListedLesson }
 import ./makeups
 import ./state { PeriodKind, State }
 
-pub data Appointment { listed: ListedLesson, family_id: Text, family: Text }
+// `family` is none if it has left.
+pub data Appointment { listed: ListedLesson, family: Person? }
 
 // `time_off` is the name of a break that the day is in.
 pub data Day { date: Date, time_off: Text?, appointments: List<Appointment>, openings: List<Span> }
@@ -60,11 +61,17 @@ fn day(db: State, teacher: Staff, date: Date, now: Moment) -> Day {
 }
 
 fn appointment(db: State, teacher: Staff, id: Str, lesson: Lesson, now: Moment) -> Appointment {
+  if not db.families.has(lesson.family_id) {
+    return Appointment {
+      listed: lessons.listed(db, id, lesson, access.former_pupil, now),
+      family: none,
+    }
+  }
+
   family = access.any_family(db, teacher, lesson.family_id)
   Appointment {
-    listed: lessons.listed(db, family, id, lesson, now),
-    family_id: family.id,
-    family: family.name,
+    listed: lessons.listed(db, id, lesson, family.pupil_name(db, lesson.pupil_id), now),
+    family: Person { id: family.id, name: family.name },
   }
 }
 

@@ -14,7 +14,9 @@ pub view LessonDialog(appointment: Appointment, time_zone: Str, on.close) {
   <TitledDialog title={wording.lesson_title(@listed)} on.close={on.close()}>
     <p class="row">
       <span>{wording.span(@listed.lesson.span)}</span>
-      <a href="/families/{appointment.family_id}">"{appointment.family} family"</a>
+      if appointment.family is some(family) {
+        <a href="/families/{family.id}">"{family.name} family"</a>
+      }
       <LessonBadge lesson={@listed.lesson}/>
     </p>
     <ul class="list">

@@ -2,15 +2,20 @@
 import calls
 import icons { Icon }
 import locale
+import router
 import widgets/dialog
+import ../../src/family { Summary }
+import ../../src/leaving
 import ../../src/parents
 import ../../src/pupils { ListedWeekly, Pupil, WeeklyTime }
 import ./family_layout { FamilyLayout }
+import ./name_menu { NameMenu }
 import ./parent_list { ParentList }
 import ./weekly_forms { NewPupil, NewWeekly, WeeklyEditor }
 import ./wording
 
 view PeopleScreen(id: Text) at "/families/{id}/people" in FamilyLayout {
+  live summary = await Server.family.summary(id)
   live listed = await Server.pupils.list(id)
   live accounts = await Server.parents.list(id)
   var is_adding = false
@@ -18,6 +23,7 @@ view PeopleScreen(id: Text) at "/families/{id}/people" in FamilyLayout {
   <title>"Pupils and parents"</title>
   <header>
     <h1>"Pupils and parents"</h1>
+    <FamilyMenu summary={@summary}/>
   </header>
   <div class="columns">
     <section>
@@ -37,8 +43,44 @@ view PeopleScreen(id: Text) at "/families/{id}/people" in FamilyLayout {
   if @is_adding { <NewPupil family_id={id} on.close={@is_adding = false}/> }
 }
 
+view FamilyMenu(summary: Summary) {
+  live decision = calls.deciding_on(summary.balance)
+
+  action remove() {
+    skip if running
+
+    detail = "Their names, their accounts and their coming lessons are deleted, and their balance of {summary.balance} minutes is written off."
+    if await dialog.confirm(
+      "Remove the {summary.name} family?",
+      detail: detail,
+      accept: "Remove",
+      is_destructive: true,
+    ) {
+      await Server.leaving.remove_family(summary.id, @decision.seen)
+      router.replace("/families")
+    }
+  }
+
+  <NameMenu kind={:family} id={summary.id} name={summary.name} on.remove={remove()}/>
+}
+
 view PupilCard(pupil: Pupil) {
   var is_adding = false
+
+  action remove() {
+    skip if running
+
+    detail =
+      "Their coming lessons go, with any minutes that those have earned. The family keeps the rest."
+    if await dialog.confirm(
+      "Remove {pupil.name}?",
+      detail: detail,
+      accept: "Remove",
+      is_destructive: true,
+    ) {
+      await Server.leaving.remove_pupil(pupil.id)
+    }
+  }
 
   <article class="card pupil">
     <div class="row">
@@ -50,6 +92,7 @@ view PupilCard(pupil: Pupil) {
       >
         <Icon name={icons.plus}/>"Weekly lesson"
       </button>
+      <NameMenu kind={:pupil} id={pupil.id} name={pupil.name} on.remove={remove()}/>
     </div>
     <ul class="list">
       for weekly in pupil.weekly_lessons { <WeeklyRow name={pupil.name} weekly={weekly}/> }
