@@ -36,3 +36,4 @@ The minutes:
 - Brothers and sisters share one balance. The teacher owes a family that balance, plus the makeups that it has booked and she hasn't yet taught.
 - When the teacher cancels a lesson, even one that has passed, the family gets its minutes and the time isn't offered. Parents who were coming are emailed, and again if she undoes it. No other change to a lesson sends mail.
 - Removing a pupil or a family deletes their names and their coming lessons, and is refused while they have a makeup to come. A family's accounts and balance go with it. Past lessons stay in the teacher's calendar, as "Former pupil".
+- The sample studio only goes into an empty one. Clearing it erases everything but the notice and the time zone.

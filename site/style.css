@@ -56,6 +56,10 @@
 .family-bar a[aria-current] { color: var(--primary-text); font-weight: 600 }
 @media (max-width: 40rem) { .family-bar svg { display: none } }
 
+/* Getting started */
+.welcome { width: 100%; max-width: 34rem; margin-inline: auto }
+.sample-banner { padding: 0.4rem 0.4rem 0.4rem 1rem; border: 1px dashed var(--muted-foreground); border-radius: var(--radius); font-size: 0.9rem }
+
 /* Forms */
 .pair { display: grid; grid-template-columns: repeat(auto-fit, minmax(8rem, 1fr)); gap: 1rem; align-items: start }
 .short-form { max-width: 28rem }

@@ -110,8 +110,8 @@ fn set_up_family(name: Str) -> Customer {
     staff: [teacher],
     staff_only: [
       "/_calls/cancellations/*", "/_calls/families/*", "/_calls/leaving/*",
-      "/_calls/minutes/adjust", "/_calls/parents/*", "/_calls/pupils/*", "/_calls/studio/*",
-      "/_calls/week/*",
+      "/_calls/minutes/adjust", "/_calls/parents/*", "/_calls/pupils/*", "/_calls/sample/*",
+      "/_calls/studio/*", "/_calls/week/*",
     ],
     refused: [(signed_out, "/_calls/account/me")],
   }

@@ -74,11 +74,38 @@ pub fn Diary.add(edit self, new_id: Str, lesson: Lesson) fails Obstacle {
 pub fn Diary.adjust(edit self, new_id: Str, adjustment: Adjustment) fails Obstacle {
   claim if (old self).is_sound() { @is_sound() }
 
-  var balance = @balance(adjustment.family_id)
-  balance.adjusted += adjustment.minutes
-  if balance.minutes() < 0 { fail Obstacle.too_few_minutes }
+  @add_adjusted(adjustment.family_id, adjustment.minutes)
   @adjustments.insert((adjustment.family_id, new_id), adjustment)
-  @balances.put(adjustment.family_id, balance)
+}
+
+// Removes whatever spends minutes before whatever earns them, so that each step keeps the rules.
+pub fn Diary.erase(edit self) fails Obstacle {
+  claim if (old self).is_sound() { @is_sound() }
+
+  for (id, lesson) in @lessons.all().to_list() {
+    if lesson.kind is :makeup { @set(id, none) }
+  }
+
+  for (key, _) in @adjustments.all().to_list().sorted_by(row => row.1.minutes) {
+    @remove_adjustment(key)
+  }
+
+  for id in @lessons.all().keys() { @set(id, none) }
+}
+
+fn Diary.remove_adjustment(edit self, key: (Text, Text)) fails Obstacle {
+  claim if (old self).is_sound() { @is_sound() }
+
+  adjustment = @adjustments.get(key) else return
+  @add_adjusted(adjustment.family_id, -adjustment.minutes)
+  @adjustments.remove(key)
+}
+
+fn Diary.add_adjusted(edit self, family_id: Str, minutes: Int) fails Obstacle {
+  var balance = @balance(family_id)
+  balance.adjusted += minutes
+  if balance.minutes() < 0 { fail Obstacle.too_few_minutes }
+  @balances.put(family_id, balance)
 }
 
 fn Diary.add_credit(edit self, family_id: Str, minutes: Int) {

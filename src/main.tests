@@ -1,6 +1,7 @@
 // Scenes run the real main on a simulated network, disk and clock.
 import server/scenarios
-import ./account { signed_in }  // so that stet eval has it
+import ./account { signed_in }  // These two are for stet eval.
+import ./parents { invited }
 
 // Starts the server and runs a scene.
 pub fn play(scene: fn()) {

@@ -14,6 +14,7 @@ import ./minutes
 import ./parents
 import ./pupils
 import ./reset
+import ./sample
 import ./state { database }
 import ./studio
 import ./week
@@ -37,6 +38,7 @@ pub fn add(edit router: backend.Router) {
   parents.add_routes(edit router)
   pupils.add_routes(edit router)
   reset.add_routes(edit router)
+  sample.add_routes(edit router)
   studio.add_routes(edit router)
   week.add_routes(edit router)
   backend.add_sign_out(edit router, database)

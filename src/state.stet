@@ -62,6 +62,7 @@ pub WeeklyIndexes is store.Indexes<Text, WeeklyLesson> {
 
 pub type State {
   pub saved_settings: Settings? = none,
+  pub is_sample: Bool = false,
   pub periods: store.Table<Text, Period> = store.Table(),
   pub families: Profiles = store.Table(),
   pub parents: Profiles = store.Table(),  // A parent's id is their account's.
@@ -95,11 +96,22 @@ pub State is saved_state.Stored {
 
   // This runs after every change, whatever made it. If a rule is broken, nothing is saved.
   fn rules(before: State, after: State, edit tx: saved_state.Tx) {
-    State { saved_settings, periods, families, parents, pupils, weekly_lessons, notes, diary } =
-      after
+    State {
+      saved_settings,
+      is_sample,
+      periods,
+      families,
+      parents,
+      pupils,
+      weekly_lessons,
+      notes,
+      diary,
+    } = after
+
     is_teacher = tx.role >= Role.teacher.rank()
 
     is_set_up_as_before = saved_settings == before.saved_settings
+      and is_sample == before.is_sample
       and periods.all_changes(before.periods, (_, _, _) => false)
       and families.all_changes(before.families, (_, _, _) => false)
       and parents.all_changes(before.parents, (_, _, _) => false)

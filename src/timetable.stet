@@ -75,13 +75,15 @@ fn moved(saved: Lesson, plan: Lesson) -> Lesson {
 }
 
 // A lesson's id names its week, so moving it to another day never gives a pupil two in one.
+pub fn lesson_id(weekly_id: Str, date: Date) -> Text { "{weekly_id}-{date.monday()}" }
+
 fn planned_lessons(db: State, days: [Date]) -> Map<Text, Lesson> {
   var planned = Map<Text, Lesson>()
   for row in db.weekly_lessons.all() {
     weekly = row.value()
     WeeklyLesson { family_id, pupil_id, span, .. } = weekly
     for date in days.filter(day => weekly.falls_on(day)) {
-      planned["{row.key()}-{date.monday()}"] = Lesson {
+      planned[lesson_id(row.key(), date)] = Lesson {
         family_id,
         pupil_id,
         kind: :weekly,

@@ -8,6 +8,7 @@ import widgets/toasts
 import widgets/tooltips
 import ../../src/account
 import ./family_layout { FamilyLinks }
+import ./getting_started { SampleBanner }
 import ./sign_in { SignInAgain }
 
 // Goes around every screen.
@@ -69,6 +70,9 @@ pub view Shell(children: view()) in Layout {
         </menus.Menu>
       </div>
     </header>
-    <main class="flow">children()</main>
+    <main class="flow">
+      if @me.is_teacher { <SampleBanner/> }
+      children()
+    </main>
   </div>
 }

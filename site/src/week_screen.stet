@@ -4,7 +4,9 @@ import locale
 import time { Date }
 import widgets/relative_time { RelativeTime }
 import ../../src/families { ListedFamily }
+import ../../src/sample
 import ../../src/week { News, Week }
+import ./getting_started { GettingStarted }
 import ./layout { Shell }
 import ./parts { LessonBadge, MinutesStat }
 import ./week_grid { WeekGrid }
@@ -13,37 +15,49 @@ import ./wording { Standing }
 view WeekScreen(date: Date? = none) at "/week" in Shell {
   live shown = await Server.week.around(date)
   live everyone = await Server.families.list()
+  live progress = await Server.sample.progress()
   live latest = await Server.week.news()
 
   <title>"Your week"</title>
+
+  is_set_up = @progress.has_term and @progress.has_pupils
+
+  if is_set_up or date is not none {
+    <Overview shown={@shown} everyone={@everyone} latest={@latest}/>
+  } else {
+    <GettingStarted progress={@progress}/>
+  }
+}
+
+view Overview(shown: Week, everyone: [ListedFamily], latest: [News]) {
   <header>
     <hgroup>
-      <h1>"Week of {locale.date(@shown.monday, :month_and_day)}"</h1>
-      <p>{@shown.term else "Out of term"}</p>
+      <h1>"Week of {locale.date(shown.monday, :month_and_day)}"</h1>
+      <p>{shown.term else "Out of term"}</p>
     </hgroup>
     <nav class="row" aria-label="Weeks">
-      <a class="button icon" aria-label="Previous week" href="/week?date={shifted(@shown, -7)}">
+      <a class="button icon" aria-label="Previous week" href="/week?date={shifted(shown, -7)}">
         <Icon name={icons.chevron_left}/>
       </a>
       <a class="button" href="/week">"This week"</a>
-      <a class="button icon" aria-label="Next week" href="/week?date={shifted(@shown, 7)}">
+      <a class="button icon" aria-label="Next week" href="/week?date={shifted(shown, 7)}">
         <Icon name={icons.chevron_right}/>
       </a>
     </nav>
   </header>
   <dl class="stats">
-    <MinutesStat label="Weekly lessons" minutes={minutes_of(@shown, :weekly)}/>
-    <MinutesStat label="Makeups" minutes={minutes_of(@shown, :makeup)}/>
+    <MinutesStat label="Weekly lessons" minutes={minutes_of(shown, :weekly)}/>
+    <MinutesStat label="Makeups" minutes={minutes_of(shown, :makeup)}/>
     <MinutesStat
       label="Still open"
-      minutes={@shown.days.sum(day => day.openings.sum(span => span.minutes()))}
+      minutes={shown.days.sum(day => day.openings.sum(span => span.minutes()))}
     />
-    <MinutesStat label="You owe, in all" minutes={@everyone.sum(family => family.owed)}/>
+    <MinutesStat label="You owe, in all" minutes={everyone.sum(family => family.owed)}/>
   </dl>
-  <WeekGrid shown={@shown}/>
+  <WeekGrid shown={shown}/>
   <div class="columns">
-    <Owed owed={@everyone.filter(family => family.owed > 0).sorted_by(family => -family.owed)}/>
-    <LatestChanges latest={@latest}/>
+    <Owed owed={everyone.filter(family => family.owed > 0).sorted_by(family => -family.owed)}/>
+    <LatestChanges latest={latest}/>
   </div>
 }
 

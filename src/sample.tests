@@ -1,0 +1,38 @@
+import test_tabs { css }
+import server/scenarios { wait }
+import ./account { signed_in }
+import ./main { play }
+import ./minutes
+import ./parents { invited }
+import ./spring_term
+
+with scenarios
+
+test "the sample loads on any day, and clears without a trace" with test_tabs {
+  play(() => {
+    // It releases 480 minutes, and has makeups of 30 on Tuesday and Friday.
+    (days, owed) = each((0, "480 min"), (3, "450 min"), (6, "420 min"))
+    wait(24h * days)
+    teacher = signed_in("teacher")
+    tab = teacher.open_tab("/")
+    tab.click("Look round a sample studio first")
+    expect tab.texts(css(".stats dd"))[3] == owed
+
+    parent = invited(teacher, "sample-chen", "wen")
+    teacher.send(Server.minutes.adjust("sample-chen", 15, "A gift"))
+    teacher.send(Server.minutes.adjust("sample-chen", -45, "Refunded"))
+    tab.click("Clear the sample")
+    tab.click("Clear it")
+    expect parent.send(Server.account.me()) fails e and e.kind is :signed_out
+    tab.click("Look round a sample studio first")
+    expect tab.texts(css(".stats dd"))[3] == owed
+  })
+}
+
+test "a real studio can't be replaced by the sample, or cleared as if it were one" {
+  play(() => {
+    teacher = spring_term.begin().teacher
+    expect teacher.send(Server.sample.load("UTC")) fails e and e.kind is :invalid
+    expect teacher.send(Server.sample.clear()) fails e and e.kind is :invalid
+  })
+}
