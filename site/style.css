@@ -11,6 +11,12 @@
 
 .brand { font-family: var(--font-heading) }
 
+.stats { margin-bottom: 1rem }
+.stats small { display: inline; font: 0.9rem var(--font-sans); letter-spacing: 0 }
+
+/* The look cuts a row's second line short, and ours have deadlines and reasons in them. */
+.list small { white-space: normal }
+
 /* Each kind of time has one color, in the calendar, its legend and the badges. */
 .is-weekly { --tint: light-dark(#ece4d6, #3a332e); --ink: light-dark(#3a302a, #f1e9dc) }
 .is-makeup { --tint: light-dark(#8c2439, #a63850); --ink: #fff }
@@ -32,6 +38,7 @@
 .balance strong { font: 3.5rem / 1.1 var(--font-heading) }
 .balance .button { border: 0; background: var(--ivory); color: var(--ebony) }
 .balance .keyboard { height: 3.25rem; border-width: 0.3rem 0 0 }
+.lessons > li { align-items: center; gap: 0.75rem }
 .date-tile { display: grid; flex: none; width: 3.1rem; padding-block: 0.3rem; border-radius: var(--radius); background: var(--muted); line-height: 1.2; text-align: center }
 .date-tile span { color: var(--primary-text); font-size: 0.7rem; font-weight: 600; text-transform: uppercase }
 .date-tile b { font: 600 1.3rem var(--font-heading) }
@@ -48,21 +55,24 @@
 .placement figcaption { display: flex; justify-content: space-between; margin-top: 0.25rem; color: var(--muted-foreground); font-size: 0.8rem }
 
 /* The teacher's way round one family's screens */
-.family-bar { justify-content: space-between; padding: 0.5rem 0.5rem 0.5rem 1rem; border-radius: var(--radius); background: var(--muted) }
+.family-bar { margin-bottom: 0.75rem; justify-content: space-between; padding: 0.5rem 0.5rem 0.5rem 1rem; border-radius: var(--radius); background: var(--muted) }
 .family-bar strong { font: 600 1.1rem var(--font-heading) }
 .family-bar nav { gap: 0.25rem }
 .family-bar a { display: flex; align-items: center; gap: 0.4rem; padding: 0.35rem 0.7rem; border-radius: var(--radius); color: inherit; text-decoration: none }
 .family-bar a:is(:hover, [aria-current]) { background: var(--card) }
 .family-bar a[aria-current] { color: var(--primary-text); font-weight: 600 }
 @media (max-width: 40rem) { .family-bar svg { display: none } }
+.pupil { display: grid; gap: 0; padding-block: 0.75rem 0.25rem }
+.pupil > .list { margin: 0 }
 
 /* Getting started */
 .welcome { width: 100%; max-width: 34rem; margin-inline: auto }
-.sample-banner { padding: 0.4rem 0.4rem 0.4rem 1rem; border: 1px dashed var(--muted-foreground); border-radius: var(--radius); font-size: 0.9rem }
+.sample-banner { max-width: none; margin-bottom: 0.75rem; padding: 0.4rem 0.4rem 0.4rem 1rem; border: 1px dashed var(--muted-foreground); border-radius: var(--radius); font-size: 0.9rem }
 
 /* Forms */
 .pair { display: grid; grid-template-columns: repeat(auto-fit, minmax(8rem, 1fr)); gap: 1rem; align-items: start }
 .short-form { max-width: 28rem }
+dialog:has(> * > .dialog-title) { width: 33rem }
 .dialog-title { flex-wrap: nowrap }
 
 /* Signing in */

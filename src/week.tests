@@ -24,7 +24,7 @@ test "the week shows who comes, who's away, what's open and what's owed" with te
     expect tab.texts(css(".stats dd")) == ["60 min", "40 min", "35 min", "135 min"]
     expect tab.texts(css(".owed :is(a, strong)"))
       == ["Cole", "60 min", "Bell", "45 min", "Ames", "30 min"]
-    expect tab.texts(css(".owed small"))[0] == "40 booked, 20 not yet"
+    expect tab.texts(css(".owed small"))[0] == "40 booked, 20 still to book"
     expect tab.texts(css(".news a"))[..2]
       == ["Cleo's makeup on Tue, Mar 9", "Cleo's lesson on Wed, Mar 17"]
 

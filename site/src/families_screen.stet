@@ -48,7 +48,7 @@ view FamiliesScreen() at "/families" in Shell {
       }
     }
   </data_table.Table>
-  <data_table.Footer table={@table}/>
+  if @listed.size > (data_table.Query {}).page_size { <data_table.Footer table={@table}/> }
   if @is_adding { <NewFamily on.close={@is_adding = false}/> }
 }
 

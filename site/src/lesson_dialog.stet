@@ -21,7 +21,7 @@ pub view LessonDialog(appointment: Appointment, time_zone: Str, on.close) {
     </p>
     <ul class="list">
       <li>
-        <div>"For the family"<small>{explanation(@listed, time_zone)}</small></div>
+        <div>"On the family's behalf"<small>{explanation(@listed, time_zone)}</small></div>
         <ChoiceButton listed={@listed}/>
       </li>
       <TeachersChoices listed={@listed}/>

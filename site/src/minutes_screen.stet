@@ -46,7 +46,9 @@ view MinutesScreen(id: Text) at "/families/{id}/minutes" in FamilyLayout {
       }
     }
   </data_table.Table>
-  <data_table.Footer table={@table}/>
+  if @statement.entries.size > (data_table.Query {}).page_size {
+    <data_table.Footer table={@table}/>
+  }
   if @is_adjusting {
     <AdjustmentForm family_id={id} on.close={@is_adjusting = false}/>
   }

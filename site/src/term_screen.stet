@@ -18,7 +18,7 @@ view TermScreen() at "/term" in Shell {
   var adding: PeriodKind? = none
 
   <title>"Term and notice"</title>
-  <h1>"Term and notice"</h1>
+  <header><h1>"Term and notice"</h1></header>
   <div class="columns">
     <section>
       <h2>"Notice"</h2>

@@ -1,7 +1,7 @@
 .week { --minute: 0.1rem; display: grid; gap: 1rem }
 .hours { display: none }
 .day, .track { display: grid; gap: 0.35rem; min-width: 0 }
-.day-title { display: flex; align-items: center; justify-content: space-between; min-height: 2.25rem }
+.day-title { display: flex; align-items: center; gap: 0.25rem; min-height: 2.25rem }
 .day-title h2 { color: var(--muted-foreground); font: 500 0.85rem var(--font-sans) }
 .day-title b { display: inline-grid; place-items: center; width: 1.9rem; height: 1.9rem; border-radius: 50%; color: var(--foreground); font: 600 1.15rem var(--font-heading) }
 .day-title [aria-current] b { background: var(--primary); color: var(--primary-foreground) }

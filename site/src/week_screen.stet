@@ -79,7 +79,7 @@ view Owed(owed: [ListedFamily]) {
         <li>
           <div>
             <a href="/families/{family.id}/minutes">{family.name}</a>
-            <small>"{family.booked} booked, {family.balance} not yet"</small>
+            <small>"{family.booked} booked, {family.balance} still to book"</small>
           </div>
           <strong class="number">"{family.owed} min"</strong>
         </li>
