@@ -11,23 +11,14 @@ import ./state { State }
 
 // The family gets the lesson's minutes, and its time isn't offered to anyone.
 export mutation cancel(teacher: Staff, edit db: State, edit tx: Tx, seen: Seen<ShownLesson>) {
-  set_canceled(
-    edit db,
-    edit tx,
-    seen.value.id,
-    lessons.as_seen(db, User.of_staff(teacher), seen),
-    true,
-  )
+  saved = lessons.as_seen(db, User.of_staff(teacher), seen)
+  set_canceled(edit db, edit tx, seen.value.id, saved, is_canceled: true)
 }
 
 export mutation restore(teacher: Staff, edit db: State, edit tx: Tx, seen: Seen<ShownLesson>) {
-  set_canceled(
-    edit db,
-    edit tx,
-    seen.value.id,
-    lessons.as_seen(db, User.of_staff(teacher), seen),
-    false,
-  )
+  saved = lessons.as_seen(db, User.of_staff(teacher), seen)
+  set_canceled(edit db, edit tx, seen.value.id, saved, is_canceled: false)
+  if db.stopped_early_on == saved.date { db.stopped_early_on = none }
 }
 
 // Cancels whichever of the day's lessons haven't started. Makeups go first, since a vacancy can't
@@ -41,8 +32,9 @@ export mutation cancel_day(_: Staff, edit db: State, edit tx: Tx, date: Date) {
     fail calls.invalid("That day has no lessons left to cancel.")
   }
 
+  if date == db.settings().today(tx.now) { db.stopped_early_on = date }
   for (id, lesson) in left.sorted_by(row => row.1.kind is :weekly) {
-    set_canceled(edit db, edit tx, id, lesson, true)
+    set_canceled(edit db, edit tx, id, lesson, is_canceled: true)
   }
 }
 

@@ -41,6 +41,17 @@ test "canceling the rest of today leaves the lessons that have been given" {
   })
 }
 
+test "canceling the rest of today closes a vacancy that's under way" {
+  play(() => {
+    Cast { teacher, cy, .. } = spring_term.with_releases()
+    wait(24h * 8 + 6h + 2m)
+    teacher.send(Server.cancellations.cancel_day(march(9)))
+    expect cy.client.send(Server.makeups.offered(cy.family_id)).is_empty()
+    expect cy.book(9, between(1510, 1530)) fails e
+      and e.message == "The teacher has canceled the rest of that day."
+  })
+}
+
 test "undoing a cancellation brings back what the family had said" with test_tabs {
   play(() => {
     Cast { teacher, ann, .. } = spring_term.with_releases()

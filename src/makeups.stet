@@ -30,6 +30,7 @@ export query offered(user: User, db: State, now: Now, family_id: Text) -> List<O
 
 // A day's openings, less whatever has gone by.
 pub fn still_open(db: State, date: Date, family_id: Str, now: Moment) -> List<Span> {
+  if db.stopped_early_on == date { return [] }
   settings = db.settings()
   openings.on_day(db.diary.day(date), family_id).filter_map(span => {
     for start in span.start..=span.end - times.shortest_lesson by times.step {
@@ -56,6 +57,7 @@ export mutation book(
     fail calls.invalid("That time has already passed.")
   }
 
+  if db.stopped_early_on == date { fail calls.invalid("The teacher has canceled the rest of that day.") }
   balance = db.diary.balance(family_id).minutes()
   db.diary.add(tx.new_id(), makeup) catch obstacle {
     fail calls.invalid(explain(obstacle, minutes, balance))

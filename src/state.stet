@@ -71,6 +71,10 @@ pub type State {
     store.Table(),
   pub notes: store.Table<Text, Private<Note>> = store.Table(),  // by their adjustment's id
   pub diary: Diary = Diary(),
+
+  // The last day that the teacher canceled once it had begun. A vacancy that was under way by then
+  // isn't canceled, since it may hold a makeup that was given, so this closes the rest of it.
+  pub stopped_early_on: Date? = none,
 }
 
 pub State is store.Tables
@@ -106,12 +110,14 @@ pub State is saved_state.Stored {
       weekly_lessons,
       notes,
       diary,
+      stopped_early_on,
     } = after
 
     is_teacher = tx.role >= Role.teacher.rank()
 
     is_set_up_as_before = saved_settings == before.saved_settings
       and is_sample == before.is_sample
+      and stopped_early_on == before.stopped_early_on
       and periods.all_changes(before.periods, (_, _, _) => false)
       and families.all_changes(before.families, (_, _, _) => false)
       and parents.all_changes(before.parents, (_, _, _) => false)
