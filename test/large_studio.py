@@ -1,0 +1,96 @@
+#!/usr/bin/env python3
+"""Runs the built server with a very full studio: 96 pupils for a year, a quarter of them often away.
+
+It checks the totals before and after a restart, and prints the slowest call of each kind.
+"""
+import datetime
+import json
+import os
+import subprocess
+import tempfile
+import time
+import urllib.error
+import urllib.request
+import uuid
+
+URL = os.environ["URL"]
+TEACHER = {"email": "teacher@example.com", "password": "a-long-password"}
+DAYS = ["monday", "tuesday", "wednesday", "thursday", "friday", "saturday"]
+
+browser = urllib.request.build_opener(
+    urllib.request.ProxyHandler({}), urllib.request.HTTPCookieProcessor()
+)
+slowest = {}
+
+
+def call(export, **arguments):
+    headers = {"Content-Type": "application/json", "Idempotency-Key": str(uuid.uuid4()), "Origin": URL}
+    request = urllib.request.Request(f"{URL}/_calls/{export}", json.dumps(arguments).encode(), headers)
+    began = time.monotonic()
+    try:
+        reply = browser.open(request, timeout=30).read()
+    except urllib.error.HTTPError as refusal:
+        raise SystemExit(f"{export}: {refusal.code} {refusal.read().decode()}")
+    slowest[export] = max(slowest.get(export, 0), time.monotonic() - began)
+    return json.loads(reply or "null")
+
+
+def with_server(folder, work):
+    settings = {"DATA": folder, "ADMIN_EMAIL": TEACHER["email"], "ADMIN_PASSWORD": TEACHER["password"]}
+    server = subprocess.Popen([os.environ["PROGRAM"]], env=os.environ | settings, stderr=subprocess.DEVNULL)
+    try:
+        for _ in range(300):
+            try:
+                browser.open(f"{URL}/healthz")
+                break
+            except OSError:
+                time.sleep(0.1)
+        call("account/sign_in", **TEACHER)
+        work()
+    finally:
+        server.terminate()
+        server.wait()
+
+
+def enroll(number):
+    minute = 12 * 60 + number // 6 * 30
+    weekly = {"weekday": DAYS[number % 6], "start": f"{minute // 60}:{minute % 60:02}", "minutes": 30}
+    family = call("families/add", name=f"Family {number}")
+    return family, call("pupils/add", family_id=family, name=f"Pupil {number}", weekly=weekly)
+
+
+def fill_studio():
+    utc = {"notice_hours": 24, "time_zone": "UTC"}
+    call("studio/save_settings", change={"was": utc, "now": utc | {"time_zone": "Europe/London"}})
+    pupils = [enroll(number) for number in range(96)]
+    first = datetime.date.today() + datetime.timedelta(days=7)
+    term = {"kind": "term", "name": "Year", "first": str(first), "last": str(first + datetime.timedelta(days=363))}
+    call("studio/add_period", may_drop_releases=False, dates=term)
+
+    for family, _ in pupils[:24]:
+        upcoming = call("lessons/upcoming", family_id=family)
+        assert len(upcoming) == 52
+        for listed in upcoming[::4]:
+            call("lessons/release", seen=listed["lesson"], accepts_nothing=False)
+
+    for family, pupil in pupils[:24]:
+        openings = call("makeups/offered", family_id=family)
+        joined = next(it for it in openings if it["span"] == {"start": 720, "end": 840})
+        call("makeups/book", pupil_id=pupil, date=joined["date"], start="12:00", minutes=120)
+    check_totals()
+
+
+def check_totals():
+    families = call("families/list")
+    assert sum(family["owed"] for family in families) == 24 * 13 * 30
+    assert sum(family["booked"] for family in families) == 24 * 120
+    week = call("week/around", date=str(datetime.date.today() + datetime.timedelta(days=300)))
+    assert sum(len(day["appointments"]) for day in week["days"]) == 96
+
+
+with tempfile.TemporaryDirectory() as scratch:
+    with_server(f"{scratch}/data", fill_studio)
+    with_server(f"{scratch}/data", check_totals)
+
+for name, seconds in slowest.items():
+    print(f"{seconds * 1000:6.0f} ms  {name}")
