@@ -1,5 +1,6 @@
 import calls { Edit, ExportCall }
 import server/access_test { Customer }
+import server/request_search
 import server/scenarios { anonymous }
 import server/two_worlds
 import ./account { signed_in }
@@ -20,6 +21,12 @@ test "each route keeps families apart" with scenarios {
     // Booking on a date that another family has released is what the app is for.
     :shared_input("POST /_calls/makeups/book", "date"),
   ])
+}
+
+// A seed takes about half a minute, so this keeps to four.
+test "no generated request breaks a rule or panics" with scenarios {
+  set_time_limit(5m)
+  request_search.run(play_in_term, each(1, 2, 3, 4), set_up_family)
 }
 
 // This plays a scene twice, changing only a secret, and fails if any route then sends an outsider

@@ -1,4 +1,6 @@
-import ./lesson { between, makeup, march, weekly }
+import ./lesson { between, makeup, march, Status, weekly }
+import ./openings
+import ../share/times { Span }
 
 // Saves a lesson without any of `set`'s checks, for the tests that break a rule on purpose.
 pub fn force(edit diary: Diary, id: Str, wanted: Lesson?) {
@@ -58,6 +60,39 @@ test "a lesson isn't reclaimed or removed once any of its time or its credit is 
       "bell" => obstacle is some(:time_used_by(_))
       "cole" => obstacle is some(:too_few_minutes)
       else => obstacle is none
+    }
+  }
+}
+
+// ## The openings agree with what can be booked
+
+// With so few families and quarters of an hour, random lessons often meet.
+type Surname = ames | bell | cole
+type Quarter = Int where 0 <= it < 8
+type Quarters = Int where 1 <= it <= 3
+data Attempt { family: Surname, is_makeup: Bool, status: Status, start: Quarter, length: Quarters }
+
+fn quarters(start: Int, length: Int) -> Span {
+  Span { start: start * 15, end: (start + length) * 15 }
+}
+
+test "a family with minutes can book just the times that it's offered" (attempts: List<Attempt>) {
+  var diary = Diary()
+  for family in Surname.all { force_credit(edit diary, family.name, 1000) }
+  for i, attempt in attempts {
+    lesson = weekly(attempt.family.name, quarters(attempt.start, attempt.length), attempt.status)
+    diary.set("{i}", Lesson {
+      ..lesson,
+      kind: if attempt.is_makeup { :makeup } else { :weekly },
+    }) catch _ {}
+  }
+
+  offered = openings.on_day(diary.day(march(9)), "ames")
+  for start in 0..10 {
+    for length in 1..=4 {
+      span = quarters(start, length)
+      is_offered = offered.any(opening => opening.start <= span.start and span.end <= opening.end)
+      expect is_offered == (diary.obstacle("new", makeup("ames", span)) is none)
     }
   }
 }

@@ -40,7 +40,9 @@ spec fn Diary.has_room_for(self, makeup: Lesson, id: Str) -> Bool {
 spec fn Diary.hosts(self, id: Str, makeup: Lesson, minute: Int) -> Bool {
   @lessons.row(id) is some(host)
     and host.date == makeup.date
-    and host.is_vacancy()
+    and host.kind is :weekly
+    and host.status is :released | :released_late
+    and not host.is_canceled
     and host.family_id != makeup.family_id
     and host.span.start <= minute < host.span.end
 }
@@ -123,4 +125,13 @@ pub proof fn reclaiming_needs_just_time_and_credit(diary: Diary, id: Text, lesso
   claim (diary.obstacle(id, Lesson { ..lesson, status: :booked }) is none)
     == (diary.is_free_during(lesson, id)
       and diary.balance(lesson.family_id).minutes() >= lesson.span.end - lesson.span.start)
+}
+
+// The other rules would all hold if every makeup were refused.
+pub proof fn booking_needs_just_room_and_minutes(diary: Diary, id: Text, makeup: Lesson) {
+  require diary.lessons.row(id) is none and makeup.is_booked_makeup()
+  claim (diary.obstacle(id, makeup) is none)
+    == (diary.is_free_during(makeup, id)
+      and diary.has_room_for(makeup, id)
+      and diary.balance(makeup.family_id).minutes() >= makeup.span.end - makeup.span.start)
 }

@@ -57,7 +57,10 @@ export mutation book(
     fail calls.invalid("That time has already passed.")
   }
 
-  if db.stopped_early_on == date { fail calls.invalid("The teacher has canceled the rest of that day.") }
+  if db.stopped_early_on == date {
+    fail calls.invalid("The teacher has canceled the rest of that day.")
+  }
+
   balance = db.diary.balance(family_id).minutes()
   db.diary.add(tx.new_id(), makeup) catch obstacle {
     fail calls.invalid(explain(obstacle, minutes, balance))

@@ -1,5 +1,5 @@
 import test_tabs { css }
-import server/scenarios { TestClient, anonymous, checkpoint }
+import server/scenarios { TestClient, anonymous, checkpoint, kill, start }
 import ./account { mailed_code, signed_in }
 import ./main { play }
 import ./reset
@@ -50,5 +50,22 @@ test "the teacher invites a parent, and removing them signs them out" with scena
     tab.click("Remove ann@example.com")
     tab.click("Remove")
     expect ann.send(Server.family.summary(ames)) fails e and e.kind is :signed_out
+  })
+}
+
+test "a teacher with a new address removes her old account, but not her own"
+    with scenarios, test_tabs {
+  play(() => {
+    earlier = signed_in("teacher")
+    kill()
+    start(["ADMIN_EMAIL=moved@example.com"])
+    moved = signed_in("moved")
+    own_id = copy earlier.send(Server.parents.other_teachers())[0].id
+    expect moved.send(Server.parents.remove(own_id)) fails e and e.kind is :forbidden
+
+    tab = moved.open_tab("/account")
+    tab.click("Remove teacher@example.com")
+    tab.click("Remove")
+    expect earlier.send(Server.parents.other_teachers()) fails e and e.kind is :signed_out
   })
 }
