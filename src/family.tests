@@ -1,12 +1,13 @@
 // A family's list of lessons, through the page.
-import test_tabs { css, open_tab }
+import calls { Edit }
+import test_tabs { css, open_blank_tab, open_tab }
 import server/scenarios { becomes_true, wait }
 import ./account { sign_in_by_form }
 import ./lesson { between }
 import ./main { play }
 import ./parents { joined }
 import ./spring_term { Cast }
-import ./studio { add_dates }
+import ./studio { add_dates, Notice }
 
 with scenarios
 
@@ -82,5 +83,32 @@ test "the teacher is asked before a break takes a family's minutes" with test_ta
 test "a family with no lessons is told so" with test_tabs {
   play(() => {
     expect joined("di").open_tab("/").is_visible("There are no lessons coming up.")
+  })
+}
+
+test "lessons are listed under their months, and drop off once they start" with test_tabs {
+  play(() => {
+    Cast { teacher, ann, .. } = spring_term.begin()
+    office = teacher.open_tab("/term")
+    add_dates(office, "Add a term", "Summer", "2027-04-12", "2027-04-23")
+    office.close()
+    wait(30h + 1m)
+    expect ann.open_tab().texts(css(".stack > h2, .lessons time b"))
+      == ["March 2027", "9", "16", "23", "April 2027", "13", "20"]
+  })
+}
+
+test "a parent who is abroad sees times and deadlines by the studio's clock" with test_tabs {
+  play(() => {
+    teacher = spring_term.begin().teacher
+    chicago = Notice { notice_hours: 36, time_zone: "America/Chicago" }
+    _ = teacher.send(Server.studio.save_settings(Edit.of(Notice {}, chicago)))
+    tab = open_blank_tab()
+    tab.set_time_zone("Asia/Tokyo")
+    tab.visit("/")
+    sign_in_by_form(tab, "cy", "a-password")
+    expect tab.texts(css(".lessons p"))[0] == "Cleo 4:00 – 5:00 PM"
+    expect tab.texts(css(".lessons small"))[0]
+      == "Release by Tue, Mar 2 at 4:00 AM to keep the minutes."
   })
 }
