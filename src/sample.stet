@@ -69,10 +69,19 @@ export mutation load(_: Staff, edit db: State, edit tx: Tx, time_zone: Text) {
 
   monday = db.settings().today(tx.now).monday()
   db.is_sample = true
+  add_timetable(edit db, monday)
+  timetable.update(edit db, db.settings().moment_at(monday, 0), may_drop_releases: false)
+  bookings = released_lessons(db.diary, monday, tx.now) + booked_makeups(monday, tx.now)
+  for (id, lesson) in bookings {
+    db.diary.set(id, lesson) catch _ { panic("the sample keeps the rules") }
+  }
+}
+
+fn add_timetable(edit db: State, monday: Date) {
+  claim identical(db.diary, old db.diary)
+
   add_dates(edit db, monday)
   for pupil in Pupil.all { enroll(edit db, pupil) }
-  timetable.update(edit db, db.settings().moment_at(monday, 0), may_drop_releases: false)
-  add_bookings(edit db.diary, monday, tx.now) catch _ { panic("the sample keeps the rules") }
 }
 
 fn add_dates(edit db: State, monday: Date) {
@@ -103,24 +112,27 @@ fn enroll(edit db: State, pupil: Pupil) {
   })
 }
 
-fn add_bookings(edit diary: Diary, monday: Date, now: Moment) {
-  for (pupil, weeks) in absences {
+fn released_lessons(diary: Diary, monday: Date, now: Moment) -> List<(Text, Lesson)> {
+  absences.map(((pupil, weeks)) => {
     id = timetable.lesson_id(pupil.name, later(monday, 7 * weeks))
     lesson = diary.lessons.get(id) else panic("the sample's term has that week")
-    diary.set(id, Lesson { ..lesson, status: :released, changed_at: now - 20h * (4 - weeks) })
-  }
+    (id, Lesson { ..lesson, status: :released, changed_at: now - 20h * (4 - weeks) })
+  })
+}
 
-  for (pupil, absent, weeks) in makeups {
-    date = later(monday, 7 * weeks + Int(absent.weekday))
-    diary.set("makeup-{pupil.name}", Lesson {
+fn booked_makeups(monday: Date, now: Moment) -> List<(Text, Lesson)> {
+  makeups.map(((pupil, absent, weeks)) => {
+    makeup = Lesson {
       family_id: pupil.family_id(),
       pupil_id: pupil.name,
       kind: :makeup,
-      date,
+      date: later(monday, 7 * weeks + Int(absent.weekday)),
       span: absent.first(30),
       changed_at: now - 3h * (2 - weeks),
-    })
-  }
+    }
+
+    ("makeup-{pupil.name}", makeup)
+  })
 }
 
 fn Pupil.family_id(self) -> Text { "sample-{@family.lower_ascii()}" }
