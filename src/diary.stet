@@ -116,13 +116,10 @@ fn Diary.add_credit(edit self, family_id: Str, minutes: Int) {
 
 // Why `set` would refuse. Queries ask this too, so the page offers just what the server allows.
 pub fn Diary.obstacle(self, id: Str, wanted: Lesson?) -> Obstacle? {
-  claim (result is none) == (@has_time_for(id, wanted) and @can_afford(@lessons.row(id), wanted))
+  claim (result is none) == (@has_time_for(id, wanted) and @has_minutes_for(id, wanted))
 
   saved = @lessons.get(id)
-  if saved is some(vacancy) and vacancy.is_vacancy() and not still_offers(vacancy, wanted) {
-    if @taught_during(id, vacancy) is some(makeup) { return :time_used_by(makeup) }
-  }
-
+  if @stranded_makeup(id, wanted) is some(makeup) { return :time_used_by(makeup) }
   if wanted is some(lesson) and lesson.is_taught() {
     if @taught_during(id, lesson) is some(other) { return :clashes_with(other) }
     if lesson.kind is :makeup and not @is_vacant_for(id, lesson) { return :not_vacant }
@@ -132,12 +129,33 @@ pub fn Diary.obstacle(self, id: Str, wanted: Lesson?) -> Obstacle? {
   none
 }
 
-fn still_offers(vacancy: Lesson, wanted: Lesson?) -> Bool {
-  lesson = wanted else return false
-  lesson.is_vacancy()
-    and (lesson.family_id, lesson.date) == (vacancy.family_id, vacancy.date)
-    and lesson.span.start <= vacancy.span.start
-    and vacancy.span.end <= lesson.span.end
+// Finds a makeup that would lose some of its time if the lesson with this id became `wanted`.
+fn Diary.stranded_makeup(self, id: Str, wanted: Lesson?) -> Lesson? {
+  claim (result is none) == @strands_nobody(id, wanted)
+
+  vacancy = try @lessons.get(id)
+  if not vacancy.is_vacancy() { return none }
+  for row in @lessons.all_with_key(it => it.date, vacancy.date) {
+    makeup = row.value()
+    if makeup.is_booked_makeup() and @loses_time(makeup, id, vacancy, wanted) { return makeup }
+  }
+
+  none
+}
+
+fn Diary.loses_time(self, makeup: Lesson, id: Str, vacancy: Lesson, wanted: Lesson?) -> Bool {
+  proved require @lessons.row(id) == vacancy and vacancy.date == makeup.date
+  claim result != @keeps_its_time(makeup, id, wanted)
+
+  for minute in makeup.span.start..makeup.span.end {
+    if not vacancy.offers(minute, makeup.family_id) { continue }
+    is_still_offered = wanted is some(lesson)
+      and lesson.date == makeup.date
+      and lesson.offers(minute, makeup.family_id)
+    if not is_still_offered and @vacancy_at(makeup, minute, id) is none { return true }
+  }
+
+  false
 }
 
 // Finds another lesson that's taught at the same time as the one with this id.

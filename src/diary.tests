@@ -64,6 +64,17 @@ test "a lesson isn't reclaimed or removed once any of its time or its credit is 
   }
 }
 
+// Lessons overlap like this in a week when one pupil keeps an old time that another has been given.
+test "a vacancy can be withdrawn from under a weekly lesson, or a makeup that has another" {
+  var diary = tuesday()
+  diary.set("new pupil", weekly("dunn", between(1500, 1530)))
+  expect diary.obstacle("ames", none) is none
+  diary.set("new pupil", weekly("dunn", between(1500, 1530), :released))
+  diary.set("makeup", makeup("cole", between(1500, 1530)))
+  diary.set("ames", none)
+  expect diary.obstacle("new pupil", none) is some(:time_used_by(_))
+}
+
 // ## The openings agree with what can be booked
 
 // With so few families and quarters of an hour, random lessons often meet.

@@ -38,7 +38,11 @@ spec fn Diary.has_room_for(self, makeup: Lesson, id: Str) -> Bool {
 }
 
 spec fn Diary.hosts(self, id: Str, makeup: Lesson, minute: Int) -> Bool {
-  @lessons.row(id) is some(host)
+  is_host(@lessons.row(id), makeup, minute)
+}
+
+spec fn is_host(lesson: Lesson?, makeup: Lesson, minute: Int) -> Bool {
+  lesson is some(host)
     and host.date == makeup.date
     and host.kind is :weekly
     and host.status is :released | :released_late
@@ -47,21 +51,45 @@ spec fn Diary.hosts(self, id: Str, makeup: Lesson, minute: Int) -> Bool {
     and host.span.start <= minute < host.span.end
 }
 
-// All that the calendar asks of a change.
+// All that the calendar asks of a change. `refuses_only_what_breaks_a_rule` shows that it asks for
+// no more than it has to.
 spec fn Diary.has_time_for(self, id: Str, wanted: Lesson?) -> Bool {
-  strands_nobody = if @lessons.row(id) is some(saved) and saved.is_vacancy() {
-    still_offers(saved, wanted) or @is_free_during(saved, id)
-  } else {
-    true
-  }
-
   fits = if wanted is some(lesson) and lesson.is_taught() {
     @is_free_during(lesson, id) and (lesson.kind is :weekly or @has_room_for(lesson, id))
   } else {
     true
   }
 
-  strands_nobody and fits
+  fits and @strands_nobody(id, wanted)
+}
+
+spec fn Diary.strands_nobody(self, id: Str, wanted: Lesson?) -> Bool {
+  every makeup_id: Text {
+    if @lessons.row(makeup_id) is some(makeup) and makeup.is_booked_makeup() {
+      @keeps_its_time(makeup, id, wanted)
+    }
+  }
+}
+
+// Whether each minute that the makeup has from the lesson with this id would still be vacant.
+spec fn Diary.keeps_its_time(self, makeup: Lesson, id: Str, wanted: Lesson?) -> Bool {
+  every minute in makeup.span.start..makeup.span.end {
+    if @hosts(id, makeup, minute) and not is_host(wanted, makeup, minute) {
+      any host_id: Text { host_id != id and @hosts(host_id, makeup, minute) }
+    }
+  }
+}
+
+// Whether each family that the change is about would be left with zero minutes or more.
+spec fn Diary.has_minutes_for(self, id: Str, wanted: Lesson?) -> Bool {
+  saved = @lessons.row(id)
+  every family_id: Text {
+    lost = if saved is some(was) and was.family_id == family_id { was.credit() } else { 0 }
+    gained = if wanted is some(now) and now.family_id == family_id { now.credit() } else { 0 }
+    if saved?.family_id == family_id or wanted?.family_id == family_id {
+      @balance(family_id).minutes() + gained >= lost
+    }
+  }
 }
 
 pub proof fn a_new_diary_is_sound() { claim Diary.new().is_sound() }
@@ -84,19 +112,34 @@ proof fn stays_sound(before: Diary, after: Diary, changed: Str) {
   }
 }
 
-// The vacancy that had each of a makeup's minutes before another lesson changed still has it.
+// Each of a makeup's minutes is still vacant after another lesson has changed.
 proof fn keeps_its_room(before: Diary, after: Diary, changed: Str, id: Str, makeup: Lesson) {
   require after.lessons.differs_only_at(before.lessons, changed)
   require before.has_time_for(changed, after.lessons.row(changed))
-  require id != changed and before.lessons.row(id) == makeup and makeup.is_taught()
+  require id != changed and before.lessons.row(id) == makeup and makeup.is_booked_makeup()
   require before.has_room_for(makeup, id)
   claim after.has_room_for(makeup, id)
 
   prove every minute in makeup.span.start..makeup.span.end {
     any host_id: Text { host_id != id and after.hosts(host_id, makeup, minute) }
   } by {
-    prove before.vacancy_at(makeup, minute, id) is some(host) and after.hosts(host, makeup, minute)
+    if before.vacancy_at(makeup, minute, changed) is some(host) {
+      prove host != id and after.hosts(host, makeup, minute)
+    } else {
+      prove before.vacancy_at(makeup, minute, id) == changed
+      prove after.hosts(changed, makeup, minute)
+    }
   }
+}
+
+// `after` is the diary as it would be if the change were simply written into it. So a change that
+// the family can afford is refused just when it would leave a clash, or a makeup with no vacancy.
+pub proof fn refuses_only_what_breaks_a_rule(before: Diary, after: Diary, id: Text) {
+  require before.is_sound() and after.lessons.differs_only_at(before.lessons, id)
+  claim (before.obstacle(id, after.lessons.row(id)) is none)
+    == (after.is_sound() and before.has_minutes_for(id, after.lessons.row(id)))
+
+  if before.has_time_for(id, after.lessons.row(id)) { stays_sound(before, after, id) }
 }
 
 // On a makeup's day, some weekly lesson starts no later than it does, and some ends no earlier.

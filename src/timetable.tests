@@ -106,3 +106,29 @@ test "a change can't strand a makeup, or take back minutes that are spent" {
   db.weekly_lessons.remove(removed)
   expect update(edit db, morning_of(1), true) fails e and e.message.starts_with(reason)
 }
+
+test "a released lesson may shrink or move, for as long as its makeup still fits" {
+  var db = spring()
+  plan(edit db, "bell", :friday, 1500, 1530)
+  update(edit db, morning_of(1), false)
+  plan(edit db, "ames", :tuesday, 1500, 1600)
+  update(edit db, morning_of(1), false)
+  release(edit db, "ames-2027-03-08")
+  release(edit db, "bell-2027-03-08")
+  db.diary.set("makeup", makeup("bell", between(1500, 1530)))
+
+  (start, end, still_fits) = each(
+    (1500, 1545, true),
+    (1500, 1530, true),
+    (1430, 1530, true),
+    (1500, 1525, false),
+    (1505, 1600, false),
+  )
+  plan(edit db, "ames", :tuesday, start, end)
+  if still_fits {
+    update(edit db, morning_of(1), false)
+    expect db.diary.balance("ames").minutes() == between(start, end).minutes()
+  } else {
+    expect update(edit db, morning_of(1), false) fails e and e.message.contains("needs that time")
+  }
+}
