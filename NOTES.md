@@ -29,8 +29,8 @@ The minutes:
 - Only vacancies that touch are joined. A gap in the timetable stays the teacher's.
 - Times are the studio's, wherever the reader is. Notice is counted in real hours, and a change to it doesn't affect lessons that are already released.
 - A weekly lesson goes on from term to term, and skips breaks. A term lasts a year at most.
-- A change to the timetable leaves alone the lessons that have started. Moving a weekly lesson doesn't give its pupil two in that week, and if the new time has gone by, they keep the old one for that week.
-- A released lesson that leaves the timetable, or moves to another day, takes its minutes with it, and the teacher is asked first. The change is refused if those minutes are spent, or if a makeup needs that time.
+- A change to the timetable leaves alone the lessons that have started. Moving a weekly lesson doesn't give its pupil two in that week, and if the new time has gone by, even on a day off, they keep the old one for that week, unless that's a day off or outside their first and last days.
+- A released lesson that leaves the timetable, or moves to another day, takes its minutes with it, and the teacher is asked first. One that moves within its day stays released, and is worth its new length. A change is refused if, taken as a whole, it would leave a balance below zero, a makeup without its time, or two lessons at once.
 - A lesson can be released after its deadline, which frees its time and earns nothing. The parent is told so first. A release at the very deadline is in time.
 - A makeup may be any length, anywhere in an opening, for any of the family's pupils, and can be booked until it starts. Releasing one follows the same notice as any lesson.
 - Brothers and sisters share one balance. The teacher owes a family that balance, plus the makeups that it has booked and she hasn't yet taught.

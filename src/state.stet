@@ -50,8 +50,12 @@ pub data WeeklyLesson {
   last: Date? = none,
 }
 
+pub fn WeeklyLesson.covers(self, date: Date) -> Bool {
+  (@first else date) <= date <= (@last else date)
+}
+
 pub fn WeeklyLesson.falls_on(self, date: Date) -> Bool {
-  date.weekday() == Int(@weekday) + 1 and (@first else date) <= date <= (@last else date)
+  date.weekday() == Int(@weekday) + 1 and @covers(date)
 }
 
 pub data WeeklyIndexes { pupil: store.Index<Text> }

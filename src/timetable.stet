@@ -21,8 +21,9 @@ pub fn update(edit db: State, now: Moment, may_drop_releases: Bool) {
   }
 }
 
+// Those that take minutes back go last, since another of the changes may make up for them.
 fn apply(edit diary: Diary, changes: [Change]) {
-  for change in changes {
+  for change in changes.sorted_by(takes_minutes) {
     diary.set(change.id, change.wanted) catch obstacle {
       fail calls.invalid(explain(obstacle, change))
     }
@@ -38,22 +39,26 @@ fn explain(obstacle: Obstacle, change: Change) -> Text {
   }
 }
 
+fn takes_minutes(change: Change) -> Bool {
+  (change.wanted?.credit() else 0) < (change.saved?.credit() else 0)
+}
+
 fn drops_release(change: Change) -> Bool {
   change.saved is some(saved) and not saved.is_taught() and change.wanted?.date != saved.date
 }
 
 fn changes_to_make(db: State, now: Moment) -> List<Change> {
   (settings, days) = (db.settings(), working_days(db.periods.all().values()))
-  planned = planned_lessons(db, days)
+  (planned, gone_by) = (planned_lessons(db, days), gone_by_this_week(db, now))
   var changes = List<Change>()
 
   for row in db.diary.lessons.all_by(it => it.date).from(settings.today(now)) {
     (id, saved) = (row.key(), row.value())
     if saved.kind is :makeup or settings.has_started(saved, now) { continue }
-    wanted: Lesson? = match planned.get(id) {
-      some(plan) if not settings.has_started(plan, now) => moved(saved, plan)
+    wanted: Lesson? = match (gone_by.get(id), planned.get(id)) {
+      (_, some(plan)) if not settings.has_started(plan, now) => moved(saved, plan)
       // This week's new time has gone by, so the pupil comes at the old one once more.
-      some(_) if days.has(saved.date) => saved
+      (some(weekly), _) if days.has(saved.date) and weekly.covers(saved.date) => saved
       else => none
     }
 
@@ -81,19 +86,33 @@ fn planned_lessons(db: State, days: [Date]) -> Map<Text, Lesson> {
   var planned = Map<Text, Lesson>()
   for row in db.weekly_lessons.all() {
     weekly = row.value()
-    WeeklyLesson { family_id, pupil_id, span, .. } = weekly
     for date in days.filter(day => weekly.falls_on(day)) {
-      planned[lesson_id(row.key(), date)] = Lesson {
-        family_id,
-        pupil_id,
-        kind: :weekly,
-        date,
-        span,
-      }
+      planned[lesson_id(row.key(), date)] = lesson_on(weekly, date)
     }
   }
 
   planned
+}
+
+// The weekly lessons whose time this week has gone by, even on a day off, by that lesson's id.
+fn gone_by_this_week(db: State, now: Moment) -> Map<Text, WeeklyLesson> {
+  settings = db.settings()
+  monday = settings.today(now).monday()
+  var gone_by = Map<Text, WeeklyLesson>()
+  for row in db.weekly_lessons.all() {
+    weekly = row.value()
+    date = monday.plus_days(Int(weekly.weekday)) else continue
+    if settings.has_started(lesson_on(weekly, date), now) {
+      gone_by[lesson_id(row.key(), date)] = weekly
+    }
+  }
+
+  gone_by
+}
+
+fn lesson_on(weekly: WeeklyLesson, date: Date) -> Lesson {
+  WeeklyLesson { family_id, pupil_id, span, .. } = weekly
+  Lesson { family_id, pupil_id, kind: :weekly, date, span }
 }
 
 fn working_days(periods: [Period]) -> List<Date> {

@@ -1,3 +1,4 @@
+import ./diary { Adjustment }
 import ./lesson { between, makeup, march }
 import ./state { Weekday }
 
@@ -74,6 +75,31 @@ test "a move in the middle of a week leaves one lesson in that week" {
   plan(edit earlier, "ames", :monday, 1500, 1530)
   update(edit earlier, morning_of(9), false)
   expect days_of(earlier, "ames") == [2, 9, 15]
+}
+
+test "a move to a day that has gone by doesn't cost a lesson, even if that was a day off" {
+  var db = spring()
+  plan(edit db, "ames", :monday, 1500, 1530)
+  update(edit db, morning_of(2), false)
+  expect days_of(db, "ames") == [2, 8, 15]
+}
+
+test "a pupil doesn't keep their old time past their last day" {
+  var db = spring()
+  plan(edit db, "ames", :monday, 1500, 1530)
+  _ = db.weekly_lessons.update("ames", weekly => { weekly.last = march(8) })
+  update(edit db, morning_of(9), false)
+  expect days_of(db, "ames") == [2]
+}
+
+test "a release that's spent may go, if the same change gives as many minutes back" {
+  var db = spring()
+  for id in ["ames-2027-03-01", "ames-2027-03-08"] { release(edit db, id) }
+  db.diary.adjust("spent", Adjustment { family_id: "ames", date: march(1), minutes: -60 })
+  plan(edit db, "ames", :tuesday, 1700, 1800)
+  _ = db.weekly_lessons.update("ames", weekly => { weekly.first = march(9) })
+  update(edit db, morning_of(1), true)
+  expect days_of(db, "ames") == [9, 16] and db.diary.balance("ames").minutes() == 0
 }
 
 test "a lesson that moves within its day stays released, at its new length" {

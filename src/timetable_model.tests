@@ -1,0 +1,344 @@
+// Makes generated changes to both the real timetable and a plain one, and compares them after each.
+// The plain one is written from NOTES.md, counts in days of March, and calls none of the real code.
+import server/private_rows { Private }
+import ../share/times { Span }
+import ./diary { Adjustment }
+import ./lesson { Kind, Lesson, march, Status }
+import ./notice { Settings }
+import ./pupils { WeeklyTime }
+import ./state { Period, PeriodKind, Profile, State, Weekday }
+import ./timetable
+
+// ## What's generated
+
+// With so few pupils, days and times, the steps often meet.
+table Pupil | family: Str {
+  ada       | "ames"
+  alf       | "ames"
+  ben       | "bell"
+}
+
+// None of these changes its clocks in March.
+table Place | time_zone: Str     | hours_ahead: Int {
+  greenwich | "UTC"              | 0
+  auckland  | "Pacific/Auckland" | 13
+  honolulu  | "Pacific/Honolulu" | -10
+}
+
+table Entry | kind: PeriodKind {
+  recital   | :time_off
+  half_term | :time_off
+  spring    | :term
+  extra     | :term
+}
+
+type Day = Int where 1 <= it <= 21
+type Week = Int where 0 <= it < 3
+type Quarter = Int where 0 <= it < 6  // of an hour, from 3:00
+type Quarters = Int where 1 <= it <= 4
+type DaysLater = Int where 0 <= it <= 3
+
+data Days { first: Day, last: Day } where first <= last
+data Slot { weekday: Weekday, start: Quarter, length: Quarters, first: Day?, last: Day? }
+type Absence = released | released_late | canceled
+
+type Change =
+  | set_dates(Entry, Days?)
+  | set_slot(Pupil, Slot?)
+  | move_to_day(Pupil, Weekday)
+  | move_in_day(Pupil, Quarter, Quarters, first: Day?)
+
+type Step =
+  | change(Change, may_drop_releases: Bool)
+  | miss(Pupil, Week, Absence)
+  | fill_vacancies(Quarter)
+  | spend_minutes(Pupil)
+  | wait(DaysLater, until: Quarter)
+
+fn quarters(start: Int, length: Int) -> Span {
+  Span { start: 900 + start * 15, end: 900 + (start + length) * 15 }
+}
+
+// ## The plain version
+
+data Visit { pupil: Pupil, kind: Kind = :weekly, day: Int, span: Span, absence: Absence? = none }
+
+data Model {
+  dates: Map<Entry, Days?> = Map(),
+  slots: Map<Pupil, Slot?> = Map(),
+  visits: List<Visit> = [],
+  written_off: Map<Text, Int> = Map(),
+  now: (Int, Int) = (0, 0),  // the day, and the minute
+}
+
+fn Model.slot(self, pupil: Pupil) -> Slot? { @slots.get(pupil) else none }
+
+fn Model.has_started(self, visit: Visit) -> Bool { (visit.day, Int(visit.span.start)) <= @now }
+
+fn Model.is_in(self, kind: PeriodKind, day: Int) -> Bool {
+  @dates.any(
+    (entry, days) => entry.kind == kind and days is some(it) and it.first <= day <= it.last
+  )
+}
+
+fn Model.may_come(self, slot: Slot, day: Int) -> Bool {
+  @is_in(:term, day)
+    and not @is_in(:time_off, day)
+    and (slot.first else 1) <= day <= (slot.last else 21)
+}
+
+fn Model.weekly_visit(self, pupil: Pupil, week: Int) -> Visit? {
+  @visits.first_where(it => it.pupil == pupil and it.kind is :weekly and (it.day - 1) / 7 == week)
+}
+
+// The lesson that the pupil should have in that week, now that the timetable has changed.
+fn Model.due(self, pupil: Pupil, week: Int) -> Visit? {
+  current = @weekly_visit(pupil, week)
+  if current is some(given) and @has_started(given) { return given }
+  slot = try @slot(pupil)
+  day = 1 + 7 * week + Int(slot.weekday)
+  fresh = Visit { pupil, day, span: quarters(slot.start, slot.length) }
+  visit = if @has_started(fresh) {
+    try current
+  } else if current is some(same_day) and same_day.day == day {
+    Visit { ..fresh, absence: same_day.absence }
+  } else {
+    fresh
+  }
+
+  if @may_come(slot, visit.day) { visit } else { none }
+}
+
+fn Model.balance(self, family: Str) -> Int {
+  theirs = @visits.filter(it => it.pupil.family == family)
+  earned = theirs.filter(it => it.absence is some(:released | :canceled))
+  spent = theirs.filter(it => it.kind is :makeup)
+  earned.sum(length) - spent.sum(length) - (@written_off.get(family) else 0)
+}
+
+fn length(visit: Visit) -> Int { visit.span.end - visit.span.start }
+
+fn Model.keeps_the_rules(self) -> Bool {
+  for visit in @visits.filter(it => it.absence is none) {
+    for minute in visit.span.start..visit.span.end by 15 {
+      then = @visits.filter(it => it.day == visit.day and it.span.start <= minute < it.span.end)
+      if then.count(it => it.absence is none) > 1 { return false }
+      is_vacant = then.any(it => {
+        it.absence is some(:released | :released_late) and it.pupil.family != visit.pupil.family
+      })
+
+      if visit.kind is :makeup and not is_vacant { return false }
+    }
+  }
+
+  Pupil.all.all(pupil => @balance(pupil.family) >= 0)
+}
+
+type Answer = saved | asks_first | refused
+
+fn Model.refill(edit self, may_drop_releases: Bool) -> Answer {
+  var visits = @visits.filter(it => it.kind is :makeup), drops_release = false
+  for pupil in Pupil.all {
+    for week in 0..3 {
+      due = @due(pupil, week)
+      if @weekly_visit(pupil, week) is some(was)
+          and was.absence is not none
+          and due?.day != was.day {
+        drops_release = true
+      }
+
+      if due is some(visit) { visits.push(visit) }
+    }
+  }
+
+  @visits = visits
+  if not @keeps_the_rules() { return :refused }
+  if drops_release and not may_drop_releases { :asks_first } else { :saved }
+}
+
+fn Model.has_room(self, pupil: Pupil, slot: Slot) -> Bool {
+  (slot.first else 1) <= (slot.last else 21) and Pupil.all.all(neighbor => {
+    other = @slot(neighbor) else return true
+    neighbor == pupil
+      or other.weekday != slot.weekday
+      or max(other.start, slot.start) >= min(other.start + other.length, slot.start + slot.length)
+      or max(other.first else 1, slot.first else 1) > min(other.last else 21, slot.last else 21)
+  })
+}
+
+// ## Both together
+
+data Both { db: State, model: Model, place: Place }
+
+fn as_lesson(visit: Visit) -> Lesson {
+  status: Status = match visit.absence {
+    some(:released) => :released
+    some(:released_late) => :released_late
+    some(:canceled) | none => :booked
+  }
+
+  Lesson {
+    family_id: visit.pupil.family,
+    pupil_id: visit.pupil.name,
+    kind: visit.kind,
+    date: march(visit.day),
+    span: visit.span,
+    status,
+    is_canceled: visit.absence is some(:canceled),
+  }
+}
+
+// A term of three weeks, in which everyone has half an hour on Wednesdays.
+fn spring(place: Place) -> Both {
+  db = State { saved_settings: Settings { time_zone: place.time_zone } }
+  var both = Both { db, model: Model {}, place }
+  both.take_step(:change(:set_dates(:spring, Days { first: 1, last: 21 }), false))
+  for pupil in Pupil.all {
+    both.db.pupils.put(pupil.name, Private(pupil.family, Profile { name: "Pupil" }))
+    slot = Slot { weekday: :wednesday, start: 2 * Int(pupil), length: 2, first: none, last: none }
+    both.take_step(:change(:set_slot(pupil, slot), false))
+  }
+
+  both
+}
+
+fn Both.take_step(edit self, step: Step) {
+  match step {
+    :change(change, may_drop_releases) => {
+      var tried = copy self  // The server undoes a change that fails.
+      if tried.enter(change) and tried.refill(may_drop_releases) { self = tried }
+    }
+    :miss(pupil, week, absence) => @miss(pupil, week, absence)
+    :fill_vacancies(start) => @fill_vacancies(quarters(start, 1))
+    :spend_minutes(pupil) => @write_off(pupil.family)
+    :wait(days, until) => {
+      later = (@model.now.0 + days, Int(quarters(until, 1).start))
+      if later > @model.now { @model.now = later }
+    }
+  }
+}
+
+// Returns false if the form would be refused.
+fn Both.enter(edit self, change: Change) -> Bool {
+  match change {
+    :set_dates(entry, days) => {
+      @model.dates[entry] = days
+      @db.periods.remove(entry.name)
+      Days { first, last } = days else return true
+      period = Period { kind: entry.kind, name: "Dates", first: march(first), last: march(last) }
+      @db.periods.put(entry.name, period)
+      true
+    }
+    :set_slot(pupil, slot) => @set_slot(pupil, slot)
+    :move_to_day(pupil, weekday) => {
+      moved = @model.slot(pupil).map(it => Slot { ..it, weekday })
+      @set_slot(pupil, moved)
+    }
+    :move_in_day(pupil, start, length, first) => {
+      moved = @model.slot(pupil).map(it => Slot { ..it, start, length, first })
+      @set_slot(pupil, moved)
+    }
+  }
+}
+
+fn Both.set_slot(edit self, pupil: Pupil, wanted: Slot?) -> Bool {
+  @model.slots[pupil] = wanted
+  slot = wanted else {
+    @db.weekly_lessons.remove(pupil.name)
+    return true
+  }
+
+  time = WeeklyTime {
+    weekday: slot.weekday,
+    start: times.on_the_clock(quarters(slot.start, 1).start),
+    minutes: slot.length * 15,
+    first: slot.first.map(day => march(day)),
+    last: slot.last.map(day => march(day)),
+  }
+
+  var is_saved = true
+  pupils.save_weekly(edit @db, pupil.name, pupil.name, time) catch _ { is_saved = false }
+  expect is_saved == @model.has_room(pupil, slot)
+  is_saved
+}
+
+fn Both.refill(edit self, may_drop_releases: Bool) -> Bool {
+  (day, minute) = @model.now
+  now = march(1).start_of_day() + 24h * (day - 1) + 1m * minute - 1h * @place.hours_ahead
+  var answer = Answer.saved
+  timetable.update(edit @db, now, may_drop_releases) catch e {
+    answer = if e.code == "drops_releases" { :asks_first } else { :refused }
+  }
+
+  expected = @model.refill(may_drop_releases)
+  expect answer == expected
+  answer is :saved
+}
+
+fn Both.miss(edit self, pupil: Pupil, week: Int, absence: Absence) {
+  visit = @model.weekly_visit(pupil, week) else return
+  if visit.absence is not none { return }
+  missed = Visit { ..visit, absence }
+  @model.visits = @model.visits.map(it => if it == visit { missed } else { it })
+  @db.diary.set(timetable.lesson_id(pupil.name, march(visit.day)), as_lesson(missed))
+}
+
+// Books a makeup at this time on every day on which the rules allow one.
+fn Both.fill_vacancies(edit self, span: Span) {
+  for vacancy in @model.visits.filter(it => it.absence is not none) {
+    pupil: Pupil = if vacancy.pupil is :ben { :ada } else { :ben }
+    makeup = Visit { pupil, kind: :makeup, day: vacancy.day, span }
+    @model.visits.push(makeup)
+    var is_booked = true
+    @db.diary.add(
+      "makeup {@model.visits.count(it => it.kind is :makeup)}",
+      as_lesson(makeup),
+    ) catch _ {
+      is_booked = false
+    }
+
+    expect is_booked == @model.keeps_the_rules()
+    if not is_booked { _ = @model.visits.pop() }
+  }
+}
+
+fn Both.write_off(edit self, family_id: Str) {
+  minutes = @model.balance(family_id)
+  @model.written_off.get_or_insert(family_id, 0) += minutes
+  id = "{@db.diary.adjustments.size()}"
+  @db.diary.adjust(id, Adjustment { family_id, date: march(1), minutes: -minutes })
+}
+
+fn in_order(lessons: [Lesson]) -> List<Lesson> {
+  lessons.sorted_by(it => (it.date, it.span.start, it.pupil_id[..], Int(it.kind)))
+}
+
+fn compare(place: Place, steps: [Step]) {
+  var both = spring(place)
+  for step in steps {
+    both.take_step(step)
+    expect in_order(both.db.diary.lessons.all().values())
+      == in_order(both.model.visits.map(as_lesson))
+    for pupil in Pupil.all {
+      expect both.db.diary.balance(pupil.family).minutes() == both.model.balance(pupil.family)
+    }
+  }
+}
+
+test "the diary is filled as a plain timetable would fill it" (place: Place, steps: List<Step>) {
+  compare(place, steps)
+}
+
+// Steps alone seldom pile up so much for a change to disturb.
+test "the two agree in a term that's under way, whose releases are spent" (
+  place: Place,
+  away: List<(Pupil, Week)>,
+  makeups_at: Quarter?,
+  days: DaysLater,
+  changes: List<Change>,
+) {
+  var steps = away.map(((pupil, week)) => Step.miss(pupil, week, :released))
+  if makeups_at is some(start) { steps.push(:fill_vacancies(start)) }
+  steps += [:spend_minutes(:ada), :spend_minutes(:ben), :wait(days, until: 0)]
+  compare(place, steps + changes.map(change => Step.change(change, true)))
+}
