@@ -52,6 +52,7 @@ pub fn Diary.day(self, date: Date) -> List<Lesson> {
 pub fn Diary.set(edit self, id: Str, wanted: Lesson?) fails Obstacle {
   claim succeeds == ((old self).obstacle(id, wanted) is none)
   claim if fails { identical(self, old self) } else { @lessons.row(id) == wanted }
+  claim @overdraws_nobody(old self)
   claim if (old self).is_sound() { @is_sound() }
 
   if @obstacle(id, wanted) is some(obstacle) { fail obstacle }

@@ -92,6 +92,14 @@ spec fn Diary.has_minutes_for(self, id: Str, wanted: Lesson?) -> Bool {
   }
 }
 
+pub spec fn Diary.overdraws_nobody(self, before: Diary) -> Bool {
+  every family_id: Text {
+    if @balances.row(family_id) is some(balance) and balance.minutes() < 0 {
+      before.balances.row(family_id) == balance
+    }
+  }
+}
+
 pub proof fn a_new_diary_is_sound() { claim Diary.new().is_sound() }
 
 proof fn stays_sound(before: Diary, after: Diary, changed: Str) {

@@ -1,9 +1,11 @@
 // Fills the diary from the terms and the weekly lessons, and keeps it in step when those change.
+part timetable_proofs
+
 import calls
 import time { Date }
 import ./diary { Diary, Obstacle }
 import ./lesson { Lesson }
-import ./state { Period, State, WeeklyLesson }
+import ./state { Period, PeriodKind, State, WeeklyLesson }
 
 // `saved` is none for a lesson that's added, and `wanted` for one that's removed.
 data Change { id: Text, saved: Lesson?, wanted: Lesson? }
@@ -11,7 +13,35 @@ data Change { id: Text, saved: Lesson?, wanted: Lesson? }
 // Leaves alone the lessons that have started by `now`. Families would have to release theirs all
 // over again after a slip in a date, so it only drops a release if it's told that it may.
 pub fn update(edit db: State, now: Moment, may_drop_releases: Bool) {
-  changes = changes_to_make(db, now)
+  claim if succeeds {
+    every id: Text {
+      spares_the_past(old db, now, (old db).diary.lessons.row(id), db.diary.lessons.row(id))
+    }
+  }
+
+  claim if succeeds and not may_drop_releases {
+    every id: Text {
+      keeps_absence((old db).diary.lessons.row(id), db.diary.lessons.row(id))
+    }
+  }
+
+  claim if succeeds {
+    every id: Text { spares_days_off(old db, now, db.diary.lessons.row(id)) }
+  }
+
+  // No pupil is left without a lesson in a week when one is due.
+  claim if succeeds {
+    every weekly_id: Text {
+      every date: Date {
+        if is_due(old db, now, weekly_id, date) {
+          db.diary.lessons.row(lesson_id(weekly_id, date)) is not none
+        }
+      }
+    }
+  }
+
+  // Those that take minutes back go last, since another of the changes may make up for them.
+  changes = changes_to_make(db, now).sorted_by(takes_minutes)
   dropped = changes.count(drops_release)
   apply(edit db.diary, changes)
   if dropped > 0 and not may_drop_releases {
@@ -21,9 +51,18 @@ pub fn update(edit db: State, now: Moment, may_drop_releases: Bool) {
   }
 }
 
-// Those that take minutes back go last, since another of the changes may make up for them.
 fn apply(edit diary: Diary, changes: [Change]) {
-  for change in changes.sorted_by(takes_minutes) {
+  claim if succeeds {
+    every id: Text {
+      is_applied(changes, id, (old diary).lessons.row(id), diary.lessons.row(id))
+    }
+  }
+
+  for done, change in changes {
+    invariant every id: Text {
+      is_applied(changes[..done], id, (old diary).lessons.row(id), diary.lessons.row(id))
+    }
+
     diary.set(change.id, change.wanted) catch obstacle {
       fail calls.invalid(explain(obstacle, change))
     }
@@ -48,27 +87,78 @@ fn drops_release(change: Change) -> Bool {
 }
 
 fn changes_to_make(db: State, now: Moment) -> List<Change> {
-  (settings, days) = (db.settings(), working_days(db.periods.all().values()))
-  (planned, gone_by) = (planned_lessons(db, days), gone_by_this_week(db, now))
-  var changes = List<Change>()
+  claim every change in result { is_fair(db, now, change) }
+  claim every id: Text {
+    spares_days_off(db, now, db.diary.lessons.row(id)) or touches(result, id)
+  }
 
-  for row in db.diary.lessons.all_by(it => it.date).from(settings.today(now)) {
+  claim every weekly_id: Text {
+    every date: Date {
+      if is_due(db, now, weekly_id, date) {
+        leaves_a_lesson(db, result, lesson_id(weekly_id, date))
+      }
+    }
+  }
+
+  days = working_days(db)
+  planned = planned_lessons(db, days, now)
+  moves_and_removals(db, days, planned, now) + additions(db, planned)
+}
+
+fn moves_and_removals(
+  db: State,
+  days: [Date],
+  planned: Map<Text, Lesson>,
+  now: Moment,
+) -> List<Change> {
+  proved require every date in days { is_working_day(db, date) }
+  proved require every _, plan in planned { is_fair_plan(db, now, plan) }
+  claim every change in result {
+    is_fair(db, now, change) and (change.wanted is not none or not planned.has(change.id))
+  }
+
+  claim every id: Text {
+    spares_days_off(db, now, db.diary.lessons.row(id)) or touches(result, id)
+  }
+
+  proof dates_are_in_order()
+  (settings, gone_by) = (db.settings(), gone_by_this_week(db, now))
+  var changes = List<Change>()
+  for row in db.diary.lessons.all() {
+    invariant every id: Text {
+      _rest.rows_left().has(id)
+        or spares_days_off(db, now, db.diary.lessons.row(id))
+        or touches(changes, id)
+    }
+
     (id, saved) = (row.key(), row.value())
     if saved.kind is :makeup or settings.has_started(saved, now) { continue }
-    wanted: Lesson? = match (gone_by.get(id), planned.get(id)) {
-      (_, some(plan)) if not settings.has_started(plan, now) => moved(saved, plan)
+    wanted: Lesson? = match (planned.get(id), gone_by.get(id)) {
+      (some(plan), _) => moved(saved, plan)
       // This week's new time has gone by, so the pupil comes at the old one once more.
-      (some(weekly), _) if days.has(saved.date) and weekly.covers(saved.date) => saved
+      (none, some(weekly)) if days.has(saved.date) and weekly.covers(saved.date) => saved
       else => none
     }
 
     if wanted != saved { changes.push(Change { id, saved, wanted }) }
   }
 
+  changes
+}
+
+fn additions(db: State, planned: Map<Text, Lesson>) -> List<Change> {
+  claim every change in result {
+    change.saved is none
+      and db.diary.lessons.row(change.id) is none
+      and planned.has(change.id)
+      and change.wanted == planned.get(change.id)
+  }
+
+  claim every id, _ in planned { db.diary.lessons.row(id) is not none or touches(result, id) }
+
+  var changes = List<Change>()
   for id, plan in planned {
-    if not db.diary.lessons.has(id) and not settings.has_started(plan, now) {
-      changes.push(Change { id, saved: none, wanted: plan })
-    }
+    if not db.diary.lessons.has(id) { changes.push(Change { id, saved: none, wanted: plan }) }
   }
 
   changes
@@ -82,12 +172,38 @@ fn moved(saved: Lesson, plan: Lesson) -> Lesson {
 // A lesson's id names its week, so moving it to another day never gives a pupil two in one.
 pub fn lesson_id(weekly_id: Str, date: Date) -> Text { "{weekly_id}-{date.monday()}" }
 
-fn planned_lessons(db: State, days: [Date]) -> Map<Text, Lesson> {
+// The lessons that the timetable has after `now`, by id.
+fn planned_lessons(db: State, days: [Date], now: Moment) -> Map<Text, Lesson> {
+  proved require every date: Date { days.has(date) == is_working_day(db, date) }
+  claim every _, plan in result { is_fair_plan(db, now, plan) }
+  claim every weekly_id: Text {
+    every date: Date {
+      if is_due(db, now, weekly_id, date) { result.has(lesson_id(weekly_id, date)) }
+    }
+  }
+
+  settings = db.settings()
   var planned = Map<Text, Lesson>()
   for row in db.weekly_lessons.all() {
+    invariant every id: Text {
+      every date: Date {
+        if is_due(db, now, id, date) {
+          _rest.rows_left().has(id) or planned.has(lesson_id(id, date))
+        }
+      }
+    }
+
     weekly = row.value()
-    for date in days.filter(day => weekly.falls_on(day)) {
-      planned[lesson_id(row.key(), date)] = lesson_on(weekly, date)
+    spec earlier = planned
+    for done, date in days {
+      invariant every id, _ in earlier { planned.has(id) }
+      invariant every day in days[..done] {
+        if is_due(db, now, row.key(), day) { planned.has(lesson_id(row.key(), day)) }
+      }
+
+      if not weekly.falls_on(date) { continue }
+      plan = lesson_on(weekly, date)
+      if not settings.has_started(plan, now) { planned[lesson_id(row.key(), date)] = plan }
     }
   }
 
@@ -115,9 +231,31 @@ fn lesson_on(weekly: WeeklyLesson, date: Date) -> Lesson {
   Lesson { family_id, pupil_id, kind: :weekly, date, span }
 }
 
-fn working_days(periods: [Period]) -> List<Date> {
-  periods
-    .filter(period => period.kind is :term)
-    .flat_map(term => term.first.through(term.last))
-    .filter(date => not periods.any(period => period.kind is :time_off and period.has(date)))
+fn working_days(db: State) -> List<Date> {
+  claim every date: Date { result.has(date) == is_working_day(db, date) }
+
+  days_off = days_in(db, :time_off)
+  days_in(db, :term).filter(date => not days_off.has(date))
+}
+
+fn days_in(db: State, kind: PeriodKind) -> List<Date> {
+  claim every date: Date { result.has(date) == is_in(db, kind, date) }
+
+  proof dates_are_in_order()
+  var days = List<Date>()
+  for row in db.periods.all() {
+    invariant every date in days { is_in(db, kind, date) }
+    invariant every id: Text {
+      every date: Date {
+        if db.periods.row(id) is some(done) and done.kind == kind and done.has(date) {
+          _rest.rows_left().has(id) or days.has(date)
+        }
+      }
+    }
+
+    period = row.value()
+    if period.kind == kind { days += period.first.through(period.last) }
+  }
+
+  days
 }

@@ -1,0 +1,96 @@
+// The words in which the claims on `update` are written. None of this runs.
+part of timetable
+
+spec fn is_working_day(db: State, date: Date) -> Bool {
+  is_in(db, :term, date) and not is_in(db, :time_off, date)
+}
+
+spec fn is_in(db: State, kind: PeriodKind, date: Date) -> Bool {
+  any id: Text {
+    db.periods.row(id) is some(period)
+      and period.kind == kind
+      and period.first <= date <= period.last
+  }
+}
+
+spec fn is_coming_weekly(db: State, now: Moment, lesson: Lesson) -> Bool {
+  lesson.kind is :weekly and now < db.settings().moment_at(lesson.date, lesson.span.start)
+}
+
+// Whether the timetable has that weekly lesson on that date, at a time that's still to come.
+spec fn is_due(db: State, now: Moment, weekly_id: Str, date: Date) -> Bool {
+  db.weekly_lessons.row(weekly_id) is some(weekly)
+    and is_working_day(db, date)
+    and date.weekday() == Int(weekly.weekday) + 1
+    and (weekly.first is not some(first) or first <= date)
+    and (weekly.last is not some(last) or date <= last)
+    and now < db.settings().moment_at(date, weekly.span.start)
+}
+
+// No makeup, and no lesson that has started, is added, changed or removed.
+spec fn spares_the_past(db: State, now: Moment, before: Lesson?, after: Lesson?) -> Bool {
+  before == after
+    or ((before is not some(saved) or is_coming_weekly(db, now, saved))
+      and (after is not some(wanted) or is_coming_weekly(db, now, wanted)))
+}
+
+// A lesson that's released or canceled stays so, though it may move within its day.
+spec fn keeps_absence(before: Lesson?, after: Lesson?) -> Bool {
+  if before is some(saved) and (saved.status is not :booked or saved.is_canceled) {
+    after is some(kept) and kept == Lesson { ..saved, span: kept.span }
+  } else {
+    true
+  }
+}
+
+// No weekly lesson is still to come in a break, or outside the terms.
+spec fn spares_days_off(db: State, now: Moment, row: Lesson?) -> Bool {
+  if row is some(lesson) and is_coming_weekly(db, now, lesson) {
+    is_working_day(db, lesson.date)
+  } else {
+    true
+  }
+}
+
+// ## What the helpers promise
+
+spec fn is_fair_plan(db: State, now: Moment, plan: Lesson) -> Bool {
+  is_coming_weekly(db, now, plan) and is_working_day(db, plan.date)
+}
+
+spec fn is_fair(db: State, now: Moment, change: Change) -> Bool {
+  change.saved == db.diary.lessons.row(change.id)
+    and spares_the_past(db, now, change.saved, change.wanted)
+    and spares_days_off(db, now, change.wanted)
+    and (drops_release(change) or keeps_absence(change.saved, change.wanted))
+}
+
+spec fn touches(changes: [Change], id: Str) -> Bool {
+  any change in changes { change.id == id }
+}
+
+spec fn leaves_a_lesson(db: State, changes: [Change], id: Str) -> Bool {
+  (db.diary.lessons.row(id) is not none or touches(changes, id))
+    and every change in changes { change.id != id or change.wanted is not none }
+}
+
+spec fn is_applied(changes: [Change], id: Str, before: Lesson?, after: Lesson?) -> Bool {
+  if touches(changes, id) {
+    any change in changes { change.id == id and change.wanted == after }
+  } else {
+    after == before
+  }
+}
+
+// The libraries order dates by their numbers, and the claims here by `<=`.
+proof fn dates_are_in_order() {
+  claim every a: Date {
+    every b: Date { (a <= b) == (time.epoch_day(a) <= time.epoch_day(b)) }
+  }
+
+  prove every a: Date {
+    every b: Date { (a <= b) == (time.epoch_day(a) <= time.epoch_day(b)) }
+  } by {
+    time.epoch_day_is_monotonic(b, a)
+  }
+}
