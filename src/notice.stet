@@ -16,10 +16,12 @@ fn Settings.zone(self) -> Zone {
 pub fn Settings.today(self, now: Moment) -> Date { @zone().to_local(now).date }
 
 // When the clocks change, a time that they repeat is taken the first time, and one that they skip
-// moves forward.
+// comes as they jump. So an earlier time on the clock is never a later instant.
 pub fn Settings.moment_at(self, date: Date, minute: Minute) -> Moment {
-  match @zone().to_moment(LocalTime { date, time: times.on_the_clock(minute) }) {
-    :unique(moment) | :ambiguous(moment, _) | :skipped(_, moment) => moment
+  clocks = @zone()
+  match clocks.to_moment(LocalTime { date, time: times.on_the_clock(minute) }) {
+    :unique(moment) | :ambiguous(moment, _) => moment
+    :skipped(before, _) => clocks.next_change(before) else panic("only a change skips a time")
   }
 }
 
