@@ -23,12 +23,15 @@ fn may_act_for(db: State, user: User, family_id: Str) -> Bool {
   is_teacher(user) or own_family_id(db, user) == family_id
 }
 
+// The same question, for claims.
+pub spec fn is_teacher_or_parent(db: State, user: User, family_id: Str) -> Bool {
+  user.role >= Role.teacher.rank() or db.parents.row(user.id)?.owner == family_id
+}
+
 // Another family gets the same answer as one that doesn't exist.
 pub fn family(db: State, user: User, id: Str) -> Family {
   claim if succeeds { result.id == id and result.reader.owner == id }
-  claim if succeeds {
-    user.role >= Role.teacher.rank() or db.parents.row(user.id)?.owner == id
-  }
+  claim if succeeds { is_teacher_or_parent(db, user, id) }
 
   missing = calls.not_found("There's no such family.")
   if not may_act_for(db, user, id) { fail missing }

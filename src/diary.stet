@@ -68,7 +68,14 @@ pub fn Diary.set(edit self, id: Str, wanted: Lesson?) fails Obstacle {
 }
 
 pub fn Diary.add(edit self, new_id: Str, lesson: Lesson) fails Obstacle {
+  claim if lesson.is_booked_makeup() {
+    succeeds
+      == ((old self).is_all_open(lesson.family_id, lesson.date, lesson.span.start, lesson.span.end)
+        and (old self).balance(lesson.family_id).minutes() >= lesson.span.end - lesson.span.start)
+  }
+
   if @lessons.has(new_id) { panic("a new id is already in use") }
+  proof fits_minute_by_minute(self, new_id, lesson)
   @set(new_id, lesson)
 }
 

@@ -92,6 +92,35 @@ spec fn Diary.has_minutes_for(self, id: Str, wanted: Lesson?) -> Bool {
   }
 }
 
+// Whether another family has released that minute, and nobody is to be taught in it.
+pub spec fn Diary.is_open(self, family_id: Str, date: Date, minute: Int) -> Bool {
+  is_released = any id: Text {
+    @lessons.row(id) is some(host)
+      and host.date == date
+      and host.kind is :weekly
+      and host.status is not :booked
+      and not host.is_canceled
+      and host.family_id != family_id
+      and host.span.start <= minute < host.span.end
+  }
+
+  is_released and not @is_teaching(date, minute)
+}
+
+pub spec fn Diary.is_teaching(self, date: Date, minute: Int) -> Bool {
+  any id: Text {
+    @lessons.row(id) is some(lesson)
+      and lesson.date == date
+      and lesson.status is :booked
+      and not lesson.is_canceled
+      and lesson.span.start <= minute < lesson.span.end
+  }
+}
+
+pub spec fn Diary.is_all_open(self, family_id: Str, date: Date, start: Int, end: Int) -> Bool {
+  every minute in start..end { @is_open(family_id, date, minute) }
+}
+
 pub spec fn Diary.overdraws_nobody(self, before: Diary) -> Bool {
   every family_id: Text {
     if @balances.row(family_id) is some(balance) and balance.minutes() < 0 {
@@ -185,4 +214,23 @@ pub proof fn booking_needs_just_room_and_minutes(diary: Diary, id: Text, makeup:
     == (diary.is_free_during(makeup, id)
       and diary.has_room_for(makeup, id)
       and diary.balance(makeup.family_id).minutes() >= makeup.span.end - makeup.span.start)
+}
+
+// The diary compares whole lessons, and the exports' claims speak of minutes.
+pub proof fn fits_minute_by_minute(diary: Diary, id: Str, lesson: Lesson) {
+  require diary.lessons.row(id) is not some(saved) or not saved.is_taught()
+  claim diary.is_free_during(lesson, id) == every minute in lesson.span.start..lesson.span.end {
+    not diary.is_teaching(lesson.date, minute)
+  }
+
+  claim if diary.lessons.row(id)?.kind != :weekly {
+    (diary.is_free_during(lesson, id) and diary.has_room_for(lesson, id))
+      == diary.is_all_open(lesson.family_id, lesson.date, lesson.span.start, lesson.span.end)
+  }
+
+  prove every other_id: Text {
+    if diary.lessons.row(other_id) is some(other) and other.is_taught() and other.span.overlaps(lesson.span) {
+      diary.is_teaching(other.date, max(lesson.span.start, other.span.start))
+    }
+  }
 }

@@ -54,6 +54,19 @@ export mutation release(
   seen: Seen<ShownLesson>,
   accepts_nothing: Bool,
 ) {
+  // No balance is below zero, as State.invariants proves.
+  claim if (old db).diary.lessons.row(seen.value.id) is some(was)
+      and (old db).diary.balance(was.family_id).minutes() >= 0 {
+    has_notice =
+      old tx.now <= (old db).settings().start_of(was) - 1h * (old db).settings().notice_hours
+    earned = if has_notice { was.span.end - was.span.start } else { 0 }
+    succeeds
+        == (may_change(old db, user, old tx.now, seen.value, was)
+          and was.status is :booked
+          and (has_notice or accepts_nothing))
+      and if succeeds { gain(old db, db, was.family_id) == earned }
+  }
+
   saved = still_to_come(db, user, seen, tx.now)
   if not saved.is_taught() { fail calls.invalid("That lesson has already been given up.") }
 
@@ -69,10 +82,43 @@ export mutation release(
 }
 
 export mutation reclaim(user: User, edit db: State, edit tx: Tx, seen: Seen<ShownLesson>) {
+  claim if (old db).diary.lessons.row(seen.value.id) is some(was) {
+    cost = if was.status is :released { was.span.end - was.span.start } else { 0 }
+    succeeds
+        == (may_change(old db, user, old tx.now, seen.value, was)
+          and was.status is not :booked
+          and has_its_time(old db, was)
+          and (old db).diary.balance(was.family_id).minutes() >= cost)
+      and if succeeds { gain(old db, db, was.family_id) == -cost }
+  }
+
   saved = still_to_come(db, user, seen, tx.now)
   if saved.is_canceled { fail calls.invalid("The teacher has canceled that lesson.") }
   if saved.status is :booked { fail calls.invalid("That lesson hasn't been released.") }
-  save(edit db, seen.value.id, Lesson { ..saved, status: :booked, changed_at: tx.now })
+  reclaimed = Lesson { ..saved, status: :booked, changed_at: tx.now }
+  proof diary.fits_minute_by_minute(db.diary, seen.value.id, reclaimed)
+  save(edit db, seen.value.id, reclaimed)
+}
+
+// Whether the lesson is theirs, is as they saw it, and has neither started nor been canceled.
+spec fn may_change(db: State, user: User, now: Moment, seen: ShownLesson, saved: Lesson) -> Bool {
+  Lesson { family_id, kind, date, span, status, is_canceled, .. } = saved
+  access.is_teacher_or_parent(db, user, family_id)
+    and seen == ShownLesson { id: seen.id, kind, date, span, status, is_canceled }
+    and now < db.settings().moment_at(date, span.start)
+    and not is_canceled
+}
+
+spec fn has_its_time(db: State, released: Lesson) -> Bool {
+  Lesson { family_id, kind, date, span, .. } = released
+  match kind {
+    :weekly => every minute in span.start..span.end { not db.diary.is_teaching(date, minute) }
+    :makeup => db.diary.is_all_open(family_id, date, span.start, span.end)
+  }
+}
+
+spec fn gain(before: State, after: State, family_id: Str) -> Int {
+  after.diary.balance(family_id).minutes() - before.diary.balance(family_id).minutes()
 }
 
 fn still_to_come(db: State, user: User, seen: Seen<ShownLesson>, now: Moment) -> Lesson {

@@ -2,10 +2,11 @@
 import calls
 import time { Date }
 import server/backend { Now, Tx, User }
-import ../share/times { Length, Span, StartTime }
+import ../share/times { Length, Minute, Span, StartTime }
 import ./access
 import ./diary { Obstacle }
 import ./lesson { Lesson }
+import ./notice { Settings }
 import ./openings
 import ./state { State }
 
@@ -13,7 +14,27 @@ import ./state { State }
 // back for a makeup at its start.
 pub data Opening { date: Date, span: Span, is_short_notice: Bool }
 
+// The rule that `offered` and `book` are each proved to follow.
+spec fn is_bookable(
+  db: State,
+  family_id: Str,
+  date: Date,
+  start: Minute,
+  end: Int,
+  now: Moment,
+) -> Bool {
+  db.diary.is_all_open(family_id, date, start, end)
+    and now < db.settings().moment_at(date, start)
+    and db.stopped_early_on != date
+}
+
 export query offered(user: User, db: State, now: Now, family_id: Text) -> List<Opening> {
+  claim if succeeds {
+    every opening in result {
+      is_bookable(db, family_id, opening.date, opening.span.start, opening.span.end, now)
+    }
+  }
+
   family = access.family(db, user, family_id)
   settings = db.settings()
   ahead = db.diary.lessons.all_by(it => it.date).from(settings.today(now))
@@ -30,15 +51,29 @@ export query offered(user: User, db: State, now: Now, family_id: Text) -> List<O
 
 // A day's openings, less whatever has gone by.
 pub fn still_open(db: State, date: Date, family_id: Str, now: Moment) -> List<Span> {
+  claim every span in result { is_bookable(db, family_id, date, span.start, span.end, now) }
+
   if db.stopped_early_on == date { return [] }
   settings = db.settings()
-  openings.on_day(db.diary.day(date), family_id).filter_map(span => {
-    for start in span.start..=span.end - times.shortest_lesson by times.step {
-      if now < settings.moment_at(date, start) { return some(Span { start, end: span.end }) }
-    }
+  var ahead = List<Span>()
+  for span in openings.on_date(db.diary, date, family_id) {
+    if still_ahead(settings, date, span, now) is some(rest) { ahead.push(rest) }
+  }
 
-    none
-  })
+  ahead
+}
+
+// Returns none if too little is left for a lesson.
+fn still_ahead(settings: Settings, date: Date, span: Span, now: Moment) -> Span? {
+  claim if result is some(rest) {
+    span.start <= rest.start and rest.end == span.end and now < settings.moment_at(date, rest.start)
+  }
+
+  for start in span.start..=span.end - times.shortest_lesson by times.step {
+    if now < settings.moment_at(date, start) { return Span { start, end: span.end } }
+  }
+
+  none
 }
 
 export mutation book(
@@ -50,6 +85,28 @@ export mutation book(
   start: StartTime,
   minutes: Length,
 ) {
+  spec first = start.hour * 60 + start.minute
+  claim succeeds
+    == ((old db).pupils.row(pupil_id) is some(pupil)
+      and access.is_teacher_or_parent(old db, user, pupil.owner)
+      and first + minutes <= times.minutes_a_day
+      and is_bookable(old db, pupil.owner, date, first, first + minutes, old tx.now)
+      and (old db).diary.balance(pupil.owner).minutes() >= minutes)
+
+  // It saves the makeup that was asked for, and charges that family for just its length.
+  claim if succeeds and (old db).pupils.row(pupil_id) is some(pupil) {
+    db.diary.balance(pupil.owner).minutes()
+        == (old db).diary.balance(pupil.owner).minutes() - minutes
+      and any id: Text {
+        (old db).diary.lessons.row(id) is none
+          and db.diary.lessons.row(id) is some(booked)
+          and booked.pupil_id == pupil_id
+          and booked.date == date
+          and booked.span.start == first
+          and booked.span.end == first + minutes
+      }
+  }
+
   family_id = access.family_id_of_pupil(db, user, pupil_id)
   span = Span.lasting(start, minutes) else fail calls.invalid("A lesson has to end by midnight.")
   makeup = Lesson { family_id, pupil_id, kind: :makeup, date, span, changed_at: tx.now }

@@ -1,10 +1,27 @@
 // Joins a day's neighboring vacancies into openings, leaving out the makeups that are booked in
 // them.
+import time { Date }
 import ../share/times { minutes_a_day, shortest_lesson, Span }
+import ./diary { Diary }
 import ./lesson { Lesson }
 
 // The openings in which this family could book. For those that any family has left, pass "".
+pub fn on_date(diary: Diary, date: Date, family_id: Str) -> List<Span> {
+  claim every span in result { diary.is_all_open(family_id, date, span.start, span.end) }
+
+  day = diary.day(date)
+  prove every minute: Int {
+    if is_open(day, family_id, minute) { diary.is_open(family_id, date, minute) }
+  }
+
+  on_day(day, family_id)
+}
+
 pub fn on_day(day: [Lesson], family_id: Str) -> List<Span> {
+  claim every span in result {
+    every minute in span.start..span.end { is_open(day, family_id, minute) }
+  }
+
   if not day.any(lesson => lesson.is_vacancy()) { return [] }
   open_stretches(day, family_id).filter(span => span.minutes() >= shortest_lesson)
 }
