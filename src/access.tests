@@ -1,16 +1,20 @@
-import calls { Edit, ExportCall }
+import calls { Edit, ExportCall, Seen }
 import server/access_test { Customer }
 import server/request_search
-import server/scenarios { anonymous }
+import server/scenarios { anonymous, TestClient }
 import server/two_worlds
 import ./account { signed_in }
-import ./lesson { between }
+import ./lesson { between, march }
 import ./main { play }
-import ./parents { joined }
-import ./pupils
+import ./parents
+import ./pupils { ListedWeekly }
 import ./spring_term { Cast, enroll, Parent, weekly_time }
 import ./state { Name, Weekday }
+import ./studio { Dates, Notice }
 import ./families
+import ./lessons
+import ./cancellations
+import ./leaving
 
 // This fails if a parent can see or change what's another family's, or use what's only for the
 // teacher. It finds each export by itself.
@@ -20,13 +24,19 @@ test "each route keeps families apart" with scenarios {
     :shared("/_calls/reset/*"),
     // Booking on a date that another family has released is what the app is for.
     :shared_input("POST /_calls/makeups/book", "date"),
+    // So is seeing the times that it has released. The tests below check those for its names.
+    :shared_reply("POST /_calls/makeups/offered"),
   ])
 }
 
 // A seed takes about half a minute, so this keeps to four.
 test "no generated request breaks a rule or panics" with scenarios {
   set_time_limit(5m)
-  request_search.run(play_in_term, each(1, 2, 3, 4), set_up_family)
+  request_search.run(play_in_term, each(1, 2, 3, 4), set_up_family, except: [
+    "POST /_calls/reset/set_password",  // This needs a code from a mail. See reset.tests.
+    "POST /_calls/sample/load",         // These need an empty studio. See sample.tests.
+    "POST /_calls/sample/clear",
+  ])
 }
 
 // This plays a scene twice, changing only a secret, and fails if any route then sends an outsider
@@ -34,14 +44,16 @@ test "no generated request breaks a rule or panics" with scenarios {
 test "no other family can tell a parent's name or address" with scenarios {
   set_time_limit(5m)
   two_worlds.run(play, worlds => {
-    (teacher, bo) = (signed_in("teacher"), joined("bo"))
-    ames = teacher.send(Server.families.add("Ames"))
+    Cast { teacher, ann, bo, .. } = spring_term.with_releases()
+    ann.book(9, between(1530, 1600))
+    ames = ann.family_id
     _ = worlds.secretly_either(
       owner: teacher,
-      outsiders: [bo, anonymous()],
+      outsiders: [copy bo.client, anonymous()],
       () => teacher.post_call(Server.parents.invite(ames, "Ann", "ann@example.com")),
       () => teacher.post_call(Server.parents.invite(ames, "Amy", "amy@example.com")),
     )
+    run_into_ames(bo)
   })
 }
 
@@ -59,12 +71,17 @@ test "no other family can tell a pupil's name or a family's" with scenarios {
       () => teacher.post_call(renaming(ann, is_about_pupil, "Abbott")),
       () => teacher.post_call(renaming(ann, is_about_pupil, "Zeller")),
     )
-    expect bo.reclaim(9) fails _
-    expect bo.book(9, between(1515, 1545)) fails _
-    bo.book(9, between(1500, 1530))
-    bo.release(16)
-    bo.reclaim(16)
+    run_into_ames(bo)
   })
+}
+
+// Makes the requests whose answers depend on the lessons that Ames has released and booked.
+fn run_into_ames(bo: Parent) {
+  expect bo.reclaim(9) fails _
+  expect bo.book(9, between(1515, 1545)) fails _
+  bo.book(9, between(1500, 1530))
+  bo.release(16)
+  bo.reclaim(16)
 }
 
 fn renaming(parent: Parent, is_about_pupil: Bool, name: Str) -> ExportCall<Name> {
@@ -82,8 +99,15 @@ fn play_in_term(scene: fn()) {
   })
 }
 
+const teachers_routes: List<Text> = [
+  "/_calls/cancellations/*", "/_calls/families/*", "/_calls/leaving/*",
+  "/_calls/minutes/adjust", "/_calls/parents/*", "/_calls/pupils/*", "/_calls/sample/*",
+  "/_calls/studio/*", "/_calls/week/*",
+]
+
 // This is called for each of two families, on one server. Each has a day of its own, on which a
-// neighbor leaves it an opening.
+// neighbor leaves it openings. The tests above copy these requests, so it leaves room for each to
+// work again.
 fn set_up_family(name: Str) -> Customer {
   teacher = signed_in("teacher")
   (weekday, day) = if name == access_test.names[0] {
@@ -100,12 +124,15 @@ fn set_up_family(name: Str) -> Customer {
     "old-{name}",
     weekly_time(weekday, between(1600, 1700)),
   )
+  try_a_family_that_leaves(teacher, weekday, day)
   neighbor.release(day)
   parent.release(day)
   parent.release(day + 7)
   parent.reclaim(day + 7)
   parent.release(day + 14)
   parent.book(day, between(1600, 1630))
+  parent.client.send(Server.lessons.release(parent.lesson(day, :makeup), false))
+  parent.book(day, between(1630, 1700))
 
   signed_out = neighbor.client
   expect signed_out.post("/_calls/sign_out", "").status() == 204
@@ -115,11 +142,35 @@ fn set_up_family(name: Str) -> Customer {
   Customer {
     people: [parent.client],
     staff: [teacher],
-    staff_only: [
-      "/_calls/cancellations/*", "/_calls/families/*", "/_calls/leaving/*",
-      "/_calls/minutes/adjust", "/_calls/parents/*", "/_calls/pupils/*", "/_calls/sample/*",
-      "/_calls/studio/*", "/_calls/week/*",
-    ],
+    staff_only: teachers_routes,
     refused: [(signed_out, "/_calls/account/me")],
   }
+}
+
+// Sends each of the teacher's requests whose arguments the tests can't make up.
+fn try_a_family_that_leaves(teacher: TestClient, weekday: Weekday, day: Int) {
+  family_id = teacher.send(Server.families.add("Trial"))
+  (first_time, second_time) =
+    (weekly_time(weekday, between(1800, 1830)), weekly_time(weekday, between(1830, 1900)))
+  pupil_id = teacher.send(Server.pupils.add(family_id, "Tim", first_time))
+  _ = teacher.send(Server.families.rename(family_id, Edit.of("Trial", "Tryall")))
+  _ = teacher.send(Server.pupils.rename(pupil_id, Edit.of("Tim", "Tom")))
+  id = copy teacher.send(Server.pupils.list(family_id))[0].weekly_lessons[0].id
+  _ = teacher.send(Server.pupils.change_weekly(id, false, Edit.of(first_time, second_time)))
+
+  trial = Parent { client: teacher, family_id, pupil_id }
+  teacher.send(Server.cancellations.cancel(trial.lesson(day)))
+  teacher.send(Server.cancellations.restore(trial.lesson(day)))
+  month = Notice { notice_hours: 720 }
+  _ = teacher.send(Server.studio.save_settings(Edit.of(Notice {}, month)))
+  teacher.send(Server.lessons.release(trial.lesson(day), true))
+  _ = teacher.send(Server.studio.save_settings(Edit.of(month, Notice {})))
+  teacher.send(Server.cancellations.waive_notice(trial.lesson(day)))
+
+  recital = Dates { kind: :time_off, name: "Recital", first: march(26), last: march(26) }
+  teacher.send(Server.studio.add_period(false, recital))
+  teacher.send(Server.studio.remove_period(Seen.of(teacher.send(Server.studio.periods())[1])))
+
+  teacher.send(Server.pupils.remove_weekly(Seen.of(ListedWeekly { id, time: second_time })))
+  teacher.send(Server.leaving.remove_family(family_id, Seen.of(0)))
 }
