@@ -35,6 +35,6 @@ The minutes:
 - A makeup may be any length, anywhere in an opening, for any of the family's pupils, and can be booked until it starts. Releasing one follows the same notice as any lesson.
 - Brothers and sisters share one balance. The teacher owes a family that balance, plus the makeups that it has booked and she hasn't yet taught.
 - When the teacher cancels a lesson, even one that has passed, the family gets its minutes and the time isn't offered. Parents who were coming are emailed, and again if she undoes it. No other change to a lesson sends mail.
-- Removing a pupil or a family deletes their names and their coming lessons, and is refused while they have a makeup to come. A family's accounts and balance go with it. Past lessons stay in the teacher's calendar, as "Former pupil".
+- Removing a pupil or a family deletes their names and their coming lessons, and is refused while they have a makeup to come. A coming makeup that was released or canceled is deleted too, and then costs nothing. A family's accounts and balance go with it. Past lessons stay in the teacher's calendar, as "Former pupil".
 - The sample studio only goes into an empty one. Clearing it erases everything but the notice and the time zone.
 - Withdrawing an opening cancels the released lesson, so its family keeps the minutes and can't reclaim it. Canceling a day covers the lessons that haven't started, including those released late.

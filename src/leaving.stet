@@ -10,7 +10,8 @@ import ./timetable
 
 export mutation remove_pupil(teacher: Staff, edit db: State, edit tx: Tx, id: Text) {
   family = access.any_family(db, teacher, access.family_id_of_pupil(db, User.of_staff(teacher), id))
-  check_no_makeups(db, family.lessons(db).filter(row => row.1.pupil_id == id), tx.now)
+  theirs = family.lessons(db).filter(row => row.1.pupil_id == id)
+  remove_coming_makeups(edit db, theirs, tx.now)
   forget_pupil(edit db, id)
   timetable.update(edit db, tx.now, may_drop_releases: true)
 }
@@ -23,17 +24,23 @@ export mutation remove_family(
   id: Text,
   balance: Seen<Int>,
 ) {
-  check_no_makeups(db, access.any_family(db, teacher, id).lessons(db), tx.now)
-  balance.check_unchanged(db.diary.balance(id).minutes())
+  theirs = access.any_family(db, teacher, id).lessons(db)
+  minutes = db.diary.balance(id).minutes()
+  remove_coming_makeups(edit db, theirs, tx.now)
+  balance.check_unchanged(minutes)
   forget_family(teacher, edit db, edit tx, id)
   timetable.update(edit db, tx.now, may_drop_releases: true)
 }
 
-fn check_no_makeups(db: State, lessons: [(Text, Lesson)], now: Moment) {
-  for (_, lesson) in lessons {
-    if lesson.is_booked_makeup() and not db.settings().has_started(lesson, now) {
+// Refuses if one is still booked. The others go, or someone could bring one back with no pupil.
+fn remove_coming_makeups(edit db: State, lessons: [(Text, Lesson)], now: Moment) {
+  for (id, lesson) in lessons {
+    if lesson.kind is :weekly or db.settings().has_started(lesson, now) { continue }
+    if lesson.is_taught() {
       fail calls.invalid("They have a makeup on {lesson.when()}. Release it first.")
     }
+
+    db.diary.set(id, none) catch _ { panic("nothing depends on a makeup that's been given up") }
   }
 }
 

@@ -1,8 +1,11 @@
 import test_tabs { css }
 import server/scenarios { wait }
 import ./lesson { between }
+import ./lessons { ShownLesson }
 import ./main { play }
 import ./spring_term { Cast }
+import ./minutes
+import ./cancellations
 
 with scenarios
 
@@ -39,6 +42,28 @@ test "nobody is removed while a makeup depends on them" {
     expect teacher.send(Server.leaving.remove_family(ann.family_id, Seen.of(30))) fails e
       and e.message.ends_with("Cancel it first.")
     expect ann.balance() == 30
+  })
+}
+
+test "a removed pupil's makeup can't be brought back" {
+  play(() => {
+    Cast { teacher, cy, .. } = spring_term.with_releases()
+    teacher.send(Server.minutes.adjust(cy.family_id, 30, "From last term"))
+    cy.book(9, between(1500, 1530))
+    (makeup, is_canceled) = (cy.lesson(9, :makeup).value, each(false, true))
+    (giving_up, bringing_back) = if is_canceled {
+      canceled = Seen.of(ShownLesson { ..makeup, is_canceled })
+      (Server.cancellations.cancel(Seen.of(makeup)), Server.cancellations.restore(canceled))
+    } else {
+      released = Seen.of(ShownLesson { ..makeup, status: :released })
+      (Server.lessons.release(Seen.of(makeup), false), Server.lessons.reclaim(released))
+    }
+
+    teacher.send(giving_up)
+    teacher.send(Server.leaving.remove_pupil(cy.pupil_id))
+    expect teacher.send(bringing_back) fails e
+      and e.message == "That lesson is no longer on the calendar."
+    expect cy.client.send(Server.lessons.upcoming(cy.family_id)).is_empty() and cy.balance() == 30
   })
 }
 
