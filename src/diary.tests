@@ -15,6 +15,10 @@ pub fn force_credit(edit diary: Diary, family_id: Str, minutes: Int) {
   diary.add_credit(family_id, minutes)
 }
 
+pub fn force_adjusted(edit diary: Diary, family_id: Str, minutes: Int) {
+  diary.add_adjusted(family_id, minutes) catch _ { never }
+}
+
 // Ames and Bell have released 3:00 to 4:15 between them, and Cole has 45 minutes from another day.
 fn tuesday() -> Diary {
   var diary = Diary()

@@ -1,9 +1,10 @@
 import calls { Edit }
 import server/scenarios { wait }
-import ./lesson { between }
+import ./lesson { between, march }
 import ./main { play }
 import ./pupils
-import ./spring_term { Cast, weekly_time }
+import ./spring_term { Cast, Parent, weekly_time }
+import ./studio { Dates }
 
 with scenarios
 
@@ -65,5 +66,48 @@ test "a lesson that has moved isn't released from a screen that's behind" {
     _ = teacher.send(Server.pupils.change_weekly(weekly.id, false, to_friday))
     expect ann.client.send(Server.lessons.release(tuesday, false)) fails e
       and e.code == "changed_elsewhere"
+  })
+}
+
+fn days_to_come(parent: Parent) -> List<Int> {
+  upcoming = parent.client.send(Server.lessons.upcoming(parent.family_id))
+  upcoming.map(it => Int(it.lesson.date.day))
+}
+
+test "each change to the dates reaches a family's lessons, and asks before it drops a release" {
+  play(() => {
+    Cast { teacher, ann, .. } = spring_term.with_releases()
+    recital = Dates { kind: :time_off, name: "Recital", first: march(16), last: march(16) }
+    teacher.send(Server.studio.add_period(false, recital))
+    expect days_to_come(ann) == [2, 9, 23]
+
+    id = copy teacher.send(Server.studio.periods())[1].id
+    sooner = Edit.of(recital, Dates { ..recital, first: march(9), last: march(9) })
+    expect teacher.send(Server.studio.change_period(id, false, sooner)) fails e
+      and e.code == "drops_releases"
+    expect days_to_come(ann) == [2, 9, 23] and ann.balance() == 30
+    _ = teacher.send(Server.studio.change_period(id, true, sooner))
+    expect days_to_come(ann) == [2, 16, 23] and ann.balance() == 0
+
+    teacher.send(Server.studio.remove_period(Seen.of(teacher.send(Server.studio.periods())[1])))
+    expect days_to_come(ann) == [2, 9, 16, 23] and ann.balance() == 0
+  })
+}
+
+test "each change to a weekly lesson reaches its family, and asks before it drops a release" {
+  play(() => {
+    Cast { teacher, ann, .. } = spring_term.with_releases()
+    teacher.send(Server.pupils.add_weekly(ann.pupil_id, weekly_time(:saturday, between(900, 930))))
+    expect days_to_come(ann) == [2, 6, 9, 13, 16, 20, 23]
+
+    weekly = copy teacher.send(Server.pupils.list(ann.family_id))[0].weekly_lessons
+    to_friday = Edit.of(weekly[0].time, weekly_time(:friday, between(1500, 1530)))
+    expect teacher.send(Server.pupils.change_weekly(weekly[0].id, false, to_friday)) fails e
+      and e.code == "drops_releases"
+    _ = teacher.send(Server.pupils.change_weekly(weekly[0].id, true, to_friday))
+    expect days_to_come(ann) == [5, 6, 12, 13, 19, 20, 26] and ann.balance() == 0
+
+    teacher.send(Server.pupils.remove_weekly(Seen.of(weekly[1])))
+    expect days_to_come(ann) == [5, 12, 19, 26]
   })
 }

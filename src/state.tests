@@ -1,6 +1,6 @@
 // These tests break each rule on purpose. The mutations never do, so nothing else would notice if a
 // rule were weakened or removed.
-import ./diary { Adjustment, force, force_credit }
+import ./diary { Adjustment, force, force_adjusted, force_credit }
 import ./lesson { between, Lesson, makeup, march, Status, weekly }
 
 // On March 9, Ames has released 3:00 and Bell 3:30, and Ames has another lesson at 4:00. Ann is a
@@ -46,6 +46,8 @@ test "only the teacher sets up the studio" {
   expect broken_rule("ann", db => db.weekly_lessons.put("mondays", mondays)) == rule
   expect broken_rule("ann", db => db.pupils.put("ada", profile)) == rule
   expect broken_rule("ann", db => db.families.put("bell", profile)) == rule
+  expect broken_rule("ann", db => { db.is_sample = true }) == rule
+  expect broken_rule("ann", db => { db.stopped_early_on = march(9) }) == rule
 }
 
 test "the teacher never has two lessons at once" {
@@ -81,6 +83,8 @@ test "a makeup lies in time that others have released" {
 
 test "each balance adds up" {
   expect broken_rule("teacher", db => force_credit(edit db.diary, "ames", 5))
+    == "each balance adds up"
+  expect broken_rule("teacher", db => force_adjusted(edit db.diary, "ames", 5))
     == "each balance adds up"
 }
 
@@ -133,4 +137,10 @@ test "only the teacher adjusts a balance" {
   user_id = each("ann", "teacher")
   broken = broken_rule(user_id, db => db.diary.adjust("gift", gift) catch _ { never })
   expect broken == if user_id == "ann" { some("only the teacher adjusts a balance") } else { none }
+}
+
+test "only the teacher gives the reason for an adjustment" {
+  note = Private("ames", Note { text: "Owed" })
+  expect broken_rule("ann", db => db.notes.put("gift", note))
+    == "only the teacher adjusts a balance"
 }
