@@ -7,7 +7,7 @@ import ./account { signed_in }
 import ./lesson { between, march }
 import ./main { play }
 import ./parents
-import ./pupils { ListedWeekly }
+import ./pupils { ListedWeekly, WeeklyTime }
 import ./spring_term { Cast, enroll, Parent, weekly_time }
 import ./state { Name, Weekday }
 import ./studio { Dates, Notice }
@@ -136,9 +136,13 @@ fn set_up_family(name: Str) -> Customer {
 
   signed_out = neighbor.client
   expect signed_out.post("/_calls/sign_out", "").status() == 204
-  _ = teacher.send(
-    Server.pupils.add(parent.family_id, "Little {name}", weekly_time(weekday, between(1700, 1730)))
-  )
+  for_a_while = WeeklyTime {
+    ..weekly_time(weekday, between(1700, 1730)),
+    first: march(2),
+    last: march(24),
+  }
+
+  _ = teacher.send(Server.pupils.add(parent.family_id, "Little {name}", for_a_while))
   Customer {
     people: [parent.client],
     staff: [teacher],
@@ -150,8 +154,13 @@ fn set_up_family(name: Str) -> Customer {
 // Sends each of the teacher's requests whose arguments the tests can't make up.
 fn try_a_family_that_leaves(teacher: TestClient, weekday: Weekday, day: Int) {
   family_id = teacher.send(Server.families.add("Trial"))
-  (first_time, second_time) =
-    (weekly_time(weekday, between(1800, 1830)), weekly_time(weekday, between(1830, 1900)))
+  first_time = WeeklyTime {
+    ..weekly_time(weekday, between(1800, 1830)),
+    first: march(2),
+    last: march(24),
+  }
+
+  second_time = weekly_time(weekday, between(1830, 1900))
   pupil_id = teacher.send(Server.pupils.add(family_id, "Tim", first_time))
   _ = teacher.send(Server.families.rename(family_id, Edit.of("Trial", "Tryall")))
   _ = teacher.send(Server.pupils.rename(pupil_id, Edit.of("Tim", "Tom")))
@@ -169,6 +178,9 @@ fn try_a_family_that_leaves(teacher: TestClient, weekday: Weekday, day: Int) {
 
   recital = Dates { kind: :time_off, name: "Recital", first: march(26), last: march(26) }
   teacher.send(Server.studio.add_period(false, recital))
+  dates_id = copy teacher.send(Server.studio.periods())[1].id
+  longer = Edit.of(recital, Dates { ..recital, first: march(25) })
+  _ = teacher.send(Server.studio.change_period(dates_id, false, longer))
   teacher.send(Server.studio.remove_period(Seen.of(teacher.send(Server.studio.periods())[1])))
 
   teacher.send(Server.pupils.remove_weekly(Seen.of(ListedWeekly { id, time: second_time })))
