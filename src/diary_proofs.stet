@@ -137,7 +137,6 @@ proof fn stays_sound(before: Diary, after: Diary, changed: Str) {
   claim if before.is_sound() { after.is_sound() }
 
   if not before.is_sound() { return }
-  prove after.has_no_clash()
   prove every id: Text {
     if after.lessons.row(id) is some(makeup) and makeup.is_booked_makeup() {
       after.has_room_for(makeup, id)
@@ -160,6 +159,7 @@ proof fn keeps_its_room(before: Diary, after: Diary, changed: Str, id: Str, make
   prove every minute in makeup.span.start..makeup.span.end {
     any host_id: Text { host_id != id and after.hosts(host_id, makeup, minute) }
   } by {
+    // Either an untouched vacancy has the minute, or the changed one had it and has kept it.
     if before.vacancy_at(makeup, minute, changed) is some(host) {
       prove host != id and after.hosts(host, makeup, minute)
     } else {
@@ -196,6 +196,7 @@ pub proof fn a_makeup_never_lengthens_the_day(diary: Diary, id: Text, makeup: Le
       and makeup.span.end <= last.span.end
   }
 
+  // They're the vacancies that hold its first and last minutes.
   prove diary.vacancy_at(makeup, makeup.span.start, id) is not none
   prove diary.vacancy_at(makeup, makeup.span.end - 1, id) is not none
 }
@@ -229,7 +230,9 @@ pub proof fn fits_minute_by_minute(diary: Diary, id: Str, lesson: Lesson) {
   }
 
   prove every other_id: Text {
-    if diary.lessons.row(other_id) is some(other) and other.is_taught() and other.span.overlaps(lesson.span) {
+    if diary.lessons.row(other_id) is some(other)
+        and other.is_taught()
+        and other.span.overlaps(lesson.span) {
       diary.is_teaching(other.date, max(lesson.span.start, other.span.start))
     }
   }

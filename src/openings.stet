@@ -49,7 +49,6 @@ fn open_stretches(day: [Lesson], family_id: Str) -> List<Span> {
   var stretches = List<Span>(), start = 0
   for now in 0..=minutes_a_day {
     invariant 0 <= start <= now and (now <= minutes_a_day or start == now)
-    invariant every minute in start..now { is_open(day, family_id, minute) }
     invariant every span in stretches { span.end < start }
     invariant every minute in 0..min(start, minutes_a_day) {
       if is_open(day, family_id, minute) {

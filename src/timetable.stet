@@ -121,7 +121,6 @@ fn moves_and_removals(
     spares_days_off(db, now, db.diary.lessons.row(id)) or touches(result, id)
   }
 
-  proof dates_are_in_order()
   (settings, gone_by) = (db.settings(), gone_by_this_week(db, now))
   var changes = List<Change>()
   for row in db.diary.lessons.all() {
@@ -241,7 +240,6 @@ fn working_days(db: State) -> List<Date> {
 fn days_in(db: State, kind: PeriodKind) -> List<Date> {
   claim every date: Date { result.has(date) == is_in(db, kind, date) }
 
-  proof dates_are_in_order()
   var days = List<Date>()
   for row in db.periods.all() {
     invariant every date in days { is_in(db, kind, date) }

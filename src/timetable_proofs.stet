@@ -81,16 +81,3 @@ spec fn is_applied(changes: [Change], id: Str, before: Lesson?, after: Lesson?) 
     after == before
   }
 }
-
-// The libraries order dates by their numbers, and the claims here by `<=`.
-proof fn dates_are_in_order() {
-  claim every a: Date {
-    every b: Date { (a <= b) == (time.epoch_day(a) <= time.epoch_day(b)) }
-  }
-
-  prove every a: Date {
-    every b: Date { (a <= b) == (time.epoch_day(a) <= time.epoch_day(b)) }
-  } by {
-    time.epoch_day_is_monotonic(b, a)
-  }
-}
