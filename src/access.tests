@@ -178,9 +178,10 @@ fn try_a_family_that_leaves(teacher: TestClient, weekday: Weekday, day: Int) {
 
   recital = Dates { kind: :time_off, name: "Recital", first: march(26), last: march(26) }
   teacher.send(Server.studio.add_period(false, recital))
-  dates_id = copy teacher.send(Server.studio.periods())[1].id
-  longer = Edit.of(recital, Dates { ..recital, first: march(25) })
-  _ = teacher.send(Server.studio.change_period(dates_id, false, longer))
+  term = copy teacher.send(Server.studio.periods())[0]
+  longer = Dates { ..term.period, last: march(31) }
+  _ = teacher.send(Server.studio.change_period(term.id, false, Edit.of(term.period, longer)))
+  _ = teacher.send(Server.studio.change_period(term.id, false, Edit.of(longer, term.period)))
   teacher.send(Server.studio.remove_period(Seen.of(teacher.send(Server.studio.periods())[1])))
 
   teacher.send(Server.pupils.remove_weekly(Seen.of(ListedWeekly { id, time: second_time })))
