@@ -5,6 +5,7 @@
 - **When is a lesson's credit "unused"?** A family's minutes are one balance, and aren't tied to the lesson that earned them. So the credit is unused while the balance still covers all of it.
 - **May a family use time that it released itself,** as for a brother or sister? The brief says "gaps that other families have left", so it may not.
 - **Do minutes expire with the term?** The brief doesn't say, so they carry over until they're spent or the teacher writes them off.
+- **Is a canceled day closed to new lessons?** Canceling covers the lessons that the day has then, so a weekly lesson that's later added or moved to it is taught. A break keeps a day clear.
 
 ## Rules that always hold
 Who may see and do what:
