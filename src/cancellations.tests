@@ -1,6 +1,7 @@
 import test_tabs { css, role }
 import server/scenarios { becomes_true, Checkpoint, checkpoint, last_as_reply, wait }
 import ./lesson { between, march }
+import ./lessons
 import ./main { play }
 import ./makeups
 import ./spring_term { Cast }
@@ -49,6 +50,22 @@ test "canceling the rest of today closes a vacancy that's under way" {
     expect cy.client.send(Server.makeups.offered(cy.family_id)).is_empty()
     expect cy.book(9, between(1510, 1530)) fails e
       and e.message == "The teacher has canceled the rest of that day."
+  })
+}
+
+test "a canceled makeup's time is closed until the teacher undoes that" {
+  play(() => {
+    Cast { teacher, ann, cy, .. } = spring_term.with_releases()
+    cy.book(9, between(1500, 1530))
+    teacher.send(Server.cancellations.cancel(cy.lesson(9, :makeup)))
+    expect cy.client.send(Server.makeups.offered(cy.family_id)).map(it => it.span)
+      == [between(1530, 1615)]
+    expect cy.book(9, between(1525, 1555)) fails e and e.message.starts_with("That time isn't open")
+    expect ann.reclaim(9) fails e and e.message.ends_with("The teacher is away then.")
+
+    teacher.send(Server.cancellations.restore(cy.lesson(9, :makeup)))
+    teacher.send(Server.lessons.release(cy.lesson(9, :makeup), false))
+    ann.reclaim(9)
   })
 }
 
