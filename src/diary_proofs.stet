@@ -117,6 +117,19 @@ pub spec fn Diary.is_teaching(self, date: Date, minute: Int) -> Bool {
   }
 }
 
+// Whether the teacher has canceled a lesson in any of those minutes, so that she won't be there. A
+// makeup that had been given back doesn't count, since it's as if it had never been booked.
+pub spec fn Diary.is_called_off(self, date: Date, start: Int, end: Int) -> Bool {
+  any id: Text {
+    @lessons.row(id) is some(lesson)
+      and lesson.date == date
+      and lesson.is_canceled
+      and (lesson.kind is :weekly or lesson.status is not :released)
+      and lesson.span.start < end
+      and start < lesson.span.end
+  }
+}
+
 pub spec fn Diary.is_all_open(self, family_id: Str, date: Date, start: Int, end: Int) -> Bool {
   every minute in start..end { @is_open(family_id, date, minute) }
 }

@@ -88,6 +88,7 @@ export mutation reclaim(user: User, edit db: State, edit tx: Tx, seen: Seen<Show
         == (may_change(old db, user, old tx.now, seen.value, was)
           and was.status is not :booked
           and has_its_time(old db, was)
+          and not (old db).diary.is_called_off(was.date, was.span.start, was.span.end)
           and (old db).diary.balance(was.family_id).minutes() >= cost)
       and if succeeds { gain(old db, db, was.family_id) == -cost }
   }

@@ -24,6 +24,7 @@ spec fn is_bookable(
   now: Moment,
 ) -> Bool {
   db.diary.is_all_open(family_id, date, start, end)
+    and not db.diary.is_called_off(date, start, end)
     and now < db.settings().moment_at(date, start)
     and db.stopped_early_on != date
 }

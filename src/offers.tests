@@ -125,12 +125,15 @@ fn balance(db: State) -> Int { db.diary.balance("ames").minutes() }
 // ## The plain rules
 
 fn lessons_at(day: [Lesson], minute: Int) -> List<Lesson> {
-  day.filter(it => it.span.start <= minute < it.span.end and not it.is_canceled)
+  day.filter(it => it.span.start <= minute < it.span.end)
 }
 
+// Whether the teacher is there, and has nobody to teach.
 fn is_free(day: [Lesson], span: Span) -> Bool {
   for minute in span.start..span.end by 5 {
-    if lessons_at(day, minute).any(it => it.status is :booked) { return false }
+    standing =
+      lessons_at(day, minute).filter(it => it.kind is :weekly or it.status is not :released)
+    if standing.any(it => it.status is :booked or it.is_canceled) { return false }
   }
 
   true

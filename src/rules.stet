@@ -30,6 +30,15 @@ pub fn earns_only_in_time(before: Diary, after: Diary, settings: Settings, now: 
   })
 }
 
+pub fn avoids_canceled_time(before: Diary, after: Diary) -> Bool {
+  after.lessons.all_changes(before.lessons, (_, _, changed) => {
+    lesson = changed else return true
+    not lesson.is_taught() or not before.day(lesson.date).any(other => {
+      other.is_canceled and not other.is_makeup_given_back() and other.span.overlaps(lesson.span)
+    })
+  })
+}
+
 // ## What's true of the diary, whoever changes it
 
 // Whether `rule` is true of each day on which a lesson has been added, changed or removed.

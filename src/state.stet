@@ -154,6 +154,11 @@ pub State is saved_state.Stored {
       tx.keeps_rule("a parent earns minutes only by giving notice", is_teacher or has_notice)
     proved require kept_notice
 
+    tx.guard_rule(
+      "a parent can't take a time that the teacher has canceled",
+      is_teacher or rules.avoids_canceled_time(before.diary, diary),
+    )
+
     // This proves what `invariants` guards about the calendar.
     if not tx.skips_proof {
       proved require if before.diary.is_sound() { diary.is_sound() }

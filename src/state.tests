@@ -4,15 +4,20 @@ import ./diary { Adjustment, force, force_adjusted, force_credit }
 import ./lesson { between, Lesson, makeup, march, Status, weekly }
 
 // On March 9, Ames has released 3:00 and Bell 3:30, and Ames has another lesson at 4:00. Ann is a
-// parent in Ames.
+// parent in Ames. The next day, the teacher has canceled a makeup in time that Bell released.
 fn studio() -> State {
   var db = State {}
   db.parents.put("ann", Private("ames", Profile { name: "Ann" }))
   force(edit db.diary, "3:00", weekly("ames", between(1500, 1530), :released))
   force(edit db.diary, "3:30", weekly("bell", between(1530, 1600), :released))
   force(edit db.diary, "4:00", weekly("ames", between(1600, 1630)))
+  force(edit db.diary, "5:00", next_day(weekly("bell", between(1700, 1745), :released)))
+  canceled = Lesson { ..makeup("cole", between(1700, 1730)), is_canceled: true }
+  force(edit db.diary, "canceled", next_day(canceled))
   db
 }
+
+fn next_day(lesson: Lesson) -> Lesson { Lesson { ..lesson, date: march(10) } }
 
 // Returns the name of the first rule that this change breaks.
 fn broken_rule(
@@ -110,6 +115,13 @@ test "a parent only releases, reclaims and books for their own family" {
     expect broken_rule("ann", db => force(edit db.diary, id, lesson))
       == "a parent only releases, reclaims and books for their own family"
   }
+}
+
+test "a parent can't take a time that the teacher has canceled" {
+  (during, after) = (makeup("ames", between(1725, 1745)), makeup("ames", between(1730, 1745)))
+  expect broken_rule("ann", db => force(edit db.diary, "new", next_day(during)))
+    == "a parent can't take a time that the teacher has canceled"
+  expect broken_rule("ann", db => force(edit db.diary, "new", next_day(after))) is none
 }
 
 fn release_at(now: Moment, status: Status) -> Text? {
