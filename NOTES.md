@@ -5,6 +5,7 @@
 - **When is a lesson's credit "unused"?** A family's minutes are one balance, and aren't tied to the lesson that earned them. So the credit is unused while the balance still covers all of it.
 - **May a family use time that it released itself,** as for a brother or sister? The brief says "gaps that other families have left", so it may not.
 - **Do minutes expire with the term?** The brief doesn't say, so they carry over until they're spent or the teacher writes them off.
+- **Does canceling a makeup mean that she's away?** We take it so, and close its time, even to the family that released it. To free the time instead, she releases the makeup for its family, and waives the notice if need be.
 - **Is a canceled day closed to new lessons?** Canceling covers the lessons that the day has then, so a weekly lesson that's later added or moved to it is taught. A break keeps a day clear.
 
 ## Rules that always hold
@@ -35,7 +36,7 @@ The minutes:
 - A lesson can be released after its deadline, which frees its time and earns nothing. The parent is told so first. A release at the very deadline is in time.
 - A makeup may be any length, anywhere in an opening, for any of the family's pupils, and can be booked until it starts. Releasing one follows the same notice as any lesson.
 - Brothers and sisters share one balance. The teacher owes a family that balance, plus the makeups that it has booked and she hasn't yet taught.
-- When the teacher cancels a lesson, even one that has passed, the family gets its minutes and the time isn't offered. Parents who were coming are emailed, and again if she undoes it. No other change to a lesson sends mail.
+- When the teacher cancels a lesson, even one that has passed, the family gets its minutes. Until she undoes that, nobody can book or reclaim a lesson in its time, even if it was a makeup. Parents who were coming are emailed, and again if she undoes it. No other change to a lesson sends mail.
 - Removing a pupil or a family deletes their names and their coming lessons, and is refused while they have a makeup to come. A coming makeup that was released or canceled is deleted too, and then costs nothing. A family's accounts and balance go with it. Past lessons stay in the teacher's calendar, as "Former pupil".
 - The sample studio only goes into an empty one. Clearing it erases everything but the notice and the time zone.
 - Withdrawing an opening cancels the released lesson, so its family keeps the minutes and can't reclaim it. Canceling a day covers the lessons that haven't started, including those released late.

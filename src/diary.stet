@@ -4,6 +4,7 @@ part diary_proofs
 
 import time { Date }
 import server/store
+import ../share/times { Span }
 import ./lesson { Lesson }
 
 pub type Diary {
@@ -46,6 +47,16 @@ pub fn Diary.balance(self, family_id: Str) -> Balance { @balances.get(family_id)
 
 pub fn Diary.day(self, date: Date) -> List<Lesson> {
   @lessons.all_with_key(it => it.date, date).values()
+}
+
+pub fn Diary.has_cancellation(self, date: Date, span: Span) -> Bool {
+  claim result == @is_called_off(date, span.start, span.end)
+
+  for row in @lessons.all_with_key(it => it.date, date) {
+    if row.value().is_called_off() and row.value().span.overlaps(span) { return true }
+  }
+
+  false
 }
 
 // Adds or replaces the lesson with this id, or removes it if `wanted` is none.

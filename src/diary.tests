@@ -1,6 +1,5 @@
 import ./lesson { between, makeup, march, Status, weekly }
 import ./openings
-import ../share/times { Span }
 
 // Saves a lesson without any of `set`'s checks, for the tests that break a rule on purpose.
 pub fn force(edit diary: Diary, id: Str, wanted: Lesson?) {

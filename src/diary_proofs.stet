@@ -250,3 +250,19 @@ pub proof fn fits_minute_by_minute(diary: Diary, id: Str, lesson: Lesson) {
     }
   }
 }
+
+pub proof fn called_off_minute_by_minute(diary: Diary, date: Date, span: Span) {
+  claim if diary.is_called_off(date, span.start, span.end) {
+    any minute in span.start..span.end { diary.is_called_off(date, minute, minute + 1) }
+  }
+
+  prove every id: Text {
+    if diary.lessons.row(id) is some(lesson)
+        and lesson.date == date
+        and lesson.is_called_off()
+        and lesson.span.overlaps(span) {
+      first = max(span.start, lesson.span.start)
+      diary.is_called_off(date, first, first + 1)
+    }
+  }
+}

@@ -1,5 +1,5 @@
 // A family's lessons, and releasing and reclaiming them.
-import calls { Seen }
+import calls { CallError, Seen }
 import time { Date }
 import server/backend { Now, Tx, User }
 import ../share/times { Span }
@@ -96,6 +96,7 @@ export mutation reclaim(user: User, edit db: State, edit tx: Tx, seen: Seen<Show
   saved = still_to_come(db, user, seen, tx.now)
   if saved.is_canceled { fail calls.invalid("The teacher has canceled that lesson.") }
   if saved.status is :booked { fail calls.invalid("That lesson hasn't been released.") }
+  if db.diary.has_cancellation(saved.date, saved.span) { fail refusal(teacher_is_away) }
   reclaimed = Lesson { ..saved, status: :booked, changed_at: tx.now }
   proof diary.fits_minute_by_minute(db.diary, seen.value.id, reclaimed)
   save(edit db, seen.value.id, reclaimed)
@@ -138,10 +139,12 @@ pub fn as_seen(db: State, user: User, seen: Seen<ShownLesson>) -> Lesson {
 }
 
 pub fn save(edit db: State, id: Str, changed: Lesson) {
-  db.diary.set(id, changed) catch obstacle {
-    fail calls.invalid("That lesson can't be brought back. {reason(obstacle)}")
-  }
+  db.diary.set(id, changed) catch obstacle { fail refusal(reason(obstacle)) }
 }
+
+const teacher_is_away = "The teacher is away then."
+
+fn refusal(why: Str) -> CallError { calls.invalid("That lesson can't be brought back. {why}") }
 
 // Nothing stands in the way of giving a lesson up, so these are all about getting it back.
 fn reason(obstacle: Obstacle) -> Text {
@@ -172,6 +175,7 @@ fn choice(db: State, id: Str, saved: Lesson, now: Moment) -> Choice {
     return if now <= db.settings().deadline(saved) { :release } else { :release_late }
   }
 
+  if db.diary.has_cancellation(saved.date, saved.span) { return :cannot_reclaim(teacher_is_away) }
   obstacle = db.diary.obstacle(id, Lesson { ..saved, status: :booked }) else return :reclaim
   :cannot_reclaim(reason(obstacle))
 }

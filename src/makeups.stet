@@ -119,6 +119,7 @@ export mutation book(
     fail calls.invalid("The teacher has canceled the rest of that day.")
   }
 
+  if db.diary.has_cancellation(date, span) { fail calls.invalid(not_open) }
   balance = db.diary.balance(family_id).minutes()
   db.diary.add(tx.new_id(), makeup) catch obstacle {
     fail calls.invalid(explain(obstacle, minutes, balance))
@@ -127,10 +128,11 @@ export mutation book(
 
 // A time that's taken gets the same answer as one that was never open, so that nobody can map the
 // other families' lessons by trying.
+const not_open = "That time isn't open any more. Please choose another."
+
 fn explain(obstacle: Obstacle, cost: Int, balance: Int) -> Text {
   match obstacle {
     :too_few_minutes => "That takes {cost} minutes, and the family has {balance}."
-    :clashes_with(_) | :not_vacant | :time_used_by(_) =>
-      "That time isn't open any more. Please choose another."
+    :clashes_with(_) | :not_vacant | :time_used_by(_) => not_open
   }
 }

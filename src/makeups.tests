@@ -8,8 +8,6 @@ import ./spring_term { Cast, Parent }
 
 with scenarios
 
-const not_open = "That time isn't open any more. Please choose another."
-
 fn spans_for(parent: Parent) -> List<Span> {
   parent.client.send(Server.makeups.offered(parent.family_id)).map(opening => opening.span)
 }

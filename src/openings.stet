@@ -1,20 +1,28 @@
 // Joins a day's neighboring vacancies into openings, leaving out the makeups that are booked in
-// them.
+// them, and any time that the teacher has canceled.
 import time { Date }
 import ../share/times { minutes_a_day, shortest_lesson, Span }
-import ./diary { Diary }
+import ./diary { called_off_minute_by_minute, Diary }
 import ./lesson { Lesson }
 
 // The openings in which this family could book. For those that any family has left, pass "".
 pub fn on_date(diary: Diary, date: Date, family_id: Str) -> List<Span> {
   claim every span in result { diary.is_all_open(family_id, date, span.start, span.end) }
+  claim every span in result { not diary.is_called_off(date, span.start, span.end) }
 
   day = diary.day(date)
   prove every minute: Int {
-    if is_open(day, family_id, minute) { diary.is_open(family_id, date, minute) }
+    if is_open(day, family_id, minute) {
+      diary.is_open(family_id, date, minute) and not diary.is_called_off(date, minute, minute + 1)
+    }
   }
 
-  on_day(day, family_id)
+  spans = on_day(day, family_id)
+  prove every span in spans { not diary.is_called_off(date, span.start, span.end) } by {
+    called_off_minute_by_minute(diary, date, span)
+  }
+
+  spans
 }
 
 pub fn on_day(day: [Lesson], family_id: Str) -> List<Span> {
@@ -28,7 +36,9 @@ pub fn on_day(day: [Lesson], family_id: Str) -> List<Span> {
 
 fn is_open(day: [Lesson], family_id: Str, minute: Int) -> Bool {
   day.any(lesson => lesson.offers(minute, family_id))
-    and not day.any(lesson => lesson.is_taught() and lesson.span.has(minute))
+    and not day.any(
+      lesson => (lesson.is_taught() or lesson.is_called_off()) and lesson.span.has(minute)
+    )
 }
 
 fn open_stretches(day: [Lesson], family_id: Str) -> List<Span> {
