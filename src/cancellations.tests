@@ -1,10 +1,12 @@
+import calls { Edit }
 import test_tabs { css, role }
 import server/scenarios { becomes_true, Checkpoint, checkpoint, last_as_reply, wait }
 import ./lesson { between, march }
 import ./lessons
 import ./main { play }
 import ./makeups
-import ./spring_term { Cast }
+import ./pupils
+import ./spring_term { Cast, enroll, weekly_time }
 
 with scenarios
 
@@ -50,6 +52,39 @@ test "canceling the rest of today closes a vacancy that's under way" {
     expect cy.client.send(Server.makeups.offered(cy.family_id)).is_empty()
     expect cy.book(9, between(1510, 1530)) fails e
       and e.message == "The teacher has canceled the rest of that day."
+  })
+}
+
+test "undoing a lesson that has gone by leaves the rest of its day canceled" {
+  play(() => {
+    Cast { teacher, ann, bo, cy } = spring_term.with_releases()
+    _ = teacher.send(
+      Server.pupils.add(bo.family_id, "Bea", weekly_time(:tuesday, between(1700, 1730)))
+    )
+    teacher.send(Server.cancellations.cancel(ann.lesson(9)))
+    earlier = ann.lesson(9)
+    wait(24h * 8 + 6h + 32m)
+    teacher.send(Server.cancellations.cancel_day(march(9)))
+    teacher.send(Server.cancellations.restore(earlier))
+    expect cy.client.send(Server.makeups.offered(cy.family_id)).is_empty()
+  })
+}
+
+test "a lesson that's added or moved to a canceled day is canceled too" {
+  play(() => {
+    Cast { teacher, ann, cy, .. } = spring_term.begin()
+    teacher.send(Server.cancellations.cancel_day(march(9)))
+    dee = enroll(teacher, "Dunn", "Dot", "dee", weekly_time(:tuesday, between(1700, 1730)))
+    cleos = copy teacher.send(Server.pupils.list(cy.family_id))[0].weekly_lessons[0]
+    moving = Edit.of(cleos.time, weekly_time(:tuesday, between(1800, 1900)))
+    _ = teacher.send(Server.pupils.change_weekly(cleos.id, false, moving))
+    expect dee.lesson(9).value.is_canceled and cy.lesson(9).value.is_canceled
+    expect (dee.balance(), cy.balance()) == (30, 60)
+
+    // Putting a lesson back says that she'll be there after all.
+    teacher.send(Server.cancellations.restore(ann.lesson(9)))
+    eve = enroll(teacher, "Eyre", "Ed", "eve", weekly_time(:tuesday, between(1730, 1800)))
+    expect not eve.lesson(9).value.is_canceled and dee.lesson(9).value.is_canceled
   })
 }
 

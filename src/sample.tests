@@ -1,10 +1,14 @@
 import test_tabs { css }
 import server/scenarios { wait }
 import ./account { signed_in }
+import ./cancellations
+import ./lesson { between, march }
+import ./lessons
 import ./main { play }
 import ./minutes
 import ./parents { invited }
-import ./spring_term
+import ./pupils
+import ./spring_term { Cast, weekly_time }
 
 with scenarios
 
@@ -26,6 +30,22 @@ test "the sample loads on any day, and clears without a trace" with test_tabs {
     expect parent.send(Server.account.me()) fails e and e.kind is :signed_out
     tab.click("Look round a sample studio first")
     expect tab.texts(css(".stats dd"))[3] == owed
+  })
+}
+
+test "a day that was canceled in the sample is open in the real studio" {
+  play(() => {
+    teacher = signed_in("teacher")
+    teacher.send(Server.sample.load("UTC"))
+    teacher.send(Server.cancellations.cancel_day(march(1)))
+    teacher.send(Server.sample.clear())
+
+    Cast { bo, cy, .. } = spring_term.with_releases()
+    _ = teacher.send(
+      Server.pupils.add(bo.family_id, "Bea", weekly_time(:monday, between(1500, 1530)))
+    )
+    bo.client.send(Server.lessons.release(bo.lesson(1), true))
+    cy.book(1, between(1500, 1530))
   })
 }
 
