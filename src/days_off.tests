@@ -1,0 +1,121 @@
+// Nobody comes to a locked door. These take Tuesday the 9th off, at a generated time and among
+// generated requests, and look at who is still to come.
+import calls { Edit, ExportCall, Seen }
+import server/scenarios { TestClient, wait }
+import ../share/times { Span }
+import ./cancellations
+import ./lesson { march }
+import ./lessons { ShownLesson }
+import ./main { play }
+import ./makeups
+import ./minutes
+import ./pupils
+import ./spring_term { Cast, Parent, weekly_time }
+import ./week { Day }
+
+with scenarios
+
+type Who = cy | ann | bo
+type Quarter = Int where 0 <= it < 6  // of an hour, from 3:00
+type Quarters = Int where 1 <= it <= 3
+
+// `release`, `reclaim` and `undo` are tried on each of the day's lessons that they could apply to.
+type Request =
+  | book(Who, Quarter, Quarters)
+  | add_pupil(Who, Quarter)
+  | move_cleo(Quarter)
+  | cancel_first
+  | release
+  | reclaim
+  | undo
+
+// `minute` is the time on the 9th.
+data Studio { cast: Cast, minute: Int }
+
+fn quarters(start: Int, length: Int) -> Span {
+  Span { start: 900 + start * 15, end: 900 + (start + length) * 15 }
+}
+
+fn Studio.parent(self, who: Who) -> Parent {
+  match who {
+    :ann => @cast.ann
+    :bo => @cast.bo
+    :cy => @cast.cy
+  }
+}
+
+// Any request may be refused, but none may fail.
+fn Studio.attempt<T: Owned>(self, call: ExportCall<T>) -> Bool {
+  status = @cast.teacher.post_call(call).status()
+  expect status < 500
+  status == 200
+}
+
+fn Studio.tuesday(self) -> Day {
+  copy @cast.teacher.send(Server.week.around(march(9))).days[1]
+}
+
+fn Studio.lessons(self) -> List<ShownLesson> { @tuesday().appointments.map(it => it.listed.lesson) }
+
+fn Studio.has_started(self, lesson: ShownLesson) -> Bool { lesson.span.start <= @minute }
+
+fn Studio.make(self, request: Request) {
+  match request {
+    :book(who, start, length) => _ = @attempt(@parent(who).booking(9, quarters(start, length)))
+    :add_pupil(who, start) => {
+      time = weekly_time(:tuesday, quarters(5 + start, 1))
+      _ = @attempt(Server.pupils.add(@parent(who).family_id, "New", time))
+    }
+    :move_cleo(start) => {
+      cleos = copy @cast.teacher.send(Server.pupils.list(@cast.cy.family_id))[0].weekly_lessons[0]
+      moving = Edit.of(cleos.time, weekly_time(:tuesday, quarters(5 + start, 2)))
+      _ = @attempt(Server.pupils.change_weekly(cleos.id, true, moving))
+    }
+    :cancel_first => {
+      first = @lessons().first_where(it => not it.is_canceled) else return
+      _ = @attempt(Server.cancellations.cancel(Seen.of(first)))
+    }
+    :release => for lesson in @lessons() {
+      _ = @attempt(Server.lessons.release(Seen.of(lesson), true))
+    }
+    :reclaim => for lesson in @lessons() { _ = @attempt(Server.lessons.reclaim(Seen.of(lesson))) }
+    // Putting back a lesson that's still to come would say that she's there after all.
+    :undo => for lesson in @lessons().filter(it => @has_started(it)) {
+      _ = @attempt(Server.cancellations.restore(Seen.of(lesson)))
+    }
+  }
+}
+
+// Ada and Ben have released 3:00 to 4:15. The requests are made a week ahead, and then the clock
+// goes on to two minutes past that quarter, or else to noon.
+fn studio_at(quarter: Quarter?, requests: [Request]) -> Studio {
+  minute = quarter.map(it => quarters(it, 1).start + 2) else 720
+  studio = Studio { cast: spring_term.with_releases(), minute }
+  for request in requests { studio.make(request) }
+  wait(24h * 8 - 9h + 1m * minute)
+  studio
+}
+
+fn Studio.expect_nobody_to_come(self) {
+  expect @lessons().all(it => @has_started(it) or it.is_canceled or it.status is not :booked)
+  expect @tuesday().openings.is_empty()
+  offered = @cast.cy.client.send(Server.makeups.offered(@cast.cy.family_id))
+  expect offered.all(it => it.date != march(9))
+}
+
+test "nobody is to come on a canceled day, whatever is asked for afterward" (
+  earlier: List<Request>,
+  quarter: Quarter?,
+  later: List<Request>,
+) {
+  set_time_limit(2m)
+  play(() => {
+    studio = studio_at(quarter, earlier)
+    if not studio.attempt(Server.cancellations.cancel_day(march(9))) { return }
+    studio.expect_nobody_to_come()
+    for request in later {
+      studio.make(request)
+      studio.expect_nobody_to_come()
+    }
+  })
+}
