@@ -6,7 +6,7 @@
 - **May a family use time that it released itself,** as for a brother or sister? The brief says "gaps that other families have left", so it may not.
 - **Do minutes expire with the term?** The brief doesn't say, so they carry over until they're spent or the teacher writes them off.
 - **Does canceling a makeup mean that she's away?** We take it so, and close its time, even to the family that released it. To free the time instead, she releases the makeup for its family, and waives the notice if need be.
-- **Is a canceled day closed to new lessons?** Canceling covers the lessons that the day has then, so a weekly lesson that's later added or moved to it is taught. A break keeps a day clear.
+- **Is a lesson that's later added or moved to a canceled day owed?** We take it so. It arrives canceled, and its family gets the minutes, with no mail. A break keeps a day clear and owes nothing.
 
 ## Rules that always hold
 Who may see and do what:
@@ -39,4 +39,4 @@ The minutes:
 - When the teacher cancels a lesson, even one that has passed, the family gets its minutes. Until she undoes that, nobody can book or reclaim a lesson in its time, even if it was a makeup. Parents who were coming are emailed, and again if she undoes it. No other change to a lesson sends mail.
 - Removing a pupil or a family deletes their names and their coming lessons, and is refused while they have a makeup to come. A coming makeup that was released or canceled is deleted too, and then costs nothing. A family's accounts and balance go with it. Past lessons stay in the teacher's calendar, as "Former pupil".
 - The sample studio only goes into an empty one. Clearing it erases everything but the notice and the time zone.
-- Withdrawing an opening cancels the released lesson, so its family keeps the minutes and can't reclaim it. Canceling a day covers the lessons that haven't started, including those released late.
+- Withdrawing an opening cancels the released lesson, so its family keeps the minutes and can't reclaim it. Canceling a day covers the lessons that haven't started, including those released late. The day stays canceled until the teacher undoes one that's still to come.

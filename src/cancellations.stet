@@ -15,10 +15,12 @@ export mutation cancel(teacher: Staff, edit db: State, edit tx: Tx, seen: Seen<S
   set_canceled(edit db, edit tx, seen.value.id, saved, is_canceled: true)
 }
 
+// Putting back a lesson that's still to come says that she'll be there, so it reopens its day.
 export mutation restore(teacher: Staff, edit db: State, edit tx: Tx, seen: Seen<ShownLesson>) {
   saved = lessons.as_seen(db, User.of_staff(teacher), seen)
+  if not saved.is_canceled { fail calls.invalid("That lesson hasn't been canceled.") }
   set_canceled(edit db, edit tx, seen.value.id, saved, is_canceled: false)
-  if db.stopped_early_on == saved.date { db.stopped_early_on = none }
+  if not db.settings().has_started(saved, tx.now) { db.canceled_days.remove(saved.date) }
 }
 
 // Cancels whichever of the day's lessons haven't started. Makeups go first, since a vacancy can't
@@ -32,7 +34,7 @@ export mutation cancel_day(_: Staff, edit db: State, edit tx: Tx, date: Date) {
     fail calls.invalid("That day has no lessons left to cancel.")
   }
 
-  if date == db.settings().today(tx.now) { db.stopped_early_on = date }
+  db.canceled_days.put(date, ())
   for (id, lesson) in left.sorted_by(row => row.1.kind is :weekly) {
     set_canceled(edit db, edit tx, id, lesson, is_canceled: true)
   }

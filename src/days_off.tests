@@ -8,7 +8,6 @@ import ./lesson { march }
 import ./lessons { ShownLesson }
 import ./main { play }
 import ./makeups
-import ./minutes
 import ./pupils
 import ./spring_term { Cast, Parent, weekly_time }
 import ./week { Day }

@@ -89,6 +89,7 @@ export mutation reclaim(user: User, edit db: State, edit tx: Tx, seen: Seen<Show
           and was.status is not :booked
           and has_its_time(old db, was)
           and not (old db).diary.is_called_off(was.date, was.span.start, was.span.end)
+          and (old db).canceled_days.row(was.date) is none
           and (old db).diary.balance(was.family_id).minutes() >= cost)
       and if succeeds { gain(old db, db, was.family_id) == -cost }
   }
@@ -96,7 +97,7 @@ export mutation reclaim(user: User, edit db: State, edit tx: Tx, seen: Seen<Show
   saved = still_to_come(db, user, seen, tx.now)
   if saved.is_canceled { fail calls.invalid("The teacher has canceled that lesson.") }
   if saved.status is :booked { fail calls.invalid("That lesson hasn't been released.") }
-  if db.diary.has_cancellation(saved.date, saved.span) { fail refusal(teacher_is_away) }
+  if is_teacher_away(db, saved) { fail refusal(teacher_is_away) }
   reclaimed = Lesson { ..saved, status: :booked, changed_at: tx.now }
   proof diary.fits_minute_by_minute(db.diary, seen.value.id, reclaimed)
   save(edit db, seen.value.id, reclaimed)
@@ -142,6 +143,10 @@ pub fn save(edit db: State, id: Str, changed: Lesson) {
   db.diary.set(id, changed) catch obstacle { fail refusal(reason(obstacle)) }
 }
 
+fn is_teacher_away(db: State, lesson: Lesson) -> Bool {
+  db.canceled_days.has(lesson.date) or db.diary.has_cancellation(lesson.date, lesson.span)
+}
+
 const teacher_is_away = "The teacher is away then."
 
 fn refusal(why: Str) -> CallError { calls.invalid("That lesson can't be brought back. {why}") }
@@ -175,7 +180,7 @@ fn choice(db: State, id: Str, saved: Lesson, now: Moment) -> Choice {
     return if now <= db.settings().deadline(saved) { :release } else { :release_late }
   }
 
-  if db.diary.has_cancellation(saved.date, saved.span) { return :cannot_reclaim(teacher_is_away) }
+  if is_teacher_away(db, saved) { return :cannot_reclaim(teacher_is_away) }
   obstacle = db.diary.obstacle(id, Lesson { ..saved, status: :booked }) else return :reclaim
   :cannot_reclaim(reason(obstacle))
 }

@@ -26,7 +26,7 @@ spec fn is_bookable(
   db.diary.is_all_open(family_id, date, start, end)
     and not db.diary.is_called_off(date, start, end)
     and now < db.settings().moment_at(date, start)
-    and db.stopped_early_on != date
+    and db.canceled_days.row(date) is none
 }
 
 export query offered(user: User, db: State, now: Now, family_id: Text) -> List<Opening> {
@@ -54,7 +54,7 @@ export query offered(user: User, db: State, now: Now, family_id: Text) -> List<O
 pub fn still_open(db: State, date: Date, family_id: Str, now: Moment) -> List<Span> {
   claim every span in result { is_bookable(db, family_id, date, span.start, span.end, now) }
 
-  if db.stopped_early_on == date { return [] }
+  if db.canceled_days.has(date) { return [] }
   settings = db.settings()
   var ahead = List<Span>()
   for span in openings.on_date(db.diary, date, family_id) {
@@ -115,7 +115,7 @@ export mutation book(
     fail calls.invalid("That time has already passed.")
   }
 
-  if db.stopped_early_on == date {
+  if db.canceled_days.has(date) {
     fail calls.invalid("The teacher has canceled the rest of that day.")
   }
 

@@ -77,8 +77,9 @@ fn Situation.studio(self) -> State {
   date = @session.date()
   var db = State {
     saved_settings: Settings { notice_hours: @notice_hours, time_zone: @session.time_zone },
-    stopped_early_on: @stopped_days_ago.map(days => date.plus_days(-days) else never),
   }
+
+  if @stopped_days_ago is some(days) { db.canceled_days.put(date.plus_days(-days) else never, ()) }
 
   profile = Private("ames", Profile { name: "Ames" })
   db.families.put("ames", profile)
@@ -246,6 +247,7 @@ test "a family is told rightly whether it can release or reclaim a lesson" (situ
     earned = if now + 1h * situation.notice_hours <= start { minutes } else { 0 }
     cost = if saved.status is :released { minutes } else { 0 }
     may_reclaim = may_change
+      and situation.stopped_days_ago != 0
       and is_free(day, saved.span)
       and (saved.kind is :weekly or is_left_by_others(day, saved.span))
       and balance(db) >= cost

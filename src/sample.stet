@@ -69,6 +69,7 @@ export mutation load(_: Staff, edit db: State, edit tx: Tx, time_zone: Text) {
 
   monday = db.settings().today(tx.now).monday()
   db.is_sample = true
+  db.canceled_days.clear()  // These outlast their lessons, so an empty studio may have some.
   add_timetable(edit db, monday)
   timetable.update(edit db, db.settings().moment_at(monday, 0), may_drop_releases: false)
   bookings = released_lessons(db.diary, monday, tx.now) + booked_makeups(monday, tx.now)
@@ -153,5 +154,6 @@ export mutation clear(teacher: Staff, edit db: State, edit tx: Tx) {
   db.diary.erase() catch _ { panic("nothing is left to depend on what's erased") }
   for id in db.families.all().keys() { leaving.forget_family(teacher, edit db, edit tx, id) }
   db.periods.clear()
+  db.canceled_days.clear()
   db.is_sample = false
 }

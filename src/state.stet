@@ -76,12 +76,12 @@ pub type State {
   pub notes: store.Table<Text, Private<Note>> = store.Table(),  // by their adjustment's id
   pub diary: Diary = Diary(),
 
-  // The last day that the teacher canceled once it had begun. A vacancy that was under way by then
-  // isn't canceled, since it may hold a makeup that was given, so this closes the rest of it.
-  pub stopped_early_on: Date? = none,
+  // Canceling a day's lessons isn't enough to keep it clear. More may be added to it, and a vacancy
+  // that's under way isn't canceled, since it may hold a makeup that was given.
+  pub canceled_days: store.Table<Date, ()> = store.Table(),
 }
 
-pub State is store.Tables
+pub State is store.Tables { removed = ["stopped_early_on"] }
 
 pub fn State.settings(self) -> Settings { @saved_settings else Settings {} }
 
@@ -114,14 +114,14 @@ pub State is saved_state.Stored {
       weekly_lessons,
       notes,
       diary,
-      stopped_early_on,
+      canceled_days,
     } = after
 
     is_teacher = tx.role >= Role.teacher.rank()
 
     is_set_up_as_before = saved_settings == before.saved_settings
       and is_sample == before.is_sample
-      and stopped_early_on == before.stopped_early_on
+      and canceled_days.all_changes(before.canceled_days, (_, _, _) => false)
       and periods.all_changes(before.periods, (_, _, _) => false)
       and families.all_changes(before.families, (_, _, _) => false)
       and parents.all_changes(before.parents, (_, _, _) => false)

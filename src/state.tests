@@ -52,7 +52,7 @@ test "only the teacher sets up the studio" {
   expect broken_rule("ann", db => db.pupils.put("ada", profile)) == rule
   expect broken_rule("ann", db => db.families.put("bell", profile)) == rule
   expect broken_rule("ann", db => { db.is_sample = true }) == rule
-  expect broken_rule("ann", db => { db.stopped_early_on = march(9) }) == rule
+  expect broken_rule("ann", db => db.canceled_days.put(march(9), ())) == rule
 }
 
 test "the teacher never has two lessons at once" {

@@ -29,6 +29,12 @@ pub fn update(edit db: State, now: Moment, may_drop_releases: Bool) {
     every id: Text { spares_days_off(old db, now, db.diary.lessons.row(id)) }
   }
 
+  claim if succeeds {
+    every id: Text {
+      spares_canceled_days(old db, (old db).diary.lessons.row(id), db.diary.lessons.row(id))
+    }
+  }
+
   // No pupil is left without a lesson in a week when one is due.
   claim if succeeds {
     every weekly_id: Text {
@@ -201,7 +207,7 @@ fn planned_lessons(db: State, days: [Date], now: Moment) -> Map<Text, Lesson> {
       }
 
       if not weekly.falls_on(date) { continue }
-      plan = lesson_on(weekly, date)
+      plan = Lesson { ..lesson_on(weekly, date), is_canceled: db.canceled_days.has(date) }
       if not settings.has_started(plan, now) { planned[lesson_id(row.key(), date)] = plan }
     }
   }
