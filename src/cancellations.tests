@@ -55,6 +55,31 @@ test "canceling the rest of today closes a vacancy that's under way" {
   })
 }
 
+test "the rest of today can be canceled during a makeup that lies across two vacancies" {
+  play(() => {
+    Cast { teacher, ann, bo, cy } = spring_term.with_releases()
+    cy.book(9, between(1515, 1545))
+    ann.book(9, between(1545, 1615))
+    wait(24h * 8 + 6h + 20m)
+    teacher.send(Server.cancellations.cancel_day(march(9)))
+    expect (ann.balance(), bo.balance(), cy.balance()) == (30, 45, 30)
+    expect cy.client.send(Server.makeups.offered(cy.family_id)).is_empty()
+  })
+}
+
+test "the rest of today can be canceled when only an opening is left" with test_tabs {
+  play(() => {
+    Cast { teacher, cy, .. } = spring_term.with_releases()
+    cy.book(9, between(1530, 1545))
+    wait(24h * 8 + 6h + 47m)
+    tab = teacher.open_tab("/week")
+    tab.click("Cancel Tue, Mar 9")
+    tab.click("Cancel the lessons")
+    expect cy.client.send(Server.makeups.offered(cy.family_id)).is_empty()
+    expect not tab.is_visible("Cancel Tue, Mar 9")
+  })
+}
+
 test "undoing a lesson that has gone by leaves the rest of its day canceled" {
   play(() => {
     Cast { teacher, ann, bo, cy } = spring_term.with_releases()
