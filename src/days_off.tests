@@ -102,6 +102,23 @@ fn Studio.expect_nobody_to_come(self) {
   expect offered.all(it => it.date != march(9))
 }
 
+test "a day can be cleared at any time, and what has started stays as it was" (
+  makeups: List<(Who, Quarter, Quarters)>,
+  quarter: Quarter?,
+) {
+  set_time_limit(2m)
+  play(() => {
+    bookings = makeups.map(((who, start, length)) => Request.book(who, start, length))
+    studio = studio_at(quarter, bookings)
+    started = studio.lessons().filter(it => studio.has_started(it))
+
+    // This is refused if the day is over.
+    _ = studio.attempt(Server.cancellations.cancel_day(march(9)))
+    studio.expect_nobody_to_come()
+    expect studio.lessons().filter(it => studio.has_started(it)) == started
+  })
+}
+
 test "nobody is to come on a canceled day, whatever is asked for afterward" (
   earlier: List<Request>,
   quarter: Quarter?,
