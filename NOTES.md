@@ -39,4 +39,4 @@ The minutes:
 - When the teacher cancels a lesson, even one that has passed, the family gets its minutes. Until she undoes that, nobody can book or reclaim a lesson in its time, even if it was a makeup. Parents who were coming are emailed, and again if she undoes it. No other change to a lesson sends mail.
 - Removing a pupil or a family deletes their names and their coming lessons, and is refused while they have a makeup to come. A coming makeup that was released or canceled is deleted too, and then costs nothing. A family's accounts and balance go with it. Past lessons stay in the teacher's calendar, as "Former pupil".
 - The sample studio only goes into an empty one. Clearing it erases everything but the notice and the time zone.
-- Withdrawing an opening cancels the released lesson, so its family keeps the minutes and can't reclaim it. Canceling a day covers the lessons that haven't started, including those released late. The day stays canceled until the teacher undoes one that's still to come.
+- Withdrawing an opening cancels the released lesson, so its family keeps the minutes and can't reclaim it. Canceling a day covers the lessons that haven't started, including those released late, but not a released one that a makeup under way runs on into. The day stays canceled until the teacher undoes one that's still to come.

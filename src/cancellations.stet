@@ -7,6 +7,7 @@ import ./diary { Obstacle }
 import ./lesson { Lesson }
 import ./lesson_mail
 import ./lessons { ShownLesson }
+import ./makeups
 import ./state { State }
 
 // The family gets the lesson's minutes, and its time isn't offered to anyone.
@@ -23,14 +24,11 @@ export mutation restore(teacher: Staff, edit db: State, edit tx: Tx, seen: Seen<
   if not db.settings().has_started(saved, tx.now) { db.canceled_days.remove(saved.date) }
 }
 
-// Cancels whichever of the day's lessons haven't started. Makeups go first, since a vacancy can't
-// be withdrawn from under one.
+// Cancels whichever of the day's lessons haven't started, and closes its openings. Makeups go
+// first, since a vacancy can't be withdrawn from under one.
 export mutation cancel_day(_: Staff, edit db: State, edit tx: Tx, date: Date) {
-  rows = db.diary.lessons.all_with_key(it => it.date, date).to_list()
-  left = rows.filter(
-    ((_, lesson)) => not lesson.is_canceled and not db.settings().has_started(lesson, tx.now)
-  )
-  if left.is_empty() {
+  left = left_to_cancel(db, date, tx.now)
+  if left.is_empty() and makeups.still_open(db, date, "", tx.now).is_empty() {
     fail calls.invalid("That day has no lessons left to cancel.")
   }
 
@@ -38,6 +36,16 @@ export mutation cancel_day(_: Staff, edit db: State, edit tx: Tx, date: Date) {
   for (id, lesson) in left.sorted_by(row => row.1.kind is :weekly) {
     set_canceled(edit db, edit tx, id, lesson, is_canceled: true)
   }
+}
+
+// A vacancy has to stay if a makeup that's under way runs on into it.
+fn left_to_cancel(db: State, date: Date, now: Moment) -> List<(Text, Lesson)> {
+  settings = db.settings()
+  begun = db.diary.day(date).filter(it => it.is_booked_makeup() and settings.has_started(it, now))
+  db.diary.lessons.all_with_key(it => it.date, date).to_list().filter(((_, lesson)) => {
+    is_in_use = lesson.is_vacancy() and begun.any(makeup => makeup.span.overlaps(lesson.span))
+    not lesson.is_canceled and not settings.has_started(lesson, now) and not is_in_use
+  })
 }
 
 // Treats a late release as if it had been in time.

@@ -4,7 +4,6 @@ import server/scenarios { becomes_true, Checkpoint, checkpoint, last_as_reply, w
 import ./lesson { between, march }
 import ./lessons
 import ./main { play }
-import ./makeups
 import ./pupils
 import ./spring_term { Cast, enroll, weekly_time }
 

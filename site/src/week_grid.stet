@@ -66,6 +66,10 @@ fn is_taught(appointment: Appointment) -> Bool {
   wording.standing(appointment.listed.lesson) is :weekly | :makeup
 }
 
+fn has_more_to_come(day: Day) -> Bool {
+  day.appointments.any(it => it.listed.choice is not :nothing) or not day.openings.is_empty()
+}
+
 fn blocks(day: Day) -> List<Block> {
   taught = day.appointments.filter(is_taught)
     .map(it => Block { span: it.listed.lesson.span, appointment: it })
@@ -79,7 +83,7 @@ view DayColumn(day: Day, hours: [Int], is_today: Bool, on.open: Text) {
       <h2 aria-current={if is_today { "date" }}>
         {locale.date(day.date, :short_weekday)}" "<b>"{day.date.day}"</b>
       </h2>
-      if day.appointments.any(it => it.listed.choice is not :nothing) { <DayOffButton day={day}/> }
+      if has_more_to_come(day) { <DayOffButton day={day}/> }
     </div>
     <div class="track">
       if day.time_off is some(name) { <p class="time-off">{name}</p> }
