@@ -1,10 +1,12 @@
 import tasks
 import test_tabs { css }
 import server/scenarios { becomes_true, kill, start, wait }
+import ./cancellations
 import ./lesson { between, march }
 import ./lessons
 import ./main { play }
 import ./spring_term { Cast, Parent }
+import ./studio { Dates }
 
 with scenarios
 
@@ -53,6 +55,24 @@ test "an opening shrinks as its time goes by" {
     expect cy.book(9, between(1530, 1600)) fails e and e.message == "That time has already passed."
     wait(30m)
     expect spans_for(cy).is_empty()
+  })
+}
+
+test "a break that starts today covers a vacancy that's under way" {
+  play(() => {
+    Cast { teacher, ann, bo, .. } = spring_term.with_releases()
+    ann.book(17, between(1630, 1700))
+    wait(24h * 16 + 7h + 5m)
+    ill = Dates { kind: :time_off, name: "Ill", first: march(17), last: march(19) }
+    expect teacher.send(Server.studio.add_period(false, ill)) fails e
+      and e.message == "The makeup on Wed, Mar 17 at 4:30 PM needs that time. Cancel it first."
+
+    teacher.send(Server.cancellations.cancel(ann.lesson(17, :makeup)))
+    teacher.send(Server.studio.add_period(false, ill))
+    expect spans_for(bo).is_empty()
+    expect bo.book(17, between(1610, 1630)) fails e and e.message == not_open
+    expect teacher.send(Server.cancellations.restore(ann.lesson(17, :makeup))) fails e
+      and e.message == "That's now a day off, so that lesson can't be put back."
   })
 }
 
