@@ -10,6 +10,7 @@ import ./main { play }
 import ./makeups
 import ./pupils
 import ./spring_term { Cast, Parent, weekly_time }
+import ./studio { Dates }
 import ./week { Day }
 
 with scenarios
@@ -28,14 +29,16 @@ type Request =
   | reclaim
   | undo
 
+type Way = add_break | end_term | cancel_day
+
 // `minute` is the time on the 9th.
-data Studio { cast: Cast, minute: Int }
+data Scene { cast: Cast, minute: Int }
 
 fn quarters(start: Int, length: Int) -> Span {
   Span { start: 900 + start * 15, end: 900 + (start + length) * 15 }
 }
 
-fn Studio.parent(self, who: Who) -> Parent {
+fn Scene.parent(self, who: Who) -> Parent {
   match who {
     :ann => @cast.ann
     :bo => @cast.bo
@@ -44,21 +47,36 @@ fn Studio.parent(self, who: Who) -> Parent {
 }
 
 // Any request may be refused, but none may fail.
-fn Studio.attempt<T: Owned>(self, call: ExportCall<T>) -> Bool {
+fn Scene.attempt<T: Owned>(self, call: ExportCall<T>) -> Bool {
   status = @cast.teacher.post_call(call).status()
   expect status < 500
   status == 200
 }
 
-fn Studio.tuesday(self) -> Day {
+fn Scene.tuesday(self) -> Day {
   copy @cast.teacher.send(Server.week.around(march(9))).days[1]
 }
 
-fn Studio.lessons(self) -> List<ShownLesson> { @tuesday().appointments.map(it => it.listed.lesson) }
+fn Scene.lessons(self) -> List<ShownLesson> { @tuesday().appointments.map(it => it.listed.lesson) }
 
-fn Studio.has_started(self, lesson: ShownLesson) -> Bool { lesson.span.start <= @minute }
+fn Scene.has_started(self, lesson: ShownLesson) -> Bool { lesson.span.start <= @minute }
 
-fn Studio.make(self, request: Request) {
+fn Scene.take_day_off(self, way: Way) -> Bool {
+  match way {
+    :cancel_day => @attempt(Server.cancellations.cancel_day(march(9)))
+    :add_break => {
+      ill = Dates { kind: :time_off, name: "Ill", first: march(9), last: march(9) }
+      @attempt(Server.studio.add_period(true, ill))
+    }
+    :end_term => {
+      term = copy @cast.teacher.send(Server.studio.periods())[0]
+      shortening = Edit.of(term.period, Dates { ..term.period, last: march(8) })
+      @attempt(Server.studio.change_period(term.id, true, shortening))
+    }
+  }
+}
+
+fn Scene.make(self, request: Request) {
   match request {
     :book(who, start, length) => _ = @attempt(@parent(who).booking(9, quarters(start, length)))
     :add_pupil(who, start) => {
@@ -87,15 +105,15 @@ fn Studio.make(self, request: Request) {
 
 // Ada and Ben have released 3:00 to 4:15. The requests are made a week ahead, and then the clock
 // goes on to two minutes past that quarter, or else to noon.
-fn studio_at(quarter: Quarter?, requests: [Request]) -> Studio {
+fn scene_at(quarter: Quarter?, requests: [Request]) -> Scene {
   minute = quarter.map(it => quarters(it, 1).start + 2) else 720
-  studio = Studio { cast: spring_term.with_releases(), minute }
-  for request in requests { studio.make(request) }
+  scene = Scene { cast: spring_term.with_releases(), minute }
+  for request in requests { scene.make(request) }
   wait(24h * 8 - 9h + 1m * minute)
-  studio
+  scene
 }
 
-fn Studio.expect_nobody_to_come(self) {
+fn Scene.expect_nobody_to_come(self) {
   expect @lessons().all(it => @has_started(it) or it.is_canceled or it.status is not :booked)
   expect @tuesday().openings.is_empty()
   offered = @cast.cy.client.send(Server.makeups.offered(@cast.cy.family_id))
@@ -109,29 +127,30 @@ test "a day can be cleared at any time, and what has started stays as it was" (
   set_time_limit(2m)
   play(() => {
     bookings = makeups.map(((who, start, length)) => Request.book(who, start, length))
-    studio = studio_at(quarter, bookings)
-    started = studio.lessons().filter(it => studio.has_started(it))
+    scene = scene_at(quarter, bookings)
+    started = scene.lessons().filter(it => scene.has_started(it))
 
     // This is refused if the day is over.
-    _ = studio.attempt(Server.cancellations.cancel_day(march(9)))
-    studio.expect_nobody_to_come()
-    expect studio.lessons().filter(it => studio.has_started(it)) == started
+    _ = scene.attempt(Server.cancellations.cancel_day(march(9)))
+    scene.expect_nobody_to_come()
+    expect scene.lessons().filter(it => scene.has_started(it)) == started
   })
 }
 
-test "nobody is to come on a canceled day, whatever is asked for afterward" (
+test "nobody is to come on a day off, whatever is asked for afterward" (
   earlier: List<Request>,
   quarter: Quarter?,
+  way: Way,
   later: List<Request>,
 ) {
   set_time_limit(2m)
   play(() => {
-    studio = studio_at(quarter, earlier)
-    if not studio.attempt(Server.cancellations.cancel_day(march(9))) { return }
-    studio.expect_nobody_to_come()
+    scene = scene_at(quarter, earlier)
+    if not scene.take_day_off(way) { return }
+    scene.expect_nobody_to_come()
     for request in later {
-      studio.make(request)
-      studio.expect_nobody_to_come()
+      scene.make(request)
+      scene.expect_nobody_to_come()
     }
   })
 }

@@ -11,7 +11,7 @@ import ./lesson { between, Kind, Lesson, Status }
 import ./lessons { ShownLesson }
 import ./makeups
 import ./notice { Settings }
-import ./state { Profile, State }
+import ./state { Period, Profile, State }
 
 // Two hours of a studio's day. `began` is when they start.
 table Session    | time_zone: Str     | first_minute: Int | began: Str {
@@ -81,6 +81,7 @@ fn Situation.studio(self) -> State {
 
   if @stopped_days_ago is some(days) { db.canceled_days.put(date.plus_days(-days) else never, ()) }
 
+  db.periods.put("term", Period { kind: :term, name: "Term", first: date, last: date })
   profile = Private("ames", Profile { name: "Ames" })
   db.families.put("ames", profile)
   db.parents.put("ann", profile)

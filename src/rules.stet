@@ -1,8 +1,10 @@
 // What each of the rules in state.stet tests. These don't call the code that makes the changes, so
 // that a mistake there isn't repeated here.
+import time { Date }
 import ./diary { Diary }
 import ./lesson { Lesson }
 import ./notice { Settings }
+import ./state { State }
 
 // ## What a parent may do
 
@@ -37,6 +39,39 @@ pub fn avoids_canceled_time(before: Diary, after: Diary) -> Bool {
       other.is_canceled and not other.is_makeup_given_back() and other.span.overlaps(lesson.span)
     })
   })
+}
+
+// ## What nobody may do
+
+// Whether no lesson that's still to come has newly come to be taught on a day off.
+pub fn keeps_days_off(before: State, after: State, now: Moment) -> Bool {
+  changed_lessons_pass = after.diary.lessons.all_changes(before.diary.lessons, (id, _, lesson) => {
+    lesson is not some(it) or spares_day_off(before, after, now, id, it)
+  })
+
+  has_same_days = after.periods.all_changes(before.periods, (_, _, _) => false)
+    and after.canceled_days.all_changes(before.canceled_days, (_, _, _) => false)
+  if has_same_days or not changed_lessons_pass { return changed_lessons_pass }
+  for row in after.diary.lessons.all_by(it => it.date).from(after.settings().today(now)) {
+    if not spares_day_off(before, after, now, row.key(), row.value()) { return false }
+  }
+
+  true
+}
+
+// One may be there already, if a new time zone has turned the clock back.
+fn spares_day_off(before: State, after: State, now: Moment, id: Str, lesson: Lesson) -> Bool {
+  if not lesson.is_taught() or not is_day_off(after, lesson.date) { return true }
+  after.settings().has_started(lesson, now)
+    or (before.diary.lessons.get(id) is some(was)
+      and was.is_taught()
+      and was.date == lesson.date
+      and is_day_off(before, was.date))
+}
+
+fn is_day_off(db: State, date: Date) -> Bool {
+  kinds = db.periods.all().values().filter(period => period.has(date)).map(period => period.kind)
+  not kinds.has(:term) or kinds.has(:time_off) or db.canceled_days.has(date)
 }
 
 // ## What's true of the diary, whoever changes it

@@ -159,6 +159,8 @@ pub State is saved_state.Stored {
       is_teacher or rules.avoids_canceled_time(before.diary, diary),
     )
 
+    tx.guard_rule("nobody is to come on a day off", rules.keeps_days_off(before, after, tx.now))
+
     // This proves what `invariants` guards about the calendar.
     if not tx.skips_proof {
       proved require if before.diary.is_sound() { diary.is_sound() }

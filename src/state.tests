@@ -7,6 +7,7 @@ import ./lesson { between, Lesson, makeup, march, Status, weekly }
 // parent in Ames. The next day, the teacher has canceled a makeup in time that Bell released.
 fn studio() -> State {
   var db = State {}
+  db.periods.put("march", Period { kind: :term, name: "March", first: march(1), last: march(12) })
   db.parents.put("ann", Private("ames", Profile { name: "Ann" }))
   force(edit db.diary, "3:00", weekly("ames", between(1500, 1530), :released))
   force(edit db.diary, "3:30", weekly("bell", between(1530, 1600), :released))
@@ -122,6 +123,19 @@ test "a parent can't take a time that the teacher has canceled" {
   expect broken_rule("ann", db => force(edit db.diary, "new", next_day(during)))
     == "a parent can't take a time that the teacher has canceled"
   expect broken_rule("ann", db => force(edit db.diary, "new", next_day(after))) is none
+}
+
+test "nobody is to come on a day off" {
+  rule = "nobody is to come on a day off"
+  recital = Period { kind: :time_off, name: "Recital", first: march(9), last: march(9) }
+  after_term = Lesson { ..weekly("cole", between(1500, 1530)), date: march(16) }
+  expect broken_rule("teacher", db => db.canceled_days.put(march(9), ())) == rule
+  expect broken_rule("teacher", db => db.periods.put("recital", recital)) == rule
+  expect broken_rule("teacher", db => db.periods.remove("march")) == rule
+  expect broken_rule("teacher", db => force(edit db.diary, "new", after_term)) == rule
+
+  last_start = march(9).start_of_day() + 16h
+  expect broken_rule("teacher", last_start, db => db.periods.put("recital", recital)) is none
 }
 
 fn release_at(now: Moment, status: Status) -> Text? {

@@ -81,10 +81,10 @@ fn Model.is_in(self, kind: PeriodKind, day: Int) -> Bool {
   )
 }
 
+fn Model.is_working(self, day: Int) -> Bool { @is_in(:term, day) and not @is_in(:time_off, day) }
+
 fn Model.may_come(self, slot: Slot, day: Int) -> Bool {
-  @is_in(:term, day)
-    and not @is_in(:time_off, day)
-    and (slot.first else 1) <= day <= (slot.last else 21)
+  @is_working(day) and (slot.first else 1) <= day <= (slot.last else 21)
 }
 
 fn Model.weekly_visit(self, pupil: Pupil, week: Int) -> Visit? {
@@ -153,6 +153,10 @@ fn Model.refill(edit self, may_drop_releases: Bool) -> Answer {
 
   @visits = visits
   if not @keeps_the_rules() { return :refused }
+  if visits.any(it => it.kind is :makeup and not @has_started(it) and not @is_working(it.day)) {
+    return :refused
+  }
+
   if drops_release and not may_drop_releases { :asks_first } else { :saved }
 }
 
