@@ -19,6 +19,8 @@ The calendar:
 - The teacher never has two lessons at once.
 - A makeup lies wholly in time that other families have released.
 - A makeup never makes the teacher start earlier or finish later.
+- Nobody is to come in a break, outside the terms or on a canceled day.
+- A family can't book or reclaim a time at which the teacher has canceled a lesson.
 
 The minutes:
 - A parent earns minutes only by releasing a lesson with the notice that the teacher asks for.
@@ -32,7 +34,7 @@ The minutes:
 - Times are the studio's, wherever the reader is. A time that its clocks skip comes as they jump, and one that they repeat comes the first time. Notice is counted in real hours, and a change to it doesn't affect lessons that are already released.
 - A weekly lesson goes on from term to term, and skips breaks. A term lasts a year at most.
 - A change to the timetable leaves alone the lessons that have started. Moving a weekly lesson doesn't give its pupil two in that week, and if the new time has gone by, even on a day off, they keep the old one for that week, unless that's a day off or outside their first and last days.
-- A released lesson that leaves the timetable, or moves to another day, takes its minutes with it, and the teacher is asked first. One that moves within its day stays released, and is worth its new length. A change is refused if, taken as a whole, it would leave a balance below zero, a makeup without its time, or two lessons at once.
+- A released lesson that leaves the timetable, or moves to another day, takes its minutes with it, and the teacher is asked first. One that moves within its day stays released, and is worth its new length. A change is refused if, taken as a whole, it would leave a balance below zero, a makeup without its time or on a day off, or two lessons at once.
 - A lesson can be released after its deadline, which frees its time and earns nothing. The parent is told so first. A release at the very deadline is in time.
 - A makeup may be any length, anywhere in an opening, for any of the family's pupils, and can be booked until it starts. Releasing one follows the same notice as any lesson.
 - Brothers and sisters share one balance. The teacher owes a family that balance, plus the makeups that it has booked and she hasn't yet taught.

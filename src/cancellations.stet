@@ -9,6 +9,7 @@ import ./lesson_mail
 import ./lessons { ShownLesson }
 import ./makeups
 import ./state { State }
+import ./timetable
 
 // The family gets the lesson's minutes, and its time isn't offered to anyone.
 export mutation cancel(teacher: Staff, edit db: State, edit tx: Tx, seen: Seen<ShownLesson>) {
@@ -21,7 +22,12 @@ export mutation restore(teacher: Staff, edit db: State, edit tx: Tx, seen: Seen<
   saved = lessons.as_seen(db, User.of_staff(teacher), seen)
   if not saved.is_canceled { fail calls.invalid("That lesson hasn't been canceled.") }
   set_canceled(edit db, edit tx, seen.value.id, saved, is_canceled: false)
-  if not db.settings().has_started(saved, tx.now) { db.canceled_days.remove(saved.date) }
+  if db.settings().has_started(saved, tx.now) { return }
+  if not timetable.works_on(db, saved.date) {
+    fail calls.invalid("That's now a day off, so that lesson can't be put back.")
+  }
+
+  db.canceled_days.remove(saved.date)
 }
 
 // Cancels whichever of the day's lessons haven't started, and closes its openings. Makeups go
@@ -65,7 +71,7 @@ fn set_canceled(edit db: State, edit tx: Tx, id: Str, saved: Lesson, is_canceled
 
 fn explain(obstacle: Obstacle) -> Text {
   match obstacle {
-    :time_used_by(makeup) => "The makeup on {makeup.when()} needs that time. Cancel it first."
+    :time_used_by(makeup) => timetable.needs_its_time(makeup)
     :clashes_with(other) => "There's now another lesson on {other.when()}."
     :not_vacant => "That makeup's opening has gone, so it can't be put back."
     :too_few_minutes => "The family has spent those minutes, so that lesson can't be put back."

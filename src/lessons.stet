@@ -7,6 +7,7 @@ import ./access
 import ./diary { Obstacle }
 import ./lesson { Kind, Lesson, Status }
 import ./state { State }
+import ./timetable
 
 // A lesson as someone saw it. Their screen may be out of date, so the page passes this back in
 // place of an id, and a mutation refuses if any of it has changed since.
@@ -90,6 +91,7 @@ export mutation reclaim(user: User, edit db: State, edit tx: Tx, seen: Seen<Show
           and has_its_time(old db, was)
           and not (old db).diary.is_called_off(was.date, was.span.start, was.span.end)
           and (old db).canceled_days.row(was.date) is none
+          and timetable.is_working_day(old db, was.date)
           and (old db).diary.balance(was.family_id).minutes() >= cost)
       and if succeeds { gain(old db, db, was.family_id) == -cost }
   }
@@ -144,7 +146,9 @@ pub fn save(edit db: State, id: Str, changed: Lesson) {
 }
 
 fn is_teacher_away(db: State, lesson: Lesson) -> Bool {
-  db.canceled_days.has(lesson.date) or db.diary.has_cancellation(lesson.date, lesson.span)
+  not timetable.works_on(db, lesson.date)
+    or db.canceled_days.has(lesson.date)
+    or db.diary.has_cancellation(lesson.date, lesson.span)
 }
 
 const teacher_is_away = "The teacher is away then."

@@ -9,6 +9,7 @@ import ./lesson { Lesson }
 import ./notice { Settings }
 import ./openings
 import ./state { State }
+import ./timetable
 
 // This says nothing of who left it. If `is_short_notice`, it's already too late to get the minutes
 // back for a makeup at its start.
@@ -27,6 +28,7 @@ spec fn is_bookable(
     and not db.diary.is_called_off(date, start, end)
     and now < db.settings().moment_at(date, start)
     and db.canceled_days.row(date) is none
+    and timetable.is_working_day(db, date)
 }
 
 export query offered(user: User, db: State, now: Now, family_id: Text) -> List<Opening> {
@@ -54,7 +56,7 @@ export query offered(user: User, db: State, now: Now, family_id: Text) -> List<O
 pub fn still_open(db: State, date: Date, family_id: Str, now: Moment) -> List<Span> {
   claim every span in result { is_bookable(db, family_id, date, span.start, span.end, now) }
 
-  if db.canceled_days.has(date) { return [] }
+  if db.canceled_days.has(date) or not timetable.works_on(db, date) { return [] }
   settings = db.settings()
   var ahead = List<Span>()
   for span in openings.on_date(db.diary, date, family_id) {
@@ -119,7 +121,10 @@ export mutation book(
     fail calls.invalid("The teacher has canceled the rest of that day.")
   }
 
-  if db.diary.has_cancellation(date, span) { fail calls.invalid(not_open) }
+  if db.diary.has_cancellation(date, span) or not timetable.works_on(db, date) {
+    fail calls.invalid(not_open)
+  }
+
   balance = db.diary.balance(family_id).minutes()
   db.diary.add(tx.new_id(), makeup) catch obstacle {
     fail calls.invalid(explain(obstacle, minutes, balance))

@@ -46,6 +46,8 @@ pub fn update(edit db: State, now: Moment, may_drop_releases: Bool) {
     }
   }
 
+  check_todays_makeups(db, now)
+
   // Those that take minutes back go last, since another of the changes may make up for them.
   changes = changes_to_make(db, now).sorted_by(takes_minutes)
   dropped = changes.count(drops_release)
@@ -54,6 +56,18 @@ pub fn update(edit db: State, now: Moment, may_drop_releases: Bool) {
     lessons = dropped.with_noun("released or canceled lesson", "released or canceled lessons")
     fail calls.invalid("This would remove {lessons}, and take back any minutes earned.")
       .with_code("drops_releases")
+  }
+}
+
+// Removing a vacancy is refused while it holds a makeup, but one that's under way isn't removed.
+fn check_todays_makeups(db: State, now: Moment) {
+  settings = db.settings()
+  today = settings.today(now)
+  if works_on(db, today) { return }
+  for lesson in db.diary.day(today) {
+    if lesson.is_booked_makeup() and not settings.has_started(lesson, now) {
+      fail calls.invalid(needs_its_time(lesson))
+    }
   }
 }
 
@@ -78,10 +92,14 @@ fn apply(edit diary: Diary, changes: [Change]) {
 fn explain(obstacle: Obstacle, change: Change) -> Text {
   match (obstacle, change.saved) {
     (:clashes_with(other), _) => "There's already a lesson on {other.when()}."
-    (:time_used_by(makeup), _) => "The makeup on {makeup.when()} needs that time. Cancel it first."
+    (:time_used_by(makeup), _) => needs_its_time(makeup)
     (:too_few_minutes, some(saved)) => "The minutes from {saved.when()} have been spent. Cancel one of that family's makeups, or give it minutes, first."
     else => panic("a weekly lesson costs nothing, and needs no vacancy")
   }
+}
+
+pub fn needs_its_time(makeup: Lesson) -> Text {
+  "The makeup on {makeup.when()} needs that time. Cancel it first."
 }
 
 fn takes_minutes(change: Change) -> Bool {
@@ -234,6 +252,22 @@ fn gone_by_this_week(db: State, now: Moment) -> Map<Text, WeeklyLesson> {
 fn lesson_on(weekly: WeeklyLesson, date: Date) -> Lesson {
   WeeklyLesson { family_id, pupil_id, span, .. } = weekly
   Lesson { family_id, pupil_id, kind: :weekly, date, span }
+}
+
+pub fn works_on(db: State, date: Date) -> Bool {
+  claim result == is_working_day(db, date)
+
+  has_period(db, :term, date) and not has_period(db, :time_off, date)
+}
+
+fn has_period(db: State, kind: PeriodKind, date: Date) -> Bool {
+  claim result == is_in(db, kind, date)
+
+  for row in db.periods.all() {
+    if row.value().kind == kind and row.value().has(date) { return true }
+  }
+
+  false
 }
 
 fn working_days(db: State) -> List<Date> {

@@ -1,7 +1,7 @@
 // The words in which the claims on `update` are written. None of this runs.
 part of timetable
 
-spec fn is_working_day(db: State, date: Date) -> Bool {
+pub spec fn is_working_day(db: State, date: Date) -> Bool {
   is_in(db, :term, date) and not is_in(db, :time_off, date)
 }
 
