@@ -1,8 +1,10 @@
 import test_tabs { BrowserTab, css }
-import server/scenarios
+import server/scenarios { wait }
 import ./account { signed_in }
 import ./families
+import ./lesson { between, march }
 import ./main { play }
+import ./spring_term { Cast, weekly_time }
 
 fn enter_time(tab: BrowserTab, day: Str, start: Str, minutes: Str) {
   tab.type("Day", day)
@@ -48,5 +50,23 @@ test "the teacher enters weekly lessons, and is told why one won't do" with scen
     tab.click("Remove Ada's Tuesday lesson")
     tab.click("Remove")
     expect tab.texts(css(".pupil li span")) == ["Fridays at 4:00 PM", "Saturdays at 3:30 PM"]
+  })
+}
+
+test "a time is free for another pupil once its last lesson has gone by" with scenarios {
+  play(() => {
+    Cast { teacher, ann, bo, .. } = spring_term.begin()
+    fridays = weekly_time(:friday, between(1500, 1530))
+    _ = teacher.send(Server.pupils.add(ann.family_id, "Alf", WeeklyTime {
+      ..fridays,
+      last: march(7),
+    }))
+
+    adding_bea = Server.pupils.add(bo.family_id, "Bea", fridays)
+    wait(24h * 4 + 5h)
+    expect teacher.send(adding_bea) fails e and e.message.starts_with("That overlaps")
+    wait(2h)
+    _ = teacher.send(adding_bea)
+    expect bo.lesson(12).value.span == between(1500, 1530)
   })
 }
