@@ -160,14 +160,27 @@ fn Model.refill(edit self, may_drop_releases: Bool) -> Answer {
   if drops_release and not may_drop_releases { :asks_first } else { :saved }
 }
 
+// Whether the slot has the pupil come at that minute of that day, in any term that might be added.
+fn Model.is_expected(self, slot: Slot, day: Int, minute: Int) -> Bool {
+  span = quarters(slot.start, slot.length)
+  (day - 1) % 7 == Int(slot.weekday)
+    and (slot.first else 1) <= day <= (slot.last else day)
+    and span.start <= minute < span.end
+    and (day, Int(span.start)) > @now
+}
+
+// A slot is only taken if two pupils would one day come at once.
 fn Model.has_room(self, pupil: Pupil, slot: Slot) -> Bool {
-  (slot.first else 1) <= (slot.last else 21) and Pupil.all.all(neighbor => {
-    other = @slot(neighbor) else return true
-    neighbor == pupil
-      or other.weekday != slot.weekday
-      or max(other.start, slot.start) >= min(other.start + other.length, slot.start + slot.length)
-      or max(other.first else 1, slot.first else 1) > min(other.last else 21, slot.last else 21)
-  })
+  for neighbor in Pupil.all.filter(it => it != pupil) {
+    other = @slot(neighbor) else continue
+    for day in 1..=@now.0 + 28 {
+      for minute in 900..1050 by 15 {
+        if @is_expected(slot, day, minute) and @is_expected(other, day, minute) { return false }
+      }
+    }
+  }
+
+  (slot.first else 1) <= (slot.last else 21)
 }
 
 // ## Both together
