@@ -5,6 +5,7 @@ import server/backend { Staff, Tx, User }
 import server/private_rows { Private }
 import ../share/times { Length, Span, StartTime }
 import ./access
+import ./notice { Settings }
 import ./state { Name, Profile, State, Weekday, WeeklyLesson }
 import ./timetable
 
@@ -40,7 +41,7 @@ export mutation add(
   family = access.any_family(db, teacher, family_id)
   id = tx.new_id()
   db.pupils.insert(id, Private(family.id, Profile { name }))
-  save_weekly(edit db, tx.new_id(), id, weekly)
+  save_weekly(edit db, tx.new_id(), id, weekly, tx.now)
   timetable.update(edit db, tx.now, may_drop_releases: false)
   id
 }
@@ -59,7 +60,7 @@ export mutation add_weekly(
   pupil_id: Text,
   weekly: WeeklyTime,
 ) {
-  save_weekly(edit db, tx.new_id(), pupil_id, weekly)
+  save_weekly(edit db, tx.new_id(), pupil_id, weekly, tx.now)
   timetable.update(edit db, tx.now, may_drop_releases: false)
 }
 
@@ -73,7 +74,7 @@ export mutation change_weekly(
 ) -> WeeklyTime {
   saved = saved_weekly(db, id)
   weekly = change.over(shown(saved))
-  save_weekly(edit db, id, saved.pupil_id, weekly)
+  save_weekly(edit db, id, saved.pupil_id, weekly, tx.now)
   timetable.update(edit db, tx.now, may_drop_releases)
   weekly
 }
@@ -85,18 +86,18 @@ export mutation remove_weekly(_: Staff, edit db: State, edit tx: Tx, seen: Seen<
   timetable.update(edit db, tx.now, may_drop_releases: true)
 }
 
-pub fn save_weekly(edit db: State, id: Str, pupil_id: Str, time: WeeklyTime) {
+pub fn save_weekly(edit db: State, id: Str, pupil_id: Str, time: WeeklyTime, now: Moment) {
   WeeklyTime { weekday, start, minutes, first, last } = time
   family_id =
     db.pupils.get(pupil_id)?.owner else fail calls.not_found("That pupil has been removed.")
   span = Span.lasting(start, minutes) else fail calls.invalid("A lesson has to end by midnight.")
-  if ends_before(last, first) {
+  if first is some(beginning) and last is some(end) and end < beginning {
     fail calls.invalid("The last day can't be before the first.", field: "last")
   }
 
   weekly = WeeklyLesson { family_id, pupil_id, weekday, span, first, last }
   for row in db.weekly_lessons.all() {
-    if row.key() != id and clash(weekly, row.value()) {
+    if row.key() != id and clash(weekly, row.value(), db.settings(), now) {
       fail calls.invalid(
         "That overlaps another weekly lesson, from {row.value().span.in_words()}.",
         field: "start",
@@ -107,15 +108,16 @@ pub fn save_weekly(edit db: State, id: Str, pupil_id: Str, time: WeeklyTime) {
   db.weekly_lessons.put(id, weekly)
 }
 
-fn clash(one: WeeklyLesson, other: WeeklyLesson) -> Bool {
-  one.weekday == other.weekday
-    and one.span.overlaps(other.span)
-    and not ends_before(one.last, other.first)
-    and not ends_before(other.last, one.first)
-}
-
-fn ends_before(last: Date?, first: Date?) -> Bool {
-  last is some(end) and first is some(beginning) and end < beginning
+// Whether two weekly lessons will ever meet. If so, they do within a week of when both have begun.
+fn clash(one: WeeklyLesson, other: WeeklyLesson, settings: Settings, now: Moment) -> Bool {
+  if one.weekday != other.weekday or not one.span.overlaps(other.span) { return false }
+  today = settings.today(now)
+  begun = max(today, max(one.first else today, other.first else today))
+  begun.through(begun.plus_days(7) else begun).any(date => {
+    one.falls_on(date)
+      and other.falls_on(date)
+      and now < settings.moment_at(date, min(one.span.start, other.span.start))
+  })
 }
 
 fn saved_weekly(db: State, id: Str) -> WeeklyLesson {

@@ -163,8 +163,8 @@ fn Model.refill(edit self, may_drop_releases: Bool) -> Answer {
 // Whether the slot has the pupil come at that minute of that day, in any term that might be added.
 fn Model.is_expected(self, slot: Slot, day: Int, minute: Int) -> Bool {
   span = quarters(slot.start, slot.length)
-  (day - 1) % 7 == Int(slot.weekday)
-    and (slot.first else 1) <= day <= (slot.last else day)
+  (day - 1).floor_mod(7) == Int(slot.weekday)
+    and (slot.first else day) <= day <= (slot.last else day)
     and span.start <= minute < span.end
     and (day, Int(span.start)) > @now
 }
@@ -173,7 +173,7 @@ fn Model.is_expected(self, slot: Slot, day: Int, minute: Int) -> Bool {
 fn Model.has_room(self, pupil: Pupil, slot: Slot) -> Bool {
   for neighbor in Pupil.all.filter(it => it != pupil) {
     other = @slot(neighbor) else continue
-    for day in 1..=@now.0 + 28 {
+    for day in @now.0..=@now.0 + 28 {
       for minute in 900..1050 by 15 {
         if @is_expected(slot, day, minute) and @is_expected(other, day, minute) { return false }
       }
@@ -274,16 +274,19 @@ fn Both.set_slot(edit self, pupil: Pupil, wanted: Slot?) -> Bool {
   }
 
   var is_saved = true
-  pupils.save_weekly(edit @db, pupil.name, pupil.name, time) catch _ { is_saved = false }
+  pupils.save_weekly(edit @db, pupil.name, pupil.name, time, @now()) catch _ { is_saved = false }
   expect is_saved == @model.has_room(pupil, slot)
   is_saved
 }
 
-fn Both.refill(edit self, may_drop_releases: Bool) -> Bool {
+fn Both.now(self) -> Moment {
   (day, minute) = @model.now
-  now = march(1).start_of_day() + 24h * (day - 1) + 1m * minute - 1h * @place.hours_ahead
+  march(1).start_of_day() + 24h * (day - 1) + 1m * minute - 1h * @place.hours_ahead
+}
+
+fn Both.refill(edit self, may_drop_releases: Bool) -> Bool {
   var answer = Answer.saved
-  timetable.update(edit @db, now, may_drop_releases) catch e {
+  timetable.update(edit @db, @now(), may_drop_releases) catch e {
     answer = if e.code == "drops_releases" { :asks_first } else { :refused }
   }
 
