@@ -1,7 +1,10 @@
 import test_tabs { BrowserTab, css }
 import server/scenarios
 import ./account { signed_in }
+import ./lesson { between }
 import ./main { play }
+import ./pupils
+import ./spring_term { Cast, weekly_time }
 
 pub fn add_dates(tab: BrowserTab, button: Str, name: Str, first: Str, last: Str) {
   tab.click(button)
@@ -48,5 +51,22 @@ test "the teacher adds, edits and removes dates, and is told of a slip" with sce
     tab.click("Remove Recital")
     tab.click("Remove")
     expect tab.texts(css(".periods small")) == ["Mon, Mar 1 – Fri, Apr 2, 2027"]
+  })
+}
+
+fn move_studio(tab: BrowserTab, time_zone: Str) {
+  tab.type("Time zone", time_zone)
+  tab.press("escape")
+  tab.click("Save notice")
+}
+
+test "correcting the time zone adds a lesson that had seemed to be over" with scenarios, test_tabs {
+  play(() => {
+    Cast { teacher, ann, .. } = spring_term.begin()
+    _ = teacher.send(
+      Server.pupils.add(ann.family_id, "Alf", weekly_time(:monday, between(800, 830)))
+    )
+    move_studio(teacher.open_tab("/term"), "America/New_York")
+    expect ann.lesson(1).value.span == between(800, 830)
   })
 }
