@@ -4,7 +4,8 @@ import time { Date }
 import ./diary { Diary }
 import ./lesson { Lesson }
 import ./notice { Settings }
-import ./state { State }
+import ./state { PeriodKind, State }
+import ./timetable
 
 // ## What a parent may do
 
@@ -70,8 +71,31 @@ fn spares_day_off(before: State, after: State, now: Moment, id: Str, lesson: Les
 }
 
 fn is_day_off(db: State, date: Date) -> Bool {
-  kinds = db.periods.all().values().filter(period => period.has(date)).map(period => period.kind)
-  not kinds.has(:term) or kinds.has(:time_off) or db.canceled_days.has(date)
+  not is_in(db, :term, date) or is_in(db, :time_off, date) or db.canceled_days.has(date)
+}
+
+fn is_in(db: State, kind: PeriodKind, date: Date) -> Bool {
+  db.periods.all().values().any(period => period.kind == kind and period.has(date))
+}
+
+// Whether a change to the clock, the dates or the timetable has left a week without its lesson.
+pub fn misses_a_lesson(before: State, after: State, now: Moment) -> Bool {
+  settings = after.settings()
+  is_unchanged = settings.time_zone == before.settings().time_zone
+    and after.periods.all_changes(before.periods, (_, _, _) => false)
+    and after.weekly_lessons.all_changes(before.weekly_lessons, (_, _, _) => false)
+  if is_unchanged { return false }
+
+  today = settings.today(now)
+  terms = after.periods.all().values().filter(it => it.kind is :term and it.last >= today)
+  days = terms
+    .flat_map(term => max(term.first, today).through(term.last))
+    .filter(date => not is_in(after, :time_off, date))
+  after.weekly_lessons.all().to_list().any(((id, weekly)) => days.any(date => {
+    weekly.falls_on(date)
+      and not after.diary.lessons.has(timetable.lesson_id(id, date))
+      and now < settings.moment_at(date, weekly.span.start)
+  }))
 }
 
 // ## What's true of the diary, whoever changes it

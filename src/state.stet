@@ -160,6 +160,10 @@ pub State is saved_state.Stored {
     )
 
     tx.guard_rule("nobody is to come on a day off", rules.keeps_days_off(before, after, tx.now))
+    tx.guard_rule(
+      "the diary has each weekly lesson that's due",
+      not rules.misses_a_lesson(before, after, tx.now),
+    )
 
     // This proves what `invariants` guards about the calendar.
     if not tx.skips_proof {

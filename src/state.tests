@@ -138,6 +138,15 @@ test "nobody is to come on a day off" {
   expect broken_rule("teacher", last_start, db => db.periods.put("recital", recital)) is none
 }
 
+test "the diary has each weekly lesson that's due" {
+  (rule, span) = ("the diary has each weekly lesson that's due", between(1500, 1530))
+  fridays = WeeklyLesson { family_id: "ames", pupil_id: "ada", weekday: :friday, span }
+  last_start = march(12).start_of_day() + 15h
+  expect broken_rule("teacher", last_start - 1ms, db => db.weekly_lessons.put("new", fridays))
+    == rule
+  expect broken_rule("teacher", last_start, db => db.weekly_lessons.put("new", fridays)) is none
+}
+
 fn release_at(now: Moment, status: Status) -> Text? {
   broken_rule(
     "ann",
