@@ -19,6 +19,7 @@ The calendar:
 - The teacher never has two lessons at once.
 - A makeup lies wholly in time that other families have released.
 - A makeup never makes the teacher start earlier or finish later.
+- The diary has a lesson for each week in which the timetable has one to come.
 - Nobody is to come in a break, outside the terms or on a canceled day.
 - A family can't book or reclaim a time at which the teacher has canceled a lesson.
 
@@ -32,6 +33,7 @@ The minutes:
 - Lessons start on five-minute marks, last from 15 to 240 minutes, and end by midnight. An opening of under 15 minutes isn't offered.
 - Only vacancies that touch are joined. A gap in the timetable stays the teacher's.
 - Times are the studio's, wherever the reader is. A time that its clocks skip comes as they jump, and one that they repeat comes the first time. Notice is counted in real hours, and a change to it doesn't affect lessons that are already released.
+- A new time zone counts as a change to the timetable, since it decides which lessons have started.
 - A weekly lesson goes on from term to term, and skips breaks. A term lasts a year at most. Two weekly lessons may share a time only if their first and last days keep them from meeting again.
 - A change to the timetable leaves alone the lessons that have started. Moving a weekly lesson doesn't give its pupil two in that week, and if the new time has gone by, even on a day off, they keep the old one for that week, unless that's a day off or outside their first and last days.
 - A released lesson that leaves the timetable, or moves to another day, takes its minutes with it, and the teacher is asked first. One that moves within its day stays released, and is worth its new length. A change is refused if, taken as a whole, it would leave a balance below zero, a makeup without its time or on a day off, or two lessons at once.

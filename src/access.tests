@@ -171,9 +171,9 @@ fn try_a_family_that_leaves(teacher: TestClient, weekday: Weekday, day: Int) {
   teacher.send(Server.cancellations.cancel(trial.lesson(day)))
   teacher.send(Server.cancellations.restore(trial.lesson(day)))
   month = Notice { notice_hours: 720 }
-  _ = teacher.send(Server.studio.save_settings(Edit.of(Notice {}, month)))
+  _ = teacher.send(Server.studio.save_settings(false, Edit.of(Notice {}, month)))
   teacher.send(Server.lessons.release(trial.lesson(day), true))
-  _ = teacher.send(Server.studio.save_settings(Edit.of(month, Notice {})))
+  _ = teacher.send(Server.studio.save_settings(false, Edit.of(month, Notice {})))
   teacher.send(Server.cancellations.waive_notice(trial.lesson(day)))
 
   recital = Dates { kind: :time_off, name: "Recital", first: march(26), last: march(26) }

@@ -41,7 +41,7 @@ pub fn with_releases() -> Cast {
 }
 
 pub fn enter_term(teacher: TestClient) {
-  _ = teacher.send(Server.studio.save_settings(calls.Edit.of(Notice {}, Notice {})))
+  _ = teacher.send(Server.studio.save_settings(false, calls.Edit.of(Notice {}, Notice {})))
   teacher.send(Server.studio.add_period(false, Dates {
     kind: :term,
     name: "Spring",

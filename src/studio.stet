@@ -17,7 +17,13 @@ pub data ListedPeriod { key id: Text, period: Dates }
 // This is none until the teacher has saved it.
 export query settings(_: Staff, db: State) -> Notice? { db.saved_settings.map(shown_settings) }
 
-export mutation save_settings(_: Staff, edit db: State, change: Edit<Notice>) -> Notice {
+export mutation save_settings(
+  _: Staff,
+  edit db: State,
+  edit tx: Tx,
+  may_drop_releases: Bool,
+  change: Edit<Notice>,
+) -> Notice {
   wanted = change.over(shown_settings(db.settings()))
   if tzdata.load(wanted.time_zone) is none {
     fail calls.invalid(
@@ -26,7 +32,10 @@ export mutation save_settings(_: Staff, edit db: State, change: Edit<Notice>) ->
     )
   }
 
+  // The zone decides which lessons are still to come.
+  is_new_zone = wanted.time_zone != db.settings().time_zone
   db.saved_settings = Settings { notice_hours: wanted.notice_hours, time_zone: wanted.time_zone }
+  if is_new_zone { timetable.update(edit db, tx.now, may_drop_releases) }
   wanted
 }
 

@@ -1,6 +1,7 @@
 import test_tabs { BrowserTab, css }
-import server/scenarios
+import server/scenarios { wait }
 import ./account { signed_in }
+import ./leaving
 import ./lesson { between }
 import ./main { play }
 import ./pupils
@@ -68,5 +69,19 @@ test "correcting the time zone adds a lesson that had seemed to be over" with sc
     )
     move_studio(teacher.open_tab("/term"), "America/New_York")
     expect ann.lesson(1).value.span == between(800, 830)
+  })
+}
+
+test "the teacher is asked before a new time zone takes back a release" with scenarios, test_tabs {
+  play(() => {
+    Cast { teacher, ann, .. } = spring_term.with_releases()
+    wait(24h * 8 + 7h)
+    teacher.send(Server.leaving.remove_pupil(ann.pupil_id))
+    tab = teacher.open_tab("/term")
+    move_studio(tab, "America/New_York")
+    expect ann.balance() == 30
+    tab.click("Go ahead, and take back those minutes")
+    tab.click("Save notice")
+    expect ann.balance() == 0 and not tab.is_visible("Go ahead, and take back those minutes")
   })
 }

@@ -54,13 +54,18 @@ view SettingsForm(saved: Notice?) {
     if saved is none and locale.zone_name() is some(here) { new.time_zone.set(here) }
   })
 
+  var consent = DropConsent.not_needed
   live zones = Server.studio.time_zones(@draft.time_zone.text())
 
   <form
     edits={edit @draft}
     key={1}
     on.submit={
-      await Server.studio.save_settings(form)
+      await Server.studio.save_settings(@consent is :given, form) catch refusal {
+        @consent = @consent.after(refusal)
+        fail refusal
+      }
+      @consent = :not_needed
       toasts.show("Saved", kind: :success)
     }
   >
@@ -81,6 +86,7 @@ view SettingsForm(saved: Notice?) {
         </combobox.Combobox>
       </label>
     </div>
+    <DropConsentBox consent={edit @consent}/>
     <footer><button class.primary={saved is none}>"Save notice"</button></footer>
   </form>
 }
