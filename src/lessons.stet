@@ -68,6 +68,13 @@ export mutation release(
       and if succeeds { gain(old db, db, was.family_id) == earned }
   }
 
+  // Even a release that earns nothing frees the lesson's time.
+  claim if succeeds and (old db).diary.lessons.row(seen.value.id) is some(was) {
+    db.diary.lessons.row(seen.value.id) is some(released)
+      and released.status is not :booked
+      and released == Lesson { ..was, status: released.status, changed_at: old tx.now }
+  }
+
   saved = still_to_come(db, user, seen, tx.now)
   if not saved.is_taught() { fail calls.invalid("That lesson has already been given up.") }
 
@@ -94,6 +101,10 @@ export mutation reclaim(user: User, edit db: State, edit tx: Tx, seen: Seen<Show
           and timetable.is_working_day(old db, was.date)
           and (old db).diary.balance(was.family_id).minutes() >= cost)
       and if succeeds { gain(old db, db, was.family_id) == -cost }
+  }
+
+  claim if succeeds and (old db).diary.lessons.row(seen.value.id) is some(was) {
+    db.diary.lessons.row(seen.value.id) == Lesson { ..was, status: :booked, changed_at: old tx.now }
   }
 
   saved = still_to_come(db, user, seen, tx.now)
