@@ -15,6 +15,7 @@ import ./families
 import ./lessons
 import ./cancellations
 import ./leaving
+import ./sample
 
 // This fails if a parent can see or change what's another family's, or use what's only for the
 // teacher. It finds each export by itself.
@@ -54,6 +55,7 @@ test "no other family can tell a parent's name or address" with scenarios {
       () => teacher.post_call(Server.parents.invite(ames, "Amy", "amy@example.com")),
     )
     run_into_ames(bo)
+    for outsider in [copy bo.client, anonymous()] { pose_as_teacher(outsider, teacher, ann) }
   })
 }
 
@@ -82,6 +84,22 @@ fn run_into_ames(bo: Parent) {
   bo.book(9, between(1500, 1530))
   bo.release(16)
   bo.reclaim(16)
+}
+
+// Sends the teacher's requests for which the test can't make up arguments, aimed at this family.
+fn pose_as_teacher(outsider: TestClient, teacher: TestClient, parent: Parent) {
+  weekly = copy teacher.send(Server.pupils.list(parent.family_id))[0].weekly_lessons[0]
+  term = copy teacher.send(Server.studio.periods())[0]
+  moving = Edit.of(weekly.time, weekly_time(:friday, between(1500, 1530)))
+  replies = [
+    outsider.post_call(Server.cancellations.restore(parent.lesson(9))),
+    outsider.post_call(Server.cancellations.waive_notice(parent.lesson(9))),
+    outsider.post_call(Server.pupils.change_weekly(weekly.id, true, moving)),
+    outsider.post_call(Server.sample.load("UTC")),
+    outsider.post_call(Server.sample.clear()),
+    outsider.post_call(Server.studio.remove_period(Seen.of(term))),
+  ]
+  expect replies.all(reply => reply.status() is 401 | 403)
 }
 
 fn renaming(parent: Parent, is_about_pupil: Bool, name: Str) -> ExportCall<Name> {
