@@ -1,3 +1,4 @@
+import calls { Seen }
 import test_tabs { css }
 import server/scenarios { wait }
 import ./account { signed_in }
@@ -9,6 +10,7 @@ import ./minutes
 import ./parents { invited }
 import ./pupils
 import ./spring_term { Cast, weekly_time }
+import ./studio
 
 with scenarios
 
@@ -46,6 +48,20 @@ test "a day that was canceled in the sample is open in the real studio" {
     )
     bo.client.send(Server.lessons.release(bo.lesson(1), true))
     cy.book(1, between(1500, 1530))
+  })
+}
+
+test "the sample loads into an emptied studio that had canceled one of its days" {
+  play(() => {
+    Cast { teacher, ann, bo, cy } = spring_term.begin()
+    teacher.send(Server.cancellations.cancel_day(march(2)))
+    teacher.send(Server.studio.remove_period(Seen.of(teacher.send(Server.studio.periods())[0])))
+    for parent in [ann, bo, cy] {
+      teacher.send(Server.leaving.remove_family(parent.family_id, Seen.of(0)))
+    }
+
+    teacher.send(Server.sample.load("UTC"))
+    expect teacher.send(Server.minutes.statement("sample-lindqvist")).tally.booked == 30
   })
 }
 
