@@ -1,12 +1,13 @@
 # Notes
 
 ## Open questions
-- **Earlier or later than what?** We measure the teacher's day by her weekly timetable. If the first lesson of a day is released, a makeup may take its place, since she'd have started then anyway. If she'd rather have the later start, she can withdraw that opening.
+- **Earlier or later than what?** We measure the teacher's day by her weekly timetable. If the first lesson of a day is released, a makeup may take its place, since she'd have started then anyway. If she'd rather have the later start, she can withdraw that opening, though for a late release she has to waive the notice first.
 - **When is a lesson's credit "unused"?** A family's minutes are one balance, and aren't tied to the lesson that earned them. So the credit is unused while the balance still covers all of it.
 - **May a family use time that it released itself,** as for a brother or sister? The brief says "gaps that other families have left", so it may not.
 - **Do minutes expire with the term?** The brief doesn't say, so they carry over until they're spent or the teacher writes them off.
 - **Does canceling a makeup mean that she's away?** We take it so, and close its time, even to the family that released it. To free the time instead, she releases the makeup for its family, and waives the notice if need be.
 - **Is a lesson that's later added or moved to a canceled day owed?** We take it so. It arrives canceled, and its family gets the minutes, with no mail. A break keeps a day clear and owes nothing.
+- **Should there be a limit on booking and giving back?** There's none, and each makeup that's given back is kept, so a parent with a script could slow the server. The alternative is to delete them, which would also take them out of the teacher's latest changes.
 
 ## Rules that always hold
 Who may see and do what:
