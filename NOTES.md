@@ -1,13 +1,7 @@
 # Notes
 
 ## Open questions
-- **Earlier or later than what?** We measure the teacher's day by her weekly timetable. If the first lesson of a day is released, a makeup may take its place, since she'd have started then anyway. If she'd rather have the later start, she can withdraw that opening, though for a late release she has to waive the notice first.
-- **When is a lesson's credit "unused"?** A family's minutes are one balance, and aren't tied to the lesson that earned them. So the credit is unused while the balance still covers all of it.
-- **May a family use time that it released itself,** as for a brother or sister? The brief says "gaps that other families have left", so it may not.
-- **Do minutes expire with the term?** The brief doesn't say, so they carry over until they're spent or the teacher writes them off.
-- **Does canceling a makeup mean that she's away?** We take it so, and close its time, even to the family that released it. To free the time instead, she releases the makeup for its family, and waives the notice if need be.
-- **Is a lesson that's later added or moved to a canceled day owed?** We take it so. It arrives canceled, and its family gets the minutes, with no mail. A break keeps a day clear and owes nothing.
-- **Should there be a limit on booking and giving back?** There's none, and each makeup that's given back is kept, so a parent with a script could slow the server. The alternative is to delete them, which would also take them out of the teacher's latest changes.
+There are none.
 
 ## Rules that always hold
 Who may see and do what:
@@ -32,6 +26,8 @@ The minutes:
 
 ## Other rules
 - Lessons start on five-minute marks, last from 15 to 240 minutes, and end by midnight. An opening of under 15 minutes isn't offered.
+- The teacher's day is measured by her weekly timetable, so a makeup may take the place of a day's first or last lesson. To have the later start instead, she withdraws that opening, and for a late release waives the notice first.
+- A family can't book time that it released itself, even for a brother or sister.
 - Only vacancies that touch are joined. A gap in the timetable stays the teacher's.
 - Times are the studio's, wherever the reader is. A time that its clocks skip comes as they jump, and one that they repeat comes the first time. Notice is counted in real hours, and a change to it doesn't affect lessons that are already released.
 - A new time zone counts as a change to the timetable, since it decides which lessons have started.
@@ -40,8 +36,10 @@ The minutes:
 - A released lesson that leaves the timetable, or moves to another day, takes its minutes with it, and the teacher is asked first. One that moves within its day stays released, and is worth its new length. A change is refused if, taken as a whole, it would leave a balance below zero, a makeup without its time or on a day off, or two lessons at once.
 - A lesson can be released after its deadline, which frees its time and earns nothing. The parent is told so first. A release at the very deadline is in time.
 - A makeup may be any length, anywhere in an opening, for any of the family's pupils, and can be booked until it starts. Releasing one follows the same notice as any lesson.
-- Brothers and sisters share one balance. The teacher owes a family that balance, plus the makeups that it has booked and she hasn't yet taught.
-- When the teacher cancels a lesson, even one that has passed, the family gets its minutes. Until she undoes that, nobody can book or reclaim a lesson in its time, even if it was a makeup. Parents who were coming are emailed, and again if she undoes it. No other change to a lesson sends mail.
+- There's no limit on booking makeups and giving them back, and each one that's given back is kept.
+- A family's minutes are one balance, which brothers and sisters share, and carry over until they're spent or written off. So a lesson's credit is unused while the balance covers all of it. The teacher owes a family that balance, plus the makeups that it has booked and she hasn't yet taught.
+- When the teacher cancels a lesson, even one that has passed, the family gets its minutes. Until she undoes that, she's away then, so nobody can book or reclaim a lesson in its time. That goes for a makeup too, even for the family that released its time. Parents who were coming are emailed, and again if she undoes it. No other change to a lesson sends mail.
 - Removing a pupil or a family deletes their names and their coming lessons, and is refused while they have a makeup to come. A coming makeup that was released or canceled is deleted too, and then costs nothing. A family's accounts and balance go with it. Past lessons stay in the teacher's calendar, as "Former pupil".
 - The sample studio only goes into an empty one. Clearing it erases everything but the notice and the time zone.
 - Withdrawing an opening cancels the released lesson, so its family keeps the minutes and can't reclaim it. Canceling a day covers the lessons that haven't started, including those released late, but not a released one that a makeup under way runs on into. The day stays canceled until the teacher undoes one that's still to come.
+- A lesson that's later added or moved to a canceled day arrives canceled, and is owed. A break keeps a day clear and owes nothing.
