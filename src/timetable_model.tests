@@ -1,5 +1,6 @@
 // Makes generated changes to both the real timetable and a plain one, and compares them after each.
 // The plain one is written from NOTES.md, counts in days of March, and calls none of the real code.
+import calls { CallError }
 import server/private_rows { Private }
 import ../share/times { Span }
 import ./diary { Adjustment }
@@ -48,8 +49,11 @@ type Change =
   | move_to_day(Pupil, Weekday)
   | move_in_day(Pupil, Quarter, Quarters, first: Day?)
 
+// The box is under the last question that was asked. A button that removes something has none.
+type Consent = box_clear | box_ticked | no_box
+
 type Step =
-  | change(Change, may_drop_releases: Bool)
+  | change(Change, Consent)
   | miss(Pupil, Week, Absence)
   | fill_vacancies(Quarter)
   | spend_minutes(Pupil)
@@ -63,12 +67,15 @@ fn quarters(start: Int, length: Int) -> Span {
 
 data Visit { pupil: Pupil, kind: Kind = :weekly, day: Int, span: Span, absence: Absence? = none }
 
+data Loss { pupil: Pupil, day: Int, minutes: Int }
+
 data Model {
   dates: Map<Entry, Days?> = Map(),
   slots: Map<Pupil, Slot?> = Map(),
   visits: List<Visit> = [],
   written_off: Map<Text, Int> = Map(),
   now: (Int, Int) = (0, 0),  // the day, and the minute
+  asked_about: List<Loss> = [],
 }
 
 fn Model.slot(self, pupil: Pupil) -> Slot? { @slots.get(pupil) else none }
@@ -134,17 +141,18 @@ fn Model.keeps_the_rules(self) -> Bool {
   Pupil.all.all(pupil => @balance(pupil.family) >= 0)
 }
 
-type Answer = saved | asks_first | refused
+type Answer = saved | asks_first(List<Loss>) | refused
 
-fn Model.refill(edit self, may_drop_releases: Bool) -> Answer {
-  var visits = @visits.filter(it => it.kind is :makeup), drops_release = false
+fn Model.refill(edit self, consent: Consent) -> Answer {
+  var visits = @visits.filter(it => it.kind is :makeup), losses = List<Loss>()
   for pupil in Pupil.all {
     for week in 0..3 {
       due = @due(pupil, week)
       if @weekly_visit(pupil, week) is some(was)
           and was.absence is not none
           and due?.day != was.day {
-        drops_release = true
+        minutes = if was.absence is some(:released_late) { 0 } else { length(was) }
+        losses.push(Loss { pupil, day: was.day, minutes })
       }
 
       if due is some(visit) { visits.push(visit) }
@@ -157,7 +165,8 @@ fn Model.refill(edit self, may_drop_releases: Bool) -> Answer {
     return :refused
   }
 
-  if drops_release and not may_drop_releases { :asks_first } else { :saved }
+  is_agreed = consent is :no_box or (consent is :box_ticked and losses == @asked_about)
+  if losses.is_empty() or is_agreed { :saved } else { :asks_first(losses) }
 }
 
 // Whether the slot has the pupil come at that minute of that day, in any term that might be added.
@@ -209,11 +218,11 @@ fn as_lesson(visit: Visit) -> Lesson {
 fn spring(place: Place) -> Both {
   db = State { saved_settings: Settings { time_zone: place.time_zone } }
   var both = Both { db, model: Model {}, place }
-  both.take_step(:change(:set_dates(:spring, Days { first: 1, last: 21 }), false))
+  both.take_step(:change(:set_dates(:spring, Days { first: 1, last: 21 }), :box_clear))
   for pupil in Pupil.all {
     both.db.pupils.put(pupil.name, Private(pupil.family, Profile { name: "Pupil" }))
     slot = Slot { weekday: :wednesday, start: 2 * Int(pupil), length: 2, first: none, last: none }
-    both.take_step(:change(:set_slot(pupil, slot), false))
+    both.take_step(:change(:set_slot(pupil, slot), :box_clear))
   }
 
   both
@@ -221,9 +230,14 @@ fn spring(place: Place) -> Both {
 
 fn Both.take_step(edit self, step: Step) {
   match step {
-    :change(change, may_drop_releases) => {
+    :change(change, consent) => {
       var tried = copy self  // The server undoes a change that fails.
-      if tried.enter(change) and tried.refill(may_drop_releases) { self = tried }
+      if not tried.enter(change) { return }
+      match tried.refill(consent) {
+        :saved => self = tried
+        :asks_first(losses) => @model.asked_about = losses
+        :refused => {}
+      }
     }
     :miss(pupil, week, absence) => @miss(pupil, week, absence)
     :fill_vacancies(start) => @fill_vacancies(quarters(start, 1))
@@ -284,15 +298,13 @@ fn Both.now(self) -> Moment {
   march(1).start_of_day() + 24h * (day - 1) + 1m * minute - 1h * @place.hours_ahead
 }
 
-fn Both.refill(edit self, may_drop_releases: Bool) -> Bool {
-  var answer = Answer.saved
-  timetable.update(edit @db, @now(), may_drop_releases) catch e {
-    answer = if e.code == "drops_releases" { :asks_first } else { :refused }
-  }
-
-  expected = @model.refill(may_drop_releases)
-  expect answer == expected
-  answer is :saved
+fn Both.refill(edit self, consent: Consent) -> Answer {
+  var refusal: CallError? = none
+  timetable.update(edit @db, @now(), consent is not :box_clear) catch e { refusal = e }
+  expected = @model.refill(consent)
+  expect (refusal is none) == (expected is :saved)
+  expect (refusal?.code == "drops_releases") == (expected is :asks_first(_))
+  expected
 }
 
 fn Both.miss(edit self, pupil: Pupil, week: Int, absence: Absence) {
@@ -360,5 +372,17 @@ test "the two agree in a term that's under way, whose releases are spent" (
   var steps = away.map(((pupil, week)) => Step.miss(pupil, week, :released))
   if makeups_at is some(start) { steps.push(:fill_vacancies(start)) }
   steps += [:spend_minutes(:ada), :spend_minutes(:ben), :wait(days, until: 0)]
-  compare(place, steps + changes.map(change => Step.change(change, true)))
+  compare(place, steps + changes.map(change => Step.change(change, :no_box)))
+}
+
+test "a tick covers just what was asked about, whatever happens before it's sent" (
+  away: List<(Pupil, Week, Absence)>,
+  first: Change,
+  meanwhile: List<Step>,
+  second: Change?,
+) {
+  absences = away.map(((pupil, week, absence)) => Step.miss(pupil, week, absence))
+  asking: List<Step> = [:change(first, :box_clear)]
+  ticking = Step.change(second else first, :box_ticked)
+  compare(:greenwich, absences + asking + meanwhile + [ticking, ticking])
 }
