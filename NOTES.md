@@ -1,7 +1,7 @@
 # Notes
 
 ## Open questions
-There are none.
+- **Should the Remove buttons count what they'd take, as the forms do?** Removing a term, a weekly lesson, a pupil or a family has no box. It warns that all their coming lessons go, and so it also takes one that's released while the teacher is reading.
 
 ## Rules that always hold
 Who may see and do what:
@@ -23,6 +23,7 @@ The minutes:
 - A makeup never costs more minutes than the family has. No balance is ever below zero.
 - A balance is the minutes earned, less those spent, plus the teacher's adjustments.
 - A released lesson can be reclaimed only while both its time and its credit are unused.
+- A form that asks before it removes released or canceled lessons never removes one that the teacher wasn't asked about.
 
 ## Other rules
 - Lessons start on five-minute marks, last from 15 to 240 minutes, and end by midnight. An opening of under 15 minutes isn't offered.
@@ -34,6 +35,7 @@ The minutes:
 - A weekly lesson goes on from term to term, and skips breaks. A term lasts a year at most. Two weekly lessons may share a time only if their first and last days keep them from meeting again.
 - A change to the timetable leaves alone the lessons that have started. Moving a weekly lesson doesn't give its pupil two in that week, and if the new time has gone by, even on a day off, they keep the old one for that week, unless that's a day off or outside their first and last days.
 - A released lesson that leaves the timetable, or moves to another day, takes its minutes with it, and the teacher is asked first. One that moves within its day stays released, and is worth its new length. A change is refused if, taken as a whole, it would leave a balance below zero, a makeup without its time or on a day off, or two lessons at once.
+- A form's question gives the number of released or canceled lessons and the minutes that they earned, just above its box. A tick covers exactly those lessons and minutes. If the change would now remove others, even fewer, nothing is saved and she's asked afresh with the box clear. If it would remove none, it's saved.
 - A lesson can be released after its deadline, which frees its time and earns nothing. The parent is told so first. A release at the very deadline is in time.
 - A makeup may be any length, anywhere in an opening, for any of the family's pupils, and can be booked until it starts. Releasing one follows the same notice as any lesson.
 - There's no limit on booking makeups and giving them back, and each one that's given back is kept.

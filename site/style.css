@@ -71,6 +71,7 @@
 
 /* Forms */
 .pair { display: grid; grid-template-columns: repeat(auto-fit, minmax(8rem, 1fr)); gap: 1rem; align-items: start }
+.consent { display: grid; gap: 0.5rem }
 .short-form { max-width: 28rem }
 dialog:has(> * > .dialog-title) { width: 33rem }
 .dialog-title { flex-wrap: nowrap }

@@ -94,7 +94,7 @@ fn pose_as_teacher(outsider: TestClient, teacher: TestClient, parent: Parent) {
   replies = [
     outsider.post_call(Server.cancellations.restore(parent.lesson(9))),
     outsider.post_call(Server.cancellations.waive_notice(parent.lesson(9))),
-    outsider.post_call(Server.pupils.change_weekly(weekly.id, true, moving)),
+    outsider.post_call(Server.pupils.change_weekly(weekly.id, none, moving)),
     outsider.post_call(Server.sample.load("UTC")),
     outsider.post_call(Server.sample.clear()),
     outsider.post_call(Server.studio.remove_period(Seen.of(term))),
@@ -183,23 +183,23 @@ fn try_a_family_that_leaves(teacher: TestClient, weekday: Weekday, day: Int) {
   _ = teacher.send(Server.families.rename(family_id, Edit.of("Trial", "Tryall")))
   _ = teacher.send(Server.pupils.rename(pupil_id, Edit.of("Tim", "Tom")))
   id = copy teacher.send(Server.pupils.list(family_id))[0].weekly_lessons[0].id
-  _ = teacher.send(Server.pupils.change_weekly(id, false, Edit.of(first_time, second_time)))
+  _ = teacher.send(Server.pupils.change_weekly(id, none, Edit.of(first_time, second_time)))
 
   trial = Parent { client: teacher, family_id, pupil_id }
   teacher.send(Server.cancellations.cancel(trial.lesson(day)))
   teacher.send(Server.cancellations.restore(trial.lesson(day)))
   month = Notice { notice_hours: 720 }
-  _ = teacher.send(Server.studio.save_settings(false, Edit.of(Notice {}, month)))
+  _ = teacher.send(Server.studio.save_settings(none, Edit.of(Notice {}, month)))
   teacher.send(Server.lessons.release(trial.lesson(day), true))
-  _ = teacher.send(Server.studio.save_settings(false, Edit.of(month, Notice {})))
+  _ = teacher.send(Server.studio.save_settings(none, Edit.of(month, Notice {})))
   teacher.send(Server.cancellations.waive_notice(trial.lesson(day)))
 
   recital = Dates { kind: :time_off, name: "Recital", first: march(26), last: march(26) }
-  teacher.send(Server.studio.add_period(false, recital))
+  teacher.send(Server.studio.add_period(none, recital))
   term = copy teacher.send(Server.studio.periods())[0]
   longer = Dates { ..term.period, last: march(31) }
-  _ = teacher.send(Server.studio.change_period(term.id, false, Edit.of(term.period, longer)))
-  _ = teacher.send(Server.studio.change_period(term.id, false, Edit.of(longer, term.period)))
+  _ = teacher.send(Server.studio.change_period(term.id, none, Edit.of(term.period, longer)))
+  _ = teacher.send(Server.studio.change_period(term.id, none, Edit.of(longer, term.period)))
   teacher.send(Server.studio.remove_period(Seen.of(teacher.send(Server.studio.periods())[1])))
 
   teacher.send(Server.pupils.remove_weekly(Seen.of(ListedWeekly { id, time: second_time })))

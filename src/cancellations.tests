@@ -101,7 +101,7 @@ test "a lesson that's added or moved to a canceled day is canceled too" {
     dee = enroll(teacher, "Dunn", "Dot", "dee", weekly_time(:tuesday, between(1700, 1730)))
     cleos = copy teacher.send(Server.pupils.list(cy.family_id))[0].weekly_lessons[0]
     moving = Edit.of(cleos.time, weekly_time(:tuesday, between(1800, 1900)))
-    _ = teacher.send(Server.pupils.change_weekly(cleos.id, false, moving))
+    _ = teacher.send(Server.pupils.change_weekly(cleos.id, none, moving))
     expect dee.lesson(9).value.is_canceled and cy.lesson(9).value.is_canceled
     expect (dee.balance(), cy.balance()) == (30, 60)
 

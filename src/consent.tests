@@ -1,10 +1,14 @@
 // The question that a form asks before it removes released or canceled lessons, and what a tick
 // covers.
+import tasks
 import test_tabs { BrowserTab, css }
-import server/scenarios
+import server/scenarios { wait }
+import ./cancellations
+import ./lesson { march }
+import ./lessons
 import ./main { play }
 import ./spring_term { Cast }
-import ./studio { add_dates }
+import ./studio { add_dates, Dates }
 
 with scenarios, test_tabs
 
@@ -83,5 +87,85 @@ test "the question gives the lessons and their minutes, just above the box" {
   play(() => {
     (first, last, lessons, minutes) = each(("17", "17", 1, 60), ("08", "12", 2, 75))
     expect_question(begin_break(spring_term.with_releases(), first, last), lessons, minutes)
+  })
+}
+
+test "a tick doesn't cover minutes that a lesson has earned since" {
+  play(() => {
+    cast = spring_term.begin()
+    wait(24h)
+    cast.ann.client.send(Server.lessons.release(cast.ann.lesson(2), true))
+    tab = begin_break(cast, "02", "02")
+    expect_question(tab, lessons: 1, minutes: 0)
+    tab.click(go_ahead)
+    cast.teacher.send(Server.cancellations.waive_notice(cast.ann.lesson(2)))
+    tab.click("Add")
+    expect_question(tab, lessons: 1, minutes: 30)
+    expect cast.ann.balance() == 30
+  })
+}
+
+test "a tick outlasts a slip, and covers other dates that remove the same lessons" {
+  play(() => {
+    cast = spring_term.with_releases()
+    tab = begin_break(cast, "17", "17")
+    tab.click(go_ahead)
+    add_with_days(tab, "17", "15")
+    expect tab.has_text(css("dialog"), "The last day can't be before the first.")
+    add_with_days(tab, "15", "19")
+    expect break_count(cast) == 1 and balances(cast) == [30, 45, 0]
+  })
+}
+
+test "editing a term asks afresh, even if it would now remove fewer lessons" {
+  play(() => {
+    cast = spring_term.with_releases()
+    tab = cast.teacher.open_tab("/term")
+    tab.click("Edit Spring")
+    for (last, lessons, minutes) in [("2027-03-08", 3, 135), ("2027-03-12", 1, 60)] {
+      tab.type("Last day", last)
+      tab.click("Save")
+      expect_question(tab, lessons, minutes)
+      tab.click(go_ahead)
+    }
+
+    tab.click("Save")
+    expect balances(cast) == [30, 45, 0]
+  })
+}
+
+test "moving a weekly lesson asks afresh about a cancellation that has come in" {
+  play(() => {
+    Cast { teacher, ann, .. } = spring_term.with_releases()
+    tab = teacher.open_tab("/families/{ann.family_id}/people")
+    tab.click("Edit Ada's Tuesday lesson")
+    tab.type("Day", "Friday")
+    tab.click("Save")
+    expect_question(tab, lessons: 1, minutes: 30)
+    tab.click(go_ahead)
+    teacher.send(Server.cancellations.cancel(ann.lesson(16)))
+    tab.click("Save")
+    expect_question(tab, lessons: 2, minutes: 60)
+    expect ann.balance() == 60
+
+    tab.click(go_ahead)
+    tab.click("Save")
+    expect ann.balance() == 0 and tab.count(css("dialog")) == 0
+  })
+}
+
+test "of a tick and a release that race, only one gets through" {
+  play(() => {
+    Cast { teacher, cy, .. } = spring_term.with_releases()
+    away = Dates { kind: :time_off, name: "Away", first: march(8), last: march(12) }
+    ticked = teacher.post_call(Server.studio.add_period(none, away)).text_at("code")
+    attempts = [
+      (copy teacher, Server.studio.add_period(ticked, away)),
+      (copy cy.client, Server.lessons.release(cy.lesson(10), false)),
+    ]
+    simulate(only: [], () => {
+      replies = tasks.map_index(attempts.size, i => attempts[i].0.post_call(attempts[i].1))
+      expect replies.count(reply => reply.status() == 200) == 1
+    })
   })
 }

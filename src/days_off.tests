@@ -47,8 +47,10 @@ fn Scene.parent(self, who: Who) -> Parent {
 }
 
 // Any request may be refused, but none may fail.
-fn Scene.attempt<T: Owned>(self, call: ExportCall<T>) -> Bool {
-  status = @cast.teacher.post_call(call).status()
+fn Scene.attempt<T: Owned>(self, call: ExportCall<T>) -> Bool { @attempt_form(_ => copy call) }
+
+fn Scene.attempt_form<T: Owned>(self, form: fn(Text?) -> ExportCall<T>) -> Bool {
+  status = spring_term.go_ahead(@cast.teacher, form).status()
   expect status < 500
   status == 200
 }
@@ -66,12 +68,12 @@ fn Scene.take_day_off(self, way: Way) -> Bool {
     :cancel_day => @attempt(Server.cancellations.cancel_day(march(9)))
     :add_break => {
       ill = Dates { kind: :time_off, name: "Ill", first: march(9), last: march(9) }
-      @attempt(Server.studio.add_period(true, ill))
+      @attempt_form(ticked => Server.studio.add_period(ticked, ill))
     }
     :end_term => {
       term = copy @cast.teacher.send(Server.studio.periods())[0]
       shortening = Edit.of(term.period, Dates { ..term.period, last: march(8) })
-      @attempt(Server.studio.change_period(term.id, true, shortening))
+      @attempt_form(ticked => Server.studio.change_period(term.id, ticked, shortening))
     }
   }
 }
@@ -86,7 +88,7 @@ fn Scene.make(self, request: Request) {
     :move_cleo(start) => {
       cleos = copy @cast.teacher.send(Server.pupils.list(@cast.cy.family_id))[0].weekly_lessons[0]
       moving = Edit.of(cleos.time, weekly_time(:tuesday, quarters(5 + start, 2)))
-      _ = @attempt(Server.pupils.change_weekly(cleos.id, true, moving))
+      _ = @attempt_form(ticked => Server.pupils.change_weekly(cleos.id, ticked, moving))
     }
     :cancel_first => {
       first = @lessons().first_where(it => not it.is_canceled) else return

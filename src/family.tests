@@ -102,7 +102,7 @@ test "a parent who is abroad sees times and deadlines by the studio's clock" wit
   play(() => {
     teacher = spring_term.begin().teacher
     chicago = Notice { notice_hours: 36, time_zone: "America/Chicago" }
-    _ = teacher.send(Server.studio.save_settings(false, Edit.of(Notice {}, chicago)))
+    _ = teacher.send(Server.studio.save_settings(none, Edit.of(Notice {}, chicago)))
     tab = open_blank_tab()
     tab.set_time_zone("Asia/Tokyo")
     tab.visit("/")

@@ -1,9 +1,10 @@
 import calls { Edit }
 import server/scenarios { wait }
+import ../share/consent
 import ./lesson { between, march }
 import ./main { play }
 import ./pupils
-import ./spring_term { Cast, Parent, weekly_time }
+import ./spring_term { Cast, go_ahead, Parent, weekly_time }
 import ./studio { Dates }
 
 with scenarios
@@ -63,7 +64,7 @@ test "a lesson that has moved isn't released from a screen that's behind" {
     tuesday = ann.lesson(9)
     weekly = copy teacher.send(Server.pupils.list(ann.family_id))[0].weekly_lessons[0]
     to_friday = Edit.of(weekly.time, weekly_time(:friday, between(1500, 1530)))
-    _ = teacher.send(Server.pupils.change_weekly(weekly.id, false, to_friday))
+    _ = teacher.send(Server.pupils.change_weekly(weekly.id, none, to_friday))
     expect ann.client.send(Server.lessons.release(tuesday, false)) fails e
       and e.code == "changed_elsewhere"
   })
@@ -78,15 +79,15 @@ test "each change to the dates reaches a family's lessons, and asks before it dr
   play(() => {
     Cast { teacher, ann, .. } = spring_term.with_releases()
     recital = Dates { kind: :time_off, name: "Recital", first: march(16), last: march(16) }
-    teacher.send(Server.studio.add_period(false, recital))
+    teacher.send(Server.studio.add_period(none, recital))
     expect days_to_come(ann) == [2, 9, 23]
 
     id = copy teacher.send(Server.studio.periods())[1].id
     sooner = Edit.of(recital, Dates { ..recital, first: march(9), last: march(9) })
-    expect teacher.send(Server.studio.change_period(id, false, sooner)) fails e
-      and e.code == "drops_releases"
+    expect teacher.send(Server.studio.change_period(id, none, sooner)) fails e
+      and consent.is_question(e)
     expect days_to_come(ann) == [2, 9, 23] and ann.balance() == 30
-    _ = teacher.send(Server.studio.change_period(id, true, sooner))
+    _ = go_ahead(teacher, ticked => Server.studio.change_period(id, ticked, sooner))
     expect days_to_come(ann) == [2, 16, 23] and ann.balance() == 0
 
     teacher.send(Server.studio.remove_period(Seen.of(teacher.send(Server.studio.periods())[1])))
@@ -102,9 +103,9 @@ test "each change to a weekly lesson reaches its family, and asks before it drop
 
     weekly = copy teacher.send(Server.pupils.list(ann.family_id))[0].weekly_lessons
     to_friday = Edit.of(weekly[0].time, weekly_time(:friday, between(1500, 1530)))
-    expect teacher.send(Server.pupils.change_weekly(weekly[0].id, false, to_friday)) fails e
-      and e.code == "drops_releases"
-    _ = teacher.send(Server.pupils.change_weekly(weekly[0].id, true, to_friday))
+    expect teacher.send(Server.pupils.change_weekly(weekly[0].id, none, to_friday)) fails e
+      and consent.is_question(e)
+    _ = go_ahead(teacher, ticked => Server.pupils.change_weekly(weekly[0].id, ticked, to_friday))
     expect days_to_come(ann) == [5, 6, 12, 13, 19, 20, 26] and ann.balance() == 0
 
     teacher.send(Server.pupils.remove_weekly(Seen.of(weekly[1])))

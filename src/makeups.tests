@@ -64,11 +64,11 @@ test "a break that starts today covers a vacancy that's under way" {
     ann.book(17, between(1630, 1700))
     wait(24h * 16 + 7h + 5m)
     ill = Dates { kind: :time_off, name: "Ill", first: march(17), last: march(19) }
-    expect teacher.send(Server.studio.add_period(false, ill)) fails e
+    expect teacher.send(Server.studio.add_period(none, ill)) fails e
       and e.message == "The makeup on Wed, Mar 17 at 4:30 PM needs that time. Cancel it first."
 
     teacher.send(Server.cancellations.cancel(ann.lesson(17, :makeup)))
-    teacher.send(Server.studio.add_period(false, ill))
+    teacher.send(Server.studio.add_period(none, ill))
     expect spans_for(bo).is_empty()
     expect bo.book(17, between(1610, 1630)) fails e and e.message == not_open
     expect teacher.send(Server.cancellations.restore(ann.lesson(17, :makeup))) fails e

@@ -6,7 +6,8 @@
 //     Wednesdays  4:00 to 5:00  Cleo Cole, whose parent is Cy
 import calls { ExportCall, Seen }
 import test_tabs { BrowserTab }
-import server/scenarios { TestClient }
+import server/scenarios { Reply, TestClient }
+import ../share/consent
 import ../share/times { Span }
 import ./account { signed_in }
 import ./families
@@ -41,13 +42,20 @@ pub fn with_releases() -> Cast {
 }
 
 pub fn enter_term(teacher: TestClient) {
-  _ = teacher.send(Server.studio.save_settings(false, calls.Edit.of(Notice {}, Notice {})))
-  teacher.send(Server.studio.add_period(false, Dates {
+  _ = teacher.send(Server.studio.save_settings(none, calls.Edit.of(Notice {}, Notice {})))
+  teacher.send(Server.studio.add_period(none, Dates {
     kind: :term,
     name: "Spring",
     first: march(1),
     last: march(26),
   }))
+}
+
+// Sends a form as the teacher would, ticking the box if she's asked.
+pub fn go_ahead<T: Owned>(teacher: TestClient, form: fn(Text?) -> ExportCall<T>) -> Reply {
+  reply = teacher.post_call(form(none))
+  if not reply.contains(consent.code_prefix) { return reply }
+  teacher.post_call(form(reply.text_at("code")))
 }
 
 pub fn weekly_time(weekday: Weekday, span: Span) -> WeeklyTime {

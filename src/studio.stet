@@ -21,7 +21,7 @@ export mutation save_settings(
   _: Staff,
   edit db: State,
   edit tx: Tx,
-  may_drop_releases: Bool,
+  ticked: Text?,
   change: Edit<Notice>,
 ) -> Notice {
   wanted = change.over(shown_settings(db.settings()))
@@ -35,7 +35,10 @@ export mutation save_settings(
   // The zone decides which lessons are still to come.
   is_new_zone = wanted.time_zone != db.settings().time_zone
   db.saved_settings = Settings { notice_hours: wanted.notice_hours, time_zone: wanted.time_zone }
-  if is_new_zone { timetable.update(edit db, tx.now, may_drop_releases) }
+  if is_new_zone {
+    timetable.update(edit db, tx.now, may_drop: :as_ticked(ticked))
+  }
+
   wanted
 }
 
@@ -49,15 +52,9 @@ export query periods(_: Staff, db: State) -> List<ListedPeriod> {
   db.periods.all().keys().map(id => listed(db, id)).sorted_by(it => it.period.first)
 }
 
-export mutation add_period(
-  _: Staff,
-  edit db: State,
-  edit tx: Tx,
-  may_drop_releases: Bool,
-  dates: Dates,
-) {
+export mutation add_period(_: Staff, edit db: State, edit tx: Tx, ticked: Text?, dates: Dates) {
   db.periods.insert(tx.new_id(), checked(dates))
-  timetable.update(edit db, tx.now, may_drop_releases)
+  timetable.update(edit db, tx.now, may_drop: :as_ticked(ticked))
 }
 
 export mutation change_period(
@@ -65,19 +62,19 @@ export mutation change_period(
   edit db: State,
   edit tx: Tx,
   id: Text,
-  may_drop_releases: Bool,
+  ticked: Text?,
   change: Edit<Dates>,
 ) -> Dates {
   dates = change.over(listed(db, id).period)
   db.periods.put(id, checked(dates))
-  timetable.update(edit db, tx.now, may_drop_releases)
+  timetable.update(edit db, tx.now, may_drop: :as_ticked(ticked))
   dates
 }
 
 export mutation remove_period(_: Staff, edit db: State, edit tx: Tx, seen: Seen<ListedPeriod>) {
   seen.check_unchanged(listed(db, seen.value.id))
   db.periods.remove(seen.value.id)
-  timetable.update(edit db, tx.now, may_drop_releases: true)
+  timetable.update(edit db, tx.now, may_drop: :anything)
 }
 
 fn shown_settings(saved: Settings) -> Notice {

@@ -1,6 +1,7 @@
 import test_tabs { BrowserTab, css }
 import server/scenarios { wait }
 import ./account { signed_in }
+import ./consent { expect_question }
 import ./leaving
 import ./lesson { between }
 import ./main { play }
@@ -79,6 +80,7 @@ test "the teacher is asked before a new time zone takes back a release" with sce
     teacher.send(Server.leaving.remove_pupil(ann.pupil_id))
     tab = teacher.open_tab("/term")
     move_studio(tab, "America/New_York")
+    expect_question(tab, lessons: 1, minutes: 30)
     expect ann.balance() == 30
     tab.click("Go ahead, and take back those minutes")
     tab.click("Save notice")

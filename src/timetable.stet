@@ -2,7 +2,10 @@
 part timetable_proofs
 
 import calls
+import codec
+import sha256
 import time { Date }
+import ../share/consent
 import ./diary { Diary, Obstacle }
 import ./lesson { Lesson }
 import ./state { Period, PeriodKind, State, WeeklyLesson }
@@ -10,18 +13,29 @@ import ./state { Period, PeriodKind, State, WeeklyLesson }
 // `saved` is none for a lesson that's added, and `wanted` for one that's removed.
 data Change { id: Text, saved: Lesson?, wanted: Lesson? }
 
+// Which released or canceled lessons a change may remove. `as_ticked` has the code of the question
+// that the teacher has agreed to, if any.
+pub type MayDrop = nothing | as_ticked(Text?) | anything
+
+// Such a lesson, and the minutes that it has earned.
+data Dropped { id: Text, date: Date, minutes: Int }
+
 // Leaves alone the lessons that have started by `now`. Families would have to release theirs all
-// over again after a slip in a date, so it only drops a release if it's told that it may.
-pub fn update(edit db: State, now: Moment, may_drop_releases: Bool) {
+// over again after a slip in a date, so it only drops those that it's told that it may.
+pub fn update(edit db: State, now: Moment, may_drop: MayDrop) {
   claim if succeeds {
     every id: Text {
       spares_the_past(old db, now, (old db).diary.lessons.row(id), db.diary.lessons.row(id))
     }
   }
 
-  claim if succeeds and not may_drop_releases {
-    every id: Text {
-      keeps_absence((old db).diary.lessons.row(id), db.diary.lessons.row(id))
+  // Each absence that it drops is in the very question that was ticked, with its minutes.
+  claim if succeeds and may_drop is not :anything {
+    any check_consent(dropped, given) returned _ {
+      given == may_drop and every id: Text {
+        keeps_absence((old db).diary.lessons.row(id), db.diary.lessons.row(id))
+          or is_listed(dropped, id, (old db).diary.lessons.row(id))
+      }
     }
   }
 
@@ -48,15 +62,29 @@ pub fn update(edit db: State, now: Moment, may_drop_releases: Bool) {
 
   check_todays_makeups(db, now)
 
+  changes = changes_to_make(db, now)
+
   // Those that take minutes back go last, since another of the changes may make up for them.
-  changes = changes_to_make(db, now).sorted_by(takes_minutes)
-  dropped = changes.count(drops_release)
-  apply(edit db.diary, changes)
-  if dropped > 0 and not may_drop_releases {
-    lessons = dropped.with_noun("released or canceled lesson", "released or canceled lessons")
-    fail calls.invalid("This would remove {lessons}, and take back any minutes earned.")
-      .with_code("drops_releases")
-  }
+  apply(edit db.diary, changes.sorted_by(takes_minutes))
+  check_consent(changes.filter_map(dropped_by), may_drop)
+}
+
+fn check_consent(dropped: [Dropped], may_drop: MayDrop) {
+  claim succeeds
+    == (dropped.is_empty() or may_drop is :anything or may_drop == :as_ticked(code_for(dropped)))
+
+  if dropped.is_empty() or may_drop is :anything { return }
+  code = code_for(dropped)
+  if may_drop == :as_ticked(code) { return }
+  lessons = dropped.size.with_noun("released or canceled lesson", "released or canceled lessons")
+  minutes = dropped.sum(it => it.minutes)
+  fail calls.invalid("This would remove {lessons}, which earned {minutes} minutes.").with_code(code)
+}
+
+// It's a hash, since a list of thousands of lessons would be too long to send back.
+fn code_for(dropped: [Dropped]) -> Text {
+  lines = dropped.map(it => "{it.id} {it.date} {it.minutes}").join("\n")
+  "{consent.code_prefix}{codec.hex(sha256.sha256(lines))}"
 }
 
 // Removing a vacancy is refused while it holds a makeup, but one that's under way isn't removed.
@@ -106,8 +134,10 @@ fn takes_minutes(change: Change) -> Bool {
   (change.wanted?.credit() else 0) < (change.saved?.credit() else 0)
 }
 
-fn drops_release(change: Change) -> Bool {
-  change.saved is some(saved) and not saved.is_taught() and change.wanted?.date != saved.date
+fn dropped_by(change: Change) -> Dropped? {
+  saved = try change.saved
+  if saved.is_taught() or change.wanted?.date == saved.date { return none }
+  Dropped { id: change.id, date: saved.date, minutes: saved.credit() }
 }
 
 fn changes_to_make(db: State, now: Moment) -> List<Change> {

@@ -2,13 +2,14 @@
 // The plain one is written from NOTES.md, counts in days of March, and calls none of the real code.
 import calls { CallError }
 import server/private_rows { Private }
+import ../share/consent { is_question }
 import ../share/times { Span }
 import ./diary { Adjustment }
 import ./lesson { Kind, Lesson, march, Status }
 import ./notice { Settings }
 import ./pupils { WeeklyTime }
 import ./state { Period, PeriodKind, Profile, State, Weekday }
-import ./timetable
+import ./timetable { MayDrop }
 
 // ## What's generated
 
@@ -194,7 +195,7 @@ fn Model.has_room(self, pupil: Pupil, slot: Slot) -> Bool {
 
 // ## Both together
 
-data Both { db: State, model: Model, place: Place }
+data Both { db: State, model: Model, place: Place, question: CallError? = none }
 
 fn as_lesson(visit: Visit) -> Lesson {
   status: Status = match visit.absence {
@@ -235,7 +236,10 @@ fn Both.take_step(edit self, step: Step) {
       if not tried.enter(change) { return }
       match tried.refill(consent) {
         :saved => self = tried
-        :asks_first(losses) => @model.asked_about = losses
+        :asks_first(losses) => {
+          @model.asked_about = losses
+          @question = tried.question
+        }
         :refused => {}
       }
     }
@@ -299,11 +303,27 @@ fn Both.now(self) -> Moment {
 }
 
 fn Both.refill(edit self, consent: Consent) -> Answer {
+  may_drop: MayDrop = match consent {
+    :box_clear => :as_ticked(none)
+    :box_ticked => :as_ticked(@question?.code)
+    :no_box => :anything
+  }
+
   var refusal: CallError? = none
-  timetable.update(edit @db, @now(), consent is not :box_clear) catch e { refusal = e }
+  timetable.update(edit @db, @now(), may_drop) catch e { refusal = e }
   expected = @model.refill(consent)
-  expect (refusal is none) == (expected is :saved)
-  expect (refusal?.code == "drops_releases") == (expected is :asks_first(_))
+  match expected {
+    :saved => expect refusal is none
+    :refused => expect refusal is some(it) and not is_question(it)
+    :asks_first(losses) => {
+      expect refusal is some(it)
+        and is_question(it)
+        and it.message.starts_with("This would remove {losses.size} released")
+        and it.message.ends_with("earned {losses.sum(loss => loss.minutes)} minutes.")
+      @question = refusal
+    }
+  }
+
   expected
 }
 

@@ -43,6 +43,12 @@ spec fn keeps_absence(before: Lesson?, after: Lesson?) -> Bool {
   }
 }
 
+spec fn is_listed(dropped: [Dropped], id: Str, row: Lesson?) -> Bool {
+  row is some(lesson) and any it in dropped {
+    it.id == id and it.date == lesson.date and it.minutes == lesson.credit()
+  }
+}
+
 // No weekly lesson is still to come in a break, or outside the terms.
 spec fn spares_days_off(db: State, now: Moment, row: Lesson?) -> Bool {
   if row is some(lesson) and is_coming_weekly(db, now, lesson) {
@@ -74,7 +80,7 @@ spec fn is_fair(db: State, now: Moment, change: Change) -> Bool {
     and spares_the_past(db, now, change.saved, change.wanted)
     and spares_days_off(db, now, change.wanted)
     and spares_canceled_days(db, change.saved, change.wanted)
-    and (drops_release(change) or keeps_absence(change.saved, change.wanted))
+    and (dropped_by(change) is not none or keeps_absence(change.saved, change.wanted))
 }
 
 spec fn touches(changes: [Change], id: Str) -> Bool {

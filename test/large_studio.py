@@ -61,11 +61,11 @@ def enroll(number):
 
 def fill_studio():
     utc = {"notice_hours": 24, "time_zone": "UTC"}
-    call("studio/save_settings", may_drop_releases=False, change={"was": utc, "now": utc | {"time_zone": "Europe/London"}})
+    call("studio/save_settings", change={"was": utc, "now": utc | {"time_zone": "Europe/London"}})
     pupils = [enroll(number) for number in range(96)]
     first = datetime.date.today() + datetime.timedelta(days=7)
     term = {"kind": "term", "name": "Year", "first": str(first), "last": str(first + datetime.timedelta(days=363))}
-    call("studio/add_period", may_drop_releases=False, dates=term)
+    call("studio/add_period", dates=term)
 
     for family, _ in pupils[:24]:
         upcoming = call("lessons/upcoming", family_id=family)

@@ -4,6 +4,7 @@ import icons { Icon }
 import locale
 import time { Date }
 import widgets/dialog
+import ../../share/consent { is_question }
 import ../../src/lessons { ShownLesson }
 import ./wording
 
@@ -52,22 +53,25 @@ pub view FormButtons(submit: Str, on.cancel) {
 }
 
 // Where a form stands on a change to the timetable that would drop what families have released.
-pub type DropConsent = not_needed | asked | given
+// The server refuses such a change with a question, until it's told that she has ticked that one.
+pub data DropConsent { question: CallError? = none, is_ticked: Bool = false }
 
-// The server refuses such a change the first time, and the form then asks.
-pub fn DropConsent.after(self, refusal: CallError) -> DropConsent {
-  if refusal.code == "drops_releases" { :asked } else { self }
+pub fn DropConsent.ticked(self) -> Text? { if @is_ticked { @question?.code } else { none } }
+
+// Any other refusal is passed on, for the form to show.
+pub fn DropConsent.asked_by(refusal: CallError) -> DropConsent {
+  if not is_question(refusal) { fail refusal }
+  DropConsent { question: refusal }
 }
 
 pub view DropConsentBox(edit consent: DropConsent) {
-  if @consent is not :not_needed {
-    <label class="alert warning">
-      <input
-        type="checkbox"
-        checked={@consent is :given}
-        on.change={@consent = if checked { :given } else { :asked }}
-      />
-      "Go ahead, and take back those minutes"
-    </label>
+  if @consent.question is some(question) {
+    <div class="alert warning consent">
+      <p role="alert">{question.message}</p>
+      <label>
+        <input type="checkbox" checked={edit @consent.is_ticked}/>
+        "Go ahead, and take back those minutes"
+      </label>
+    </div>
   }
 }

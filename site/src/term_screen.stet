@@ -54,18 +54,18 @@ view SettingsForm(saved: Notice?) {
     if saved is none and locale.zone_name() is some(here) { new.time_zone.set(here) }
   })
 
-  var consent = DropConsent.not_needed
+  var consent = DropConsent {}
   live zones = Server.studio.time_zones(@draft.time_zone.text())
 
   <form
     edits={edit @draft}
     key={1}
     on.submit={
-      await Server.studio.save_settings(@consent is :given, form) catch refusal {
-        @consent = @consent.after(refusal)
-        fail refusal
+      await Server.studio.save_settings(@consent.ticked(), form) catch refusal {
+        @consent = DropConsent.asked_by(refusal)
+        return
       }
-      @consent = :not_needed
+      @consent = DropConsent {}
       toasts.show("Saved", kind: :success)
     }
   >
@@ -136,16 +136,16 @@ view PeriodRow(listed: ListedPeriod) {
 
 view NewPeriod(kind: PeriodKind, on.close) {
   var draft = Draft<Dates>.blank().preset((edit new) => new.kind.set(kind))
-  var consent = DropConsent.not_needed
+  var consent = DropConsent {}
 
   <TitledDialog title="New {kind_name(kind)}" on.close={on.close()}>
     <form
       edits={edit @draft}
       key={kind}
       on.submit={
-        await Server.studio.add_period(@consent is :given, form) catch refusal {
-          @consent = @consent.after(refusal)
-          fail refusal
+        await Server.studio.add_period(@consent.ticked(), form) catch refusal {
+          @consent = DropConsent.asked_by(refusal)
+          return
         }
         on.close()
       }
@@ -159,16 +159,16 @@ view NewPeriod(kind: PeriodKind, on.close) {
 
 view PeriodEditor(listed: ListedPeriod, on.close) {
   var draft = Draft.of(listed.period)
-  var consent = DropConsent.not_needed
+  var consent = DropConsent {}
 
   <TitledDialog title="Edit the {kind_name(listed.period.kind)}" on.close={on.close()}>
     <form
       edits={edit @draft}
       key={listed.id}
       on.submit={
-        await Server.studio.change_period(listed.id, @consent is :given, form) catch refusal {
-          @consent = @consent.after(refusal)
-          fail refusal
+        await Server.studio.change_period(listed.id, @consent.ticked(), form) catch refusal {
+          @consent = DropConsent.asked_by(refusal)
+          return
         }
         on.close()
       }

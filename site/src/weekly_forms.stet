@@ -44,16 +44,16 @@ pub view NewWeekly(pupil: Pupil, on.close) {
 
 pub view WeeklyEditor(title: Str, weekly: ListedWeekly, on.close) {
   var draft = Draft.of(weekly.time)
-  var consent = DropConsent.not_needed
+  var consent = DropConsent {}
 
   <TitledDialog title={title} on.close={on.close()}>
     <form
       edits={edit @draft}
       key={weekly.id}
       on.submit={
-        await Server.pupils.change_weekly(weekly.id, @consent is :given, form) catch refusal {
-          @consent = @consent.after(refusal)
-          fail refusal
+        await Server.pupils.change_weekly(weekly.id, @consent.ticked(), form) catch refusal {
+          @consent = DropConsent.asked_by(refusal)
+          return
         }
         on.close()
       }
