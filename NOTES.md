@@ -6,7 +6,7 @@
 ## Rules that always hold
 Who may see and do what:
 - A visitor sees only the sign-in form. Nobody joins without the teacher's invitation.
-- The teacher sees everything. Only she sets the notice, the terms, the families and their weekly lessons, cancels a lesson, waives the notice or adjusts a balance. She can also do for a family whatever its parents can.
+- The teacher sees everything. Only she sets the notice, the terms, the families and their weekly lessons, cancels a lesson, uses "Give it back", waives the notice or adjusts a balance. She can also do for a family whatever its parents can.
 - A parent sees their own family's lessons and minutes, and the openings. They release, reclaim and book for their own children only, and only before the lesson starts.
 - Families never see each other's names.
 
@@ -23,6 +23,7 @@ The minutes:
 - A makeup never costs more minutes than the family has. No balance is ever below zero.
 - A balance is the minutes earned, less those spent, plus the teacher's adjustments.
 - A released lesson can be reclaimed only while both its time and its credit are unused.
+- Giving a makeup back returns exactly what it cost, and closes no time.
 - A form that asks before it removes released or canceled lessons never removes one that the teacher wasn't asked about.
 
 ## Other rules
@@ -40,8 +41,10 @@ The minutes:
 - A makeup may be any length, anywhere in an opening, for any of the family's pupils, and can be booked until it starts. Releasing one follows the same notice as any lesson.
 - There's no limit on booking makeups and giving them back, and each one that's given back is kept.
 - A family's minutes are one balance, which brothers and sisters share, and carry over until they're spent or written off. So a lesson's credit is unused while the balance covers all of it. The teacher owes a family that balance, plus the makeups that it has booked and she hasn't yet taught.
-- When the teacher cancels a lesson, even one that has passed, the family gets its minutes. Until she undoes that, she's away then, so nobody can book or reclaim a lesson in its time. That goes for a makeup too, even for the family that released its time. Parents who were coming are emailed, and again if she undoes it. No other change to a lesson sends mail.
+- When the teacher cancels a lesson, even one that has passed, the family gets its minutes. Until she undoes that, she's away then, so nobody can book or reclaim a lesson in its time. That goes for a makeup too, even for the family that released its time. Parents who were coming are emailed, and again if she undoes it.
+- The teacher can give back a booked makeup until it starts, whatever the notice. It's then as if its family had released it in time, and its parents are emailed that it's off. A refusal that a makeup causes points her to this, or says that it's too late.
 - Removing a pupil or a family deletes their names and their coming lessons, and is refused while they have a makeup to come. A coming makeup that was released or canceled is deleted too, and then costs nothing. A family's accounts and balance go with it. Past lessons stay in the teacher's calendar, as "Former pupil".
 - The sample studio only goes into an empty one. Clearing it erases everything but the notice and the time zone.
 - Withdrawing an opening cancels the released lesson, so its family keeps the minutes and can't reclaim it. Canceling a day covers the lessons that haven't started, including those released late, but not a released one that a makeup under way runs on into. The day stays canceled until the teacher undoes one that's still to come.
 - A lesson that's later added or moved to a canceled day arrives canceled, and is owed. A break keeps a day clear and owes nothing.
+- No other change to a lesson sends mail. A mail that's held up says how its lesson stands when it's sent, and is dropped if that lesson or that parent has been removed.

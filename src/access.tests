@@ -92,6 +92,7 @@ fn pose_as_teacher(outsider: TestClient, teacher: TestClient, parent: Parent) {
   term = copy teacher.send(Server.studio.periods())[0]
   moving = Edit.of(weekly.time, weekly_time(:friday, between(1500, 1530)))
   replies = [
+    outsider.post_call(Server.cancellations.give_back(parent.lesson(9, :makeup))),
     outsider.post_call(Server.cancellations.restore(parent.lesson(9))),
     outsider.post_call(Server.cancellations.waive_notice(parent.lesson(9))),
     outsider.post_call(Server.pupils.change_weekly(weekly.id, none, moving)),
@@ -142,8 +143,8 @@ fn set_up_family(name: Str) -> Customer {
     "old-{name}",
     weekly_time(weekday, between(1600, 1700)),
   )
-  try_a_family_that_leaves(teacher, weekday, day)
   neighbor.release(day)
+  try_a_family_that_leaves(teacher, weekday, day)
   parent.release(day)
   parent.release(day + 7)
   parent.reclaim(day + 7)
@@ -184,6 +185,7 @@ fn try_a_family_that_leaves(teacher: TestClient, weekday: Weekday, day: Int) {
   _ = teacher.send(Server.pupils.rename(pupil_id, Edit.of("Tim", "Tom")))
   id = copy teacher.send(Server.pupils.list(family_id))[0].weekly_lessons[0].id
   _ = teacher.send(Server.pupils.change_weekly(id, none, Edit.of(first_time, second_time)))
+  teacher.send(Server.pupils.add_weekly(pupil_id, weekly_time(weekday, between(1900, 1930))))
 
   trial = Parent { client: teacher, family_id, pupil_id }
   teacher.send(Server.cancellations.cancel(trial.lesson(day)))
@@ -193,6 +195,8 @@ fn try_a_family_that_leaves(teacher: TestClient, weekday: Weekday, day: Int) {
   teacher.send(Server.lessons.release(trial.lesson(day), true))
   _ = teacher.send(Server.studio.save_settings(none, Edit.of(month, Notice {})))
   teacher.send(Server.cancellations.waive_notice(trial.lesson(day)))
+  trial.book(day, between(1600, 1615))
+  teacher.send(Server.cancellations.give_back(trial.lesson(day, :makeup)))
 
   recital = Dates { kind: :time_off, name: "Recital", first: march(26), last: march(26) }
   teacher.send(Server.studio.add_period(none, recital))

@@ -1,5 +1,5 @@
-// What only the teacher may do to a lesson. She may do these to one that has passed too, since
-// illness doesn't wait for anyone to get to a keyboard.
+// What only the teacher may do to a lesson. She may cancel one that has passed too, or waive its
+// notice, since illness doesn't wait for anyone to get to a keyboard.
 import calls { Seen }
 import time { Date }
 import server/backend { Staff, Tx, User }
@@ -8,6 +8,7 @@ import ./lesson { Lesson }
 import ./lesson_mail
 import ./lessons { ShownLesson }
 import ./makeups
+import ./notice { Settings }
 import ./state { State }
 import ./timetable
 
@@ -54,6 +55,52 @@ fn left_to_cancel(db: State, date: Date, now: Moment) -> List<(Text, Lesson)> {
   })
 }
 
+// Takes a makeup off without saying that she's away, as if its family had released it in time.
+export mutation give_back(teacher: Staff, edit db: State, edit tx: Tx, seen: Seen<ShownLesson>) {
+  // No balance is below zero, as State.invariants proves.
+  claim if (old db).diary.lessons.row(seen.value.id) is some(was)
+      and (old db).diary.balance(was.family_id).minutes() >= 0 {
+    succeeds
+        == (lessons.may_change(old db, User.of_staff(teacher), old tx.now, seen.value, was)
+          and was.kind is :makeup
+          and was.status is :booked)
+      and if succeeds {
+        lessons.gain(old db, db, was.family_id) == was.span.end - was.span.start
+      }
+  }
+
+  claim if succeeds { closes_no_time(old db, db) }
+  claim if succeeds and (old db).diary.lessons.row(seen.value.id) is some(was) {
+    db.diary.lessons.row(seen.value.id)
+      == Lesson { ..was, status: :released, changed_at: old tx.now }
+  }
+
+  saved = lessons.still_to_come(db, User.of_staff(teacher), seen, tx.now)
+  if not saved.is_booked_makeup() {
+    fail calls.invalid("Only a booked makeup can be given back.")
+  }
+
+  lessons.save(edit db, seen.value.id, Lesson { ..saved, status: :released, changed_at: tx.now })
+  lesson_mail.tell_family(db, edit tx, seen.value.id, saved.family_id)
+}
+
+// Whatever was open still is, and the teacher is away no more than she was.
+spec fn closes_no_time(before: State, after: State) -> Bool {
+  every date: Date {
+    after.canceled_days.row(date) == before.canceled_days.row(date)
+      and timetable.is_working_day(after, date) == timetable.is_working_day(before, date)
+      and every minute: Int {
+        after.diary.is_called_off(date, minute, minute + 1)
+            == before.diary.is_called_off(date, minute, minute + 1)
+          and every family_id: Text {
+            if before.diary.is_open(family_id, date, minute) {
+              after.diary.is_open(family_id, date, minute)
+            }
+          }
+      }
+  }
+}
+
 // Treats a late release as if it had been in time.
 export mutation waive_notice(teacher: Staff, edit db: State, edit tx: Tx, seen: Seen<ShownLesson>) {
   saved = lessons.as_seen(db, User.of_staff(teacher), seen)
@@ -63,15 +110,18 @@ export mutation waive_notice(teacher: Staff, edit db: State, edit tx: Tx, seen: 
 
 fn set_canceled(edit db: State, edit tx: Tx, id: Str, saved: Lesson, is_canceled: Bool) {
   changed = Lesson { ..saved, is_canceled, changed_at: tx.now }
-  db.diary.set(id, changed) catch obstacle { fail calls.invalid(explain(obstacle)) }
+  db.diary.set(id, changed) catch obstacle {
+    fail calls.invalid(explain(obstacle, db.settings(), tx.now))
+  }
+
   if changed.is_taught() != saved.is_taught() {
     lesson_mail.tell_family(db, edit tx, id, saved.family_id)
   }
 }
 
-fn explain(obstacle: Obstacle) -> Text {
+fn explain(obstacle: Obstacle, settings: Settings, now: Moment) -> Text {
   match obstacle {
-    :time_used_by(makeup) => timetable.needs_its_time(makeup)
+    :time_used_by(makeup) => timetable.needs_its_time(makeup, settings, now)
     :clashes_with(other) => "There's now another lesson on {other.when()}."
     :not_vacant => "That makeup's opening has gone, so it can't be put back."
     :too_few_minutes => "The family has spent those minutes, so that lesson can't be put back."

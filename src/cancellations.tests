@@ -149,7 +149,7 @@ test "the teacher can't strand a makeup, or take back minutes that are spent" {
     teacher.send(Server.cancellations.cancel(ann.lesson(9)))
     ann.book(10, between(1600, 1630))
     expect teacher.send(Server.cancellations.cancel(cy.lesson(10))) fails e
-      and e.message.ends_with("Cancel it first.")
+      and e.message.ends_with("Give it back first.")
     expect teacher.send(Server.cancellations.restore(ann.lesson(9))) fails e
       and e.message.starts_with("The family has spent those minutes")
   })

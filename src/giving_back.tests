@@ -1,5 +1,6 @@
 // The teacher gives a makeup back, which unlike canceling it doesn't say that she's away.
 import calls { Edit, ExportCall, Seen }
+import tasks
 import test_tabs { BrowserTab, css, role }
 import server/scenarios { checkpoint, Reply, wait }
 import ../share/times { Span }
@@ -57,6 +58,81 @@ test "the teacher can clear a makeup out of her way without seeming to be away" 
   })
 }
 
+// Cleo has a makeup from 3:00 to 3:30, and it's 10:00 on that day, which is inside the notice.
+fn on_the_morning() -> Cast {
+  cast = spring_term.with_releases()
+  cast.cy.book(9, between(1500, 1530))
+  wait(24h * 8 + 1h)
+  cast
+}
+
+test "inside the notice, a makeup's minutes all come back, and its time stays open" with test_tabs {
+  play(() => {
+    (cast, since) = (on_the_morning(), checkpoint())
+    tab = open_cleos_makeup(cast)
+    tab.click("Give it back")
+    expect tab.is_visible("Cleo's makeup on Tue, Mar 9 has been given back.")
+    expect tab.count(css("dialog")) == 0 and tab.texts(css(".slot .is-open b"))[0] == "75 min open"
+    expect cast.cy.balance() == 60 and mail_to("cy", since).size == 1
+    expect offered_to(cast.cy) == [between(1500, 1615)]
+    cast.ann.reclaim(9)
+  })
+}
+
+test "canceling that makeup instead still says that she's away" with test_tabs {
+  play(() => {
+    cast = on_the_morning()
+    tab = open_cleos_makeup(cast)
+    tab.click("Cancel the lesson")
+    tab.click("Cancel it")
+    expect not tab.is_visible("Give it back")
+    expect cast.teacher.send(Server.cancellations.give_back(cast.cy.lesson(9, :makeup))) fails e
+      and e.message == only_makeups
+    expect cast.cy.balance() == 60 and offered_to(cast.cy) == [between(1530, 1615)]
+    expect cast.ann.reclaim(9) fails e and e.message.ends_with("The teacher is away then.")
+  })
+}
+
+const only_makeups = "Only a booked makeup can be given back."
+
+test "only the teacher gives back, and only a makeup that hasn't started" with test_tabs {
+  play(() => {
+    (cast, since) = (on_the_morning(), checkpoint())
+    Cast { teacher, ann, cy, .. } = cast
+    (giving_back, vacancy) = (Server.cancellations.give_back(cy.lesson(9, :makeup)), ann.lesson(9))
+    expect cy.client.send(giving_back) fails e and e.kind is :forbidden
+    expect cy.balance() == 30
+
+    wait(5h + 5m)
+    expect teacher.send(giving_back) fails e and e.message == "That lesson has already started."
+    expect teacher.send(Server.cancellations.give_back(cy.lesson(10))) fails e
+      and e.message == only_makeups
+    expect cy.balance() == 30 and mail_to("cy", since).is_empty()
+
+    // She isn't offered it then, or told to do it.
+    tab = open_cleos_makeup(cast)
+    expect tab.is_visible("Cancel the lesson") and not tab.is_visible("Give it back")
+    tab.click("Close")
+    tab.click(role(:button, "Cleo's lesson on Wed, Mar 10"))
+    expect tab.is_visible("Cancel the lesson") and not tab.is_visible("Give it back")
+    expect teacher.send(Server.cancellations.cancel(vacancy)) fails e
+      and e.message.ends_with("needs that time. It's too late to give it back.")
+  })
+}
+
+test "a makeup that's given back twice at once is refunded and mailed once" {
+  play(() => {
+    (cast, since) = (on_the_morning(), checkpoint())
+    giving_back = Server.cancellations.give_back(cast.cy.lesson(9, :makeup))
+    simulate(only: [], () => {
+      replies = tasks.map_index(2, _ => cast.teacher.post_call(giving_back))
+      expect replies.count(reply => reply.status() == 200) == 1
+    })
+
+    expect cast.cy.balance() == 60 and mail_to("cy", since).size == 1
+  })
+}
+
 // ## Following the app's advice
 
 // Each of these is refused while Cleo has a makeup that runs from Ada's time into Ben's.
@@ -95,13 +171,9 @@ fn attempt(cast: Cast, change: Change) -> Reply {
 }
 
 fn follow(cast: Cast, advice: Str) {
-  makeup = cast.cy.lesson(9, :makeup)
-  if advice.contains("Cancel ") {
-    cast.teacher.send(Server.cancellations.cancel(makeup))
-  } else {
-    expect advice.contains("Release ")
-    cast.teacher.send(Server.lessons.release(makeup, true))
-  }
+  expect advice.ends_with("Give it back first.")
+    or advice.contains("Give back one of that family's")
+  cast.teacher.send(Server.cancellations.give_back(cast.cy.lesson(9, :makeup)))
 }
 
 fn what_families_see(cast: Cast) -> List<(Int, List<Span>, List<ListedLesson>)> {

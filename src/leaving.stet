@@ -37,7 +37,7 @@ fn remove_coming_makeups(edit db: State, lessons: [(Text, Lesson)], now: Moment)
   for (id, lesson) in lessons {
     if lesson.kind is :weekly or db.settings().has_started(lesson, now) { continue }
     if lesson.is_taught() {
-      fail calls.invalid("They have a makeup on {lesson.when()}. Release it first.")
+      fail calls.invalid("They have a makeup on {lesson.when()}. Give it back first.")
     }
 
     db.diary.set(id, none) catch _ { panic("nothing depends on a makeup that's been given up") }

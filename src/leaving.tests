@@ -40,7 +40,7 @@ test "nobody is removed while a makeup depends on them" {
     expect teacher.send(Server.leaving.remove_pupil(cy.pupil_id)) fails e
       and e.message.starts_with("They have a makeup on Tue, Mar 9")
     expect teacher.send(Server.leaving.remove_family(ann.family_id, Seen.of(30))) fails e
-      and e.message.ends_with("Cancel it first.")
+      and e.message.ends_with("Give it back first.")
     expect ann.balance() == 30
   })
 }

@@ -1,5 +1,5 @@
-// Tells a family's parents when the teacher cancels a lesson or puts it back, so that nobody comes
-// to a locked door.
+// Tells a family's parents when the teacher cancels a lesson, undoes that or gives a makeup back,
+// so that nobody comes to a locked door.
 import error
 import json { Json }
 import smtp
@@ -56,6 +56,11 @@ fn wording(lesson: Lesson) -> (Text, Text)? {
     ("{title} is canceled", "Its {minutes} minutes are in your makeup balance.")
   } else if lesson.is_taught() {
     ("{title} is back on", "Its {minutes} minutes have left your makeup balance again.")
+  } else if lesson.is_makeup_given_back() {
+    (
+      "Your piano makeup on {lesson.when()} is off",
+      "Its {minutes} minutes are back in your makeup balance.",
+    )
   } else {
     none
   }

@@ -117,7 +117,13 @@ export mutation reclaim(user: User, edit db: State, edit tx: Tx, seen: Seen<Show
 }
 
 // Whether the lesson is theirs, is as they saw it, and has neither started nor been canceled.
-spec fn may_change(db: State, user: User, now: Moment, seen: ShownLesson, saved: Lesson) -> Bool {
+pub spec fn may_change(
+  db: State,
+  user: User,
+  now: Moment,
+  seen: ShownLesson,
+  saved: Lesson,
+) -> Bool {
   Lesson { family_id, kind, date, span, status, is_canceled, .. } = saved
   access.is_teacher_or_parent(db, user, family_id)
     and seen == ShownLesson { id: seen.id, kind, date, span, status, is_canceled }
@@ -133,11 +139,11 @@ spec fn has_its_time(db: State, released: Lesson) -> Bool {
   }
 }
 
-spec fn gain(before: State, after: State, family_id: Str) -> Int {
+pub spec fn gain(before: State, after: State, family_id: Str) -> Int {
   after.diary.balance(family_id).minutes() - before.diary.balance(family_id).minutes()
 }
 
-fn still_to_come(db: State, user: User, seen: Seen<ShownLesson>, now: Moment) -> Lesson {
+pub fn still_to_come(db: State, user: User, seen: Seen<ShownLesson>, now: Moment) -> Lesson {
   saved = as_seen(db, user, seen)
   if db.settings().has_started(saved, now) {
     fail calls.invalid("That lesson has already started.")

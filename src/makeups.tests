@@ -65,7 +65,7 @@ test "a break that starts today covers a vacancy that's under way" {
     wait(24h * 16 + 7h + 5m)
     ill = Dates { kind: :time_off, name: "Ill", first: march(17), last: march(19) }
     expect teacher.send(Server.studio.add_period(none, ill)) fails e
-      and e.message == "The makeup on Wed, Mar 17 at 4:30 PM needs that time. Cancel it first."
+      and e.message == "The makeup on Wed, Mar 17 at 4:30 PM needs that time. Give it back first."
 
     teacher.send(Server.cancellations.cancel(ann.lesson(17, :makeup)))
     teacher.send(Server.studio.add_period(none, ill))

@@ -8,6 +8,7 @@ import time { Date }
 import ../share/consent
 import ./diary { Diary, Obstacle }
 import ./lesson { Lesson }
+import ./notice { Settings }
 import ./state { Period, PeriodKind, State, WeeklyLesson }
 
 // `saved` is none for a lesson that's added, and `wanted` for one that's removed.
@@ -65,7 +66,7 @@ pub fn update(edit db: State, now: Moment, may_drop: MayDrop) {
   changes = changes_to_make(db, now)
 
   // Those that take minutes back go last, since another of the changes may make up for them.
-  apply(edit db.diary, changes.sorted_by(takes_minutes))
+  apply(edit db.diary, changes.sorted_by(takes_minutes), db.settings(), now)
   check_consent(changes.filter_map(dropped_by), may_drop)
 }
 
@@ -94,12 +95,12 @@ fn check_todays_makeups(db: State, now: Moment) {
   if works_on(db, today) { return }
   for lesson in db.diary.day(today) {
     if lesson.is_booked_makeup() and not settings.has_started(lesson, now) {
-      fail calls.invalid(needs_its_time(lesson))
+      fail calls.invalid(needs_its_time(lesson, settings, now))
     }
   }
 }
 
-fn apply(edit diary: Diary, changes: [Change]) {
+fn apply(edit diary: Diary, changes: [Change], settings: Settings, now: Moment) {
   claim if succeeds {
     every id: Text {
       is_applied(changes, id, (old diary).lessons.row(id), diary.lessons.row(id))
@@ -112,22 +113,28 @@ fn apply(edit diary: Diary, changes: [Change]) {
     }
 
     diary.set(change.id, change.wanted) catch obstacle {
-      fail calls.invalid(explain(obstacle, change))
+      fail calls.invalid(explain(obstacle, change, settings, now))
     }
   }
 }
 
-fn explain(obstacle: Obstacle, change: Change) -> Text {
+fn explain(obstacle: Obstacle, change: Change, settings: Settings, now: Moment) -> Text {
   match (obstacle, change.saved) {
     (:clashes_with(other), _) => "There's already a lesson on {other.when()}."
-    (:time_used_by(makeup), _) => needs_its_time(makeup)
-    (:too_few_minutes, some(saved)) => "The minutes from {saved.when()} have been spent. Cancel one of that family's makeups, or give it minutes, first."
+    (:time_used_by(makeup), _) => needs_its_time(makeup, settings, now)
+    (:too_few_minutes, some(saved)) => "The minutes from {saved.when()} have been spent. Give back one of that family's makeups, or give it minutes, first."
     else => panic("a weekly lesson costs nothing, and needs no vacancy")
   }
 }
 
-pub fn needs_its_time(makeup: Lesson) -> Text {
-  "The makeup on {makeup.when()} needs that time. Cancel it first."
+pub fn needs_its_time(makeup: Lesson, settings: Settings, now: Moment) -> Text {
+  advice = if settings.has_started(makeup, now) {
+    "It's too late to give it back."
+  } else {
+    "Give it back first."
+  }
+
+  "The makeup on {makeup.when()} needs that time. {advice}"
 }
 
 fn takes_minutes(change: Change) -> Bool {

@@ -1,6 +1,7 @@
 // One lesson from the teacher's week, with all that she can do about it.
 import calls
 import widgets/dialog
+import widgets/toasts
 import ../../src/cancellations
 import ../../src/lessons { ListedLesson }
 import ../../src/week { Appointment }
@@ -45,11 +46,28 @@ view TeachersChoices(listed: ListedLesson) {
     }
   }
 
+  fn give_back() {
+    news = "{wording.lesson_title(listed)} has been given back."
+    await Server.cancellations.give_back(@decision.seen)
+    toasts.show(news, kind: :success)
+  }
+
+  // A booked lesson can be released until it starts.
+  if @standing is :makeup and listed.choice is :release | :release_late {
+    <li>
+      <div>
+        "Is it in the way?"
+        <small>"The family gets {@minutes} minutes, and an email. The time stays open."</small>
+      </div>
+      <button on.click={await give_back()}>"Give it back"</button>
+    </li>
+  }
   <li>
     match @standing {
       :weekly | :makeup => {
         <div>
-          "Can't teach it?"<small>"The family gets {@minutes} minutes, and an email."</small>
+          "Can't teach it?"
+          <small>"The family gets {@minutes} minutes, and an email. The time is closed."</small>
         </div>
         <button on.click={await cancel()}>"Cancel the lesson"</button>
       }

@@ -56,7 +56,9 @@ pub view FormButtons(submit: Str, on.cancel) {
 // The server refuses such a change with a question, until it's told that she has ticked that one.
 pub data DropConsent { question: CallError? = none, is_ticked: Bool = false }
 
-pub fn DropConsent.ticked(self) -> Text? { if @is_ticked { @question?.code } else { none } }
+pub fn DropConsent.ticked(self) -> Text? {
+  if @is_ticked { @question?.code } else { none }
+}
 
 // Any other refusal is passed on, for the form to show.
 pub fn DropConsent.asked_by(refusal: CallError) -> DropConsent {
