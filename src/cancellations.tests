@@ -1,11 +1,14 @@
 import calls { Edit }
 import test_tabs { css, role }
 import server/scenarios { becomes_true, Checkpoint, checkpoint, last_as_reply, wait }
+import ./consent { expect_question }
 import ./lesson { between, march }
+import ./lesson_mail { mail_to }
 import ./lessons
 import ./main { play }
 import ./pupils
 import ./spring_term { Cast, enroll, weekly_time }
+import ./studio { Dates }
 
 with scenarios
 
@@ -109,6 +112,46 @@ test "a lesson that's added or moved to a canceled day is canceled too" {
     teacher.send(Server.cancellations.restore(ann.lesson(9)))
     eve = enroll(teacher, "Eyre", "Ed", "eve", weekly_time(:tuesday, between(1730, 1800)))
     expect not eve.lesson(9).value.is_canceled and dee.lesson(9).value.is_canceled
+  })
+}
+
+test "a family is told once of a lesson that's added to a canceled day" {
+  play(() => {
+    Cast { teacher, bo, .. } = spring_term.with_releases()
+    since = checkpoint()
+    teacher.send(Server.cancellations.cancel_day(march(10)))
+    expect mail_to("cy", since).size == 1
+    wednesdays = weekly_time(:wednesday, between(1700, 1730))
+    _ = teacher.send(Server.pupils.add(bo.family_id, "Bea", wednesdays))
+    expect bo.balance() == 75
+    expect mail_to("bo", since) == [
+      "Your piano lesson on Wed, Mar 10 at 5:00 PM is canceled. Its 30 minutes are in your makeup balance.",
+    ]
+
+    away = Dates { kind: :time_off, name: "Away", first: march(22), last: march(22) }
+    teacher.send(Server.studio.add_period(none, away))
+    expect ["ann", "bo", "cy"].map(name => mail_to(name, since).size) == [0, 1, 1]
+  })
+}
+
+test "a family is told of a move to a canceled day only once it's saved" with test_tabs {
+  play(() => {
+    Cast { teacher, ann, .. } = spring_term.with_releases()
+    teacher.send(Server.cancellations.cancel_day(march(10)))
+    (tab, since) = (teacher.open_tab("/families/{ann.family_id}/people"), checkpoint())
+    tab.click("Edit Ada's Tuesday lesson")
+    tab.type("Day", "Wednesday")
+    tab.type("Starts at", "15:30")
+    tab.click("Save")
+    expect_question(tab, lessons: 1, minutes: 30)
+    expect mail_to("ann", since).is_empty()
+
+    tab.click("Go ahead, and take back those minutes")
+    tab.click("Save")
+    expect ann.balance() == 30 and ann.lesson(10).value.is_canceled
+    expect mail_to("ann", since) == [
+      "Your piano lesson on Wed, Mar 10 at 3:30 PM is canceled. Its 30 minutes are in your makeup balance.",
+    ]
   })
 }
 
