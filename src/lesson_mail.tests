@@ -1,8 +1,172 @@
-// A helper for the tests that look at who was told what.
-import server/scenarios { Checkpoint, wait }
+// Who is told of a canceled lesson. After each request, these compare a parent's mail with what has
+// changed in their list of lessons.
+import calls { Edit, Seen }
+import server/scenarios { Checkpoint, checkpoint, wait }
+import ../share/times { Span }
+import ./cancellations
+import ./lesson { march }
+import ./lessons { ShownLesson }
+import ./main { play }
+import ./pupils { WeeklyTime }
+import ./spring_term { Cast, go_ahead, Parent, weekly_time }
+import ./state { Weekday }
+import ./studio { Dates, Notice }
+
+with scenarios
 
 // The first line of each mail that the parent has had since then.
 pub fn mail_to(name: Str, since: Checkpoint) -> List<Text> {
   wait(20s)
   since.outgoing_calls("MAIL {name}@example.com").map(mail => copy mail.body.lines()[0])
+}
+
+type Who = ann | bo | cy
+type Hour = Int where 17 <= it <= 19
+
+table Day | weekday: Weekday | of_march: Int {
+  wed     | :wednesday       | 10
+  tue     | :tuesday         | 9
+  thu     | :thursday        | 11
+}
+
+type Request =
+  | add_pupil(Who, Day, Hour)
+  | add_weekly(Who, Day, Hour)
+  | move(Who, Day, Hour, ticks: Bool)
+  | cancel_day(Day)
+  | add_dates(Day, is_term: Bool)
+  | remove_latest_dates
+  | end_term(is_early: Bool)
+  | move_west
+
+fn parent(cast: Cast, who: Who) -> Parent {
+  match who {
+    :ann => cast.ann
+    :bo => cast.bo
+    :cy => cast.cy
+  }
+}
+
+fn at(day: Day, hour: Hour) -> WeeklyTime {
+  weekly_time(day.weekday, Span { start: hour * 60, end: hour * 60 + 30 })
+}
+
+// Any request may be refused, but none may fail.
+fn make(cast: Cast, request: Request) {
+  teacher = cast.teacher
+  periods = teacher.send(Server.studio.periods())
+  reply = match request {
+    :add_pupil(who, day, hour) => {
+      teacher.post_call(Server.pupils.add(parent(cast, who).family_id, "New", at(day, hour)))
+    }
+    :add_weekly(who, day, hour) => {
+      teacher.post_call(Server.pupils.add_weekly(parent(cast, who).pupil_id, at(day, hour)))
+    }
+    :move(who, day, hour, ticks) => {
+      weekly =
+        copy teacher.send(Server.pupils.list(parent(cast, who).family_id))[0].weekly_lessons[0]
+      moving = Edit.of(weekly.time, at(day, hour))
+      go_ahead(
+        teacher,
+        code => Server.pupils.change_weekly(weekly.id, if ticks { code } else { none }, moving),
+      )
+    }
+    :cancel_day(day) => teacher.post_call(Server.cancellations.cancel_day(march(day.of_march)))
+    :add_dates(day, is_term) => {
+      date = march(day.of_march)
+      dates = Dates {
+        kind: if is_term { :term } else { :time_off },
+        name: "New",
+        first: date,
+        last: date,
+      }
+
+      go_ahead(teacher, code => Server.studio.add_period(code, dates))
+    }
+    :remove_latest_dates => {
+      latest = periods[1..].last() else return
+      teacher.post_call(Server.studio.remove_period(Seen.of(latest)))
+    }
+    :end_term(is_early) => {
+      term = periods[0]
+      ending =
+        Edit.of(term.period, Dates { ..term.period, last: march(if is_early { 8 } else { 26 }) })
+      go_ahead(teacher, code => Server.studio.change_period(term.id, code, ending))
+    }
+    :move_west => {
+      moving = Edit.of(Notice {}, Notice { time_zone: "America/New_York" })
+      go_ahead(teacher, code => Server.studio.save_settings(code, moving))
+    }
+  }
+
+  expect reply.status() < 500
+}
+
+fn lessons_of(cast: Cast, who: Who) -> List<ShownLesson> {
+  family_id = parent(cast, who).family_id
+  cast.teacher.send(Server.lessons.upcoming(family_id)).map(it => it.lesson)
+}
+
+// A canceled lesson is news unless the family already knew that it wasn't coming on that day.
+fn news(before: [ShownLesson], after: [ShownLesson]) -> List<Text> {
+  off = before.filter(it => it.is_canceled or it.status is not :booked)
+  after
+    .filter(
+      now => now.is_canceled and not off.any(was => was.id == now.id and was.date == now.date)
+    )
+    .map(it => "Mar {it.date.day} at {times.in_words(it.span.start)} is canceled")
+}
+
+// Returns how many mails it sent.
+fn check_mail(cast: Cast, request: Request) -> Int {
+  (before, since) = (Who.all.map(who => lessons_of(cast, who)), checkpoint())
+  make(cast, request)
+  Who.all.sum(who => {
+    (due, sent) = (news(before[Int(who)], lessons_of(cast, who)), mail_to(who.name, since))
+    expect sent.size == due.size and due.all(words => sent.any(mail => mail.contains(words)))
+    sent.size
+  })
+}
+
+test "a family is told once of each lesson that's newly canceled, and of no other" (
+  requests: List<Request>,
+) {
+  set_time_limit(2m)
+  play(() => {
+    cast = spring_term.with_releases()
+    for request in [Request.cancel_day(:wed)] + requests { _ = check_mail(cast, request) }
+  })
+}
+
+test "each way of bringing a lesson to a canceled day sends one mail" {
+  ways: List<List<Request>> = [
+    [:add_weekly(:bo, :wed, 17)],
+    [:add_dates(:wed, is_term: false), :remove_latest_dates],
+    [:end_term(is_early: true), :end_term(is_early: false)],
+    [:end_term(is_early: true), :add_dates(:wed, is_term: true)],
+    [
+      :move(:bo, :wed, 17, ticks: false),
+      :move(:bo, :wed, 17, ticks: true),
+      :move(:bo, :wed, 18, ticks: true),
+    ],
+    [:cancel_day(:tue), :move(:cy, :tue, 17, ticks: true)],
+  ]
+  way = ways[each(0..6)]
+  play(() => {
+    cast = spring_term.with_releases()
+    expect check_mail(cast, :cancel_day(:wed)) == 1
+    expect way.sum(request => check_mail(cast, request)) == 1
+  })
+}
+
+test "so does a new time zone, in which a lesson is still to come on a canceled day" {
+  play(() => {
+    cast = spring_term.with_releases()
+    expect check_mail(cast, :cancel_day(:wed)) == 1
+    wait(24h * 9 + 9h)
+    expect check_mail(cast, :add_pupil(:ann, :wed, 17)) == 0
+    since = checkpoint()
+    make(cast, :move_west)
+    expect mail_to("ann", since).size == 1 and mail_to("cy", since).is_empty()
+  })
 }
