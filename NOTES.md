@@ -46,5 +46,5 @@ The minutes:
 - Removing a pupil or a family deletes their names and their coming lessons, and is refused while they have a makeup to come. A coming makeup that was released or canceled is deleted too, and then costs nothing. A family's accounts and balance go with it. Past lessons stay in the teacher's calendar, as "Former pupil".
 - The sample studio only goes into an empty one. Clearing it erases everything but the notice and the time zone.
 - Withdrawing an opening cancels the released lesson, so its family keeps the minutes and can't reclaim it. Canceling a day covers the lessons that haven't started, including those released late, but not a released one that a makeup under way runs on into. The day stays canceled until the teacher undoes one that's still to come.
-- A lesson that's later added or moved to a canceled day arrives canceled, and is owed. A break keeps a day clear and owes nothing.
+- A lesson that's later added or moved to a canceled day arrives canceled, however it gets there, and is owed. Whoever is a parent of that family by then gets the usual email, once, when the change is saved. A break keeps a day clear and owes nothing.
 - No other change to a lesson sends mail. A mail that's held up says how its lesson stands when it's sent, and is dropped if that lesson or that parent has been removed.

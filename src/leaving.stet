@@ -13,7 +13,7 @@ export mutation remove_pupil(teacher: Staff, edit db: State, edit tx: Tx, id: Te
   theirs = family.lessons(db).filter(row => row.1.pupil_id == id)
   remove_coming_makeups(edit db, theirs, tx.now)
   forget_pupil(edit db, id)
-  timetable.update(edit db, tx.now, may_drop: :anything)
+  timetable.update(edit db, edit tx, may_drop: :anything)
 }
 
 // `balance` is what the teacher was told would be written off.
@@ -29,7 +29,7 @@ export mutation remove_family(
   remove_coming_makeups(edit db, theirs, tx.now)
   balance.check_unchanged(minutes)
   forget_family(teacher, edit db, edit tx, id)
-  timetable.update(edit db, tx.now, may_drop: :anything)
+  timetable.update(edit db, edit tx, may_drop: :anything)
 }
 
 // Refuses if one is still booked. The others go, or someone could bring one back with no pupil.

@@ -15,11 +15,17 @@ import server/saved_state
 import ./access
 import ./account
 import ./routes
+import ./sample
 import ./state { database }
+import ./timetable
 
 // A saved name can only be read through access.family, which lets in the teacher and that family's
 // own parents. This doesn't cover a copy of a name.
 claim never uses private_rows.read_as except [access.family]
+
+// Only timetable.update tells a family that its lesson has landed on a canceled day. The sample has
+// no such days.
+claim never uses timetable.fill except [timetable.update, sample.load]
 
 fn main() {
   system.private_file_modes()  // so that this machine's other users can't read what it saves

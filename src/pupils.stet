@@ -42,7 +42,7 @@ export mutation add(
   id = tx.new_id()
   db.pupils.insert(id, Private(family.id, Profile { name }))
   save_weekly(edit db, tx.new_id(), id, weekly, tx.now)
-  timetable.update(edit db, tx.now, may_drop: :nothing)
+  timetable.update(edit db, edit tx, may_drop: :nothing)
   id
 }
 
@@ -61,7 +61,7 @@ export mutation add_weekly(
   weekly: WeeklyTime,
 ) {
   save_weekly(edit db, tx.new_id(), pupil_id, weekly, tx.now)
-  timetable.update(edit db, tx.now, may_drop: :nothing)
+  timetable.update(edit db, edit tx, may_drop: :nothing)
 }
 
 export mutation change_weekly(
@@ -75,7 +75,7 @@ export mutation change_weekly(
   saved = saved_weekly(db, id)
   weekly = change.over(shown(saved))
   save_weekly(edit db, id, saved.pupil_id, weekly, tx.now)
-  timetable.update(edit db, tx.now, may_drop: :as_ticked(ticked))
+  timetable.update(edit db, edit tx, may_drop: :as_ticked(ticked))
   weekly
 }
 
@@ -83,7 +83,7 @@ export mutation remove_weekly(_: Staff, edit db: State, edit tx: Tx, seen: Seen<
   id = seen.value.id
   seen.check_unchanged(ListedWeekly { id, time: shown(saved_weekly(db, id)) })
   db.weekly_lessons.remove(id)
-  timetable.update(edit db, tx.now, may_drop: :anything)
+  timetable.update(edit db, edit tx, may_drop: :anything)
 }
 
 pub fn save_weekly(edit db: State, id: Str, pupil_id: Str, time: WeeklyTime, now: Moment) {

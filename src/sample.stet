@@ -71,7 +71,7 @@ export mutation load(_: Staff, edit db: State, edit tx: Tx, time_zone: Text) {
   db.is_sample = true
   db.canceled_days.clear()  // These outlast their lessons, so an empty studio may have some.
   add_timetable(edit db, monday)
-  timetable.update(edit db, db.settings().moment_at(monday, 0), may_drop: :nothing)
+  timetable.fill(edit db, db.settings().moment_at(monday, 0), may_drop: :nothing)
   bookings = released_lessons(db.diary, monday, tx.now) + booked_makeups(monday, tx.now)
   for (id, lesson) in bookings {
     db.diary.set(id, lesson) catch _ { panic("the sample keeps the rules") }

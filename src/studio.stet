@@ -36,7 +36,7 @@ export mutation save_settings(
   is_new_zone = wanted.time_zone != db.settings().time_zone
   db.saved_settings = Settings { notice_hours: wanted.notice_hours, time_zone: wanted.time_zone }
   if is_new_zone {
-    timetable.update(edit db, tx.now, may_drop: :as_ticked(ticked))
+    timetable.update(edit db, edit tx, may_drop: :as_ticked(ticked))
   }
 
   wanted
@@ -54,7 +54,7 @@ export query periods(_: Staff, db: State) -> List<ListedPeriod> {
 
 export mutation add_period(_: Staff, edit db: State, edit tx: Tx, ticked: Text?, dates: Dates) {
   db.periods.insert(tx.new_id(), checked(dates))
-  timetable.update(edit db, tx.now, may_drop: :as_ticked(ticked))
+  timetable.update(edit db, edit tx, may_drop: :as_ticked(ticked))
 }
 
 export mutation change_period(
@@ -67,14 +67,14 @@ export mutation change_period(
 ) -> Dates {
   dates = change.over(listed(db, id).period)
   db.periods.put(id, checked(dates))
-  timetable.update(edit db, tx.now, may_drop: :as_ticked(ticked))
+  timetable.update(edit db, edit tx, may_drop: :as_ticked(ticked))
   dates
 }
 
 export mutation remove_period(_: Staff, edit db: State, edit tx: Tx, seen: Seen<ListedPeriod>) {
   seen.check_unchanged(listed(db, seen.value.id))
   db.periods.remove(seen.value.id)
-  timetable.update(edit db, tx.now, may_drop: :anything)
+  timetable.update(edit db, edit tx, may_drop: :anything)
 }
 
 fn shown_settings(saved: Settings) -> Notice {

@@ -5,9 +5,11 @@ import calls
 import codec
 import sha256
 import time { Date }
+import server/backend { Tx }
 import ../share/consent
 import ./diary { Diary, Obstacle }
 import ./lesson { Lesson }
+import ./lesson_mail
 import ./notice { Settings }
 import ./state { Period, PeriodKind, State, WeeklyLesson }
 
@@ -21,9 +23,18 @@ pub type MayDrop = nothing | as_ticked(Text?) | anything
 // Such a lesson, and the minutes that it has earned.
 data Dropped { id: Text, date: Date, minutes: Int }
 
+// Call this after any change to the time zone, the dates or the weekly lessons.
+pub fn update(edit db: State, edit tx: Tx, may_drop: MayDrop) {
+  for (id, lesson) in fill(edit db, tx.now, may_drop) {
+    lesson_mail.tell_family(db, edit tx, id, lesson.family_id)
+  }
+}
+
 // Leaves alone the lessons that have started by `now`. Families would have to release theirs all
 // over again after a slip in a date, so it only drops those that it's told that it may.
-pub fn update(edit db: State, now: Moment, may_drop: MayDrop) {
+//
+// Returns the lessons that it has brought to a canceled day, each with its id.
+pub fn fill(edit db: State, now: Moment, may_drop: MayDrop) -> ignorable List<(Text, Lesson)> {
   claim if succeeds {
     every id: Text {
       spares_the_past(old db, now, (old db).diary.lessons.row(id), db.diary.lessons.row(id))
@@ -50,6 +61,16 @@ pub fn update(edit db: State, now: Moment, may_drop: MayDrop) {
     }
   }
 
+  claim if succeeds {
+    every id: Text {
+      if db.diary.lessons.row(id) is some(lesson)
+          and db.canceled_days.row(lesson.date) is not none
+          and (old db).diary.lessons.row(id)?.date != lesson.date {
+        any arrival in result { arrival.0 == id and arrival.1 == lesson }
+      }
+    }
+  }
+
   // No pupil is left without a lesson in a week when one is due.
   claim if succeeds {
     every weekly_id: Text {
@@ -68,6 +89,7 @@ pub fn update(edit db: State, now: Moment, may_drop: MayDrop) {
   // Those that take minutes back go last, since another of the changes may make up for them.
   apply(edit db.diary, changes.sorted_by(takes_minutes), db.settings(), now)
   check_consent(changes.filter_map(dropped_by), may_drop)
+  changes.filter_map(canceled_arrival)
 }
 
 fn check_consent(dropped: [Dropped], may_drop: MayDrop) {
@@ -145,6 +167,12 @@ fn dropped_by(change: Change) -> Dropped? {
   saved = try change.saved
   if saved.is_taught() or change.wanted?.date == saved.date { return none }
   Dropped { id: change.id, date: saved.date, minutes: saved.credit() }
+}
+
+fn canceled_arrival(change: Change) -> (Text, Lesson)? {
+  wanted = try change.wanted
+  if not wanted.is_canceled or change.saved?.date == wanted.date { return none }
+  (change.id, wanted)
 }
 
 fn changes_to_make(db: State, now: Moment) -> List<Change> {

@@ -8,7 +8,7 @@ fn spring() -> State {
   db.periods.put("term", Period { kind: :term, name: "Spring", first: march(2), last: march(16) })
   plan(edit db, "ames", :tuesday, 1500, 1530)
   plan(edit db, "bell", :tuesday, 1530, 1600)
-  update(edit db, morning_of(1), :nothing)
+  fill(edit db, morning_of(1), :nothing)
   db
 }
 
@@ -47,7 +47,7 @@ test "a weekly lesson fills a term to its first and last days, apart from breaks
   var db = spring()
   expect days_of(db, "ames") == [2, 9, 16]
   take_off_march_9(edit db)
-  update(edit db, morning_of(1), :nothing)
+  fill(edit db, morning_of(1), :nothing)
   expect days_of(db, "ames") == [2, 16]
 }
 
@@ -55,7 +55,7 @@ test "a weekly lesson keeps to its own first and last days" {
   var db = spring()
   _ = db.weekly_lessons.update("ames", weekly => { weekly.first = march(9) })
   _ = db.weekly_lessons.update("bell", weekly => { weekly.last = march(9) })
-  update(edit db, morning_of(1), :nothing)
+  fill(edit db, morning_of(1), :nothing)
   expect days_of(db, "ames") == [9, 16] and days_of(db, "bell") == [2, 9]
 }
 
@@ -63,24 +63,24 @@ test "the past isn't rewritten when pupils come and go" {
   var db = spring()
   db.weekly_lessons.remove("ames")
   plan(edit db, "cole", :tuesday, 1500, 1530)
-  update(edit db, morning_of(9), :nothing)
+  fill(edit db, morning_of(9), :nothing)
   expect days_of(db, "ames") == [2] and days_of(db, "cole") == [9, 16]
 }
 
 test "a move in the middle of a week leaves one lesson in that week" {
   var later = spring(), earlier = spring()
   plan(edit later, "ames", :friday, 1500, 1530)
-  update(edit later, morning_of(3), :nothing)
+  fill(edit later, morning_of(3), :nothing)
   expect days_of(later, "ames") == [2, 12]
   plan(edit earlier, "ames", :monday, 1500, 1530)
-  update(edit earlier, morning_of(9), :nothing)
+  fill(edit earlier, morning_of(9), :nothing)
   expect days_of(earlier, "ames") == [2, 9, 15]
 }
 
 test "a move to a day that has gone by doesn't cost a lesson, even if that was a day off" {
   var db = spring()
   plan(edit db, "ames", :monday, 1500, 1530)
-  update(edit db, morning_of(2), :nothing)
+  fill(edit db, morning_of(2), :nothing)
   expect days_of(db, "ames") == [2, 8, 15]
 }
 
@@ -88,7 +88,7 @@ test "a pupil doesn't keep their old time past their last day" {
   var db = spring()
   plan(edit db, "ames", :monday, 1500, 1530)
   _ = db.weekly_lessons.update("ames", weekly => { weekly.last = march(8) })
-  update(edit db, morning_of(9), :nothing)
+  fill(edit db, morning_of(9), :nothing)
   expect days_of(db, "ames") == [2]
 }
 
@@ -98,7 +98,7 @@ test "a release that's spent may go, if the same change gives as many minutes ba
   db.diary.adjust("spent", Adjustment { family_id: "ames", date: march(1), minutes: -60 })
   plan(edit db, "ames", :tuesday, 1700, 1800)
   _ = db.weekly_lessons.update("ames", weekly => { weekly.first = march(9) })
-  update(edit db, morning_of(1), :anything)
+  fill(edit db, morning_of(1), :anything)
   expect days_of(db, "ames") == [9, 16] and db.diary.balance("ames").minutes() == 0
 }
 
@@ -106,7 +106,7 @@ test "a lesson that moves within its day stays released, at its new length" {
   var db = spring()
   release(edit db, "ames-2027-03-08")
   plan(edit db, "ames", :tuesday, 1700, 1745)
-  update(edit db, morning_of(1), :nothing)
+  fill(edit db, morning_of(1), :nothing)
   expect db.diary.balance("ames").minutes() == 45
 }
 
@@ -115,8 +115,8 @@ test "a release is only dropped with the teacher's say-so, and its minutes go wi
   release(edit db, "ames-2027-03-08")
   take_off_march_9(edit db)
   var refused = copy db
-  expect update(edit refused, morning_of(1), :nothing) fails e and consent.is_question(e)
-  update(edit db, morning_of(1), :anything)
+  expect fill(edit refused, morning_of(1), :nothing) fails e and consent.is_question(e)
+  fill(edit db, morning_of(1), :anything)
   expect db.diary.balance("ames").minutes() == 0
 }
 
@@ -130,15 +130,15 @@ test "a change can't strand a makeup, or take back minutes that are spent" {
     ("bell", "The minutes from Tue, Mar 16 at 3:30 PM have been spent."),
   )
   db.weekly_lessons.remove(removed)
-  expect update(edit db, morning_of(1), :anything) fails e and e.message.starts_with(reason)
+  expect fill(edit db, morning_of(1), :anything) fails e and e.message.starts_with(reason)
 }
 
 test "a released lesson may shrink or move, for as long as its makeup still fits" {
   var db = spring()
   plan(edit db, "bell", :friday, 1500, 1530)
-  update(edit db, morning_of(1), :nothing)
+  fill(edit db, morning_of(1), :nothing)
   plan(edit db, "ames", :tuesday, 1500, 1600)
-  update(edit db, morning_of(1), :nothing)
+  fill(edit db, morning_of(1), :nothing)
   release(edit db, "ames-2027-03-08")
   release(edit db, "bell-2027-03-08")
   db.diary.set("makeup", makeup("bell", between(1500, 1530)))
@@ -152,10 +152,9 @@ test "a released lesson may shrink or move, for as long as its makeup still fits
   )
   plan(edit db, "ames", :tuesday, start, end)
   if still_fits {
-    update(edit db, morning_of(1), :nothing)
+    fill(edit db, morning_of(1), :nothing)
     expect db.diary.balance("ames").minutes() == between(start, end).minutes()
   } else {
-    expect update(edit db, morning_of(1), :nothing) fails e
-      and e.message.contains("needs that time")
+    expect fill(edit db, morning_of(1), :nothing) fails e and e.message.contains("needs that time")
   }
 }

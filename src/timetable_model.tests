@@ -310,7 +310,7 @@ fn Both.refill(edit self, consent: Consent) -> Answer {
   }
 
   var refusal: CallError? = none
-  timetable.update(edit @db, @now(), may_drop) catch e { refusal = e }
+  timetable.fill(edit @db, @now(), may_drop) catch e { refusal = e }
   expected = @model.refill(consent)
   match expected {
     :saved => expect refusal is none

@@ -1,4 +1,4 @@
-// The words in which the claims on `update` are written. None of this runs.
+// The words in which the claims on `fill` are written. None of this runs.
 part of timetable
 
 pub spec fn is_working_day(db: State, date: Date) -> Bool {
