@@ -1,7 +1,8 @@
 #!/usr/bin/env python3
 """Runs the built server with a very full studio: 96 pupils for a year, a quarter of them often away.
 
-It checks the totals before and after a restart, and prints the slowest call of each kind.
+It checks the totals before and after a restart, takes the whole year off, and prints the slowest
+call of each kind.
 """
 import datetime
 import json
@@ -23,14 +24,16 @@ browser = urllib.request.build_opener(
 slowest = {}
 
 
-def call(export, **arguments):
+def call(export, is_refused=False, **arguments):
     headers = {"Content-Type": "application/json", "Idempotency-Key": str(uuid.uuid4()), "Origin": URL}
     request = urllib.request.Request(f"{URL}/_calls/{export}", json.dumps(arguments).encode(), headers)
     began = time.monotonic()
     try:
         reply = browser.open(request, timeout=30).read()
     except urllib.error.HTTPError as refusal:
-        raise SystemExit(f"{export}: {refusal.code} {refusal.read().decode()}")
+        reply = refusal.read()
+        if not is_refused:
+            raise SystemExit(f"{export}: {refusal.code} {reply.decode()}")
     slowest[export] = max(slowest.get(export, 0), time.monotonic() - began)
     return json.loads(reply or "null")
 
@@ -88,9 +91,23 @@ def check_totals():
     assert sum(len(day["appointments"]) for day in week["days"]) == 96
 
 
+def take_the_year_off():
+    check_totals()
+    for family in call("families/list"):
+        for listed in call("lessons/upcoming", family_id=family["id"]):
+            if listed["lesson"]["kind"] == "makeup":
+                call("cancellations/give_back", seen=listed["lesson"])
+
+    away = call("studio/periods")[0]["period"] | {"kind": "time_off"}
+    question = call("studio/add_period", is_refused=True, dates=away)
+    assert question["message"] == "This would remove 312 released or canceled lessons, which earned 9360 minutes."
+    call("studio/add_period", ticked=question["code"], dates=away)
+    assert sum(family["owed"] for family in call("families/list")) == 0
+
+
 with tempfile.TemporaryDirectory() as scratch:
     with_server(f"{scratch}/data", fill_studio)
-    with_server(f"{scratch}/data", check_totals)
+    with_server(f"{scratch}/data", take_the_year_off)
 
 for name, seconds in slowest.items():
     print(f"{seconds * 1000:6.0f} ms  {name}")
