@@ -100,7 +100,7 @@ def take_the_year_off():
 
     away = call("studio/periods")[0]["period"] | {"kind": "time_off"}
     question = call("studio/add_period", is_refused=True, dates=away)
-    assert question["message"] == "This would remove 312 released or canceled lessons, which earned 9360 minutes."
+    assert question["message"] == "This would remove 312 released or canceled lessons, which earned 9,360 minutes."
     call("studio/add_period", ticked=question["code"], dates=away)
     assert sum(family["owed"] for family in call("families/list")) == 0
 
