@@ -2,6 +2,7 @@
 
 ## Open questions
 - **Should the Remove buttons count what they'd take, as the forms do?** Removing a term, a weekly lesson, a pupil or a family has no box. It warns that all their coming lessons go, and so it also takes one that's released while the teacher is reading.
+- **Should a new time zone cancel a lesson that had seemed to be over?** If she cancels the rest of today and then turns the studio's clock back, a lesson that had started may be still to come. It isn't canceled and nobody is emailed, since she may have given it. Canceling the day again does both.
 
 ## Rules that always hold
 Who may see and do what:
