@@ -101,7 +101,8 @@ fn check_consent(dropped: [Dropped], may_drop: MayDrop) {
   if may_drop == :as_ticked(code) { return }
   lessons = dropped.size.with_noun("released or canceled lesson", "released or canceled lessons")
   minutes = dropped.sum(it => it.minutes)
-  fail calls.invalid("This would remove {lessons}, which earned {minutes.with_commas()} minutes.").with_code(code)
+  fail calls.invalid("This would remove {lessons}, which earned {minutes.with_commas()} minutes.")
+    .with_code(code)
 }
 
 // It's a hash, since a list of thousands of lessons would be too long to send back.
