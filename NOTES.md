@@ -1,14 +1,15 @@
 # Notes
 
 ## Open questions
-- **Should the Remove buttons count what they'd take, as the forms do?** Removing a term, a weekly lesson, a pupil or a family has no box. It warns that all their coming lessons go, and so it also takes one that's released while the teacher is reading.
-- **Should a new time zone cancel a lesson that had seemed to be over?** If she cancels the rest of today and then turns the studio's clock back, a lesson that had started may be still to come. It isn't canceled and nobody is emailed, since she may have given it. Canceling the day again does both.
+- **Should a family be able to renew its hold by changing its request?** An offer that no longer fits ends without a lapse. So a parent who changes a request and changes it back gets a new offer, with a new 12 hours, unless someone else was waiting for that time.
+- **Should an offer count as a lapse if nobody could have heard of it?** It does, even if its email was held up or the server was down the whole time, or the family has no parent's account.
 
 ## Rules that always hold
 Who may see and do what:
 - A visitor sees only the sign-in form. Nobody joins without the teacher's invitation.
 - The teacher sees everything. Only she sets the notice, the terms, the families and their weekly lessons, cancels a lesson, uses "Give it back", waives the notice or adjusts a balance. She can also do for a family whatever its parents can.
 - A parent sees their own family's lessons and minutes, and the openings. They release, reclaim and book for their own children only, and only before the lesson starts.
+- A parent sees, changes and answers only their own family's requests and offer. Only the teacher sees the whole waiting list.
 - Families never see each other's names.
 
 The calendar:
@@ -27,17 +28,23 @@ The minutes:
 - Giving a makeup back returns exactly what it cost, and closes no time.
 - A form that asks before it removes released or canceled lessons never removes one that the teacher wasn't asked about.
 
+The waiting list:
+- While an offer stands, its family can book it, and no other family can book or be offered any minute of it, even through the teacher.
+- An offer never changes a balance, and never stops a reclaim or a change to the teacher's calendar.
+- A pupil has one place, and a family has one offer at a time.
+
 ## Other rules
 - Lessons start on five-minute marks, last from 15 to 240 minutes, and end by midnight. An opening of under 15 minutes isn't offered.
 - The teacher's day is measured by her weekly timetable, so a makeup may take the place of a day's first or last lesson. To have the later start instead, she withdraws that opening, and for a late release waives the notice first.
 - A family can't book time that it released itself, even for a brother or sister.
 - Only vacancies that touch are joined. A gap in the timetable stays the teacher's.
 - Times are the studio's, wherever the reader is. A time that its clocks skip comes as they jump, and one that they repeat comes the first time. Notice is counted in real hours, and a change to it doesn't affect lessons that are already released.
-- A new time zone counts as a change to the timetable, since it decides which lessons have started.
+- A new time zone counts as a change to the timetable, since it decides which lessons have started. If the teacher cancels the rest of today and then turns the clock back, a lesson that had started may be still to come. It isn't canceled and nobody is emailed, since she may have given it. Canceling the day again does both.
 - A weekly lesson goes on from term to term, and skips breaks. A term lasts a year at most. Two weekly lessons may share a time only if their first and last days keep them from meeting again.
 - A change to the timetable leaves alone the lessons that have started. Moving a weekly lesson doesn't give its pupil two in that week, and if the new time has gone by, even on a day off, they keep the old one for that week, unless that's a day off or outside their first and last days.
 - A released lesson that leaves the timetable, or moves to another day, takes its minutes with it, and the teacher is asked first. One that moves within its day stays released, and is worth its new length. A change is refused if, taken as a whole, it would leave a balance below zero, a makeup without its time or on a day off, or two lessons at once.
 - A form's question gives the number of released or canceled lessons and the minutes that they earned, just above its box. A tick covers exactly those lessons and minutes. If the change would now remove others, even fewer, nothing is saved and she's asked afresh with the box clear. If it would remove none, it's saved.
+- Removing a term, a weekly lesson, a pupil or a family has no box. It warns that all their coming lessons go, and so it also takes one that's released while the teacher is reading.
 - A lesson can be released after its deadline, which frees its time and earns nothing. The parent is told so first. A release at the very deadline is in time.
 - A makeup may be any length, anywhere in an opening, for any of the family's pupils, and can be booked until it starts. Releasing one follows the same notice as any lesson.
 - There's no limit on booking makeups and giving them back, and each one that's given back is kept.
@@ -49,3 +56,11 @@ The minutes:
 - Withdrawing an opening cancels the released lesson, so its family keeps the minutes and can't reclaim it. Canceling a day covers the lessons that haven't started, including those released late, but not a released one that a makeup under way runs on into. The day stays canceled until the teacher undoes one that's still to come.
 - A lesson that's later added or moved to a canceled day arrives canceled, however it gets there, and is owed. Whoever is a parent of that family by then gets the usual email, once, when the change is saved. A break keeps a day clear and owes nothing.
 - No other change to a lesson sends mail. A mail that's held up says how its lesson stands when it's sent, and is dropped if that lesson or that parent has been removed.
+- A request for the waiting list has a length, one or more weekdays, and an earliest start and latest finish that leave room for it from a five-minute mark. A finish of 12:00 AM is the end of the day. The family needn't have the minutes yet. The length is at first that of the pupil's current weekly lesson, or else of their next or an earlier one, or else 30.
+- Changing a request keeps the pupil's place, their lapses and the dates that they've passed up. Leaving gives up all three, and so does being removed, or having any makeup booked. Reclaiming a makeup isn't booking one.
+- As soon as a family could book a makeup that fits a request, and that starts at least three hours from now, it's offered, whatever the cause. Pupils are served in the order in which they joined, and each gets the earliest date and start that fit. One whom nothing fits holds nobody up. An offer isn't moved for a better time, or taken for someone further up the list.
+- An offer lasts 12 real hours, or until an hour before its start if that's sooner. A new time zone moves its start, and its deadline follows. If that deadline has already gone by, the offer ends without a lapse.
+- Held time is refused to other families like any time that isn't open. Its own family still sees it among the openings, and may book it by hand for any of its pupils. The teacher's week shows it with the pupil's name, and doesn't count it as still open.
+- "Book it" books an ordinary makeup at just the time that was shown. After "No thanks" or a lapse, the time goes to the next in line, and the pupil gets no more offers for that date while they hold that place. They may still book it by hand. A lapse is acted on within a minute, and a pupil's second since joining takes them off the list.
+- An offer that can no longer be booked, or no longer fits its request, ends with no email. That's neither a lapse nor a "No thanks". Another family's reclaim can end one, even of a makeup.
+- Each parent gets one email for each offer, and one when a second lapse takes their pupil off the list. If it's held up, the first is dropped once its offer has ended, and the second once the pupil has joined again. Both are dropped if the pupil or that parent has been removed.
