@@ -34,6 +34,9 @@ pub fn Span.has(self, minute: Int) -> Bool { @start <= minute < @end }
 
 pub fn Span.overlaps(self, other: Span) -> Bool { @start < other.end and other.start < @end }
 
+// The first five-minute mark that isn't before this minute.
+pub fn next_mark(minute: Minute) -> Minute { minute.ceil_div(step) * step }
+
 pub fn on_the_clock(minute: Minute) -> TimeOfDay {
   TimeOfDay { hour: minute / 60 % 24, minute: minute % 60, second: 0, ms: 0 }
 }

@@ -16,6 +16,7 @@ import ./lessons
 import ./cancellations
 import ./leaving
 import ./sample
+import ./waiting { asking, Request }
 
 // This fails if a parent can see or change what's another family's, or use what's only for the
 // teacher. It finds each export by itself.
@@ -55,7 +56,10 @@ test "no other family can tell a parent's name or address" with scenarios {
       () => teacher.post_call(Server.parents.invite(ames, "Amy", "amy@example.com")),
     )
     run_into_ames(bo)
-    for outsider in [copy bo.client, anonymous()] { pose_as_teacher(outsider, teacher, ann) }
+    for outsider in [copy bo.client, anonymous()] {
+      pose_as_teacher(outsider, teacher, ann)
+      speak_for(ann, outsider)
+    }
   })
 }
 
@@ -74,6 +78,7 @@ test "no other family can tell a pupil's name or a family's" with scenarios {
       () => teacher.post_call(renaming(ann, is_about_pupil, "Zeller")),
     )
     run_into_ames(bo)
+    for outsider in [copy bo.client, anonymous()] { speak_for(ann, outsider) }
   })
 }
 
@@ -84,6 +89,19 @@ fn run_into_ames(bo: Parent) {
   bo.book(9, between(1500, 1530))
   bo.release(16)
   bo.reclaim(16)
+}
+
+// Sends each request about the waiting list, aimed at this parent's pupil.
+fn speak_for(parent: Parent, outsider: TestClient) {
+  (id, request) = (parent.pupil_id, asking(15, :wednesday))
+  parent.join(15, :wednesday)
+  replies = [
+    outsider.post_call(Server.waiting.join(id, request)),
+    outsider.post_call(Server.waiting.change(id, Edit.of(request, asking(30, :friday)))),
+    outsider.post_call(Server.waiting.leave(id)),
+  ]
+  expect replies.all(reply => reply.status() is 401 | 404)
+  parent.leave()
 }
 
 // Sends the teacher's requests for which the test can't make up arguments, aimed at this family.
@@ -121,7 +139,7 @@ fn play_in_term(scene: fn()) {
 const teachers_routes: List<Text> = [
   "/_calls/cancellations/*", "/_calls/families/*", "/_calls/leaving/*",
   "/_calls/minutes/adjust", "/_calls/parents/*", "/_calls/pupils/*", "/_calls/sample/*",
-  "/_calls/studio/*", "/_calls/week/*",
+  "/_calls/studio/*", "/_calls/waiting/list", "/_calls/week/*",
 ]
 
 // This is called for each of two families, on one server. Each has a day of its own, on which a
@@ -161,13 +179,23 @@ fn set_up_family(name: Str) -> Customer {
     last: march(24),
   }
 
-  _ = teacher.send(Server.pupils.add(parent.family_id, "Little {name}", for_a_while))
+  little_id = teacher.send(Server.pupils.add(parent.family_id, "Little {name}", for_a_while))
+  try_the_waiting_list(parent, Parent { ..parent, pupil_id: little_id })
   Customer {
     people: [parent.client],
     staff: [teacher],
     staff_only: teachers_routes,
     refused: [(signed_out, "/_calls/account/me")],
   }
+}
+
+// `older` and `younger` are one parent, acting for each of two pupils.
+fn try_the_waiting_list(older: Parent, younger: Parent) {
+  older.join(30, :monday)
+  older.leave()
+  younger.join(30, :monday)
+  younger.ask_for(Request { ..asking(15, :monday), weekdays: [:monday, :friday] })
+  younger.ask_for(asking(30, :monday))
 }
 
 // Sends each of the teacher's requests whose arguments the tests can't make up.

@@ -63,5 +63,6 @@ fn forget_pupil(edit db: State, id: Str) {
     db.weekly_lessons.remove(weekly_id)
   }
 
+  db.places.remove(id)
   db.pupils.remove(id)
 }

@@ -17,6 +17,7 @@ import ./reset
 import ./sample
 import ./state { database }
 import ./studio
+import ./waiting
 import ./week
 
 pub fn config() -> http.Config {
@@ -40,6 +41,7 @@ pub fn add(edit router: backend.Router) {
   reset.add_routes(edit router)
   sample.add_routes(edit router)
   studio.add_routes(edit router)
+  waiting.add_routes(edit router)
   week.add_routes(edit router)
   backend.add_sign_out(edit router, database)
   router.background(() => account_mail.send_links(database))

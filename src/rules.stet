@@ -4,6 +4,7 @@ import time { Date }
 import ./diary { Diary }
 import ./lesson { Lesson }
 import ./notice { Settings }
+import ./place { Places }
 import ./state { PeriodKind, State }
 import ./timetable
 
@@ -39,6 +40,13 @@ pub fn avoids_canceled_time(before: Diary, after: Diary) -> Bool {
     not lesson.is_taught() or not before.day(lesson.date).any(other => {
       other.is_canceled and not other.is_makeup_given_back() and other.span.overlaps(lesson.span)
     })
+  })
+}
+
+pub fn only_own_places(before: Places, after: Places, family_id: Text?) -> Bool {
+  after.all_changes(before, (_, was, changed) => {
+    (was is none or was?.family_id == family_id)
+      and (changed is none or changed?.family_id == family_id)
   })
 }
 

@@ -19,6 +19,7 @@ import ./parents { invited }
 import ./pupils { WeeklyTime }
 import ./state { Weekday }
 import ./studio { Dates, Notice }
+import ./waiting { asking, Request }
 
 pub data Parent { client: TestClient, family_id: Text, pupil_id: Text }
 pub data Cast { teacher: TestClient, ann: Parent, bo: Parent, cy: Parent }
@@ -96,3 +97,22 @@ pub fn Parent.booking(self, day: Int, span: Span) -> ExportCall<()> {
 }
 
 pub fn Parent.book(self, day: Int, span: Span) { @client.send(@booking(day, span)) }
+
+pub fn Parent.join(self, minutes: Int, weekday: Weekday, hours: Span = between(1500, 1800)) {
+  @client.send(Server.waiting.join(@pupil_id, asking(minutes, weekday, hours)))
+}
+
+// This is none unless their pupil is on the waiting list.
+pub fn Parent.request(self) -> Request? {
+  pupils = @client.send(Server.waiting.of_family(@family_id)).pupils
+  pupils.first_where(it => it.id == @pupil_id)?.request
+}
+
+pub fn Parent.ask_for(self, wanted: Request) {
+  was = @request() else panic("they aren't waiting")
+  _ = @client.send(Server.waiting.change(@pupil_id, calls.Edit.of(was, wanted)))
+}
+
+pub fn Parent.leave(self) { @client.send(Server.waiting.leave(@pupil_id)) }
+
+pub fn Cast.in_line(self) -> List<Text> { @teacher.send(Server.waiting.list()).map(it => copy it.pupil) }

@@ -8,6 +8,7 @@ import server/store
 import ../share/times { Span }
 import ./diary { Diary }
 import ./notice { Settings }
+import ./place { Places }
 import ./roles { Role }
 import ./rules
 
@@ -79,6 +80,8 @@ pub type State {
   // Canceling a day's lessons isn't enough to keep it clear. More may be added to it, and a vacancy
   // that's under way isn't canceled, since it may hold a makeup that was given.
   pub canceled_days: store.Table<Date, ()> = store.Table(),
+
+  pub places: Places = store.Table(),  // the waiting list
 }
 
 pub State is store.Tables { removed = ["stopped_early_on"] }
@@ -115,6 +118,7 @@ pub State is saved_state.Stored {
       notes,
       diary,
       canceled_days,
+      places,
     } = after
 
     is_teacher = tx.role >= Role.teacher.rank()
@@ -157,6 +161,11 @@ pub State is saved_state.Stored {
     tx.guard_rule(
       "a parent can't take a time that the teacher has canceled",
       is_teacher or rules.avoids_canceled_time(before.diary, diary),
+    )
+
+    tx.guard_rule(
+      "a parent only speaks for their own family on the waiting list",
+      is_teacher or rules.only_own_places(before.places, places, own_family),
     )
 
     tx.guard_rule("nobody is to come on a day off", rules.keeps_days_off(before, after, tx.now))

@@ -2,9 +2,11 @@
 // rule were weakened or removed.
 import ./diary { Adjustment, force, force_adjusted, force_credit }
 import ./lesson { between, Lesson, makeup, march, Status, weekly }
+import ./place { Place, Wish }
 
 // On March 9, Ames has released 3:00 and Bell 3:30, and Ames has another lesson at 4:00. Ann is a
 // parent in Ames. The next day, the teacher has canceled a makeup in time that Bell released.
+// Ben Bell is on the waiting list.
 fn studio() -> State {
   var db = State {}
   db.periods.put("march", Period { kind: :term, name: "March", first: march(1), last: march(12) })
@@ -15,7 +17,13 @@ fn studio() -> State {
   force(edit db.diary, "5:00", next_day(weekly("bell", between(1700, 1745), :released)))
   canceled = Lesson { ..makeup("cole", between(1700, 1730)), is_canceled: true }
   force(edit db.diary, "canceled", next_day(canceled))
+  db.places.put("ben", waiting("bell"))
   db
+}
+
+fn waiting(family_id: Str) -> Place {
+  wish = Wish { minutes: 30, weekdays: [:tuesday], hours: between(1500, 1800) }
+  Place { family_id, turn: 1, wish }
 }
 
 fn next_day(lesson: Lesson) -> Lesson { Lesson { ..lesson, date: march(10) } }
@@ -178,4 +186,16 @@ test "only the teacher gives the reason for an adjustment" {
   note = Private("ames", Note { text: "Owed" })
   expect broken_rule("ann", db => db.notes.put("gift", note))
     == "only the teacher adjusts a balance"
+}
+
+test "a parent only speaks for their own family on the waiting list" {
+  (rule, ben) = ("a parent only speaks for their own family on the waiting list", waiting("bell"))
+  shorter = Place { ..ben, wish: Wish { ..ben.wish, minutes: 15 } }
+  expect broken_rule("ann", db => db.places.put("ada", waiting("ames"))) is none
+  expect broken_rule("teacher", db => db.places.put("ben", shorter)) is none
+  expect broken_rule("ann", db => db.places.put("ben", shorter)) == rule
+  expect broken_rule("ann", db => db.places.put("ben", Place { ..ben, turn: 2 })) == rule
+  expect broken_rule("ann", db => db.places.put("ben", waiting("ames"))) == rule
+  expect broken_rule("ann", db => db.places.put("bea", ben)) == rule
+  expect broken_rule("ann", db => db.places.remove("ben")) == rule
 }

@@ -1,0 +1,136 @@
+// Joining the waiting list, and what a family and the teacher see of it.
+import calls { Edit }
+import time { Date, TimeOfDay }
+import server/backend { Now, Staff, User }
+import ../share/times { Length, minutes_a_day, Span }
+import ./access
+import ./place { Place, Wish }
+import ./state { Name, State, Weekday }
+
+pub type ClockTime = TimeOfDay
+  where it.second == 0 and it.ms == 0, "Enter a time in whole minutes, such as 3:30."
+
+// A `latest_finish` of midnight is the end of the day.
+pub data Request {
+  minutes: Length,
+  weekdays: List<Weekday>,
+  earliest_start: ClockTime,
+  latest_finish: ClockTime,
+}
+
+// `request` is none unless they're waiting.
+pub data ListedPupil { key id: Text, name: Name, usual_minutes: Length, request: Request? }
+
+// This says nothing of who else is waiting, or of how many.
+pub data FamilyWaiting { pupils: List<ListedPupil> }
+
+pub data ListedPlace {
+  key pupil_id: Text,
+  position: Int,
+  pupil: Text,
+  family_id: Text,
+  family: Text,
+  balance: Int,
+  request: Request,
+}
+
+export query of_family(user: User, db: State, now: Now, family_id: Text) -> FamilyWaiting {
+  family = access.family(db, user, family_id)
+  FamilyWaiting {
+    pupils: family.pupils(db).map(pupil => ListedPupil {
+      id: pupil.id,
+      name: pupil.name,
+      usual_minutes: usual_minutes(db, pupil.id, db.settings().today(now)),
+      request: db.places.get(pupil.id).map(it => shown(it.wish)),
+    }),
+  }
+}
+
+// The length of the weekly lesson that they have now, or else of their next, or an earlier one.
+fn usual_minutes(db: State, pupil_id: Str, today: Date) -> Length {
+  theirs = db.weekly_lessons.all_with_key(it => it.pupil, pupil_id).values()
+  usual = theirs.min_by(it => ((it.last else today) < today, max(it.first else today, today)))
+  usual?.span.minutes() else 30
+}
+
+export query list(teacher: Staff, db: State) -> List<ListedPlace> {
+  var listed = List<ListedPlace>()
+  for (pupil_id, saved) in place.in_order(db.places) {
+    family = access.any_family(db, teacher, saved.family_id)
+    listed.push(ListedPlace {
+      pupil_id,
+      position: listed.size + 1,
+      pupil: family.pupil_name(db, pupil_id),
+      family_id: family.id,
+      family: family.name,
+      balance: db.diary.balance(family.id).minutes(),
+      request: shown(saved.wish),
+    })
+  }
+
+  listed
+}
+
+export mutation join(user: User, edit db: State, pupil_id: Text, request: Request) {
+  family_id = access.family_id_of_pupil(db, user, pupil_id)
+  if db.places.has(pupil_id) {
+    fail calls.invalid("That pupil is already on the waiting list.")
+  }
+
+  last_turn = db.places.all().map(row => row.value().turn).max() else 0
+  db.places.insert(pupil_id, Place { family_id, turn: last_turn + 1, wish: checked(request) })
+}
+
+export mutation change(
+  user: User,
+  edit db: State,
+  pupil_id: Text,
+  changed: Edit<Request>,
+) -> Request {
+  saved = own_place(db, user, pupil_id)
+  wish = checked(changed.over(shown(saved.wish)))
+  db.places.put(pupil_id, Place { ..saved, wish })
+  shown(wish)
+}
+
+export mutation leave(user: User, edit db: State, pupil_id: Text) {
+  _ = own_place(db, user, pupil_id)
+  db.places.remove(pupil_id)
+}
+
+fn own_place(db: State, user: User, pupil_id: Str) -> Place {
+  _ = access.family_id_of_pupil(db, user, pupil_id)
+  db.places.get(pupil_id) else fail calls.invalid("That pupil is no longer on the waiting list.")
+}
+
+fn checked(request: Request) -> Wish {
+  Request { minutes, weekdays, earliest_start, latest_finish } = request
+  if weekdays.is_empty() {
+    fail calls.invalid("Choose at least one day.", field: "weekdays")
+  }
+
+  start = earliest_start.hour * 60 + earliest_start.minute
+  finish = latest_finish.hour * 60 + latest_finish.minute
+  end = if finish == 0 { minutes_a_day } else { finish }
+  if times.next_mark(start) + minutes > end {
+    fail calls.invalid(
+      "Those times don't leave room for {minutes} minutes.",
+      field: "latest_finish",
+    )
+  }
+
+  Wish {
+    minutes,
+    weekdays: Weekday.all.filter(day => weekdays.has(day)),
+    hours: Span { start, end },
+  }
+}
+
+fn shown(wish: Wish) -> Request {
+  Request {
+    minutes: wish.minutes,
+    weekdays: wish.weekdays,
+    earliest_start: times.on_the_clock(wish.hours.start),
+    latest_finish: times.on_the_clock(wish.hours.end),
+  }
+}
