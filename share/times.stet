@@ -34,6 +34,8 @@ pub fn Span.has(self, minute: Int) -> Bool { @start <= minute < @end }
 
 pub fn Span.overlaps(self, other: Span) -> Bool { @start < other.end and other.start < @end }
 
+pub fn Span.contains(self, other: Span) -> Bool { @start <= other.start and other.end <= @end }
+
 // The first five-minute mark that isn't before this minute.
 pub fn next_mark(minute: Minute) -> Minute { minute.ceil_div(step) * step }
 

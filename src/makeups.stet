@@ -8,6 +8,7 @@ import ./diary { Obstacle }
 import ./lesson { Lesson }
 import ./notice { Settings }
 import ./openings
+import ./place { is_held_from }
 import ./state { State }
 import ./timetable
 
@@ -16,7 +17,19 @@ import ./timetable
 pub data Opening { date: Date, span: Span, is_short_notice: Bool }
 
 // The rule that `offered` and `book` are each proved to follow.
-spec fn is_bookable(
+pub spec fn is_bookable(
+  db: State,
+  family_id: Str,
+  date: Date,
+  start: Minute,
+  end: Int,
+  now: Moment,
+) -> Bool {
+  is_still_open(db, family_id, date, start, end, now)
+    and not is_held_from(db.places, family_id, date, start, end, now)
+}
+
+spec fn is_still_open(
   db: State,
   family_id: Str,
   date: Date,
@@ -40,11 +53,10 @@ export query offered(user: User, db: State, now: Now, family_id: Text) -> List<O
 
   family = access.family(db, user, family_id)
   settings = db.settings()
-  ahead = db.diary.lessons.all_by(it => it.date).from(settings.today(now))
   var found = List<Opening>()
-  for date in Set.of(ahead.map(row => row.value().date)) {
-    for span in still_open(db, date, family.id, now) {
-      is_short_notice = now + settings.notice() > settings.moment_at(date, span.start)
+  for date in dates_ahead(db, now) {
+    for span in open_to(db, date, family.id, now) {
+      is_short_notice = settings.is_short_notice(date, span.start, now)
       found.push(Opening { date, span, is_short_notice })
     }
   }
@@ -52,14 +64,43 @@ export query offered(user: User, db: State, now: Now, family_id: Text) -> List<O
   found
 }
 
-// A day's openings, less whatever has gone by.
-pub fn still_open(db: State, date: Date, family_id: Str, now: Moment) -> List<Span> {
+// The dates that have lessons, from today on and in order.
+pub fn dates_ahead(db: State, now: Moment) -> List<Date> {
+  ahead = db.diary.lessons.all_by(it => it.date).from(db.settings().today(now))
+  Set.of(ahead.map(row => row.walk_key())).into_list()
+}
+
+// Whether the family could book just that time, and pay for it.
+pub fn can_book(db: State, family_id: Str, date: Date, span: Span, now: Moment) -> Bool {
+  db.diary.balance(family_id).minutes() >= span.minutes()
+    and open_to(db, date, family_id, now).any(opening => opening.contains(span))
+}
+
+// A day's openings, less whatever has gone by or is held for another family.
+pub fn open_to(db: State, date: Date, family_id: Str, now: Moment) -> List<Span> {
   claim every span in result { is_bookable(db, family_id, date, span.start, span.end, now) }
+
+  still_open(db, date, family_id, now, held: place.held_from(db.places, family_id, date, now))
+}
+
+// This knows of no holds but those that it's given.
+pub fn still_open(
+  db: State,
+  date: Date,
+  family_id: Str,
+  now: Moment,
+  held: [Span] = [],
+) -> List<Span> {
+  claim every span in result {
+    is_still_open(db, family_id, date, span.start, span.end, now)
+  }
+
+  claim every span in result { not held.any(it => it.overlaps(span)) }
 
   if db.canceled_days.has(date) or not timetable.works_on(db, date) { return [] }
   settings = db.settings()
   var ahead = List<Span>()
-  for span in openings.on_date(db.diary, date, family_id) {
+  for span in openings.on_date(db.diary, date, family_id, held) {
     if still_ahead(settings, date, span, now) is some(rest) { ahead.push(rest) }
   }
 
@@ -110,6 +151,8 @@ export mutation book(
       }
   }
 
+  claim if succeeds { db.places.row(pupil_id) is none }
+
   family_id = access.family_id_of_pupil(db, user, pupil_id)
   span = Span.lasting(start, minutes) else fail calls.invalid("A lesson has to end by midnight.")
   makeup = Lesson { family_id, pupil_id, kind: :makeup, date, span, changed_at: tx.now }
@@ -121,7 +164,8 @@ export mutation book(
     fail calls.invalid("The teacher has canceled the rest of that day.")
   }
 
-  if db.diary.has_cancellation(date, span) or not timetable.works_on(db, date) {
+  is_held = place.held_from(db.places, family_id, date, tx.now).any(it => it.overlaps(span))
+  if is_held or db.diary.has_cancellation(date, span) or not timetable.works_on(db, date) {
     fail calls.invalid(not_open)
   }
 
@@ -129,6 +173,8 @@ export mutation book(
   db.diary.add(tx.new_id(), makeup) catch obstacle {
     fail calls.invalid(explain(obstacle, minutes, balance))
   }
+
+  db.places.remove(pupil_id)
 }
 
 // A time that's taken gets the same answer as one that was never open, so that nobody can map the

@@ -35,3 +35,8 @@ pub fn Settings.has_started(self, lesson: Lesson, now: Moment) -> Bool { now >= 
 
 // The last moment at which releasing the lesson earns its minutes.
 pub fn Settings.deadline(self, lesson: Lesson) -> Moment { @start_of(lesson) - @notice() }
+
+// Whether it's already too late to get the minutes back for a makeup that starts then.
+pub fn Settings.is_short_notice(self, date: Date, start: Minute, now: Moment) -> Bool {
+  now + @notice() > @moment_at(date, start)
+}

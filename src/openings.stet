@@ -1,23 +1,24 @@
 // Joins a day's neighboring vacancies into openings, leaving out the makeups that are booked in
-// them, and any time that the teacher has canceled.
+// them, any time that the teacher has canceled, and any that's held.
 import time { Date }
 import ../share/times { minutes_a_day, shortest_lesson, Span }
 import ./diary { called_off_minute_by_minute, Diary }
 import ./lesson { Lesson }
 
 // The openings in which this family could book. For those that any family has left, pass "".
-pub fn on_date(diary: Diary, date: Date, family_id: Str) -> List<Span> {
+pub fn on_date(diary: Diary, date: Date, family_id: Str, held: [Span]) -> List<Span> {
   claim every span in result { diary.is_all_open(family_id, date, span.start, span.end) }
   claim every span in result { not diary.is_called_off(date, span.start, span.end) }
+  claim every span in result { not held.any(it => it.overlaps(span)) }
 
   day = diary.day(date)
   prove every minute: Int {
-    if is_open(day, family_id, minute) {
+    if is_open(day, family_id, held, minute) {
       diary.is_open(family_id, date, minute) and not diary.is_called_off(date, minute, minute + 1)
     }
   }
 
-  spans = on_day(day, family_id)
+  spans = on_day(day, family_id, held: held)
   prove every span in spans { not diary.is_called_off(date, span.start, span.end) } by {
     called_off_minute_by_minute(diary, date, span)
   }
@@ -25,30 +26,31 @@ pub fn on_date(diary: Diary, date: Date, family_id: Str) -> List<Span> {
   spans
 }
 
-pub fn on_day(day: [Lesson], family_id: Str) -> List<Span> {
+pub fn on_day(day: [Lesson], family_id: Str, held: [Span] = []) -> List<Span> {
   claim every span in result {
-    every minute in span.start..span.end { is_open(day, family_id, minute) }
+    every minute in span.start..span.end { is_open(day, family_id, held, minute) }
   }
 
   if not day.any(lesson => lesson.is_vacancy()) { return [] }
-  open_stretches(day, family_id).filter(span => span.minutes() >= shortest_lesson)
+  open_stretches(day, family_id, held).filter(span => span.minutes() >= shortest_lesson)
 }
 
-fn is_open(day: [Lesson], family_id: Str, minute: Int) -> Bool {
+fn is_open(day: [Lesson], family_id: Str, held: [Span], minute: Int) -> Bool {
   day.any(lesson => lesson.offers(minute, family_id))
     and not day.any(
       lesson => (lesson.is_taught() or lesson.is_called_off()) and lesson.span.has(minute)
     )
+    and not held.any(span => span.has(minute))
 }
 
-fn open_stretches(day: [Lesson], family_id: Str) -> List<Span> {
+fn open_stretches(day: [Lesson], family_id: Str, held: [Span]) -> List<Span> {
   // They have every open minute, and no other.
   claim every span in result {
-    every minute in span.start..span.end { is_open(day, family_id, minute) }
+    every minute in span.start..span.end { is_open(day, family_id, held, minute) }
   }
 
   claim every minute in 0..minutes_a_day {
-    if is_open(day, family_id, minute) {
+    if is_open(day, family_id, held, minute) {
       any span in result { span.has(minute) }
     }
   }
@@ -61,12 +63,12 @@ fn open_stretches(day: [Lesson], family_id: Str) -> List<Span> {
     invariant 0 <= start <= now and (now <= minutes_a_day or start == now)
     invariant every span in stretches { span.end < start }
     invariant every minute in 0..min(start, minutes_a_day) {
-      if is_open(day, family_id, minute) {
+      if is_open(day, family_id, held, minute) {
         any span in stretches { span.has(minute) }
       }
     }
 
-    if now < minutes_a_day and is_open(day, family_id, now) { continue }
+    if now < minutes_a_day and is_open(day, family_id, held, now) { continue }
     if start < now { stretches.push(Span { start, end: now }) }
     start = now + 1
   }

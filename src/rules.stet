@@ -4,7 +4,7 @@ import time { Date }
 import ./diary { Diary }
 import ./lesson { Lesson }
 import ./notice { Settings }
-import ./place { Places }
+import ./place { Place, Places }
 import ./state { PeriodKind, State }
 import ./timetable
 
@@ -43,8 +43,10 @@ pub fn avoids_canceled_time(before: Diary, after: Diary) -> Bool {
   })
 }
 
+// Anyone's change may make or end another family's offer.
 pub fn only_own_places(before: Places, after: Places, family_id: Text?) -> Bool {
   after.all_changes(before, (_, was, changed) => {
+    if was is some(saved) and changed == Place { ..saved, offer: changed?.offer } { return true }
     (was is none or was?.family_id == family_id)
       and (changed is none or changed?.family_id == family_id)
   })

@@ -19,7 +19,7 @@ import ./parents { invited }
 import ./pupils { WeeklyTime }
 import ./state { Weekday }
 import ./studio { Dates, Notice }
-import ./waiting { asking, Request }
+import ./waiting { asking, ListedOffer, Request }
 
 pub data Parent { client: TestClient, family_id: Text, pupil_id: Text }
 pub data Cast { teacher: TestClient, ann: Parent, bo: Parent, cy: Parent }
@@ -116,3 +116,16 @@ pub fn Parent.ask_for(self, wanted: Request) {
 pub fn Parent.leave(self) { @client.send(Server.waiting.leave(@pupil_id)) }
 
 pub fn Cast.in_line(self) -> List<Text> { @teacher.send(Server.waiting.list()).map(it => copy it.pupil) }
+
+pub fn Parent.offer(self) -> ListedOffer? { @client.send(Server.waiting.of_family(@family_id)).offer }
+
+// As in "Ada 17 4:00 PM to 4:30 PM", or "" if the family has no offer.
+pub fn Parent.offered(self) -> Text {
+  ListedOffer { pupil, offer, .. } = @offer() else return ""
+  "{pupil} {offer.date.day} {offer.span.in_words()}"
+}
+
+pub fn Parent.openings(self, day: Int) -> List<Span> {
+  all = @client.send(Server.makeups.offered(@family_id))
+  all.filter(opening => opening.date == march(day)).map(opening => opening.span)
+}

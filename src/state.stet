@@ -8,6 +8,7 @@ import server/store
 import ../share/times { Span }
 import ./diary { Diary }
 import ./notice { Settings }
+import ./offering
 import ./place { Places }
 import ./roles { Role }
 import ./rules
@@ -104,6 +105,10 @@ pub State is saved_state.Stored {
   keeps_members = true
   keeps_jobs = true
   staff_role = Role.teacher.rank()  // An export that takes `Staff` is for the teacher alone.
+
+  fn add_to_change(_before: State, edit after: State, edit tx: saved_state.Tx) {
+    offering.settle(edit after, edit tx)
+  }
 
   // This runs after every change, whatever made it. If a rule is broken, nothing is saved.
   fn rules(before: State, after: State, edit tx: saved_state.Tx) {

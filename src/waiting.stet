@@ -4,7 +4,7 @@ import time { Date, TimeOfDay }
 import server/backend { Now, Staff, User }
 import ../share/times { Length, minutes_a_day, Span }
 import ./access
-import ./place { Place, Wish }
+import ./place { Offer, Place, Wish }
 import ./state { Name, State, Weekday }
 
 pub type ClockTime = TimeOfDay
@@ -21,8 +21,12 @@ pub data Request {
 // `request` is none unless they're waiting.
 pub data ListedPupil { key id: Text, name: Name, usual_minutes: Length, request: Request? }
 
+pub data ShownOffer { id: Text, pupil_id: Text, date: Date, span: Span }
+
+pub data ListedOffer { offer: ShownOffer, pupil: Text, deadline: Moment, is_short_notice: Bool }
+
 // This says nothing of who else is waiting, or of how many.
-pub data FamilyWaiting { pupils: List<ListedPupil> }
+pub data FamilyWaiting { pupils: List<ListedPupil>, offer: ListedOffer? }
 
 pub data ListedPlace {
   key pupil_id: Text,
@@ -32,17 +36,30 @@ pub data ListedPlace {
   family: Text,
   balance: Int,
   request: Request,
+  offer: ListedOffer?,
 }
 
 export query of_family(user: User, db: State, now: Now, family_id: Text) -> FamilyWaiting {
   family = access.family(db, user, family_id)
+  pupils = family.pupils(db)
   FamilyWaiting {
-    pupils: family.pupils(db).map(pupil => ListedPupil {
+    offer: pupils.filter_map(pupil => listed_offer(db, pupil.id, pupil.name, now)).first(),
+    pupils: pupils.map(pupil => ListedPupil {
       id: pupil.id,
       name: pupil.name,
       usual_minutes: usual_minutes(db, pupil.id, db.settings().today(now)),
       request: db.places.get(pupil.id).map(it => shown(it.wish)),
     }),
+  }
+}
+
+fn listed_offer(db: State, pupil_id: Str, pupil: Str, now: Moment) -> ListedOffer? {
+  Offer { id, date, span, deadline, .. } = try db.places.get(pupil_id)?.standing_offer(now)
+  ListedOffer {
+    offer: ShownOffer { id, pupil_id, date, span },
+    pupil,
+    deadline,
+    is_short_notice: db.settings().is_short_notice(date, span.start, now),
   }
 }
 
@@ -53,18 +70,20 @@ fn usual_minutes(db: State, pupil_id: Str, today: Date) -> Length {
   usual?.span.minutes() else 30
 }
 
-export query list(teacher: Staff, db: State) -> List<ListedPlace> {
+export query list(teacher: Staff, db: State, now: Now) -> List<ListedPlace> {
   var listed = List<ListedPlace>()
   for (pupil_id, saved) in place.in_order(db.places) {
     family = access.any_family(db, teacher, saved.family_id)
+    pupil = family.pupil_name(db, pupil_id)
     listed.push(ListedPlace {
       pupil_id,
       position: listed.size + 1,
-      pupil: family.pupil_name(db, pupil_id),
+      pupil,
       family_id: family.id,
       family: family.name,
       balance: db.diary.balance(family.id).minutes(),
       request: shown(saved.wish),
+      offer: listed_offer(db, pupil_id, pupil, now),
     })
   }
 

@@ -1,0 +1,113 @@
+// Keeps the waiting list's offers in step with everything else. No route has to ask for that, since
+// `settle` runs at the end of every change.
+import time { Date }
+import server/backend { Tx }
+import ../share/times { Span }
+import ./lesson { Lesson }
+import ./makeups
+import ./notice { Settings }
+import ./place { Offer, Place }
+import ./state { State }
+
+const least_warning = 3h
+const longest_hold = 12h
+const last_call = 1h  // before the start
+
+// `openings` are those that any family has left, that aren't held, and that are far enough off.
+data OpenDay { date: Date, vacancies: List<Lesson>, openings: List<Span> }
+
+pub fn settle(edit db: State, edit tx: Tx) {
+  review_offers(edit db, tx.now)
+  make_offers(edit db, edit tx)
+}
+
+fn review_offers(edit db: State, now: Moment) {
+  for (pupil_id, saved) in db.places.all().to_list() {
+    offer = saved.offer else continue
+    kept = still_good(db, saved, offer, now)
+    if kept != offer { db.places.put(pupil_id, Place { ..saved, offer: kept }) }
+  }
+}
+
+// The deadline is worked out afresh, since a new time zone moves the start.
+fn still_good(db: State, saved: Place, offer: Offer, now: Moment) -> Offer? {
+  Offer { date, span, made_at, .. } = offer
+  deadline = deadline_for(db.settings(), date, span, made_at)
+  if now >= deadline or not saved.wish.is_met_by(date, span) { return none }
+  if not makeups.can_book(db, saved.family_id, date, span, now) { return none }
+  Offer { ..offer, deadline }
+}
+
+fn deadline_for(settings: Settings, date: Date, span: Span, made_at: Moment) -> Moment {
+  min(made_at + longest_hold, settings.moment_at(date, span.start) - last_call)
+}
+
+fn make_offers(edit db: State, edit tx: Tx) {
+  in_line = place.in_order(db.places).filter(row => is_ready(db, row.1))
+  if in_line.is_empty() { return }
+  var days = open_days(db, tx.now)
+  for (pupil_id, saved) in in_line {
+    if not is_ready(db, saved) { continue }  // A brother or sister has just had an offer.
+    (date, span) = first_fit(db, days, saved, tx.now) else continue
+    deadline = deadline_for(db.settings(), date, span, tx.now)
+    offer = Offer { id: tx.new_id(), date, span, made_at: tx.now, deadline }
+    db.places.put(pupil_id, Place { ..saved, offer })
+    for edit day in days {
+      if day.date == date { day = open_day(db, date, tx.now) }
+    }
+  }
+}
+
+fn is_ready(db: State, waiting: Place) -> Bool {
+  db.places.count_by(it => it.family, waiting.family_id) == 0
+    and db.diary.balance(waiting.family_id).minutes() >= waiting.wish.minutes
+}
+
+// These are found once for the whole list, since it's too slow to find each family's own.
+fn open_days(db: State, now: Moment) -> List<OpenDay> {
+  makeups.dates_ahead(db, now).map(date => open_day(db, date, now))
+}
+
+fn open_day(db: State, date: Date, now: Moment) -> OpenDay {
+  OpenDay {
+    date,
+    vacancies: db.diary.day(date).filter(lesson => lesson.is_vacancy()),
+    openings: makeups.still_open(
+      db,
+      date,
+      "",
+      now + least_warning - 1ms,
+      held: place.held_from(db.places, "", date, now),
+    ),
+  }
+}
+
+// `days` only narrows the search, and `can_book` decides.
+fn first_fit(db: State, days: [OpenDay], waiting: Place, now: Moment) -> (Date, Span)? {
+  Place { family_id, wish, .. } = waiting
+  for day in days {
+    if not wish.is_for(day.date) { continue }
+    for opening in day.openings {
+      first = times.next_mark(max(opening.start, wish.hours.start))
+      for start in first..=min(opening.end, wish.hours.end) - wish.minutes by times.step {
+        span = Span { start, end: start + wish.minutes }
+        if is_left_by_others(day.vacancies, family_id, span)
+            and makeups.can_book(db, family_id, day.date, span, now) {
+          return (day.date, span)
+        }
+      }
+    }
+  }
+
+  none
+}
+
+fn is_left_by_others(vacancies: [Lesson], family_id: Str, span: Span) -> Bool {
+  var minute = span.start
+  while minute < span.end {
+    vacancy = vacancies.first_where(it => it.offers(minute, family_id)) else return false
+    minute = vacancy.span.end
+  }
+
+  true
+}
