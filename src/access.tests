@@ -3,6 +3,7 @@ import server/access_test { Customer }
 import server/request_search
 import server/scenarios { anonymous, TestClient }
 import server/two_worlds
+import ../share/times { Span }
 import ./account { signed_in }
 import ./lesson { between, march }
 import ./main { play }
@@ -31,9 +32,9 @@ test "each route keeps families apart" with scenarios {
   ])
 }
 
-// A seed takes about half a minute, so this keeps to four.
+// A seed takes over a minute, so this keeps to four.
 test "no generated request breaks a rule or panics" with scenarios {
-  set_time_limit(5m)
+  set_time_limit(10m)
   request_search.run(play_in_term, each(1, 2, 3, 4), set_up_family, except: [
     "POST /_calls/reset/set_password",  // This needs a code from a mail. See reset.tests.
     "POST /_calls/sample/load",         // These need an empty studio. See sample.tests.
@@ -94,14 +95,18 @@ fn run_into_ames(bo: Parent) {
 // Sends each request about the waiting list, aimed at this parent's pupil.
 fn speak_for(parent: Parent, outsider: TestClient) {
   (id, request) = (parent.pupil_id, asking(15, :wednesday))
+  parent.release(23)
   parent.join(15, :wednesday)
   replies = [
     outsider.post_call(Server.waiting.join(id, request)),
     outsider.post_call(Server.waiting.change(id, Edit.of(request, asking(30, :friday)))),
     outsider.post_call(Server.waiting.leave(id)),
+    outsider.post_call(Server.waiting.accept(parent.seen_offer())),
+    outsider.post_call(Server.waiting.decline(parent.seen_offer())),
   ]
   expect replies.all(reply => reply.status() is 401 | 404)
   parent.leave()
+  parent.reclaim(23)
 }
 
 // Sends the teacher's requests for which the test can't make up arguments, aimed at this family.
@@ -162,6 +167,11 @@ fn set_up_family(name: Str) -> Customer {
     weekly_time(weekday, between(1600, 1700)),
   )
   neighbor.release(day)
+  leave_fridays_open(
+    teacher,
+    neighbor,
+    if day == 9 { between(2100, 2130) } else { between(2130, 2200) },
+  )
   try_a_family_that_leaves(teacher, weekday, day)
   parent.release(day)
   parent.release(day + 7)
@@ -189,13 +199,24 @@ fn set_up_family(name: Str) -> Customer {
   }
 }
 
+// Both families wait for these, so that what's held isn't in the way of their other requests.
+fn leave_fridays_open(teacher: TestClient, neighbor: Parent, span: Span) {
+  teacher.send(Server.pupils.add_weekly(neighbor.pupil_id, weekly_time(:friday, span)))
+  for day in [12, 19] { neighbor.release(day) }
+}
+
 // `older` and `younger` are one parent, acting for each of two pupils.
 fn try_the_waiting_list(older: Parent, younger: Parent) {
+  fridays = Request { ..asking(15, :friday, between(2100, 2200)), weekdays: [:monday, :friday] }
+  older.client.send(Server.waiting.join(older.pupil_id, fridays))
+  older.decline()
+  older.accept()
   older.join(30, :monday)
   older.leave()
-  younger.join(30, :monday)
-  younger.ask_for(Request { ..asking(15, :monday), weekdays: [:monday, :friday] })
+  younger.client.send(Server.waiting.join(younger.pupil_id, fridays))
   younger.ask_for(asking(30, :monday))
+  younger.ask_for(fridays)
+  expect younger.offer() is not none
 }
 
 // Sends each of the teacher's requests whose arguments the tests can't make up.

@@ -2,12 +2,13 @@
 // `settle` runs at the end of every change.
 import time { Date }
 import server/backend { Tx }
+import server/jobs
 import ../share/times { Span }
 import ./lesson { Lesson }
 import ./makeups
 import ./notice { Settings }
 import ./place { Offer, Place }
-import ./state { State }
+import ./state { database, State }
 
 const least_warning = 3h
 const longest_hold = 12h
@@ -17,8 +18,31 @@ const last_call = 1h  // before the start
 data OpenDay { date: Date, vacancies: List<Lesson>, openings: List<Span> }
 
 pub fn settle(edit db: State, edit tx: Tx) {
+  lapse_overdue(edit db, edit tx)
   review_offers(edit db, tx.now)
   make_offers(edit db, edit tx)
+}
+
+// Makes a change at each deadline, until the server stops.
+pub fn watch_deadlines() {
+  jobs.when_due(
+    database,
+    db => db.places.times(it => it.deadline),
+    (db, tx, _) => lapse_overdue(edit db, edit tx),
+  )
+}
+
+// They all go before any new offer is made, so that after an outage the first in line has the pick.
+fn lapse_overdue(edit db: State, edit tx: Tx) {
+  for (pupil_id, saved) in db.places.all().to_list() {
+    offer = saved.offer else continue
+    if tx.now < offer.deadline { continue }
+    if saved.has_lapsed {
+      db.places.remove(pupil_id)
+    } else {
+      db.places.put(pupil_id, Place { ..saved.passing_up(offer), has_lapsed: true })
+    }
+  }
 }
 
 fn review_offers(edit db: State, now: Moment) {
@@ -84,9 +108,9 @@ fn open_day(db: State, date: Date, now: Moment) -> OpenDay {
 
 // `days` only narrows the search, and `can_book` decides.
 fn first_fit(db: State, days: [OpenDay], waiting: Place, now: Moment) -> (Date, Span)? {
-  Place { family_id, wish, .. } = waiting
+  Place { family_id, wish, passed_up, .. } = waiting
   for day in days {
-    if not wish.is_for(day.date) { continue }
+    if not wish.is_for(day.date) or passed_up.has(day.date) { continue }
     for opening in day.openings {
       first = times.next_mark(max(opening.start, wish.hours.start))
       for start in first..=min(opening.end, wish.hours.end) - wish.minutes by times.step {

@@ -31,7 +31,6 @@ pub fn on_day(day: [Lesson], family_id: Str, held: [Span] = []) -> List<Span> {
     every minute in span.start..span.end { is_open(day, family_id, held, minute) }
   }
 
-  if not day.any(lesson => lesson.is_vacancy()) { return [] }
   open_stretches(day, family_id, held).filter(span => span.minutes() >= shortest_lesson)
 }
 
@@ -58,9 +57,13 @@ fn open_stretches(day: [Lesson], family_id: Str, held: [Span]) -> List<Span> {
   // They're in order, and no two touch, so none could be joined any further.
   claim every i in 1..result.size { result[i - 1].end < result[i].start }
 
-  var stretches = List<Span>(), start = 0
-  for now in 0..=minutes_a_day {
-    invariant 0 <= start <= now and (now <= minutes_a_day or start == now)
+  // Each change may ask this of every day, so it skips the hours before and after the vacancies.
+  vacancies = day.filter(lesson => lesson.is_vacancy())
+  first = vacancies.map(lesson => lesson.span.start).min() else return []
+  last = vacancies.map(lesson => lesson.span.end).max() else return []
+  var stretches = List<Span>(), start: Int = first
+  for now in first..=last {
+    invariant first <= start <= now and (now <= last or start == now)
     invariant every span in stretches { span.end < start }
     invariant every minute in 0..min(start, minutes_a_day) {
       if is_open(day, family_id, held, minute) {
@@ -68,7 +71,7 @@ fn open_stretches(day: [Lesson], family_id: Str, held: [Span]) -> List<Span> {
       }
     }
 
-    if now < minutes_a_day and is_open(day, family_id, held, now) { continue }
+    if now < last and is_open(day, family_id, held, now) { continue }
     if start < now { stretches.push(Span { start, end: now }) }
     start = now + 1
   }

@@ -21,6 +21,13 @@ pub data Place {
   turn: Int,  // The lowest is served first.
   wish: Wish,
   offer: Offer? = none,
+  passed_up: List<Date> = [],  // by a "No thanks" or a lapse
+  has_lapsed: Bool = false,
+}
+
+// The place as it is once its offer has been turned down.
+pub fn Place.passing_up(self, offer: Offer) -> Place {
+  Place { ..self, offer: none, passed_up: @passed_up + [offer.date] }
 }
 
 // An offer is still saved for a moment after its deadline, or longer if the server is down.
@@ -31,13 +38,14 @@ pub fn Place.standing_offer(self, now: Moment) -> Offer? {
 // By the pupil's id, so that nobody has two.
 pub type Places = store.Table<Text, Place, store.InMemory, OfferIndexes>
 
-pub data OfferIndexes { date: store.Index<Date>, family: store.Index<Text> }
+pub data OfferIndexes { date: store.Index<Date>, family: store.Index<Text>, deadline: store.Due }
 
 pub OfferIndexes is store.Indexes<Text, Place> {
   fn add_keys(edit self, _pupil_id: Text, place: Place) {
     offer = place.offer else return
     @date.add(offer.date)
     @family.add(place.family_id)
+    @deadline.add(offer.deadline)
   }
 }
 

@@ -11,6 +11,7 @@ import ./lesson_mail
 import ./lessons
 import ./makeups
 import ./minutes
+import ./offering
 import ./parents
 import ./pupils
 import ./reset
@@ -46,6 +47,7 @@ pub fn add(edit router: backend.Router) {
   backend.add_sign_out(edit router, database)
   router.background(() => account_mail.send_links(database))
   router.background(() => lesson_mail.send_queued())
+  router.background(() => offering.watch_deadlines())
 }
 
 // Says who sent each request.

@@ -43,13 +43,24 @@ pub fn avoids_canceled_time(before: Diary, after: Diary) -> Bool {
   })
 }
 
-// Anyone's change may make or end another family's offer.
-pub fn only_own_places(before: Places, after: Places, family_id: Text?) -> Bool {
+// Anyone's change may make or end another family's offer, or find that it has lapsed.
+pub fn only_own_places(before: Places, after: Places, family_id: Text?, now: Moment) -> Bool {
   after.all_changes(before, (_, was, changed) => {
-    if was is some(saved) and changed == Place { ..saved, offer: changed?.offer } { return true }
+    if was is some(saved) and follows_by_itself(saved, changed, now) { return true }
     (was is none or was?.family_id == family_id)
       and (changed is none or changed?.family_id == family_id)
   })
+}
+
+fn follows_by_itself(saved: Place, changed: Place?, now: Moment) -> Bool {
+  var due = Place { ..saved, offer: changed?.offer }
+  if saved.offer is some(offer) and now >= offer.deadline {
+    if saved.has_lapsed { return changed is none }
+    due.has_lapsed = true
+    due.passed_up.push(offer.date)
+  }
+
+  changed == due
 }
 
 // ## What nobody may do

@@ -19,7 +19,7 @@ import ./parents { invited }
 import ./pupils { WeeklyTime }
 import ./state { Weekday }
 import ./studio { Dates, Notice }
-import ./waiting { asking, ListedOffer, Request }
+import ./waiting { asking, ListedOffer, Request, ShownOffer }
 
 pub data Parent { client: TestClient, family_id: Text, pupil_id: Text }
 pub data Cast { teacher: TestClient, ann: Parent, bo: Parent, cy: Parent }
@@ -129,3 +129,11 @@ pub fn Parent.openings(self, day: Int) -> List<Span> {
   all = @client.send(Server.makeups.offered(@family_id))
   all.filter(opening => opening.date == march(day)).map(opening => opening.span)
 }
+
+pub fn Parent.seen_offer(self) -> Seen<ShownOffer> {
+  Seen.of((@offer() else panic("they have no offer")).offer)
+}
+
+pub fn Parent.accept(self) { @client.send(Server.waiting.accept(@seen_offer())) }
+
+pub fn Parent.decline(self) { @client.send(Server.waiting.decline(@seen_offer())) }

@@ -170,7 +170,7 @@ pub State is saved_state.Stored {
 
     tx.guard_rule(
       "a parent only speaks for their own family on the waiting list",
-      is_teacher or rules.only_own_places(before.places, places, own_family),
+      is_teacher or rules.only_own_places(before.places, places, own_family, tx.now),
     )
 
     tx.guard_rule("nobody is to come on a day off", rules.keeps_days_off(before, after, tx.now))

@@ -196,6 +196,9 @@ test "a parent only speaks for their own family on the waiting list" {
   expect broken_rule("ann", db => db.places.put("ben", shorter)) == rule
   expect broken_rule("ann", db => db.places.put("ben", Place { ..ben, turn: 2 })) == rule
   expect broken_rule("ann", db => db.places.put("ben", waiting("ames"))) == rule
+  expect broken_rule("ann", db => db.places.put("ben", Place { ..ben, has_lapsed: true })) == rule
+  expect broken_rule("ann", db => db.places.put("ben", Place { ..ben, passed_up: [march(9)] }))
+    == rule
   expect broken_rule("ann", db => db.places.put("bea", ben)) == rule
   expect broken_rule("ann", db => db.places.remove("ben")) == rule
 }

@@ -1,9 +1,10 @@
-// Joining the waiting list, and what a family and the teacher see of it.
-import calls { Edit }
+// Joining the waiting list and answering its offers, and what a family and the teacher see of it.
+import calls { Edit, Seen }
 import time { Date, TimeOfDay }
-import server/backend { Now, Staff, User }
+import server/backend { Now, Staff, Tx, User }
 import ../share/times { Length, minutes_a_day, Span }
 import ./access
+import ./makeups
 import ./place { Offer, Place, Wish }
 import ./state { Name, State, Weekday }
 
@@ -21,6 +22,7 @@ pub data Request {
 // `request` is none unless they're waiting.
 pub data ListedPupil { key id: Text, name: Name, usual_minutes: Length, request: Request? }
 
+// The page passes this back with an answer, which is refused unless this very offer still stands.
 pub data ShownOffer { id: Text, pupil_id: Text, date: Date, span: Span }
 
 pub data ListedOffer { offer: ShownOffer, pupil: Text, deadline: Moment, is_short_notice: Bool }
@@ -54,13 +56,17 @@ export query of_family(user: User, db: State, now: Now, family_id: Text) -> Fami
 }
 
 fn listed_offer(db: State, pupil_id: Str, pupil: Str, now: Moment) -> ListedOffer? {
-  Offer { id, date, span, deadline, .. } = try db.places.get(pupil_id)?.standing_offer(now)
+  offer = try db.places.get(pupil_id)?.standing_offer(now)
   ListedOffer {
-    offer: ShownOffer { id, pupil_id, date, span },
+    offer: shown_offer(pupil_id, offer),
     pupil,
-    deadline,
-    is_short_notice: db.settings().is_short_notice(date, span.start, now),
+    deadline: offer.deadline,
+    is_short_notice: db.settings().is_short_notice(offer.date, offer.span.start, now),
   }
+}
+
+fn shown_offer(pupil_id: Str, offer: Offer) -> ShownOffer {
+  ShownOffer { id: offer.id, pupil_id, date: offer.date, span: offer.span }
 }
 
 // The length of the weekly lesson that they have now, or else of their next, or an earlier one.
@@ -115,6 +121,28 @@ export mutation change(
 export mutation leave(user: User, edit db: State, pupil_id: Text) {
   _ = own_place(db, user, pupil_id)
   db.places.remove(pupil_id)
+}
+
+export mutation accept(user: User, edit db: State, edit tx: Tx, seen: Seen<ShownOffer>) {
+  (_, offer) = still_standing(db, user, seen.value, tx.now)
+  (start, minutes) = (times.on_the_clock(offer.span.start), offer.span.minutes())
+  makeups.book(user, edit db, edit tx, seen.value.pupil_id, offer.date, start, minutes)
+}
+
+export mutation decline(user: User, edit db: State, edit tx: Tx, seen: Seen<ShownOffer>) {
+  (saved, offer) = still_standing(db, user, seen.value, tx.now)
+  db.places.put(seen.value.pupil_id, saved.passing_up(offer))
+}
+
+fn still_standing(db: State, user: User, seen: ShownOffer, now: Moment) -> (Place, Offer) {
+  _ = access.family_id_of_pupil(db, user, seen.pupil_id)
+  if db.places.get(seen.pupil_id) is some(saved)
+      and saved.standing_offer(now) is some(offer)
+      and shown_offer(seen.pupil_id, offer) == seen {
+    return (saved, offer)
+  }
+
+  fail calls.invalid("That offer has ended.")
 }
 
 fn own_place(db: State, user: User, pupil_id: Str) -> Place {
