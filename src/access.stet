@@ -45,6 +45,19 @@ pub fn any_family(db: State, teacher: Staff, id: Str) -> Family {
   family(db, User.of_staff(teacher), id)
 }
 
+// For an email to this parent, which is written with nobody signed in.
+pub fn family_to_write_to(db: State, parent_id: Str) -> Family? {
+  claim if result is some(own) {
+    db.parents.row(parent_id)?.owner == own.id and own.reader.owner == own.id
+  }
+
+  id = try db.parents.get(parent_id)?.owner
+  stored = try db.families.get(id)
+  reader = private_rows.read_as(id)
+  name = copy (try stored.read(reader)).name
+  Family { id, name, reader }
+}
+
 pub fn own_lesson(db: State, user: User, id: Str) -> Lesson {
   missing = calls.not_found("That lesson is no longer on the calendar.")
   saved = db.diary.lessons.get(id) else fail missing

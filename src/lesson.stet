@@ -69,6 +69,6 @@ pub fn Lesson.offers(self, minute: Int, family_id: Str) -> Bool {
 }
 
 // For messages, as in "Tue, Mar 9 at 3:00 PM".
-pub fn Lesson.when(self) -> Text {
-  "{zone.format("%a, %b %-d", @date.start_of_day())} at {times.in_words(@span.start)}"
-}
+pub fn Lesson.when(self) -> Text { "{day_in_words(@date)} at {times.in_words(@span.start)}" }
+
+pub fn day_in_words(date: Date) -> Text { zone.format("%a, %b %-d", date.start_of_day()) }

@@ -1,13 +1,11 @@
 // Tells a family's parents when the teacher cancels a lesson, undoes that or gives a makeup back,
 // so that nobody comes to a locked door.
-import error
 import json { Json }
-import smtp
 import server/backend { Tx }
 import server/jobs
-import server/mail
 import ./lesson { Lesson }
 import ./mail_settings
+import ./parent_mail
 import ./state { database, State }
 
 data Letter { parent_id: Text, lesson_id: Text }
@@ -34,20 +32,9 @@ pub fn send_queued() {
 
 // This looks at the lesson on each try, so a mail that's held up never has stale news.
 fn send(letter: Letter) {
-  parent = database.members().get(letter.parent_id) else return
   lesson = database.state().diary.lessons.get(letter.lesson_id) else return
-  address =
-    smtp.Address.parse_international(parent.name) else fail jobs.give_up(error.other("bad address"))
   (subject, news) = wording(lesson) else return
-  mailer = mail_settings.mailer()
-  message = smtp.Mail {
-    sender: smtp.Mailbox { name: "", address: mailer.sender },
-    to: [smtp.Mailbox { name: "", address }],
-    subject,
-    text: "{subject}. {news}\n\n{mail_settings.site_url()}\n",
-  }
-
-  jobs.require_sent(mail.try_send_smtp(mailer.relay, "", message))
+  parent_mail.send(letter.parent_id, subject, "{subject}. {news}\n\n{mail_settings.site_url()}\n")
 }
 
 fn wording(lesson: Lesson) -> (Text, Text)? {

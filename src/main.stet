@@ -18,10 +18,12 @@ import ./routes
 import ./sample
 import ./state { database }
 import ./timetable
+import ./waiting_mail
 
 // A saved name can only be read through access.family, which lets in the teacher and that family's
-// own parents. This doesn't cover a copy of a name.
-claim never uses private_rows.read_as except [access.family]
+// own parents, or to write one of those parents an email. This doesn't cover a copy of a name.
+claim never uses private_rows.read_as except [access.family, access.family_to_write_to]
+claim never uses access.family_to_write_to except [waiting_mail.send_queued]
 
 // Only timetable.update tells a family that its lesson has landed on a canceled day. The sample has
 // no such days.

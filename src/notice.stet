@@ -15,6 +15,9 @@ fn Settings.zone(self) -> Zone {
 
 pub fn Settings.today(self, now: Moment) -> Date { @zone().to_local(now).date }
 
+// For messages, as in "Mon, Mar 1 at 9:00 PM".
+pub fn Settings.in_words(self, at: Moment) -> Text { @zone().format("%a, %b %-d at %-I:%M %p", at) }
+
 // When the clocks change, a time that they repeat is taken the first time, and one that they skip
 // comes as they jump. So an earlier time on the clock is never a later instant.
 pub fn Settings.moment_at(self, date: Date, minute: Minute) -> Moment {

@@ -9,6 +9,7 @@ import ./makeups
 import ./notice { Settings }
 import ./place { Offer, Place }
 import ./state { database, State }
+import ./waiting_mail
 
 const least_warning = 3h
 const longest_hold = 12h
@@ -39,6 +40,7 @@ fn lapse_overdue(edit db: State, edit tx: Tx) {
     if tx.now < offer.deadline { continue }
     if saved.has_lapsed {
       db.places.remove(pupil_id)
+      waiting_mail.tell_family(db, edit tx, saved.family_id, pupil_id, :taken_off)
     } else {
       db.places.put(pupil_id, Place { ..saved.passing_up(offer), has_lapsed: true })
     }
@@ -76,6 +78,7 @@ fn make_offers(edit db: State, edit tx: Tx) {
     deadline = deadline_for(db.settings(), date, span, tx.now)
     offer = Offer { id: tx.new_id(), date, span, made_at: tx.now, deadline }
     db.places.put(pupil_id, Place { ..saved, offer })
+    waiting_mail.tell_family(db, edit tx, saved.family_id, pupil_id, :offer(offer.id))
     for edit day in days {
       if day.date == date { day = open_day(db, date, tx.now) }
     }

@@ -19,6 +19,7 @@ import ./sample
 import ./state { database }
 import ./studio
 import ./waiting
+import ./waiting_mail
 import ./week
 
 pub fn config() -> http.Config {
@@ -47,6 +48,7 @@ pub fn add(edit router: backend.Router) {
   backend.add_sign_out(edit router, database)
   router.background(() => account_mail.send_links(database))
   router.background(() => lesson_mail.send_queued())
+  router.background(() => waiting_mail.send_queued())
   router.background(() => offering.watch_deadlines())
 }
 
