@@ -22,6 +22,7 @@
 .is-makeup { --tint: light-dark(#8c2439, #a63850); --ink: #fff }
 .is-open, .is-released { --tint: light-dark(#e0f2e7, #16332a); --ink: light-dark(#17603f, #93dcb8) }
 .is-late { --tint: light-dark(#fcefcf, #3d3012); --ink: light-dark(#75500a, #f0cd80) }
+.is-held { --tint: light-dark(#e4ecfa, #1c2a44); --ink: light-dark(#254a8a, #a9c4f5) }
 .is-canceled { --tint: var(--muted); --ink: var(--muted-foreground) }
 .badge[class*="is-"] { background: var(--tint); color: var(--ink) }
 
@@ -53,6 +54,12 @@
 .placement > div { border: 1px dashed var(--ink); border-radius: var(--radius); background: var(--tint) }
 .placement .is-makeup { display: grid; place-items: center; height: 3rem; overflow: hidden; border-radius: inherit; background: var(--tint); color: var(--ink); font-size: 0.8rem; line-height: 1.2; text-align: center }
 .placement figcaption { display: flex; justify-content: space-between; margin-top: 0.25rem; color: var(--muted-foreground); font-size: 0.8rem }
+
+/* The waiting list */
+.offer { --gap: 0.5rem; margin-bottom: 1rem; border-color: var(--ink); background: var(--tint) }
+.offer h2 { color: var(--ink) }
+.weekdays { display: grid; grid-template-columns: repeat(auto-fill, minmax(7rem, 1fr)); gap: 0.5rem }
+.weekdays .field-error { grid-column: 1 / -1 }
 
 /* The teacher's way round one family's screens */
 .family-bar { margin-bottom: 0.75rem; justify-content: space-between; padding: 0.5rem 0.5rem 0.5rem 1rem; border-radius: var(--radius); background: var(--muted) }

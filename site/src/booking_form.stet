@@ -3,7 +3,7 @@ import widgets/toasts
 import ../../share/times { longest_lesson, shortest_lesson, Span, step }
 import ../../src/family { Summary }
 import ../../src/makeups { Opening }
-import ./parts { FormButtons, TitledDialog }
+import ./parts { FormButtons, ShortNoticeWarning, TitledDialog }
 import ./wording
 
 pub view BookingForm(opening: Opening, summary: Summary, on.close) {
@@ -52,12 +52,8 @@ pub view BookingForm(opening: Opening, summary: Summary, on.close) {
         </label>
       </div>
       <Placement room={@room} span={@span}/>
-      <p role="status">{cost(@span.minutes(), summary.balance)}</p>
-      if opening.is_short_notice {
-        <p class="alert warning">
-          "This is at short notice. If you book it and then can't come, the minutes may be lost."
-        </p>
-      }
+      <p role="status">{wording.cost(@span.minutes(), summary.balance)}</p>
+      if opening.is_short_notice { <ShortNoticeWarning/> }
       <FormButtons submit="Book the makeup" on.cancel={on.close()}/>
     </form>
   </TitledDialog>
@@ -83,12 +79,4 @@ view Placement(room: Span, span: Span) {
 
 fn steps(first: Int, last: Int) -> List<Int> {
   List.filled_by((last - first) / step + 1, i => first + i * step)
-}
-
-fn cost(minutes: Int, balance: Int) -> Text {
-  if minutes > balance {
-    return "This takes {minutes} minutes, and you now have {balance}."
-  }
-
-  "This spends {minutes} of your {balance} minutes, and leaves {balance - minutes}."
 }

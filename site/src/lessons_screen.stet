@@ -8,7 +8,9 @@ import widgets/toasts
 import ../../src/family { Summary }
 import ../../src/lessons { ListedLesson }
 import ../../src/makeups
+import ../../src/waiting
 import ./family_layout { FamilyLayout }
+import ./offer_card { OfferCard }
 import ./parts { DateTile, LessonBadge }
 import ./wording
 
@@ -16,6 +18,7 @@ view LessonsScreen(id: Text) at "/families/{id}" in FamilyLayout {
   live summary = await Server.family.summary(id)
   live upcoming = await Server.lessons.upcoming(id)
   live openings = await Server.makeups.offered(id)
+  live in_line = await Server.waiting.of_family(id)
 
   <title>"Lessons"</title>
   <header>
@@ -24,6 +27,7 @@ view LessonsScreen(id: Text) at "/families/{id}" in FamilyLayout {
       <p>{wording.notice(@summary.notice_hours)}</p>
     </hgroup>
   </header>
+  if @in_line.offer is some(listed) { <OfferCard listed={listed} summary={@summary}/> }
   <div class="with-aside">
     <BalanceCard summary={@summary} opening_count={@openings.size}/>
     <div class="stack">

@@ -3,13 +3,17 @@ import icons { Icon }
 import ../../share/times { shortest_lesson }
 import ../../src/family
 import ../../src/makeups { Opening }
+import ../../src/waiting
 import ./booking_form { BookingForm }
 import ./family_layout { FamilyLayout }
+import ./offer_card { OfferCard }
+import ./waiting_section { WaitingSection }
 import ./wording
 
 view OpeningsScreen(id: Text) at "/families/{id}/openings" in FamilyLayout {
   live summary = await Server.family.summary(id)
   live openings = await Server.makeups.offered(id)
+  live in_line = await Server.waiting.of_family(id)
   live can_book = @summary.balance >= shortest_lesson and not @summary.pupils.is_empty()
 
   // This is a copy, so that another family's booking can't move the time that's being chosen.
@@ -26,6 +30,7 @@ view OpeningsScreen(id: Text) at "/families/{id}/openings" in FamilyLayout {
       </p>
     </hgroup>
   </header>
+  if @in_line.offer is some(listed) { <OfferCard listed={listed} summary={@summary}/> }
   if @openings.is_empty() {
     <p class="empty">
       "There are no openings just now. One appears here as soon as another family releases a lesson."
@@ -55,6 +60,7 @@ view OpeningsScreen(id: Text) at "/families/{id}/openings" in FamilyLayout {
       </li>
     }
   </ul>
+  if not @in_line.pupils.is_empty() { <WaitingSection pupils={@in_line.pupils}/> }
   if @chosen is some(opening) {
     <BookingForm opening={opening} summary={@summary} on.close={@chosen = none}/>
   }

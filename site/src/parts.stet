@@ -31,6 +31,12 @@ pub view LessonBadge(lesson: ShownLesson) {
   }
 }
 
+pub view ShortNoticeWarning() {
+  <p class="alert warning">
+    "This is at short notice. If you book it and then can't come, the minutes may be lost."
+  </p>
+}
+
 pub view TitledDialog(title: Str, on.close, children: view()) {
   <dialog.Dialog aria-label={title} on.close={on.close()}>
     <div class="stack">

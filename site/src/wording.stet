@@ -4,6 +4,7 @@ import time { Date }
 import ../../share/times { Minute, Span }
 import ../../src/lessons { ListedLesson, ShownLesson }
 import ../../src/state { Weekday }
+import ../../src/waiting { Request }
 
 // As in "Tue, Mar 9".
 pub fn day(date: Date) -> Text {
@@ -48,6 +49,21 @@ pub fn credit(minutes: Int) -> Text {
   } else {
     "No minutes earned or spent."
   }
+}
+
+pub fn cost(minutes: Int, balance: Int) -> Text {
+  if minutes > balance {
+    return "This takes {minutes} minutes, and you now have {balance}."
+  }
+
+  "This spends {minutes} of your {balance} minutes, and leaves {balance - minutes}."
+}
+
+// As in "30 minutes on Tuesdays or Fridays, between 3:00 PM and 6:00 PM".
+pub fn request(asked: Request) -> Text {
+  weekdays = asked.weekdays.map(it => "{weekday(it)}s").join(" or ")
+  (start, finish) = (locale.time(asked.earliest_start), locale.time(asked.latest_finish))
+  "{asked.minutes} minutes on {weekdays}, between {start} and {finish}"
 }
 
 pub fn lesson_title(listed: ListedLesson) -> Text {
