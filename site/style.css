@@ -60,6 +60,7 @@
 .offer h2 { color: var(--ink) }
 .weekdays { display: grid; grid-template-columns: repeat(auto-fill, minmax(7rem, 1fr)); gap: 0.5rem }
 .weekdays .field-error { grid-column: 1 / -1 }
+td.wraps { white-space: normal; text-wrap: balance }
 
 /* The teacher's way round one family's screens */
 .family-bar { margin-bottom: 0.75rem; justify-content: space-between; padding: 0.5rem 0.5rem 0.5rem 1rem; border-radius: var(--radius); background: var(--muted) }

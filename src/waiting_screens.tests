@@ -103,3 +103,52 @@ test "an offer is booked once, whatever the network does" {
     expect cy.balance() == 45 and tab.count(css(".offer")) == 0
   })
 }
+
+test "the teacher has the list in order, and her week shows who a time is held for" {
+  play(() => {
+    Cast { teacher, ann, .. } = ada_and_then_ben()
+    ann.ask_for(asking(30, :wednesday, between(1630, 1800)))
+    tab = teacher.open_tab("/week?date=2027-03-17")
+    expect tab.texts(css(".slot"))[2..]
+      == ["30 min open 4:00 – 4:30 PM", "Held for Ada 4:30 – 5:00 PM"]
+    expect tab.texts(css(".stats dd")) == ["75 min", "0 min", "30 min", "135 min"]
+
+    tab.click("Waiting")
+    expect tab.texts(css("tbody td")) == [
+      "Ada",
+      "Ames",
+      "1",
+      "30 minutes on Wednesdays, between 4:30 PM and 6:00 PM",
+      "30",
+      "Wed, Mar 17, 4:30 – 5:00 PM, until Mon, Mar 1 at 9:00 PM",
+      "Ben",
+      "Bell",
+      "2",
+      "45 minutes on Wednesdays, between 3:00 PM and 6:00 PM",
+      "45",
+      "",
+    ]
+    tab.click("Ada")
+    tab.click("Book it")
+    tab.visit("/week?date=2027-03-17")
+    expect tab.texts(css(".slot"))[3..] == ["Ada · makeup 4:30 – 5:00 PM"]
+  })
+}
+
+test "the teacher's list says when nobody is waiting, and a family sees only its own part" {
+  play(() => {
+    Cast { teacher, ann, bo, .. } = spring_term.with_releases()
+    expect teacher.open_tab("/waiting")
+      .is_visible("Nobody is waiting. A family joins on its Openings screen.")
+
+    bo.join(45, :friday)
+    alone = bo.client.send(Server.waiting.of_family(bo.family_id))
+    bo.leave()
+    ann.join(30, :wednesday)
+    bo.join(45, :friday)
+    expect bo.client.send(Server.waiting.of_family(bo.family_id)) == alone
+    expect bo.client.send(Server.waiting.of_family(ann.family_id)) fails e and e.kind is :not_found
+    expect bo.client.send(Server.waiting.list()) fails e and e.kind is :forbidden
+    for screen in ["", "/openings"] { expect not bo.open_tab(screen).screen().contains("Ada") }
+  })
+}

@@ -11,8 +11,17 @@ import ./state { PeriodKind, State }
 // `family` is none if it has left.
 pub data Appointment { listed: ListedLesson, family: Person? }
 
-// `time_off` is the name of a break that the day is in.
-pub data Day { date: Date, time_off: Text?, appointments: List<Appointment>, openings: List<Span> }
+// Time that's on offer to a pupil who's waiting.
+pub data Hold { span: Span, pupil: Text, family_id: Text }
+
+// `time_off` is the name of a break that the day is in. `openings` leaves out what's held.
+pub data Day {
+  date: Date,
+  time_off: Text?,
+  appointments: List<Appointment>,
+  openings: List<Span>,
+  holds: List<Hold>,
+}
 
 pub data Week { monday: Date, today: Date, time_zone: Text, term: Text?, days: List<Day> }
 
@@ -56,8 +65,24 @@ fn day(db: State, teacher: Staff, date: Date, now: Moment) -> Day {
       .filter(((_, lesson)) => not lesson.is_makeup_given_back())
       .map(((id, lesson)) => appointment(db, teacher, id, lesson, now))
       .sorted_by(it => it.listed.lesson.span.start),
-    openings: makeups.still_open(db, date, "", now),
+    openings: makeups.open_to(db, date, "", now),
+    holds: holds(db, teacher, date, now),
   }
+}
+
+fn holds(db: State, teacher: Staff, date: Date, now: Moment) -> List<Hold> {
+  var found = List<Hold>()
+  for (pupil_id, place) in db.places.all_with_key(it => it.date, date).to_list() {
+    offer = place.standing_offer(now) else continue
+    family = access.any_family(db, teacher, place.family_id)
+    found.push(Hold {
+      span: offer.span,
+      pupil: family.pupil_name(db, pupil_id),
+      family_id: family.id,
+    })
+  }
+
+  found
 }
 
 fn appointment(db: State, teacher: Staff, id: Str, lesson: Lesson, now: Moment) -> Appointment {

@@ -13,6 +13,7 @@ import ./people_screen
 import ./reset_screens
 import ./sign_in { SignInForm }
 import ./term_screen
+import ./waiting_screen
 import ./week_screen
 
 const config = site.Config {}

@@ -56,6 +56,9 @@ pub view Shell(children: view()) in Layout {
           <a href="/families" aria-current={if @path.first() == "families" { "page" }}>
             <Icon name={icons.users}/>"Families"
           </a>
+          <a href="/waiting" aria-current={if @path.first() == "waiting" { "page" }}>
+            <Icon name={icons.list_ordered}/>"Waiting"
+          </a>
           <a href="/term" aria-current={if @path.first() == "term" { "page" }}>
             <Icon name={icons.calendar_cog}/>"Term"
           </a>

@@ -18,9 +18,10 @@ pub view WaitingSection(pupils: [ListedPupil]) {
   </section>
 }
 
+type OpenForm = joining | changing
+
 view PupilRow(pupil: ListedPupil) {
-  var is_joining = false
-  var is_changing = false
+  var open_form: OpenForm? = none
 
   fn leave() {
     if await dialog.confirm(
@@ -39,11 +40,11 @@ view PupilRow(pupil: ListedPupil) {
       <small>{pupil.request.map(wording.request) else "Not waiting"}</small>
     </div>
     if pupil.request is none {
-      <button aria-label="Join the waiting list for {pupil.name}" on.click={@is_joining = true}>
+      <button aria-label="Join the waiting list for {pupil.name}" on.click={@open_form = :joining}>
         "Join"
       </button>
     } else {
-      <button aria-label="Change {pupil.name}'s request" on.click={@is_changing = true}>
+      <button aria-label="Change {pupil.name}'s request" on.click={@open_form = :changing}>
         "Change"
       </button>
       <button aria-label="Leave the waiting list for {pupil.name}" on.click={await leave()}>
@@ -51,9 +52,9 @@ view PupilRow(pupil: ListedPupil) {
       </button>
     }
   </li>
-  if @is_joining { <NewRequest pupil={pupil} on.close={@is_joining = false}/> }
-  if @is_changing and pupil.request is some(request) {
-    <RequestEditor pupil={pupil} request={request} on.close={@is_changing = false}/>
+  if @open_form == :joining { <NewRequest pupil={pupil} on.close={@open_form = none}/> }
+  if @open_form == :changing and pupil.request is some(request) {
+    <RequestEditor pupil={pupil} request={request} on.close={@open_form = none}/>
   }
 }
 

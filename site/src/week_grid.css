@@ -12,8 +12,8 @@
 .slot > * { display: flex; justify-content: space-between; align-items: baseline; gap: 0 0.4rem; width: 100%; height: 100%; min-height: 0; padding: 0.6rem 0.75rem; overflow: hidden; border-radius: 0.35rem; background: var(--tint); color: var(--ink); font-size: 0.9rem; line-height: 1.2; white-space: nowrap }
 .slot b { max-width: 100%; overflow: hidden; font-weight: 600; text-overflow: ellipsis }
 .slot small { color: inherit; font-size: 0.75rem }
-.slot > .is-open { border: 1px dashed }
-.slot > button:hover, .absences button:hover { filter: brightness(0.95) }
+.slot > :is(.is-open, .is-held) { border: 1px dashed; text-decoration: none }
+.slot > :is(button, a):hover, .absences button:hover { filter: brightness(0.95) }
 
 @media (min-width: 52rem) {
   .week { grid-template: auto auto auto / auto; grid-auto-columns: minmax(0, 1fr); grid-auto-flow: column; gap: 0.35rem 0 }

@@ -4,12 +4,13 @@ import locale
 import widgets/dialog
 import ../../share/times { Span }
 import ../../src/cancellations
-import ../../src/week { Appointment, Day, Week }
+import ../../src/week { Appointment, Day, Hold, Week }
 import ./lesson_dialog { LessonDialog }
 import ./wording
 
-// It's an opening if it has no appointment.
-data Block { span: Span, appointment: Appointment? }
+type Use = taught(Appointment) | held(Hold) | open
+
+data Block { span: Span, use: Use }
 
 pub view WeekGrid(shown: Week) {
   live appointments = shown.days.flat_map(day => day.appointments)
@@ -67,14 +68,17 @@ fn is_taught(appointment: Appointment) -> Bool {
 }
 
 fn has_more_to_come(day: Day) -> Bool {
-  day.appointments.any(it => it.listed.choice is not :nothing) or not day.openings.is_empty()
+  day.appointments.any(it => it.listed.choice is not :nothing)
+    or not day.openings.is_empty()
+    or not day.holds.is_empty()
 }
 
 fn blocks(day: Day) -> List<Block> {
   taught = day.appointments.filter(is_taught)
-    .map(it => Block { span: it.listed.lesson.span, appointment: it })
-  open = day.openings.map(span => Block { span, appointment: none })
-  (taught + open).sorted_by(block => block.span.start)
+    .map(it => Block { span: it.listed.lesson.span, use: :taught(it) })
+  held = day.holds.map(hold => Block { span: hold.span, use: :held(hold) })
+  open = day.openings.map(span => Block { span, use: :open })
+  (taught + held + open).sorted_by(block => block.span.start)
 }
 
 view DayColumn(day: Day, hours: [Int], is_today: Bool, on.open: Text) {
@@ -94,7 +98,7 @@ view DayColumn(day: Day, hours: [Int], is_today: Bool, on.open: Text) {
           style.--from="{offset(hours, block.span.start)}"
           style.--minutes="{block.span.minutes()}"
         >
-          if block.appointment is some(appointment) {
+          if block.use is :taught(appointment) {
             standing = wording.standing(appointment.listed.lesson)
             <button
               class="plain is-{standing.name}"
@@ -106,6 +110,10 @@ view DayColumn(day: Day, hours: [Int], is_today: Bool, on.open: Text) {
               </b>" "
               <small>{wording.span(block.span)}</small>
             </button>
+          } else if block.use is :held(hold) {
+            <a class="is-held" href="/families/{hold.family_id}/openings">
+              <b>"Held for {hold.pupil}"</b>" "<small>{wording.span(block.span)}</small>
+            </a>
           } else {
             <p class="is-open">
               <b>"{block.span.minutes()} min open"</b>" "<small>{wording.span(block.span)}</small>
