@@ -150,3 +150,6 @@ test "held-up news that a pupil is off the list is dropped if they rejoin or are
     expect mail_to("ann", since).size == if meanwhile is :nothing { 1 } else { 0 }
   })
 }
+
+// For the tests that have no server.
+pub fn queued_for(tx: Tx, parent_id: Str) -> Int { WaitingMail {}.count_for(tx, parent_id) }
