@@ -1,8 +1,8 @@
 #!/usr/bin/env python3
 """Runs the built server with a very full studio: 96 pupils for a year, a quarter of them often away.
 
-It checks the totals before and after a restart, takes the whole year off, and prints the slowest
-call of each kind.
+It puts them all on the waiting list, checks the totals before and after a restart, takes the whole
+year off, and prints the slowest call of each kind.
 """
 import datetime
 import json
@@ -81,18 +81,47 @@ def fill_studio():
         joined = next(it for it in openings if it["span"] == {"start": 720, "end": 840})
         call("makeups/book", pupil_id=pupil, date=joined["date"], start="12:00", minutes=120)
     check_totals()
+    fill_waiting_list(pupils)
 
 
-def check_totals():
+def fill_waiting_list(pupils):
+    """Half get an offer. Nothing fits the others, so each change searches the whole year for them."""
+    for number, (family, pupil) in enumerate(pupils):
+        call("minutes/adjust", family_id=family, minutes=150, reason="Owed")
+        request = {"weekdays": DAYS, "earliest_start": "09:00", "latest_finish": "21:00"}
+        call("waiting/join", pupil_id=pupil, request=request | {"minutes": 150 if number % 2 else 30})
+    check_offers(48)
+
+    # This makes an opening of 150 minutes, for the first of those who want one.
+    call("lessons/release", seen=late_in_the_year(pupils[24][0]), accepts_nothing=False)
+    check_offers(49)
+    call("waiting/decline", seen=call("waiting/of_family", family_id=pupils[1][0])["offer"]["offer"])
+    assert call("waiting/list")[3]["offer"]["offer"]["span"] == {"start": 720, "end": 870}
+    call("lessons/reclaim", seen=late_in_the_year(pupils[24][0]))
+    call("waiting/accept", seen=call("waiting/list")[0]["offer"]["offer"])
+    check_offers(47)
+
+
+def late_in_the_year(family):
+    return call("lessons/upcoming", family_id=family)[48]["lesson"]
+
+
+def check_offers(count):
+    offers = [place["offer"]["offer"] for place in call("waiting/list") if place.get("offer")]
+    assert len({(offer["date"], offer["span"]["start"]) for offer in offers}) == len(offers) == count
+
+
+def check_totals(given=0, accepted=0):
     families = call("families/list")
-    assert sum(family["owed"] for family in families) == 24 * 13 * 30
-    assert sum(family["booked"] for family in families) == 24 * 120
+    assert sum(family["owed"] for family in families) == 24 * 13 * 30 + given
+    assert sum(family["booked"] for family in families) == 24 * 120 + accepted
     week = call("week/around", date=str(datetime.date.today() + datetime.timedelta(days=300)))
     assert sum(len(day["appointments"]) for day in week["days"]) == 96
 
 
 def take_the_year_off():
-    check_totals()
+    check_totals(given=96 * 150, accepted=30)
+    check_offers(47)
     for family in call("families/list"):
         for listed in call("lessons/upcoming", family_id=family["id"]):
             if listed["lesson"]["kind"] == "makeup":
@@ -102,7 +131,8 @@ def take_the_year_off():
     question = call("studio/add_period", is_refused=True, dates=away)
     assert question["message"] == "This would remove 312 released or canceled lessons, which earned 9,360 minutes."
     call("studio/add_period", ticked=question["code"], dates=away)
-    assert sum(family["owed"] for family in call("families/list")) == 0
+    assert sum(family["owed"] for family in call("families/list")) == 96 * 150
+    check_offers(0)
 
 
 with tempfile.TemporaryDirectory() as scratch:
@@ -111,3 +141,4 @@ with tempfile.TemporaryDirectory() as scratch:
 
 for name, seconds in slowest.items():
     print(f"{seconds * 1000:6.0f} ms  {name}")
+assert max(slowest[name] for name in ["lessons/release", "waiting/accept", "makeups/book"]) < 1
