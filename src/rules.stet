@@ -65,6 +65,20 @@ fn follows_by_itself(saved: Place, changed: Place?, now: Moment) -> Bool {
 
 // ## What nobody may do
 
+// A makeup that's reclaimed or put back isn't newly booked, and an offer mustn't stop that.
+pub fn spares_held_time(before: State, after: State, now: Moment) -> Bool {
+  after.diary.lessons.all_changes(before.diary.lessons, (_, was, changed) => {
+    (none, some(added)) = (was, changed) else return true
+    added.kind is :weekly or before.places.all().values().all(place => {
+      offer = place.offer else return true
+      place.family_id == added.family_id
+        or now >= offer.deadline
+        or offer.date != added.date
+        or not offer.span.overlaps(added.span)
+    })
+  })
+}
+
 // Whether no lesson that's still to come has newly come to be taught on a day off.
 pub fn keeps_days_off(before: State, after: State, now: Moment) -> Bool {
   changed_lessons_pass = after.diary.lessons.all_changes(before.diary.lessons, (id, _, lesson) => {
@@ -170,4 +184,15 @@ pub fn balances_add_up(before: Diary, after: Diary) -> Bool {
       totals_before: before.balances,
       total: balance => balance.adjusted,
     )
+}
+
+// ## What's true of the waiting list
+
+pub fn has_pupils_places(before: State, after: State) -> Bool {
+  after.places.all_changes(before.places, (id, _, _) => is_in_own_family(after, id))
+    and after.pupils.all_changes(before.pupils, (id, _, _) => is_in_own_family(after, id))
+}
+
+fn is_in_own_family(db: State, pupil_id: Str) -> Bool {
+  db.places.get(pupil_id) is not some(place) or db.pupils.get(pupil_id)?.owner == place.family_id
 }

@@ -173,6 +173,11 @@ pub State is saved_state.Stored {
       is_teacher or rules.only_own_places(before.places, places, own_family, tx.now),
     )
 
+    tx.guard_rule(
+      "no makeup is booked in time that's held for another family",
+      rules.spares_held_time(before, after, tx.now),
+    )
+
     tx.guard_rule("nobody is to come on a day off", rules.keeps_days_off(before, after, tx.now))
     tx.guard_rule(
       "the diary has each weekly lesson that's due",
@@ -200,6 +205,17 @@ pub State is saved_state.Stored {
     checks.guard_rule(
       "a makeup lies in time that others have released",
       rules.all_changed_days(was, now, rules.has_makeups_in_vacancies),
+    )
+
+    checks.guard_rule(
+      "each place on the waiting list is a pupil's",
+      rules.has_pupils_places(before, after),
+    )
+    checks.guard_rule(
+      "a family has one offer at a time",
+      after.places.all_changes(before.places, (_, _, changed) => {
+        changed is not some(place) or after.places.count_by(it => it.family, place.family_id) <= 1
+      }),
     )
 
     kept_sums = checks.keeps_rule("each balance adds up", rules.balances_add_up(was, now))

@@ -2,7 +2,7 @@
 // rule were weakened or removed.
 import ./diary { Adjustment, force, force_adjusted, force_credit }
 import ./lesson { between, Lesson, makeup, march, Status, weekly }
-import ./place { Place, Wish }
+import ./place { Offer, Place, Wish }
 
 // On March 9, Ames has released 3:00 and Bell 3:30, and Ames has another lesson at 4:00. Ann is a
 // parent in Ames. The next day, the teacher has canceled a makeup in time that Bell released.
@@ -17,6 +17,10 @@ fn studio() -> State {
   force(edit db.diary, "5:00", next_day(weekly("bell", between(1700, 1745), :released)))
   canceled = Lesson { ..makeup("cole", between(1700, 1730)), is_canceled: true }
   force(edit db.diary, "canceled", next_day(canceled))
+  for (id, family_id) in [("ava", "ames"), ("ben", "bell"), ("bea", "bell")] {
+    db.pupils.put(id, Private(family_id, Profile { name: id }))
+  }
+
   db.places.put("ben", waiting("bell"))
   db
 }
@@ -32,10 +36,10 @@ fn next_day(lesson: Lesson) -> Lesson { Lesson { ..lesson, date: march(10) } }
 fn broken_rule(
   user_id: Str,
   now: Moment = march(1).start_of_day(),
+  before: State = studio(),
   change: fn(edit State),
 ) -> Text? {
   role: Role = if user_id == "teacher" { :teacher } else { :parent }
-  before = studio()
   var after = copy before, tx = saved_state.fake_tx(user_id, now, role.rank())
   change(edit after)
   saved_state.run_rules(before, after, edit tx)
@@ -191,7 +195,7 @@ test "only the teacher gives the reason for an adjustment" {
 test "a parent only speaks for their own family on the waiting list" {
   (rule, ben) = ("a parent only speaks for their own family on the waiting list", waiting("bell"))
   shorter = Place { ..ben, wish: Wish { ..ben.wish, minutes: 15 } }
-  expect broken_rule("ann", db => db.places.put("ada", waiting("ames"))) is none
+  expect broken_rule("ann", db => db.places.put("ava", waiting("ames"))) is none
   expect broken_rule("teacher", db => db.places.put("ben", shorter)) is none
   expect broken_rule("ann", db => db.places.put("ben", shorter)) == rule
   expect broken_rule("ann", db => db.places.put("ben", Place { ..ben, turn: 2 })) == rule
@@ -201,4 +205,43 @@ test "a parent only speaks for their own family on the waiting list" {
     == rule
   expect broken_rule("ann", db => db.places.put("bea", ben)) == rule
   expect broken_rule("ann", db => db.places.remove("ben")) == rule
+}
+
+// The offer is for the 9th, and lasts until noon on the 1st.
+fn offered(family_id: Str, span: Span) -> Place {
+  made_at = march(1).start_of_day()
+  offer = Offer { id: "offer", date: march(9), span, made_at, deadline: made_at + 12h }
+  Place { ..waiting(family_id), offer }
+}
+
+test "no makeup is booked in time that's held for another family" {
+  var held = studio()
+  held.diary.adjust("gift", Adjustment { family_id: "cole", date: march(1), minutes: 15 })
+  held.places.put("ava", offered("ames", between(1530, 1600)))
+  (booking, deadline) = (makeup("cole", between(1545, 1600)), march(1).start_of_day() + 12h)
+  expect broken_rule(
+    "teacher",
+    deadline - 1ms,
+    before: held,
+    db => force(edit db.diary, "new", booking),
+  ) == "no makeup is booked in time that's held for another family"
+  expect broken_rule("teacher", deadline, before: held, db => force(edit db.diary, "new", booking))
+    is none
+}
+
+test "each place on the waiting list is a pupil's" {
+  rule = "each place on the waiting list is a pupil's"
+  expect broken_rule("teacher", db => db.places.put("nobody", waiting("bell"))) == rule
+  expect broken_rule("teacher", db => db.places.put("ava", waiting("bell"))) == rule
+  expect broken_rule("teacher", db => db.pupils.remove("ben")) == rule
+}
+
+test "a family has one offer at a time" {
+  other = each("ben", "bea")
+  broken = broken_rule("teacher", db => {
+    db.places.put("ben", offered("bell", between(1500, 1530)))
+    db.places.put(other, offered("bell", between(1500, 1530)))
+  })
+
+  expect broken == if other == "bea" { some("a family has one offer at a time") } else { none }
 }
