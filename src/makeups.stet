@@ -72,7 +72,13 @@ pub fn dates_ahead(db: State, now: Moment) -> List<Date> {
 
 // Whether the family could book just that time, and pay for it.
 pub fn can_book(db: State, family_id: Str, date: Date, span: Span, now: Moment) -> Bool {
+  claim if result {
+    is_bookable(db, family_id, date, span.start, span.end, now)
+      and db.diary.balance(family_id).minutes() >= span.end - span.start
+  }
+
   db.diary.balance(family_id).minutes() >= span.minutes()
+    and now < db.settings().moment_at(date, span.start)
     and open_to(db, date, family_id, now).any(opening => opening.contains(span))
 }
 

@@ -15,10 +15,39 @@ const least_warning = 3h
 const longest_hold = 12h
 const last_call = 1h  // before the start
 
-// `openings` are those that any family has left, that aren't held, and that are far enough off.
+// `openings` are those that any family has left, and that aren't held.
 data OpenDay { date: Date, vacancies: List<Lesson>, openings: List<Span> }
 
+// Each saved offer is before its deadline, which is before its start. It's what was asked for, its
+// family could book it and pay for it, and no other family's offer has any minute of it.
+pub spec fn are_offers_good(db: State, now: Moment) -> Bool {
+  every pupil_id: Text { is_good(db, db.places.row(pupil_id), now) }
+}
+
+spec fn is_good(db: State, row: Place?, now: Moment) -> Bool {
+  if row is some(waiting) and waiting.offer is some(offer) {
+    Offer { date, span, deadline, .. } = offer
+    now < deadline < db.settings().moment_at(date, span.start)
+      and waiting.wish.is_met_by(date, span)
+      and makeups.is_bookable(db, waiting.family_id, date, span.start, span.end, now)
+      and db.diary.balance(waiting.family_id).minutes() >= span.end - span.start
+  } else {
+    true
+  }
+}
+
+spec fn has_none_overdue(db: State, now: Moment) -> Bool {
+  every pupil_id: Text {
+    db.places.row(pupil_id)?.offer is not some(offer) or now < offer.deadline
+  }
+}
+
+// It can't fail, and touches nothing but the list. So an offer never costs a minute or stops a
+// change.
 pub fn settle(edit db: State, edit tx: Tx) {
+  claim succeeds and identical(db, State { ..old db, places: db.places })
+  claim are_offers_good(db, old tx.now)
+
   lapse_overdue(edit db, edit tx)
   review_offers(edit db, tx.now)
   make_offers(edit db, edit tx)
@@ -35,6 +64,9 @@ pub fn watch_deadlines() {
 
 // They all go before any new offer is made, so that after an outage the first in line has the pick.
 fn lapse_overdue(edit db: State, edit tx: Tx) {
+  claim identical(db, State { ..old db, places: db.places }) and tx.now == old tx.now
+  claim has_none_overdue(db, tx.now)
+
   for (pupil_id, saved) in db.places.all().to_list() {
     offer = saved.offer else continue
     if tx.now < offer.deadline { continue }
@@ -48,7 +80,18 @@ fn lapse_overdue(edit db: State, edit tx: Tx) {
 }
 
 fn review_offers(edit db: State, now: Moment) {
-  for (pupil_id, saved) in db.places.all().to_list() {
+  proved require has_none_overdue(db, now)
+  claim identical(db, State { ..old db, places: db.places })
+  claim are_offers_good(db, now)
+
+  rows = db.places.all().to_list()
+  for done, (pupil_id, saved) in rows {
+    invariant identical(db, State { ..old db, places: db.places }) and has_none_overdue(db, now)
+    invariant every row in rows[done..] { db.places.row(row.0) == row.1 }
+    invariant every id: Text {
+      is_good(db, db.places.row(id), now) or any row in rows[done..] { row.0 == id }
+    }
+
     offer = saved.offer else continue
     kept = still_good(db, saved, offer, now)
     if kept != offer { db.places.put(pupil_id, Place { ..saved, offer: kept }) }
@@ -57,6 +100,12 @@ fn review_offers(edit db: State, now: Moment) {
 
 // The deadline is worked out afresh, since a new time zone moves the start.
 fn still_good(db: State, saved: Place, offer: Offer, now: Moment) -> Offer? {
+  claim if result is some(kept) {
+    kept.date == offer.date
+      and kept.span == offer.span
+      and is_good(db, Place { ..saved, offer: kept }, now)
+  }
+
   Offer { date, span, made_at, .. } = offer
   deadline = deadline_for(db.settings(), date, span, made_at)
   if now >= deadline or not saved.wish.is_met_by(date, span) { return none }
@@ -69,6 +118,10 @@ fn deadline_for(settings: Settings, date: Date, span: Span, made_at: Moment) -> 
 }
 
 fn make_offers(edit db: State, edit tx: Tx) {
+  proved require are_offers_good(db, tx.now)
+  claim identical(db, State { ..old db, places: db.places })
+  claim are_offers_good(db, old tx.now)
+
   in_line = place.in_order(db.places).filter(row => is_ready(db, row.1))
   if in_line.is_empty() { return }
   var days = open_days(db, tx.now)
@@ -99,18 +152,20 @@ fn open_day(db: State, date: Date, now: Moment) -> OpenDay {
   OpenDay {
     date,
     vacancies: db.diary.day(date).filter(lesson => lesson.is_vacancy()),
-    openings: makeups.still_open(
-      db,
-      date,
-      "",
-      now + least_warning - 1ms,
-      held: place.held_from(db.places, "", date, now),
-    ),
+    openings: makeups.open_to(db, date, "", now),
   }
 }
 
 // `days` only narrows the search, and `can_book` decides.
 fn first_fit(db: State, days: [OpenDay], waiting: Place, now: Moment) -> (Date, Span)? {
+  claim if result is some((date, span)) {
+    waiting.wish.is_met_by(date, span)
+      and not waiting.passed_up.has(date)
+      and db.settings().moment_at(date, span.start) >= now + 3h
+      and makeups.is_bookable(db, waiting.family_id, date, span.start, span.end, now)
+      and db.diary.balance(waiting.family_id).minutes() >= span.end - span.start
+  }
+
   Place { family_id, wish, passed_up, .. } = waiting
   for day in days {
     if not wish.is_for(day.date) or passed_up.has(day.date) { continue }
@@ -119,6 +174,7 @@ fn first_fit(db: State, days: [OpenDay], waiting: Place, now: Moment) -> (Date, 
       for start in first..=min(opening.end, wish.hours.end) - wish.minutes by times.step {
         span = Span { start, end: start + wish.minutes }
         if is_left_by_others(day.vacancies, family_id, span)
+            and now + least_warning <= db.settings().moment_at(day.date, start)
             and makeups.can_book(db, family_id, day.date, span, now) {
           return (day.date, span)
         }

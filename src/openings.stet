@@ -23,6 +23,12 @@ pub fn on_date(diary: Diary, date: Date, family_id: Str, held: [Span]) -> List<S
     called_off_minute_by_minute(diary, date, span)
   }
 
+  prove every span in spans {
+    every hold in held {
+      not hold.overlaps(span) or is_open(day, family_id, held, max(span.start, hold.start))
+    }
+  }
+
   spans
 }
 

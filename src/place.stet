@@ -7,7 +7,9 @@ import ./state { Weekday }
 // A makeup of just this length, on one of these days, and wholly within these hours.
 pub data Wish { minutes: Length, weekdays: List<Weekday>, hours: Span }
 
-pub fn Wish.is_for(self, date: Date) -> Bool { @weekdays.any(day => date.weekday() == Int(day) + 1) }
+pub fn Wish.is_for(self, date: Date) -> Bool {
+  @weekdays.any(day => date.weekday() == Int(day) + 1)
+}
 
 pub fn Wish.is_met_by(self, date: Date, span: Span) -> Bool {
   @is_for(date) and span.minutes() == @minutes and @hours.contains(span)
@@ -65,8 +67,19 @@ pub fn held_from(places: Places, family_id: Str, date: Date, now: Moment) -> Lis
 
   var held = List<Span>()
   for row in places.all_with_key(it => it.date, date) {
+    invariant every span in held {
+      any pupil_id: Text { held_by(places.row(pupil_id), family_id, date, now) == span }
+    }
+
+    invariant every pupil_id: Text {
+      if held_by(places.row(pupil_id), family_id, date, now) is some(span) {
+        _rest.rows_left().has(pupil_id) or held.has(span)
+      }
+    }
+
     place = row.value()
     if place.family_id != family_id and place.standing_offer(now) is some(offer) {
+      prove held_by(places.row(row.key()), family_id, date, now) == offer.span
       held.push(offer.span)
     }
   }
@@ -84,12 +97,21 @@ pub spec fn is_held_from(
   now: Moment,
 ) -> Bool {
   any pupil_id: Text {
-    places.row(pupil_id) is some(place)
+    held_by(places.row(pupil_id), family_id, date, now) is some(span)
+      and span.start < end
+      and start < span.end
+  }
+}
+
+// What this place keeps from that family on that date.
+spec fn held_by(row: Place?, family_id: Str, date: Date, now: Moment) -> Span? {
+  if row is some(place)
       and place.family_id != family_id
       and place.offer is some(offer)
       and now < offer.deadline
-      and offer.date == date
-      and offer.span.start < end
-      and start < offer.span.end
+      and offer.date == date {
+    offer.span
+  } else {
+    none
   }
 }

@@ -115,9 +115,13 @@ pub fn Parent.ask_for(self, wanted: Request) {
 
 pub fn Parent.leave(self) { @client.send(Server.waiting.leave(@pupil_id)) }
 
-pub fn Cast.in_line(self) -> List<Text> { @teacher.send(Server.waiting.list()).map(it => copy it.pupil) }
+pub fn Cast.in_line(self) -> List<Text> {
+  @teacher.send(Server.waiting.list()).map(it => copy it.pupil)
+}
 
-pub fn Parent.offer(self) -> ListedOffer? { @client.send(Server.waiting.of_family(@family_id)).offer }
+pub fn Parent.offer(self) -> ListedOffer? {
+  @client.send(Server.waiting.of_family(@family_id)).offer
+}
 
 // As in "Ada 17 4:00 PM to 4:30 PM", or "" if the family has no offer.
 pub fn Parent.offered(self) -> Text {

@@ -5,6 +5,7 @@ import server/backend { Now, Staff, Tx, User }
 import ../share/times { Length, minutes_a_day, Span }
 import ./access
 import ./makeups
+import ./offering
 import ./place { Offer, Place, Wish }
 import ./state { Name, State, Weekday }
 
@@ -124,6 +125,32 @@ export mutation leave(user: User, edit db: State, pupil_id: Text) {
 }
 
 export mutation accept(user: User, edit db: State, edit tx: Tx, seen: Seen<ShownOffer>) {
+  // Any offer that the last change left can be booked until its deadline, by its family or the
+  // teacher. Each place is its own family's, as State.invariants checks.
+  claim every last_change: Moment {
+    if offering.are_offers_good(old db, last_change)
+        and last_change <= old tx.now
+        and (old db).places.row(seen.value.pupil_id) is some(waiting)
+        and (old db).pupils.row(seen.value.pupil_id)?.owner == waiting.family_id
+        and waiting.offer is some(held) {
+      succeeds
+        == (access.is_teacher_or_parent(old db, user, waiting.family_id)
+          and seen.value
+            == ShownOffer { ..seen.value, id: held.id, date: held.date, span: held.span }
+          and old tx.now < held.deadline)
+    }
+  }
+
+  claim if succeeds {
+    any id: Text {
+      (old db).diary.lessons.row(id) is none
+        and db.diary.lessons.row(id) is some(booked)
+        and booked.pupil_id == seen.value.pupil_id
+        and booked.date == seen.value.date
+        and booked.span == seen.value.span
+    }
+  }
+
   (_, offer) = still_standing(db, user, seen.value, tx.now)
   (start, minutes) = (times.on_the_clock(offer.span.start), offer.span.minutes())
   makeups.book(user, edit db, edit tx, seen.value.pupil_id, offer.date, start, minutes)

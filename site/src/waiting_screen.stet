@@ -37,7 +37,9 @@ view WaitingScreen() at "/waiting" in Shell {
   <header>
     <hgroup>
       <h1>"Waiting list"</h1>
-      <p>"Pupils are served in the order in which they joined. Open one to act for their family."</p>
+      <p>
+        "Pupils are served in the order in which they joined. Open one to act for their family."
+      </p>
     </hgroup>
   </header>
   <data_table.Table
@@ -63,5 +65,14 @@ fn row_for(listed: ListedPlace, time_zone: Str) -> Row {
     ""
   }
 
-  Row { pupil_id, family_id, position, pupil, family, request: wording.request(listed.request), balance, offer }
+  Row {
+    pupil_id,
+    family_id,
+    position,
+    pupil,
+    family,
+    request: wording.request(listed.request),
+    balance,
+    offer,
+  }
 }
