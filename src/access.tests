@@ -49,6 +49,7 @@ test "no other family can tell a parent's name or address" with scenarios {
   two_worlds.run(play, worlds => {
     Cast { teacher, ann, bo, .. } = spring_term.with_releases()
     ann.book(9, between(1530, 1600))
+    hold_a_time_for(ann)
     ames = ann.family_id
     _ = worlds.secretly_either(
       owner: teacher,
@@ -72,6 +73,7 @@ test "no other family can tell a pupil's name or a family's" with scenarios {
   two_worlds.run(play, worlds => {
     Cast { teacher, ann, bo, .. } = spring_term.with_releases()
     ann.book(9, between(1530, 1600))
+    hold_a_time_for(ann)
     _ = worlds.secretly_either(
       owner: ann.client,
       outsiders: [copy bo.client, anonymous()],
@@ -83,20 +85,26 @@ test "no other family can tell a pupil's name or a family's" with scenarios {
   })
 }
 
-// Makes the requests whose answers depend on the lessons that Ames has released and booked.
+// Makes the requests whose answers depend on the lessons that Ames has released, booked and been
+// offered.
 fn run_into_ames(bo: Parent) {
   expect bo.reclaim(9) fails _
   expect bo.book(9, between(1515, 1545)) fails _
+  expect bo.book(17, between(1600, 1615)) fails _
   bo.book(9, between(1500, 1530))
   bo.release(16)
   bo.reclaim(16)
 }
 
+fn hold_a_time_for(ann: Parent) {
+  ann.release(23)
+  ann.join(15, :wednesday)
+  expect ann.offer() is not none
+}
+
 // Sends each request about the waiting list, aimed at this parent's pupil.
 fn speak_for(parent: Parent, outsider: TestClient) {
   (id, request) = (parent.pupil_id, asking(15, :wednesday))
-  parent.release(23)
-  parent.join(15, :wednesday)
   replies = [
     outsider.post_call(Server.waiting.join(id, request)),
     outsider.post_call(Server.waiting.change(id, Edit.of(request, asking(30, :friday)))),
@@ -105,8 +113,6 @@ fn speak_for(parent: Parent, outsider: TestClient) {
     outsider.post_call(Server.waiting.decline(parent.seen_offer())),
   ]
   expect replies.all(reply => reply.status() is 401 | 404)
-  parent.leave()
-  parent.reclaim(23)
 }
 
 // Sends the teacher's requests for which the test can't make up arguments, aimed at this family.

@@ -1,6 +1,7 @@
 // The waiting list, through the page.
-import test_tabs { css }
+import test_tabs { css, open_tab }
 import server/scenarios { becomes_true, wait }
+import ./account { sign_in_by_form }
 import ./answering { ada_and_then_ben }
 import ./lesson { between }
 import ./lessons
@@ -75,6 +76,14 @@ test "an offer appears by itself, warns of short notice, and goes at its deadlin
     expect tab.has_text(css(".offer"), "This is at short notice.")
     wait(2h + 6m)
     expect tab.count(css(".offer")) == 0
+  })
+}
+
+test "an email's link leads to the offer, by way of signing in" {
+  play(() => {
+    tab = open_tab("/families/{ada_and_then_ben().ann.family_id}/openings", browser: "phone")
+    sign_in_by_form(tab, "ann", "a-password")
+    expect tab.texts(css(".offer h2")) == ["Held for Ada: Wed, Mar 17, 4:00 – 4:30 PM"]
   })
 }
 
