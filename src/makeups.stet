@@ -56,6 +56,7 @@ export query offered(user: User, db: State, now: Now, family_id: Text) -> List<O
   var found = List<Opening>()
   for date in dates_ahead(db, now) {
     for span in open_to(db, date, family.id, now) {
+      prove is_bookable(db, family_id, date, span.start, span.end, now)
       is_short_notice = settings.is_short_notice(date, span.start, now)
       found.push(Opening { date, span, is_short_notice })
     }
