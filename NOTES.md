@@ -1,14 +1,13 @@
 # Notes
 
 ## Open questions
-- **Should a family be able to renew its hold by changing its request?** An offer that no longer fits ends without a lapse. So a parent who changes a request and changes it back gets a new offer, with a new 12 hours, unless someone else was waiting for that time.
-- **Should an offer count as a lapse if nobody could have heard of it?** It does, even if its email was held up or the server was down the whole time, or the family has no parent's account.
+- **Is this how the notice should apply to changing a makeup?** The ticket says that a shorter makeup returns the difference, and doesn't mention the notice. But a parent earns minutes only with notice, so that rule was kept where the two clash. Once a makeup's deadline has passed, a parent can still move or lengthen it, but can't shorten it, and moving it doesn't give it a new deadline. Otherwise they could put it off for a week and then release it for all its minutes. A stricter rule would refuse their late changes altogether.
 
 ## Rules that always hold
 Who may see and do what:
 - A visitor sees only the sign-in form. Nobody joins without the teacher's invitation.
 - The teacher sees everything. Only she sets the notice, the terms, the families and their weekly lessons, cancels a lesson, uses "Give it back", waives the notice or adjusts a balance. She can also do for a family whatever its parents can.
-- A parent sees their own family's lessons and minutes, and the openings. They release, reclaim and book for their own children only, and only before the lesson starts.
+- A parent sees their own family's lessons and minutes, and the openings. They release, reclaim, book and change makeups for their own children only, and only before the lesson starts.
 - A parent sees, changes and answers only their own family's requests and offer. Only the teacher sees the whole waiting list.
 - Families never see each other's names.
 
@@ -18,10 +17,11 @@ The calendar:
 - A makeup never makes the teacher start earlier or finish later.
 - The diary has a lesson for each week in which the timetable has one to come.
 - Nobody is to come in a break, outside the terms or on a canceled day.
-- A family can't book or reclaim a time at which the teacher has canceled a lesson.
+- A family can't book, reclaim or move a makeup to a time at which the teacher has canceled a lesson.
+- A change to a makeup is saved whole or not at all. The family never ends up with both times or with neither, and a refusal leaves its balance as it was.
 
 The minutes:
-- A parent earns minutes only by releasing a lesson with the notice that the teacher asks for.
+- A parent earns minutes only by releasing a lesson, or shortening a makeup, with the notice that the teacher asks for.
 - A makeup never costs more minutes than the family has. No balance is ever below zero.
 - A balance is the minutes earned, less those spent, plus the teacher's adjustments.
 - A released lesson can be reclaimed only while both its time and its credit are unused.
@@ -29,7 +29,7 @@ The minutes:
 - A form that asks before it removes released or canceled lessons never removes one that the teacher wasn't asked about.
 
 The waiting list:
-- While an offer stands, its family can book it, and no other family can book or be offered any minute of it, even through the teacher.
+- While an offer stands, its family can book it, and no other family can book, move a makeup to or be offered any minute of it, even through the teacher.
 - An offer never changes a balance, and never stops a reclaim or a change to the teacher's calendar.
 - A pupil has one place, and a family has one offer at a time.
 
@@ -46,8 +46,11 @@ The waiting list:
 - A form's question gives the number of released or canceled lessons and the minutes that they earned, just above its box. A tick covers exactly those lessons and minutes. If the change would now remove others, even fewer, nothing is saved and she's asked afresh with the box clear. If it would remove none, it's saved.
 - Removing a term, a weekly lesson, a pupil or a family has no box. It warns that all their coming lessons go, and so it also takes one that's released while the teacher is reading.
 - A lesson can be released after its deadline, which frees its time and earns nothing. The parent is told so first. A release at the very deadline is in time.
-- A makeup may be any length, anywhere in an opening, for any of the family's pupils, and can be booked until it starts. Releasing one follows the same notice as any lesson.
-- There's no limit on booking makeups and giving them back, and each one that's given back is kept.
+- A makeup may be any length, anywhere in an opening, for any of the family's pupils, and can be booked until it starts. Releasing one follows the same notice as any lesson, unless a parent has changed it late.
+- A booked makeup can be changed until it starts, from its family's lessons, to any date, start and length that the family could book if it weren't there. Its pupil stays the same. A longer one costs the extra minutes, and a shorter one returns the difference. Saving is refused unless the makeup is as it was when the form was opened.
+- A change isn't a booking, so it sends no email, and a pupil who's waiting keeps their place. The time that it leaves is open again, and goes to the waiting list. If it takes the time or the minutes that the family's own offer needs, that offer ends.
+- A change is in time if releasing the makeup at its old time would be. After that, a parent can't shorten it, and if they change it in any other way it stays past its deadline for good, wherever it goes. They can then never shorten it, and releasing it earns nothing, even for minutes that they added. The form says so. The teacher may shorten a makeup whatever the notice, and her changes neither make it late in this way nor undo that.
+- There's no limit on booking makeups, changing them and giving them back, and each one that's given back is kept.
 - A family's minutes are one balance, which brothers and sisters share, and carry over until they're spent or written off. So a lesson's credit is unused while the balance covers all of it. The teacher owes a family that balance, plus the makeups that it has booked and she hasn't yet taught.
 - When the teacher cancels a lesson, even one that has passed, the family gets its minutes. Until she undoes that, she's away then, so nobody can book or reclaim a lesson in its time. That goes for a makeup too, even for the family that released its time. Parents who were coming are emailed, and again if she undoes it.
 - The teacher can give back a booked makeup until it starts, whatever the notice. It's then as if its family had released it in time, and its parents are emailed that it's off. A refusal that a makeup causes points her to this, or says that it's too late.
@@ -58,9 +61,11 @@ The waiting list:
 - No other change to a lesson sends mail. A mail that's held up says how its lesson stands when it's sent, and is dropped if that lesson or that parent has been removed.
 - A request for the waiting list has a length, one or more weekdays, and an earliest start and latest finish that leave room for it from a five-minute mark. A finish of 12:00 AM is the end of the day. The family needn't have the minutes yet. The length is at first that of the pupil's current weekly lesson, or else of their next or an earlier one, or else 30.
 - Changing a request keeps the pupil's place, their lapses and the dates that they've passed up. Leaving gives up all three, and so does being removed, or having any makeup booked. Reclaiming a makeup isn't booking one.
+- A family may renew its hold by changing a request and changing it back. That gets a new offer, with a new 12 hours, unless someone else was waiting for that time.
 - As soon as a family could book a makeup that fits a request, and that starts at least three hours from now, it's offered, whatever the cause. Pupils are served in the order in which they joined, and each gets the earliest date and start that fit. One whom nothing fits holds nobody up. An offer isn't moved for a better time, or taken for someone further up the list.
 - An offer lasts 12 real hours, or until an hour before its start if that's sooner. A new time zone moves its start, and its deadline follows. If that deadline has already gone by, the offer ends without a lapse.
 - Held time is refused to other families like any time that isn't open. Its own family still sees it among the openings, and may book it by hand for any of its pupils. The teacher's week shows it with the pupil's name, and doesn't count it as still open.
 - "Book it" books an ordinary makeup at just the time that was shown. After "No thanks" or a lapse, the time goes to the next in line, and the pupil gets no more offers for that date while they hold that place. They may still book it by hand. A lapse is acted on within a minute, and a pupil's second since joining takes them off the list.
+- An offer that runs out is a lapse even if nobody could have heard of it, as when its email was held up, the server was down the whole time, or the family has no parent's account.
 - An offer that can no longer be booked, or no longer fits its request, ends with no email. That's neither a lapse nor a "No thanks". Another family's reclaim can end one, even of a makeup.
 - Each parent gets one email for each offer, and one when a second lapse takes their pupil off the list. If it's held up, the first is dropped once its offer has ended, and the second once the pupil has joined again. Both are dropped if the pupil or that parent has been removed.
