@@ -1,11 +1,12 @@
-// The openings that a family is offered, and booking a makeup in one.
-import calls
+// The openings that a family is offered, and booking a makeup in one or changing it.
+import calls { Seen }
 import time { Date }
 import server/backend { Now, Tx, User }
 import ../share/times { Length, Minute, Span, StartTime }
 import ./access
 import ./diary { Obstacle }
 import ./lesson { Lesson }
+import ./lessons { ShownLesson }
 import ./notice { Settings }
 import ./openings
 import ./place { is_held_from }
@@ -161,9 +162,65 @@ export mutation book(
   claim if succeeds { db.places.row(pupil_id) is none }
 
   family_id = access.family_id_of_pupil(db, user, pupil_id)
-  span = Span.lasting(start, minutes) else fail calls.invalid("A lesson has to end by midnight.")
+  span = checked_span(db, family_id, date, start, minutes, tx.now)
   makeup = Lesson { family_id, pupil_id, kind: :makeup, date, span, changed_at: tx.now }
-  if db.settings().has_started(makeup, tx.now) {
+  balance = db.diary.balance(family_id).minutes()
+  db.diary.add(tx.new_id(), makeup) catch obstacle {
+    fail calls.invalid(explain(obstacle, "{minutes} minutes", balance))
+  }
+
+  db.places.remove(pupil_id)
+}
+
+// The makeup is rewritten where it's saved, so there's no moment at which it has both times or
+// neither.
+export mutation change(
+  user: User,
+  edit db: State,
+  edit tx: Tx,
+  seen: Seen<ShownLesson>,
+  date: Date,
+  start: StartTime,
+  minutes: Length,
+) {
+  saved = changeable(db, user, seen, tx.now)
+  span = checked_span(db, saved.family_id, date, start, minutes, tx.now)
+  if is_late_change(db, user, saved, tx.now) and minutes < saved.span.minutes() {
+    fail calls.invalid(
+      "It's too late to get minutes back for that makeup, so it can't be shortened."
+    )
+  }
+
+  balance = db.diary.balance(saved.family_id).minutes()
+  changed = Lesson { ..saved, date, span, changed_at: tx.now }
+  db.diary.set(seen.value.id, changed) catch obstacle {
+    fail calls.invalid(explain(obstacle, "{minutes - saved.span.minutes()} more minutes", balance))
+  }
+}
+
+fn changeable(db: State, user: User, seen: Seen<ShownLesson>, now: Moment) -> Lesson {
+  saved = lessons.still_to_come(db, user, seen, now)
+  if not saved.is_booked_makeup() { fail calls.invalid("Only a booked makeup can be changed.") }
+  saved
+}
+
+// The notice doesn't bind the teacher, who may give all of a makeup back until it starts.
+fn is_late_change(db: State, user: User, makeup: Lesson, now: Moment) -> Bool {
+  not access.is_teacher(user) and now > db.settings().deadline(makeup)
+}
+
+// Refuses a time that has gone by, is held, or is when the teacher is away. The diary decides
+// whether it's vacant.
+fn checked_span(
+  db: State,
+  family_id: Str,
+  date: Date,
+  start: StartTime,
+  minutes: Length,
+  now: Moment,
+) -> Span {
+  span = Span.lasting(start, minutes) else fail calls.invalid("A lesson has to end by midnight.")
+  if now >= db.settings().moment_at(date, span.start) {
     fail calls.invalid("That time has already passed.")
   }
 
@@ -171,26 +228,21 @@ export mutation book(
     fail calls.invalid("The teacher has canceled the rest of that day.")
   }
 
-  is_held = place.held_from(db.places, family_id, date, tx.now).any(it => it.overlaps(span))
+  is_held = place.held_from(db.places, family_id, date, now).any(it => it.overlaps(span))
   if is_held or db.diary.has_cancellation(date, span) or not timetable.works_on(db, date) {
     fail calls.invalid(not_open)
   }
 
-  balance = db.diary.balance(family_id).minutes()
-  db.diary.add(tx.new_id(), makeup) catch obstacle {
-    fail calls.invalid(explain(obstacle, minutes, balance))
-  }
-
-  db.places.remove(pupil_id)
+  span
 }
 
 // A time that's taken gets the same answer as one that was never open, so that nobody can map the
 // other families' lessons by trying.
 const not_open = "That time isn't open any more. Please choose another."
 
-fn explain(obstacle: Obstacle, cost: Int, balance: Int) -> Text {
+fn explain(obstacle: Obstacle, cost: Str, balance: Int) -> Text {
   match obstacle {
-    :too_few_minutes => "That takes {cost} minutes, and the family has {balance}."
+    :too_few_minutes => "That takes {cost}, and the family has {balance}."
     :clashes_with(_) | :not_vacant | :time_used_by(_) => not_open
   }
 }

@@ -14,23 +14,33 @@ pub fn only_own_bookings(before: Diary, after: Diary, family_id: Text?) -> Bool 
   after.lessons.all_changes(before.lessons, (_, was, now) => match (was, now) {
     (none, some(added)) => added.family_id == family_id and added.is_booked_makeup()
     (some(saved), some(changed)) => saved.family_id == family_id
-      and changed == Lesson { ..saved, status: changed.status, changed_at: changed.changed_at }
+      and (is_new_status(saved, changed) or is_new_time(saved, changed))
     (_, none) => false
   })
 }
 
-pub fn only_lessons_ahead(before: Diary, after: Diary, settings: Settings, now: Moment) -> Bool {
-  after.lessons.all_changes(
-    before.lessons,
-    (_, _, changed) => changed is not some(lesson) or now < settings.start_of(lesson),
-  )
+fn is_new_status(saved: Lesson, changed: Lesson) -> Bool {
+  changed == Lesson { ..saved, status: changed.status, changed_at: changed.changed_at }
 }
 
+fn is_new_time(saved: Lesson, changed: Lesson) -> Bool {
+  Lesson { date, span, changed_at, .. } = changed
+  saved.is_booked_makeup() and changed == Lesson { ..saved, date, span, changed_at }
+}
+
+pub fn only_lessons_ahead(before: Diary, after: Diary, settings: Settings, now: Moment) -> Bool {
+  after.lessons.all_changes(before.lessons, (_, was, changed) => {
+    (was is not some(saved) or now < settings.start_of(saved))
+      and (changed is not some(lesson) or now < settings.start_of(lesson))
+  })
+}
+
+// Notice is counted to the time that the lesson had, wherever it has gone.
 pub fn earns_only_in_time(before: Diary, after: Diary, settings: Settings, now: Moment) -> Bool {
   after.lessons.all_changes(before.lessons, (_, was, changed) => {
     lesson = changed else return true
     lesson.credit() <= (was?.credit() else 0)
-      or now <= settings.start_of(lesson) - 1h * settings.notice_hours
+      or now <= settings.start_of(was else lesson) - 1h * settings.notice_hours
   })
 }
 
@@ -65,10 +75,11 @@ fn follows_by_itself(saved: Place, changed: Place?, now: Moment) -> Bool {
 
 // ## What nobody may do
 
-// A makeup that's reclaimed or put back isn't newly booked, and an offer mustn't stop that.
+// This covers a makeup that's added or moved. An offer mustn't stop one being reclaimed or put back.
 pub fn spares_held_time(before: State, after: State, now: Moment) -> Bool {
   after.diary.lessons.all_changes(before.diary.lessons, (_, was, changed) => {
-    (none, some(added)) = (was, changed) else return true
+    added = changed else return true
+    if was is some(saved) and saved.date == added.date and saved.span == added.span { return true }
     added.kind is :weekly or before.places.all().values().all(place => {
       offer = place.offer else return true
       place.family_id == added.family_id

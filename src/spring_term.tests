@@ -98,6 +98,22 @@ pub fn Parent.booking(self, day: Int, span: Span) -> ExportCall<()> {
 
 pub fn Parent.book(self, day: Int, span: Span) { @client.send(@booking(day, span)) }
 
+// Changes their makeup on the day `from`.
+pub fn Parent.changing(self, from: Int, day: Int, span: Span) -> ExportCall<()> {
+  start = times.on_the_clock(span.start)
+  Server.makeups.change(@lesson(from, :makeup), march(day), start, span.minutes())
+}
+
+pub fn Parent.change(self, from: Int, day: Int, span: Span) {
+  @client.send(@changing(from, day, span))
+}
+
+// Each as in "17 4:00 PM to 4:30 PM".
+pub fn Parent.makeups(self) -> List<Text> {
+  upcoming = @client.send(Server.lessons.upcoming(@family_id)).map(it => it.lesson)
+  upcoming.filter(it => it.kind is :makeup).map(it => "{it.date.day} {it.span.in_words()}")
+}
+
 pub fn Parent.join(self, minutes: Int, weekday: Weekday, hours: Span = between(1500, 1800)) {
   @client.send(Server.waiting.join(@pupil_id, asking(minutes, weekday, hours)))
 }

@@ -149,7 +149,7 @@ pub State is saved_state.Stored {
     own_family = before.parents.get(tx.user_id)?.owner
     is_own = rules.only_own_bookings(before.diary, diary, own_family)
     kept_own = tx.keeps_rule(
-      "a parent only releases, reclaims and books for their own family",
+      "a parent only releases, reclaims, books and moves makeups for their own family",
       is_teacher or is_own,
     )
     proved require kept_own

@@ -113,7 +113,7 @@ test "no balance is below zero" {
   ) == "no balance is below zero"
 }
 
-test "a parent only releases, reclaims and books for their own family" {
+test "a parent only releases, reclaims, books and moves makeups for their own family" {
   expect broken_rule("ann", db => force(edit db.diary, "new", makeup("ames", between(1530, 1600))))
     is none
   changes: List<(Text, Lesson?)> = [
@@ -126,8 +126,35 @@ test "a parent only releases, reclaims and books for their own family" {
   ]
   for (id, lesson) in changes {
     expect broken_rule("ann", db => force(edit db.diary, id, lesson))
-      == "a parent only releases, reclaims and books for their own family"
+      == "a parent only releases, reclaims, books and moves makeups for their own family"
   }
+}
+
+// Ames has a makeup from 3:30 to 4:00, and Bell one from 3:00 to 3:30.
+fn with_makeups() -> State {
+  var db = studio()
+  force(edit db.diary, "ames", makeup("ames", between(1530, 1600)))
+  force(edit db.diary, "bell", makeup("bell", between(1500, 1530)))
+  force(edit db.diary, "later", next_day(weekly("bell", between(1800, 1830), :released)))
+  db
+}
+
+fn change_at(now: Moment, id: Str, changed: Lesson, before: State = with_makeups()) -> Text? {
+  broken_rule("ann", now, before: before, db => force(edit db.diary, id, changed))
+}
+
+test "a parent changes only the time of a makeup, and only of their own that's booked" {
+  rule = "a parent only releases, reclaims, books and moves makeups for their own family"
+  (now, moved) = (march(1).start_of_day(), next_day(makeup("ames", between(1800, 1815))))
+  expect change_at(now, "ames", moved) is none
+  expect change_at(now, "ames", Lesson { ..moved, pupil_id: "ava" }) == rule
+  expect change_at(now, "ames", Lesson { ..moved, status: :released }) == rule
+  expect change_at(now, "bell", makeup("bell", between(1500, 1515))) == rule
+
+  var released = with_makeups()
+  force(edit released.diary, "ames", makeup("ames", between(1530, 1600), :released_late))
+  expect change_at(now, "ames", Lesson { ..moved, status: :released_late }, before: released)
+    == rule
 }
 
 test "a parent can't take a time that the teacher has canceled" {
@@ -179,6 +206,21 @@ test "a parent can't change the past" {
   expect release_at(start, :released_late) == "a parent can't change the past"
 }
 
+test "a parent shortens a makeup only with notice of the time that it had" {
+  (deadline, shorter) =
+    (march(8).start_of_day() + 15h + 30m, next_day(makeup("ames", between(1800, 1815))))
+  expect change_at(deadline, "ames", shorter) is none
+  expect change_at(deadline + 1ms, "ames", shorter)
+    == "a parent earns minutes only by giving notice"
+}
+
+test "a parent can't move a makeup that has started" {
+  (start, moved) =
+    (march(9).start_of_day() + 15h + 30m, next_day(makeup("ames", between(1800, 1830))))
+  expect change_at(start - 1ms, "ames", moved) is none
+  expect change_at(start, "ames", moved) == "a parent can't change the past"
+}
+
 test "only the teacher adjusts a balance" {
   gift = Adjustment { family_id: "ames", date: march(1), minutes: 30 }
   user_id = each("ann", "teacher")
@@ -227,6 +269,15 @@ test "no makeup is booked in time that's held for another family" {
   ) == "no makeup is booked in time that's held for another family"
   expect broken_rule("teacher", deadline, before: held, db => force(edit db.diary, "new", booking))
     is none
+}
+
+test "no makeup is moved or stretched into time that's held for another family" {
+  var held = with_makeups()
+  force(edit held.diary, "ames", makeup("ames", between(1530, 1545)))
+  held.places.put("ben", offered("bell", between(1545, 1600)))
+  span = each(between(1535, 1550), between(1530, 1550))
+  expect change_at(march(1).start_of_day(), "ames", makeup("ames", span), before: held)
+    == "no makeup is booked in time that's held for another family"
 }
 
 test "each place on the waiting list is a pupil's" {
