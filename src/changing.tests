@@ -166,6 +166,39 @@ test "inside the notice, a parent can move a makeup, but only the teacher can sh
   })
 }
 
+test "putting a makeup off inside the notice doesn't give it a new deadline" {
+  play(() => {
+    Cast { teacher, ann, .. } = on_the_morning()
+    ann.change(9, 17, between(1600, 1630))
+    client = if each(false, true) { copy teacher } else { copy ann.client }
+    client.send(ann.changing(17, 17, between(1630, 1700)))
+    expect ann.change(17, 17, between(1630, 1645)) fails e and e.message == too_late
+
+    seen = ann.lesson(17, :makeup)
+    expect ann.client.send(Server.lessons.release(seen, false)) fails e
+      and e.message.starts_with("It's now too late to get minutes")
+    ann.client.send(Server.lessons.release(seen, true))
+    expect ann.balance() == 0
+
+    teacher.send(Server.cancellations.waive_notice(ann.lesson(17, :makeup)))
+    expect ann.balance() == 30
+  })
+}
+
+test "a makeup that's moved in time, or by the teacher, has the deadline of its new time" {
+  play(() => {
+    Cast { teacher, ann, .. } = spring_term.with_releases()
+    ann.book(9, between(1530, 1600))
+    is_by_teacher = each(false, true)
+    if is_by_teacher { wait(24h * 8 + 1h) }
+    client = if is_by_teacher { copy teacher } else { copy ann.client }
+    client.send(ann.changing(9, 17, between(1600, 1630)))
+    wait(24h * if is_by_teacher { 1 } else { 9 })
+    ann.client.send(Server.lessons.release(ann.lesson(17, :makeup), false))
+    expect ann.balance() == 30
+  })
+}
+
 test "with notice, a makeup can be shortened as it's moved to a time that's close" {
   play(() => {
     Cast { ann, .. } = spring_term.with_releases()

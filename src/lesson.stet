@@ -21,6 +21,9 @@ pub data Lesson {
 
   // This is none for a weekly lesson that nobody has touched.
   changed_at: Moment? = none,
+
+  // By a parent, after its deadline. Putting a makeup off doesn't win back the time to give notice.
+  was_changed_late: Bool = false,
 }
 
 pub fn Lesson.is_taught(self) -> Bool { @status is :booked and not @is_canceled }

@@ -58,8 +58,8 @@ export mutation release(
   // No balance is below zero, as State.invariants proves.
   claim if (old db).diary.lessons.row(seen.value.id) is some(was)
       and (old db).diary.balance(was.family_id).minutes() >= 0 {
-    has_notice =
-      old tx.now <= (old db).settings().start_of(was) - 1h * (old db).settings().notice_hours
+    has_notice = not was.was_changed_late
+      and old tx.now <= (old db).settings().start_of(was) - 1h * (old db).settings().notice_hours
     earned = if has_notice { was.span.end - was.span.start } else { 0 }
     succeeds
         == (may_change(old db, user, old tx.now, seen.value, was)
@@ -78,7 +78,7 @@ export mutation release(
   saved = still_to_come(db, user, seen, tx.now)
   if not saved.is_taught() { fail calls.invalid("That lesson has already been given up.") }
 
-  is_in_time = tx.now <= db.settings().deadline(saved)
+  is_in_time = db.settings().is_in_time(saved, tx.now)
   if not is_in_time and not accepts_nothing {
     fail calls.invalid(
       "It's now too late to get minutes for that lesson, so it hasn't been released."
@@ -198,7 +198,7 @@ fn shown(id: Str, saved: Lesson) -> ShownLesson {
 fn choice(db: State, id: Str, saved: Lesson, now: Moment) -> Choice {
   if saved.is_canceled or db.settings().has_started(saved, now) { return :nothing }
   if saved.status is :booked {
-    return if now <= db.settings().deadline(saved) { :release } else { :release_late }
+    return if db.settings().is_in_time(saved, now) { :release } else { :release_late }
   }
 
   if is_teacher_away(db, saved) { return :cannot_reclaim(teacher_is_away) }

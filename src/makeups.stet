@@ -185,14 +185,16 @@ export mutation change(
 ) {
   saved = changeable(db, user, seen, tx.now)
   span = checked_span(db, saved.family_id, date, start, minutes, tx.now)
-  if is_late_change(db, user, saved, tx.now) and minutes < saved.span.minutes() {
+  is_late = is_late_change(db, user, saved, tx.now)
+  if is_late and minutes < saved.span.minutes() {
     fail calls.invalid(
       "It's too late to get minutes back for that makeup, so it can't be shortened."
     )
   }
 
   balance = db.diary.balance(saved.family_id).minutes()
-  changed = Lesson { ..saved, date, span, changed_at: tx.now }
+  was_changed_late = saved.was_changed_late or is_late
+  changed = Lesson { ..saved, date, span, changed_at: tx.now, was_changed_late }
   db.diary.set(seen.value.id, changed) catch obstacle {
     fail calls.invalid(explain(obstacle, "{minutes - saved.span.minutes()} more minutes", balance))
   }
@@ -206,7 +208,7 @@ fn changeable(db: State, user: User, seen: Seen<ShownLesson>, now: Moment) -> Le
 
 // The notice doesn't bind the teacher, who may give all of a makeup back until it starts.
 fn is_late_change(db: State, user: User, makeup: Lesson, now: Moment) -> Bool {
-  not access.is_teacher(user) and now > db.settings().deadline(makeup)
+  not access.is_teacher(user) and not db.settings().is_in_time(makeup, now)
 }
 
 // Refuses a time that has gone by, is held, or is when the teacher is away. The diary decides

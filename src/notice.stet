@@ -36,8 +36,13 @@ pub fn Settings.start_of(self, lesson: Lesson) -> Moment {
 
 pub fn Settings.has_started(self, lesson: Lesson, now: Moment) -> Bool { now >= @start_of(lesson) }
 
-// The last moment at which releasing the lesson earns its minutes.
+// The last moment at which releasing the lesson can earn its minutes.
 pub fn Settings.deadline(self, lesson: Lesson) -> Moment { @start_of(lesson) - @notice() }
+
+// Whether giving up some or all of the lesson now would earn those minutes.
+pub fn Settings.is_in_time(self, lesson: Lesson, now: Moment) -> Bool {
+  now <= @deadline(lesson) and not lesson.was_changed_late
+}
 
 // Whether it's already too late to get the minutes back for a makeup that starts then.
 pub fn Settings.is_short_notice(self, date: Date, start: Minute, now: Moment) -> Bool {

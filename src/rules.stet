@@ -24,8 +24,8 @@ fn is_new_status(saved: Lesson, changed: Lesson) -> Bool {
 }
 
 fn is_new_time(saved: Lesson, changed: Lesson) -> Bool {
-  Lesson { date, span, changed_at, .. } = changed
-  saved.is_booked_makeup() and changed == Lesson { ..saved, date, span, changed_at }
+  Lesson { date, span, changed_at, was_changed_late, .. } = changed
+  saved.is_booked_makeup() and changed == Lesson { ..saved, date, span, changed_at, was_changed_late }
 }
 
 pub fn only_lessons_ahead(before: Diary, after: Diary, settings: Settings, now: Moment) -> Bool {
@@ -35,12 +35,15 @@ pub fn only_lessons_ahead(before: Diary, after: Diary, settings: Settings, now: 
   })
 }
 
-// Notice is counted to the time that the lesson had, wherever it has gone.
+// Notice is counted to the time that the lesson had, and a makeup that's moved late stays late.
 pub fn earns_only_in_time(before: Diary, after: Diary, settings: Settings, now: Moment) -> Bool {
   after.lessons.all_changes(before.lessons, (_, was, changed) => {
     lesson = changed else return true
-    lesson.credit() <= (was?.credit() else 0)
-      or now <= settings.start_of(was else lesson) - 1h * settings.notice_hours
+    saved = was else return lesson.credit() <= 0
+    has_notice = not saved.was_changed_late
+      and now <= settings.start_of(saved) - 1h * settings.notice_hours
+    stays_late = lesson.was_changed_late or is_new_status(saved, lesson)
+    has_notice or (lesson.credit() <= saved.credit() and stays_late)
   })
 }
 

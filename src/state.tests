@@ -214,9 +214,28 @@ test "a parent shortens a makeup only with notice of the time that it had" {
     == "a parent earns minutes only by giving notice"
 }
 
+test "a makeup that a parent moves late never earns minutes afterward" {
+  (rule, now) = ("a parent earns minutes only by giving notice", march(9).start_of_day())
+  put_off = next_day(makeup("ames", between(1800, 1830)))
+  late = Lesson { ..put_off, was_changed_late: true }
+  expect change_at(now, "ames", put_off) == rule
+  expect change_at(now, "ames", late) is none
+
+  var moved = with_makeups()
+  force(edit moved.diary, "ames", late)
+  expect change_at(now, "ames", Lesson { ..late, status: :released_late }, before: moved) is none
+  for changed in [
+    Lesson { ..late, status: :released },
+    Lesson { ..late, span: between(1800, 1815) },
+    put_off,
+  ] {
+    expect change_at(now, "ames", changed, before: moved) == rule
+  }
+}
+
 test "a parent can't move a makeup that has started" {
-  (start, moved) =
-    (march(9).start_of_day() + 15h + 30m, next_day(makeup("ames", between(1800, 1830))))
+  start = march(9).start_of_day() + 15h + 30m
+  moved = Lesson { ..next_day(makeup("ames", between(1800, 1830))), was_changed_late: true }
   expect change_at(start - 1ms, "ames", moved) is none
   expect change_at(start, "ames", moved) == "a parent can't change the past"
 }
