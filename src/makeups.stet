@@ -17,6 +17,10 @@ import ./timetable
 // back for a makeup at its start.
 pub data Opening { date: Date, span: Span, is_short_notice: Bool }
 
+// Where a booked makeup could go. If `is_late`, the caller can't shorten it, and changing it won't
+// give it a new deadline.
+pub data Alternatives { openings: List<Opening>, is_late: Bool }
+
 // The rule that `offered` and `book` are each proved to follow.
 pub spec fn is_bookable(
   db: State,
@@ -64,6 +68,17 @@ export query offered(user: User, db: State, now: Now, family_id: Text) -> List<O
   }
 
   found
+}
+
+// The openings that its family would be offered if this makeup weren't there.
+export query alternatives(user: User, db: State, now: Now, seen: Seen<ShownLesson>) -> Alternatives {
+  saved = changeable(db, user, seen, now)
+  var without = copy db
+  without.diary.set(seen.value.id, none) catch _ { panic("nothing depends on a makeup") }
+  Alternatives {
+    openings: offered(user, without, now, saved.family_id),
+    is_late: is_late_change(db, user, saved, now),
+  }
 }
 
 // The dates that have lessons, from today on and in order.

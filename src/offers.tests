@@ -267,3 +267,92 @@ test "a family is told rightly whether it can release or reclaim a lesson" (situ
       == if may_reclaim { some(balance(db) - cost) } else { none }
   }
 }
+
+// ## Changing a makeup
+
+fn change(db: State, now: Moment, lesson: ShownLesson, span: Span) -> State? {
+  attempt(db, now, (after, tx) => {
+    (seen, start) = (Seen.of(lesson), times.on_the_clock(span.start))
+    makeups.change(fake_user("ann"), edit after, edit tx, seen, lesson.date, start, span.minutes())
+  })
+}
+
+fn check_every_change(situation: Situation, id: Str, saved: Lesson) {
+  (db, now, session) = (situation.studio(), situation.now(), situation.session)
+  others = db.diary.lessons.all().to_list().filter(row => row.0 != id)
+  day = others.map(row => row.1)
+  began = session.instant(saved.span.start)
+  may_change =
+    saved.kind is :makeup and saved.status is :booked and not saved.is_canceled and now < began
+  is_late = now + 1h * situation.notice_hours > began
+
+  seen = lessons.listed(db, id, saved, "Ada", now).lesson
+  shown = some(makeups.alternatives(fake_user("ann"), db, now, Seen.of(seen))) catch _ { none }
+  expect shown?.is_late == if may_change { some(is_late) } else { none }
+  for start in 0..=marks - 3 {
+    for length in [3, 4, 9, marks] {
+      span = session.span(start, length)
+      is_open = may_change
+        and is_free(day, span)
+        and is_left_by_others(day, span)
+        and now < session.instant(span.start)
+        and situation.stopped_days_ago != 0
+      expect (shown is some(it) and it.openings.any(room => room.span.contains(span))) == is_open
+
+      left = balance(db) + saved.span.minutes() - span.minutes()
+      changed = change(db, now, seen, span)
+      is_allowed = is_open and left >= 0 and not (is_late and left > balance(db))
+      expect changed.map(balance) == if is_allowed { some(left) } else { none }
+
+      after = changed else continue
+      expect after.diary.lessons.get(id)?.span == span
+      expect after.diary.lessons.all().to_list().filter(row => row.0 != id) == others
+
+      // A change never makes a release worth more than it would have been.
+      moved = lessons.listed(after, id, after.diary.lessons.get(id) else never, "Ada", now).lesson
+      expect balance(release(after, now, moved, true) else never)
+        <= balance(release(db, now, seen, true) else never)
+    }
+  }
+}
+
+test "a makeup can be changed to just the times that could be booked without it" (
+  drawn: Situation,
+  start: Mark,
+  length: Length,
+) {
+  // Ames books first, at a time that's left vacant, so that each day has a makeup to change.
+  makeup = Entry {
+    family: :ames,
+    kind: :makeup,
+    status: :booked,
+    is_canceled: false,
+    start,
+    length,
+  }
+
+  situation = Situation {
+    ..drawn,
+    vacancy: max(drawn.vacancy, min(start + length, marks)),
+    entries: [makeup] + drawn.entries,
+  }
+
+  theirs = situation.studio().diary.lessons.all_with_key(it => it.family, "ames").to_list()
+  expect theirs.any(row => row.1.is_booked_makeup())
+  for (id, saved) in theirs { check_every_change(situation, id, saved) }
+}
+
+test "a change is in time at the very deadline, and is refused at the very start" {
+  makeup = Entry {
+    family: :ames,
+    kind: :makeup,
+    status: :booked,
+    is_canceled: false,
+    start: 6,
+    length: 6,
+  }
+
+  empty = empty_session(:afternoon, elapsed: each(-6, -5, 6), is_just_before: each(false, true))
+  situation = Situation { ..empty, entries: [makeup] }
+  check_every_change(situation, "1", situation.studio().diary.lessons.get("1") else never)
+}

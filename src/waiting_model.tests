@@ -55,6 +55,7 @@ type Step =
   | accept(Pupil)
   | decline(Pupil)
   | book(Pupil, Day, Quarter, Quarters)
+  | change(Pupil, Day, Quarter, Quarters)
   | release(Pupil, Day)
   | reclaim(Pupil, Day)
   | adjust(Pupil, Quarters, gives: Bool)
@@ -226,6 +227,13 @@ fn lesson_of(db: State, pupil: Pupil, day: Day) -> (Text, Lesson)? {
   theirs.first_where(row => row.1.date == march(day.of_march))
 }
 
+// The pupil's first makeup that's booked and still to come.
+fn World.makeup_of(self, pupil: Pupil) -> (Text, Lesson)? {
+  @db.diary.lessons.all().to_list().first_where(((_, it)) => {
+    it.pupil_id == pupil.name and it.is_booked_makeup() and not @db.settings().has_started(it, @now)
+  })
+}
+
 // Takes a step in both lists, and fails if the real one refuses it.
 fn World.take_step(edit self, edit tx: Tx, step: Step) {
   user = fake_user(tx.user_id)
@@ -255,6 +263,12 @@ fn World.take_step(edit self, edit tx: Tx, step: Step) {
       time = times.on_the_clock(quarters(start, length).start)
       makeups.book(user, edit @db, edit tx, pupil.name, march(day.of_march), time, length * 15)
       @line.retain(it => it.pupil != pupil)
+    }
+    :change(pupil, day, start, length) => {
+      (id, makeup) = @makeup_of(pupil) else return
+      seen = Seen.of(lessons.listed(@db, id, makeup, "", @now).lesson)
+      time = times.on_the_clock(quarters(start, length).start)
+      makeups.change(user, edit @db, edit tx, seen, march(day.of_march), time, length * 15)
     }
     :release(pupil, day) | :reclaim(pupil, day) => {
       (id, lesson) = lesson_of(@db, pupil, day) else return
@@ -308,6 +322,7 @@ fn caller(step: Step, now: Moment) -> Tx {
       | :accept(pupil)
       | :decline(pupil)
       | :book(pupil, _, _, _)
+      | :change(pupil, _, _, _)
       | :release(pupil, _)
       | :reclaim(pupil, _) => fake_tx(pupil.family, now)
     :pause(_, _) => fake_tx("", now)
@@ -347,6 +362,15 @@ fn World.check(edit self, step: Step) {
   match step {
     :book(pupil, day, start, length) => {
       expect (next is not none) == @could_book(pupil.family, day, quarters(start, length))
+    }
+    :change(pupil, day, start, length) => if @makeup_of(pupil) is some((id, makeup)) {
+      var without = copy self
+      without.db.diary.set(id, none)
+      span = quarters(start, length)
+      is_late_gain = span.minutes() < makeup.span.minutes()
+        and (makeup.was_changed_late or @now + 24h > @db.settings().start_of(makeup))
+      expect (next is not none)
+        == (without.could_book(pupil.family, day, span) and not is_late_gain)
     }
     :accept(pupil) | :decline(pupil) => {
       waiter = @line.first_where(it => it.pupil == pupil and it.held is not none)
@@ -395,6 +419,21 @@ test "the waiting list agrees with a plain one" (first: List<(Pupil, Asked)>, st
   var world = new_world()
   for (pupil, asked) in first { world.check(:ask(pupil, asked)) }
   for step in steps { world.check(step) }
+}
+
+test "the two lists agree as makeups are changed" (
+  first: List<(Pupil, Asked)>,
+  changes: List<(Pupil, Day, Quarter, Quarters)>,
+) {
+  set_time_limit(2m)
+  var world = new_world()
+  world.check(:book(:ada, :next_tuesday, 0, 2))
+  world.check(:book(:ben, :next_tuesday, 3, 1))
+  world.check(:book(:cleo, :today, 2, 1))
+  world.check(:book(:dot, :next_monday, 1, 2))
+  expect Pupil.all.count(it => world.makeup_of(it) is not none) == 4
+  for (pupil, asked) in first { world.check(:ask(pupil, asked)) }
+  for (pupil, day, start, length) in changes { world.check(:change(pupil, day, start, length)) }
 }
 
 test "a start that's exactly three hours off is offered, and a deadline is exact" {
