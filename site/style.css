@@ -40,6 +40,9 @@
 .balance .button { border: 0; background: var(--ivory); color: var(--ebony) }
 .balance .keyboard { height: 3.25rem; border-width: 0.3rem 0 0 }
 .lessons > li { align-items: center; gap: 0.75rem }
+.lessons .choices { display: flex; flex: none; gap: 0.5rem }
+.lessons .choices:empty { display: none }
+@media (max-width: 40rem) { .lessons .choices { flex-direction: column } }
 .date-tile { display: grid; flex: none; width: 3.1rem; padding-block: 0.3rem; border-radius: var(--radius); background: var(--muted); line-height: 1.2; text-align: center }
 .date-tile span { color: var(--primary-text); font-size: 0.7rem; font-weight: 600; text-transform: uppercase }
 .date-tile b { font: 600 1.3rem var(--font-heading) }

@@ -143,8 +143,8 @@ pub spec fn gain(before: State, after: State, family_id: Str) -> Int {
   after.diary.balance(family_id).minutes() - before.diary.balance(family_id).minutes()
 }
 
-pub fn still_to_come(db: State, user: User, seen: Seen<ShownLesson>, now: Moment) -> Lesson {
-  saved = as_seen(db, user, seen)
+pub fn still_to_come(db: State, user: User, seen: Seen<ShownLesson>, now: Moment, if_stale: Str? = none) -> Lesson {
+  saved = as_seen(db, user, seen, if_stale: if_stale)
   if db.settings().has_started(saved, now) {
     fail calls.invalid("That lesson has already started.")
   }
@@ -152,9 +152,9 @@ pub fn still_to_come(db: State, user: User, seen: Seen<ShownLesson>, now: Moment
   saved
 }
 
-pub fn as_seen(db: State, user: User, seen: Seen<ShownLesson>) -> Lesson {
+pub fn as_seen(db: State, user: User, seen: Seen<ShownLesson>, if_stale: Str? = none) -> Lesson {
   saved = access.own_lesson(db, user, seen.value.id)
-  seen.check_unchanged(shown(seen.value.id, saved))
+  seen.check_unchanged(shown(seen.value.id, saved), message: if_stale)
   saved
 }
 

@@ -215,8 +215,11 @@ export mutation change(
   }
 }
 
+// The usual message says to try again, which from the same form would never work.
+const is_stale = "That makeup has changed since you saw it. Please start again from the list of lessons."
+
 fn changeable(db: State, user: User, seen: Seen<ShownLesson>, now: Moment) -> Lesson {
-  saved = lessons.still_to_come(db, user, seen, now)
+  saved = lessons.still_to_come(db, user, seen, now, if_stale: is_stale)
   if not saved.is_booked_makeup() { fail calls.invalid("Only a booked makeup can be changed.") }
   saved
 }

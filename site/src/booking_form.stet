@@ -60,7 +60,7 @@ pub view BookingForm(opening: Opening, summary: Summary, on.close) {
 }
 
 // Draws the makeup inside its opening.
-view Placement(room: Span, span: Span) {
+pub view Placement(room: Span, span: Span) {
   <figure class="placement">
     <div class="is-open">
       <div
@@ -77,6 +77,6 @@ view Placement(room: Span, span: Span) {
   </figure>
 }
 
-fn steps(first: Int, last: Int) -> List<Int> {
+pub fn steps(first: Int, last: Int) -> List<Int> {
   List.filled_by((last - first) / step + 1, i => first + i * step)
 }

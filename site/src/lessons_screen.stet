@@ -1,5 +1,5 @@
 // A family's first screen has its balance and the lessons that are still to come.
-import calls
+import calls { Seen }
 import icons { Icon }
 import locale
 import time { YearMonth }
@@ -9,6 +9,7 @@ import ../../src/family { Summary }
 import ../../src/lessons { ListedLesson }
 import ../../src/makeups
 import ../../src/waiting
+import ./change_form { ChangeForm, Changing }
 import ./family_layout { FamilyLayout }
 import ./offer_card { OfferCard }
 import ./parts { DateTile, LessonBadge }
@@ -19,6 +20,15 @@ view LessonsScreen(id: Text) at "/families/{id}" in FamilyLayout {
   live upcoming = await Server.lessons.upcoming(id)
   live openings = await Server.makeups.offered(id)
   live in_line = await Server.waiting.of_family(id)
+
+  // This is a copy, so that the form outlives its row, and saving it is refused if the makeup has
+  // changed since.
+  var changing: Changing? = none
+
+  fn open_form(listed: ListedLesson) {
+    alternatives = await Server.makeups.alternatives(Seen.of(listed.lesson))
+    @changing = Changing { listed, alternatives }
+  }
 
   <title>"Lessons"</title>
   <header>
@@ -37,12 +47,15 @@ view LessonsScreen(id: Text) at "/families/{id}" in FamilyLayout {
         <ul class="list lessons">
           for listed in @upcoming.filter(it => it.lesson.date.year_month() == month)
               key listed.lesson.id {
-            <LessonRow listed={listed} time_zone={@summary.time_zone}/>
+            <LessonRow listed={listed} time_zone={@summary.time_zone} on.change={await open_form(listed)}/>
           }
         </ul>
       }
     </div>
   </div>
+  if @changing is some(changing) {
+    <ChangeForm changing={changing} balance={@summary.balance} on.close={@changing = none}/>
+  }
 }
 
 fn months_of(upcoming: [ListedLesson]) -> List<YearMonth> {
@@ -71,7 +84,7 @@ view BalanceCard(summary: Summary, opening_count: Int) {
   </aside>
 }
 
-view LessonRow(listed: ListedLesson, time_zone: Str) {
+view LessonRow(listed: ListedLesson, time_zone: Str, on.change) {
   live lesson = listed.lesson
 
   <li tabindex="-1" class.given-up={@lesson.status is not :booked or @lesson.is_canceled}>
@@ -84,7 +97,15 @@ view LessonRow(listed: ListedLesson, time_zone: Str) {
       </p>
       <small>{explanation(listed, time_zone)}</small>
     </div>
-    <ChoiceButton listed={listed}/>
+    <div class="choices">
+      // A booked lesson can be released until it starts.
+      if @lesson.kind is :makeup and listed.choice is :release | :release_late {
+        <button aria-label="Change {wording.lesson_title(listed)}" on.click={await on.change()}>
+          "Change"
+        </button>
+      }
+      <ChoiceButton listed={listed}/>
+    </div>
   </li>
 }
 

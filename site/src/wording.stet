@@ -59,6 +59,19 @@ pub fn cost(minutes: Int, balance: Int) -> Text {
   "This spends {minutes} of your {balance} minutes, and leaves {balance - minutes}."
 }
 
+// `extra` is below zero if a makeup is being shortened.
+pub fn extra_cost(extra: Int, balance: Int) -> Text {
+  if extra > balance {
+    "This takes {extra} more minutes, and you now have {balance}."
+  } else if extra > 0 {
+    "This spends {extra} more minutes, and leaves {balance - extra}."
+  } else if extra < 0 {
+    "This returns {extra.abs()} minutes, and leaves {balance - extra}."
+  } else {
+    "This spends no more minutes, and leaves {balance}."
+  }
+}
+
 // As in "30 minutes on Tuesdays or Fridays, between 3:00 PM and 6:00 PM".
 pub fn request(asked: Request) -> Text {
   weekdays = asked.weekdays.map(it => "{weekday(it)}s").join(" or ")
