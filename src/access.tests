@@ -14,6 +14,7 @@ import ./state { Name, Weekday }
 import ./studio { Dates, Notice }
 import ./families
 import ./lessons
+import ./makeups
 import ./cancellations
 import ./leaving
 import ./sample
@@ -29,6 +30,7 @@ test "each route keeps families apart" with scenarios {
     :shared_input("POST /_calls/makeups/book", "date"),
     // So is seeing the times that it has released. The tests below check those for its names.
     :shared_reply("POST /_calls/makeups/offered"),
+    :shared_reply("POST /_calls/makeups/alternatives"),
   ])
 }
 
@@ -92,6 +94,10 @@ fn run_into_ames(bo: Parent) {
   expect bo.book(9, between(1515, 1545)) fails _
   expect bo.book(17, between(1600, 1615)) fails _
   bo.book(9, between(1500, 1530))
+  _ = bo.client.send(Server.makeups.alternatives(bo.lesson(9, :makeup)))
+  expect bo.change(9, 9, between(1515, 1545)) fails _
+  expect bo.change(9, 17, between(1600, 1615)) fails _
+  bo.change(9, 9, between(1500, 1515))
   bo.release(16)
   bo.reclaim(16)
 }
@@ -102,7 +108,7 @@ fn hold_a_time_for(ann: Parent) {
   expect ann.offer() is not none
 }
 
-// Sends each request about the waiting list, aimed at this parent's pupil.
+// Sends each request about the waiting list or changing a makeup, aimed at this parent's pupil.
 fn speak_for(parent: Parent, outsider: TestClient) {
   (id, request) = (parent.pupil_id, asking(15, :wednesday))
   replies = [
@@ -111,6 +117,8 @@ fn speak_for(parent: Parent, outsider: TestClient) {
     outsider.post_call(Server.waiting.leave(id)),
     outsider.post_call(Server.waiting.accept(parent.seen_offer())),
     outsider.post_call(Server.waiting.decline(parent.seen_offer())),
+    outsider.post_call(Server.makeups.alternatives(parent.lesson(9, :makeup))),
+    outsider.post_call(parent.changing(9, 9, between(1545, 1615))),
   ]
   expect replies.all(reply => reply.status() is 401 | 404)
 }
@@ -186,6 +194,9 @@ fn set_up_family(name: Str) -> Customer {
   parent.book(day, between(1600, 1630))
   parent.client.send(Server.lessons.release(parent.lesson(day, :makeup), false))
   parent.book(day, between(1630, 1700))
+  parent.change(day, day, between(1645, 1700))
+  parent.change(day, day, between(1630, 1700))
+  _ = parent.client.send(Server.makeups.alternatives(parent.lesson(day, :makeup)))
 
   signed_out = neighbor.client
   expect signed_out.post("/_calls/sign_out", "").status() == 204

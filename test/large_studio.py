@@ -1,8 +1,8 @@
 #!/usr/bin/env python3
 """Runs the built server with a very full studio: 96 pupils for a year, a quarter of them often away.
 
-It puts them all on the waiting list, checks the totals before and after a restart, takes the whole
-year off, and prints the slowest call of each kind.
+It puts them all on the waiting list, changes makeups, checks the totals before and after a restart,
+takes the whole year off, and prints the slowest call of each kind.
 """
 import datetime
 import json
@@ -82,6 +82,7 @@ def fill_studio():
         call("makeups/book", pupil_id=pupil, date=joined["date"], start="12:00", minutes=120)
     check_totals()
     fill_waiting_list(pupils)
+    change_makeups(pupils)
 
 
 def fill_waiting_list(pupils):
@@ -100,6 +101,22 @@ def fill_waiting_list(pupils):
     call("lessons/reclaim", seen=late_in_the_year(pupils[24][0]))
     call("waiting/accept", seen=call("waiting/list")[0]["offer"]["offer"])
     check_offers(47)
+
+
+def change_makeups(pupils):
+    """Each goes to the last long opening of the year that its family could book."""
+    for family, _ in pupils[1:24]:
+        [makeup] = makeups_of(family)
+        openings = call("makeups/alternatives", seen=makeup)["openings"]
+        last = [it for it in openings if it["span"] == {"start": 720, "end": 840}][-1]
+        call("makeups/change", seen=makeup, date=last["date"], start="12:00", minutes=120)
+        assert [it["date"] for it in makeups_of(family)] == [last["date"]] != [makeup["date"]]
+    check_offers(47)
+
+
+def makeups_of(family):
+    lessons = [listed["lesson"] for listed in call("lessons/upcoming", family_id=family)]
+    return [lesson for lesson in lessons if lesson["kind"] == "makeup"]
 
 
 def late_in_the_year(family):
@@ -141,4 +158,5 @@ with tempfile.TemporaryDirectory() as scratch:
 
 for name, seconds in slowest.items():
     print(f"{seconds * 1000:6.0f} ms  {name}")
-assert max(slowest[name] for name in ["lessons/release", "waiting/accept", "makeups/book"]) < 1
+everyday = ["lessons/release", "waiting/accept", "makeups/book", "makeups/alternatives", "makeups/change"]
+assert max(slowest[name] for name in everyday) < 1
