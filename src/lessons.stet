@@ -143,7 +143,13 @@ pub spec fn gain(before: State, after: State, family_id: Str) -> Int {
   after.diary.balance(family_id).minutes() - before.diary.balance(family_id).minutes()
 }
 
-pub fn still_to_come(db: State, user: User, seen: Seen<ShownLesson>, now: Moment, if_stale: Str? = none) -> Lesson {
+pub fn still_to_come(
+  db: State,
+  user: User,
+  seen: Seen<ShownLesson>,
+  now: Moment,
+  if_stale: Str? = none,
+) -> Lesson {
   saved = as_seen(db, user, seen, if_stale: if_stale)
   if db.settings().has_started(saved, now) {
     fail calls.invalid("That lesson has already started.")

@@ -25,7 +25,8 @@ fn is_new_status(saved: Lesson, changed: Lesson) -> Bool {
 
 fn is_new_time(saved: Lesson, changed: Lesson) -> Bool {
   Lesson { date, span, changed_at, was_changed_late, .. } = changed
-  saved.is_booked_makeup() and changed == Lesson { ..saved, date, span, changed_at, was_changed_late }
+  saved.is_booked_makeup()
+    and changed == Lesson { ..saved, date, span, changed_at, was_changed_late }
 }
 
 pub fn only_lessons_ahead(before: Diary, after: Diary, settings: Settings, now: Moment) -> Bool {
@@ -40,8 +41,8 @@ pub fn earns_only_in_time(before: Diary, after: Diary, settings: Settings, now: 
   after.lessons.all_changes(before.lessons, (_, was, changed) => {
     lesson = changed else return true
     saved = was else return lesson.credit() <= 0
-    has_notice = not saved.was_changed_late
-      and now <= settings.start_of(saved) - 1h * settings.notice_hours
+    has_notice =
+      not saved.was_changed_late and now <= settings.start_of(saved) - 1h * settings.notice_hours
     stays_late = lesson.was_changed_late or is_new_status(saved, lesson)
     has_notice or (lesson.credit() <= saved.credit() and stays_late)
   })
@@ -78,7 +79,8 @@ fn follows_by_itself(saved: Place, changed: Place?, now: Moment) -> Bool {
 
 // ## What nobody may do
 
-// This covers a makeup that's added or moved. An offer mustn't stop one being reclaimed or put back.
+// This covers a makeup that's added or moved. An offer mustn't stop one being reclaimed or put
+// back.
 pub fn spares_held_time(before: State, after: State, now: Moment) -> Bool {
   after.diary.lessons.all_changes(before.diary.lessons, (_, was, changed) => {
     added = changed else return true

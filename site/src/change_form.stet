@@ -34,7 +34,14 @@ pub view ChangeForm(changing: Changing, balance: Int, on.close) {
   fn save() {
     start = @span.start
     news = "Changed to {wording.day(@date)}, {wording.span(@span)}."
-    await Server.makeups.change(Seen.of(@present), @date, times.on_the_clock(start), @span.minutes())
+
+    // allow(unchecked-edit): this is the form's own copy, which no refresh changes.
+    await Server.makeups.change(
+      Seen.of(@present),
+      @date,
+      times.on_the_clock(start),
+      @span.minutes(),
+    )
     toasts.show(news, kind: :success)
     await on.close()
   }
@@ -52,7 +59,13 @@ pub view ChangeForm(changing: Changing, balance: Int, on.close) {
         </label>
         <label>
           "Length"
-          <select value={@span.minutes()} on.change={@wanted_minutes = value; place(@date, @span.start)}>
+          <select
+            value={@span.minutes()}
+            on.change={
+              @wanted_minutes = value
+              place(@date, @span.start)
+            }
+          >
             for minutes in steps(changing.shortest(), max(@longest, @span.minutes())) {
               <option value={minutes}>"{minutes} minutes"</option>
             }

@@ -26,6 +26,7 @@ view LessonsScreen(id: Text) at "/families/{id}" in FamilyLayout {
   var changing: Changing? = none
 
   fn open_form(listed: ListedLesson) {
+    // allow(unchecked-edit): nothing is decided yet, and the form shows this very value.
     alternatives = await Server.makeups.alternatives(Seen.of(listed.lesson))
     @changing = Changing { listed, alternatives }
   }
@@ -47,7 +48,11 @@ view LessonsScreen(id: Text) at "/families/{id}" in FamilyLayout {
         <ul class="list lessons">
           for listed in @upcoming.filter(it => it.lesson.date.year_month() == month)
               key listed.lesson.id {
-            <LessonRow listed={listed} time_zone={@summary.time_zone} on.change={await open_form(listed)}/>
+            <LessonRow
+              listed={listed}
+              time_zone={@summary.time_zone}
+              on.change={await open_form(listed)}
+            />
           }
         </ul>
       }
