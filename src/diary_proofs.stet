@@ -94,7 +94,11 @@ spec fn Diary.has_minutes_for(self, id: Str, wanted: Lesson?) -> Bool {
 
 // Whether another family has released that minute, and nobody is to be taught in it.
 pub spec fn Diary.is_open(self, family_id: Str, date: Date, minute: Int) -> Bool {
-  is_released = any id: Text {
+  @is_released(family_id, date, minute) and not @is_teaching(date, minute)
+}
+
+spec fn Diary.is_released(self, family_id: Str, date: Date, minute: Int) -> Bool {
+  any id: Text {
     @lessons.row(id) is some(host)
       and host.date == date
       and host.kind is :weekly
@@ -103,8 +107,6 @@ pub spec fn Diary.is_open(self, family_id: Str, date: Date, minute: Int) -> Bool
       and host.family_id != family_id
       and host.span.start <= minute < host.span.end
   }
-
-  is_released and not @is_teaching(date, minute)
 }
 
 pub spec fn Diary.is_teaching(self, date: Date, minute: Int) -> Bool {
@@ -132,6 +134,31 @@ pub spec fn Diary.is_called_off(self, date: Date, start: Int, end: Int) -> Bool 
 
 pub spec fn Diary.is_all_open(self, family_id: Str, date: Date, start: Int, end: Int) -> Bool {
   every minute in start..end { @is_open(family_id, date, minute) }
+}
+
+// Whether those minutes would all be open if the makeup with this id weren't there.
+pub spec fn Diary.is_all_open_without(
+  self,
+  id: Str,
+  family_id: Str,
+  date: Date,
+  start: Int,
+  end: Int,
+) -> Bool {
+  every minute in start..end {
+    @is_released(family_id, date, minute) and not @is_teaching_another(id, date, minute)
+  }
+}
+
+spec fn Diary.is_teaching_another(self, id: Str, date: Date, minute: Int) -> Bool {
+  any other_id: Text {
+    other_id != id
+      and @lessons.row(other_id) is some(other)
+      and other.date == date
+      and other.status is :booked
+      and not other.is_canceled
+      and other.span.start <= minute < other.span.end
+  }
 }
 
 pub spec fn Diary.overdraws_nobody(self, before: Diary) -> Bool {
@@ -247,6 +274,24 @@ pub proof fn fits_minute_by_minute(diary: Diary, id: Str, lesson: Lesson) {
         and other.is_taught()
         and other.span.overlaps(lesson.span) {
       diary.is_teaching(other.date, max(lesson.span.start, other.span.start))
+    }
+  }
+}
+
+// The same, for a makeup that takes the place of the one with this id.
+pub proof fn moves_minute_by_minute(diary: Diary, id: Str, makeup: Lesson) {
+  require diary.lessons.row(id)?.kind == :makeup
+  claim (diary.is_free_during(makeup, id) and diary.has_room_for(makeup, id))
+    == diary.is_all_open_without(
+      id, makeup.family_id, makeup.date, makeup.span.start, makeup.span.end,
+    )
+
+  prove every other_id: Text {
+    if other_id != id
+        and diary.lessons.row(other_id) is some(other)
+        and other.is_taught()
+        and other.span.overlaps(makeup.span) {
+      diary.is_teaching_another(id, other.date, max(makeup.span.start, other.span.start))
     }
   }
 }

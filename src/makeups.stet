@@ -42,11 +42,30 @@ spec fn is_still_open(
   end: Int,
   now: Moment,
 ) -> Bool {
-  db.diary.is_all_open(family_id, date, start, end)
-    and not db.diary.is_called_off(date, start, end)
+  db.diary.is_all_open(family_id, date, start, end) and will_be_there(db, date, start, end, now)
+}
+
+// Whether that time is still to come, and the teacher isn't away then.
+spec fn will_be_there(db: State, date: Date, start: Minute, end: Int, now: Moment) -> Bool {
+  not db.diary.is_called_off(date, start, end)
     and now < db.settings().moment_at(date, start)
     and db.canceled_days.row(date) is none
     and timetable.is_working_day(db, date)
+}
+
+// The same rule, as it would be if the makeup with this id weren't there.
+spec fn is_bookable_without(
+  db: State,
+  id: Str,
+  family_id: Str,
+  date: Date,
+  start: Minute,
+  end: Int,
+  now: Moment,
+) -> Bool {
+  db.diary.is_all_open_without(id, family_id, date, start, end)
+    and will_be_there(db, date, start, end, now)
+    and not is_held_from(db.places, family_id, date, start, end, now)
 }
 
 export query offered(user: User, db: State, now: Now, family_id: Text) -> List<Opening> {
@@ -71,9 +90,16 @@ export query offered(user: User, db: State, now: Now, family_id: Text) -> List<O
 }
 
 // The openings that its family would be offered if this makeup weren't there.
-export query alternatives(user: User, db: State, now: Now, seen: Seen<ShownLesson>) -> Alternatives {
+export query alternatives(
+  user: User,
+  db: State,
+  now: Now,
+  seen: Seen<ShownLesson>,
+) -> Alternatives {
   saved = changeable(db, user, seen, now)
   var without = copy db
+
+  // allow(lost-edit): the makeup is only taken out to see what would be open.
   without.diary.set(seen.value.id, none) catch _ { panic("nothing depends on a makeup") }
   Alternatives {
     openings: offered(user, without, now, saved.family_id),
@@ -198,6 +224,56 @@ export mutation change(
   start: StartTime,
   minutes: Length,
 ) {
+  spec id = seen.value.id
+  spec first = start.hour * 60 + start.minute
+  claim if (old db).diary.lessons.row(id) is some(was) {
+    extra = minutes - (was.span.end - was.span.start)
+    succeeds
+        == (lessons.may_change(old db, user, old tx.now, seen.value, was)
+          and was.kind is :makeup
+          and was.status is :booked
+          and first + minutes <= times.minutes_a_day
+          and is_bookable_without(
+            old db,
+            id,
+            was.family_id,
+            date,
+            first,
+            first + minutes,
+            old tx.now,
+          )
+          and (old db).diary.balance(was.family_id).minutes() >= extra
+          and (extra >= 0 or access.is_teacher(user) or has_notice(old db, was, old tx.now)))
+      and if succeeds { lessons.gain(old db, db, was.family_id) == -extra }
+  }
+
+  // The family never ends up with both times or with neither, and no other lesson is touched.
+  claim if fails { identical(db, old db) }
+  claim if succeeds {
+    db.diary.lessons.differs_only_at((old db).diary.lessons, id)
+      and (old db).diary.lessons.row(id) is some(was)
+      and db.diary.lessons.row(id) is some(moved)
+      and moved.is_booked_makeup()
+      and moved.family_id == was.family_id
+      and moved.pupil_id == was.pupil_id
+      and moved.date == date
+      and moved.span.start == first
+      and moved.span.end == first + minutes
+  }
+
+  // Putting a makeup off is no way for a parent to get round the notice.
+  claim if succeeds and (old db).diary.lessons.row(id) is some(was) {
+    db.diary.lessons.row(id)?.was_changed_late
+      == if access.is_teacher(user) {
+        was.was_changed_late
+      } else {
+        not has_notice(old db, was, old tx.now)
+      }
+  }
+
+  // It isn't a booking, so it takes nobody off the waiting list, and it queues no mail.
+  claim identical(db, State { ..old db, diary: db.diary }) and identical(tx, old tx)
+
   saved = changeable(db, user, seen, tx.now)
   span = checked_span(db, saved.family_id, date, start, minutes, tx.now)
   is_late = is_late_change(db, user, saved, tx.now)
@@ -210,13 +286,20 @@ export mutation change(
   balance = db.diary.balance(saved.family_id).minutes()
   was_changed_late = saved.was_changed_late or is_late
   changed = Lesson { ..saved, date, span, changed_at: tx.now, was_changed_late }
+  proof diary.moves_minute_by_minute(db.diary, seen.value.id, changed)
   db.diary.set(seen.value.id, changed) catch obstacle {
     fail calls.invalid(explain(obstacle, "{minutes - saved.span.minutes()} more minutes", balance))
   }
 }
 
+spec fn has_notice(db: State, makeup: Lesson, now: Moment) -> Bool {
+  not makeup.was_changed_late
+    and now <= db.settings().start_of(makeup) - 1h * db.settings().notice_hours
+}
+
 // The usual message says to try again, which from the same form would never work.
-const is_stale = "That makeup has changed since you saw it. Please start again from the list of lessons."
+const is_stale =
+  "That makeup has changed since you saw it. Please start again from the list of lessons."
 
 fn changeable(db: State, user: User, seen: Seen<ShownLesson>, now: Moment) -> Lesson {
   saved = lessons.still_to_come(db, user, seen, now, if_stale: is_stale)
