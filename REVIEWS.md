@@ -39,3 +39,37 @@ NOTES.md allows each of these. I tried them all, and each could hurt someone.
 - **A late makeup can be put off again and again.** Ada's parent moved hers two minutes before it started, and did so again the next week, at no cost. The time that's left then is too close for the waiting list to offer. This is the open question in NOTES.md.
 - **A pupil can lose an offer, or their place, without anyone hearing of it.** After a 13-hour outage, Ada's offer had lapsed and that date wasn't offered again. A pupil whose family has no account was off the list a day after the teacher put them on it, with no email to anyone.
 - **Removing a term takes its releases for good, without saying how many.** That included one made while the question was open. Entering the term again brought Ada's lesson back as booked, with no minutes.
+
+## 2027-01-08, a second review, at af42283
+The code is the same as for the review above, so I didn't repeat its cases. I looked at mail on its way out, upgrades, accounts and the page. These gave no trouble:
+- Starting on data from before the waiting list (459deb7), a second server on the same folder, and removing each of its files in turn. It either had all the data or refused to start.
+- Eighty invitations in a row, a stranger asking to reset an invitee's password, and a relay that defers one parent across a restart, which held nobody else up. A deferred mail came five minutes later.
+- Double clicks on an offer and on "Cancel it", replies lost for two minutes, a page left open for hours, and a lesson or the notice changing under a question.
+- A browser that the teacher and a parent share, a parent removed while signed in, a reload with the box ticked, eight browser languages, and "+30", "−15" and "1:30" as adjustments.
+
+The cases below are in the same studio as above. Bug 1 and the second way of bug 2 were seen on the built server with a relay on the loopback address, in a term that began on January 11.
+
+### Bugs, worst first
+**1. A family's last email can say the opposite of how its lesson stands.**
+- Input: the teacher cancels one of Ben's lessons by mistake, and presses Undo three seconds later. The relay takes ten seconds to answer the first mail's `MAIL FROM`, and is quick after that.
+- Right answer: the last email that Ben's parent gets says that the lesson is on. NOTES.md says "A mail that's held up says how its lesson stands when it's sent".
+- What it did: "is back on" arrived, and then "is canceled. Its 45 minutes are in your makeup balance", though the lesson was booked. Nothing came after that, so Ben may stay at home and lose it. Only the Date headers show the true order.
+- The other way round: with Undo and then Cancel, the last email said "is back on" of a lesson that was canceled.
+
+**2. The email about a canceled lesson can be lost for good, and the teacher isn't told.**
+- Input: on March 1 the relay is down, and the teacher cancels Ada's March 23. The relay is back after 74 hours, with the lesson still 19 days away.
+- Right answer: Ada's parent is emailed then, or the teacher learns that they weren't. Her screen said "The family gets 30 minutes, and an email". NOTES.md says that parents who were coming are emailed, and that a held-up mail is dropped if its lesson or its parent has been removed. Neither was.
+- What it did: no email came in the next two days, so Ada may come to a locked door. One for Ben, which had waited 44 hours, did come.
+- A second way: the relay answers once with "550 Daily sending quota exceeded" or "552 5.2.2 Mailbox full", and takes mail again seconds later. The email was given up after that one try, which only the server's log says.
+
+**3. "Latest changes" says that the teacher canceled a makeup that the family had already released.** No minutes are wrong, so this is slight.
+- Input: with the releases, Cleo's parent books March 9 from 3:00 to 3:30, and releases it in time. An hour later the teacher cancels March 9.
+- Right answer: that makeup is still listed as released an hour ago. It was no longer on the calendar, and the week rightly shows only Ada and Ben as canceled.
+- What it did: the list began with "Cleo's makeup on Tue, Mar 9", "now", "Canceled by the teacher". So she may think that the Coles were coming and have been emailed.
+
+### For the owner to decide
+NOTES.md allows each of these, or doesn't say. I tried them all.
+- **A child's name and lesson times go to an address that nobody has confirmed.** The teacher invited a mistyped address to the Ameses, and nobody accepted. Eight days later, with the invitation expired, that address was sent "A piano makeup is held for Ada on Wed, Mar 17 from 4:00 PM to 4:30 PM", and a cancellation.
+- **Following the weekly lesson form's advice undoes releases and cancellations, and the family isn't told.** Ben has released March 16, and the teacher has canceled his March 23. To lengthen his lesson from March 15, she gives it a last day and adds another, as the form says to. She's asked about removing two lessons and their 90 minutes, but not told that they'll come back. Both were then booked, the Bells had 0, and their last email still said that March 23 was canceled. Adding a break over a canceled lesson and removing it also brought that lesson back as booked, with no email.
+- **A family that has spent a coming lesson's minutes can't be removed.** With the releases, Cleo has a 60-minute makeup on March 9, and the Coles leave on March 10. The question says that "their balance of 0 minutes is written off", and then removing them is refused, since the minutes from March 17 have been spent. The advice to give a makeup back can't be followed, so the teacher has to give them 60 minutes first. Writing off a balance by an adjustment before removing a family ends the same way.
+- **A browser with old time zone rules shows the wrong deadline.** With the studio in America/Vancouver, the tests' browser said "Release by Mon, Mar 1 at 2:00 PM" of a lesson at 3:00 PM the next day. That's an hour early, which costs nothing, but the page and the server each go by their own rules.
