@@ -10,6 +10,7 @@ import server/scenarios { Reply, TestClient }
 import ../share/consent
 import ../share/times { Span }
 import ./account { signed_in }
+import ./cancellations
 import ./families
 import ./family
 import ./lesson { between, Kind, march }
@@ -73,6 +74,22 @@ pub fn enroll(
   family_id = teacher.send(Server.families.add(surname))
   pupil_id = teacher.send(Server.pupils.add(family_id, pupil, time))
   Parent { client: invited(teacher, family_id, parent), family_id, pupil_id }
+}
+
+// Changes the family's first weekly lesson, ticking the box if she's asked.
+pub fn Cast.move(self, parent: Parent, time: WeeklyTime) {
+  weekly = copy @teacher.send(Server.pupils.list(parent.family_id))[0].weekly_lessons[0]
+  moving = calls.Edit.of(weekly.time, time)
+  reply = go_ahead(@teacher, code => Server.pupils.change_weekly(weekly.id, code, moving))
+  expect reply.status() == 200
+}
+
+pub fn Cast.cancel(self, parent: Parent, day: Int, kind: Kind = :weekly) {
+  @teacher.send(Server.cancellations.cancel(parent.lesson(day, kind)))
+}
+
+pub fn Cast.undo(self, parent: Parent, day: Int, kind: Kind = :weekly) {
+  @teacher.send(Server.cancellations.restore(parent.lesson(day, kind)))
 }
 
 pub fn Parent.open_tab(self, screen: Str = "") -> BrowserTab {
