@@ -66,6 +66,16 @@ pub fn Diary.set(edit self, id: Str, wanted: Lesson?) fails Obstacle {
   claim @overdraws_nobody(old self)
   claim if (old self).is_sound() { @is_sound() }
 
+  // Canceled time stays closed, whatever becomes of its lesson, until that's undone.
+  claim every date: Date {
+    every minute: Int {
+      if (old self).is_called_off(date, minute, minute + 1) {
+        @is_called_off(date, minute, minute + 1)
+          or is_undone((old self).lessons.row(id), wanted, date, minute)
+      }
+    }
+  }
+
   if @obstacle(id, wanted) is some(obstacle) { fail obstacle }
   if @lessons.get(id) is some(saved) { @add_credit(saved.family_id, -saved.credit()) }
   if wanted is some(lesson) {

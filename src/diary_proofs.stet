@@ -132,6 +132,18 @@ pub spec fn Diary.is_called_off(self, date: Date, start: Int, end: Int) -> Bool 
   }
 }
 
+// Whether a canceled lesson that has that minute is put back, just where it is.
+spec fn is_undone(saved: Lesson?, wanted: Lesson?, date: Date, minute: Int) -> Bool {
+  saved is some(was)
+    and was.is_canceled
+    and was.date == date
+    and was.span.start <= minute < was.span.end
+    and wanted is some(now)
+    and not now.is_canceled
+    and now.date == was.date
+    and now.span == was.span
+}
+
 pub spec fn Diary.is_all_open(self, family_id: Str, date: Date, start: Int, end: Int) -> Bool {
   every minute in start..end { @is_open(family_id, date, minute) }
 }

@@ -57,7 +57,7 @@ pub fn fill(edit db: State, now: Moment, may_drop: MayDrop) -> ignorable List<(T
 
   claim if succeeds {
     every id: Text {
-      spares_canceled_days(old db, (old db).diary.lessons.row(id), db.diary.lessons.row(id))
+      spares_canceled_time(old db, (old db).diary.lessons.row(id), db.diary.lessons.row(id))
     }
   }
 

@@ -56,6 +56,7 @@ type Consent = box_clear | box_ticked | no_box
 type Step =
   | change(Change, Consent)
   | miss(Pupil, Week, Absence)
+  | undo(Pupil, Week)
   | fill_vacancies(Quarter)
   | spend_minutes(Pupil)
   | wait(DaysLater, until: Quarter)
@@ -66,7 +67,22 @@ fn quarters(start: Int, length: Int) -> Span {
 
 // ## The plain version
 
-data Visit { pupil: Pupil, kind: Kind = :weekly, day: Int, span: Span, absence: Absence? = none }
+// `underneath` is the absence that a canceled visit would have if that were undone.
+data Visit {
+  pupil: Pupil,
+  kind: Kind = :weekly,
+  day: Int,
+  span: Span,
+  absence: Absence? = none,
+  underneath: Absence? = none,
+}
+
+fn Visit.is_canceled(self) -> Bool { @absence is some(:canceled) }
+
+// Each quarter of an hour that it takes, as its day and its first minute.
+fn Visit.times(self) -> List<(Int, Int)> {
+  List.filled_by(length(self) / 15, i => (@day, @span.start + i * 15))
+}
 
 data Loss { pupil: Pupil, day: Int, minutes: Int }
 
@@ -77,6 +93,13 @@ data Model {
   written_off: Map<Text, Int> = Map(),
   now: (Int, Int) = (0, 0),  // the day, and the minute
   asked_about: List<Loss> = [],
+  closed: Set<(Int, Int)> = Set(),  // each quarter that has been canceled, and not reopened
+}
+
+fn Model.close_canceled_times(edit self) {
+  for time in @visits.filter(it => it.is_canceled()).flat_map(it => it.times()) {
+    @closed.add(time)
+  }
 }
 
 fn Model.slot(self, pupil: Pupil) -> Slot? { @slots.get(pupil) else none }
@@ -109,12 +132,17 @@ fn Model.due(self, pupil: Pupil, week: Int) -> Visit? {
   visit = if @has_started(fresh) {
     try current
   } else if current is some(same_day) and same_day.day == day {
-    Visit { ..fresh, absence: same_day.absence }
+    Visit { ..same_day, span: fresh.span }
   } else {
     fresh
   }
 
-  if @may_come(slot, visit.day) { visit } else { none }
+  if not @may_come(slot, visit.day) { return none }
+  if visit == current or visit.is_canceled() or not visit.times().any(it => @closed.has(it)) {
+    return visit
+  }
+
+  Visit { ..visit, absence: :canceled, underneath: visit.absence }
 }
 
 fn Model.balance(self, family: Str) -> Int {
@@ -198,7 +226,8 @@ fn Model.has_room(self, pupil: Pupil, slot: Slot) -> Bool {
 data Both { db: State, model: Model, place: Place, question: CallError? = none }
 
 fn as_lesson(visit: Visit) -> Lesson {
-  status: Status = match visit.absence {
+  said = if visit.is_canceled() { visit.underneath } else { visit.absence }
+  status: Status = match said {
     some(:released) => :released
     some(:released_late) => :released_late
     some(:canceled) | none => :booked
@@ -211,7 +240,7 @@ fn as_lesson(visit: Visit) -> Lesson {
     date: march(visit.day),
     span: visit.span,
     status,
-    is_canceled: visit.absence is some(:canceled),
+    is_canceled: visit.is_canceled(),
   }
 }
 
@@ -244,6 +273,7 @@ fn Both.take_step(edit self, step: Step) {
       }
     }
     :miss(pupil, week, absence) => @miss(pupil, week, absence)
+    :undo(pupil, week) => @undo(pupil, week)
     :fill_vacancies(start) => @fill_vacancies(quarters(start, 1))
     :spend_minutes(pupil) => @write_off(pupil.family)
     :wait(days, until) => {
@@ -335,6 +365,21 @@ fn Both.miss(edit self, pupil: Pupil, week: Int, absence: Absence) {
   @db.diary.set(timetable.lesson_id(pupil.name, march(visit.day)), as_lesson(missed))
 }
 
+fn Both.undo(edit self, pupil: Pupil, week: Int) {
+  visit = @model.weekly_visit(pupil, week) else return
+  if not visit.is_canceled() { return }
+  restored = Visit { ..visit, absence: visit.underneath, underneath: none }
+  var model = copy @model
+  model.visits = model.visits.map(it => if it == visit { restored } else { it })
+  for time in visit.times() { model.closed.swap_remove(time) }
+
+  var is_saved = true
+  id = timetable.lesson_id(pupil.name, march(visit.day))
+  @db.diary.set(id, as_lesson(restored)) catch _ { is_saved = false }
+  expect is_saved == model.keeps_the_rules()
+  if is_saved { @model = model }
+}
+
 // Books a makeup at this time on every day on which the rules allow one.
 fn Both.fill_vacancies(edit self, span: Span) {
   for vacancy in @model.visits.filter(it => it.absence is not none) {
@@ -369,10 +414,18 @@ fn compare(place: Place, steps: [Step]) {
   var both = spring(place)
   for step in steps {
     both.take_step(step)
+    both.model.close_canceled_times()
     expect in_order(both.db.diary.lessons.all().values())
       == in_order(both.model.visits.map(as_lesson))
     for pupil in Pupil.all {
       expect both.db.diary.balance(pupil.family).minutes() == both.model.balance(pupil.family)
+    }
+
+    for day in 1..=21 {
+      for span in List.filled_by(9, start => quarters(start, 1)) {
+        expect both.db.diary.has_cancellation(march(day), span)
+          == both.model.closed.has((day, span.start))
+      }
     }
   }
 }
@@ -393,6 +446,20 @@ test "the two agree in a term that's under way, whose releases are spent" (
   if makeups_at is some(start) { steps.push(:fill_vacancies(start)) }
   steps += [:spend_minutes(:ada), :spend_minutes(:ben), :wait(days, until: 0)]
   compare(place, steps + changes.map(change => Step.change(change, :no_box)))
+}
+
+test "the two agree on what's closed, as canceled lessons are moved, removed and undone" (
+  away: List<(Pupil, Week, Absence)>,
+  moves: List<(Pupil, Quarter, Quarters, Week?)>,
+  later: List<Step>,
+) {
+  var steps = away.map(((pupil, week, absence)) => Step.miss(pupil, week, absence))
+  for (pupil, start, length, undone) in moves {
+    steps.push(:change(:move_in_day(pupil, start, length, first: none), :no_box))
+    if undone is some(week) { steps.push(:undo(pupil, week)) }
+  }
+
+  compare(:greenwich, steps + later)
 }
 
 test "a tick covers just what was asked about, whatever happens before it's sent" (

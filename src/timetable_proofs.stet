@@ -58,10 +58,13 @@ spec fn spares_days_off(db: State, now: Moment, row: Lesson?) -> Bool {
   }
 }
 
-// Nobody is brought to a day that the teacher has canceled.
-spec fn spares_canceled_days(db: State, before: Lesson?, after: Lesson?) -> Bool {
-  if after is some(lesson) and not lesson.is_canceled and before?.date != lesson.date {
-    db.canceled_days.row(lesson.date) is none
+// Nobody is brought to a day or a time that the teacher has canceled.
+spec fn spares_canceled_time(db: State, before: Lesson?, after: Lesson?) -> Bool {
+  if after is some(lesson) and not lesson.is_canceled {
+    Lesson { date, span, .. } = lesson
+    (before?.date == date or db.canceled_days.row(date) is none)
+      and ((before?.date == date and before?.span == span)
+        or not db.diary.is_called_off(date, span.start, span.end))
   } else {
     true
   }
@@ -72,14 +75,14 @@ spec fn spares_canceled_days(db: State, before: Lesson?, after: Lesson?) -> Bool
 spec fn is_fair_plan(db: State, now: Moment, plan: Lesson) -> Bool {
   is_coming_weekly(db, now, plan)
     and is_working_day(db, plan.date)
-    and spares_canceled_days(db, none, plan)
+    and spares_canceled_time(db, none, plan)
 }
 
 spec fn is_fair(db: State, now: Moment, change: Change) -> Bool {
   change.saved == db.diary.lessons.row(change.id)
     and spares_the_past(db, now, change.saved, change.wanted)
     and spares_days_off(db, now, change.wanted)
-    and spares_canceled_days(db, change.saved, change.wanted)
+    and spares_canceled_time(db, change.saved, change.wanted)
     and (dropped_by(change) is not none or keeps_absence(change.saved, change.wanted))
 }
 
