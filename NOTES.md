@@ -17,7 +17,7 @@ The calendar:
 - A makeup never makes the teacher start earlier or finish later.
 - The diary has a lesson for each week in which the timetable has one to come.
 - Nobody is to come in a break, outside the terms or on a canceled day.
-- A family can't book, reclaim or move a makeup to a time at which the teacher has canceled a lesson.
+- Nobody is newly booked or offered time that the teacher has canceled, until she reopens it. That holds whatever becomes of the lesson that she canceled.
 - A change to a makeup is saved whole or not at all. The family never ends up with both times or with neither, and a refusal leaves its balance as it was.
 
 The minutes:
@@ -42,7 +42,7 @@ The waiting list:
 - A new time zone counts as a change to the timetable, since it decides which lessons have started. If the teacher cancels the rest of today and then turns the clock back, a lesson that had started may be still to come. It isn't canceled and nobody is emailed, since she may have given it. Canceling the day again does both.
 - A weekly lesson goes on from term to term, and skips breaks. A term lasts a year at most. Two weekly lessons may share a time only if their first and last days keep them from meeting again.
 - A change to the timetable leaves alone the lessons that have started. Moving a weekly lesson doesn't give its pupil two in that week, and if the new time has gone by, even on a day off, they keep the old one for that week, unless that's a day off or outside their first and last days.
-- A released lesson that leaves the timetable, or moves to another day, takes its minutes with it, and the teacher is asked first. One that moves within its day stays released, and is worth its new length. A change is refused if, taken as a whole, it would leave a balance below zero, a makeup without its time or on a day off, or two lessons at once.
+- A released lesson that leaves the timetable, or moves to another day, takes its minutes with it, and the teacher is asked first. One that moves within its day stays released, though closed time may cancel it as well, and is worth its new length. A change is refused if, taken as a whole, it would leave a balance below zero, a makeup without its time or on a day off, or two lessons at once.
 - A form's question gives the number of released or canceled lessons and the minutes that they earned, just above its box. A tick covers exactly those lessons and minutes. If the change would now remove others, even fewer, nothing is saved and she's asked afresh with the box clear. If it would remove none, it's saved.
 - Removing a term, a weekly lesson, a pupil or a family has no box. It warns that all their coming lessons go, and so it also takes one that's released while the teacher is reading.
 - A lesson can be released after its deadline, which frees its time and earns nothing. The parent is told so first. A release at the very deadline is in time.
@@ -52,12 +52,13 @@ The waiting list:
 - A change is in time if releasing the makeup at its old time would be. After that, a parent can't shorten it, and if they change it in any other way it stays past its deadline for good, wherever it goes. They can then never shorten it, and releasing it earns nothing, even for minutes that they added. The form says so. The teacher may shorten a makeup whatever the notice, and her changes neither make it late in this way nor undo that.
 - There's no limit on booking makeups, changing them and giving them back, and each one that's given back is kept.
 - A family's minutes are one balance, which brothers and sisters share, and carry over until they're spent or written off. So a lesson's credit is unused while the balance covers all of it. The teacher owes a family that balance, plus the makeups that it has booked and she hasn't yet taught.
-- When the teacher cancels a lesson, even one that has passed, the family gets its minutes. Until she undoes that, she's away then, so nobody can book or reclaim a lesson in its time. That goes for a makeup too, even for the family that released its time. Parents who were coming are emailed, and again if she undoes it.
+- When the teacher cancels a lesson, even one that has passed, the family gets its minutes. She's away then, so its time is closed, and nobody can book or reclaim a lesson in it. That goes for a makeup too, even for the family that released its time. Parents who were coming are emailed, and again if she undoes it.
+- Closed time stays closed when its lesson is moved or removed, and a canceled lesson closes whatever time it's moved to within its day. Undo reopens just the time that its lesson has now, less any that another canceled lesson has.
 - The teacher can give back a booked makeup until it starts, whatever the notice. It's then as if its family had released it in time, and its parents are emailed that it's off. A refusal that a makeup causes points her to this, or says that it's too late.
 - Removing a pupil or a family deletes their names and their coming lessons, and is refused while they have a makeup to come. A coming makeup that was released or canceled is deleted too, and then costs nothing. A family's accounts and balance go with it. Past lessons stay in the teacher's calendar, as "Former pupil".
 - The sample studio only goes into an empty one. Clearing it erases everything but the notice and the time zone.
 - Withdrawing an opening cancels the released lesson, so its family keeps the minutes and can't reclaim it. Canceling a day covers the lessons that haven't started, including those released late, but not a released one that a makeup under way runs on into. The day stays canceled until the teacher undoes one that's still to come.
-- A lesson that's later added or moved to a canceled day arrives canceled, however it gets there, and is owed. Whoever is a parent of that family by then gets the usual email, once, when the change is saved. A break keeps a day clear and owes nothing.
+- A weekly lesson that's later added or moved to a canceled day, or onto any closed time, arrives canceled, however it gets there, and is owed. A new length counts as a move. Whoever is a parent of that family by then gets the usual email, once, when the change is saved, unless the lesson was already released or canceled on that day. A break keeps a day clear and owes nothing.
 - No other change to a lesson sends mail. A mail that's held up says how its lesson stands when it's sent, and is dropped if that lesson or that parent has been removed.
 - A request for the waiting list has a length, one or more weekdays, and an earliest start and latest finish that leave room for it from a five-minute mark. A finish of 12:00 AM is the end of the day. The family needn't have the minutes yet. The length is at first that of the pupil's current weekly lesson, or else of their next or an earlier one, or else 30.
 - Changing a request keeps the pupil's place, their lapses and the dates that they've passed up. Leaving gives up all three, and so does being removed, or having any makeup booked. Reclaiming a makeup isn't booking one.

@@ -36,6 +36,21 @@ pub fn Span.overlaps(self, other: Span) -> Bool { @start < other.end and other.s
 
 pub fn Span.contains(self, other: Span) -> Bool { @start <= other.start and other.end <= @end }
 
+// What's left of these spans once `cut` is taken out of them.
+pub fn without(spans: [Span], cut: Span) -> List<Span> {
+  claim every minute: Int {
+    result.any(it => it.has(minute)) == (spans.any(it => it.has(minute)) and not cut.has(minute))
+  }
+
+  var left = List<Span>()
+  for span in spans {
+    if span.start < cut.start { left.push(Span { ..span, end: min(span.end, cut.start) }) }
+    if cut.end < span.end { left.push(Span { ..span, start: max(span.start, cut.end) }) }
+  }
+
+  left
+}
+
 // The first five-minute mark that isn't before this minute.
 pub fn next_mark(minute: Minute) -> Minute { minute.ceil_div(step) * step }
 

@@ -3,11 +3,12 @@ import calls { Seen }
 import test_tabs
 import server/scenarios { checkpoint }
 import ./leaving
-import ./lesson { between }
+import ./lesson { between, march }
 import ./lesson_mail { mail_to }
 import ./lessons
 import ./main { play }
-import ./spring_term { Cast, Parent, weekly_time }
+import ./spring_term { Cast, go_ahead, Parent, weekly_time }
+import ./studio { Dates }
 
 with scenarios, test_tabs
 
@@ -66,5 +67,31 @@ test "so does a released one, which leaves no opening and needs no email" {
     move_ben_onto_closed_time(cast)
     expect cast.bo.balance() == 45 and mail_to("bo", since).is_empty()
     expect cast.cy.openings(9).is_empty()
+  })
+}
+
+test "Undo reopens the time that its lesson has now, and no other" {
+  play(() => {
+    cast = spring_term.begin()
+    cast.cancel(cast.ann, 9)
+    cast.move(cast.ann, weekly_time(:tuesday, between(1445, 1515)))
+    cast.undo(cast.ann, 9)
+    cast.ann.release(9)
+    cast.ann.reclaim(9)
+
+    cast.move(cast.bo, weekly_time(:tuesday, between(1525, 1615)))
+    expect canceled_days(cast.ann).is_empty() and canceled_days(cast.bo) == [9]
+  })
+}
+
+test "a canceled lesson is still canceled when a break over it has come and gone" {
+  play(() => {
+    cast = spring_term.begin()
+    cast.cancel(cast.ann, 9)
+    away = Dates { kind: :time_off, name: "Away", first: march(9), last: march(9) }
+    _ = go_ahead(cast.teacher, code => Server.studio.add_period(code, away))
+    added = copy cast.teacher.send(Server.studio.periods())[1]
+    cast.teacher.send(Server.studio.remove_period(Seen.of(added)))
+    expect canceled_days(cast.ann) == [9] and canceled_days(cast.bo).is_empty()
   })
 }

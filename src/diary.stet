@@ -1,5 +1,6 @@
-// Every lesson, and each family's minutes. Only this module can change them, and each change to a
-// lesson goes through `Diary.set`, whether it's a release, a booking or a new timetable.
+// Every lesson, each family's minutes and the time that's closed. Only this module can change them,
+// and each change to a lesson goes through `Diary.set`, whether it's a release, a booking or a new
+// timetable.
 part diary_proofs
 
 import time { Date }
@@ -12,11 +13,16 @@ pub type Diary {
   // by family and id
   pub readonly adjustments: store.Table<(Text, Text), Adjustment> = store.Table(),
   pub readonly balances: store.Table<Text, Balance> = store.Table(),  // by family id
+
+  // The times that canceled lessons have left. Those that they have now are closed as well.
+  pub readonly left_closed: store.Table<Date, Closed> = store.Table(),
 }
 
 pub Diary is store.Tables
 
 pub data Adjustment { family_id: Text, date: Date, minutes: Int }
+
+pub data Closed { spans: List<Span> }
 
 // Each part is the sum of one table's rows.
 pub data Balance { from_lessons: Int = 0, adjusted: Int = 0 }
@@ -56,8 +62,33 @@ pub fn Diary.has_cancellation(self, date: Date, span: Span) -> Bool {
     if row.value().is_called_off() and row.value().span.overlaps(span) { return true }
   }
 
-  false
+  @left_closed_on(date).any(it => it.overlaps(span))
 }
+
+pub fn Diary.left_closed_on(self, date: Date) -> List<Span> {
+  @left_closed.get(date)?.spans else []
+}
+
+// A lesson that's still canceled keeps its own time closed.
+pub fn Diary.reopen(edit self, date: Date, span: Span) {
+  claim identical(self, Diary { ..old self, left_closed: @left_closed })
+  claim every day: Date {
+    every minute: Int {
+      @is_left_closed(day, minute, minute + 1)
+        == ((old self).is_left_closed(day, minute, minute + 1)
+          and not (day == date and span.has(minute)))
+    }
+  }
+
+  left = times.without(@left_closed_on(date), span)
+  if left.is_empty() {
+    @left_closed.remove(date)
+  } else {
+    @left_closed.put(date, Closed { spans: left })
+  }
+}
+
+pub fn Diary.reopen_all(edit self) { @left_closed.clear() }
 
 // Adds or replaces the lesson with this id, or removes it if `wanted` is none.
 pub fn Diary.set(edit self, id: Str, wanted: Lesson?) fails Obstacle {
@@ -77,7 +108,11 @@ pub fn Diary.set(edit self, id: Str, wanted: Lesson?) fails Obstacle {
   }
 
   if @obstacle(id, wanted) is some(obstacle) { fail obstacle }
-  if @lessons.get(id) is some(saved) { @add_credit(saved.family_id, -saved.credit()) }
+  if @lessons.get(id) is some(saved) {
+    @add_credit(saved.family_id, -saved.credit())
+    if saved.is_called_off() { @close_unless_undone(saved, wanted) }
+  }
+
   if wanted is some(lesson) {
     @add_credit(lesson.family_id, lesson.credit())
     @lessons.put(id, lesson)
@@ -86,6 +121,15 @@ pub fn Diary.set(edit self, id: Str, wanted: Lesson?) fails Obstacle {
   }
 
   proof stays_sound(old self, self, id)
+}
+
+fn Diary.close_unless_undone(edit self, canceled: Lesson, wanted: Lesson?) {
+  Lesson { date, span, .. } = canceled
+  @reopen(date, span)  // so that no minute is listed twice
+  is_undo = wanted is some(it) and not it.is_canceled and it.date == date and it.span == span
+  if not is_undo {
+    @left_closed.put(date, Closed { spans: @left_closed_on(date) + [span] })
+  }
 }
 
 pub fn Diary.add(edit self, new_id: Str, lesson: Lesson) fails Obstacle {
@@ -120,6 +164,7 @@ pub fn Diary.erase(edit self) fails Obstacle {
   }
 
   for id in @lessons.all().keys() { @set(id, none) }
+  @reopen_all()
 }
 
 fn Diary.remove_adjustment(edit self, key: (Text, Text)) fails Obstacle {

@@ -119,10 +119,10 @@ pub spec fn Diary.is_teaching(self, date: Date, minute: Int) -> Bool {
   }
 }
 
-// Whether the teacher has canceled a lesson in any of those minutes, so that she won't be there. A
-// makeup that had been given back doesn't count, since it's as if it had never been booked.
+// Whether the teacher has canceled any of those minutes, so that she won't be there. A makeup that
+// had been given back doesn't count, since it's as if it had never been booked.
 pub spec fn Diary.is_called_off(self, date: Date, start: Int, end: Int) -> Bool {
-  any id: Text {
+  @is_left_closed(date, start, end) or any id: Text {
     @lessons.row(id) is some(lesson)
       and lesson.date == date
       and lesson.is_canceled
@@ -130,6 +130,11 @@ pub spec fn Diary.is_called_off(self, date: Date, start: Int, end: Int) -> Bool 
       and lesson.span.start < end
       and start < lesson.span.end
   }
+}
+
+pub spec fn Diary.is_left_closed(self, date: Date, start: Int, end: Int) -> Bool {
+  @left_closed.row(date) is some(closed)
+    and any it in closed.spans { it.start < end and start < it.end }
 }
 
 // Whether a canceled lesson that has that minute is put back, just where it is.
@@ -321,5 +326,10 @@ pub proof fn called_off_minute_by_minute(diary: Diary, date: Date, span: Span) {
       first = max(span.start, lesson.span.start)
       diary.is_called_off(date, first, first + 1)
     }
+  }
+
+  prove every closed in diary.left_closed_on(date) {
+    first = max(span.start, closed.start)
+    if closed.overlaps(span) { diary.is_called_off(date, first, first + 1) }
   }
 }

@@ -11,51 +11,51 @@ pub fn on_date(diary: Diary, date: Date, family_id: Str, held: [Span]) -> List<S
   claim every span in result { not diary.is_called_off(date, span.start, span.end) }
   claim every span in result { not held.any(it => it.overlaps(span)) }
 
-  day = diary.day(date)
+  (day, barred) = (diary.day(date), diary.left_closed_on(date) + held)
   prove every minute: Int {
-    if is_open(day, family_id, held, minute) {
+    if is_open(day, family_id, barred, minute) {
       diary.is_open(family_id, date, minute) and not diary.is_called_off(date, minute, minute + 1)
     }
   }
 
-  spans = on_day(day, family_id, held: held)
+  spans = on_day(day, family_id, barred: barred)
   prove every span in spans { not diary.is_called_off(date, span.start, span.end) } by {
     called_off_minute_by_minute(diary, date, span)
   }
 
   prove every span in spans {
     every hold in held {
-      not hold.overlaps(span) or is_open(day, family_id, held, max(span.start, hold.start))
+      not hold.overlaps(span) or is_open(day, family_id, barred, max(span.start, hold.start))
     }
   }
 
   spans
 }
 
-pub fn on_day(day: [Lesson], family_id: Str, held: [Span] = []) -> List<Span> {
+pub fn on_day(day: [Lesson], family_id: Str, barred: [Span] = []) -> List<Span> {
   claim every span in result {
-    every minute in span.start..span.end { is_open(day, family_id, held, minute) }
+    every minute in span.start..span.end { is_open(day, family_id, barred, minute) }
   }
 
-  open_stretches(day, family_id, held).filter(span => span.minutes() >= shortest_lesson)
+  open_stretches(day, family_id, barred).filter(span => span.minutes() >= shortest_lesson)
 }
 
-fn is_open(day: [Lesson], family_id: Str, held: [Span], minute: Int) -> Bool {
+fn is_open(day: [Lesson], family_id: Str, barred: [Span], minute: Int) -> Bool {
   day.any(lesson => lesson.offers(minute, family_id))
     and not day.any(
       lesson => (lesson.is_taught() or lesson.is_called_off()) and lesson.span.has(minute)
     )
-    and not held.any(span => span.has(minute))
+    and not barred.any(span => span.has(minute))
 }
 
-fn open_stretches(day: [Lesson], family_id: Str, held: [Span]) -> List<Span> {
+fn open_stretches(day: [Lesson], family_id: Str, barred: [Span]) -> List<Span> {
   // They have every open minute, and no other.
   claim every span in result {
-    every minute in span.start..span.end { is_open(day, family_id, held, minute) }
+    every minute in span.start..span.end { is_open(day, family_id, barred, minute) }
   }
 
   claim every minute in 0..minutes_a_day {
-    if is_open(day, family_id, held, minute) {
+    if is_open(day, family_id, barred, minute) {
       any span in result { span.has(minute) }
     }
   }
@@ -72,12 +72,12 @@ fn open_stretches(day: [Lesson], family_id: Str, held: [Span]) -> List<Span> {
     invariant first <= start <= now and (now <= last or start == now)
     invariant every span in stretches { span.end < start }
     invariant every minute in 0..min(start, minutes_a_day) {
-      if is_open(day, family_id, held, minute) {
+      if is_open(day, family_id, barred, minute) {
         any span in stretches { span.has(minute) }
       }
     }
 
-    if now < last and is_open(day, family_id, held, now) { continue }
+    if now < last and is_open(day, family_id, barred, now) { continue }
     if start < now { stretches.push(Span { start, end: now }) }
     start = now + 1
   }

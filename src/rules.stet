@@ -48,15 +48,6 @@ pub fn earns_only_in_time(before: Diary, after: Diary, settings: Settings, now: 
   })
 }
 
-pub fn avoids_canceled_time(before: Diary, after: Diary) -> Bool {
-  after.lessons.all_changes(before.lessons, (_, _, changed) => {
-    lesson = changed else return true
-    not lesson.is_taught() or not before.day(lesson.date).any(other => {
-      other.is_canceled and not other.is_makeup_given_back() and other.span.overlaps(lesson.span)
-    })
-  })
-}
-
 // Anyone's change may make or end another family's offer, or find that it has lapsed.
 pub fn only_own_places(before: Places, after: Places, family_id: Text?, now: Moment) -> Bool {
   after.all_changes(before, (_, was, changed) => {
@@ -78,6 +69,18 @@ fn follows_by_itself(saved: Place, changed: Place?, now: Moment) -> Bool {
 }
 
 // ## What nobody may do
+
+// An Undo is the one way, since that's how she says that she'll be there.
+pub fn avoids_canceled_time(before: Diary, after: Diary) -> Bool {
+  after.lessons.all_changes(before.lessons, (_, was, changed) => {
+    lesson = changed else return true
+    Lesson { date, span, .. } = lesson
+    is_undo = was is some(saved) and saved.is_canceled and saved.date == date and saved.span == span
+    if is_undo or not lesson.is_taught() { return true }
+    canceled = before.day(date).filter(it => it.is_canceled and not it.is_makeup_given_back())
+    not (canceled.map(it => it.span) + after.left_closed_on(date)).any(it => it.overlaps(span))
+  })
+}
 
 // This covers a makeup that's added or moved. An offer mustn't stop one being reclaimed or put
 // back.

@@ -69,7 +69,10 @@ export mutation load(_: Staff, edit db: State, edit tx: Tx, time_zone: Text) {
 
   monday = db.settings().today(tx.now).monday()
   db.is_sample = true
-  db.canceled_days.clear()  // These outlast their lessons, so an empty studio may have some.
+
+  // Canceled days and times outlast their lessons, so an empty studio may have some.
+  db.canceled_days.clear()
+  db.diary.reopen_all()
   add_timetable(edit db, monday)
   timetable.fill(edit db, db.settings().moment_at(monday, 0), may_drop: :nothing)
   bookings = released_lessons(db.diary, monday, tx.now) + booked_makeups(monday, tx.now)

@@ -39,10 +39,11 @@ test "a day that was canceled in the sample is open in the real studio" {
   play(() => {
     teacher = signed_in("teacher")
     teacher.send(Server.sample.load("UTC"))
-    teacher.send(Server.cancellations.cancel_day(march(1)))
+    for day in [1, 2] { teacher.send(Server.cancellations.cancel_day(march(day))) }
     teacher.send(Server.sample.clear())
 
     Cast { bo, cy, .. } = spring_term.with_releases()
+    expect not bo.lesson(2).value.is_canceled
     _ = teacher.send(
       Server.pupils.add(bo.family_id, "Bea", weekly_time(:monday, between(1500, 1530)))
     )

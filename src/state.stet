@@ -163,9 +163,15 @@ pub State is saved_state.Stored {
       tx.keeps_rule("a parent earns minutes only by giving notice", is_teacher or has_notice)
     proved require kept_notice
 
+    is_closed_as_before =
+      diary.left_closed.all_changes(before.diary.left_closed, (_, _, _) => false)
+    kept_closed =
+      tx.keeps_rule("only the teacher closes or reopens time", is_teacher or is_closed_as_before)
+    proved require kept_closed
+
     tx.guard_rule(
-      "a parent can't take a time that the teacher has canceled",
-      is_teacher or rules.avoids_canceled_time(before.diary, diary),
+      "nobody is booked in time that the teacher has canceled",
+      rules.avoids_canceled_time(before.diary, diary),
     )
 
     tx.guard_rule(

@@ -157,11 +157,23 @@ test "a parent changes only the time of a makeup, and only of their own that's b
     == rule
 }
 
-test "a parent can't take a time that the teacher has canceled" {
+test "nobody is booked in time that the teacher has canceled, even once its lesson has gone" {
+  var before = studio()
+  if each(false, true) { before.diary.set("canceled", none) }
+  user_id = each("ann", "teacher")
   (during, after) = (makeup("ames", between(1725, 1745)), makeup("ames", between(1730, 1745)))
-  expect broken_rule("ann", db => force(edit db.diary, "new", next_day(during)))
-    == "a parent can't take a time that the teacher has canceled"
-  expect broken_rule("ann", db => force(edit db.diary, "new", next_day(after))) is none
+  expect broken_rule(user_id, before: before, db => force(edit db.diary, "new", next_day(during)))
+    == "nobody is booked in time that the teacher has canceled"
+  expect broken_rule(user_id, before: before, db => force(edit db.diary, "new", next_day(after)))
+    is none
+}
+
+test "only the teacher closes or reopens time" {
+  var before = studio()
+  before.diary.set("canceled", none)
+  expect broken_rule("teacher", before: before, db => db.diary.reopen_all()) is none
+  expect broken_rule("ann", before: before, db => db.diary.reopen_all())
+    == "only the teacher closes or reopens time"
 }
 
 test "nobody is to come on a day off" {

@@ -33,7 +33,7 @@ pub fn update(edit db: State, edit tx: Tx, may_drop: MayDrop) {
 // Leaves alone the lessons that have started by `now`. Families would have to release theirs all
 // over again after a slip in a date, so it only drops those that it's told that it may.
 //
-// Returns the lessons that it has brought to a canceled day, each with its id.
+// Returns the lessons that arrive canceled where someone would have come, each with its id.
 pub fn fill(edit db: State, now: Moment, may_drop: MayDrop) -> ignorable List<(Text, Lesson)> {
   claim if succeeds {
     every id: Text {
@@ -64,8 +64,8 @@ pub fn fill(edit db: State, now: Moment, may_drop: MayDrop) -> ignorable List<(T
   claim if succeeds {
     every id: Text {
       if db.diary.lessons.row(id) is some(lesson)
-          and db.canceled_days.row(lesson.date) is not none
-          and (old db).diary.lessons.row(id)?.date != lesson.date {
+          and lesson.is_canceled
+          and not was_absent_on((old db).diary.lessons.row(id), lesson.date) {
         any arrival in result { arrival.0 == id and arrival.1 == lesson }
       }
     }
@@ -172,7 +172,8 @@ fn dropped_by(change: Change) -> Dropped? {
 
 fn canceled_arrival(change: Change) -> (Text, Lesson)? {
   wanted = try change.wanted
-  if not wanted.is_canceled or change.saved?.date == wanted.date { return none }
+  was_away = change.saved is some(saved) and saved.date == wanted.date and not saved.is_taught()
+  if not wanted.is_canceled or was_away { return none }
   (change.id, wanted)
 }
 
@@ -223,7 +224,7 @@ fn moves_and_removals(
     (id, saved) = (row.key(), row.value())
     if saved.kind is :makeup or settings.has_started(saved, now) { continue }
     wanted: Lesson? = match (planned.get(id), gone_by.get(id)) {
-      (some(plan), _) => moved(saved, plan)
+      (some(plan), _) => moved(db.diary, saved, plan)
       // This week's new time has gone by, so the pupil comes at the old one once more.
       (none, some(weekly)) if days.has(saved.date) and weekly.covers(saved.date) => saved
       else => none
@@ -254,8 +255,11 @@ fn additions(db: State, planned: Map<Text, Lesson>) -> List<Change> {
 }
 
 // Whoever is away on a day is still away if the lesson moves within it.
-fn moved(saved: Lesson, plan: Lesson) -> Lesson {
-  if saved.date == plan.date { Lesson { ..saved, span: plan.span } } else { plan }
+fn moved(diary: Diary, saved: Lesson, plan: Lesson) -> Lesson {
+  if saved.date != plan.date { return plan }
+  if saved.span == plan.span { return saved }
+  is_canceled = saved.is_canceled or diary.has_cancellation(plan.date, plan.span)
+  Lesson { ..saved, span: plan.span, is_canceled }
 }
 
 // A lesson's id names its week, so moving it to another day never gives a pupil two in one.
@@ -291,7 +295,8 @@ fn planned_lessons(db: State, days: [Date], now: Moment) -> Map<Text, Lesson> {
       }
 
       if not weekly.falls_on(date) { continue }
-      plan = Lesson { ..lesson_on(weekly, date), is_canceled: db.canceled_days.has(date) }
+      is_canceled = db.canceled_days.has(date) or db.diary.has_cancellation(date, weekly.span)
+      plan = Lesson { ..lesson_on(weekly, date), is_canceled }
       if not settings.has_started(plan, now) { planned[lesson_id(row.key(), date)] = plan }
     }
   }

@@ -34,13 +34,20 @@ spec fn spares_the_past(db: State, now: Moment, before: Lesson?, after: Lesson?)
       and (after is not some(wanted) or is_coming_weekly(db, now, wanted)))
 }
 
-// A lesson that's released or canceled stays so, though it may move within its day.
+// A lesson that's released or canceled stays so, though it may move within its day, and be canceled
+// by that.
 spec fn keeps_absence(before: Lesson?, after: Lesson?) -> Bool {
   if before is some(saved) and (saved.status is not :booked or saved.is_canceled) {
-    after is some(kept) and kept == Lesson { ..saved, span: kept.span }
+    after is some(kept)
+      and kept
+        == Lesson { ..saved, span: kept.span, is_canceled: saved.is_canceled or kept.is_canceled }
   } else {
     true
   }
+}
+
+spec fn was_absent_on(row: Lesson?, date: Date) -> Bool {
+  row is some(saved) and saved.date == date and (saved.status is not :booked or saved.is_canceled)
 }
 
 spec fn is_listed(dropped: [Dropped], id: Str, row: Lesson?) -> Bool {
