@@ -6,7 +6,7 @@
 ## Rules that always hold
 Who may see and do what:
 - A visitor sees only the sign-in form. Nobody joins without the teacher's invitation.
-- The teacher sees everything. Only she sets the notice, the terms, the families and their weekly lessons, cancels a lesson, uses "Give it back", waives the notice or adjusts a balance. She can also do for a family whatever its parents can.
+- The teacher sees everything. Only she sets the notice, the terms, the families and their weekly lessons, cancels a lesson, reopens closed time, uses "Give it back", waives the notice or adjusts a balance. She can also do for a family whatever its parents can.
 - A parent sees their own family's lessons and minutes, and the openings. They release, reclaim, book and change makeups for their own children only, and only before the lesson starts.
 - A parent sees, changes and answers only their own family's requests and offer. Only the teacher sees the whole waiting list.
 - Families never see each other's names.
@@ -54,10 +54,11 @@ The waiting list:
 - A family's minutes are one balance, which brothers and sisters share, and carry over until they're spent or written off. So a lesson's credit is unused while the balance covers all of it. The teacher owes a family that balance, plus the makeups that it has booked and she hasn't yet taught.
 - When the teacher cancels a lesson, even one that has passed, the family gets its minutes. She's away then, so its time is closed, and nobody can book or reclaim a lesson in it. That goes for a makeup too, even for the family that released its time. Parents who were coming are emailed, and again if she undoes it.
 - Closed time stays closed when its lesson is moved or removed, and a canceled lesson closes whatever time it's moved to within its day. Undo reopens just the time that its lesson has now, less any that another canceled lesson has.
+- The teacher's week shows closed time that has no canceled lesson, until it has gone by, and she can reopen it. A canceled day with no canceled lesson still to come is shown as closed all day. Reopening changes no lesson, and sends no email of its own.
 - The teacher can give back a booked makeup until it starts, whatever the notice. It's then as if its family had released it in time, and its parents are emailed that it's off. A refusal that a makeup causes points her to this, or says that it's too late.
 - Removing a pupil or a family deletes their names and their coming lessons, and is refused while they have a makeup to come. A coming makeup that was released or canceled is deleted too, and then costs nothing. A family's accounts and balance go with it. Past lessons stay in the teacher's calendar, as "Former pupil".
 - The sample studio only goes into an empty one. Clearing it erases everything but the notice and the time zone.
-- Withdrawing an opening cancels the released lesson, so its family keeps the minutes and can't reclaim it. Canceling a day covers the lessons that haven't started, including those released late, but not a released one that a makeup under way runs on into. The day stays canceled until the teacher undoes one that's still to come.
+- Withdrawing an opening cancels the released lesson, so its family keeps the minutes and can't reclaim it. Canceling a day covers the lessons that haven't started, including those released late, but not a released one that a makeup under way runs on into. The day stays canceled until the teacher undoes one that's still to come, or reopens any of its time.
 - A weekly lesson that's later added or moved to a canceled day, or onto any closed time, arrives canceled, however it gets there, and is owed. A new length counts as a move. Whoever is a parent of that family by then gets the usual email, once, when the change is saved, unless the lesson was already released or canceled on that day. A break keeps a day clear and owes nothing.
 - No other change to a lesson sends mail. A mail that's held up says how its lesson stands when it's sent, and is dropped if that lesson or that parent has been removed.
 - A request for the waiting list has a length, one or more weekdays, and an earliest start and latest finish that leave room for it from a five-minute mark. A finish of 12:00 AM is the end of the day. The family needn't have the minutes yet. The length is at first that of the pupil's current weekly lesson, or else of their next or an earlier one, or else 30.

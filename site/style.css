@@ -24,6 +24,7 @@
 .is-late { --tint: light-dark(#fcefcf, #3d3012); --ink: light-dark(#75500a, #f0cd80) }
 .is-held { --tint: light-dark(#e4ecfa, #1c2a44); --ink: light-dark(#254a8a, #a9c4f5) }
 .is-canceled { --tint: var(--muted); --ink: var(--muted-foreground) }
+.is-closed { --tint: var(--muted); --ink: var(--foreground) }
 .badge[class*="is-"] { background: var(--tint); color: var(--ink) }
 
 /* A family's lessons and balance */

@@ -15,7 +15,7 @@ import ./studio { Dates, Notice }
 import ./families
 import ./lessons
 import ./makeups
-import ./cancellations
+import ./cancellations { ClosedTime }
 import ./leaving
 import ./sample
 import ./waiting { asking, Request }
@@ -128,7 +128,9 @@ fn pose_as_teacher(outsider: TestClient, teacher: TestClient, parent: Parent) {
   weekly = copy teacher.send(Server.pupils.list(parent.family_id))[0].weekly_lessons[0]
   term = copy teacher.send(Server.studio.periods())[0]
   moving = Edit.of(weekly.time, weekly_time(:friday, between(1500, 1530)))
+  closed = ClosedTime { date: march(9), span: between(1500, 1530) }
   replies = [
+    outsider.post_call(Server.cancellations.reopen(Seen.of(closed))),
     outsider.post_call(Server.cancellations.give_back(parent.lesson(9, :makeup))),
     outsider.post_call(Server.cancellations.restore(parent.lesson(9))),
     outsider.post_call(Server.cancellations.waive_notice(parent.lesson(9))),
@@ -272,6 +274,12 @@ fn try_a_family_that_leaves(teacher: TestClient, weekday: Weekday, day: Int) {
   _ = teacher.send(Server.studio.change_period(term.id, none, Edit.of(longer, term.period)))
   teacher.send(Server.studio.remove_period(Seen.of(teacher.send(Server.studio.periods())[1])))
 
+  for canceled in [day + 7, day + 14] {
+    teacher.send(Server.cancellations.cancel(trial.lesson(canceled)))
+  }
+
   teacher.send(Server.pupils.remove_weekly(Seen.of(ListedWeekly { id, time: second_time })))
+  closed = ClosedTime { date: march(day + 7), span: between(1830, 1900) }
+  teacher.send(Server.cancellations.reopen(Seen.of(closed)))
   teacher.send(Server.leaving.remove_family(family_id, Seen.of(0)))
 }

@@ -1,7 +1,8 @@
 // Time that the teacher has canceled stays closed, whatever becomes of its lesson.
 import calls { Seen }
-import test_tabs
-import server/scenarios { checkpoint }
+import test_tabs { css }
+import server/scenarios { checkpoint, wait }
+import ./cancellations { ClosedTime }
 import ./leaving
 import ./lesson { between, march }
 import ./lesson_mail { mail_to }
@@ -9,12 +10,19 @@ import ./lessons
 import ./main { play }
 import ./spring_term { Cast, go_ahead, Parent, weekly_time }
 import ./studio { Dates }
+import ./week
 
 with scenarios, test_tabs
 
 fn canceled_days(parent: Parent) -> List<Int> {
   upcoming = parent.client.send(Server.lessons.upcoming(parent.family_id)).map(it => it.lesson)
   upcoming.filter(it => it.is_canceled).map(it => Int(it.date.day))
+}
+
+// What the teacher's week shows as closed on that day.
+pub fn closed_on(cast: Cast, day: Int) -> List<ClosedTime> {
+  days = cast.teacher.send(Server.week.around(march(day))).days
+  days.flat_map(it => it.closed).filter(it => it.date == march(day))
 }
 
 test "a canceled makeup's time stays closed when its pupil or its family is removed" {
@@ -36,6 +44,13 @@ test "a canceled makeup's time stays closed when its pupil or its family is remo
     expect ann.book(9, between(1530, 1600)) fails e
       and e.message.starts_with("That time isn't open")
     expect bo.reclaim(9) fails e and e.message.ends_with("The teacher is away then.")
+
+    tab = teacher.open_tab("/week?date=2027-03-09")
+    expect tab.texts(css(".absences button")) == ["Ada away", "Ben away", "Closed 3:30 – 4:15 PM"]
+    tab.click("Closed 3:30 – 4:15 PM")
+    expect tab.is_visible("Reopen Tue, Mar 9, 3:30 – 4:15 PM?")
+    tab.click("Reopen it")
+    expect ann.offered() == "Ada 9 3:30 PM to 4:00 PM" and tab.count(css(".is-closed")) == 0
   })
 }
 
@@ -75,7 +90,9 @@ test "Undo reopens the time that its lesson has now, and no other" {
     cast = spring_term.begin()
     cast.cancel(cast.ann, 9)
     cast.move(cast.ann, weekly_time(:tuesday, between(1445, 1515)))
+    expect closed_on(cast, 9).map(it => it.span) == [between(1515, 1530)]
     cast.undo(cast.ann, 9)
+    expect closed_on(cast, 9).map(it => it.span) == [between(1515, 1530)]
     cast.ann.release(9)
     cast.ann.reclaim(9)
 
@@ -93,5 +110,50 @@ test "a canceled lesson is still canceled when a break over it has come and gone
     added = copy cast.teacher.send(Server.studio.periods())[1]
     cast.teacher.send(Server.studio.remove_period(Seen.of(added)))
     expect canceled_days(cast.ann) == [9] and canceled_days(cast.bo).is_empty()
+  })
+}
+
+test "only the teacher reopens a time, and only as she saw it" {
+  play(() => {
+    cast = spring_term.begin()
+    cast.cancel(cast.ann, 9)
+    cast.move(cast.ann, weekly_time(:tuesday, between(1700, 1730)))
+    reopening = Server.cancellations.reopen(Seen.of(closed_on(cast, 9)[0]))
+    expect cast.ann.client.send(reopening) fails e and e.kind is :forbidden
+
+    cast.move(cast.bo, weekly_time(:tuesday, between(1515, 1600)))
+    expect cast.teacher.send(reopening) fails e and e.message.ends_with("since you saw it.")
+    expect closed_on(cast, 9).map(it => it.span) == [between(1500, 1515)]
+    wait(24h * 8 + 6h + 15m)
+    expect closed_on(cast, 9).is_empty()
+  })
+}
+
+test "reopening some of a canceled day reopens the day, and no other lesson's time" {
+  play(() => {
+    cast = spring_term.begin()
+    cast.teacher.send(Server.cancellations.cancel_day(march(9)))
+    cast.move(cast.ann, weekly_time(:friday, between(1500, 1530)))
+    cast.teacher.send(Server.cancellations.reopen(Seen.of(closed_on(cast, 9)[0])))
+    cast.move(cast.cy, weekly_time(:tuesday, between(1430, 1530)))
+    expect canceled_days(cast.cy).is_empty() and canceled_days(cast.bo) == [9]
+  })
+}
+
+test "a canceled day with no lessons left is shown, even in an empty week, and can be reopened" {
+  play(() => {
+    cast = spring_term.begin()
+    cast.move(cast.cy, weekly_time(:saturday, between(1000, 1100)))
+    cast.teacher.send(Server.cancellations.cancel_day(march(13)))
+    away = Dates { kind: :time_off, name: "Away", first: march(8), last: march(14) }
+    _ = go_ahead(cast.teacher, code => Server.studio.add_period(code, away))
+
+    tab = cast.teacher.open_tab("/week?date=2027-03-13")
+    expect tab.texts(css(".day:has(.is-closed) h2")) == ["Sat 13"]
+    tab.click("Closed all day")
+    tab.click("Reopen it")
+    added = copy cast.teacher.send(Server.studio.periods())[1]
+    cast.teacher.send(Server.studio.remove_period(Seen.of(added)))
+    expect not cast.cy.lesson(13).value.is_canceled
   })
 }

@@ -3,6 +3,7 @@ import time { Date }
 import server/backend { Now, Staff }
 import ../share/times { Span }
 import ./access { Person }
+import ./cancellations { ClosedTime }
 import ./lesson { Lesson }
 import ./lessons { ListedLesson }
 import ./makeups
@@ -14,13 +15,15 @@ pub data Appointment { listed: ListedLesson, family: Person? }
 // Time that's on offer to a pupil who's waiting.
 pub data Hold { span: Span, pupil: Text, family_id: Text }
 
-// `time_off` is the name of a break that the day is in. `openings` leaves out what's held.
+// `time_off` is the name of a break that the day is in. `openings` leaves out what's held, and
+// `closed` leaves out the times of canceled lessons.
 pub data Day {
   date: Date,
   time_off: Text?,
   appointments: List<Appointment>,
   openings: List<Span>,
   holds: List<Hold>,
+  closed: List<ClosedTime>,
 }
 
 pub data Week { monday: Date, today: Date, time_zone: Text, term: Text?, days: List<Day> }
@@ -67,6 +70,7 @@ fn day(db: State, teacher: Staff, date: Date, now: Moment) -> Day {
       .sorted_by(it => it.listed.lesson.span.start),
     openings: makeups.open_to(db, date, "", now),
     holds: holds(db, teacher, date, now),
+    closed: cancellations.closed_without_a_lesson(db, date, now),
   }
 }
 

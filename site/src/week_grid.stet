@@ -1,9 +1,10 @@
 // Draws a week, with a column for each day. On a phone the same markup is a list.
+import calls
 import icons { Icon }
 import locale
 import widgets/dialog
-import ../../share/times { Span }
-import ../../src/cancellations
+import ../../share/times { minutes_a_day, Span }
+import ../../src/cancellations { ClosedTime }
 import ../../src/week { Appointment, Day, Hold, Week }
 import ./lesson_dialog { LessonDialog }
 import ./wording
@@ -22,7 +23,8 @@ pub view WeekGrid(shown: Week) {
       "There are no lessons this week."
       if shown.days.filter_map(day => day.time_off).first() is some(name) { " ({name})" }
     </p>
-  } else {
+  }
+  if shown.days.any(has_entries) {
     <div class="week" style.--hours="{@hours.size}">
       <div class="hours" aria-hidden="true">
         for i, hour in @hours key hour {
@@ -46,7 +48,9 @@ pub view WeekGrid(shown: Week) {
   }
 }
 
-fn is_worth_showing(day: Day) -> Bool { day.date.weekday() <= 5 or not day.appointments.is_empty() }
+fn has_entries(day: Day) -> Bool { not day.appointments.is_empty() or not day.closed.is_empty() }
+
+fn is_worth_showing(day: Day) -> Bool { day.date.weekday() <= 5 or has_entries(day) }
 
 // The others are left out, so that Saturday mornings don't put a long blank above the afternoons.
 fn hours_in_use(appointments: [Appointment]) -> List<Int> {
@@ -122,7 +126,7 @@ view DayColumn(day: Day, hours: [Int], is_today: Bool, on.open: Text) {
         </div>
       }
     </div>
-    <Absences absent={day.appointments.filter(it => not is_taught(it))} on.open={on.open(value)}/>
+    <Absences absent={day.appointments.filter(it => not is_taught(it))} closed={day.closed} on.open={on.open(value)}/>
   </div>
 }
 
@@ -150,7 +154,7 @@ view DayOffButton(day: Day) {
   </button>
 }
 
-view Absences(absent: [Appointment], on.open: Text) {
+view Absences(absent: [Appointment], closed: [ClosedTime], on.open: Text) {
   <div class="absences">
     for appointment in absent key appointment.listed.lesson.id {
       listed = appointment.listed
@@ -162,5 +166,26 @@ view Absences(absent: [Appointment], on.open: Text) {
         "{listed.pupil} {if listed.lesson.is_canceled { "canceled" } else { "away" }}"
       </button>
     }
+    for time in closed key time.span.start { <ClosedButton time={time}/> }
   </div>
+}
+
+view ClosedButton(time: ClosedTime) {
+  live decision = calls.deciding_on(time)
+  live hours = if time.span.minutes() == minutes_a_day { "all day" } else { wording.span(time.span) }
+
+  fn reopen() {
+    if await dialog.confirm(
+      "Reopen {wording.day(time.date)}, {@hours}?",
+      detail: "This says that you'll be there, so lessons and makeups can be booked then. It also reopens the day, if you had canceled that. Canceled lessons stay canceled.",
+      accept: "Reopen it",
+      decline: "Keep it closed",
+    ) {
+      await Server.cancellations.reopen(@decision.seen)
+    }
+  }
+
+  <button class="plain badge is-closed" data-tip="Reopen this time" on.click={await reopen()}>
+    "Closed {@hours}"
+  </button>
 }
