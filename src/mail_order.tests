@@ -1,8 +1,10 @@
 // A parent's last email about a lesson is true, however slow the relay is.
 import server/scenarios { wait }
+import ./cancellations
+import ./lessons
 import ./main { play }
-import ./relay { Relay, Stage }
-import ./spring_term
+import ./relay { Attempt, Relay, Stage }
+import ./spring_term { Cast }
 
 with scenarios
 
@@ -38,5 +40,56 @@ test "a Cancel's email doesn't overtake an Undo's that has stalled" {
     relay.accept(stalled)
     relay.work()
     expect relay.mail_to("bo") == [is_canceled, is_on, is_canceled]
+  })
+}
+
+// ## Whatever the relay does
+
+// Each is about Ben's March 9, and undoes itself if it's done again.
+type Act = cancel | release
+
+// What becomes of the next mail. One that's held is let through later, or at the end.
+type Fate = untouched | taken | held(Stage) | refused(Stage) | oldest_let_through
+
+fn act_on(cast: Cast, act: Act) {
+  seen = cast.bo.lesson(9)
+  reply = cast.teacher.post_call(match act {
+    :cancel if seen.value.is_canceled => Server.cancellations.restore(seen)
+    :cancel => Server.cancellations.cancel(seen)
+    :release if seen.value.status is :booked => Server.lessons.release(seen, false)
+    :release => Server.lessons.reclaim(seen)
+  })
+
+  expect reply.status() < 500
+}
+
+fn meet(edit relay: Relay, edit stalled: List<Attempt>, fate: Fate) {
+  match fate {
+    :untouched => {}
+    :taken => relay.accept(relay.hold(:end) else return)
+    :held(stage) => stalled.push(relay.hold(stage) else return)
+    :refused(stage) => (relay.hold(stage) else return).answer("451 4.3.0 Try again later")
+    :oldest_let_through => if not stalled.is_empty() { relay.accept(stalled.remove(0)) }
+  }
+}
+
+test "a parent's last email agrees with what the teacher last did" (steps: List<(Act, Fate)>) {
+  set_time_limit(2m)
+  play(() => {
+    cast = spring_term.begin()
+    var relay = Relay(), stalled = List<Attempt>()
+    for (act, fate) in steps {
+      act_on(cast, act)
+      meet(edit relay, edit stalled, fate)
+    }
+
+    relay.work()
+    while stalled.pop() is some(attempt) { relay.accept(attempt) }
+    relay.work(until_quiet_for: 11m)
+
+    lesson = cast.bo.lesson(9).value
+    was_told_to_stay_away = relay.mail_to("bo").last() == is_canceled
+    if was_told_to_stay_away { expect lesson.is_canceled }
+    if lesson.is_canceled and lesson.status is :booked { expect was_told_to_stay_away }
   })
 }
