@@ -110,8 +110,9 @@ export mutation give_back(teacher: Staff, edit db: State, edit tx: Tx, seen: See
     fail calls.invalid("Only a booked makeup can be given back.")
   }
 
-  lessons.save(edit db, seen.value.id, Lesson { ..saved, status: :released, changed_at: tx.now })
-  lesson_mail.tell_family(db, edit tx, seen.value.id, saved.family_id)
+  given_back = Lesson { ..saved, status: :released, changed_at: tx.now }
+  lessons.save(edit db, seen.value.id, given_back)
+  lesson_mail.tell_family(edit db, edit tx, seen.value.id, given_back)
 }
 
 // Whatever was open still is, and the teacher is away no more than she was.
@@ -145,7 +146,7 @@ fn set_canceled(edit db: State, edit tx: Tx, id: Str, saved: Lesson, is_canceled
   }
 
   if changed.is_taught() != saved.is_taught() {
-    lesson_mail.tell_family(db, edit tx, id, saved.family_id)
+    lesson_mail.tell_family(edit db, edit tx, id, changed)
   }
 }
 

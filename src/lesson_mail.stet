@@ -5,8 +5,76 @@ import server/backend { Tx }
 import server/jobs
 import ./lesson { Lesson }
 import ./mail_settings
+import ./outbox { Mention }
 import ./parent_mail
 import ./state { database, State }
+
+// A job holds a parent's id, and sends their oldest letter. A parent has one job at a time, so no
+// letter overtakes another.
+data Delivery {}
+
+Delivery is jobs.Queue { name = "lesson-delivery" }
+
+pub fn tell_family(edit db: State, edit tx: Tx, id: Str, lesson: Lesson) {
+  for parent_id in db.parents.all_with_key(it => it.family, lesson.family_id).keys() {
+    post(edit db, edit tx, parent_id, outbox.Letter { about: Mention { id, lesson } })
+  }
+}
+
+fn post(edit db: State, edit tx: Tx, parent_id: Str, letter: outbox.Letter) {
+  db.outbox.insert((parent_id, tx.new_id()), letter)
+  if (Delivery {}).count_for(tx, parent_id) == 0 { Delivery {}.add(edit tx, parent_id, parent_id) }
+}
+
+// Sends the mail until the server stops.
+pub fn send_queued() {
+  Delivery {}.run(database, :one_peer, job => send_oldest(job.value), go_on_to_next)
+}
+
+// Returns the id of the letter that it has sent or dropped.
+fn send_oldest(parent_id: Str) -> Text? {
+  (id, letter) = try outbox.oldest_for(database.state().outbox, parent_id)
+  if wording(database.state(), letter) is some((subject, news)) {
+    parent_mail.send(parent_id, subject, "{subject}. {news}\n\n{mail_settings.site_url()}\n")
+  }
+
+  id
+}
+
+fn go_on_to_next(edit db: State, edit tx: Tx, parent_id: Text, finished: Text?) {
+  if finished is some(id) { db.outbox.remove((parent_id, id)) }
+  if db.outbox.count_under(parent_id) > 0 { Delivery {}.add(edit tx, parent_id, parent_id) }
+}
+
+// This looks at the lesson on each try, so a mail that's held up never has stale news. An Undo's
+// always says something, or "is canceled" would be the last word.
+fn wording(db: State, letter: outbox.Letter) -> (Text, Text)? {
+  Mention { id, lesson } = letter.about
+  if db.diary.lessons.get(id) is some(current) { return how_it_stands(current) }
+  if not lesson.is_taught() or not db.pupils.has(lesson.pupil_id) { return none }
+  (
+    "Your piano lesson on {lesson.when()} has left the timetable",
+    "It was back on before that, so it earned no minutes. Any lesson booked in its place is on.",
+  )
+}
+
+fn how_it_stands(lesson: Lesson) -> (Text, Text) {
+  (title, minutes) = ("Your piano lesson on {lesson.when()}", lesson.span.minutes())
+  if lesson.is_taught() {
+    ("{title} is back on", "Its {minutes} minutes have left your makeup balance again.")
+  } else if lesson.status is :booked {
+    ("{title} is canceled", "Its {minutes} minutes are in your makeup balance.")
+  } else if lesson.is_makeup_given_back() {
+    (
+      "Your piano makeup on {lesson.when()} is off",
+      "Its {minutes} minutes are back in your makeup balance.",
+    )
+  } else {
+    ("{title} stands released", "It was put back and then released, so you aren't expected.")
+  }
+}
+
+// ## Mail that was queued before there was an outbox
 
 data Letter { parent_id: Text, lesson_id: Text }
 
@@ -19,36 +87,11 @@ LessonMail is jobs.Queue {
   Value = Letter
 }
 
-pub fn tell_family(db: State, edit tx: Tx, lesson_id: Str, family_id: Str) {
-  for parent_id in db.parents.all_with_key(it => it.family, family_id).keys() {
-    LessonMail {}.add(edit tx, parent_id, Letter { parent_id, lesson_id })
-  }
-}
-
-// Sends the mail until the server stops.
-pub fn send_queued() {
-  LessonMail {}.run_calls(database, :one_peer, job => send(job.value))
-}
-
-// This looks at the lesson on each try, so a mail that's held up never has stale news.
-fn send(letter: Letter) {
-  lesson = database.state().diary.lessons.get(letter.lesson_id) else return
-  (subject, news) = wording(lesson) else return
-  parent_mail.send(letter.parent_id, subject, "{subject}. {news}\n\n{mail_settings.site_url()}\n")
-}
-
-fn wording(lesson: Lesson) -> (Text, Text)? {
-  (title, minutes) = ("Your piano lesson on {lesson.when()}", lesson.span.minutes())
-  if lesson.is_canceled {
-    ("{title} is canceled", "Its {minutes} minutes are in your makeup balance.")
-  } else if lesson.is_taught() {
-    ("{title} is back on", "Its {minutes} minutes have left your makeup balance again.")
-  } else if lesson.is_makeup_given_back() {
-    (
-      "Your piano makeup on {lesson.when()} is off",
-      "Its {minutes} minutes are back in your makeup balance.",
-    )
-  } else {
-    none
-  }
+// Nothing is added to this queue any more.
+pub fn move_to_outbox() {
+  LessonMail {}.run(database, :exact, _ => (), (db, tx, queued, _) => {
+    lesson = db.diary.lessons.get(queued.lesson_id) else return
+    about = Mention { id: queued.lesson_id, lesson }
+    post(edit db, edit tx, queued.parent_id, outbox.Letter { about })
+  })
 }

@@ -1,10 +1,13 @@
 // A parent's last email about a lesson is true, however slow the relay is.
 import server/scenarios { wait }
 import ./cancellations
+import ./leaving
+import ./lesson { between, march }
 import ./lessons
+import ./pupils { WeeklyTime }
 import ./main { play }
 import ./relay { Attempt, Relay, Stage }
-import ./spring_term { Cast }
+import ./spring_term { Cast, weekly_time }
 
 with scenarios
 
@@ -40,6 +43,47 @@ test "a Cancel's email doesn't overtake an Undo's that has stalled" {
     relay.accept(stalled)
     relay.work()
     expect relay.mail_to("bo") == [is_canceled, is_on, is_canceled]
+  })
+}
+
+test "an Undo's email still goes if the family has released the lesson meanwhile" {
+  play(() => {
+    cast = spring_term.begin()
+    var relay = Relay()
+    cast.cancel(cast.bo, 9)
+    stalled = relay.hold(:end) else never
+    cast.undo(cast.bo, 9)
+    cast.bo.release(9)
+    if each(false, true) { cast.cancel(cast.bo, 9) }
+    relay.accept(stalled)
+    relay.work()
+    expect relay.mail_to("bo")
+      == [is_canceled, "Your piano lesson on Tue, Mar 9 at 3:30 PM stands released"]
+  })
+}
+
+test "so it does if the lesson has left the timetable, unless its pupil has too" {
+  play(() => {
+    cast = spring_term.begin()
+    var relay = Relay()
+    cast.cancel(cast.bo, 9)
+    stalled = relay.hold(:end) else never
+    cast.undo(cast.bo, 9)
+    is_pupil_removed = each(false, true)
+    if is_pupil_removed {
+      cast.teacher.send(Server.leaving.remove_pupil(cast.bo.pupil_id))
+    } else {
+      cast.move(cast.bo, WeeklyTime {
+        ..weekly_time(:tuesday, between(1530, 1615)),
+        last: march(8),
+      })
+    }
+
+    relay.accept(stalled)
+    relay.work()
+    has_left = "Your piano lesson on Tue, Mar 9 at 3:30 PM has left the timetable"
+    expect relay.mail_to("bo")
+      == if is_pupil_removed { [is_canceled] } else { [is_canceled, has_left] }
   })
 }
 

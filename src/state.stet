@@ -9,6 +9,7 @@ import ../share/times { Span }
 import ./diary { Diary }
 import ./notice { Settings }
 import ./offering
+import ./outbox { Outbox }
 import ./place { Places }
 import ./roles { Role }
 import ./rules
@@ -83,6 +84,7 @@ pub type State {
   pub canceled_days: store.Table<Date, ()> = store.Table(),
 
   pub places: Places = store.Table(),  // the waiting list
+  pub outbox: Outbox = store.Table(),
 }
 
 pub State is store.Tables { removed = ["stopped_early_on"] }
@@ -124,6 +126,7 @@ pub State is saved_state.Stored {
       diary,
       canceled_days,
       places,
+      outbox: _,
     } = after
 
     is_teacher = tx.role >= Role.teacher.rank()

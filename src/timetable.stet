@@ -26,7 +26,7 @@ data Dropped { id: Text, date: Date, minutes: Int }
 // Call this after any change to the time zone, the dates or the weekly lessons.
 pub fn update(edit db: State, edit tx: Tx, may_drop: MayDrop) {
   for (id, lesson) in fill(edit db, tx.now, may_drop) {
-    lesson_mail.tell_family(db, edit tx, id, lesson.family_id)
+    lesson_mail.tell_family(edit db, edit tx, id, lesson)
   }
 }
 

@@ -1,0 +1,16 @@
+// The emails about lessons that haven't gone yet.
+import server/store
+import ./lesson { Lesson }
+
+// A lesson as it was when the email was queued.
+pub data Mention { id: Text, lesson: Lesson }
+
+pub data Letter { about: Mention }
+
+// By the parent's id and then a new one, so that each parent's letters are in order.
+pub type Outbox = store.Table<(Text, Text), Letter>
+
+// With its id.
+pub fn oldest_for(outbox: Outbox, parent_id: Str) -> (Text, Letter)? {
+  outbox.all().under(parent_id).limit(1).map(row => (row.key().1, row.value())).first()
+}
