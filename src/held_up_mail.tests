@@ -7,7 +7,6 @@ import ./spring_term
 
 with scenarios
 
-const mailbox_full = "552 5.2.2 Mailbox full"
 const is_canceled = "Your piano lesson on Tue, Mar 23 at 3:00 PM is canceled"
 
 test "a cancellation's email outlasts an outage of 74 hours" {
@@ -29,8 +28,62 @@ test "it arrives within an hour of a full mailbox" {
     cast = spring_term.begin()
     var relay = Relay()
     cast.cancel(cast.ann, 23)
-    (relay.hold(Stage.all[each(0..3)]) else never).answer(mailbox_full)
+    (relay.hold(Stage.all[each(0..3)]) else never).answer(Refusal.full.answer)
     relay.work(until_quiet_for: 30m)
     expect relay.mail_to("ann") == [is_canceled]
+  })
+}
+
+// ## Whatever the relay answers
+
+table Refusal    | answer: Str {
+  full           | "552 5.2.2 Mailbox full"
+  over_quota     | "550 Daily sending quota exceeded"
+  unknown_user   | "550 5.1.1 No such user"
+  taken_for_spam | "554 5.7.1 Rejected"
+  deferred       | "451 4.3.0 Try again later"
+  busy           | "421 4.7.0 Too many connections"
+  nonsense       | "What?"
+}
+
+// Ada's lessons start 30 hours after the scene does, and 198.
+table Week | day: Int | hours_off: Int {
+  this     | 2        | 30
+  next     | 9        | 198
+}
+
+// Each is just short of a limit, or just past it.
+table Outage       | hours: Int {
+  brief            | 0
+  one_day          | 31
+  under_three_days | 70
+  over_three_days  | 73
+  until_the_eve    | 196
+  until_after      | 199
+}
+
+test "an email is tried for three days or until its lesson starts, and holds up nobody else's" (
+  week: Week,
+  first: (Stage, Refusal),
+  second: (Stage, Refusal),
+  outage: Outage,
+) {
+  set_time_limit(2m)
+  play(() => {
+    cast = spring_term.begin()
+    var relay = Relay()
+    cast.cancel(cast.ann, week.day)
+    (relay.hold(first.0) else never).answer(first.1.answer)
+    again = relay.hold(second.0, within: 11m)
+    expect again is not none
+
+    cast.cancel(cast.bo, 16)
+    relay.work()
+    expect relay.mail_to("bo").size == 1
+    (again else never).answer(second.1.answer)
+
+    relay.go_down(1h * outage.hours)
+    relay.work(until_quiet_for: 15m)
+    expect relay.mail_to("ann").size == if outage.hours < max(72, week.hours_off) { 1 } else { 0 }
   })
 }

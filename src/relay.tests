@@ -80,6 +80,13 @@ pub fn Relay.work(edit self, until_quiet_for: Duration = 2s) {
   while @hold(:end, within: until_quiet_for) is some(attempt) { @accept(attempt) }
 }
 
+// Refuses connections for that long.
+pub fn Relay.go_down(edit self, time: Duration) {
+  close(@newest_line())
+  wait(time)
+  @listen()
+}
+
 // The subject of each mail that has reached that parent.
 pub fn Relay.mail_to(self, name: Str) -> List<Text> {
   @taken.filter(it => it.to.contains("<{name}@")).map(it => {
