@@ -30,6 +30,8 @@ The minutes:
 
 The mail:
 - However slow the relay is, a parent's last email about a lesson agrees with what the teacher last did to it.
+- An email about a lesson is tried, whatever the relay answered, for three days or until the lesson starts, whichever is later.
+- One parent's trouble with such an email holds up nobody else's.
 
 The waiting list:
 - While an offer stands, its family can book it, and no other family can book, move a makeup to or be offered any minute of it, even through the teacher.

@@ -1,5 +1,6 @@
 // An email about a lesson isn't lost while it could still help.
-import server/scenarios { checkpoint, set_peer, wait }
+import server/scenarios { checkpoint, power_loss, set_peer, start, stored_rows, wait }
+import ./parents
 import ./lesson_mail { mail_to }
 import ./main { play }
 import ./relay { Relay, Stage }
@@ -85,5 +86,36 @@ test "an email is tried for three days or until its lesson starts, and holds up 
     relay.go_down(1h * outage.hours)
     relay.work(until_quiet_for: 15m)
     expect relay.mail_to("ann").size == if outage.hours < max(72, week.hours_off) { 1 } else { 0 }
+  })
+}
+
+test "a relay that's slow over every mail still gets one" {
+  play(() => {
+    cast = spring_term.begin()
+    var relay = Relay()
+    cast.cancel(cast.ann, 23)
+    slow = relay.hold(:sender) else never
+    wait(4m)
+    relay.accept(slow)
+    expect relay.mail_to("ann") == [is_canceled]
+  })
+}
+
+test "held-up emails are sent in order after a crash, unless their parent has been removed" {
+  play(() => {
+    cast = spring_term.begin()
+    wait(20s)
+    set_peer("smtp", :down)
+    for day in [23, 9, 16] { cast.cancel(cast.ann, day) }
+    cast.cancel(cast.bo, 9)
+    bo = copy cast.teacher.send(Server.parents.list(cast.bo.family_id))[0]
+    cast.teacher.send(Server.parents.remove(bo.id))
+    power_loss()
+    start([])
+    since = checkpoint()
+    set_peer("smtp", :ok)
+    wait(15m)
+    expect mail_to("ann", since).map(it => Text(it.words().list()[6])) == ["23", "9", "16"]
+    expect mail_to("bo", since).is_empty() and stored_rows("outbox").is_empty()
   })
 }

@@ -3,11 +3,14 @@
 import json { Json }
 import server/backend { Tx }
 import server/jobs
+import server/mail
 import ./lesson { Lesson }
 import ./mail_settings
 import ./outbox { Mention }
 import ./parent_mail
 import ./state { database, State }
+
+const least_trying = 72h
 
 // A job holds a parent's id, and sends their oldest letter. A parent has one job at a time, so no
 // letter overtakes another.
@@ -17,7 +20,7 @@ Delivery is jobs.Queue { name = "lesson-delivery" }
 
 pub fn tell_family(edit db: State, edit tx: Tx, id: Str, lesson: Lesson) {
   for parent_id in db.parents.all_with_key(it => it.family, lesson.family_id).keys() {
-    post(edit db, edit tx, parent_id, outbox.Letter { about: Mention { id, lesson } })
+    post(edit db, edit tx, parent_id, outbox.Letter { queued_at: tx.now, about: Mention { id, lesson } })
   }
 }
 
@@ -26,19 +29,35 @@ fn post(edit db: State, edit tx: Tx, parent_id: Str, letter: outbox.Letter) {
   if (Delivery {}).count_for(tx, parent_id) == 0 { Delivery {}.add(edit tx, parent_id, parent_id) }
 }
 
-// Sends the mail until the server stops.
+// Sends the mail until the server stops. The queue never gives up, since `send_oldest` knows when
+// to. It paces each parent apart, so that one's trouble holds up nobody else.
 pub fn send_queued() {
-  Delivery {}.run(database, :one_peer, job => send_oldest(job.value), go_on_to_next)
+  options = jobs.Options { give_up: :not_ever, try_timeout: mail.try_timeout }
+  Delivery {}.run(database, :peer_per_owner, job => send_oldest(job.value), go_on_to_next, options: options)
 }
 
 // Returns the id of the letter that it has sent or dropped.
 fn send_oldest(parent_id: Str) -> Text? {
-  (id, letter) = try outbox.oldest_for(database.state().outbox, parent_id)
-  if wording(database.state(), letter) is some((subject, news)) {
-    parent_mail.send(parent_id, subject, "{subject}. {news}\n\n{mail_settings.site_url()}\n")
-  }
-
+  db = database.state()
+  (id, letter) = try outbox.oldest_for(db.outbox, parent_id)
+  if not is_worth_trying(db, letter, Clock.now()) { return id }
+  (subject, news) = wording(db, letter)
+  parent_mail.send(parent_id, subject, "{subject}. {news}\n\n{mail_settings.site_url()}\n")
   id
+}
+
+fn is_worth_trying(db: State, letter: outbox.Letter, now: Moment) -> Bool {
+  lessons_in(db, letter).any(lesson => {
+    now < letter.queued_at + least_trying or not db.settings().has_started(lesson, now)
+  })
+}
+
+// The lessons that it's still about. An Undo's outlasts its lesson, or "is canceled" would be the
+// last word.
+fn lessons_in(db: State, letter: outbox.Letter) -> List<Lesson> {
+  Mention { id, lesson } = letter.about
+  if db.diary.lessons.get(id) is some(current) { return [current] }
+  if lesson.is_taught() and db.pupils.has(lesson.pupil_id) { [lesson] } else { [] }
 }
 
 fn go_on_to_next(edit db: State, edit tx: Tx, parent_id: Text, finished: Text?) {
@@ -46,12 +65,10 @@ fn go_on_to_next(edit db: State, edit tx: Tx, parent_id: Text, finished: Text?) 
   if db.outbox.count_under(parent_id) > 0 { Delivery {}.add(edit tx, parent_id, parent_id) }
 }
 
-// This looks at the lesson on each try, so a mail that's held up never has stale news. An Undo's
-// always says something, or "is canceled" would be the last word.
-fn wording(db: State, letter: outbox.Letter) -> (Text, Text)? {
+// This looks at the lesson on each try, so a mail that's held up never has stale news.
+fn wording(db: State, letter: outbox.Letter) -> (Text, Text) {
   Mention { id, lesson } = letter.about
   if db.diary.lessons.get(id) is some(current) { return how_it_stands(current) }
-  if not lesson.is_taught() or not db.pupils.has(lesson.pupil_id) { return none }
   (
     "Your piano lesson on {lesson.when()} has left the timetable",
     "It was back on before that, so it earned no minutes. Any lesson booked in its place is on.",
@@ -89,9 +106,9 @@ LessonMail is jobs.Queue {
 
 // Nothing is added to this queue any more.
 pub fn move_to_outbox() {
-  LessonMail {}.run(database, :exact, _ => (), (db, tx, queued, _) => {
+  LessonMail {}.run(database, :exact, job => job.added_at, (db, tx, queued, queued_at) => {
     lesson = db.diary.lessons.get(queued.lesson_id) else return
     about = Mention { id: queued.lesson_id, lesson }
-    post(edit db, edit tx, queued.parent_id, outbox.Letter { about })
+    post(edit db, edit tx, queued.parent_id, outbox.Letter { queued_at, about })
   })
 }

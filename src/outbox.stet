@@ -5,7 +5,7 @@ import ./lesson { Lesson }
 // A lesson as it was when the email was queued.
 pub data Mention { id: Text, lesson: Lesson }
 
-pub data Letter { about: Mention }
+pub data Letter { queued_at: Moment, about: Mention }
 
 // By the parent's id and then a new one, so that each parent's letters are in order.
 pub type Outbox = store.Table<(Text, Text), Letter>
