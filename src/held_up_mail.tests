@@ -1,25 +1,40 @@
 // An email about a lesson isn't lost while it could still help.
+import test_tabs { css }
 import server/scenarios { checkpoint, power_loss, set_peer, start, stored_rows, wait }
-import ./parents
+import ./parents { invited }
+import ./leaving
 import ./lesson_mail { mail_to }
 import ./main { play }
 import ./relay { Relay, Stage }
-import ./spring_term
+import ./spring_term { Cast }
+import ./week
 
-with scenarios
+with scenarios, test_tabs
 
 const is_canceled = "Your piano lesson on Tue, Mar 23 at 3:00 PM is canceled"
 
-test "a cancellation's email outlasts an outage of 74 hours" {
+test "a cancellation's email outlasts an outage of 74 hours, and the teacher is warned" {
+  set_time_limit(2m)
   play(() => {
     cast = spring_term.begin()
     wait(20s)
     set_peer("smtp", :down)
     since = checkpoint()
     cast.cancel(cast.ann, 23)
-    wait(74h)
+    tab = cast.teacher.open_tab("/week")
+    expect tab.count(css(".untold")) == 0
+    wait(2h, jumps: 12)
+    expect tab.texts(css(".untold")) == [
+      "The Ames family hasn't been told about Ada's lesson on Tue, Mar 23 at 3:00 PM. The email is held up, so you may want to phone.",
+    ]
+    tab.close()
+
+    wait(72h)
+    later = cast.teacher.open_tab("/week")
+    expect later.count(css(".untold")) == 1
     set_peer("smtp", :ok)
-    wait(1h)
+    wait(1h, jumps: 6)
+    expect later.count(css(".untold")) == 0
     expect mail_to("ann", since) == ["{is_canceled}. Its 30 minutes are in your makeup balance."]
   })
 }
@@ -32,6 +47,36 @@ test "it arrives within an hour of a full mailbox" {
     (relay.hold(Stage.all[each(0..3)]) else never).answer(Refusal.full.answer)
     relay.work(until_quiet_for: 30m)
     expect relay.mail_to("ann") == [is_canceled]
+  })
+}
+
+// Each as in "Ames: Ada's lesson on Tue, Mar 9 at 3:00 PM".
+pub fn warnings(cast: Cast) -> List<Text> {
+  cast.teacher.send(Server.week.untold())
+    .flat_map(it => it.lessons.map(title => "{it.family}: {title}"))
+}
+
+test "a warning comes after an hour, and goes when its email is dropped or its lesson starts" {
+  play(() => {
+    cast = spring_term.begin()
+    _ = invited(cast.teacher, cast.ann.family_id, "al")
+    wait(20s)
+    set_peer("smtp", :down)
+    for day in [9, 2] { cast.cancel(cast.ann, day) }
+    cast.undo(cast.ann, 9)
+    cast.cancel(cast.cy, 10)
+    wait(1h - 5s)
+    expect warnings(cast).is_empty()
+    wait(5s)
+    expect warnings(cast) == [
+      "Ames: Ada's lesson on Tue, Mar 2 at 3:00 PM",
+      "Ames: Ada's lesson on Tue, Mar 9 at 3:00 PM",
+      "Cole: Cleo's lesson on Wed, Mar 10 at 4:00 PM",
+    ]
+
+    cast.teacher.send(Server.leaving.remove_pupil(cast.cy.pupil_id))
+    wait(29h)
+    expect warnings(cast) == ["Ames: Ada's lesson on Tue, Mar 9 at 3:00 PM"]
   })
 }
 

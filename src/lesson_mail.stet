@@ -11,6 +11,7 @@ import ./parent_mail
 import ./state { database, State }
 
 const least_trying = 72h
+const warn_after = 1h
 
 // A job holds a parent's id, and sends their oldest letter. A parent has one job at a time, so no
 // letter overtakes another.
@@ -50,6 +51,17 @@ fn is_worth_trying(db: State, letter: outbox.Letter, now: Moment) -> Bool {
   lessons_in(db, letter).any(lesson => {
     now < letter.queued_at + least_trying or not db.settings().has_started(lesson, now)
   })
+}
+
+// The coming lessons whose email to one of that family's parents has waited too long, in order.
+pub fn held_up(db: State, family_id: Str, now: Moment) -> List<Lesson> {
+  parents = db.parents.all_with_key(it => it.family, family_id).keys()
+  parents
+    .flat_map(id => db.outbox.all().under(id).values())
+    .filter(letter => now >= letter.queued_at + warn_after)
+    .flat_map(letter => lessons_in(db, letter))
+    .filter(lesson => not db.settings().has_started(lesson, now))
+    .sorted_by(lesson => (lesson.date, lesson.span.start))
 }
 
 // The lessons that it's still about. An Undo's outlasts its lesson, or "is canceled" would be the

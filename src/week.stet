@@ -5,6 +5,7 @@ import ../share/times { Span }
 import ./access { Person }
 import ./cancellations { ClosedTime }
 import ./lesson { Lesson }
+import ./lesson_mail
 import ./lessons { ListedLesson }
 import ./makeups
 import ./state { PeriodKind, State }
@@ -29,6 +30,9 @@ pub data Day {
 pub data Week { monday: Date, today: Date, time_zone: Text, term: Text?, days: List<Day> }
 
 pub data News { at: Moment, listed: ListedLesson }
+
+// Each lesson is as in "Ada's lesson on Tue, Mar 9 at 3:00 PM".
+pub data Untold { key family_id: Text, family: Text, lessons: List<Text> }
 
 const most_news = 6
 
@@ -57,6 +61,21 @@ export query news(teacher: Staff, db: State, now: Now) -> List<News> {
   }
 
   latest
+}
+
+// The families that she may want to phone, since their email is held up.
+export query untold(teacher: Staff, db: State, now: Now) -> List<Untold> {
+  db.families.all().keys().filter_map(family_id => {
+    held_up = lesson_mail.held_up(db, family_id, now)
+    if held_up.is_empty() { return none }
+    family = access.any_family(db, teacher, family_id)
+    titles = held_up.map(lesson => {
+      noun = if lesson.kind is :makeup { "makeup" } else { "lesson" }
+      "{family.pupil_name(db, lesson.pupil_id)}'s {noun} on {lesson.when()}"
+    })
+
+    Untold { family_id, family: family.name, lessons: Set.of(titles).into_list() }
+  })
 }
 
 fn day(db: State, teacher: Staff, date: Date, now: Moment) -> Day {

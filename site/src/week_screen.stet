@@ -5,7 +5,7 @@ import time { Date }
 import widgets/relative_time { RelativeTime }
 import ../../src/families { ListedFamily }
 import ../../src/sample
-import ../../src/week { News, Week }
+import ../../src/week { News, Untold, Week }
 import ./getting_started { GettingStarted }
 import ./layout { Shell }
 import ./parts { LessonBadge, MinutesStat }
@@ -17,8 +17,10 @@ view WeekScreen(date: Date? = none) at "/week" in Shell {
   live everyone = await Server.families.list()
   live progress = await Server.sample.progress()
   live latest = await Server.week.news()
+  live untold = await Server.week.untold()
 
   <title>"Your week"</title>
+  for family in @untold { <UntoldWarning untold={family}/> }
 
   is_set_up = @progress.has_term and @progress.has_pupils
 
@@ -27,6 +29,13 @@ view WeekScreen(date: Date? = none) at "/week" in Shell {
   } else {
     <GettingStarted progress={@progress}/>
   }
+}
+
+view UntoldWarning(untold: Untold) {
+  <p class="alert warning untold">
+    <a href="/families/{untold.family_id}/people">"The {untold.family} family"</a>
+    " hasn't been told about {untold.lessons.join(", or ")}. The email is held up, so you may want to phone."
+  </p>
 }
 
 view Overview(shown: Week, everyone: [ListedFamily], latest: [News]) {
