@@ -21,7 +21,10 @@ Delivery is jobs.Queue { name = "lesson-delivery" }
 
 pub fn tell_family(edit db: State, edit tx: Tx, id: Str, lesson: Lesson) {
   for parent_id in db.parents.all_with_key(it => it.family, lesson.family_id).keys() {
-    post(edit db, edit tx, parent_id, outbox.Letter { queued_at: tx.now, about: Mention { id, lesson } })
+    post(edit db, edit tx, parent_id, outbox.Letter {
+      queued_at: tx.now,
+      about: Mention { id, lesson },
+    })
   }
 }
 
@@ -34,7 +37,13 @@ fn post(edit db: State, edit tx: Tx, parent_id: Str, letter: outbox.Letter) {
 // to. It paces each parent apart, so that one's trouble holds up nobody else.
 pub fn send_queued() {
   options = jobs.Options { give_up: :not_ever, try_timeout: mail.try_timeout }
-  Delivery {}.run(database, :peer_per_owner, job => send_oldest(job.value), go_on_to_next, options: options)
+  Delivery {}.run(
+    database,
+    :peer_per_owner,
+    job => send_oldest(job.value),
+    go_on_to_next,
+    options: options,
+  )
 }
 
 // Returns the id of the letter that it has sent or dropped.
@@ -118,9 +127,14 @@ LessonMail is jobs.Queue {
 
 // Nothing is added to this queue any more.
 pub fn move_to_outbox() {
-  LessonMail {}.run(database, :exact, job => job.added_at, (db, tx, queued, queued_at) => {
-    lesson = db.diary.lessons.get(queued.lesson_id) else return
-    about = Mention { id: queued.lesson_id, lesson }
-    post(edit db, edit tx, queued.parent_id, outbox.Letter { queued_at, about })
-  })
+  LessonMail {}.run(
+    database,
+    :exact,
+    job => job.added_at,
+    (db, tx, queued, queued_at) => {
+      lesson = db.diary.lessons.get(queued.lesson_id) else return
+      about = Mention { id: queued.lesson_id, lesson }
+      post(edit db, edit tx, queued.parent_id, outbox.Letter { queued_at, about })
+    },
+  )
 }

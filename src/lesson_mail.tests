@@ -1,5 +1,5 @@
-// Who is told of a canceled lesson. After each request, these compare a parent's mail with what has
-// changed in their list of lessons.
+// Who is told of a canceled lesson, or of losing one that was released or canceled. After each
+// request, these compare a parent's mail with what has changed in their list of lessons.
 import calls { Edit, Seen }
 import server/scenarios { Checkpoint, checkpoint, wait }
 import ../share/times { Span }
@@ -33,6 +33,8 @@ type Request =
   | add_pupil(Who, Day, Hour)
   | add_weekly(Who, Day, Hour)
   | move(Who, Day, Hour, ticks: Bool)
+  | remove_latest_weekly(Who)
+  | cancel_first(Who)
   | cancel_day(Day)
   | add_dates(Day, is_term: Bool)
   | remove_latest_dates
@@ -70,6 +72,15 @@ fn make(cast: Cast, request: Request) {
         teacher,
         code => Server.pupils.change_weekly(weekly.id, if ticks { code } else { none }, moving),
       )
+    }
+    :remove_latest_weekly(who) => {
+      pupil = copy teacher.send(Server.pupils.list(parent(cast, who).family_id))[0]
+      latest = pupil.weekly_lessons[1..].last() else return
+      teacher.post_call(Server.pupils.remove_weekly(Seen.of(latest)))
+    }
+    :cancel_first(who) => {
+      first = lessons_of(cast, who).first_where(it => not it.is_canceled) else return
+      teacher.post_call(Server.cancellations.cancel(Seen.of(first)))
     }
     :cancel_day(day) => teacher.post_call(Server.cancellations.cancel_day(march(day.of_march)))
     :add_dates(day, is_term) => {
@@ -117,18 +128,33 @@ fn news(before: [ShownLesson], after: [ShownLesson]) -> List<Text> {
     .map(it => "Mar {it.date.day} at {times.in_words(it.span.start)} is canceled")
 }
 
-// Returns how many mails it sent.
+// The words that a mail has to have, if the family has lost any of its absences.
+fn losses(before: [ShownLesson], after: [ShownLesson]) -> List<Text> {
+  off = before.filter(it => it.is_canceled or it.status is not :booked)
+  lost = off.filter(was => not after.any(now => now.id == was.id and now.date == was.date))
+  if lost.is_empty() { return [] }
+  minutes = lost.filter(it => it.is_canceled or it.status is :released).sum(it => it.span.minutes())
+  lost.map(it => "Mar {it.date.day} at {times.in_words(it.span.start)}") + [" {minutes} minutes"]
+}
+
+// Returns how many mails it sent about canceled lessons.
 fn check_mail(cast: Cast, request: Request) -> Int {
   (before, since) = (Who.all.map(who => lessons_of(cast, who)), checkpoint())
   make(cast, request)
   Who.all.sum(who => {
-    (due, sent) = (news(before[Int(who)], lessons_of(cast, who)), mail_to(who.name, since))
-    expect sent.size == due.size and due.all(words => sent.any(mail => mail.contains(words)))
-    sent.size
+    (after, sent) = (lessons_of(cast, who), mail_to(who.name, since))
+    (due, lost) = (news(before[Int(who)], after), losses(before[Int(who)], after))
+    expect sent.size == due.size + min(lost.size, 1)
+    expect due.all(words => sent.any(mail => mail.contains(words)))
+
+    // This comes first, since it says that whatever is booked is on.
+    expect lost.all(words => sent[0].contains(words))
+    if not lost.is_empty() { expect sent[0].split_text("Mar ").list().size == lost.size }
+    due.size
   })
 }
 
-test "a family is told once of each lesson that's newly canceled, and of no other" (
+test "a family is told once of each new cancellation and each loss, and of nothing else" (
   requests: List<Request>,
 ) {
   set_time_limit(2m)
