@@ -29,6 +29,7 @@ The minutes:
 - A form that asks before it removes released or canceled lessons never removes one that the teacher wasn't asked about.
 
 The mail:
+- No family that stays loses a release or a cancellation to a timetable change without being emailed. Removing a pupil sends none.
 - However slow the relay is, a parent's last email about a lesson agrees with what the teacher last did to it.
 - An email about a lesson is tried, whatever the relay answered, for three days or until the lesson starts, whichever is later.
 - One parent's trouble with such an email holds up nobody else's.
@@ -65,7 +66,8 @@ The waiting list:
 - The sample studio only goes into an empty one. Clearing it erases everything but the notice and the time zone.
 - Withdrawing an opening cancels the released lesson, so its family keeps the minutes and can't reclaim it. Canceling a day covers the lessons that haven't started, including those released late, but not a released one that a makeup under way runs on into. The day stays canceled until the teacher undoes one that's still to come, or reopens any of its time.
 - A weekly lesson that's later added or moved to a canceled day, or onto any closed time, arrives canceled, however it gets there, and is owed. A new length counts as a move. Whoever is a parent of that family by then gets the usual email, once, when the change is saved, unless the lesson was already released or canceled on that day. A break keeps a day clear and owes nothing.
-- No other change to a lesson sends mail. A parent's emails about lessons go one at a time, in order, so one that's held up holds up that parent's later ones. It says how its lesson stands when it's sent, even if that's released. It's dropped if that parent or that lesson has been removed, but an Undo's then says that the lesson has left the timetable, unless its pupil has gone too.
+- When a change removes released or canceled weekly lessons, or moves them to another day, each of that family's parents gets one email with their dates and the minutes taken back. It comes before any about a lesson that the same change cancels. If it's held up it isn't reworded, and it counts as being about each of those lessons, at both its old time and any new one.
+- No other change to a lesson sends mail. A parent's emails about lessons go one at a time, in order, so one that's held up holds up that parent's later ones. One about a single lesson says how that stands when it's sent, even if that's released. It's dropped if that parent or that lesson has been removed, but an Undo's then says that the lesson has left the timetable, unless its pupil has gone too.
 - Once an email about a coming lesson has waited an hour, the teacher's week names the family and the lesson, whichever week she's looking at, and even if another of its parents has been told. A family with no parent's account gets no email, and no such warning.
 - A request for the waiting list has a length, one or more weekdays, and an earliest start and latest finish that leave room for it from a five-minute mark. A finish of 12:00 AM is the end of the day. The family needn't have the minutes yet. The length is at first that of the pupil's current weekly lesson, or else of their next or an earlier one, or else 30.
 - Changing a request keeps the pupil's place, their lapses and the dates that they've passed up. Leaving gives up all three, and so does being removed, or having any makeup booked. Reclaiming a makeup isn't booking one.

@@ -2,6 +2,7 @@ import calls { Edit }
 import test_tabs { css, role }
 import server/scenarios { becomes_true, Checkpoint, checkpoint, last_as_reply, wait }
 import ./consent { expect_question }
+import ./dropped_absences { timetable_news }
 import ./lesson { between, march }
 import ./lesson_mail { mail_to }
 import ./lessons
@@ -150,6 +151,7 @@ test "a family is told of a move to a canceled day only once it's saved" with te
     tab.click("Save")
     expect ann.balance() == 30 and ann.lesson(10).value.is_canceled
     expect mail_to("ann", since) == [
+      timetable_news("Tue, Mar 9 at 3:00 PM", 30),
       "Your piano lesson on Wed, Mar 10 at 3:30 PM is canceled. Its 30 minutes are in your makeup balance.",
     ]
   })

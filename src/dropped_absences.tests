@@ -1,15 +1,21 @@
 // A family is told when a change to the timetable takes away its releases or cancellations.
-import server/scenarios { checkpoint }
+import calls { Seen }
+import test_tabs { css }
+import server/scenarios { checkpoint, set_peer, wait }
 import ./closed_time { closed_on }
+import ./held_up_mail { warnings }
+import ./leaving
 import ./lesson { between, march }
 import ./lesson_mail { mail_to }
 import ./main { play }
+import ./parents { invited }
 import ./pupils { WeeklyTime }
 import ./spring_term { Cast, weekly_time }
+import ./studio
 
 with scenarios
 
-fn timetable_news(lessons: Str, minutes: Int) -> Text {
+pub fn timetable_news(lessons: Str, minutes: Int) -> Text {
   "Your piano timetable has changed. These released or canceled lessons have been removed, or moved to another day: {lessons}. That takes {minutes} minutes back from your makeup balance. Any lesson booked in their place is on, unless you release it afresh."
 }
 
@@ -50,5 +56,63 @@ test "moving a canceled lesson to another day tells its family, and moving a boo
     later = checkpoint()
     cast.move(cy, weekly_time(:friday, between(1600, 1700)))
     expect mail_to("cy", later).is_empty() and later.outgoing_calls("MAIL").is_empty()
+  })
+}
+
+test "each parent gets one email for a change, about all of their own family's lessons" {
+  play(() => {
+    Cast { teacher, ann, .. } = spring_term.with_releases()
+    _ = invited(teacher, ann.family_id, "al")
+    _ = teacher.send(
+      Server.pupils.add(ann.family_id, "Alf", weekly_time(:friday, between(1500, 1545)))
+    )
+    ann.release(5)
+    wait(20s)
+    since = checkpoint()
+    teacher.send(Server.studio.remove_period(Seen.of(teacher.send(Server.studio.periods())[0])))
+    ames = timetable_news("Fri, Mar 5 at 3:00 PM; Tue, Mar 9 at 3:00 PM", 75)
+    expect mail_to("ann", since) == [ames] and mail_to("al", since) == [ames]
+    expect mail_to("bo", since) == [timetable_news("Tue, Mar 9 at 3:30 PM", 45)]
+    expect mail_to("cy", since) == [timetable_news("Wed, Mar 17 at 4:00 PM", 60)]
+  })
+}
+
+test "removing a pupil or a family sends none" {
+  play(() => {
+    Cast { teacher, ann, bo, .. } = spring_term.with_releases()
+    wait(20s)
+    since = checkpoint()
+    teacher.send(Server.leaving.remove_pupil(ann.pupil_id))
+    teacher.send(Server.leaving.remove_family(bo.family_id, Seen.of(45)))
+    wait(1m)
+    expect since.outgoing_calls("MAIL").is_empty()
+  })
+}
+
+test "that email is tried, and warned of, until a lesson that has moved starts" {
+  play(() => {
+    cast = spring_term.with_releases()
+    wait(20s)
+    set_peer("smtp", :down)
+    cast.move(cast.ann, weekly_time(:thursday, between(1500, 1530)))
+    wait(1h)
+    thursday = "Ames: Ada's lesson on Thu, Mar 11 at 3:00 PM"
+    expect warnings(cast) == ["Ames: Ada's lesson on Tue, Mar 9 at 3:00 PM", thursday]
+    wait(24h * 9)
+    expect warnings(cast) == [thursday]
+
+    since = checkpoint()
+    set_peer("smtp", :ok)
+    wait(15m)
+    expect mail_to("ann", since) == [timetable_news("Tue, Mar 9 at 3:00 PM", 30)]
+  })
+}
+
+test "the weekly lesson's form warns that releases don't carry over" with test_tabs {
+  play(() => {
+    Cast { teacher, bo, .. } = spring_term.begin()
+    tab = teacher.open_tab("/families/{bo.family_id}/people")
+    tab.click("Edit Ben's Tuesday lesson")
+    expect tab.has_text(css("dialog"), "add another. Releases don't carry over to the new one")
   })
 }

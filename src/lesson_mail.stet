@@ -1,12 +1,13 @@
 // Tells a family's parents when the teacher cancels a lesson, undoes that or gives a makeup back,
-// so that nobody comes to a locked door.
+// so that nobody comes to a locked door. It also tells them when a change to the timetable takes
+// away a release or a cancellation, so that nobody stays at home when they're due.
 import json { Json }
 import server/backend { Tx }
 import server/jobs
 import server/mail
 import ./lesson { Lesson }
 import ./mail_settings
-import ./outbox { Mention }
+import ./outbox { Mention, Topic }
 import ./parent_mail
 import ./state { database, State }
 
@@ -20,11 +21,24 @@ data Delivery {}
 Delivery is jobs.Queue { name = "lesson-delivery" }
 
 pub fn tell_family(edit db: State, edit tx: Tx, id: Str, lesson: Lesson) {
-  for parent_id in db.parents.all_with_key(it => it.family, lesson.family_id).keys() {
-    post(edit db, edit tx, parent_id, outbox.Letter {
-      queued_at: tx.now,
-      about: Mention { id, lesson },
-    })
+  write_to(edit db, edit tx, lesson.family_id, :standing(Mention { id, lesson }))
+}
+
+// Each family gets one email for them all. It gets none about a pupil who has been removed.
+pub fn tell_of_dropped(edit db: State, edit tx: Tx, dropped: [Mention]) {
+  var by_family = Map<Text, List<Mention>>()
+  for it in dropped.sorted_by(it => (it.lesson.date, it.lesson.span.start)) {
+    if db.pupils.has(it.lesson.pupil_id) {
+      by_family.get_or_insert(it.lesson.family_id, []).push(it)
+    }
+  }
+
+  for family_id, theirs in by_family { write_to(edit db, edit tx, family_id, :dropped(theirs)) }
+}
+
+fn write_to(edit db: State, edit tx: Tx, family_id: Str, about: Topic) {
+  for parent_id in db.parents.all_with_key(it => it.family, family_id).keys() {
+    post(edit db, edit tx, parent_id, outbox.Letter { queued_at: tx.now, about: copy about })
   }
 }
 
@@ -51,7 +65,7 @@ fn send_oldest(parent_id: Str) -> Text? {
   db = database.state()
   (id, letter) = try outbox.oldest_for(db.outbox, parent_id)
   if not is_worth_trying(db, letter, Clock.now()) { return id }
-  (subject, news) = wording(db, letter)
+  (subject, news) = wording(db, letter.about)
   parent_mail.send(parent_id, subject, "{subject}. {news}\n\n{mail_settings.site_url()}\n")
   id
 }
@@ -73,12 +87,18 @@ pub fn held_up(db: State, family_id: Str, now: Moment) -> List<Lesson> {
     .sorted_by(lesson => (lesson.date, lesson.span.start))
 }
 
-// The lessons that it's still about. An Undo's outlasts its lesson, or "is canceled" would be the
-// last word.
+// The lessons that it's still about.
 fn lessons_in(db: State, letter: outbox.Letter) -> List<Lesson> {
-  Mention { id, lesson } = letter.about
-  if db.diary.lessons.get(id) is some(current) { return [current] }
-  if lesson.is_taught() and db.pupils.has(lesson.pupil_id) { [lesson] } else { [] }
+  match letter.about {
+    :standing(it) => {
+      if db.diary.lessons.get(it.id) is some(current) { return [current] }
+
+      // An Undo's email outlasts its lesson, or "is canceled" would be the last word.
+      if it.lesson.is_taught() and db.pupils.has(it.lesson.pupil_id) { [it.lesson] } else { [] }
+    }
+    // One that has moved to another day matters until its new start too.
+    :dropped(all) => all.map(it => it.lesson) + all.filter_map(it => db.diary.lessons.get(it.id))
+  }
 }
 
 fn go_on_to_next(edit db: State, edit tx: Tx, parent_id: Text, finished: Text?) {
@@ -87,13 +107,22 @@ fn go_on_to_next(edit db: State, edit tx: Tx, parent_id: Text, finished: Text?) 
 }
 
 // This looks at the lesson on each try, so a mail that's held up never has stale news.
-fn wording(db: State, letter: outbox.Letter) -> (Text, Text) {
-  Mention { id, lesson } = letter.about
-  if db.diary.lessons.get(id) is some(current) { return how_it_stands(current) }
-  (
-    "Your piano lesson on {lesson.when()} has left the timetable",
-    "It was back on before that, so it earned no minutes. Any lesson booked in its place is on.",
-  )
+fn wording(db: State, about: Topic) -> (Text, Text) {
+  match about {
+    :standing(it) => db.diary.lessons.get(it.id).map(how_it_stands)
+      else (
+        "Your piano lesson on {it.lesson.when()} has left the timetable",
+        "It was back on before that, so it earned no minutes. Any lesson booked in its place is on.",
+      )
+    :dropped(all) => {
+      (dates, minutes) =
+        (all.map(it => it.lesson.when()).join("; "), all.sum(it => it.lesson.credit()))
+      (
+        "Your piano timetable has changed",
+        "These released or canceled lessons have been removed, or moved to another day: {dates}. That takes {minutes} minutes back from your makeup balance. Any lesson booked in their place is on, unless you release it afresh.",
+      )
+    }
+  }
 }
 
 fn how_it_stands(lesson: Lesson) -> (Text, Text) {
@@ -133,7 +162,7 @@ pub fn move_to_outbox() {
     job => job.added_at,
     (db, tx, queued, queued_at) => {
       lesson = db.diary.lessons.get(queued.lesson_id) else return
-      about = Mention { id: queued.lesson_id, lesson }
+      about = Topic.standing(Mention { id: queued.lesson_id, lesson })
       post(edit db, edit tx, queued.parent_id, outbox.Letter { queued_at, about })
     },
   )

@@ -25,8 +25,8 @@ import ./waiting_mail
 claim never uses private_rows.read_as except [access.family, access.family_to_write_to]
 claim never uses access.family_to_write_to except [waiting_mail.send_queued]
 
-// Only timetable.update tells a family that its lesson has landed on canceled time. The sample has
-// no such time.
+// Only timetable.update tells a family what a new timetable has done to its lessons. The sample has
+// nobody to tell.
 claim never uses timetable.fill except [timetable.update, sample.load]
 
 fn main() {

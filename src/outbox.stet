@@ -5,7 +5,10 @@ import ./lesson { Lesson }
 // A lesson as it was when the email was queued.
 pub data Mention { id: Text, lesson: Lesson }
 
-pub data Letter { queued_at: Moment, about: Mention }
+// How one lesson stands, or which released or canceled lessons a change has taken away.
+pub type Topic = standing(Mention) | dropped(List<Mention>)
+
+pub data Letter { queued_at: Moment, about: Topic }
 
 // By the parent's id and then a new one, so that each parent's letters are in order.
 pub type Outbox = store.Table<(Text, Text), Letter>

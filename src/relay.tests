@@ -90,7 +90,8 @@ pub fn Relay.go_down(edit self, time: Duration) {
 // The subject of each mail that has reached that parent.
 pub fn Relay.mail_to(self, name: Str) -> List<Text> {
   @taken.filter(it => it.to.contains("<{name}@")).map(it => {
-    header = it.text.replace("\r\n ", " ").lines().first_where(line => line.starts_with("Subject: "))
+    header =
+      it.text.replace("\r\n ", " ").lines().first_where(line => line.starts_with("Subject: "))
     Text((header else panic("a mail has a subject")).cut(' ').1 else "")
   })
 }

@@ -4,6 +4,7 @@ import time { Date }
 import ./diary { Diary }
 import ./lesson { Lesson }
 import ./notice { Settings }
+import ./outbox { Mention }
 import ./place { Place, Places }
 import ./state { PeriodKind, State }
 import ./timetable
@@ -96,6 +97,30 @@ pub fn spares_held_time(before: State, after: State, now: Moment) -> Bool {
         or not offer.span.overlaps(added.span)
     })
   })
+}
+
+// Whether each parent has a new email about each released or canceled weekly lesson that has left
+// its day. A pupil who has been removed needs none.
+pub fn tells_of_lost_absences(before: State, after: State) -> Bool {
+  after.diary.lessons.all_changes(before.diary.lessons, (id, was, changed) => {
+    saved = was else return true
+    is_lost = saved.kind is :weekly and not saved.is_taught() and changed?.date != saved.date
+    if not is_lost or not after.pupils.has(saved.pupil_id) { return true }
+    parents = after.parents.all_with_key(it => it.family, saved.family_id).keys()
+    parents.all(parent_id => has_new_letter(before, after, parent_id, Mention {
+      id,
+      lesson: saved,
+    }))
+  })
+}
+
+fn has_new_letter(before: State, after: State, parent_id: Str, lost: Mention) -> Bool {
+  for row in after.outbox.all().under(parent_id).reversed() {
+    if before.outbox.has(row.key()) { return false }
+    if row.value().about is :dropped(all) and all.has(lost) { return true }
+  }
+
+  false
 }
 
 // Whether no lesson that's still to come has newly come to be taught on a day off.

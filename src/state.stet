@@ -187,6 +187,11 @@ pub State is saved_state.Stored {
       rules.spares_held_time(before, after, tx.now),
     )
 
+    tx.guard_rule(
+      "a family that loses a release or a cancellation is emailed",
+      rules.tells_of_lost_absences(before, after),
+    )
+
     tx.guard_rule("nobody is to come on a day off", rules.keeps_days_off(before, after, tx.now))
     tx.guard_rule(
       "the diary has each weekly lesson that's due",

@@ -2,6 +2,7 @@
 // rule were weakened or removed.
 import ./diary { Adjustment, force, force_adjusted, force_credit }
 import ./lesson { between, Lesson, makeup, march, Status, weekly }
+import ./outbox { Letter, Mention }
 import ./place { Offer, Place, Wish }
 
 // On March 9, Ames has released 3:00 and Bell 3:30, and Ames has another lesson at 4:00. Ann is a
@@ -174,6 +175,28 @@ test "only the teacher closes or reopens time" {
   expect broken_rule("teacher", before: before, db => db.diary.reopen_all()) is none
   expect broken_rule("ann", before: before, db => db.diary.reopen_all())
     == "only the teacher closes or reopens time"
+}
+
+test "a family that loses a release or a cancellation is emailed" {
+  rule = "a family that loses a release or a cancellation is emailed"
+  released = Lesson { ..weekly("ames", between(1500, 1530), :released), pupil_id: "ava" }
+  lost = each(copy released, Lesson { ..released, status: :booked, is_canceled: true })
+  letter = Letter {
+    queued_at: march(1).start_of_day(),
+    about: :dropped([Mention { id: "3:00", lesson: lost }]),
+  }
+
+  var before = studio()
+  force(edit before.diary, "3:00", lost)
+  before.outbox.put(("ann", "earlier"), letter)
+  for wanted in [none, some(next_day(lost))] {
+    expect broken_rule("teacher", before: before, db => force(edit db.diary, "3:00", wanted))
+      == rule
+    expect broken_rule("teacher", before: before, db => {
+      force(edit db.diary, "3:00", wanted)
+      db.outbox.put(("ann", "new"), letter)
+    }) is none
+  }
 }
 
 test "nobody is to come on a day off" {

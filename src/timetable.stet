@@ -11,6 +11,7 @@ import ./diary { Diary, Obstacle }
 import ./lesson { Lesson }
 import ./lesson_mail
 import ./notice { Settings }
+import ./outbox { Mention }
 import ./state { Period, PeriodKind, State, WeeklyLesson }
 
 // `saved` is none for a lesson that's added, and `wanted` for one that's removed.
@@ -20,35 +21,38 @@ data Change { id: Text, saved: Lesson?, wanted: Lesson? }
 // that the teacher has agreed to, if any.
 pub type MayDrop = nothing | as_ticked(Text?) | anything
 
-// Such a lesson, and the minutes that it has earned.
-data Dropped { id: Text, date: Date, minutes: Int }
+// What families have to be told. `dropped` has the released or canceled lessons that have left
+// their days, and `canceled` has those that arrive canceled where someone would have come.
+pub data News { dropped: List<Mention>, canceled: List<Mention> }
 
 // Call this after any change to the time zone, the dates or the weekly lessons.
 pub fn update(edit db: State, edit tx: Tx, may_drop: MayDrop) {
-  for (id, lesson) in fill(edit db, tx.now, may_drop) {
-    lesson_mail.tell_family(edit db, edit tx, id, lesson)
-  }
+  News { dropped, canceled } = fill(edit db, tx.now, may_drop)
+
+  // This goes first, since it says that whatever is booked in their place is on.
+  lesson_mail.tell_of_dropped(edit db, edit tx, dropped)
+  for it in canceled { lesson_mail.tell_family(edit db, edit tx, it.id, it.lesson) }
 }
 
 // Leaves alone the lessons that have started by `now`. Families would have to release theirs all
 // over again after a slip in a date, so it only drops those that it's told that it may.
-//
-// Returns the lessons that arrive canceled where someone would have come, each with its id.
-pub fn fill(edit db: State, now: Moment, may_drop: MayDrop) -> ignorable List<(Text, Lesson)> {
+pub fn fill(edit db: State, now: Moment, may_drop: MayDrop) -> ignorable News {
   claim if succeeds {
     every id: Text {
       spares_the_past(old db, now, (old db).diary.lessons.row(id), db.diary.lessons.row(id))
     }
   }
 
-  // Each absence that it drops is in the very question that was ticked, with its minutes.
-  claim if succeeds and may_drop is not :anything {
-    any check_consent(dropped, given) returned _ {
-      given == may_drop and every id: Text {
-        keeps_absence((old db).diary.lessons.row(id), db.diary.lessons.row(id))
-          or is_listed(dropped, id, (old db).diary.lessons.row(id))
-      }
+  // Each absence that it drops is in the news, which is the very question that was ticked.
+  claim if succeeds {
+    every id: Text {
+      keeps_absence((old db).diary.lessons.row(id), db.diary.lessons.row(id))
+        or is_listed(result.dropped, id, (old db).diary.lessons.row(id))
     }
+  }
+
+  claim if succeeds and may_drop is not :anything {
+    any check_consent(dropped, given) returned _ { given == may_drop and dropped == result.dropped }
   }
 
   claim if succeeds {
@@ -66,7 +70,7 @@ pub fn fill(edit db: State, now: Moment, may_drop: MayDrop) -> ignorable List<(T
       if db.diary.lessons.row(id) is some(lesson)
           and lesson.is_canceled
           and not was_absent_on((old db).diary.lessons.row(id), lesson.date) {
-        any arrival in result { arrival.0 == id and arrival.1 == lesson }
+        is_listed(result.canceled, id, lesson)
       }
     }
   }
@@ -88,11 +92,16 @@ pub fn fill(edit db: State, now: Moment, may_drop: MayDrop) -> ignorable List<(T
 
   // Those that take minutes back go last, since another of the changes may make up for them.
   apply(edit db.diary, changes.sorted_by(takes_minutes), db.settings(), now)
-  check_consent(changes.filter_map(dropped_by), may_drop)
-  changes.filter_map(canceled_arrival)
+  news = News {
+    dropped: changes.filter_map(dropped_by),
+    canceled: changes.filter_map(canceled_arrival),
+  }
+
+  check_consent(news.dropped, may_drop)
+  news
 }
 
-fn check_consent(dropped: [Dropped], may_drop: MayDrop) {
+fn check_consent(dropped: [Mention], may_drop: MayDrop) {
   claim succeeds
     == (dropped.is_empty() or may_drop is :anything or may_drop == :as_ticked(code_for(dropped)))
 
@@ -100,14 +109,14 @@ fn check_consent(dropped: [Dropped], may_drop: MayDrop) {
   code = code_for(dropped)
   if may_drop == :as_ticked(code) { return }
   lessons = dropped.size.with_noun("released or canceled lesson", "released or canceled lessons")
-  minutes = dropped.sum(it => it.minutes)
+  minutes = dropped.sum(it => it.lesson.credit())
   fail calls.invalid("This would remove {lessons}, which earned {minutes.with_commas()} minutes.")
     .with_code(code)
 }
 
 // It's a hash, since a list of thousands of lessons would be too long to send back.
-fn code_for(dropped: [Dropped]) -> Text {
-  lines = dropped.map(it => "{it.id} {it.date} {it.minutes}").join("\n")
+fn code_for(dropped: [Mention]) -> Text {
+  lines = dropped.map(it => "{it.id} {it.lesson.date} {it.lesson.credit()}").join("\n")
   "{consent.code_prefix}{codec.hex(sha256.sha256(lines))}"
 }
 
@@ -164,17 +173,17 @@ fn takes_minutes(change: Change) -> Bool {
   (change.wanted?.credit() else 0) < (change.saved?.credit() else 0)
 }
 
-fn dropped_by(change: Change) -> Dropped? {
+fn dropped_by(change: Change) -> Mention? {
   saved = try change.saved
   if saved.is_taught() or change.wanted?.date == saved.date { return none }
-  Dropped { id: change.id, date: saved.date, minutes: saved.credit() }
+  Mention { id: change.id, lesson: saved }
 }
 
-fn canceled_arrival(change: Change) -> (Text, Lesson)? {
+fn canceled_arrival(change: Change) -> Mention? {
   wanted = try change.wanted
   was_away = change.saved is some(saved) and saved.date == wanted.date and not saved.is_taught()
   if not wanted.is_canceled or was_away { return none }
-  (change.id, wanted)
+  Mention { id: change.id, lesson: wanted }
 }
 
 fn changes_to_make(db: State, now: Moment) -> List<Change> {

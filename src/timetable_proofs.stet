@@ -50,10 +50,8 @@ spec fn was_absent_on(row: Lesson?, date: Date) -> Bool {
   row is some(saved) and saved.date == date and (saved.status is not :booked or saved.is_canceled)
 }
 
-spec fn is_listed(dropped: [Dropped], id: Str, row: Lesson?) -> Bool {
-  row is some(lesson) and any it in dropped {
-    it.id == id and it.date == lesson.date and it.minutes == lesson.credit()
-  }
+spec fn is_listed(list: [Mention], id: Str, row: Lesson?) -> Bool {
+  row is some(lesson) and any it in list { it.id == id and it.lesson == lesson }
 }
 
 // No weekly lesson is still to come in a break, or outside the terms.

@@ -126,7 +126,11 @@ view DayColumn(day: Day, hours: [Int], is_today: Bool, on.open: Text) {
         </div>
       }
     </div>
-    <Absences absent={day.appointments.filter(it => not is_taught(it))} closed={day.closed} on.open={on.open(value)}/>
+    <Absences
+      absent={day.appointments.filter(it => not is_taught(it))}
+      closed={day.closed}
+      on.open={on.open(value)}
+    />
   </div>
 }
 
@@ -172,7 +176,11 @@ view Absences(absent: [Appointment], closed: [ClosedTime], on.open: Text) {
 
 view ClosedButton(time: ClosedTime) {
   live decision = calls.deciding_on(time)
-  live hours = if time.span.minutes() == minutes_a_day { "all day" } else { wording.span(time.span) }
+  live hours = if time.span.minutes() == minutes_a_day {
+    "all day"
+  } else {
+    wording.span(time.span)
+  }
 
   fn reopen() {
     if await dialog.confirm(

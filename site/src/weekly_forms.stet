@@ -59,7 +59,7 @@ pub view WeeklyEditor(title: Str, weekly: ListedWeekly, on.close) {
       }
     >
       <p class="muted">
-        "This changes every lesson that's still to come. To move it from a later date, give it a last day and add another."
+        "This changes every lesson that's still to come. To move it from a later date, give it a last day and add another. Releases don't carry over to the new one, so the family is emailed and has to release those dates afresh."
       </p>
       <WeeklyFields time={edit @draft}/>
       <DropConsentBox consent={edit @consent}/>
