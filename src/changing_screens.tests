@@ -137,6 +137,31 @@ test "inside the notice, a parent is warned, and isn't offered a shorter makeup"
   })
 }
 
+test "a form that's saved after the deadline is refused, and the teacher can make the change" {
+  play(() => {
+    Cast { teacher, ann, bo, cy } = spring_term.with_releases()
+    ann.release(23)
+    bo.release(23)
+    cy.book(9, between(1500, 1515))
+    wait(24h * 7 + 5h + 57m)
+    tab = cy.open_tab()
+    tab.click("Change Cleo's makeup on Tue, Mar 9")
+    tab.type("Date", "Tue, Mar 23")
+    tab.type("Length", "60 minutes")
+    wait(4m)
+    tab.click("Save the change")
+    expect cy.makeups() == ["9 3:00 PM to 3:15 PM"] and cy.balance() == 45
+    expect tab.has_text(css("dialog"), "Please ask the teacher.")
+    tab.click("Cancel")
+    expect change_buttons(tab) == 0
+
+    teacher.send(cy.changing(9, 23, between(1500, 1600)))
+    expect cy.balance() == 0
+    cy.client.send(Server.lessons.release(cy.lesson(23, :makeup), false))
+    expect cy.balance() == 60
+  })
+}
+
 test "the form starts from the present time even if that could no longer be booked" {
   play(() => {
     Cast { teacher, ann, cy, .. } = on_the_morning()
