@@ -243,7 +243,7 @@ export mutation change(
             old tx.now,
           )
           and (old db).diary.balance(was.family_id).minutes() >= extra
-          and (extra >= 0 or access.is_teacher(user) or has_notice(old db, was, old tx.now)))
+          and (access.is_teacher(user) or has_notice(old db, was, old tx.now)))
       and if succeeds { lessons.gain(old db, db, was.family_id) == -extra }
   }
 

@@ -42,11 +42,20 @@ pub fn earns_only_in_time(before: Diary, after: Diary, settings: Settings, now: 
   after.lessons.all_changes(before.lessons, (_, was, changed) => {
     lesson = changed else return true
     saved = was else return lesson.credit() <= 0
-    has_notice =
-      not saved.was_changed_late and now <= settings.start_of(saved) - 1h * settings.notice_hours
     stays_late = lesson.was_changed_late or is_new_status(saved, lesson)
-    has_notice or (lesson.credit() <= saved.credit() and stays_late)
+    has_notice(saved, settings, now) or (lesson.credit() <= saved.credit() and stays_late)
   })
+}
+
+pub fn moves_only_in_time(before: Diary, after: Diary, settings: Settings, now: Moment) -> Bool {
+  after.lessons.all_changes(before.lessons, (_, was, changed) => {
+    (some(saved), some(lesson)) = (was, changed) else return true
+    (lesson.date == saved.date and lesson.span == saved.span) or has_notice(saved, settings, now)
+  })
+}
+
+fn has_notice(lesson: Lesson, settings: Settings, now: Moment) -> Bool {
+  not lesson.was_changed_late and now <= settings.start_of(lesson) - 1h * settings.notice_hours
 }
 
 // Anyone's change may make or end another family's offer, or find that it has lapsed.

@@ -166,6 +166,10 @@ pub State is saved_state.Stored {
       tx.keeps_rule("a parent earns minutes only by giving notice", is_teacher or has_notice)
     proved require kept_notice
 
+    is_in_time = rules.moves_only_in_time(before.diary, diary, before.settings(), tx.now)
+    kept_deadline = tx.keeps_rule("a parent never changes a makeup after its deadline", is_teacher or is_in_time)
+    proved require kept_deadline
+
     is_closed_as_before =
       diary.left_closed.all_changes(before.diary.left_closed, (_, _, _) => false)
     kept_closed =

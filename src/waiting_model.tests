@@ -367,10 +367,8 @@ fn World.check(edit self, step: Step) {
       var without = copy self
       without.db.diary.set(id, none)
       span = quarters(start, length)
-      is_late_gain = span.minutes() < makeup.span.minutes()
-        and (makeup.was_changed_late or @now + 24h > @db.settings().start_of(makeup))
-      expect (next is not none)
-        == (without.could_book(pupil.family, day, span) and not is_late_gain)
+      is_late = @now + 24h > @db.settings().start_of(makeup)
+      expect (next is not none) == (without.could_book(pupil.family, day, span) and not is_late)
     }
     :accept(pupil) | :decline(pupil) => {
       waiter = @line.first_where(it => it.pupil == pupil and it.held is not none)
