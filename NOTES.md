@@ -1,13 +1,15 @@
 # Notes
 
 ## Open questions
-- **Is this how the notice should apply to changing a makeup?** The ticket says that a shorter makeup returns the difference, and doesn't mention the notice. But a parent earns minutes only with notice, so that rule was kept where the two clash. Once a makeup's deadline has passed, a parent can still move or lengthen it, but can't shorten it, and moving it doesn't give it a new deadline. Otherwise they could put it off for a week and then release it for all its minutes. A stricter rule would refuse their late changes altogether.
+- **Should Undo reopen time that another canceled lesson also has?** The ticket says that Undo reopens the time that its lesson has now. But two canceled lessons can overlap, as when a weekly lesson arrives on a canceled makeup. Undoing one puts it back, and the other still keeps its own time closed to makeups, reclaims and moves, since nobody may be booked over a canceled lesson. If that other one is a makeup that can't be put back, its time can't be reopened.
+- **Should reopening some of a canceled day reopen the day?** It does, as Undo does, since it would otherwise have no effect. That day's other canceled lessons and closed times stay as they are.
 
 ## Rules that always hold
 Who may see and do what:
 - A visitor sees only the sign-in form. Nobody joins without the teacher's invitation.
 - The teacher sees everything. Only she sets the notice, the terms, the families and their weekly lessons, cancels a lesson, reopens closed time, uses "Give it back", waives the notice or adjusts a balance. She can also do for a family whatever its parents can.
 - A parent sees their own family's lessons and minutes, and the openings. They release, reclaim, book and change makeups for their own children only, and only before the lesson starts.
+- A parent never changes a makeup after its deadline.
 - A parent sees, changes and answers only their own family's requests and offer. Only the teacher sees the whole waiting list.
 - Families never see each other's names.
 
@@ -52,10 +54,10 @@ The waiting list:
 - A form's question gives the number of released or canceled lessons and the minutes that they earned, just above its box. A tick covers exactly those lessons and minutes. If the change would now remove others, even fewer, nothing is saved and she's asked afresh with the box clear. If it would remove none, it's saved.
 - Removing a term, a weekly lesson, a pupil or a family has no box. It warns that all their coming lessons go, and so it also takes one that's released while the teacher is reading.
 - A lesson can be released after its deadline, which frees its time and earns nothing. The parent is told so first. A release at the very deadline is in time.
-- A makeup may be any length, anywhere in an opening, for any of the family's pupils, and can be booked until it starts. Releasing one follows the same notice as any lesson, unless a parent has changed it late.
-- A booked makeup can be changed until it starts, from its family's lessons, to any date, start and length that the family could book if it weren't there. Its pupil stays the same. A longer one costs the extra minutes, and a shorter one returns the difference. Saving is refused unless the makeup is as it was when the form was opened.
+- A makeup may be any length, anywhere in an opening, for any of the family's pupils, and can be booked until it starts. Releasing one follows the same notice as any lesson, unless a parent changed it late when that was allowed.
+- A booked makeup can be changed, by a parent until its deadline and by the teacher until it starts, from its family's lessons, to any date, start and length that the family could book if it weren't there. Its pupil stays the same. A longer one costs the extra minutes, and a shorter one returns the difference. Saving is refused unless the makeup is as it was when the form was opened.
 - A change isn't a booking, so it sends no email, and a pupil who's waiting keeps their place. The time that it leaves is open again, and goes to the waiting list. If it takes the time or the minutes that the family's own offer needs, that offer ends.
-- A change is in time if releasing the makeup at its old time would be. After that, a parent can't shorten it, and if they change it in any other way it stays past its deadline for good, wherever it goes. They can then never shorten it, and releasing it earns nothing, even for minutes that they added. The form says so. The teacher may shorten a makeup whatever the notice, and her changes neither make it late in this way nor undo that.
+- A parent's change is in time if releasing the makeup at its old time would be. After that they have no Change button and are told to ask the teacher, and a form that's already open is refused. A makeup that's changed has the deadline of its new time. But one that a parent changed late, when that was allowed, stays past its deadline wherever the teacher moves it, so releasing it earns nothing.
 - There's no limit on booking makeups, changing them and giving them back, and each one that's given back is kept.
 - A family's minutes are one balance, which brothers and sisters share, and carry over until they're spent or written off. So a lesson's credit is unused while the balance covers all of it. The teacher owes a family that balance, plus the makeups that it has booked and she hasn't yet taught.
 - When the teacher cancels a lesson, even one that has passed, the family gets its minutes. She's away then, so its time is closed, and nobody can book or reclaim a lesson in it. That goes for a makeup too, even for the family that released its time. Parents who were coming are emailed, and again if she undoes it.

@@ -1,16 +1,20 @@
 // Changing a makeup's time or length in one step.
 import calls { Seen }
 import tasks
+import server/backend { fake_user }
+import server/private_rows { Private }
+import server/saved_state { fake_tx }
 import server/scenarios { checkpoint, kill, start, wait }
 import ./cancellations
 import ./families
-import ./lesson { between, march }
+import ./lesson { between, Lesson, makeup, march, weekly }
 import ./lesson_mail { mail_to }
 import ./lessons
 import ./main { play }
 import ./makeups
 import ./minutes
 import ./spring_term { Cast }
+import ./state { Period, Profile, State }
 import ./week
 import ../share/times
 
@@ -140,7 +144,8 @@ test "a makeup can't be changed once it has started" {
 
 // ## Notice
 
-const too_late = "It's too late to get minutes back for that makeup, so it can't be shortened."
+const too_late =
+  "That makeup's deadline has passed, so you can't change it. Please ask the teacher."
 
 // Ada has a makeup from 3:30 to 4:00, and it's 10:00 on that day, which is inside the notice.
 pub fn on_the_morning() -> Cast {
@@ -150,37 +155,31 @@ pub fn on_the_morning() -> Cast {
   cast
 }
 
-test "inside the notice, a parent can move a makeup, but only the teacher can shorten it" {
+test "inside the notice, only the teacher can move, shorten or lengthen a makeup" {
   play(() => {
     Cast { teacher, ann, .. } = on_the_morning()
-    for (day, span) in [(9, between(1530, 1545)), (17, between(1600, 1615))] {
+    expect ann.client.send(Server.makeups.alternatives(ann.lesson(9, :makeup))) fails e
+      and e.message == too_late
+    for (day, span) in [
+      (9, between(1530, 1545)), (9, between(1545, 1615)), (17, between(1600, 1630)),
+    ] {
       expect ann.change(9, day, span) fails e and e.message == too_late
     }
 
-    ann.change(9, 9, between(1545, 1615))
-    expect ann.balance() == 0
     teacher.send(ann.changing(9, 9, between(1545, 1600)))
     expect ann.balance() == 15
-    ann.change(9, 9, between(1545, 1615))
+    expect ann.change(9, 9, between(1545, 1615)) fails e and e.message == too_late
+    teacher.send(ann.changing(9, 9, between(1545, 1615)))
     expect ann.balance() == 0
   })
 }
 
-test "putting a makeup off inside the notice doesn't give it a new deadline" {
+test "the teacher can waive the notice for a makeup that's released late" {
   play(() => {
     Cast { teacher, ann, .. } = on_the_morning()
-    ann.change(9, 17, between(1600, 1630))
-    client = if each(false, true) { copy teacher } else { copy ann.client }
-    client.send(ann.changing(17, 17, between(1630, 1700)))
-    expect ann.change(17, 17, between(1630, 1645)) fails e and e.message == too_late
-
-    seen = ann.lesson(17, :makeup)
-    expect ann.client.send(Server.lessons.release(seen, false)) fails e
-      and e.message.starts_with("It's now too late to get minutes")
-    ann.client.send(Server.lessons.release(seen, true))
+    ann.client.send(Server.lessons.release(ann.lesson(9, :makeup), true))
     expect ann.balance() == 0
-
-    teacher.send(Server.cancellations.waive_notice(ann.lesson(17, :makeup)))
+    teacher.send(Server.cancellations.waive_notice(ann.lesson(9, :makeup)))
     expect ann.balance() == 30
   })
 }
@@ -207,6 +206,28 @@ test "with notice, a makeup can be shortened as it's moved to a time that's clos
     ann.change(17, 9, between(1530, 1545))
     expect ann.balance() == 15
   })
+}
+
+// No route makes such a makeup any more, so this has no server.
+test "a makeup that was already changed late stays past its deadline" {
+  var db = State {}
+  db.periods.put("term", Period { kind: :term, name: "Term", first: march(1), last: march(26) })
+  db.parents.put("ann", Private("ames", Profile { name: "Ann" }))
+  db.diary.set("earned", weekly("ames", between(1400, 1430), :released))
+  db.diary.set("vacancy", weekly("bell", between(1500, 1600), :released))
+  db.diary.set("late", Lesson { ..makeup("ames", between(1500, 1530)), was_changed_late: true })
+  var tx = fake_tx("ann", march(1).start_of_day())
+  (ann, half_past) = (fake_user("ann"), times.on_the_clock(930))
+  saved = db.diary.lessons.get("late") else never
+  seen = Seen.of(lessons.listed(db, "late", saved, "Ada", tx.now).lesson)
+
+  expect makeups.change(ann, edit db, edit tx, seen, march(9), half_past, 30) fails calls.CallError(
+    e
+  ) and e.message == too_late
+  expect lessons.release(ann, edit db, edit tx, seen, false) fails calls.CallError(e)
+    and e.message.starts_with("It's now too late to get minutes")
+  lessons.release(ann, edit db, edit tx, seen, true)
+  expect db.diary.balance("ames").minutes() == 0
 }
 
 // ## Races and crashes

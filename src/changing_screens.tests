@@ -107,18 +107,19 @@ test "a form doesn't undo someone else's change, however often it's saved" {
 test "a makeup has no button once it's released, is canceled or has started" {
   play(() => {
     Cast { teacher, ann, .. } = on_the_morning()
-    expect change_buttons(ann.open_tab()) == 1
+    address: Text = "/families/{ann.family_id}"
+    expect change_buttons(teacher.open_tab(address)) == 1
     match each(0, 1, 2) {
       0 => ann.client.send(Server.lessons.release(ann.lesson(9, :makeup), true))
       1 => teacher.send(Server.cancellations.cancel(ann.lesson(9, :makeup)))
       else => wait(5h + 31m)
     }
 
-    expect change_buttons(ann.open_tab()) == 0
+    expect change_buttons(teacher.open_tab(address)) == 0 and change_buttons(ann.open_tab()) == 0
   })
 }
 
-test "inside the notice, a parent is warned, and isn't offered a shorter makeup" {
+test "inside the notice, a parent has no button, and is told to ask the teacher, who has one" {
   play(() => {
     Cast { teacher, ann, .. } = on_the_morning()
     office = teacher.open_tab("/families/{ann.family_id}")
@@ -127,13 +128,11 @@ test "inside the notice, a parent is warned, and isn't offered a shorter makeup"
     expect office.has_text(css("dialog"), "This is at short notice.")
 
     tab = ann.open_tab()
-    tab.click("Change Ada's makeup on Tue, Mar 9")
-    expect options(tab, 2) == ["30 minutes"]
-    expect tab.has_text(css("dialog"), "releasing it afterward will earn nothing.")
-    tab.type("Date", "Wed, Mar 17")
-    tab.click("Save the change")
-    expect tab.is_visible("It's too late to get minutes for this one.")
-    expect ann.makeups() == ["17 4:00 PM to 4:30 PM"]
+    expect change_buttons(tab) == 0
+    expect tab.is_visible(
+      "It's too late to get minutes for this one. To change it, ask the teacher."
+    )
+    expect not office.screen().contains("ask the teacher")
   })
 }
 
@@ -168,7 +167,7 @@ test "the form starts from the present time even if that could no longer be book
     ann.client.send(Server.lessons.release(ann.lesson(9, :makeup), true))
     cy.book(9, between(1515, 1545))
     teacher.send(Server.cancellations.cancel(ann.lesson(9, :makeup)))
-    tab = cy.open_tab()
+    tab = teacher.open_tab("/families/{cy.family_id}")
     tab.click("Change Cleo's makeup on Tue, Mar 9")
     expect tab.value("Starts at") == "915" and options(tab, 3) == ["3:00 PM", "3:15 PM"]
     tab.type("Starts at", "3:00 PM")

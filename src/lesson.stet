@@ -22,7 +22,7 @@ pub data Lesson {
   // This is none for a weekly lesson that nobody has touched.
   changed_at: Moment? = none,
 
-  // By a parent, after its deadline. Putting a makeup off doesn't win back the time to give notice.
+  // By a parent, after its deadline, when that was still allowed. Such a makeup is never in time.
   was_changed_late: Bool = false,
 }
 

@@ -17,10 +17,6 @@ import ./timetable
 // back for a makeup at its start.
 pub data Opening { date: Date, span: Span, is_short_notice: Bool }
 
-// Where a booked makeup could go. If `is_late`, the caller can't shorten it, and changing it won't
-// give it a new deadline.
-pub data Alternatives { openings: List<Opening>, is_late: Bool }
-
 // The rule that `offered` and `book` are each proved to follow.
 pub spec fn is_bookable(
   db: State,
@@ -95,16 +91,13 @@ export query alternatives(
   db: State,
   now: Now,
   seen: Seen<ShownLesson>,
-) -> Alternatives {
+) -> List<Opening> {
   saved = changeable(db, user, seen, now)
   var without = copy db
 
   // allow(lost-edit): the makeup is only taken out to see what would be open.
   without.diary.set(seen.value.id, none) catch _ { panic("nothing depends on a makeup") }
-  Alternatives {
-    openings: offered(user, without, now, saved.family_id),
-    is_late: is_late_change(db, user, saved, now),
-  }
+  offered(user, without, now, saved.family_id)
 }
 
 // The dates that have lessons, from today on and in order.
@@ -256,19 +249,10 @@ export mutation change(
       and moved.is_booked_makeup()
       and moved.family_id == was.family_id
       and moved.pupil_id == was.pupil_id
+      and moved.was_changed_late == was.was_changed_late
       and moved.date == date
       and moved.span.start == first
       and moved.span.end == first + minutes
-  }
-
-  // Putting a makeup off is no way for a parent to get round the notice.
-  claim if succeeds and (old db).diary.lessons.row(id) is some(was) {
-    db.diary.lessons.row(id)?.was_changed_late
-      == if access.is_teacher(user) {
-        was.was_changed_late
-      } else {
-        not has_notice(old db, was, old tx.now)
-      }
   }
 
   // It isn't a booking, so it takes nobody off the waiting list, and it queues no mail.
@@ -276,16 +260,8 @@ export mutation change(
 
   saved = changeable(db, user, seen, tx.now)
   span = checked_span(db, saved.family_id, date, start, minutes, tx.now)
-  is_late = is_late_change(db, user, saved, tx.now)
-  if is_late and minutes < saved.span.minutes() {
-    fail calls.invalid(
-      "It's too late to get minutes back for that makeup, so it can't be shortened."
-    )
-  }
-
   balance = db.diary.balance(saved.family_id).minutes()
-  was_changed_late = saved.was_changed_late or is_late
-  changed = Lesson { ..saved, date, span, changed_at: tx.now, was_changed_late }
+  changed = Lesson { ..saved, date, span, changed_at: tx.now }
   proof diary.moves_minute_by_minute(db.diary, seen.value.id, changed)
   db.diary.set(seen.value.id, changed) catch obstacle {
     fail calls.invalid(explain(obstacle, "{minutes - saved.span.minutes()} more minutes", balance))
@@ -304,12 +280,15 @@ const is_stale =
 fn changeable(db: State, user: User, seen: Seen<ShownLesson>, now: Moment) -> Lesson {
   saved = lessons.still_to_come(db, user, seen, now, if_stale: is_stale)
   if not saved.is_booked_makeup() { fail calls.invalid("Only a booked makeup can be changed.") }
-  saved
-}
 
-// The notice doesn't bind the teacher, who may give all of a makeup back until it starts.
-fn is_late_change(db: State, user: User, makeup: Lesson, now: Moment) -> Bool {
-  not access.is_teacher(user) and not db.settings().is_in_time(makeup, now)
+  // The notice doesn't bind the teacher, who may give all of a makeup back until it starts.
+  if not access.is_teacher(user) and not db.settings().is_in_time(saved, now) {
+    fail calls.invalid(
+      "That makeup's deadline has passed, so you can't change it. Please ask the teacher."
+    )
+  }
+
+  saved
 }
 
 // Refuses a time that has gone by, is held, or is when the teacher is away. The diary decides

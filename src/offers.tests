@@ -282,13 +282,16 @@ fn check_every_change(situation: Situation, id: Str, saved: Lesson) {
   others = db.diary.lessons.all().to_list().filter(row => row.0 != id)
   day = others.map(row => row.1)
   began = session.instant(saved.span.start)
-  may_change =
-    saved.kind is :makeup and saved.status is :booked and not saved.is_canceled and now < began
   is_late = now + 1h * situation.notice_hours > began
+  may_change = saved.kind is :makeup
+    and saved.status is :booked
+    and not saved.is_canceled
+    and now < began
+    and not is_late
 
   seen = lessons.listed(db, id, saved, "Ada", now).lesson
   shown = some(makeups.alternatives(fake_user("ann"), db, now, Seen.of(seen))) catch _ { none }
-  expect shown?.is_late == if may_change { some(is_late) } else { none }
+  expect (shown is not none) == may_change
   for start in 0..=marks - 3 {
     for length in [3, 4, 9, marks] {
       span = session.span(start, length)
@@ -297,11 +300,11 @@ fn check_every_change(situation: Situation, id: Str, saved: Lesson) {
         and is_left_by_others(day, span)
         and now < session.instant(span.start)
         and situation.stopped_days_ago != 0
-      expect (shown is some(it) and it.openings.any(room => room.span.contains(span))) == is_open
+      expect (shown is some(it) and it.any(room => room.span.contains(span))) == is_open
 
       left = balance(db) + saved.span.minutes() - span.minutes()
       changed = change(db, now, seen, span)
-      is_allowed = is_open and left >= 0 and not (is_late and left > balance(db))
+      is_allowed = is_open and left >= 0
       expect changed.map(balance) == if is_allowed { some(left) } else { none }
 
       after = changed else continue

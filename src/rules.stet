@@ -25,9 +25,8 @@ fn is_new_status(saved: Lesson, changed: Lesson) -> Bool {
 }
 
 fn is_new_time(saved: Lesson, changed: Lesson) -> Bool {
-  Lesson { date, span, changed_at, was_changed_late, .. } = changed
-  saved.is_booked_makeup()
-    and changed == Lesson { ..saved, date, span, changed_at, was_changed_late }
+  Lesson { date, span, changed_at, .. } = changed
+  saved.is_booked_makeup() and changed == Lesson { ..saved, date, span, changed_at }
 }
 
 pub fn only_lessons_ahead(before: Diary, after: Diary, settings: Settings, now: Moment) -> Bool {
@@ -37,13 +36,12 @@ pub fn only_lessons_ahead(before: Diary, after: Diary, settings: Settings, now: 
   })
 }
 
-// Notice is counted to the time that the lesson had, and a makeup that's moved late stays late.
+// Notice is counted to the time that the lesson had.
 pub fn earns_only_in_time(before: Diary, after: Diary, settings: Settings, now: Moment) -> Bool {
   after.lessons.all_changes(before.lessons, (_, was, changed) => {
     lesson = changed else return true
     saved = was else return lesson.credit() <= 0
-    stays_late = lesson.was_changed_late or is_new_status(saved, lesson)
-    has_notice(saved, settings, now) or (lesson.credit() <= saved.credit() and stays_late)
+    has_notice(saved, settings, now) or lesson.credit() <= saved.credit()
   })
 }
 

@@ -167,7 +167,8 @@ pub State is saved_state.Stored {
     proved require kept_notice
 
     is_in_time = rules.moves_only_in_time(before.diary, diary, before.settings(), tx.now)
-    kept_deadline = tx.keeps_rule("a parent never changes a makeup after its deadline", is_teacher or is_in_time)
+    kept_deadline =
+      tx.keeps_rule("a parent never changes a makeup after its deadline", is_teacher or is_in_time)
     proved require kept_deadline
 
     is_closed_as_before =

@@ -249,30 +249,44 @@ test "a parent shortens a makeup only with notice of the time that it had" {
     == "a parent earns minutes only by giving notice"
 }
 
-test "a makeup that a parent moves late never earns minutes afterward" {
-  (rule, now) = ("a parent earns minutes only by giving notice", march(9).start_of_day())
-  put_off = next_day(makeup("ames", between(1800, 1830)))
-  late = Lesson { ..put_off, was_changed_late: true }
-  expect change_at(now, "ames", put_off) == rule
-  expect change_at(now, "ames", late) is none
+test "a parent never changes a makeup after its deadline" {
+  (deadline, put_off) =
+    (march(8).start_of_day() + 15h + 30m, next_day(makeup("ames", between(1800, 1830))))
+  expect change_at(deadline, "ames", put_off) is none
+  expect change_at(deadline + 1ms, "ames", put_off)
+    == "a parent never changes a makeup after its deadline"
+}
 
+test "a makeup that was changed late never earns minutes, moves or loses that mark" {
+  now = march(1).start_of_day()
+  late = Lesson { ..next_day(makeup("ames", between(1800, 1830))), was_changed_late: true }
   var moved = with_makeups()
   force(edit moved.diary, "ames", late)
   expect change_at(now, "ames", Lesson { ..late, status: :released_late }, before: moved) is none
   for changed in [
     Lesson { ..late, status: :released },
     Lesson { ..late, span: between(1800, 1815) },
-    put_off,
   ] {
-    expect change_at(now, "ames", changed, before: moved) == rule
+    expect change_at(now, "ames", changed, before: moved)
+      == "a parent earns minutes only by giving notice"
   }
+
+  expect change_at(
+    now,
+    "ames",
+    Lesson { ..late, date: march(9), span: between(1530, 1600) },
+    before: moved,
+  ) == "a parent never changes a makeup after its deadline"
+  expect change_at(now, "ames", Lesson { ..late, was_changed_late: false }, before: moved)
+    == "a parent only releases, reclaims, books and moves makeups for their own family"
 }
 
 test "a parent can't move a makeup that has started" {
-  start = march(9).start_of_day() + 15h + 30m
-  moved = Lesson { ..next_day(makeup("ames", between(1800, 1830))), was_changed_late: true }
-  expect change_at(start - 1ms, "ames", moved) is none
-  expect change_at(start, "ames", moved) == "a parent can't change the past"
+  (start, moved) =
+    (march(9).start_of_day() + 15h + 30m, next_day(makeup("ames", between(1800, 1830))))
+  before = State { ..with_makeups(), saved_settings: Settings { notice_hours: 0 } }
+  expect change_at(start - 1ms, "ames", moved, before: before) is none
+  expect change_at(start, "ames", moved, before: before) == "a parent can't change the past"
 }
 
 test "only the teacher adjusts a balance" {

@@ -107,7 +107,7 @@ def change_makeups(pupils):
     """Each goes to the last long opening of the year that its family could book."""
     for family, _ in pupils[1:24]:
         [makeup] = makeups_of(family)
-        openings = call("makeups/alternatives", seen=makeup)["openings"]
+        openings = call("makeups/alternatives", seen=makeup)
         last = [it for it in openings if it["span"] == {"start": 720, "end": 840}][-1]
         call("makeups/change", seen=makeup, date=last["date"], start="12:00", minutes=120)
         assert [it["date"] for it in makeups_of(family)] == [last["date"]] != [makeup["date"]]

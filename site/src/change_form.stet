@@ -4,13 +4,13 @@ import time { Date }
 import widgets/toasts
 import ../../share/times { longest_lesson, shortest_lesson, Span }
 import ../../src/lessons { ListedLesson }
-import ../../src/makeups { Alternatives, Opening }
+import ../../src/makeups { Opening }
 import ./booking_form { Placement, steps }
 import ./parts { FormButtons, ShortNoticeWarning, TitledDialog }
 import ./wording
 
 // A makeup as it was when the form was opened, and where it could go then.
-pub data Changing { listed: ListedLesson, alternatives: Alternatives }
+pub data Changing { listed: ListedLesson, alternatives: List<Opening> }
 
 pub view ChangeForm(changing: Changing, balance: Int, on.close) {
   live present = changing.listed.lesson
@@ -66,7 +66,7 @@ pub view ChangeForm(changing: Changing, balance: Int, on.close) {
               place(@date, @span.start)
             }
           >
-            for minutes in steps(changing.shortest(), max(@longest, @span.minutes())) {
+            for minutes in steps(shortest_lesson, max(@longest, @span.minutes())) {
               <option value={minutes}>"{minutes} minutes"</option>
             }
           </select>
@@ -83,27 +83,17 @@ pub view ChangeForm(changing: Changing, balance: Int, on.close) {
       room = @that_day.first_where(it => it.span.contains(@span))
       if room is some(opening) { <Placement room={opening.span} span={@span}/> }
       <p role="status">{wording.extra_cost(@span.minutes() - @present.span.minutes(), balance)}</p>
-      if changing.alternatives.is_late {
-        <p class="alert warning">
-          "It's too late to get minutes back for this makeup. It can be moved or made longer, but not shorter, and releasing it afterward will earn nothing."
-        </p>
-      } else if room?.is_short_notice == true {
-        <ShortNoticeWarning/>
-      }
+      if room?.is_short_notice == true { <ShortNoticeWarning/> }
       <FormButtons submit="Save the change" on.cancel={on.close()}/>
     </form>
   </TitledDialog>
 }
 
-fn Changing.shortest(self) -> Int {
-  if @alternatives.is_late { @listed.lesson.span.minutes() } else { shortest_lesson }
-}
-
-// The openings that are long enough, in order. The form starts from the present time, so that's
+// The openings, in order. The form starts from the present time, so that's
 // among them even if it could no longer be booked.
 fn Changing.rooms(self) -> List<Opening> {
   (date, span) = (@listed.lesson.date, @listed.lesson.span)
-  var rooms = @alternatives.openings.filter(it => it.span.minutes() >= @shortest())
+  var rooms = @alternatives
   if not rooms.any(it => it.date == date and it.span.contains(span)) {
     rooms.push(Opening { date, span, is_short_notice: false })
   }

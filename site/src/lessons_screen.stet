@@ -5,6 +5,7 @@ import locale
 import time { YearMonth }
 import widgets/dialog
 import widgets/toasts
+import ../../src/account
 import ../../src/family { Summary }
 import ../../src/lessons { ListedLesson }
 import ../../src/makeups
@@ -16,6 +17,7 @@ import ./parts { DateTile, LessonBadge }
 import ./wording
 
 view LessonsScreen(id: Text) at "/families/{id}" in FamilyLayout {
+  live me = await Server.account.me()
   live summary = await Server.family.summary(id)
   live upcoming = await Server.lessons.upcoming(id)
   live openings = await Server.makeups.offered(id)
@@ -51,6 +53,7 @@ view LessonsScreen(id: Text) at "/families/{id}" in FamilyLayout {
             <LessonRow
               listed={listed}
               time_zone={@summary.time_zone}
+              is_teacher={@me.is_teacher}
               on.change={await open_form(listed)}
             />
           }
@@ -89,8 +92,12 @@ view BalanceCard(summary: Summary, opening_count: Int) {
   </aside>
 }
 
-view LessonRow(listed: ListedLesson, time_zone: Str, on.change) {
+view LessonRow(listed: ListedLesson, time_zone: Str, is_teacher: Bool, on.change) {
   live lesson = listed.lesson
+
+  // A booked lesson can be released until it starts.
+  live is_booked_makeup = @lesson.kind is :makeup and listed.choice is :release | :release_late
+  live may_change = is_teacher or listed.choice is :release
 
   <li tabindex="-1" class.given-up={@lesson.status is not :booked or @lesson.is_canceled}>
     <DateTile date={@lesson.date}/>
@@ -100,11 +107,13 @@ view LessonRow(listed: ListedLesson, time_zone: Str, on.change) {
         <span class="times">{wording.span(@lesson.span)}</span>" "
         <LessonBadge lesson={@lesson}/>
       </p>
-      <small>{explanation(listed, time_zone)}</small>
+      <small>
+        {explanation(listed, time_zone)}
+        if @is_booked_makeup and not @may_change { " To change it, ask the teacher." }
+      </small>
     </div>
     <div class="choices">
-      // A booked lesson can be released until it starts.
-      if @lesson.kind is :makeup and listed.choice is :release | :release_late {
+      if @is_booked_makeup and @may_change {
         <button aria-label="Change {wording.lesson_title(listed)}" on.click={await on.change()}>
           "Change"
         </button>
