@@ -95,6 +95,7 @@ pub fn Diary.set(edit self, id: Str, wanted: Lesson?) fails Obstacle {
   claim succeeds == ((old self).obstacle(id, wanted) is none)
   claim if fails { identical(self, old self) } else { @lessons.row(id) == wanted }
   claim @overdraws_nobody(old self)
+  claim @follows_lessons(old self)
   claim if (old self).is_sound() { @is_sound() }
 
   // Canceled time stays closed, whatever becomes of its lesson, until that's undone.
@@ -103,6 +104,16 @@ pub fn Diary.set(edit self, id: Str, wanted: Lesson?) fails Obstacle {
       if (old self).is_called_off(date, minute, minute + 1) {
         @is_called_off(date, minute, minute + 1)
           or is_undone((old self).lessons.row(id), wanted, date, minute)
+      }
+    }
+  }
+
+  // No other time is left closed, and an Undo leaves none of its lesson's.
+  claim every date: Date {
+    every minute: Int {
+      if succeeds and @is_left_closed(date, minute, minute + 1) {
+        (old self).is_called_off(date, minute, minute + 1)
+          and not is_undone((old self).lessons.row(id), wanted, date, minute)
       }
     }
   }

@@ -140,7 +140,7 @@ pub spec fn Diary.is_left_closed(self, date: Date, start: Int, end: Int) -> Bool
 // Whether a canceled lesson that has that minute is put back, just where it is.
 spec fn is_undone(saved: Lesson?, wanted: Lesson?, date: Date, minute: Int) -> Bool {
   saved is some(was)
-    and was.is_canceled
+    and was.is_called_off()
     and was.date == date
     and was.span.start <= minute < was.span.end
     and wanted is some(now)
@@ -331,5 +331,17 @@ pub proof fn called_off_minute_by_minute(diary: Diary, date: Date, span: Span) {
   prove every closed in diary.left_closed_on(date) {
     first = max(span.start, closed.start)
     if closed.overlaps(span) { diary.is_called_off(date, first, first + 1) }
+  }
+}
+
+// Whether each balance has moved by just what its family's lessons have.
+pub spec fn Diary.follows_lessons(self, before: Diary) -> Bool {
+  identical(@adjustments, before.adjustments) and every family_id: Text {
+    @lessons.sum_change(before.lessons, it => if it.family_id == family_id {
+      it.credit()
+    } else {
+      0
+    }) == @balance(family_id).from_lessons - before.balance(family_id).from_lessons
+      and @balance(family_id).adjusted == before.balance(family_id).adjusted
   }
 }

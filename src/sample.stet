@@ -77,6 +77,8 @@ export mutation load(_: Staff, edit db: State, edit tx: Tx, time_zone: Text) {
   timetable.fill(edit db, db.settings().moment_at(monday, 0), may_drop: :nothing)
   bookings = released_lessons(db.diary, monday, tx.now) + booked_makeups(monday, tx.now)
   for (id, lesson) in bookings {
+    invariant db.diary.follows_lessons(old db.diary)
+
     db.diary.set(id, lesson) catch _ { panic("the sample keeps the rules") }
   }
 }

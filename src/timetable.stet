@@ -86,6 +86,8 @@ pub fn fill(edit db: State, now: Moment, may_drop: MayDrop) -> ignorable News {
     }
   }
 
+  claim db.diary.follows_lessons(old db.diary)
+
   check_todays_makeups(db, now)
 
   changes = changes_to_make(db, now)
@@ -139,7 +141,10 @@ fn apply(edit diary: Diary, changes: [Change], settings: Settings, now: Moment) 
     }
   }
 
+  claim diary.follows_lessons(old diary)
+
   for done, change in changes {
+    invariant diary.follows_lessons(old diary)
     invariant every id: Text {
       is_applied(changes[..done], id, (old diary).lessons.row(id), diary.lessons.row(id))
     }
