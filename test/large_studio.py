@@ -2,7 +2,8 @@
 """Runs the built server with a very full studio: 96 pupils for a year, a quarter of them often away.
 
 It puts them all on the waiting list, changes makeups, checks the totals before and after a restart,
-takes the whole year off, and prints the slowest call of each kind.
+takes the whole year off, does that again with every day canceled, and prints the slowest call of
+each kind.
 """
 import datetime
 import json
@@ -17,6 +18,7 @@ import uuid
 URL = os.environ["URL"]
 TEACHER = {"email": "teacher@example.com", "password": "a-long-password"}
 DAYS = ["monday", "tuesday", "wednesday", "thursday", "friday", "saturday"]
+NO_RELAY = {"SMTP": "127.0.0.1:1", "MAIL_FROM": "app@example.com", "SITE_URL": "https://app.example"}
 
 browser = urllib.request.build_opener(
     urllib.request.ProxyHandler({}), urllib.request.HTTPCookieProcessor()
@@ -38,8 +40,8 @@ def call(export, is_refused=False, **arguments):
     return json.loads(reply or "null")
 
 
-def with_server(folder, work):
-    settings = {"DATA": folder, "ADMIN_EMAIL": TEACHER["email"], "ADMIN_PASSWORD": TEACHER["password"]}
+def with_server(folder, work, **more_settings):
+    settings = more_settings | {"DATA": folder, "ADMIN_EMAIL": TEACHER["email"], "ADMIN_PASSWORD": TEACHER["password"]}
     server = subprocess.Popen([os.environ["PROGRAM"]], env=os.environ | settings, stderr=subprocess.DEVNULL)
     try:
         for _ in range(300):
@@ -152,9 +154,34 @@ def take_the_year_off():
     check_offers(0)
 
 
+def close_and_reopen():
+    """Every parent's mail is held up, since nothing listens at the relay's address."""
+    for number, family in enumerate(call("families/list")):
+        call("parents/invite", family_id=family["id"], name="Parent", email=f"parent{number}@example.com")
+    away = next(it for it in call("studio/periods") if it["period"]["kind"] == "time_off")
+    call("studio/remove_period", seen=away)
+
+    first = datetime.date.fromisoformat(away["period"]["first"])
+    days = [first + datetime.timedelta(days=n) for n in range(52 * 7)]
+    for day in days:
+        if day.weekday() < 6:
+            call("cancellations/cancel_day", date=str(day))
+    question = call("studio/add_period", is_refused=True, dates=away["period"])
+    call("studio/add_period", ticked=question["code"], dates=away["period"])
+    assert sum(family["owed"] for family in call("families/list")) == 96 * 150
+
+    week = call("week/around", date=str(days[7]))["days"]
+    assert [len(day["closed"]) for day in week] == [1] * 6 + [0]
+    call("cancellations/reopen", seen=week[0]["closed"][0])
+    call("studio/remove_period", seen=next(it for it in call("studio/periods") if it["period"]["kind"] == "time_off"))
+    assert sum(family["owed"] for family in call("families/list")) == 96 * 150 + (96 * 52 - 16) * 30
+    assert call("week/untold") == []
+
+
 with tempfile.TemporaryDirectory() as scratch:
     with_server(f"{scratch}/data", fill_studio)
     with_server(f"{scratch}/data", take_the_year_off)
+    with_server(f"{scratch}/data", close_and_reopen, **NO_RELAY)
 
 for name, seconds in slowest.items():
     print(f"{seconds * 1000:6.0f} ms  {name}")
