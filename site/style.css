@@ -66,6 +66,9 @@
 .weekdays .field-error { grid-column: 1 / -1 }
 td.wraps { white-space: normal; text-wrap: balance }
 
+/* Mail that's held up */
+.untold { max-width: none }
+
 /* The teacher's way round one family's screens */
 .family-bar { margin-bottom: 0.75rem; justify-content: space-between; padding: 0.5rem 0.5rem 0.5rem 1rem; border-radius: var(--radius); background: var(--muted) }
 .family-bar strong { font: 600 1.1rem var(--font-heading) }

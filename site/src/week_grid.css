@@ -21,7 +21,7 @@
   .hours .after-gap { border-top: 3px double var(--muted-foreground) }
   .day { grid-row: 1 / 4; grid-template: subgrid / minmax(0, 1fr) }
   .day-title, .absences { padding-inline: 0.3rem }
-  .track { position: relative; height: calc(var(--hours) * 60 * var(--minute)); border-inline-start: 1px solid var(--border); border-bottom: 1px solid var(--border); background: linear-gradient(var(--border) 1px, transparent 0) 0 0 / 100% calc(60 * var(--minute)) }
+  .track { position: relative; height: calc(var(--hours) * 60 * var(--minute)); min-height: 2.5rem; border-inline-start: 1px solid var(--border); border-bottom: 1px solid var(--border); background: linear-gradient(var(--border) 1px, transparent 0) 0 0 / 100% calc(60 * var(--minute)) }
   .slot { position: absolute; inset-inline: 0; top: calc(var(--from) * var(--minute)); height: calc(var(--minutes) * var(--minute)); padding: 2px 4px 1px }
   .slot > * { flex-direction: column; justify-content: start; padding: 0.3rem 0.5rem; font-size: 0.85rem }
   .brief > * { flex-direction: row; align-items: center; padding-block: 0 }

@@ -33,8 +33,10 @@ view WeekScreen(date: Date? = none) at "/week" in Shell {
 
 view UntoldWarning(untold: Untold) {
   <p class="alert warning untold">
-    <a href="/families/{untold.family_id}/people">"The {untold.family} family"</a>
-    " hasn't been told about {untold.lessons.join(", or ")}. The email is held up, so you may want to phone."
+    <span>
+      <a href="/families/{untold.family_id}/people">"The {untold.family} family"</a>
+      " hasn't been told about {untold.lessons.join(", or ")}. The email is held up, so you may want to phone."
+    </span>
   </p>
 }
 
