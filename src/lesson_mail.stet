@@ -155,15 +155,12 @@ LessonMail is jobs.Queue {
 }
 
 // Nothing is added to this queue any more.
-pub fn move_to_outbox() {
-  LessonMail {}.run(
-    database,
-    :exact,
-    job => job.added_at,
-    (db, tx, queued, queued_at) => {
-      lesson = db.diary.lessons.get(queued.lesson_id) else return
-      about = Topic.standing(Mention { id: queued.lesson_id, lesson })
-      post(edit db, edit tx, queued.parent_id, outbox.Letter { queued_at, about })
-    },
-  )
+pub fn empty_old_queue() {
+  LessonMail {}.run(database, :exact, job => job.added_at, move_to_outbox)
+}
+
+fn move_to_outbox(edit db: State, edit tx: Tx, queued: Letter, queued_at: Moment) {
+  lesson = db.diary.lessons.get(queued.lesson_id) else return
+  about = Topic.standing(Mention { id: queued.lesson_id, lesson })
+  post(edit db, edit tx, queued.parent_id, outbox.Letter { queued_at, about })
 }

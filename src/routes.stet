@@ -48,7 +48,7 @@ pub fn add(edit router: backend.Router) {
   backend.add_sign_out(edit router, database)
   router.background(() => account_mail.send_links(database))
   router.background(() => lesson_mail.send_queued())
-  router.background(() => lesson_mail.move_to_outbox())
+  router.background(() => lesson_mail.empty_old_queue())
   router.background(() => waiting_mail.send_queued())
   router.background(() => offering.watch_deadlines())
 }
