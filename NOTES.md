@@ -3,6 +3,7 @@
 ## Open questions
 - **Should Undo reopen time that another canceled lesson also has?** The ticket says that Undo reopens the time that its lesson has now. But two canceled lessons can overlap, as when a weekly lesson arrives on a canceled makeup. Undoing one puts it back, and the other still keeps its own time closed to makeups, reclaims and moves, since nobody may be booked over a canceled lesson. If that other one is a makeup that can't be put back, its time can't be reopened.
 - **Should reopening some of a canceled day reopen the day?** It does, as Undo does, since it would otherwise have no effect. That day's other canceled lessons and closed times stay as they are.
+- **Is ten minutes long enough to wait for a relay that has the whole of an email?** That's the standard for mail. After that, or if the server is killed just then, the email is sent again and the parent's later ones follow. A relay that still delivered the first copy afterward would put it out of order. Waiting for ever would let one dead connection stop that parent's mail for good.
 
 ## Rules that always hold
 Who may see and do what:
