@@ -126,6 +126,8 @@ fn make_offers(edit db: State, edit tx: Tx) {
   if in_line.is_empty() { return }
   var days = open_days(db, tx.now)
   for (pupil_id, saved) in in_line {
+    invariant are_offers_good(db, old tx.now)
+
     if not is_ready(db, saved) { continue }  // A brother or sister has just had an offer.
     (date, span) = first_fit(db, days, saved, tx.now) else continue
     deadline = deadline_for(db.settings(), date, span, tx.now)
