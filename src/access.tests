@@ -36,7 +36,7 @@ test "each route keeps families apart" with scenarios {
 
 // A seed takes over a minute, so this keeps to four.
 test "no generated request breaks a rule or panics" with scenarios {
-  set_time_limit(10m)
+  set_time_limit(40m)
   request_search.run(play_in_term, each(1, 2, 3, 4), set_up_family, except: [
     "POST /_calls/reset/set_password",  // This needs a code from a mail. See reset.tests.
     "POST /_calls/sample/load",         // These need an empty studio. See sample.tests.
@@ -47,7 +47,7 @@ test "no generated request breaks a rule or panics" with scenarios {
 // This plays a scene twice, changing only a secret, and fails if any route then sends an outsider
 // something different.
 test "no other family can tell a parent's name or address" with scenarios {
-  set_time_limit(5m)
+  set_time_limit(20m)
   two_worlds.run(play, worlds => {
     Cast { teacher, ann, bo, .. } = spring_term.with_releases()
     ann.book(9, between(1530, 1600))

@@ -1,7 +1,9 @@
 // An email about a lesson isn't lost while it could still help.
+import tasks
 import test_tabs { css }
 import server/scenarios { checkpoint, power_loss, set_peer, start, stored_rows, wait }
 import ./parents { invited }
+import ./cancellations
 import ./leaving
 import ./lesson_mail { mail_to }
 import ./main { play }
@@ -47,6 +49,24 @@ test "it arrives within an hour of a full mailbox" {
     (relay.hold(Stage.all[each(0..3)]) else never).answer(Refusal.full.answer)
     relay.work(until_quiet_for: 30m)
     expect relay.mail_to("ann") == [is_canceled]
+  })
+}
+
+test "each of several cancellations that race with the mail is emailed once" {
+  play(() => {
+    Cast { teacher, ann, .. } = spring_term.begin()
+    wait(20s)
+    (attempts, since) =
+      ([9, 16, 23].map(day => Server.cancellations.cancel(ann.lesson(day))), checkpoint())
+    simulate(only: [], () => {
+      _ = tasks.map_index(attempts.size, i => {
+        wait(10ms * i)
+        teacher.post_call(attempts[i])
+      })
+
+      sent = mail_to("ann", since)
+      expect sent.size == 3 and Set.of(sent).size == 3
+    })
   })
 }
 
