@@ -101,6 +101,27 @@ test "Undo reopens the time that its lesson has now, and no other" {
   })
 }
 
+test "undoing one of two canceled lessons that overlap leaves the other's time closed" {
+  play(() => {
+    (cast, since) = (spring_term.with_releases(), checkpoint())
+    Cast { ann, bo, cy, .. } = cast
+    cy.book(9, between(1530, 1615))
+    cast.cancel(cy, 9, :makeup)
+    cast.move(bo, weekly_time(:tuesday, between(1530, 1630)))
+    expect canceled_days(bo) == [9] and bo.balance() == 60
+
+    cast.undo(bo, 9)
+    expect canceled_days(bo).is_empty() and bo.lesson(9).value.status is :released
+    expect bo.balance() == 60 and mail_to("bo", since).is_empty()
+    expect ann.openings(9) == [between(1615, 1630)]
+    expect bo.reclaim(9) fails e and e.message.ends_with("The teacher is away then.")
+
+    cast.undo(cy, 9, :makeup)
+    expect canceled_days(cy).is_empty() and cy.lesson(9, :makeup).value.status is :booked
+    expect cy.balance() == 15
+  })
+}
+
 test "a canceled lesson is still canceled when a break over it has come and gone" {
   play(() => {
     cast = spring_term.begin()

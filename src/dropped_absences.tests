@@ -7,11 +7,12 @@ import ./held_up_mail { warnings }
 import ./leaving
 import ./lesson { between, march }
 import ./lesson_mail { mail_to }
+import ./lessons
 import ./main { play }
 import ./parents { invited }
 import ./pupils { WeeklyTime }
 import ./spring_term { Cast, weekly_time }
-import ./studio
+import ./studio { Dates }
 
 with scenarios
 
@@ -74,6 +75,23 @@ test "each parent gets one email for a change, about all of their own family's l
     expect mail_to("ann", since) == [ames] and mail_to("al", since) == [ames]
     expect mail_to("bo", since) == [timetable_news("Tue, Mar 9 at 3:30 PM", 45)]
     expect mail_to("cy", since) == [timetable_news("Wed, Mar 17 at 4:00 PM", 60)]
+  })
+}
+
+test "a late release that a break takes away is asked about and emailed, with no minutes" {
+  play(() => {
+    (cast, since) = (spring_term.begin(), checkpoint())
+    Cast { teacher, ann, bo, .. } = cast
+    wait(7h)
+    ann.client.send(Server.lessons.release(ann.lesson(2), true))
+    away = Dates { kind: :time_off, name: "Away", first: march(2), last: march(2) }
+    question = teacher.post_call(Server.studio.add_period(none, away))
+    expect question.text_at("message")
+      == "This would remove 1 released or canceled lesson, which earned 0 minutes."
+
+    teacher.send(Server.studio.add_period(question.text_at("code"), away))
+    expect mail_to("ann", since) == [timetable_news("Tue, Mar 2 at 3:00 PM", 0)]
+    expect mail_to("bo", since).is_empty() and (ann.balance(), bo.balance()) == (0, 0)
   })
 }
 

@@ -2,13 +2,17 @@
 import tasks
 import test_tabs { css }
 import server/scenarios { checkpoint, power_loss, set_peer, start, stored_rows, wait }
-import ./parents { invited }
 import ./cancellations
+import ./families
+import ./family
 import ./leaving
+import ./lesson { between, march }
 import ./lesson_mail { mail_to }
 import ./main { play }
+import ./parents { invited }
+import ./pupils
 import ./relay { Relay, Stage }
-import ./spring_term { Cast }
+import ./spring_term { Cast, weekly_time }
 import ./week
 
 with scenarios, test_tabs
@@ -97,6 +101,59 @@ test "a warning comes after an hour, and goes when its email is dropped or its l
     cast.teacher.send(Server.leaving.remove_pupil(cast.cy.pupil_id))
     wait(29h)
     expect warnings(cast) == ["Ames: Ada's lesson on Tue, Mar 9 at 3:00 PM"]
+  })
+}
+
+test "a family with no parent's account gets its minutes, and no warning" {
+  play(() => {
+    cast = spring_term.begin()
+    Cast { teacher, cy, .. } = cast
+    dunn = teacher.send(Server.families.add("Dunn"))
+    _ = teacher.send(Server.pupils.add(dunn, "Dot", weekly_time(:wednesday, between(1700, 1730))))
+    set_peer("smtp", :down)
+    teacher.send(Server.cancellations.cancel_day(march(10)))
+    expect teacher.send(Server.family.summary(dunn)).balance == 30 and cy.balance() == 60
+    wait(2h)
+    expect warnings(cast) == ["Cole: Cleo's lesson on Wed, Mar 10 at 4:00 PM"]
+  })
+}
+
+test "an email about a lesson that has gone by brings no warning, and is still sent" {
+  play(() => {
+    cast = spring_term.begin()
+    yesterday = cast.ann.lesson(2)
+    wait(48h)
+    set_peer("smtp", :down)
+    cast.teacher.send(Server.cancellations.cancel(yesterday))
+    expect cast.ann.balance() == 30
+    wait(2h)
+    expect warnings(cast).is_empty()
+
+    since = checkpoint()
+    set_peer("smtp", :ok)
+    wait(59m)
+    expect mail_to("ann", since) == [
+      "Your piano lesson on Tue, Mar 2 at 3:00 PM is canceled. Its 30 minutes are in your makeup balance.",
+    ]
+  })
+}
+
+test "a makeup that's given back is warned of until its email has gone" {
+  play(() => {
+    cast = spring_term.with_releases()
+    cast.cy.book(9, between(1500, 1530))
+    set_peer("smtp", :down)
+    cast.teacher.send(Server.cancellations.give_back(cast.cy.lesson(9, :makeup)))
+    wait(1h)
+    expect warnings(cast) == ["Cole: Cleo's makeup on Tue, Mar 9 at 3:00 PM"]
+
+    since = checkpoint()
+    set_peer("smtp", :ok)
+    wait(59m)
+    expect mail_to("cy", since) == [
+      "Your piano makeup on Tue, Mar 9 at 3:00 PM is off. Its 30 minutes are back in your makeup balance.",
+    ]
+    expect warnings(cast).is_empty()
   })
 }
 

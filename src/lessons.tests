@@ -5,7 +5,7 @@ import ./lesson { between, march }
 import ./main { play }
 import ./pupils
 import ./spring_term { Cast, go_ahead, Parent, weekly_time }
-import ./studio { Dates }
+import ./studio { Dates, Notice }
 
 with scenarios
 
@@ -31,6 +31,22 @@ test "a late release earns nothing, and has to say that it knows" {
     expect ann.balance() == 0 and bo.balance() == 45
     ann.reclaim(2)
     expect ann.balance() == 0
+  })
+}
+
+test "a longer notice leaves a release its minutes, but counts if it's released afresh" {
+  play(() => {
+    Cast { teacher, ann, bo, .. } = spring_term.begin()
+    ann.release(2)
+    longer = Edit.of(Notice {}, Notice { notice_hours: 48 })
+    _ = teacher.send(Server.studio.save_settings(none, longer))
+    expect ann.balance() == 30
+    expect bo.client.send(Server.lessons.upcoming(bo.family_id))[0].choice is :release_late
+    expect bo.release(2) fails e and e.message.starts_with("It's now too late to get minutes")
+
+    ann.reclaim(2)
+    ann.client.send(Server.lessons.release(ann.lesson(2), true))
+    expect ann.lesson(2).value.status is :released_late and ann.balance() == 0
   })
 }
 

@@ -1,8 +1,9 @@
 import calls { Edit }
 import tasks
-import server/scenarios { wait }
+import server/scenarios { checkpoint, wait }
 import ./cancellations
 import ./lesson { between, march }
+import ./lesson_mail { mail_to }
 import ./lessons
 import ./main { play }
 import ./minutes
@@ -91,6 +92,20 @@ test "an offer isn't moved for a better time, but is when its request no longer 
     ann.ask_for(asking(30, :wednesday))
     cy.release(10)
     expect ann.offer() == standing and bo.offered() == "Ben 10 4:00 PM to 4:45 PM"
+  })
+}
+
+test "changing a request and changing it back gets a new offer, with its own time and email" {
+  play(() => {
+    (bo, since) = (spring_term.with_releases().bo, checkpoint())
+    bo.join(45, :wednesday)
+    expect bo.offered() == "Ben 17 4:00 PM to 4:45 PM"
+    wait(11h)
+    bo.ask_for(asking(45, :friday))
+    expect bo.offered() == ""
+    bo.ask_for(asking(45, :wednesday))
+    expect bo.offered() == "Ben 17 4:00 PM to 4:45 PM" and bo.has_until(2, 8h)
+    expect mail_to("bo", since).size == 2
   })
 }
 
