@@ -37,8 +37,8 @@ pub data ClosedTime { date: Date, span: Span }
 // What's closed that day, hasn't gone by, and has no canceled lesson to undo.
 pub fn closed_without_a_lesson(db: State, date: Date, now: Moment) -> List<ClosedTime> {
   settings = db.settings()
-  canceled = db.diary.day(date).filter(it => it.is_called_off())
-  var spans = db.diary.left_closed_on(date)
+  canceled = db.diary.day(date).filter(it => it.closes_its_time())
+  var spans = db.diary.saved_closed_on(date)
   for lesson in canceled { spans = times.without(spans, lesson.span) }
   if db.canceled_days.has(date) and canceled.all(it => settings.has_started(it, now)) {
     spans = [Span { start: 0, end: minutes_a_day }]
@@ -121,8 +121,8 @@ spec fn closes_no_time(before: State, after: State) -> Bool {
     after.canceled_days.row(date) == before.canceled_days.row(date)
       and timetable.is_working_day(after, date) == timetable.is_working_day(before, date)
       and every minute: Int {
-        after.diary.is_called_off(date, minute, minute + 1)
-            == before.diary.is_called_off(date, minute, minute + 1)
+        after.diary.is_closed(date, minute, minute + 1)
+            == before.diary.is_closed(date, minute, minute + 1)
           and every family_id: Text {
             if before.diary.is_open(family_id, date, minute) {
               after.diary.is_open(family_id, date, minute)

@@ -14,11 +14,12 @@ pub type Diary {
   pub readonly adjustments: store.Table<(Text, Text), Adjustment> = store.Table(),
   pub readonly balances: store.Table<Text, Balance> = store.Table(),  // by family id
 
-  // The times that canceled lessons have left. Those that they have now are closed as well.
-  pub readonly left_closed: store.Table<Date, Closed> = store.Table(),
+  // The times that canceled lessons had before they were moved or removed. That's only part of
+  // what's closed, so ask `closed_times`.
+  pub readonly saved_closed_times: store.Table<Date, Closed> = store.Table(),
 }
 
-pub Diary is store.Tables
+pub Diary is store.Tables { saved_closed_times as "left_closed" }
 
 pub data Adjustment { family_id: Text, date: Date, minutes: Int }
 
@@ -55,40 +56,52 @@ pub fn Diary.day(self, date: Date) -> List<Lesson> {
   @lessons.all_with_key(it => it.date, date).values()
 }
 
-pub fn Diary.has_cancellation(self, date: Date, span: Span) -> Bool {
-  claim result == @is_called_off(date, span.start, span.end)
-
-  for row in @lessons.all_with_key(it => it.date, date) {
-    if row.value().is_called_off() and row.value().span.overlaps(span) { return true }
+// A time is closed if a canceled lesson has it, or had it before it was moved or removed.
+pub fn Diary.closed_times(self, date: Date) -> List<Span> {
+  claim every start: Int {
+    every end: Int {
+      @is_closed(date, start, end) == any span in result { span.start < end and start < span.end }
+    }
   }
 
-  @left_closed_on(date).any(it => it.overlaps(span))
+  var closed = @saved_closed_on(date)
+  for row in @lessons.all_with_key(it => it.date, date) {
+    if row.value().closes_its_time() { closed.push(row.value().span) }
+  }
+
+  closed
 }
 
-pub fn Diary.left_closed_on(self, date: Date) -> List<Span> {
-  @left_closed.get(date)?.spans else []
+pub fn Diary.has_closed_time(self, date: Date, span: Span) -> Bool {
+  claim result == @is_closed(date, span.start, span.end)
+
+  @closed_times(date).any(it => it.overlaps(span))
+}
+
+pub fn Diary.saved_closed_on(self, date: Date) -> List<Span> {
+  @saved_closed_times.get(date)?.spans else []
 }
 
 // A lesson that's still canceled keeps its own time closed.
 pub fn Diary.reopen(edit self, date: Date, span: Span) {
-  claim identical(self, Diary { ..old self, left_closed: @left_closed })
+  claim identical(self, Diary { ..old self, saved_closed_times: @saved_closed_times })
   claim every day: Date {
     every minute: Int {
-      @is_left_closed(day, minute, minute + 1)
-        == ((old self).is_left_closed(day, minute, minute + 1)
+      @is_saved_as_closed(day, minute, minute + 1)
+        == ((old self).is_saved_as_closed(day, minute, minute + 1)
           and not (day == date and span.has(minute)))
     }
   }
 
-  left = times.without(@left_closed_on(date), span)
+  left = times.without(@saved_closed_on(date), span)
   if left.is_empty() {
-    @left_closed.remove(date)
+    @saved_closed_times.remove(date)
   } else {
-    @left_closed.put(date, Closed { spans: left })
+    @saved_closed_times.put(date, Closed { spans: left })
   }
 }
 
-pub fn Diary.reopen_all(edit self) { @left_closed.clear() }
+pub fn Diary.reopen_all(edit self) { @saved_closed_times.clear() }
 
 // Adds or replaces the lesson with this id, or removes it if `wanted` is none.
 pub fn Diary.set(edit self, id: Str, wanted: Lesson?) fails Obstacle {
@@ -98,21 +111,21 @@ pub fn Diary.set(edit self, id: Str, wanted: Lesson?) fails Obstacle {
   claim @follows_lessons(old self)
   claim if (old self).is_sound() { @is_sound() }
 
-  // Canceled time stays closed, whatever becomes of its lesson, until that's undone.
+  // Closed time stays closed, whatever becomes of its lesson, until that's undone.
   claim every date: Date {
     every minute: Int {
-      if (old self).is_called_off(date, minute, minute + 1) {
-        @is_called_off(date, minute, minute + 1)
+      if (old self).is_closed(date, minute, minute + 1) {
+        @is_closed(date, minute, minute + 1)
           or is_undone((old self).lessons.row(id), wanted, date, minute)
       }
     }
   }
 
-  // No other time is left closed, and an Undo leaves none of its lesson's.
+  // No other time is saved as closed, and after an Undo none of its lesson's is.
   claim every date: Date {
     every minute: Int {
-      if succeeds and @is_left_closed(date, minute, minute + 1) {
-        (old self).is_called_off(date, minute, minute + 1)
+      if succeeds and @is_saved_as_closed(date, minute, minute + 1) {
+        (old self).is_closed(date, minute, minute + 1)
           and not is_undone((old self).lessons.row(id), wanted, date, minute)
       }
     }
@@ -121,7 +134,7 @@ pub fn Diary.set(edit self, id: Str, wanted: Lesson?) fails Obstacle {
   if @obstacle(id, wanted) is some(obstacle) { fail obstacle }
   if @lessons.get(id) is some(saved) {
     @add_credit(saved.family_id, -saved.credit())
-    if saved.is_called_off() { @close_unless_undone(saved, wanted) }
+    if saved.closes_its_time() { @close_unless_undone(saved, wanted) }
   }
 
   if wanted is some(lesson) {
@@ -139,7 +152,7 @@ fn Diary.close_unless_undone(edit self, canceled: Lesson, wanted: Lesson?) {
   @reopen(date, span)  // so that no minute is listed twice
   is_undo = wanted is some(it) and not it.is_canceled and it.date == date and it.span == span
   if not is_undo {
-    @left_closed.put(date, Closed { spans: @left_closed_on(date) + [span] })
+    @saved_closed_times.put(date, Closed { spans: @saved_closed_on(date) + [span] })
   }
 }
 

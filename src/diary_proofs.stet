@@ -121,8 +121,8 @@ pub spec fn Diary.is_teaching(self, date: Date, minute: Int) -> Bool {
 
 // Whether the teacher has canceled any of those minutes, so that she won't be there. A makeup that
 // had been given back doesn't count, since it's as if it had never been booked.
-pub spec fn Diary.is_called_off(self, date: Date, start: Int, end: Int) -> Bool {
-  @is_left_closed(date, start, end) or any id: Text {
+pub spec fn Diary.is_closed(self, date: Date, start: Int, end: Int) -> Bool {
+  @is_saved_as_closed(date, start, end) or any id: Text {
     @lessons.row(id) is some(lesson)
       and lesson.date == date
       and lesson.is_canceled
@@ -132,15 +132,15 @@ pub spec fn Diary.is_called_off(self, date: Date, start: Int, end: Int) -> Bool 
   }
 }
 
-pub spec fn Diary.is_left_closed(self, date: Date, start: Int, end: Int) -> Bool {
-  @left_closed.row(date) is some(closed)
+pub spec fn Diary.is_saved_as_closed(self, date: Date, start: Int, end: Int) -> Bool {
+  @saved_closed_times.row(date) is some(closed)
     and any it in closed.spans { it.start < end and start < it.end }
 }
 
 // Whether a canceled lesson that has that minute is put back, just where it is.
 spec fn is_undone(saved: Lesson?, wanted: Lesson?, date: Date, minute: Int) -> Bool {
   saved is some(was)
-    and was.is_called_off()
+    and was.closes_its_time()
     and was.date == date
     and was.span.start <= minute < was.span.end
     and wanted is some(now)
@@ -313,24 +313,24 @@ pub proof fn moves_minute_by_minute(diary: Diary, id: Str, makeup: Lesson) {
   }
 }
 
-pub proof fn called_off_minute_by_minute(diary: Diary, date: Date, span: Span) {
-  claim if diary.is_called_off(date, span.start, span.end) {
-    any minute in span.start..span.end { diary.is_called_off(date, minute, minute + 1) }
+pub proof fn closed_minute_by_minute(diary: Diary, date: Date, span: Span) {
+  claim if diary.is_closed(date, span.start, span.end) {
+    any minute in span.start..span.end { diary.is_closed(date, minute, minute + 1) }
   }
 
   prove every id: Text {
     if diary.lessons.row(id) is some(lesson)
         and lesson.date == date
-        and lesson.is_called_off()
+        and lesson.closes_its_time()
         and lesson.span.overlaps(span) {
       first = max(span.start, lesson.span.start)
-      diary.is_called_off(date, first, first + 1)
+      diary.is_closed(date, first, first + 1)
     }
   }
 
-  prove every closed in diary.left_closed_on(date) {
+  prove every closed in diary.saved_closed_on(date) {
     first = max(span.start, closed.start)
-    if closed.overlaps(span) { diary.is_called_off(date, first, first + 1) }
+    if closed.overlaps(span) { diary.is_closed(date, first, first + 1) }
   }
 }
 

@@ -38,9 +38,9 @@ pub fn Lesson.is_booked_makeup(self) -> Bool { @kind is :makeup and @is_taught()
 // Lists leave these out, since it's as if they had never been booked.
 pub fn Lesson.is_makeup_given_back(self) -> Bool { @kind is :makeup and @status is :released }
 
-// Whether the teacher has said that she won't be there. That closes its time, even where a vacancy
-// lies under it.
-pub fn Lesson.is_called_off(self) -> Bool { @is_canceled and not @is_makeup_given_back() }
+// By canceling it, the teacher has said that she won't be there, even where a vacancy lies under
+// it.
+pub fn Lesson.closes_its_time(self) -> Bool { @is_canceled and not @is_makeup_given_back() }
 
 // What it adds to its family's balance, in minutes.
 pub fn Lesson.credit(self) -> Int {

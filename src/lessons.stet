@@ -96,7 +96,7 @@ export mutation reclaim(user: User, edit db: State, edit tx: Tx, seen: Seen<Show
         == (may_change(old db, user, old tx.now, seen.value, was)
           and was.status is not :booked
           and has_its_time(old db, was)
-          and not (old db).diary.is_called_off(was.date, was.span.start, was.span.end)
+          and not (old db).diary.is_closed(was.date, was.span.start, was.span.end)
           and (old db).canceled_days.row(was.date) is none
           and timetable.is_working_day(old db, was.date)
           and (old db).diary.balance(was.family_id).minutes() >= cost)
@@ -171,7 +171,7 @@ pub fn save(edit db: State, id: Str, changed: Lesson) {
 fn is_teacher_away(db: State, lesson: Lesson) -> Bool {
   not timetable.works_on(db, lesson.date)
     or db.canceled_days.has(lesson.date)
-    or db.diary.has_cancellation(lesson.date, lesson.span)
+    or db.diary.has_closed_time(lesson.date, lesson.span)
 }
 
 const teacher_is_away = "The teacher is away then."

@@ -43,7 +43,7 @@ spec fn is_still_open(
 
 // Whether that time is still to come, and the teacher isn't away then.
 spec fn will_be_there(db: State, date: Date, start: Minute, end: Int, now: Moment) -> Bool {
-  not db.diary.is_called_off(date, start, end)
+  not db.diary.is_closed(date, start, end)
     and now < db.settings().moment_at(date, start)
     and db.canceled_days.row(date) is none
     and timetable.is_working_day(db, date)
@@ -311,7 +311,7 @@ fn checked_span(
   }
 
   is_held = place.held_from(db.places, family_id, date, now).any(it => it.overlaps(span))
-  if is_held or db.diary.has_cancellation(date, span) or not timetable.works_on(db, date) {
+  if is_held or db.diary.has_closed_time(date, span) or not timetable.works_on(db, date) {
     fail calls.invalid(not_open)
   }
 

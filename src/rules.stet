@@ -79,14 +79,14 @@ fn follows_by_itself(saved: Place, changed: Place?, now: Moment) -> Bool {
 // ## What nobody may do
 
 // An Undo is the one way, since that's how she says that she'll be there.
-pub fn avoids_canceled_time(before: Diary, after: Diary) -> Bool {
+pub fn avoids_closed_time(before: Diary, after: Diary) -> Bool {
   after.lessons.all_changes(before.lessons, (_, was, changed) => {
     lesson = changed else return true
     Lesson { date, span, .. } = lesson
     is_undo = was is some(saved) and saved.is_canceled and saved.date == date and saved.span == span
     if is_undo or not lesson.is_taught() { return true }
     canceled = before.day(date).filter(it => it.is_canceled and not it.is_makeup_given_back())
-    not (canceled.map(it => it.span) + after.left_closed_on(date)).any(it => it.overlaps(span))
+    not (canceled.map(it => it.span) + after.saved_closed_on(date)).any(it => it.overlaps(span))
   })
 }
 

@@ -172,14 +172,14 @@ pub State is saved_state.Stored {
     proved require kept_deadline
 
     is_closed_as_before =
-      diary.left_closed.all_changes(before.diary.left_closed, (_, _, _) => false)
+      diary.saved_closed_times.all_changes(before.diary.saved_closed_times, (_, _, _) => false)
     kept_closed =
       tx.keeps_rule("only the teacher closes or reopens time", is_teacher or is_closed_as_before)
     proved require kept_closed
 
     tx.guard_rule(
       "nobody is booked in time that the teacher has canceled",
-      rules.avoids_canceled_time(before.diary, diary),
+      rules.avoids_closed_time(before.diary, diary),
     )
 
     tx.guard_rule(

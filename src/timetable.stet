@@ -272,7 +272,7 @@ fn additions(db: State, planned: Map<Text, Lesson>) -> List<Change> {
 fn moved(diary: Diary, saved: Lesson, plan: Lesson) -> Lesson {
   if saved.date != plan.date { return plan }
   if saved.span == plan.span { return saved }
-  is_canceled = saved.is_canceled or diary.has_cancellation(plan.date, plan.span)
+  is_canceled = saved.is_canceled or diary.has_closed_time(plan.date, plan.span)
   Lesson { ..saved, span: plan.span, is_canceled }
 }
 
@@ -309,7 +309,7 @@ fn planned_lessons(db: State, days: [Date], now: Moment) -> Map<Text, Lesson> {
       }
 
       if not weekly.falls_on(date) { continue }
-      is_canceled = db.canceled_days.has(date) or db.diary.has_cancellation(date, weekly.span)
+      is_canceled = db.canceled_days.has(date) or db.diary.has_closed_time(date, weekly.span)
       plan = Lesson { ..lesson_on(weekly, date), is_canceled }
       if not settings.has_started(plan, now) { planned[lesson_id(row.key(), date)] = plan }
     }

@@ -423,7 +423,7 @@ fn compare(place: Place, steps: [Step]) {
 
     for day in 1..=21 {
       for span in List.filled_by(9, start => quarters(start, 1)) {
-        expect both.db.diary.has_cancellation(march(day), span)
+        expect both.db.diary.has_closed_time(march(day), span)
           == both.model.closed.has((day, span.start))
       }
     }

@@ -69,7 +69,7 @@ spec fn spares_canceled_time(db: State, before: Lesson?, after: Lesson?) -> Bool
     Lesson { date, span, .. } = lesson
     (before?.date == date or db.canceled_days.row(date) is none)
       and ((before?.date == date and before?.span == span)
-        or not db.diary.is_called_off(date, span.start, span.end))
+        or not db.diary.is_closed(date, span.start, span.end))
   } else {
     true
   }
