@@ -12,6 +12,7 @@ import ./makeups
 import ./notice { Settings }
 import ./state { State }
 import ./timetable
+import ./working_days { is_working_day }
 
 // The family gets the lesson's minutes, and its time isn't offered to anyone.
 export mutation cancel(teacher: Staff, edit db: State, edit tx: Tx, seen: Seen<ShownLesson>) {
@@ -25,7 +26,7 @@ export mutation restore(teacher: Staff, edit db: State, edit tx: Tx, seen: Seen<
   if not saved.is_canceled { fail calls.invalid("That lesson hasn't been canceled.") }
   set_canceled(edit db, edit tx, seen.value.id, saved, is_canceled: false)
   if db.settings().has_started(saved, tx.now) { return }
-  if not timetable.works_on(db, saved.date) {
+  if not working_days.has(db, saved.date) {
     fail calls.invalid("That's now a day off, so that lesson can't be put back.")
   }
 
@@ -119,7 +120,7 @@ export mutation give_back(teacher: Staff, edit db: State, edit tx: Tx, seen: See
 spec fn closes_no_time(before: State, after: State) -> Bool {
   every date: Date {
     after.canceled_days.row(date) == before.canceled_days.row(date)
-      and timetable.is_working_day(after, date) == timetable.is_working_day(before, date)
+      and is_working_day(after, date) == is_working_day(before, date)
       and every minute: Int {
         after.diary.is_closed(date, minute, minute + 1)
             == before.diary.is_closed(date, minute, minute + 1)

@@ -8,6 +8,7 @@ import ./diary { Obstacle }
 import ./lesson { Kind, Lesson, Status }
 import ./state { State }
 import ./timetable
+import ./working_days { is_working_day }
 
 // A lesson as someone saw it. Their screen may be out of date, so the page passes this back in
 // place of an id, and a mutation refuses if any of it has changed since.
@@ -98,7 +99,7 @@ export mutation reclaim(user: User, edit db: State, edit tx: Tx, seen: Seen<Show
           and has_its_time(old db, was)
           and not (old db).diary.is_closed(was.date, was.span.start, was.span.end)
           and (old db).canceled_days.row(was.date) is none
-          and timetable.is_working_day(old db, was.date)
+          and is_working_day(old db, was.date)
           and (old db).diary.balance(was.family_id).minutes() >= cost)
       and if succeeds { gain(old db, db, was.family_id) == -cost }
   }
@@ -169,7 +170,7 @@ pub fn save(edit db: State, id: Str, changed: Lesson) {
 }
 
 fn is_teacher_away(db: State, lesson: Lesson) -> Bool {
-  not timetable.works_on(db, lesson.date)
+  not working_days.has(db, lesson.date)
     or db.canceled_days.has(lesson.date)
     or db.diary.has_closed_time(lesson.date, lesson.span)
 }

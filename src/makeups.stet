@@ -12,6 +12,7 @@ import ./openings
 import ./place { is_held_from }
 import ./state { State }
 import ./timetable
+import ./working_days { is_working_day }
 
 // This says nothing of who left it. If `is_short_notice`, it's already too late to get the minutes
 // back for a makeup at its start.
@@ -46,7 +47,7 @@ spec fn will_be_there(db: State, date: Date, start: Minute, end: Int, now: Momen
   not db.diary.is_closed(date, start, end)
     and now < db.settings().moment_at(date, start)
     and db.canceled_days.row(date) is none
-    and timetable.is_working_day(db, date)
+    and is_working_day(db, date)
 }
 
 // The same rule, as it would be if the makeup with this id weren't there.
@@ -139,7 +140,7 @@ pub fn still_open(
 
   claim every span in result { not held.any(it => it.overlaps(span)) }
 
-  if db.canceled_days.has(date) or not timetable.works_on(db, date) { return [] }
+  if db.canceled_days.has(date) or not working_days.has(db, date) { return [] }
   settings = db.settings()
   var ahead = List<Span>()
   for span in openings.on_date(db.diary, date, family_id, held) {
@@ -311,7 +312,7 @@ fn checked_span(
   }
 
   is_held = place.held_from(db.places, family_id, date, now).any(it => it.overlaps(span))
-  if is_held or db.diary.has_closed_time(date, span) or not timetable.works_on(db, date) {
+  if is_held or db.diary.has_closed_time(date, span) or not working_days.has(db, date) {
     fail calls.invalid(not_open)
   }
 

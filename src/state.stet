@@ -36,7 +36,7 @@ pub data Note { text: Reason }
 
 pub type PeriodKind = term | time_off
 
-// The teacher works on each day that's in a term and isn't in any time off.
+// A term or a break.
 pub data Period { kind: PeriodKind, name: Name, first: Date, last: Date } where first <= last
 
 pub fn Period.has(self, date: Date) -> Bool { @first <= date <= @last }

@@ -12,7 +12,8 @@ import ./lesson { Lesson }
 import ./lesson_mail
 import ./notice { Settings }
 import ./outbox { Mention }
-import ./state { Period, PeriodKind, State, WeeklyLesson }
+import ./state { State, WeeklyLesson }
+import ./working_days { is_working_day }
 
 // `saved` is none for a lesson that's added, and `wanted` for one that's removed.
 data Change { id: Text, saved: Lesson?, wanted: Lesson? }
@@ -126,7 +127,7 @@ fn code_for(dropped: [Mention]) -> Text {
 fn check_todays_makeups(db: State, now: Moment) {
   settings = db.settings()
   today = settings.today(now)
-  if works_on(db, today) { return }
+  if working_days.has(db, today) { return }
   for lesson in db.diary.day(today) {
     if lesson.is_booked_makeup() and not settings.has_started(lesson, now) {
       fail calls.invalid(needs_its_time(lesson, settings, now))
@@ -205,7 +206,7 @@ fn changes_to_make(db: State, now: Moment) -> List<Change> {
     }
   }
 
-  days = working_days(db)
+  days = working_days.all(db)
   planned = planned_lessons(db, days, now)
   moves_and_removals(db, days, planned, now) + additions(db, planned)
 }
@@ -337,48 +338,4 @@ fn gone_by_this_week(db: State, now: Moment) -> Map<Text, WeeklyLesson> {
 fn lesson_on(weekly: WeeklyLesson, date: Date) -> Lesson {
   WeeklyLesson { family_id, pupil_id, span, .. } = weekly
   Lesson { family_id, pupil_id, kind: :weekly, date, span }
-}
-
-pub fn works_on(db: State, date: Date) -> Bool {
-  claim result == is_working_day(db, date)
-
-  has_period(db, :term, date) and not has_period(db, :time_off, date)
-}
-
-fn has_period(db: State, kind: PeriodKind, date: Date) -> Bool {
-  claim result == is_in(db, kind, date)
-
-  for row in db.periods.all() {
-    if row.value().kind == kind and row.value().has(date) { return true }
-  }
-
-  false
-}
-
-fn working_days(db: State) -> List<Date> {
-  claim every date: Date { result.has(date) == is_working_day(db, date) }
-
-  days_off = days_in(db, :time_off)
-  days_in(db, :term).filter(date => not days_off.has(date))
-}
-
-fn days_in(db: State, kind: PeriodKind) -> List<Date> {
-  claim every date: Date { result.has(date) == is_in(db, kind, date) }
-
-  var days = List<Date>()
-  for row in db.periods.all() {
-    invariant every date in days { is_in(db, kind, date) }
-    invariant every id: Text {
-      every date: Date {
-        if db.periods.row(id) is some(done) and done.kind == kind and done.has(date) {
-          _rest.rows_left().has(id) or days.has(date)
-        }
-      }
-    }
-
-    period = row.value()
-    if period.kind == kind { days += period.first.through(period.last) }
-  }
-
-  days
 }

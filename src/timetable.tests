@@ -1,6 +1,6 @@
 import ./diary { Adjustment }
 import ./lesson { between, makeup, march }
-import ./state { Weekday }
+import ./state { Period, Weekday }
 
 // A term of three weeks, in which Ames comes on Tuesdays at 3:00 and Bell at 3:30.
 fn spring() -> State {

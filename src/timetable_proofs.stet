@@ -1,18 +1,6 @@
 // The words in which the claims on `fill` are written. None of this runs.
 part of timetable
 
-pub spec fn is_working_day(db: State, date: Date) -> Bool {
-  is_in(db, :term, date) and not is_in(db, :time_off, date)
-}
-
-spec fn is_in(db: State, kind: PeriodKind, date: Date) -> Bool {
-  any id: Text {
-    db.periods.row(id) is some(period)
-      and period.kind == kind
-      and period.first <= date <= period.last
-  }
-}
-
 spec fn is_coming_weekly(db: State, now: Moment, lesson: Lesson) -> Bool {
   lesson.kind is :weekly and now < db.settings().moment_at(lesson.date, lesson.span.start)
 }
