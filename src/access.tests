@@ -5,6 +5,7 @@ import server/scenarios { anonymous, TestClient }
 import server/two_worlds
 import ../share/times { Span }
 import ./account { signed_in }
+import ./away { ClosedTime }
 import ./lesson { between, march }
 import ./main { play }
 import ./parents
@@ -15,7 +16,7 @@ import ./studio { Dates, Notice }
 import ./families
 import ./lessons
 import ./makeups
-import ./cancellations { ClosedTime }
+import ./cancellations
 import ./leaving
 import ./sample
 import ./waiting { asking, Request }

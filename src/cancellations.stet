@@ -3,7 +3,7 @@
 import calls { Seen }
 import time { Date }
 import server/backend { Staff, Tx, User }
-import ../share/times { minutes_a_day, Span }
+import ./away { ClosedTime }
 import ./diary { Obstacle }
 import ./lesson { Lesson }
 import ./lesson_mail
@@ -33,28 +33,10 @@ export mutation restore(teacher: Staff, edit db: State, edit tx: Tx, seen: Seen<
   db.canceled_days.remove(saved.date)
 }
 
-pub data ClosedTime { date: Date, span: Span }
-
-// What's closed that day, hasn't gone by, and has no canceled lesson to undo.
-pub fn closed_without_a_lesson(db: State, date: Date, now: Moment) -> List<ClosedTime> {
-  settings = db.settings()
-  canceled = db.diary.day(date).filter(it => it.closes_its_time())
-  var spans = db.diary.saved_closed_on(date)
-  for lesson in canceled { spans = times.without(spans, lesson.span) }
-  if db.canceled_days.has(date) and canceled.all(it => settings.has_started(it, now)) {
-    spans = [Span { start: 0, end: minutes_a_day }]
-  }
-
-  spans
-    .filter(span => now < settings.moment_at(date, span.end - 1))
-    .sorted_by(span => span.start)
-    .map(span => ClosedTime { date, span })
-}
-
 // Like an Undo, this says that she'll be there, so it reopens its day too.
 export mutation reopen(_: Staff, edit db: State, edit tx: Tx, seen: Seen<ClosedTime>) {
   ClosedTime { date, span } = seen.value
-  if not closed_without_a_lesson(db, date, tx.now).has(seen.value) {
+  if not away.reopenable_times(db, date, tx.now).has(seen.value) {
     fail calls.invalid("That closed time has changed since you saw it.")
   }
 

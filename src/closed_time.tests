@@ -2,7 +2,8 @@
 import calls { Seen }
 import test_tabs { css }
 import server/scenarios { checkpoint, wait }
-import ./cancellations { ClosedTime }
+import ./away { ClosedTime }
+import ./cancellations
 import ./leaving
 import ./lesson { between, march }
 import ./lesson_mail { mail_to }

@@ -66,6 +66,15 @@ pub fn Diary.closed_times(self, date: Date) -> List<Span> {
 
   var closed = @saved_closed_on(date)
   for row in @lessons.all_with_key(it => it.date, date) {
+    invariant every span in closed {
+      @saved_closed_on(date).has(span) or any id: Text { @closed_by(id, date) == span }
+    }
+
+    invariant every span in @saved_closed_on(date) { closed.has(span) }
+    invariant every id: Text {
+      if @closed_by(id, date) is some(span) { _rest.rows_left().has(id) or closed.has(span) }
+    }
+
     if row.value().closes_its_time() { closed.push(row.value().span) }
   }
 

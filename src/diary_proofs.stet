@@ -132,6 +132,15 @@ pub spec fn Diary.is_closed(self, date: Date, start: Int, end: Int) -> Bool {
   }
 }
 
+// The time that the lesson with this id closes on that date.
+spec fn Diary.closed_by(self, id: Str, date: Date) -> Span? {
+  if @lessons.row(id) is some(lesson) and lesson.date == date and lesson.closes_its_time() {
+    lesson.span
+  } else {
+    none
+  }
+}
+
 pub spec fn Diary.is_saved_as_closed(self, date: Date, start: Int, end: Int) -> Bool {
   @saved_closed_times.row(date) is some(closed)
     and any it in closed.spans { it.start < end and start < it.end }
@@ -310,27 +319,6 @@ pub proof fn moves_minute_by_minute(diary: Diary, id: Str, makeup: Lesson) {
         and other.span.overlaps(makeup.span) {
       diary.is_teaching_another(id, other.date, max(makeup.span.start, other.span.start))
     }
-  }
-}
-
-pub proof fn closed_minute_by_minute(diary: Diary, date: Date, span: Span) {
-  claim if diary.is_closed(date, span.start, span.end) {
-    any minute in span.start..span.end { diary.is_closed(date, minute, minute + 1) }
-  }
-
-  prove every id: Text {
-    if diary.lessons.row(id) is some(lesson)
-        and lesson.date == date
-        and lesson.closes_its_time()
-        and lesson.span.overlaps(span) {
-      first = max(span.start, lesson.span.start)
-      diary.is_closed(date, first, first + 1)
-    }
-  }
-
-  prove every closed in diary.saved_closed_on(date) {
-    first = max(span.start, closed.start)
-    if closed.overlaps(span) { diary.is_closed(date, first, first + 1) }
   }
 }
 

@@ -4,6 +4,7 @@ import time { Date }
 import server/backend { Now, Tx, User }
 import ../share/times { Span }
 import ./access
+import ./away { is_away }
 import ./diary { Obstacle }
 import ./lesson { Kind, Lesson, Status }
 import ./state { State }
@@ -97,9 +98,7 @@ export mutation reclaim(user: User, edit db: State, edit tx: Tx, seen: Seen<Show
         == (may_change(old db, user, old tx.now, seen.value, was)
           and was.status is not :booked
           and has_its_time(old db, was)
-          and not (old db).diary.is_closed(was.date, was.span.start, was.span.end)
-          and (old db).canceled_days.row(was.date) is none
-          and is_working_day(old db, was.date)
+          and not is_away(old db, was.date, was.span.start, was.span.end)
           and (old db).diary.balance(was.family_id).minutes() >= cost)
       and if succeeds { gain(old db, db, was.family_id) == -cost }
   }
@@ -111,7 +110,7 @@ export mutation reclaim(user: User, edit db: State, edit tx: Tx, seen: Seen<Show
   saved = still_to_come(db, user, seen, tx.now)
   if saved.is_canceled { fail calls.invalid("The teacher has canceled that lesson.") }
   if saved.status is :booked { fail calls.invalid("That lesson hasn't been released.") }
-  if is_teacher_away(db, saved) { fail refusal(teacher_is_away) }
+  if away.on(db, saved.date).overlaps(saved.span) { fail refusal(teacher_is_away) }
   reclaimed = Lesson { ..saved, status: :booked, changed_at: tx.now }
   proof diary.fits_minute_by_minute(db.diary, seen.value.id, reclaimed)
   save(edit db, seen.value.id, reclaimed)
@@ -169,12 +168,6 @@ pub fn save(edit db: State, id: Str, changed: Lesson) {
   db.diary.set(id, changed) catch obstacle { fail refusal(reason(obstacle)) }
 }
 
-fn is_teacher_away(db: State, lesson: Lesson) -> Bool {
-  not working_days.has(db, lesson.date)
-    or db.canceled_days.has(lesson.date)
-    or db.diary.has_closed_time(lesson.date, lesson.span)
-}
-
 const teacher_is_away = "The teacher is away then."
 
 fn refusal(why: Str) -> CallError { calls.invalid("That lesson can't be brought back. {why}") }
@@ -208,7 +201,7 @@ fn choice(db: State, id: Str, saved: Lesson, now: Moment) -> Choice {
     return if db.settings().is_in_time(saved, now) { :release } else { :release_late }
   }
 
-  if is_teacher_away(db, saved) { return :cannot_reclaim(teacher_is_away) }
+  if away.on(db, saved.date).overlaps(saved.span) { return :cannot_reclaim(teacher_is_away) }
   obstacle = db.diary.obstacle(id, Lesson { ..saved, status: :booked }) else return :reclaim
   :cannot_reclaim(reason(obstacle))
 }

@@ -4,6 +4,7 @@ import time { Date }
 import server/backend { Now, Tx, User }
 import ../share/times { Length, Minute, Span, StartTime }
 import ./access
+import ./away { is_away }
 import ./diary { Obstacle }
 import ./lesson { Lesson }
 import ./lessons { ShownLesson }
@@ -44,10 +45,7 @@ spec fn is_still_open(
 
 // Whether that time is still to come, and the teacher isn't away then.
 spec fn will_be_there(db: State, date: Date, start: Minute, end: Int, now: Moment) -> Bool {
-  not db.diary.is_closed(date, start, end)
-    and now < db.settings().moment_at(date, start)
-    and db.canceled_days.row(date) is none
-    and is_working_day(db, date)
+  now < db.settings().moment_at(date, start) and not is_away(db, date, start, end)
 }
 
 // The same rule, as it would be if the makeup with this id weren't there.
@@ -140,10 +138,10 @@ pub fn still_open(
 
   claim every span in result { not held.any(it => it.overlaps(span)) }
 
-  if db.canceled_days.has(date) or not working_days.has(db, date) { return [] }
+  :closed_times(closed) = away.on(db, date) else return []
   settings = db.settings()
   var ahead = List<Span>()
-  for span in openings.on_date(db.diary, date, family_id, held) {
+  for span in openings.on_date(db.diary, date, family_id, barred: closed + held) {
     if still_ahead(settings, date, span, now) is some(rest) { ahead.push(rest) }
   }
 
@@ -307,14 +305,13 @@ fn checked_span(
     fail calls.invalid("That time has already passed.")
   }
 
-  if db.canceled_days.has(date) {
+  teacher_away = away.on(db, date)
+  if teacher_away is :canceled_day {
     fail calls.invalid("The teacher has canceled the rest of that day.")
   }
 
   is_held = place.held_from(db.places, family_id, date, now).any(it => it.overlaps(span))
-  if is_held or db.diary.has_closed_time(date, span) or not working_days.has(db, date) {
-    fail calls.invalid(not_open)
-  }
+  if is_held or teacher_away.overlaps(span) { fail calls.invalid(not_open) }
 
   span
 }

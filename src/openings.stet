@@ -1,31 +1,24 @@
 // Joins a day's neighboring vacancies into openings, leaving out the makeups that are booked in
-// them, any time that the teacher has canceled, and any that's held.
+// them and any time that's barred.
 import time { Date }
 import ../share/times { minutes_a_day, shortest_lesson, Span }
-import ./diary { closed_minute_by_minute, Diary }
+import ./diary { Diary }
 import ./lesson { Lesson }
 
 // The openings in which this family could book. For those that any family has left, pass "".
-pub fn on_date(diary: Diary, date: Date, family_id: Str, held: [Span]) -> List<Span> {
+pub fn on_date(diary: Diary, date: Date, family_id: Str, barred: [Span]) -> List<Span> {
   claim every span in result { diary.is_all_open(family_id, date, span.start, span.end) }
-  claim every span in result { not diary.is_closed(date, span.start, span.end) }
-  claim every span in result { not held.any(it => it.overlaps(span)) }
+  claim every span in result { not barred.any(it => it.overlaps(span)) }
 
-  (day, barred) = (diary.day(date), diary.saved_closed_on(date) + held)
+  day = diary.day(date)
   prove every minute: Int {
-    if is_open(day, family_id, barred, minute) {
-      diary.is_open(family_id, date, minute) and not diary.is_closed(date, minute, minute + 1)
-    }
+    if is_open(day, family_id, barred, minute) { diary.is_open(family_id, date, minute) }
   }
 
   spans = on_day(day, family_id, barred: barred)
-  prove every span in spans { not diary.is_closed(date, span.start, span.end) } by {
-    closed_minute_by_minute(diary, date, span)
-  }
-
   prove every span in spans {
-    every hold in held {
-      not hold.overlaps(span) or is_open(day, family_id, barred, max(span.start, hold.start))
+    every bar in barred {
+      not bar.overlaps(span) or is_open(day, family_id, barred, max(span.start, bar.start))
     }
   }
 
@@ -42,9 +35,7 @@ pub fn on_day(day: [Lesson], family_id: Str, barred: [Span] = []) -> List<Span> 
 
 fn is_open(day: [Lesson], family_id: Str, barred: [Span], minute: Int) -> Bool {
   day.any(lesson => lesson.offers(minute, family_id))
-    and not day.any(
-      lesson => (lesson.is_taught() or lesson.closes_its_time()) and lesson.span.has(minute)
-    )
+    and not day.any(lesson => lesson.is_taught() and lesson.span.has(minute))
     and not barred.any(span => span.has(minute))
 }
 

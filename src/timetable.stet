@@ -7,6 +7,7 @@ import sha256
 import time { Date }
 import server/backend { Tx }
 import ../share/consent
+import ./away
 import ./diary { Diary, Obstacle }
 import ./lesson { Lesson }
 import ./lesson_mail
@@ -310,9 +311,10 @@ fn planned_lessons(db: State, days: [Date], now: Moment) -> Map<Text, Lesson> {
       }
 
       if not weekly.falls_on(date) { continue }
-      is_canceled = db.canceled_days.has(date) or db.diary.has_closed_time(date, weekly.span)
-      plan = Lesson { ..lesson_on(weekly, date), is_canceled }
-      if not settings.has_started(plan, now) { planned[lesson_id(row.key(), date)] = plan }
+      lesson = lesson_on(weekly, date)
+      if settings.has_started(lesson, now) { continue }
+      is_canceled = away.on(db, date).overlaps(weekly.span)
+      planned[lesson_id(row.key(), date)] = Lesson { ..lesson, is_canceled }
     }
   }
 

@@ -3,7 +3,7 @@ import time { Date }
 import server/backend { Now, Staff }
 import ../share/times { Span }
 import ./access { Person }
-import ./cancellations { ClosedTime }
+import ./away { ClosedTime }
 import ./lesson { Lesson }
 import ./lesson_mail
 import ./lessons { ListedLesson }
@@ -89,7 +89,7 @@ fn day(db: State, teacher: Staff, date: Date, now: Moment) -> Day {
       .sorted_by(it => it.listed.lesson.span.start),
     openings: makeups.open_to(db, date, "", now),
     holds: holds(db, teacher, date, now),
-    closed: cancellations.closed_without_a_lesson(db, date, now),
+    closed: away.reopenable_times(db, date, now),
   }
 }
 

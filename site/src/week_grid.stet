@@ -4,7 +4,8 @@ import icons { Icon }
 import locale
 import widgets/dialog
 import ../../share/times { minutes_a_day, Span }
-import ../../src/cancellations { ClosedTime }
+import ../../src/away { ClosedTime }
+import ../../src/cancellations
 import ../../src/week { Appointment, Day, Hold, Week }
 import ./lesson_dialog { LessonDialog }
 import ./wording
