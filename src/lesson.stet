@@ -26,6 +26,9 @@ pub data Lesson {
   was_changed_late: Bool = false,
 }
 
+// A lesson as it once was, which may have changed or gone since.
+pub data Snapshot { id: Text, lesson: Lesson }
+
 pub fn Lesson.is_taught(self) -> Bool { @status is :booked and not @is_canceled }
 
 // Whether its time is offered for makeups. A canceled lesson's isn't, since the teacher is away.

@@ -7,7 +7,7 @@ import server/jobs
 import server/mail
 import ./lesson { Lesson }
 import ./mail_settings
-import ./outbox { Mention, Topic }
+import ./outbox { Topic }
 import ./parent_mail
 import ./state { database, State }
 
@@ -21,12 +21,12 @@ data Delivery {}
 Delivery is jobs.Queue { name = "lesson-delivery" }
 
 pub fn tell_family(edit db: State, edit tx: Tx, id: Str, lesson: Lesson) {
-  write_to(edit db, edit tx, lesson.family_id, :standing(Mention { id, lesson }))
+  write_to(edit db, edit tx, lesson.family_id, :standing(lesson.Snapshot { id, lesson }))
 }
 
 // Each family gets one email for them all. It gets none about a pupil who has been removed.
-pub fn tell_of_dropped(edit db: State, edit tx: Tx, dropped: [Mention]) {
-  var by_family = Map<Text, List<Mention>>()
+pub fn tell_of_dropped(edit db: State, edit tx: Tx, dropped: [lesson.Snapshot]) {
+  var by_family = Map<Text, List<lesson.Snapshot>>()
   for it in dropped.sorted_by(it => (it.lesson.date, it.lesson.span.start)) {
     if db.pupils.has(it.lesson.pupil_id) {
       by_family.get_or_insert(it.lesson.family_id, []).push(it)
@@ -161,6 +161,6 @@ pub fn empty_old_queue() {
 
 fn move_to_outbox(edit db: State, edit tx: Tx, queued: Letter, queued_at: Moment) {
   lesson = db.diary.lessons.get(queued.lesson_id) else return
-  about = Topic.standing(Mention { id: queued.lesson_id, lesson })
+  about = Topic.standing(lesson.Snapshot { id: queued.lesson_id, lesson })
   post(edit db, edit tx, queued.parent_id, outbox.Letter { queued_at, about })
 }

@@ -1,12 +1,9 @@
 // The emails about lessons that haven't gone yet.
 import server/store
-import ./lesson { Lesson }
-
-// A lesson as it was when the email was queued.
-pub data Mention { id: Text, lesson: Lesson }
+import ./lesson { Snapshot }
 
 // How one lesson stands, or which released or canceled lessons a change has taken away.
-pub type Topic = standing(Mention) | dropped(List<Mention>)
+pub type Topic = standing(Snapshot) | dropped(List<Snapshot>)
 
 pub data Letter { queued_at: Moment, about: Topic }
 

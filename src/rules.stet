@@ -4,7 +4,6 @@ import time { Date }
 import ./diary { Diary }
 import ./lesson { Lesson }
 import ./notice { Settings }
-import ./outbox { Mention }
 import ./place { Place, Places }
 import ./state { PeriodKind, State }
 import ./timetable
@@ -114,14 +113,14 @@ pub fn tells_of_lost_absences(before: State, after: State) -> Bool {
     is_lost = saved.kind is :weekly and not saved.is_taught() and changed?.date != saved.date
     if not is_lost or not after.pupils.has(saved.pupil_id) { return true }
     parents = after.parents.all_with_key(it => it.family, saved.family_id).keys()
-    parents.all(parent_id => has_new_letter(before, after, parent_id, Mention {
+    parents.all(parent_id => has_new_letter(before, after, parent_id, lesson.Snapshot {
       id,
       lesson: saved,
     }))
   })
 }
 
-fn has_new_letter(before: State, after: State, parent_id: Str, lost: Mention) -> Bool {
+fn has_new_letter(before: State, after: State, parent_id: Str, lost: lesson.Snapshot) -> Bool {
   for row in after.outbox.all().under(parent_id).reversed() {
     if before.outbox.has(row.key()) { return false }
     if row.value().about is :dropped(all) and all.has(lost) { return true }

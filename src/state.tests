@@ -2,7 +2,7 @@
 // rule were weakened or removed.
 import ./diary { Adjustment, force, force_adjusted, force_credit }
 import ./lesson { between, Lesson, makeup, march, Status, weekly }
-import ./outbox { Letter, Mention }
+import ./outbox { Letter }
 import ./place { Offer, Place, Wish }
 
 // On March 9, Ames has released 3:00 and Bell 3:30, and Ames has another lesson at 4:00. Ann is a
@@ -183,7 +183,7 @@ test "a family that loses a release or a cancellation is emailed" {
   lost = each(copy released, Lesson { ..released, status: :booked, is_canceled: true })
   letter = Letter {
     queued_at: march(1).start_of_day(),
-    about: :dropped([Mention { id: "3:00", lesson: lost }]),
+    about: :dropped([lesson.Snapshot { id: "3:00", lesson: lost }]),
   }
 
   var before = studio()

@@ -12,7 +12,6 @@ import ./diary { Diary, Obstacle }
 import ./lesson { Lesson }
 import ./lesson_mail
 import ./notice { Settings }
-import ./outbox { Mention }
 import ./state { State, WeeklyLesson }
 import ./working_days { is_working_day }
 
@@ -25,11 +24,11 @@ pub type MayDrop = nothing | as_ticked(Text?) | anything
 
 // What families have to be told. `dropped` has the released or canceled lessons that have left
 // their days, and `canceled` has those that arrive canceled where someone would have come.
-pub data News { dropped: List<Mention>, canceled: List<Mention> }
+pub data Report { dropped: List<lesson.Snapshot>, canceled: List<lesson.Snapshot> }
 
 // Call this after any change to the time zone, the dates or the weekly lessons.
 pub fn update(edit db: State, edit tx: Tx, may_drop: MayDrop) {
-  News { dropped, canceled } = fill(edit db, tx.now, may_drop)
+  Report { dropped, canceled } = fill(edit db, tx.now, may_drop)
 
   // This goes first, since it says that whatever is booked in their place is on.
   lesson_mail.tell_of_dropped(edit db, edit tx, dropped)
@@ -38,14 +37,14 @@ pub fn update(edit db: State, edit tx: Tx, may_drop: MayDrop) {
 
 // Leaves alone the lessons that have started by `now`. Families would have to release theirs all
 // over again after a slip in a date, so it only drops those that it's told that it may.
-pub fn fill(edit db: State, now: Moment, may_drop: MayDrop) -> ignorable News {
+pub fn fill(edit db: State, now: Moment, may_drop: MayDrop) -> ignorable Report {
   claim if succeeds {
     every id: Text {
       spares_the_past(old db, now, (old db).diary.lessons.row(id), db.diary.lessons.row(id))
     }
   }
 
-  // Each absence that it drops is in the news, which is the very question that was ticked.
+  // Each absence that it drops is in the report, which is the very question that was ticked.
   claim if succeeds {
     every id: Text {
       keeps_absence((old db).diary.lessons.row(id), db.diary.lessons.row(id))
@@ -96,16 +95,16 @@ pub fn fill(edit db: State, now: Moment, may_drop: MayDrop) -> ignorable News {
 
   // Those that take minutes back go last, since another of the changes may make up for them.
   apply(edit db.diary, changes.sorted_by(takes_minutes), db.settings(), now)
-  news = News {
+  report = Report {
     dropped: changes.filter_map(dropped_by),
     canceled: changes.filter_map(canceled_arrival),
   }
 
-  check_consent(news.dropped, may_drop)
-  news
+  check_consent(report.dropped, may_drop)
+  report
 }
 
-fn check_consent(dropped: [Mention], may_drop: MayDrop) {
+fn check_consent(dropped: [lesson.Snapshot], may_drop: MayDrop) {
   claim succeeds
     == (dropped.is_empty() or may_drop is :anything or may_drop == :as_ticked(code_for(dropped)))
 
@@ -119,7 +118,7 @@ fn check_consent(dropped: [Mention], may_drop: MayDrop) {
 }
 
 // It's a hash, since a list of thousands of lessons would be too long to send back.
-fn code_for(dropped: [Mention]) -> Text {
+fn code_for(dropped: [lesson.Snapshot]) -> Text {
   lines = dropped.map(it => "{it.id} {it.lesson.date} {it.lesson.credit()}").join("\n")
   "{consent.code_prefix}{codec.hex(sha256.sha256(lines))}"
 }
@@ -180,17 +179,17 @@ fn takes_minutes(change: Change) -> Bool {
   (change.wanted?.credit() else 0) < (change.saved?.credit() else 0)
 }
 
-fn dropped_by(change: Change) -> Mention? {
+fn dropped_by(change: Change) -> lesson.Snapshot? {
   saved = try change.saved
   if saved.is_taught() or change.wanted?.date == saved.date { return none }
-  Mention { id: change.id, lesson: saved }
+  lesson.Snapshot { id: change.id, lesson: saved }
 }
 
-fn canceled_arrival(change: Change) -> Mention? {
+fn canceled_arrival(change: Change) -> lesson.Snapshot? {
   wanted = try change.wanted
   was_away = change.saved is some(saved) and saved.date == wanted.date and not saved.is_taught()
   if not wanted.is_canceled or was_away { return none }
-  Mention { id: change.id, lesson: wanted }
+  lesson.Snapshot { id: change.id, lesson: wanted }
 }
 
 fn changes_to_make(db: State, now: Moment) -> List<Change> {

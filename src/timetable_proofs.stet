@@ -38,7 +38,7 @@ spec fn was_absent_on(row: Lesson?, date: Date) -> Bool {
   row is some(saved) and saved.date == date and (saved.status is not :booked or saved.is_canceled)
 }
 
-spec fn is_listed(list: [Mention], id: Str, row: Lesson?) -> Bool {
+spec fn is_listed(list: [lesson.Snapshot], id: Str, row: Lesson?) -> Bool {
   row is some(lesson) and any it in list { it.id == id and it.lesson == lesson }
 }
 
