@@ -1,11 +1,10 @@
 // Who is told of a canceled lesson, or of losing one that was released or canceled. After each
 // request, these compare a parent's mail with what has changed in their list of lessons.
 import calls { Edit, Seen }
-import server/saved_state { fake_tx }
 import server/scenarios { Checkpoint, checkpoint, wait }
 import ../share/times { Span }
 import ./cancellations
-import ./lesson { between, march, weekly }
+import ./lesson { march }
 import ./lessons { ShownLesson }
 import ./main { play }
 import ./pupils { WeeklyTime }
@@ -196,19 +195,4 @@ test "so does a new time zone, in which a lesson is still to come on a canceled 
     make(cast, :move_west)
     expect mail_to("ann", since).size == 1 and mail_to("cy", since).is_empty()
   })
-}
-
-test "mail that an earlier release queued joins the outbox, and keeps its age" {
-  var db = State {}, tx = fake_tx("", march(2).start_of_day())
-  db.diary.set("ada", Lesson { ..weekly("ames", between(1500, 1530)), is_canceled: true })
-  queued_at = march(1).start_of_day()
-  for lesson_id in ["ada", "removed", "ada"] {
-    move_to_outbox(edit db, edit tx, Letter { parent_id: "ann", lesson_id }, queued_at)
-  }
-
-  letters = db.outbox.all().under("ann").values()
-  subject = "Your piano lesson on Tue, Mar 9 at 3:00 PM is canceled"
-  expect letters.map(it => (it.queued_at, wording(db, it.about).0))
-    == List.filled(2, (queued_at, Text(subject)))
-  expect Delivery {}.count_for(tx, "ann") == 1
 }

@@ -7,11 +7,12 @@ import ./cancellations
 import ./families
 import ./family
 import ./leaving
-import ./lesson_mail
+import ./lesson_mail_sender
 import ./lessons
 import ./makeups
 import ./minutes
 import ./offering
+import ./old_mail_queue
 import ./parents
 import ./pupils
 import ./reset
@@ -47,8 +48,8 @@ pub fn add(edit router: backend.Router) {
   week.add_routes(edit router)
   backend.add_sign_out(edit router, database)
   router.background(() => account_mail.send_links(database))
-  router.background(() => lesson_mail.send_queued())
-  router.background(() => lesson_mail.empty_old_queue())
+  router.background(() => lesson_mail_sender.send_queued())
+  router.background(() => old_mail_queue.empty())
   router.background(() => waiting_mail.send_queued())
   router.background(() => offering.watch_deadlines())
 }

@@ -5,7 +5,6 @@ import ../share/times { Span }
 import ./access { Person }
 import ./away { ClosedTime }
 import ./lesson { Lesson }
-import ./lesson_mail
 import ./lessons { ListedLesson }
 import ./makeups
 import ./state { PeriodKind, State }
@@ -35,6 +34,7 @@ pub data News { at: Moment, listed: ListedLesson }
 pub data Untold { key family_id: Text, family: Text, lessons: List<Text> }
 
 const most_news = 6
+const warn_after = 1h  // that an email has waited
 
 // The week that has this date in it, or else today.
 export query around(teacher: Staff, db: State, now: Now, date: Date?) -> Week {
@@ -66,7 +66,7 @@ export query news(teacher: Staff, db: State, now: Now) -> List<News> {
 // The families that she may want to phone, since their email is held up.
 export query untold(teacher: Staff, db: State, now: Now) -> List<Untold> {
   db.families.all().keys().filter_map(family_id => {
-    held_up = lesson_mail.held_up(db, family_id, now)
+    held_up = held_up_lessons(db, family_id, now)
     if held_up.is_empty() { return none }
     family = access.any_family(db, teacher, family_id)
     titles = held_up.map(lesson => {
@@ -76,6 +76,17 @@ export query untold(teacher: Staff, db: State, now: Now) -> List<Untold> {
 
     Untold { family_id, family: family.name, lessons: Set.of(titles).into_list() }
   })
+}
+
+// The coming lessons whose email to one of that family's parents has waited too long, in order.
+fn held_up_lessons(db: State, family_id: Str, now: Moment) -> List<Lesson> {
+  parents = db.parents.all_with_key(it => it.family, family_id).keys()
+  parents
+    .flat_map(id => db.outbox.all().under(id).values())
+    .filter(letter => now >= letter.queued_at + warn_after)
+    .flat_map(letter => letter.contents(db)?.lessons() else [])
+    .filter(lesson => not db.settings().has_started(lesson, now))
+    .sorted_by(lesson => (lesson.date, lesson.span.start))
 }
 
 fn day(db: State, teacher: Staff, date: Date, now: Moment) -> Day {
