@@ -10,8 +10,8 @@ import ./lesson_mail
 import ./lessons { ShownLesson }
 import ./makeups
 import ./notice { Settings }
+import ./refusals
 import ./state { State }
-import ./timetable
 import ./working_days { is_working_day }
 
 // The family gets the lesson's minutes, and its time isn't offered to anyone.
@@ -135,7 +135,7 @@ fn set_canceled(edit db: State, edit tx: Tx, id: Str, saved: Lesson, is_canceled
 
 fn explain(obstacle: Obstacle, settings: Settings, now: Moment) -> Text {
   match obstacle {
-    :time_used_by(makeup) => timetable.needs_its_time(makeup, settings, now)
+    :time_used_by(makeup) => refusals.needs_its_time(makeup, settings, now)
     :clashes_with(other) => "There's now another lesson on {other.when()}."
     :not_vacant => "That makeup's opening has gone, so it can't be put back."
     :too_few_minutes => "The family has spent those minutes, so that lesson can't be put back."

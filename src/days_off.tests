@@ -1,7 +1,7 @@
 // Nobody comes to a locked door. These take Tuesday the 9th off, at a generated time and among
 // generated requests, and look at who is still to come.
 import calls { Edit, ExportCall, Seen }
-import server/scenarios { TestClient, wait }
+import server/scenarios { wait }
 import ../share/times { Span }
 import ./cancellations
 import ./lesson { march }

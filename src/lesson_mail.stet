@@ -8,12 +8,12 @@ import ./outbox { Letter, Topic }
 import ./state { State }
 
 pub fn tell_family(edit db: State, edit tx: Tx, id: Str, lesson: Lesson) {
-  write_to(edit db, edit tx, lesson.family_id, :standing(lesson.Snapshot { id, lesson }))
+  write_to(edit db, edit tx, lesson.family_id, :standing(Snapshot { id, lesson }))
 }
 
 // Each family gets one email for them all. It gets none about a pupil who has been removed.
-pub fn tell_of_dropped(edit db: State, edit tx: Tx, dropped: [lesson.Snapshot]) {
-  var by_family = Map<Text, List<lesson.Snapshot>>()
+pub fn tell_of_dropped(edit db: State, edit tx: Tx, dropped: [Snapshot]) {
+  var by_family = Map<Text, List<Snapshot>>()
   for it in dropped.sorted_by(it => (it.lesson.date, it.lesson.span.start)) {
     if db.pupils.has(it.lesson.pupil_id) {
       by_family.get_or_insert(it.lesson.family_id, []).push(it)

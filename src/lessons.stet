@@ -8,8 +8,6 @@ import ./away { is_away }
 import ./diary { Obstacle }
 import ./lesson { Kind, Lesson, Status }
 import ./state { State }
-import ./timetable
-import ./working_days { is_working_day }
 
 // A lesson as someone saw it. Their screen may be out of date, so the page passes this back in
 // place of an id, and a mutation refuses if any of it has changed since.

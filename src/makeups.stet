@@ -12,8 +12,6 @@ import ./notice { Settings }
 import ./openings
 import ./place { is_held_from }
 import ./state { State }
-import ./timetable
-import ./working_days { is_working_day }
 
 // This says nothing of who left it. If `is_short_notice`, it's already too late to get the minutes
 // back for a makeup at its start.

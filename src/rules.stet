@@ -2,7 +2,7 @@
 // that a mistake there isn't repeated here.
 import time { Date }
 import ./diary { Diary }
-import ./lesson { Lesson }
+import ./lesson { Lesson, Snapshot }
 import ./notice { Settings }
 import ./place { Place, Places }
 import ./state { PeriodKind, State }
@@ -113,14 +113,14 @@ pub fn tells_of_lost_absences(before: State, after: State) -> Bool {
     is_lost = saved.kind is :weekly and not saved.is_taught() and changed?.date != saved.date
     if not is_lost or not after.pupils.has(saved.pupil_id) { return true }
     parents = after.parents.all_with_key(it => it.family, saved.family_id).keys()
-    parents.all(parent_id => has_new_letter(before, after, parent_id, lesson.Snapshot {
+    parents.all(parent_id => has_new_letter(before, after, parent_id, Snapshot {
       id,
       lesson: saved,
     }))
   })
 }
 
-fn has_new_letter(before: State, after: State, parent_id: Str, lost: lesson.Snapshot) -> Bool {
+fn has_new_letter(before: State, after: State, parent_id: Str, lost: Snapshot) -> Bool {
   for row in after.outbox.all().under(parent_id).reversed() {
     if before.outbox.has(row.key()) { return false }
     if row.value().about is :dropped(all) and all.has(lost) { return true }

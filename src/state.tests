@@ -1,7 +1,7 @@
 // These tests break each rule on purpose. The mutations never do, so nothing else would notice if a
 // rule were weakened or removed.
 import ./diary { Adjustment, force, force_adjusted, force_credit }
-import ./lesson { between, Lesson, makeup, march, Status, weekly }
+import ./lesson { between, Lesson, makeup, march, Snapshot, Status, weekly }
 import ./outbox { Letter }
 import ./place { Offer, Place, Wish }
 
@@ -183,7 +183,7 @@ test "a family that loses a release or a cancellation is emailed" {
   lost = each(copy released, Lesson { ..released, status: :booked, is_canceled: true })
   letter = Letter {
     queued_at: march(1).start_of_day(),
-    about: :dropped([lesson.Snapshot { id: "3:00", lesson: lost }]),
+    about: :dropped([Snapshot { id: "3:00", lesson: lost }]),
   }
 
   var before = studio()

@@ -2,29 +2,24 @@
 part timetable_proofs
 
 import calls
-import codec
-import sha256
 import time { Date }
 import server/backend { Tx }
-import ../share/consent
 import ./away
 import ./diary { Diary, Obstacle }
-import ./lesson { Lesson }
+import ./drop_consent { MayDrop }
+import ./lesson { Lesson, Snapshot }
 import ./lesson_mail
 import ./notice { Settings }
+import ./refusals
 import ./state { State, WeeklyLesson }
 import ./working_days { is_working_day }
 
 // `saved` is none for a lesson that's added, and `wanted` for one that's removed.
 data Change { id: Text, saved: Lesson?, wanted: Lesson? }
 
-// Which released or canceled lessons a change may remove. `as_ticked` has the code of the question
-// that the teacher has agreed to, if any.
-pub type MayDrop = nothing | as_ticked(Text?) | anything
-
 // What families have to be told. `dropped` has the released or canceled lessons that have left
 // their days, and `canceled` has those that arrive canceled where someone would have come.
-pub data Report { dropped: List<lesson.Snapshot>, canceled: List<lesson.Snapshot> }
+pub data Report { dropped: List<Snapshot>, canceled: List<Snapshot> }
 
 // Call this after any change to the time zone, the dates or the weekly lessons.
 pub fn update(edit db: State, edit tx: Tx, may_drop: MayDrop) {
@@ -35,16 +30,16 @@ pub fn update(edit db: State, edit tx: Tx, may_drop: MayDrop) {
   for it in canceled { lesson_mail.tell_family(edit db, edit tx, it.id, it.lesson) }
 }
 
-// Leaves alone the lessons that have started by `now`. Families would have to release theirs all
-// over again after a slip in a date, so it only drops those that it's told that it may.
+// Brings the coming weekly lessons into line with the timetable.
 pub fn fill(edit db: State, now: Moment, may_drop: MayDrop) -> ignorable Report {
+  // It touches no makeup, and no lesson that has started by `now`.
   claim if succeeds {
     every id: Text {
       spares_the_past(old db, now, (old db).diary.lessons.row(id), db.diary.lessons.row(id))
     }
   }
 
-  // Each absence that it drops is in the report, which is the very question that was ticked.
+  // Each released or canceled lesson stays so on its day, or is reported as dropped.
   claim if succeeds {
     every id: Text {
       keeps_absence((old db).diary.lessons.row(id), db.diary.lessons.row(id))
@@ -52,20 +47,26 @@ pub fn fill(edit db: State, now: Moment, may_drop: MayDrop) -> ignorable Report 
     }
   }
 
+  // The teacher was asked about that very list, unless she may drop anything.
   claim if succeeds and may_drop is not :anything {
-    any check_consent(dropped, given) returned _ { given == may_drop and dropped == result.dropped }
+    any drop_consent.check(dropped, given) returned _ {
+      given == may_drop and dropped == result.dropped
+    }
   }
 
+  // It leaves no coming weekly lesson on a day off.
   claim if succeeds {
     every id: Text { spares_days_off(old db, now, db.diary.lessons.row(id)) }
   }
 
+  // A lesson that it brings to a canceled day or to closed time arrives canceled.
   claim if succeeds {
     every id: Text {
-      spares_canceled_time(old db, (old db).diary.lessons.row(id), db.diary.lessons.row(id))
+      spares_closed_time(old db, (old db).diary.lessons.row(id), db.diary.lessons.row(id))
     }
   }
 
+  // Each lesson that arrives canceled is reported, if someone would otherwise have come.
   claim if succeeds {
     every id: Text {
       if db.diary.lessons.row(id) is some(lesson)
@@ -87,6 +88,7 @@ pub fn fill(edit db: State, now: Moment, may_drop: MayDrop) -> ignorable Report 
     }
   }
 
+  // Each balance moves by just what its lessons do, which proves that the balances add up.
   claim db.diary.follows_lessons(old db.diary)
 
   check_todays_makeups(db, now)
@@ -100,27 +102,8 @@ pub fn fill(edit db: State, now: Moment, may_drop: MayDrop) -> ignorable Report 
     canceled: changes.filter_map(canceled_arrival),
   }
 
-  check_consent(report.dropped, may_drop)
+  drop_consent.check(report.dropped, may_drop)
   report
-}
-
-fn check_consent(dropped: [lesson.Snapshot], may_drop: MayDrop) {
-  claim succeeds
-    == (dropped.is_empty() or may_drop is :anything or may_drop == :as_ticked(code_for(dropped)))
-
-  if dropped.is_empty() or may_drop is :anything { return }
-  code = code_for(dropped)
-  if may_drop == :as_ticked(code) { return }
-  lessons = dropped.size.with_noun("released or canceled lesson", "released or canceled lessons")
-  minutes = dropped.sum(it => it.lesson.credit())
-  fail calls.invalid("This would remove {lessons}, which earned {minutes.with_commas()} minutes.")
-    .with_code(code)
-}
-
-// It's a hash, since a list of thousands of lessons would be too long to send back.
-fn code_for(dropped: [lesson.Snapshot]) -> Text {
-  lines = dropped.map(it => "{it.id} {it.lesson.date} {it.lesson.credit()}").join("\n")
-  "{consent.code_prefix}{codec.hex(sha256.sha256(lines))}"
 }
 
 // Removing a vacancy is refused while it holds a makeup, but one that's under way isn't removed.
@@ -130,7 +113,7 @@ fn check_todays_makeups(db: State, now: Moment) {
   if working_days.has(db, today) { return }
   for lesson in db.diary.day(today) {
     if lesson.is_booked_makeup() and not settings.has_started(lesson, now) {
-      fail calls.invalid(needs_its_time(lesson, settings, now))
+      fail calls.invalid(refusals.needs_its_time(lesson, settings, now))
     }
   }
 }
@@ -159,41 +142,31 @@ fn apply(edit diary: Diary, changes: [Change], settings: Settings, now: Moment) 
 fn explain(obstacle: Obstacle, change: Change, settings: Settings, now: Moment) -> Text {
   match (obstacle, change.saved) {
     (:clashes_with(other), _) => "There's already a lesson on {other.when()}."
-    (:time_used_by(makeup), _) => needs_its_time(makeup, settings, now)
+    (:time_used_by(makeup), _) => refusals.needs_its_time(makeup, settings, now)
     (:too_few_minutes, some(saved)) => "The minutes from {saved.when()} have been spent. Give back one of that family's makeups, or give it minutes, first."
     else => panic("a weekly lesson costs nothing, and needs no vacancy")
   }
-}
-
-pub fn needs_its_time(makeup: Lesson, settings: Settings, now: Moment) -> Text {
-  advice = if settings.has_started(makeup, now) {
-    "It's too late to give it back."
-  } else {
-    "Give it back first."
-  }
-
-  "The makeup on {makeup.when()} needs that time. {advice}"
 }
 
 fn takes_minutes(change: Change) -> Bool {
   (change.wanted?.credit() else 0) < (change.saved?.credit() else 0)
 }
 
-fn dropped_by(change: Change) -> lesson.Snapshot? {
+fn dropped_by(change: Change) -> Snapshot? {
   saved = try change.saved
   if saved.is_taught() or change.wanted?.date == saved.date { return none }
-  lesson.Snapshot { id: change.id, lesson: saved }
+  Snapshot { id: change.id, lesson: saved }
 }
 
-fn canceled_arrival(change: Change) -> lesson.Snapshot? {
+fn canceled_arrival(change: Change) -> Snapshot? {
   wanted = try change.wanted
   was_away = change.saved is some(saved) and saved.date == wanted.date and not saved.is_taught()
   if not wanted.is_canceled or was_away { return none }
-  lesson.Snapshot { id: change.id, lesson: wanted }
+  Snapshot { id: change.id, lesson: wanted }
 }
 
 fn changes_to_make(db: State, now: Moment) -> List<Change> {
-  claim every change in result { is_fair(db, now, change) }
+  claim every change in result { harms_nothing_unreported(db, now, change) }
   claim every id: Text {
     spares_days_off(db, now, db.diary.lessons.row(id)) or touches(result, id)
   }
@@ -218,9 +191,10 @@ fn moves_and_removals(
   now: Moment,
 ) -> List<Change> {
   proved require every date in days { is_working_day(db, date) }
-  proved require every _, plan in planned { is_fair_plan(db, now, plan) }
+  proved require every _, plan in planned { spares_past_and_time_away(db, now, none, plan) }
   claim every change in result {
-    is_fair(db, now, change) and (change.wanted is not none or not planned.has(change.id))
+    harms_nothing_unreported(db, now, change)
+      and (change.wanted is not none or not planned.has(change.id))
   }
 
   claim every id: Text {
@@ -269,7 +243,8 @@ fn additions(db: State, planned: Map<Text, Lesson>) -> List<Change> {
   changes
 }
 
-// Whoever is away on a day is still away if the lesson moves within it.
+// A release or a cancellation survives a move within the day. That brings nobody to a canceled day
+// who wasn't there already, so only closed time can newly cancel it.
 fn moved(diary: Diary, saved: Lesson, plan: Lesson) -> Lesson {
   if saved.date != plan.date { return plan }
   if saved.span == plan.span { return saved }
@@ -283,7 +258,7 @@ pub fn lesson_id(weekly_id: Str, date: Date) -> Text { "{weekly_id}-{date.monday
 // The lessons that the timetable has after `now`, by id.
 fn planned_lessons(db: State, days: [Date], now: Moment) -> Map<Text, Lesson> {
   proved require every date: Date { days.has(date) == is_working_day(db, date) }
-  claim every _, plan in result { is_fair_plan(db, now, plan) }
+  claim every _, plan in result { spares_past_and_time_away(db, now, none, plan) }
   claim every weekly_id: Text {
     every date: Date {
       if is_due(db, now, weekly_id, date) { result.has(lesson_id(weekly_id, date)) }

@@ -1,3 +1,4 @@
+import ../share/consent
 import ./diary { Adjustment }
 import ./lesson { between, makeup, march }
 import ./state { Period, Weekday }

@@ -5,11 +5,12 @@ import server/private_rows { Private }
 import ../share/consent { is_question }
 import ../share/times { Span }
 import ./diary { Adjustment }
+import ./drop_consent { MayDrop }
 import ./lesson { Kind, Lesson, march, Status }
 import ./notice { Settings }
 import ./pupils { WeeklyTime }
 import ./state { Period, PeriodKind, Profile, State, Weekday }
-import ./timetable { MayDrop }
+import ./timetable
 
 // ## What's generated
 

@@ -38,7 +38,7 @@ spec fn was_absent_on(row: Lesson?, date: Date) -> Bool {
   row is some(saved) and saved.date == date and (saved.status is not :booked or saved.is_canceled)
 }
 
-spec fn is_listed(list: [lesson.Snapshot], id: Str, row: Lesson?) -> Bool {
+spec fn is_listed(list: [Snapshot], id: Str, row: Lesson?) -> Bool {
   row is some(lesson) and any it in list { it.id == id and it.lesson == lesson }
 }
 
@@ -51,8 +51,8 @@ spec fn spares_days_off(db: State, now: Moment, row: Lesson?) -> Bool {
   }
 }
 
-// Nobody is brought to a day or a time that the teacher has canceled.
-spec fn spares_canceled_time(db: State, before: Lesson?, after: Lesson?) -> Bool {
+// Nobody is brought to a canceled day or to closed time.
+spec fn spares_closed_time(db: State, before: Lesson?, after: Lesson?) -> Bool {
   if after is some(lesson) and not lesson.is_canceled {
     Lesson { date, span, .. } = lesson
     (before?.date == date or db.canceled_days.row(date) is none)
@@ -65,17 +65,19 @@ spec fn spares_canceled_time(db: State, before: Lesson?, after: Lesson?) -> Bool
 
 // ## What the helpers promise
 
-spec fn is_fair_plan(db: State, now: Moment, plan: Lesson) -> Bool {
-  is_coming_weekly(db, now, plan)
-    and is_working_day(db, plan.date)
-    and spares_canceled_time(db, none, plan)
+// Whether a lesson may go from `before` to `after`, as far as the past and the teacher's time away
+// are concerned.
+spec fn spares_past_and_time_away(db: State, now: Moment, before: Lesson?, after: Lesson?) -> Bool {
+  spares_the_past(db, now, before, after)
+    and spares_days_off(db, now, after)
+    and spares_closed_time(db, before, after)
 }
 
-spec fn is_fair(db: State, now: Moment, change: Change) -> Bool {
+// The change starts from the lesson that's saved, spares those things, and reports any release or
+// cancellation that it drops.
+spec fn harms_nothing_unreported(db: State, now: Moment, change: Change) -> Bool {
   change.saved == db.diary.lessons.row(change.id)
-    and spares_the_past(db, now, change.saved, change.wanted)
-    and spares_days_off(db, now, change.wanted)
-    and spares_canceled_time(db, change.saved, change.wanted)
+    and spares_past_and_time_away(db, now, change.saved, change.wanted)
     and (dropped_by(change) is not none or keeps_absence(change.saved, change.wanted))
 }
 
