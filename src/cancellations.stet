@@ -8,8 +8,8 @@ import ./diary { Obstacle }
 import ./lesson { Lesson }
 import ./lesson_mail
 import ./lessons { ShownLesson }
-import ./makeups
 import ./notice { Settings }
+import ./openings
 import ./refusals
 import ./state { State }
 import ./working_days { is_working_day }
@@ -48,7 +48,7 @@ export mutation reopen(_: Staff, edit db: State, edit tx: Tx, seen: Seen<ClosedT
 // first, since a vacancy can't be withdrawn from under one.
 export mutation cancel_day(_: Staff, edit db: State, edit tx: Tx, date: Date) {
   left = left_to_cancel(db, date, tx.now)
-  if left.is_empty() and makeups.still_open(db, date, "", tx.now).is_empty() {
+  if left.is_empty() and openings.including_held(db, date, tx.now).is_empty() {
     fail calls.invalid("That day has no lessons left to cancel.")
   }
 

@@ -10,6 +10,7 @@ import ./main { play }
 import ./pupils
 import ./spring_term { Cast, enroll, weekly_time }
 import ./studio { Dates }
+import ./makeups
 
 with scenarios
 

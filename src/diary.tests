@@ -103,7 +103,7 @@ test "a family with minutes can book just the times that it's offered" (attempts
 
   // The attempts may have spent all that they were given.
   force_credit(edit diary, "ames", 60)
-  offered = openings.on_day(diary.day(march(9)), "ames")
+  offered = openings.join_vacancies(diary.day(march(9)), "ames")
   for start in 0..10 {
     for length in 1..=4 {
       span = quarters(start, length)

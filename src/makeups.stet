@@ -4,12 +4,11 @@ import time { Date }
 import server/backend { Now, Tx, User }
 import ../share/times { Length, Minute, Span, StartTime }
 import ./access
-import ./away { is_away }
+import ./away
 import ./diary { Obstacle }
 import ./lesson { Lesson }
 import ./lessons { ShownLesson }
-import ./notice { Settings }
-import ./openings
+import ./openings { is_bookable, will_be_there }
 import ./place { is_held_from }
 import ./state { State }
 
@@ -17,36 +16,7 @@ import ./state { State }
 // back for a makeup at its start.
 pub data Opening { date: Date, span: Span, is_short_notice: Bool }
 
-// The rule that `offered` and `book` are each proved to follow.
-pub spec fn is_bookable(
-  db: State,
-  family_id: Str,
-  date: Date,
-  start: Minute,
-  end: Int,
-  now: Moment,
-) -> Bool {
-  is_still_open(db, family_id, date, start, end, now)
-    and not is_held_from(db.places, family_id, date, start, end, now)
-}
-
-spec fn is_still_open(
-  db: State,
-  family_id: Str,
-  date: Date,
-  start: Minute,
-  end: Int,
-  now: Moment,
-) -> Bool {
-  db.diary.is_all_open(family_id, date, start, end) and will_be_there(db, date, start, end, now)
-}
-
-// Whether that time is still to come, and the teacher isn't away then.
-spec fn will_be_there(db: State, date: Date, start: Minute, end: Int, now: Moment) -> Bool {
-  now < db.settings().moment_at(date, start) and not is_away(db, date, start, end)
-}
-
-// The same rule, as it would be if the makeup with this id weren't there.
+// `is_bookable`, as it would be if the makeup with this id weren't there.
 spec fn is_bookable_without(
   db: State,
   id: Str,
@@ -71,8 +41,8 @@ export query offered(user: User, db: State, now: Now, family_id: Text) -> List<O
   family = access.family(db, user, family_id)
   settings = db.settings()
   var found = List<Opening>()
-  for date in dates_ahead(db, now) {
-    for span in open_to(db, date, family.id, now) {
+  for date in openings.dates_ahead(db, now) {
+    for span in openings.for_family(db, family.id, date, now) {
       prove is_bookable(db, family_id, date, span.start, span.end, now)
       is_short_notice = settings.is_short_notice(date, span.start, now)
       found.push(Opening { date, span, is_short_notice })
@@ -97,12 +67,6 @@ export query alternatives(
   offered(user, without, now, saved.family_id)
 }
 
-// The dates that have lessons, from today on and in order.
-pub fn dates_ahead(db: State, now: Moment) -> List<Date> {
-  ahead = db.diary.lessons.all_by(it => it.date).from(db.settings().today(now))
-  Set.of(ahead.map(row => row.walk_key())).into_list()
-}
-
 // Whether the family could book just that time, and pay for it.
 pub fn can_book(db: State, family_id: Str, date: Date, span: Span, now: Moment) -> Bool {
   claim if result {
@@ -112,51 +76,7 @@ pub fn can_book(db: State, family_id: Str, date: Date, span: Span, now: Moment) 
 
   db.diary.balance(family_id).minutes() >= span.minutes()
     and now < db.settings().moment_at(date, span.start)
-    and open_to(db, date, family_id, now).any(opening => opening.contains(span))
-}
-
-// A day's openings, less whatever has gone by or is held for another family.
-pub fn open_to(db: State, date: Date, family_id: Str, now: Moment) -> List<Span> {
-  claim every span in result { is_bookable(db, family_id, date, span.start, span.end, now) }
-
-  still_open(db, date, family_id, now, held: place.held_from(db.places, family_id, date, now))
-}
-
-// This knows of no holds but those that it's given.
-pub fn still_open(
-  db: State,
-  date: Date,
-  family_id: Str,
-  now: Moment,
-  held: [Span] = [],
-) -> List<Span> {
-  claim every span in result {
-    is_still_open(db, family_id, date, span.start, span.end, now)
-  }
-
-  claim every span in result { not held.any(it => it.overlaps(span)) }
-
-  :closed_times(closed) = away.on(db, date) else return []
-  settings = db.settings()
-  var ahead = List<Span>()
-  for span in openings.on_date(db.diary, date, family_id, barred: closed + held) {
-    if still_ahead(settings, date, span, now) is some(rest) { ahead.push(rest) }
-  }
-
-  ahead
-}
-
-// Returns none if too little is left for a lesson.
-fn still_ahead(settings: Settings, date: Date, span: Span, now: Moment) -> Span? {
-  claim if result is some(rest) {
-    span.start <= rest.start and rest.end == span.end and now < settings.moment_at(date, rest.start)
-  }
-
-  for start in span.start..=span.end - times.shortest_lesson by times.step {
-    if now < settings.moment_at(date, start) { return Span { start, end: span.end } }
-  }
-
-  none
+    and openings.for_family(db, family_id, date, now).any(opening => opening.contains(span))
 }
 
 export mutation book(

@@ -7,6 +7,7 @@ import ../share/times { Span }
 import ./lesson { Lesson }
 import ./makeups
 import ./notice { Settings }
+import ./openings { is_bookable }
 import ./place { Offer, Place }
 import ./state { database, State }
 import ./waiting_mail
@@ -15,7 +16,7 @@ const least_warning = 3h
 const longest_hold = 12h
 const last_call = 1h  // before the start
 
-// `openings` are those that any family has left, and that aren't held.
+// `openings` are those that any family has released, and that aren't held.
 data OpenDay { date: Date, vacancies: List<Lesson>, openings: List<Span> }
 
 // Each saved offer is before its deadline, which is before its start. It's what was asked for, its
@@ -29,7 +30,7 @@ spec fn is_good(db: State, row: Place?, now: Moment) -> Bool {
     Offer { date, span, deadline, .. } = offer
     now < deadline < db.settings().moment_at(date, span.start)
       and waiting.wish.is_met_by(date, span)
-      and makeups.is_bookable(db, waiting.family_id, date, span.start, span.end, now)
+      and is_bookable(db, waiting.family_id, date, span.start, span.end, now)
       and db.diary.balance(waiting.family_id).minutes() >= span.end - span.start
   } else {
     true
@@ -147,14 +148,14 @@ fn is_ready(db: State, waiting: Place) -> Bool {
 
 // These are found once for the whole list, since it's too slow to find each family's own.
 fn open_days(db: State, now: Moment) -> List<OpenDay> {
-  makeups.dates_ahead(db, now).map(date => open_day(db, date, now))
+  openings.dates_ahead(db, now).map(date => open_day(db, date, now))
 }
 
 fn open_day(db: State, date: Date, now: Moment) -> OpenDay {
   OpenDay {
     date,
     vacancies: db.diary.day(date).filter(lesson => lesson.is_vacancy()),
-    openings: makeups.open_to(db, date, "", now),
+    openings: openings.not_held(db, date, now),
   }
 }
 
@@ -164,7 +165,7 @@ fn first_fit(db: State, days: [OpenDay], waiting: Place, now: Moment) -> (Date, 
     waiting.wish.is_met_by(date, span)
       and not waiting.passed_up.has(date)
       and db.settings().moment_at(date, span.start) >= now + 3h
-      and makeups.is_bookable(db, waiting.family_id, date, span.start, span.end, now)
+      and is_bookable(db, waiting.family_id, date, span.start, span.end, now)
       and db.diary.balance(waiting.family_id).minutes() >= span.end - span.start
   }
 

@@ -1,12 +1,94 @@
-// Joins a day's neighboring vacancies into openings, leaving out the makeups that are booked in
-// them and any time that's barred.
+// The openings on a date. An opening is a run of neighboring vacancies, less the makeups that are
+// booked in it, the time when the teacher is away, and whatever has gone by.
 import time { Date }
-import ../share/times { minutes_a_day, shortest_lesson, Span }
+import ../share/times { Minute, minutes_a_day, shortest_lesson, Span }
+import ./away { is_away }
 import ./diary { Diary }
 import ./lesson { Lesson }
+import ./notice { Settings }
+import ./place { is_held_from }
+import ./state { State }
 
-// The openings in which this family could book. For those that any family has left, pass "".
-pub fn on_date(diary: Diary, date: Date, family_id: Str, barred: [Span]) -> List<Span> {
+// The rule that the openings and `makeups.book` are each proved to follow.
+pub spec fn is_bookable(
+  db: State,
+  family_id: Str,
+  date: Date,
+  start: Minute,
+  end: Int,
+  now: Moment,
+) -> Bool {
+  db.diary.is_all_open(family_id, date, start, end)
+    and will_be_there(db, date, start, end, now)
+    and not is_held_from(db.places, family_id, date, start, end, now)
+}
+
+// Whether that time is still to come, and the teacher isn't away then.
+pub spec fn will_be_there(db: State, date: Date, start: Minute, end: Int, now: Moment) -> Bool {
+  now < db.settings().moment_at(date, start) and not is_away(db, date, start, end)
+}
+
+// What this family could book. That leaves out what it released itself, and what's held for others.
+pub fn for_family(db: State, family_id: Str, date: Date, now: Moment) -> List<Span> {
+  claim every span in result { is_bookable(db, family_id, date, span.start, span.end, now) }
+
+  outside_holds(db, family_id, date, now, place.held_from(db.places, family_id, date, now))
+}
+
+// No family has this id, so to this one every vacancy and every hold is another family's.
+const outsider = ""
+
+// What any family has released, less all that's held.
+pub fn not_held(db: State, date: Date, now: Moment) -> List<Span> {
+  for_family(db, outsider, date, now)
+}
+
+// What any family has released, whether or not it's held.
+pub fn including_held(db: State, date: Date, now: Moment) -> List<Span> {
+  outside_holds(db, outsider, date, now, [])
+}
+
+// The dates that have lessons, from today on and in order.
+pub fn dates_ahead(db: State, now: Moment) -> List<Date> {
+  ahead = db.diary.lessons.all_by(it => it.date).from(db.settings().today(now))
+  Set.of(ahead.map(row => row.walk_key())).into_list()
+}
+
+// ## The steps
+
+fn outside_holds(db: State, family_id: Str, date: Date, now: Moment, held: [Span]) -> List<Span> {
+  claim every span in result {
+    db.diary.is_all_open(family_id, date, span.start, span.end)
+      and will_be_there(db, date, span.start, span.end, now)
+  }
+
+  claim every span in result { not held.any(it => it.overlaps(span)) }
+
+  :closed_times(closed) = away.on(db, date) else return []
+  settings = db.settings()
+  var ahead = List<Span>()
+  for span in unused_time(db.diary, family_id, date, barred: closed + held) {
+    if part_to_come(settings, date, span, now) is some(rest) { ahead.push(rest) }
+  }
+
+  ahead
+}
+
+// Returns none if too little is left for a lesson.
+fn part_to_come(settings: Settings, date: Date, span: Span, now: Moment) -> Span? {
+  claim if result is some(rest) {
+    span.start <= rest.start and rest.end == span.end and now < settings.moment_at(date, rest.start)
+  }
+
+  for start in span.start..=span.end - times.shortest_lesson by times.step {
+    if now < settings.moment_at(date, start) { return Span { start, end: span.end } }
+  }
+
+  none
+}
+
+// What other families have released and nobody has taken, whatever the clock says.
+fn unused_time(diary: Diary, family_id: Str, date: Date, barred: [Span]) -> List<Span> {
   claim every span in result { diary.is_all_open(family_id, date, span.start, span.end) }
   claim every span in result { not barred.any(it => it.overlaps(span)) }
 
@@ -15,7 +97,7 @@ pub fn on_date(diary: Diary, date: Date, family_id: Str, barred: [Span]) -> List
     if is_open(day, family_id, barred, minute) { diary.is_open(family_id, date, minute) }
   }
 
-  spans = on_day(day, family_id, barred: barred)
+  spans = join_vacancies(day, family_id, barred: barred)
   prove every span in spans {
     every bar in barred {
       not bar.overlaps(span) or is_open(day, family_id, barred, max(span.start, bar.start))
@@ -25,7 +107,8 @@ pub fn on_date(diary: Diary, date: Date, family_id: Str, barred: [Span]) -> List
   spans
 }
 
-pub fn on_day(day: [Lesson], family_id: Str, barred: [Span] = []) -> List<Span> {
+// Leaves out any stretch that's too short for a lesson.
+pub fn join_vacancies(day: [Lesson], family_id: Str, barred: [Span] = []) -> List<Span> {
   claim every span in result {
     every minute in span.start..span.end { is_open(day, family_id, barred, minute) }
   }

@@ -56,7 +56,7 @@ pub fn in_order(places: Places) -> List<(Text, Place)> {
   places.all().to_list().sorted_by(row => row.1.turn)
 }
 
-// The times that are held for other families on that date. For all that are held, pass "".
+// The times that are held for other families on that date.
 pub fn held_from(places: Places, family_id: Str, date: Date, now: Moment) -> List<Span> {
   claim every start: Int {
     every end: Int {

@@ -6,7 +6,7 @@ import ./access { Person }
 import ./away { ClosedTime }
 import ./lesson { Lesson }
 import ./lessons { ListedLesson }
-import ./makeups
+import ./openings
 import ./state { PeriodKind, State }
 
 // `family` is none if it has left.
@@ -98,7 +98,7 @@ fn day(db: State, teacher: Staff, date: Date, now: Moment) -> Day {
       .filter(((_, lesson)) => not lesson.is_makeup_given_back())
       .map(((id, lesson)) => appointment(db, teacher, id, lesson, now))
       .sorted_by(it => it.listed.lesson.span.start),
-    openings: makeups.open_to(db, date, "", now),
+    openings: openings.not_held(db, date, now),
     holds: holds(db, teacher, date, now),
     closed: away.reopenable_times(db, date, now),
   }
