@@ -1,8 +1,9 @@
 // Chooses a pupil, a length and a start inside one opening.
 import widgets/toasts
-import ../../share/times { longest_lesson, shortest_lesson, Span, step }
+import ../../share/times { longest_lesson, shortest_lesson, Span }
 import ../../src/family { Summary }
 import ../../src/makeups { Opening }
+import ./makeup_fields { Placement, steps, TimeFields }
 import ./parts { FormButtons, ShortNoticeWarning, TitledDialog }
 import ./wording
 
@@ -34,22 +35,13 @@ pub view BookingForm(opening: Opening, summary: Summary, on.close) {
             for pupil in summary.pupils { <option value={pupil.id}>{pupil.name}</option> }
           </select>
         </label>
-        <label>
-          "Length"
-          <select value={@span.minutes()} on.change={place(@span.start, value)}>
-            for minutes in steps(shortest_lesson, max(@longest, @span.minutes())) {
-              <option value={minutes}>"{minutes} minutes"</option>
-            }
-          </select>
-        </label>
-        <label>
-          "Starts at"
-          <select value={Int(@span.start)} on.change={place(value, @span.minutes())}>
-            for start in steps(@room.start, @room.end - @span.minutes()) {
-              <option value={start}>{wording.clock(start)}</option>
-            }
-          </select>
-        </label>
+        <TimeFields
+          span={@span}
+          longest={@longest}
+          starts={steps(@room.start, @room.end - @span.minutes())}
+          on.length={place(@span.start, value)}
+          on.start={place(value, @span.minutes())}
+        />
       </div>
       <Placement room={@room} span={@span}/>
       <p role="status">{wording.cost(@span.minutes(), summary.balance)}</p>
@@ -57,26 +49,4 @@ pub view BookingForm(opening: Opening, summary: Summary, on.close) {
       <FormButtons submit="Book the makeup" on.cancel={on.close()}/>
     </form>
   </TitledDialog>
-}
-
-// Draws the makeup inside its opening.
-pub view Placement(room: Span, span: Span) {
-  <figure class="placement">
-    <div class="is-open">
-      <div
-        class="is-makeup"
-        style.margin-inline-start="{(span.start - room.start) * 100 / room.minutes()}%"
-        style.width="{span.minutes() * 100 / room.minutes()}%"
-      >
-        {wording.span(span)}
-      </div>
-    </div>
-    <figcaption>
-      <span>{wording.clock(room.start)}</span><span>{wording.clock(room.end)}</span>
-    </figcaption>
-  </figure>
-}
-
-pub fn steps(first: Int, last: Int) -> List<Int> {
-  List.filled_by((last - first) / step + 1, i => first + i * step)
 }

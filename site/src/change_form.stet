@@ -2,10 +2,10 @@
 import calls { Seen }
 import time { Date }
 import widgets/toasts
-import ../../share/times { longest_lesson, shortest_lesson, Span }
+import ../../share/times { longest_lesson, Span }
 import ../../src/lessons { ListedLesson }
 import ../../src/makeups { Opening }
-import ./booking_form { Placement, steps }
+import ./makeup_fields { Placement, steps, TimeFields }
 import ./parts { FormButtons, ShortNoticeWarning, TitledDialog }
 import ./wording
 
@@ -57,28 +57,16 @@ pub view ChangeForm(changing: Changing, balance: Int, on.close) {
             }
           </select>
         </label>
-        <label>
-          "Length"
-          <select
-            value={@span.minutes()}
-            on.change={
-              @wanted_minutes = value
-              place(@date, @span.start)
-            }
-          >
-            for minutes in steps(shortest_lesson, max(@longest, @span.minutes())) {
-              <option value={minutes}>"{minutes} minutes"</option>
-            }
-          </select>
-        </label>
-        <label>
-          "Starts at"
-          <select value={Int(@span.start)} on.change={place(@date, value)}>
-            for start in starts(@that_day.map(it => it.span), @span.minutes()) {
-              <option value={start}>{wording.clock(start)}</option>
-            }
-          </select>
-        </label>
+        <TimeFields
+          span={@span}
+          longest={@longest}
+          starts={starts(@that_day.map(it => it.span), @span.minutes())}
+          on.length={
+            @wanted_minutes = value
+            place(@date, @span.start)
+          }
+          on.start={place(@date, value)}
+        />
       </div>
       room = @that_day.first_where(it => it.span.contains(@span))
       if room is some(opening) { <Placement room={opening.span} span={@span}/> }

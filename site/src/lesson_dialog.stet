@@ -5,7 +5,7 @@ import widgets/toasts
 import ../../src/cancellations
 import ../../src/lessons { ListedLesson }
 import ../../src/week { Appointment }
-import ./lessons_screen { ChoiceButton, explanation }
+import ./lessons_screen { ChoiceButton, explanation, is_coming_makeup }
 import ./parts { LessonBadge, TitledDialog }
 import ./wording
 
@@ -52,8 +52,7 @@ view TeachersChoices(listed: ListedLesson) {
     toasts.show(news, kind: :success)
   }
 
-  // A booked lesson can be released until it starts.
-  if @standing is :makeup and listed.choice is :release | :release_late {
+  if is_coming_makeup(listed) {
     <li>
       <div>
         "Is it in the way?"

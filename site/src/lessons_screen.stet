@@ -94,9 +94,6 @@ view BalanceCard(summary: Summary, opening_count: Int) {
 
 view LessonRow(listed: ListedLesson, time_zone: Str, is_teacher: Bool, on.change) {
   live lesson = listed.lesson
-
-  // A booked lesson can be released until it starts.
-  live is_booked_makeup = @lesson.kind is :makeup and listed.choice is :release | :release_late
   live may_change = is_teacher or listed.choice is :release
 
   <li tabindex="-1" class.given-up={@lesson.status is not :booked or @lesson.is_canceled}>
@@ -109,11 +106,11 @@ view LessonRow(listed: ListedLesson, time_zone: Str, is_teacher: Bool, on.change
       </p>
       <small>
         {explanation(listed, time_zone)}
-        if @is_booked_makeup and not @may_change { " To change it, ask the teacher." }
+        if is_coming_makeup(listed) and not @may_change { " To change it, ask the teacher." }
       </small>
     </div>
     <div class="choices">
-      if @is_booked_makeup and @may_change {
+      if is_coming_makeup(listed) and @may_change {
         <button aria-label="Change {wording.lesson_title(listed)}" on.click={await on.change()}>
           "Change"
         </button>
@@ -121,6 +118,12 @@ view LessonRow(listed: ListedLesson, time_zone: Str, is_teacher: Bool, on.change
       <ChoiceButton listed={listed}/>
     </div>
   </li>
+}
+
+// Whether it's a booked makeup that hasn't started. The server's clock decides that, and it offers
+// a release for just the lessons that are booked and still to come.
+pub fn is_coming_makeup(listed: ListedLesson) -> Bool {
+  listed.lesson.kind is :makeup and listed.choice is :release | :release_late
 }
 
 pub fn explanation(listed: ListedLesson, time_zone: Str) -> Text {
