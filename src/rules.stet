@@ -8,6 +8,45 @@ import ./place { Place, Places }
 import ./state { PeriodKind, State }
 import ./timetable
 
+// ## What only the teacher may do
+
+pub fn is_set_up_as_before(before: State, after: State) -> Bool {
+  // A new table won't compile until it's listed here. Those marked `_` aren't part of the set-up.
+  State {
+    saved_settings,
+    is_sample,
+    periods,
+    families,
+    parents,
+    pupils,
+    weekly_lessons,
+    canceled_days,
+    notes: _,
+    diary: _,
+    places: _,
+    outbox: _,
+  } = after
+
+  saved_settings == before.saved_settings
+    and is_sample == before.is_sample
+    and canceled_days.all_changes(before.canceled_days, (_, _, _) => false)
+    and periods.all_changes(before.periods, (_, _, _) => false)
+    and families.all_changes(before.families, (_, _, _) => false)
+    and parents.all_changes(before.parents, (_, _, _) => false)
+    and pupils.all_changes(before.pupils, (_, _, _) => false)
+    and weekly_lessons.all_changes(before.weekly_lessons, (_, _, _) => false)
+}
+
+pub fn is_adjusted_as_before(before: State, after: State) -> Bool {
+  after.diary.adjustments.all_changes(before.diary.adjustments, (_, _, _) => false)
+    and after.notes.all_changes(before.notes, (_, _, _) => false)
+}
+
+// That a parent can't cancel a lesson or undo that is left to `only_own_bookings`.
+pub fn is_closed_as_before(before: Diary, after: Diary) -> Bool {
+  after.saved_closed_times.all_changes(before.saved_closed_times, (_, _, _) => false)
+}
+
 // ## What a parent may do
 
 pub fn only_own_bookings(before: Diary, after: Diary, family_id: Text?) -> Bool {
@@ -236,7 +275,17 @@ pub fn balances_add_up(before: Diary, after: Diary) -> Bool {
     )
 }
 
+pub fn stays_in_credit(before: Diary, after: Diary) -> Bool {
+  after.balances.all_new_values(before.balances, it => it.minutes(), minutes => minutes >= 0)
+}
+
 // ## What's true of the waiting list
+
+pub fn has_one_offer_each(before: Places, after: Places) -> Bool {
+  after.all_changes(before, (_, _, changed) => {
+    changed is not some(place) or after.count_by(it => it.family, place.family_id) <= 1
+  })
+}
 
 pub fn has_pupils_places(before: State, after: State) -> Bool {
   after.places.all_changes(before.places, (id, _, _) => is_in_own_family(after, id))

@@ -113,99 +113,15 @@ pub State is saved_state.Stored {
   }
 
   // This runs after every change, whatever made it. If a rule is broken, nothing is saved.
+  // rules.stet has what each one tests.
   fn rules(before: State, after: State, edit tx: saved_state.Tx) {
-    State {
-      saved_settings,
-      is_sample,
-      periods,
-      families,
-      parents,
-      pupils,
-      weekly_lessons,
-      notes,
-      diary,
-      canceled_days,
-      places,
-      outbox: _,
-    } = after
-
-    is_teacher = tx.role >= Role.teacher.rank()
-
-    is_set_up_as_before = saved_settings == before.saved_settings
-      and is_sample == before.is_sample
-      and canceled_days.all_changes(before.canceled_days, (_, _, _) => false)
-      and periods.all_changes(before.periods, (_, _, _) => false)
-      and families.all_changes(before.families, (_, _, _) => false)
-      and parents.all_changes(before.parents, (_, _, _) => false)
-      and pupils.all_changes(before.pupils, (_, _, _) => false)
-      and weekly_lessons.all_changes(before.weekly_lessons, (_, _, _) => false)
-    kept_set_up =
-      tx.keeps_rule("only the teacher sets up the studio", is_teacher or is_set_up_as_before)
-    proved require kept_set_up
-
-    is_unadjusted = diary.adjustments.all_changes(before.diary.adjustments, (_, _, _) => false)
-      and notes.all_changes(before.notes, (_, _, _) => false)
-    kept_adjustments =
-      tx.keeps_rule("only the teacher adjusts a balance", is_teacher or is_unadjusted)
-    proved require kept_adjustments
-
-    own_family = before.parents.get(tx.user_id)?.owner
-    is_own = rules.only_own_bookings(before.diary, diary, own_family)
-    kept_own = tx.keeps_rule(
-      "a parent only releases, reclaims, books and moves makeups for their own family",
-      is_teacher or is_own,
-    )
-    proved require kept_own
-
-    is_ahead = rules.only_lessons_ahead(before.diary, diary, before.settings(), tx.now)
-    kept_ahead = tx.keeps_rule("a parent can't change the past", is_teacher or is_ahead)
-    proved require kept_ahead
-
-    has_notice = rules.earns_only_in_time(before.diary, diary, before.settings(), tx.now)
-    kept_notice =
-      tx.keeps_rule("a parent earns minutes only by giving notice", is_teacher or has_notice)
-    proved require kept_notice
-
-    is_in_time = rules.moves_only_in_time(before.diary, diary, before.settings(), tx.now)
-    kept_deadline =
-      tx.keeps_rule("a parent never changes a makeup after its deadline", is_teacher or is_in_time)
-    proved require kept_deadline
-
-    is_closed_as_before =
-      diary.saved_closed_times.all_changes(before.diary.saved_closed_times, (_, _, _) => false)
-    kept_closed =
-      tx.keeps_rule("only the teacher closes or reopens time", is_teacher or is_closed_as_before)
-    proved require kept_closed
-
-    tx.guard_rule(
-      "nobody is booked in time that the teacher has canceled",
-      rules.avoids_closed_time(before.diary, diary),
-    )
-
-    tx.guard_rule(
-      "a parent only speaks for their own family on the waiting list",
-      is_teacher or rules.only_own_places(before.places, places, own_family, tx.now),
-    )
-
-    tx.guard_rule(
-      "no makeup is booked in time that's held for another family",
-      rules.spares_held_time(before, after, tx.now),
-    )
-
-    tx.guard_rule(
-      "a family that loses a release or a cancellation is emailed",
-      rules.tells_of_lost_absences(before, after),
-    )
-
-    tx.guard_rule("nobody is to come on a day off", rules.keeps_days_off(before, after, tx.now))
-    tx.guard_rule(
-      "the diary has each weekly lesson that's due",
-      not rules.misses_a_lesson(before, after, tx.now),
-    )
+    reserve_for_teacher(before, after, edit tx)
+    limit_parents(before, after, edit tx)
+    limit_everyone(before, after, edit tx)
 
     // This proves what `invariants` guards about the calendar.
     if not tx.skips_proof {
-      proved require if before.diary.is_sound() { diary.is_sound() }
+      proved require if before.diary.is_sound() { after.diary.is_sound() }
     }
   }
 
@@ -232,20 +148,91 @@ pub State is saved_state.Stored {
     )
     checks.guard_rule(
       "a family has one offer at a time",
-      after.places.all_changes(before.places, (_, _, changed) => {
-        changed is not some(place) or after.places.count_by(it => it.family, place.family_id) <= 1
-      }),
+      rules.has_one_offer_each(before.places, after.places),
     )
 
     kept_sums = checks.keeps_rule("each balance adds up", rules.balances_add_up(was, now))
     proved require kept_sums
 
-    is_in_credit = now.balances.all_new_values(
-      was.balances,
-      balance => balance.minutes(),
-      minutes => minutes >= 0,
-    )
-    kept_in_credit = checks.keeps_rule("no balance is below zero", is_in_credit)
+    kept_in_credit = checks.keeps_rule("no balance is below zero", rules.stays_in_credit(was, now))
     proved require kept_in_credit
   }
+}
+
+// A rule that's followed by `proved require` is also proved of every route.
+fn reserve_for_teacher(before: State, after: State, edit tx: saved_state.Tx) {
+  is_teacher = tx.role >= Role.teacher.rank()
+
+  kept_set_up = tx.keeps_rule(
+    "only the teacher sets up the studio",
+    is_teacher or rules.is_set_up_as_before(before, after),
+  )
+  proved require kept_set_up
+
+  kept_adjustments = tx.keeps_rule(
+    "only the teacher adjusts a balance",
+    is_teacher or rules.is_adjusted_as_before(before, after),
+  )
+  proved require kept_adjustments
+
+  kept_closed = tx.keeps_rule(
+    "only the teacher closes or reopens time",
+    is_teacher or rules.is_closed_as_before(before.diary, after.diary),
+  )
+  proved require kept_closed
+}
+
+fn limit_parents(before: State, after: State, edit tx: saved_state.Tx) {
+  is_teacher = tx.role >= Role.teacher.rank()
+  own_family = before.parents.get(tx.user_id)?.owner
+  settings = before.settings()
+
+  kept_own = tx.keeps_rule(
+    "a parent only releases, reclaims, books and moves makeups for their own family",
+    is_teacher or rules.only_own_bookings(before.diary, after.diary, own_family),
+  )
+  proved require kept_own
+
+  kept_ahead = tx.keeps_rule(
+    "a parent can't change the past",
+    is_teacher or rules.only_lessons_ahead(before.diary, after.diary, settings, tx.now),
+  )
+  proved require kept_ahead
+
+  kept_notice = tx.keeps_rule(
+    "a parent earns minutes only by giving notice",
+    is_teacher or rules.earns_only_in_time(before.diary, after.diary, settings, tx.now),
+  )
+  proved require kept_notice
+
+  kept_deadline = tx.keeps_rule(
+    "a parent never changes a makeup after its deadline",
+    is_teacher or rules.moves_only_in_time(before.diary, after.diary, settings, tx.now),
+  )
+  proved require kept_deadline
+
+  tx.guard_rule(
+    "a parent only speaks for their own family on the waiting list",
+    is_teacher or rules.only_own_places(before.places, after.places, own_family, tx.now),
+  )
+}
+
+fn limit_everyone(before: State, after: State, edit tx: saved_state.Tx) {
+  tx.guard_rule(
+    "nobody is booked in time that the teacher has canceled",
+    rules.avoids_closed_time(before.diary, after.diary),
+  )
+  tx.guard_rule(
+    "no makeup is booked in time that's held for another family",
+    rules.spares_held_time(before, after, tx.now),
+  )
+  tx.guard_rule(
+    "a family that loses a release or a cancellation is emailed",
+    rules.tells_of_lost_absences(before, after),
+  )
+  tx.guard_rule("nobody is to come on a day off", rules.keeps_days_off(before, after, tx.now))
+  tx.guard_rule(
+    "the diary has each weekly lesson that's due",
+    not rules.misses_a_lesson(before, after, tx.now),
+  )
 }
