@@ -166,6 +166,7 @@ fn Diary.close_unless_undone(edit self, canceled: Lesson, wanted: Lesson?) {
 }
 
 pub fn Diary.add(edit self, new_id: Str, lesson: Lesson) fails Obstacle {
+  // The other rules would all hold if every makeup were refused.
   claim if lesson.is_booked_makeup() {
     succeeds
       == ((old self).is_all_open(lesson.family_id, lesson.date, lesson.span.start, lesson.span.end)

@@ -1,6 +1,53 @@
 // What's proved of every diary that the server can reach. None of this runs.
 part of diary
 
+// ## What's promised
+
+pub proof fn a_new_diary_is_sound() { claim Diary.new().is_sound() }
+
+// `after` is the diary as it would be if the change were simply written into it. So a change that
+// the family can afford is refused just when it would leave a clash, or a makeup with no vacancy.
+pub proof fn refuses_only_what_breaks_a_rule(before: Diary, after: Diary, id: Text) {
+  require before.is_sound() and after.lessons.differs_only_at(before.lessons, id)
+  claim (before.obstacle(id, after.lessons.row(id)) is none)
+    == (after.is_sound() and before.has_minutes_for(id, after.lessons.row(id)))
+
+  if before.has_time_for(id, after.lessons.row(id)) { stays_sound(before, after, id) }
+}
+
+// On a makeup's day, some weekly lesson starts no later than it does, and some ends no earlier.
+pub proof fn a_makeup_never_lengthens_the_day(diary: Diary, id: Text, makeup: Lesson) {
+  require diary.is_sound() and diary.lessons.row(id) == makeup and makeup.is_booked_makeup()
+  claim any other: Text {
+    diary.lessons.row(other) is some(first)
+      and first.kind is :weekly
+      and first.date == makeup.date
+      and first.span.start <= makeup.span.start
+  }
+
+  claim any other: Text {
+    diary.lessons.row(other) is some(last)
+      and last.kind is :weekly
+      and last.date == makeup.date
+      and makeup.span.end <= last.span.end
+  }
+
+  // They're the vacancies that hold its first and last minutes.
+  prove diary.vacancy_at(makeup, makeup.span.start, id) is not none
+  prove diary.vacancy_at(makeup, makeup.span.end - 1, id) is not none
+}
+
+// This is the question that decides whether a family is shown Reclaim. The claim on
+// `lessons.reclaim` is about pressing it, and doesn't cover that.
+pub proof fn reclaiming_needs_just_time_and_credit(diary: Diary, id: Text, lesson: Lesson) {
+  require diary.lessons.row(id) == lesson and lesson.is_vacancy() and lesson.status is :released
+  claim (diary.obstacle(id, Lesson { ..lesson, status: :booked }) is none)
+    == (diary.is_free_during(lesson, id)
+      and diary.balance(lesson.family_id).minutes() >= lesson.span.end - lesson.span.start)
+}
+
+// ## A sound diary
+
 pub spec fn Diary.is_sound(self) -> Bool {
   opaque
 
@@ -51,6 +98,8 @@ spec fn is_host(lesson: Lesson?, makeup: Lesson, minute: Int) -> Bool {
     and host.span.start <= minute < host.span.end
 }
 
+// ## What a change needs
+
 // All that the calendar asks of a change. `refuses_only_what_breaks_a_rule` shows that it asks for
 // no more than it has to.
 spec fn Diary.has_time_for(self, id: Str, wanted: Lesson?) -> Bool {
@@ -92,9 +141,51 @@ spec fn Diary.has_minutes_for(self, id: Str, wanted: Lesson?) -> Bool {
   }
 }
 
+// ## Balances
+
+pub spec fn Diary.overdraws_nobody(self, before: Diary) -> Bool {
+  every family_id: Text {
+    if @balances.row(family_id) is some(balance) and balance.minutes() < 0 {
+      before.balances.row(family_id) == balance
+    }
+  }
+}
+
+// Whether each balance has moved by just what its family's lessons have.
+pub spec fn Diary.follows_lessons(self, before: Diary) -> Bool {
+  identical(@adjustments, before.adjustments) and every family_id: Text {
+    @lessons.sum_change(before.lessons, it => if it.family_id == family_id {
+      it.credit()
+    } else {
+      0
+    }) == @balance(family_id).from_lessons - before.balance(family_id).from_lessons
+      and @balance(family_id).adjusted == before.balance(family_id).adjusted
+  }
+}
+
+// ## Open time
+
 // Whether another family has released that minute, and nobody is to be taught in it.
 pub spec fn Diary.is_open(self, family_id: Str, date: Date, minute: Int) -> Bool {
   @is_released(family_id, date, minute) and not @is_teaching(date, minute)
+}
+
+pub spec fn Diary.is_all_open(self, family_id: Str, date: Date, start: Int, end: Int) -> Bool {
+  every minute in start..end { @is_open(family_id, date, minute) }
+}
+
+// Whether those minutes would all be open if the makeup with this id weren't there.
+pub spec fn Diary.is_all_open_without(
+  self,
+  id: Str,
+  family_id: Str,
+  date: Date,
+  start: Int,
+  end: Int,
+) -> Bool {
+  every minute in start..end {
+    @is_released(family_id, date, minute) and not @is_teaching_another(id, date, minute)
+  }
 }
 
 spec fn Diary.is_released(self, family_id: Str, date: Date, minute: Int) -> Bool {
@@ -119,8 +210,21 @@ pub spec fn Diary.is_teaching(self, date: Date, minute: Int) -> Bool {
   }
 }
 
-// Whether the teacher has canceled any of those minutes, so that she won't be there. A makeup that
-// had been given back doesn't count, since it's as if it had never been booked.
+spec fn Diary.is_teaching_another(self, id: Str, date: Date, minute: Int) -> Bool {
+  any other_id: Text {
+    other_id != id
+      and @lessons.row(other_id) is some(other)
+      and other.date == date
+      and other.status is :booked
+      and not other.is_canceled
+      and other.span.start <= minute < other.span.end
+  }
+}
+
+// ## Closed time
+
+// Whether a canceled lesson has any of those minutes, or had it. A makeup that had been given back
+// doesn't count, since it's as if it had never been booked.
 pub spec fn Diary.is_closed(self, date: Date, start: Int, end: Int) -> Bool {
   @is_saved_as_closed(date, start, end) or any id: Text {
     @lessons.row(id) is some(lesson)
@@ -158,44 +262,7 @@ spec fn is_undone(saved: Lesson?, wanted: Lesson?, date: Date, minute: Int) -> B
     and now.span == was.span
 }
 
-pub spec fn Diary.is_all_open(self, family_id: Str, date: Date, start: Int, end: Int) -> Bool {
-  every minute in start..end { @is_open(family_id, date, minute) }
-}
-
-// Whether those minutes would all be open if the makeup with this id weren't there.
-pub spec fn Diary.is_all_open_without(
-  self,
-  id: Str,
-  family_id: Str,
-  date: Date,
-  start: Int,
-  end: Int,
-) -> Bool {
-  every minute in start..end {
-    @is_released(family_id, date, minute) and not @is_teaching_another(id, date, minute)
-  }
-}
-
-spec fn Diary.is_teaching_another(self, id: Str, date: Date, minute: Int) -> Bool {
-  any other_id: Text {
-    other_id != id
-      and @lessons.row(other_id) is some(other)
-      and other.date == date
-      and other.status is :booked
-      and not other.is_canceled
-      and other.span.start <= minute < other.span.end
-  }
-}
-
-pub spec fn Diary.overdraws_nobody(self, before: Diary) -> Bool {
-  every family_id: Text {
-    if @balances.row(family_id) is some(balance) and balance.minutes() < 0 {
-      before.balances.row(family_id) == balance
-    }
-  }
-}
-
-pub proof fn a_new_diary_is_sound() { claim Diary.new().is_sound() }
+// ## Steps in the proofs
 
 proof fn stays_sound(before: Diary, after: Diary, changed: Str) {
   require after.lessons.differs_only_at(before.lessons, changed)
@@ -235,54 +302,6 @@ proof fn keeps_its_room(before: Diary, after: Diary, changed: Str, id: Str, make
   }
 }
 
-// `after` is the diary as it would be if the change were simply written into it. So a change that
-// the family can afford is refused just when it would leave a clash, or a makeup with no vacancy.
-pub proof fn refuses_only_what_breaks_a_rule(before: Diary, after: Diary, id: Text) {
-  require before.is_sound() and after.lessons.differs_only_at(before.lessons, id)
-  claim (before.obstacle(id, after.lessons.row(id)) is none)
-    == (after.is_sound() and before.has_minutes_for(id, after.lessons.row(id)))
-
-  if before.has_time_for(id, after.lessons.row(id)) { stays_sound(before, after, id) }
-}
-
-// On a makeup's day, some weekly lesson starts no later than it does, and some ends no earlier.
-pub proof fn a_makeup_never_lengthens_the_day(diary: Diary, id: Text, makeup: Lesson) {
-  require diary.is_sound() and diary.lessons.row(id) == makeup and makeup.is_booked_makeup()
-  claim any other: Text {
-    diary.lessons.row(other) is some(first)
-      and first.kind is :weekly
-      and first.date == makeup.date
-      and first.span.start <= makeup.span.start
-  }
-
-  claim any other: Text {
-    diary.lessons.row(other) is some(last)
-      and last.kind is :weekly
-      and last.date == makeup.date
-      and makeup.span.end <= last.span.end
-  }
-
-  // They're the vacancies that hold its first and last minutes.
-  prove diary.vacancy_at(makeup, makeup.span.start, id) is not none
-  prove diary.vacancy_at(makeup, makeup.span.end - 1, id) is not none
-}
-
-pub proof fn reclaiming_needs_just_time_and_credit(diary: Diary, id: Text, lesson: Lesson) {
-  require diary.lessons.row(id) == lesson and lesson.is_vacancy() and lesson.status is :released
-  claim (diary.obstacle(id, Lesson { ..lesson, status: :booked }) is none)
-    == (diary.is_free_during(lesson, id)
-      and diary.balance(lesson.family_id).minutes() >= lesson.span.end - lesson.span.start)
-}
-
-// The other rules would all hold if every makeup were refused.
-pub proof fn booking_needs_just_room_and_minutes(diary: Diary, id: Text, makeup: Lesson) {
-  require diary.lessons.row(id) is none and makeup.is_booked_makeup()
-  claim (diary.obstacle(id, makeup) is none)
-    == (diary.is_free_during(makeup, id)
-      and diary.has_room_for(makeup, id)
-      and diary.balance(makeup.family_id).minutes() >= makeup.span.end - makeup.span.start)
-}
-
 // The diary compares whole lessons, and the exports' claims speak of minutes.
 pub proof fn fits_minute_by_minute(diary: Diary, id: Str, lesson: Lesson) {
   require diary.lessons.row(id) is not some(saved) or not saved.is_taught()
@@ -319,17 +338,5 @@ pub proof fn moves_minute_by_minute(diary: Diary, id: Str, makeup: Lesson) {
         and other.span.overlaps(makeup.span) {
       diary.is_teaching_another(id, other.date, max(makeup.span.start, other.span.start))
     }
-  }
-}
-
-// Whether each balance has moved by just what its family's lessons have.
-pub spec fn Diary.follows_lessons(self, before: Diary) -> Bool {
-  identical(@adjustments, before.adjustments) and every family_id: Text {
-    @lessons.sum_change(before.lessons, it => if it.family_id == family_id {
-      it.credit()
-    } else {
-      0
-    }) == @balance(family_id).from_lessons - before.balance(family_id).from_lessons
-      and @balance(family_id).adjusted == before.balance(family_id).adjusted
   }
 }
