@@ -1,6 +1,6 @@
 import calls { Edit }
 import test_tabs { css, role }
-import server/scenarios { becomes_true, Checkpoint, checkpoint, last_as_reply, wait }
+import server/scenarios { checkpoint, wait }
 import ./consent { expect_question }
 import ./dropped_absences { timetable_news }
 import ./lesson { between, march }
@@ -10,15 +10,8 @@ import ./main { play }
 import ./pupils
 import ./spring_term { Cast, enroll, weekly_time }
 import ./studio { Dates }
-import ./makeups
 
 with scenarios
-
-fn was_mailed(name: Str, since: Checkpoint, words: Str) -> Bool {
-  to_them: Text = "MAIL {name}@example.com"
-  becomes_true(20s, () => not since.outgoing_calls(to_them).is_empty())
-    and last_as_reply(since.outgoing_calls(to_them)).contains(words)
-}
 
 test "a day off refunds its makeups, closes its openings, and tells who was coming" with test_tabs {
   play(() => {
@@ -30,12 +23,16 @@ test "a day off refunds its makeups, closes its openings, and tells who was comi
     tab.click("Cancel the lessons")
     expect (ann.balance(), bo.balance(), cy.balance()) == (30, 45, 60)
     expect tab.texts(css(".absences button")) == ["Ada canceled", "Ben canceled", "Cleo canceled"]
-    expect cy.client.send(Server.makeups.offered(cy.family_id)).is_empty()
+    expect cy.all_openings().is_empty()
     expect cy.book(9, between(1530, 1600)) fails _
     expect ann.reclaim(9) fails e and e.message == "The teacher has canceled that lesson."
-    expect was_mailed("ann", since, "Tue, Mar 9 at 3:00 PM is canceled")
-    expect was_mailed("cy", since, "Tue, Mar 9 at 3:30 PM is canceled")
-    expect not was_mailed("bo", since, "")
+    for (name, start) in [("ann", "3:00"), ("cy", "3:30")] {
+      expect mail_to(name, since) == [
+        "Your piano lesson on Tue, Mar 9 at {start} PM is canceled. Its 30 minutes are in your makeup balance.",
+      ]
+    }
+
+    expect mail_to("bo", since).is_empty()
   })
 }
 
@@ -53,7 +50,7 @@ test "canceling the rest of today closes a vacancy that's under way" {
     Cast { teacher, cy, .. } = spring_term.with_releases()
     wait(24h * 8 + 6h + 2m)
     teacher.send(Server.cancellations.cancel_day(march(9)))
-    expect cy.client.send(Server.makeups.offered(cy.family_id)).is_empty()
+    expect cy.all_openings().is_empty()
     expect cy.book(9, between(1510, 1530)) fails e
       and e.message == "The teacher has canceled the rest of that day."
   })
@@ -67,7 +64,7 @@ test "the rest of today can be canceled during a makeup that lies across two vac
     wait(24h * 8 + 6h + 20m)
     teacher.send(Server.cancellations.cancel_day(march(9)))
     expect (ann.balance(), bo.balance(), cy.balance()) == (30, 45, 30)
-    expect cy.client.send(Server.makeups.offered(cy.family_id)).is_empty()
+    expect cy.all_openings().is_empty()
   })
 }
 
@@ -79,7 +76,7 @@ test "the rest of today can be canceled when only an opening is left" with test_
     tab = teacher.open_tab("/week")
     tab.click("Cancel Tue, Mar 9")
     tab.click("Cancel the lessons")
-    expect cy.client.send(Server.makeups.offered(cy.family_id)).is_empty()
+    expect cy.all_openings().is_empty()
     expect not tab.is_visible("Cancel Tue, Mar 9")
   })
 }
@@ -95,7 +92,7 @@ test "undoing a lesson that has gone by leaves the rest of its day canceled" {
     wait(24h * 8 + 6h + 32m)
     teacher.send(Server.cancellations.cancel_day(march(9)))
     teacher.send(Server.cancellations.restore(earlier))
-    expect cy.client.send(Server.makeups.offered(cy.family_id)).is_empty()
+    expect cy.all_openings().is_empty()
   })
 }
 
@@ -163,8 +160,7 @@ test "a canceled makeup's time is closed until the teacher undoes that" {
     Cast { teacher, ann, cy, .. } = spring_term.with_releases()
     cy.book(9, between(1500, 1530))
     teacher.send(Server.cancellations.cancel(cy.lesson(9, :makeup)))
-    expect cy.client.send(Server.makeups.offered(cy.family_id)).map(it => it.span)
-      == [between(1530, 1615)]
+    expect cy.all_openings() == [between(1530, 1615)]
     expect cy.book(9, between(1525, 1555)) fails e and e.message.starts_with("That time isn't open")
     expect ann.reclaim(9) fails e and e.message.ends_with("The teacher is away then.")
 
@@ -184,7 +180,9 @@ test "undoing a cancellation brings back what the family had said" with test_tab
     tab.click("Undo")
     teacher.send(Server.cancellations.restore(ann.lesson(9)))
     expect ann.lesson(9).value.status is :released and ann.balance() == 30
-    expect was_mailed("ann", since, "Tue, Mar 2 at 3:00 PM is back on")
+    expect mail_to("ann", since) == [
+      "Your piano lesson on Tue, Mar 2 at 3:00 PM is back on. Its 30 minutes have left your makeup balance again.",
+    ]
   })
 }
 

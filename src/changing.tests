@@ -13,14 +13,12 @@ import ./lessons
 import ./main { play }
 import ./makeups
 import ./minutes
-import ./spring_term { Cast }
+import ./spring_term { Cast, not_open, on_the_morning }
 import ./state { Period, Profile, State }
 import ./week
 import ../share/times
 
 with scenarios
-
-const not_open = "That time isn't open any more. Please choose another."
 
 test "a family with no minutes moves its makeup, which then shows once, and nobody is emailed" {
   play(() => {
@@ -147,17 +145,9 @@ test "a makeup can't be changed once it has started" {
 const too_late =
   "That makeup's deadline has passed, so you can't change it. Please ask the teacher."
 
-// Ada has a makeup from 3:30 to 4:00, and it's 10:00 on that day, which is inside the notice.
-pub fn on_the_morning() -> Cast {
-  cast = spring_term.with_releases()
-  cast.ann.book(9, between(1530, 1600))
-  wait(24h * 8 + 1h)
-  cast
-}
-
 test "inside the notice, only the teacher can move, shorten or lengthen a makeup" {
   play(() => {
-    Cast { teacher, ann, .. } = on_the_morning()
+    Cast { teacher, ann, .. } = on_the_morning(:ann, between(1530, 1600))
     expect ann.client.send(Server.makeups.alternatives(ann.lesson(9, :makeup))) fails e
       and e.message == too_late
     for (day, span) in [
@@ -176,7 +166,7 @@ test "inside the notice, only the teacher can move, shorten or lengthen a makeup
 
 test "the teacher can waive the notice for a makeup that's released late" {
   play(() => {
-    Cast { teacher, ann, .. } = on_the_morning()
+    Cast { teacher, ann, .. } = on_the_morning(:ann, between(1530, 1600))
     ann.client.send(Server.lessons.release(ann.lesson(9, :makeup), true))
     expect ann.balance() == 0
     teacher.send(Server.cancellations.waive_notice(ann.lesson(9, :makeup)))

@@ -2,11 +2,10 @@
 import test_tabs { BrowserTab, css }
 import server/scenarios { becomes_true, wait }
 import ./cancellations
-import ./changing { on_the_morning }
 import ./lesson { between }
 import ./lessons
 import ./main { play }
-import ./spring_term { Cast }
+import ./spring_term { Cast, on_the_morning }
 
 with scenarios, test_tabs
 
@@ -106,7 +105,7 @@ test "a form doesn't undo someone else's change, however often it's saved" {
 
 test "a makeup has no button once it's released, is canceled or has started" {
   play(() => {
-    Cast { teacher, ann, .. } = on_the_morning()
+    Cast { teacher, ann, .. } = on_the_morning(:ann, between(1530, 1600))
     address: Text = "/families/{ann.family_id}"
     expect change_buttons(teacher.open_tab(address)) == 1
     match each(0, 1, 2) {
@@ -121,7 +120,7 @@ test "a makeup has no button once it's released, is canceled or has started" {
 
 test "inside the notice, a parent has no button, and is told to ask the teacher, who has one" {
   play(() => {
-    Cast { teacher, ann, .. } = on_the_morning()
+    Cast { teacher, ann, .. } = on_the_morning(:ann, between(1530, 1600))
     office = teacher.open_tab("/families/{ann.family_id}")
     office.click("Change Ada's makeup on Tue, Mar 9")
     expect options(office, 2).first() == "15 minutes"
@@ -163,7 +162,7 @@ test "a form that's saved after the deadline is refused, and the teacher can mak
 
 test "the form starts from the present time even if that could no longer be booked" {
   play(() => {
-    Cast { teacher, ann, cy, .. } = on_the_morning()
+    Cast { teacher, ann, cy, .. } = on_the_morning(:ann, between(1530, 1600))
     ann.client.send(Server.lessons.release(ann.lesson(9, :makeup), true))
     cy.book(9, between(1515, 1545))
     teacher.send(Server.cancellations.cancel(ann.lesson(9, :makeup)))

@@ -2,20 +2,18 @@
 // generated requests, and look at who is still to come.
 import calls { Edit, ExportCall, Seen }
 import server/scenarios { wait }
-import ../share/times { Span }
 import ./cancellations
-import ./lesson { march }
+import ./lesson { march, quarters }
 import ./lessons { ShownLesson }
 import ./main { play }
 import ./makeups
 import ./pupils
-import ./spring_term { Cast, Parent, weekly_time }
+import ./spring_term { Cast, weekly_time, Who }
 import ./studio { Dates }
 import ./week { Day }
 
 with scenarios
 
-type Who = cy | ann | bo
 type Quarter = Int where 0 <= it < 6  // of an hour, from 3:00
 type Quarters = Int where 1 <= it <= 3
 
@@ -33,18 +31,6 @@ type Way = add_break | end_term | cancel_day
 
 // `minute` is the time on the 9th.
 data Scene { cast: Cast, minute: Int }
-
-fn quarters(start: Int, length: Int) -> Span {
-  Span { start: 900 + start * 15, end: 900 + (start + length) * 15 }
-}
-
-fn Scene.parent(self, who: Who) -> Parent {
-  match who {
-    :ann => @cast.ann
-    :bo => @cast.bo
-    :cy => @cast.cy
-  }
-}
 
 // Any request may be refused, but none may fail.
 fn Scene.attempt<T: Owned>(self, call: ExportCall<T>) -> Bool { @attempt_form(_ => copy call) }
@@ -80,10 +66,10 @@ fn Scene.take_day_off(self, way: Way) -> Bool {
 
 fn Scene.make(self, request: Request) {
   match request {
-    :book(who, start, length) => _ = @attempt(@parent(who).booking(9, quarters(start, length)))
+    :book(who, start, length) => _ = @attempt(@cast.parent(who).booking(9, quarters(start, length)))
     :add_pupil(who, start) => {
       time = weekly_time(:tuesday, quarters(5 + start, 1))
-      _ = @attempt(Server.pupils.add(@parent(who).family_id, "New", time))
+      _ = @attempt(Server.pupils.add(@cast.parent(who).family_id, "New", time))
     }
     :move_cleo(start) => {
       cleos = copy @cast.teacher.send(Server.pupils.list(@cast.cy.family_id))[0].weekly_lessons[0]

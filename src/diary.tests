@@ -1,4 +1,4 @@
-import ./lesson { between, makeup, march, Status, weekly }
+import ./lesson { between, makeup, march, quarters, Status, weekly }
 import ./openings
 
 // Saves a lesson without any of `set`'s checks, for the tests that break a rule on purpose.
@@ -86,15 +86,12 @@ type Quarter = Int where 0 <= it < 8
 type Quarters = Int where 1 <= it <= 3
 data Attempt { family: Surname, is_makeup: Bool, status: Status, start: Quarter, length: Quarters }
 
-fn quarters(start: Int, length: Int) -> Span {
-  Span { start: start * 15, end: (start + length) * 15 }
-}
-
 test "a family with minutes can book just the times that it's offered" (attempts: List<Attempt>) {
   var diary = Diary()
   for family in Surname.all { force_credit(edit diary, family.name, 1000) }
   for i, attempt in attempts {
-    lesson = weekly(attempt.family.name, quarters(attempt.start, attempt.length), attempt.status)
+    span = quarters(attempt.start, attempt.length, from: 0)
+    lesson = weekly(attempt.family.name, span, attempt.status)
     diary.set("{i}", Lesson {
       ..lesson,
       kind: if attempt.is_makeup { :makeup } else { :weekly },
@@ -106,7 +103,7 @@ test "a family with minutes can book just the times that it's offered" (attempts
   offered = openings.join_vacancies(diary.day(march(9)), "ames")
   for start in 0..10 {
     for length in 1..=4 {
-      span = quarters(start, length)
+      span = quarters(start, length, from: 0)
       is_offered = offered.any(opening => opening.start <= span.start and span.end <= opening.end)
       expect is_offered == (diary.obstacle("new", makeup("ames", span)) is none)
     }

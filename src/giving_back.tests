@@ -10,16 +10,11 @@ import ./lesson { between, march }
 import ./lesson_mail { mail_to }
 import ./lessons { ListedLesson }
 import ./main { play }
-import ./makeups
 import ./pupils { WeeklyTime }
-import ./spring_term { Cast, enroll, Parent, weekly_time }
+import ./spring_term { Cast, enroll, on_the_morning, Parent, weekly_time }
 import ./studio { Dates }
 
 with scenarios
-
-fn offered_to(parent: Parent) -> List<Span> {
-  parent.client.send(Server.makeups.offered(parent.family_id)).map(it => it.span)
-}
 
 fn moving(cast: Cast, parent: Parent, time: WeeklyTime) -> ExportCall<WeeklyTime> {
   weekly = copy cast.teacher.send(Server.pupils.list(parent.family_id))[0].weekly_lessons[0]
@@ -53,42 +48,34 @@ test "the teacher can clear a makeup out of her way without seeming to be away" 
 
     dee = enroll(teacher, "Dunn", "Dev", "dee", weekly_time(:tuesday, between(1600, 1630)))
     dee.release(9)
-    expect offered_to(cy) == [between(1500, 1630)]
+    expect cy.all_openings() == [between(1500, 1630)]
     dee.reclaim(9)
   })
 }
 
-// Cleo has a makeup from 3:00 to 3:30, and it's 10:00 on that day, which is inside the notice.
-fn on_the_morning() -> Cast {
-  cast = spring_term.with_releases()
-  cast.cy.book(9, between(1500, 1530))
-  wait(24h * 8 + 1h)
-  cast
-}
-
 test "inside the notice, a makeup's minutes all come back, and its time stays open" with test_tabs {
   play(() => {
-    (cast, since) = (on_the_morning(), checkpoint())
+    (cast, since) = (on_the_morning(:cy, between(1500, 1530)), checkpoint())
     tab = open_cleos_makeup(cast)
     tab.click("Give it back")
     expect tab.is_visible("Cleo's makeup on Tue, Mar 9 has been given back.")
     expect tab.count(css("dialog")) == 0 and tab.texts(css(".slot .is-open b"))[0] == "75 min open"
     expect cast.cy.balance() == 60 and mail_to("cy", since).size == 1
-    expect offered_to(cast.cy) == [between(1500, 1615)]
+    expect cast.cy.all_openings() == [between(1500, 1615)]
     cast.ann.reclaim(9)
   })
 }
 
 test "canceling that makeup instead still says that she's away" with test_tabs {
   play(() => {
-    cast = on_the_morning()
+    cast = on_the_morning(:cy, between(1500, 1530))
     tab = open_cleos_makeup(cast)
     tab.click("Cancel the lesson")
     tab.click("Cancel it")
     expect not tab.is_visible("Give it back")
     expect cast.teacher.send(Server.cancellations.give_back(cast.cy.lesson(9, :makeup))) fails e
       and e.message == only_makeups
-    expect cast.cy.balance() == 60 and offered_to(cast.cy) == [between(1530, 1615)]
+    expect cast.cy.balance() == 60 and cast.cy.all_openings() == [between(1530, 1615)]
     expect cast.ann.reclaim(9) fails e and e.message.ends_with("The teacher is away then.")
   })
 }
@@ -97,7 +84,7 @@ const only_makeups = "Only a booked makeup can be given back."
 
 test "only the teacher gives back, and only a makeup that hasn't started" with test_tabs {
   play(() => {
-    (cast, since) = (on_the_morning(), checkpoint())
+    (cast, since) = (on_the_morning(:cy, between(1500, 1530)), checkpoint())
     Cast { teacher, ann, cy, .. } = cast
     (giving_back, vacancy) = (Server.cancellations.give_back(cy.lesson(9, :makeup)), ann.lesson(9))
     expect cy.client.send(giving_back) fails e and e.kind is :forbidden
@@ -122,7 +109,7 @@ test "only the teacher gives back, and only a makeup that hasn't started" with t
 
 test "a makeup that's given back twice at once is refunded and mailed once" {
   play(() => {
-    (cast, since) = (on_the_morning(), checkpoint())
+    (cast, since) = (on_the_morning(:cy, between(1500, 1530)), checkpoint())
     giving_back = Server.cancellations.give_back(cast.cy.lesson(9, :makeup))
     simulate(only: [], () => {
       replies = tasks.map_index(2, _ => cast.teacher.post_call(giving_back))
@@ -179,7 +166,7 @@ fn follow(cast: Cast, advice: Str) {
 fn what_families_see(cast: Cast) -> List<(Int, List<Span>, List<ListedLesson>)> {
   [cast.ann, cast.bo, cast.cy].map(parent => {
     upcoming = parent.client.send(Server.lessons.upcoming(parent.family_id))
-    (parent.balance(), offered_to(parent), upcoming)
+    (parent.balance(), parent.all_openings(), upcoming)
   })
 }
 

@@ -8,7 +8,7 @@ import ./lesson { march }
 import ./lessons { ShownLesson }
 import ./main { play }
 import ./pupils { WeeklyTime }
-import ./spring_term { Cast, go_ahead, Parent, weekly_time }
+import ./spring_term { Cast, go_ahead, weekly_time, Who }
 import ./state { Weekday }
 import ./studio { Dates, Notice }
 
@@ -20,7 +20,6 @@ pub fn mail_to(name: Str, since: Checkpoint) -> List<Text> {
   since.outgoing_calls("MAIL {name}@example.com").map(mail => copy mail.body.lines()[0])
 }
 
-type Who = ann | bo | cy
 type Hour = Int where 17 <= it <= 19
 
 table Day | weekday: Weekday | of_march: Int {
@@ -41,14 +40,6 @@ type Request =
   | end_term(is_early: Bool)
   | move_west
 
-fn parent(cast: Cast, who: Who) -> Parent {
-  match who {
-    :ann => cast.ann
-    :bo => cast.bo
-    :cy => cast.cy
-  }
-}
-
 fn at(day: Day, hour: Hour) -> WeeklyTime {
   weekly_time(day.weekday, Span { start: hour * 60, end: hour * 60 + 30 })
 }
@@ -59,14 +50,14 @@ fn make(cast: Cast, request: Request) {
   periods = teacher.send(Server.studio.periods())
   reply = match request {
     :add_pupil(who, day, hour) => {
-      teacher.post_call(Server.pupils.add(parent(cast, who).family_id, "New", at(day, hour)))
+      teacher.post_call(Server.pupils.add(cast.parent(who).family_id, "New", at(day, hour)))
     }
     :add_weekly(who, day, hour) => {
-      teacher.post_call(Server.pupils.add_weekly(parent(cast, who).pupil_id, at(day, hour)))
+      teacher.post_call(Server.pupils.add_weekly(cast.parent(who).pupil_id, at(day, hour)))
     }
     :move(who, day, hour, ticks) => {
       weekly =
-        copy teacher.send(Server.pupils.list(parent(cast, who).family_id))[0].weekly_lessons[0]
+        copy teacher.send(Server.pupils.list(cast.parent(who).family_id))[0].weekly_lessons[0]
       moving = Edit.of(weekly.time, at(day, hour))
       go_ahead(
         teacher,
@@ -74,7 +65,7 @@ fn make(cast: Cast, request: Request) {
       )
     }
     :remove_latest_weekly(who) => {
-      pupil = copy teacher.send(Server.pupils.list(parent(cast, who).family_id))[0]
+      pupil = copy teacher.send(Server.pupils.list(cast.parent(who).family_id))[0]
       latest = pupil.weekly_lessons[1..].last() else return
       teacher.post_call(Server.pupils.remove_weekly(Seen.of(latest)))
     }
@@ -114,7 +105,7 @@ fn make(cast: Cast, request: Request) {
 }
 
 fn lessons_of(cast: Cast, who: Who) -> List<ShownLesson> {
-  family_id = parent(cast, who).family_id
+  family_id = cast.parent(who).family_id
   cast.teacher.send(Server.lessons.upcoming(family_id)).map(it => it.lesson)
 }
 

@@ -5,21 +5,17 @@ import ./cancellations
 import ./lesson { between, march }
 import ./lessons
 import ./main { play }
-import ./spring_term { Cast, Parent }
+import ./spring_term { Cast }
 import ./studio { Dates }
 
 with scenarios
 
-fn spans_for(parent: Parent) -> List<Span> {
-  parent.client.send(Server.makeups.offered(parent.family_id)).map(opening => opening.span)
-}
-
 test "two short lessons make room for a long one, and then neither can be reclaimed" {
   play(() => {
     Cast { ann, bo, cy, .. } = spring_term.with_releases()
-    expect spans_for(cy) == [between(1500, 1615)]
+    expect cy.all_openings() == [between(1500, 1615)]
     cy.book(9, between(1515, 1615))
-    expect cy.balance() == 0 and spans_for(cy) == [between(1500, 1515)]
+    expect cy.balance() == 0 and cy.all_openings() == [between(1500, 1515)]
     expect ann.reclaim(9) fails e and e.message.ends_with("Its time has been taken.")
     expect bo.reclaim(9) fails e and e.message.ends_with("Its time has been taken.")
     expect cy.reclaim(17) fails e and e.message.ends_with("Its minutes have been spent.")
@@ -51,10 +47,10 @@ test "an opening shrinks as its time goes by" {
   play(() => {
     Cast { cy, .. } = spring_term.with_releases()
     wait(24h * 8 + 6h + 32m)
-    expect spans_for(cy) == [between(1535, 1615)]
+    expect cy.all_openings() == [between(1535, 1615)]
     expect cy.book(9, between(1530, 1600)) fails e and e.message == "That time has already passed."
     wait(30m)
-    expect spans_for(cy).is_empty()
+    expect cy.all_openings().is_empty()
   })
 }
 
@@ -69,7 +65,7 @@ test "a break that starts today covers a vacancy that's under way" {
 
     teacher.send(Server.cancellations.cancel(ann.lesson(17, :makeup)))
     teacher.send(Server.studio.add_period(none, ill))
-    expect spans_for(bo).is_empty()
+    expect bo.all_openings().is_empty()
     expect bo.book(17, between(1610, 1630)) fails e and e.message == not_open
     expect teacher.send(Server.cancellations.restore(ann.lesson(17, :makeup))) fails e
       and e.message == "That's now a day off, so that lesson can't be put back."
@@ -82,7 +78,7 @@ test "a makeup that's released late frees its time, and its minutes are lost" {
     cy.book(9, between(1500, 1545))
     wait(24h * 8)
     cy.client.send(Server.lessons.release(cy.lesson(9, :makeup), true))
-    expect cy.balance() == 15 and spans_for(cy) == [between(1500, 1615)]
+    expect cy.balance() == 15 and cy.all_openings() == [between(1500, 1615)]
   })
 }
 
@@ -124,7 +120,7 @@ test "a makeup is paid for once, through crashes, a failing disk and a restart" 
     same_call.send(booking)
     kill()
     start([])
-    expect cy.balance() == 30 and spans_for(cy) == [between(1530, 1615)]
+    expect cy.balance() == 30 and cy.all_openings() == [between(1530, 1615)]
   })
 }
 

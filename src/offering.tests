@@ -8,14 +8,12 @@ import ./lessons
 import ./main { play }
 import ./minutes
 import ./pupils
-import ./spring_term { Cast, Parent, weekly_time }
+import ./spring_term { Cast, not_open, Parent, weekly_time }
 import ./studio { Dates, Notice }
 import ./waiting { asking }
 import ./families
 
 with scenarios
-
-const not_open = "That time isn't open any more. Please choose another."
 
 // Whether the family's offer lasts until that minute of March, on a clock in UTC.
 fn Parent.has_until(self, day: Int, since_midnight: Duration) -> Bool {

@@ -6,7 +6,7 @@
 //     Wednesdays  4:00 to 5:00  Cleo Cole, whose parent is Cy
 import calls { ExportCall, Seen }
 import test_tabs { BrowserTab }
-import server/scenarios { Reply, TestClient }
+import server/scenarios { Reply, TestClient, wait }
 import ../share/consent
 import ../share/times { Span }
 import ./account { signed_in }
@@ -22,8 +22,21 @@ import ./state { Weekday }
 import ./studio { Dates, Notice }
 import ./waiting { asking, ListedOffer, Request, ShownOffer }
 
+pub const not_open = "That time isn't open any more. Please choose another."
+
 pub data Parent { client: TestClient, family_id: Text, pupil_id: Text }
 pub data Cast { teacher: TestClient, ann: Parent, bo: Parent, cy: Parent }
+
+// For tests that generate a parent.
+pub type Who = cy | ann | bo
+
+pub fn Cast.parent(self, who: Who) -> Parent {
+  match who {
+    :ann => @ann
+    :bo => @bo
+    :cy => @cy
+  }
+}
 
 pub fn begin() -> Cast {
   teacher = signed_in("teacher")
@@ -40,6 +53,15 @@ pub fn with_releases() -> Cast {
   cast.ann.release(9)
   cast.bo.release(9)
   cast.cy.release(17)
+  cast
+}
+
+// With the releases, that parent has a makeup then on the 9th. It's 10:00 on that day, which is
+// inside the notice.
+pub fn on_the_morning(who: Who, makeup: Span) -> Cast {
+  cast = with_releases()
+  cast.parent(who).book(9, makeup)
+  wait(24h * 8 + 1h)
   cast
 }
 
@@ -160,6 +182,10 @@ pub fn Parent.offer(self) -> ListedOffer? {
 pub fn Parent.offered(self) -> Text {
   ListedOffer { pupil, offer, .. } = @offer() else return ""
   "{pupil} {offer.date.day} {offer.span.in_words()}"
+}
+
+pub fn Parent.all_openings(self) -> List<Span> {
+  @client.send(Server.makeups.offered(@family_id)).map(opening => opening.span)
 }
 
 pub fn Parent.openings(self, day: Int) -> List<Span> {

@@ -6,7 +6,7 @@ import ../share/consent { is_question }
 import ../share/times { Span }
 import ./diary { Adjustment }
 import ./drop_consent { MayDrop }
-import ./lesson { Kind, Lesson, march, Status }
+import ./lesson { Kind, Lesson, march, quarters, Status }
 import ./notice { Settings }
 import ./pupils { WeeklyTime }
 import ./state { Period, PeriodKind, Profile, State, Weekday }
@@ -61,10 +61,6 @@ type Step =
   | fill_vacancies(Quarter)
   | spend_minutes(Pupil)
   | wait(DaysLater, until: Quarter)
-
-fn quarters(start: Int, length: Int) -> Span {
-  Span { start: 900 + start * 15, end: 900 + (start + length) * 15 }
-}
 
 // ## The plain version
 

@@ -6,7 +6,7 @@ import server/private_rows { Private }
 import server/saved_state { fake_tx }
 import ../share/times { Span }
 import ./diary { Adjustment }
-import ./lesson { Lesson, march }
+import ./lesson { Lesson, march, quarters }
 import ./lessons
 import ./makeups
 import ./notice { Settings }
@@ -64,10 +64,6 @@ type Step =
   | move(HoursEast)
   // If the server is down, nothing happens until the next step.
   | pause(Pause, is_down: Bool)
-
-fn quarters(start: Int, length: Int) -> Span {
-  Span { start: 900 + start * 15, end: 900 + (start + length) * 15 }
-}
 
 fn Asked.hours(self) -> Span {
   Span { start: 900 + @from * 15 - @early, end: quarters(@from, @length + @slack).end }
