@@ -10,7 +10,7 @@ import ./lesson { between, march }
 import ./main { play }
 import ./parents
 import ./pupils { ListedWeekly, WeeklyTime }
-import ./spring_term { Cast, enroll, Parent, weekly_time }
+import ./spring_term { asking, Cast, enroll, Parent, weekly_time }
 import ./state { Name, Weekday }
 import ./studio { Dates, Notice }
 import ./families
@@ -19,7 +19,7 @@ import ./makeups
 import ./cancellations
 import ./leaving
 import ./sample
-import ./waiting { asking, Request }
+import ./waiting { Request }
 
 // This fails if a parent can see or change what's another family's, or use what's only for the
 // teacher. It finds each export by itself.

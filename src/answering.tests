@@ -6,20 +6,11 @@ import ./leaving
 import ./lesson { between }
 import ./main { play }
 import ./pupils
-import ./spring_term { Cast, Parent, weekly_time }
-import ./waiting { asking, ShownOffer }
+import ./spring_term { ada_and_then_ben, asking, Cast, Parent, weekly_time }
+import ./waiting { ShownOffer }
 import ./lessons
 
 with scenarios
-
-// Ada has March 17 from 4:00 to 4:30 until 9:00 PM, and Ben is next.
-pub fn ada_and_then_ben() -> Cast {
-  cast = spring_term.with_releases()
-  cast.ann.join(30, :wednesday)
-  cast.bo.join(45, :wednesday)
-  expect cast.ann.offered() == "Ada 17 4:00 PM to 4:30 PM" and cast.bo.offered() == ""
-  cast
-}
 
 test "booking an offer makes an ordinary makeup, and takes the pupil off the list" {
   play(() => {

@@ -1,10 +1,9 @@
 import calls { Edit }
 import test_tabs { css, role }
 import server/scenarios { checkpoint, wait }
-import ./consent { expect_question }
-import ./dropped_absences { timetable_news }
+import ./emails { mail_to, timetable_news }
+import ./forms { consent_box, expect_question }
 import ./lesson { between, march }
-import ./lesson_mail { mail_to }
 import ./lessons
 import ./main { play }
 import ./pupils
@@ -145,7 +144,7 @@ test "a family is told of a move to a canceled day only once it's saved" with te
     expect_question(tab, lessons: 1, minutes: 30)
     expect mail_to("ann", since).is_empty()
 
-    tab.click("Go ahead, and take back those minutes")
+    tab.click(consent_box)
     tab.click("Save")
     expect ann.balance() == 30 and ann.lesson(10).value.is_canceled
     expect mail_to("ann", since) == [

@@ -6,9 +6,9 @@ import server/private_rows { Private }
 import server/saved_state { fake_tx }
 import server/scenarios { checkpoint, kill, start, wait }
 import ./cancellations
+import ./emails { mail_to }
 import ./families
 import ./lesson { between, Lesson, makeup, march, weekly }
-import ./lesson_mail { mail_to }
 import ./lessons
 import ./main { play }
 import ./makeups

@@ -2,28 +2,20 @@
 import calls { Seen }
 import test_tabs { css }
 import server/scenarios { checkpoint, wait }
-import ./away { ClosedTime }
 import ./cancellations
+import ./emails { mail_to }
 import ./leaving
 import ./lesson { between, march }
-import ./lesson_mail { mail_to }
 import ./lessons
 import ./main { play }
 import ./spring_term { Cast, go_ahead, Parent, weekly_time }
 import ./studio { Dates }
-import ./week
 
 with scenarios, test_tabs
 
 fn canceled_days(parent: Parent) -> List<Int> {
   upcoming = parent.client.send(Server.lessons.upcoming(parent.family_id)).map(it => it.lesson)
   upcoming.filter(it => it.is_canceled).map(it => Int(it.date.day))
-}
-
-// What the teacher's week shows as closed on that day.
-pub fn closed_on(cast: Cast, day: Int) -> List<ClosedTime> {
-  days = cast.teacher.send(Server.week.around(march(day))).days
-  days.flat_map(it => it.closed).filter(it => it.date == march(day))
 }
 
 test "a canceled makeup's time stays closed when its pupil or its family is removed" {
@@ -91,9 +83,9 @@ test "Undo reopens the time that its lesson has now, and no other" {
     cast = spring_term.begin()
     cast.cancel(cast.ann, 9)
     cast.move(cast.ann, weekly_time(:tuesday, between(1445, 1515)))
-    expect closed_on(cast, 9).map(it => it.span) == [between(1515, 1530)]
+    expect cast.closed_on(9).map(it => it.span) == [between(1515, 1530)]
     cast.undo(cast.ann, 9)
-    expect closed_on(cast, 9).map(it => it.span) == [between(1515, 1530)]
+    expect cast.closed_on(9).map(it => it.span) == [between(1515, 1530)]
     cast.ann.release(9)
     cast.ann.reclaim(9)
 
@@ -140,14 +132,14 @@ test "only the teacher reopens a time, and only as she saw it" {
     cast = spring_term.begin()
     cast.cancel(cast.ann, 9)
     cast.move(cast.ann, weekly_time(:tuesday, between(1700, 1730)))
-    reopening = Server.cancellations.reopen(Seen.of(closed_on(cast, 9)[0]))
+    reopening = Server.cancellations.reopen(Seen.of(cast.closed_on(9)[0]))
     expect cast.ann.client.send(reopening) fails e and e.kind is :forbidden
 
     cast.move(cast.bo, weekly_time(:tuesday, between(1515, 1600)))
     expect cast.teacher.send(reopening) fails e and e.message.ends_with("since you saw it.")
-    expect closed_on(cast, 9).map(it => it.span) == [between(1500, 1515)]
+    expect cast.closed_on(9).map(it => it.span) == [between(1500, 1515)]
     wait(24h * 8 + 6h + 15m)
-    expect closed_on(cast, 9).is_empty()
+    expect cast.closed_on(9).is_empty()
   })
 }
 
@@ -156,7 +148,7 @@ test "reopening some of a canceled day reopens the day, and no other lesson's ti
     cast = spring_term.begin()
     cast.teacher.send(Server.cancellations.cancel_day(march(9)))
     cast.move(cast.ann, weekly_time(:friday, between(1500, 1530)))
-    cast.teacher.send(Server.cancellations.reopen(Seen.of(closed_on(cast, 9)[0])))
+    cast.teacher.send(Server.cancellations.reopen(Seen.of(cast.closed_on(9)[0])))
     cast.move(cast.cy, weekly_time(:tuesday, between(1430, 1530)))
     expect canceled_days(cast.cy).is_empty() and canceled_days(cast.bo) == [9]
   })

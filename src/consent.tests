@@ -4,28 +4,19 @@ import tasks
 import test_tabs { BrowserTab, css }
 import server/scenarios { wait }
 import ./cancellations
+import ./forms { add_dates, consent_box, expect_question }
 import ./lesson { march }
 import ./lessons
 import ./main { play }
 import ./spring_term { Cast }
-import ./studio { add_dates, Dates }
+import ./studio { Dates }
 
 with scenarios, test_tabs
-
-const go_ahead = "Go ahead, and take back those minutes"
 
 fn balances(cast: Cast) -> List<Int> { [cast.ann.balance(), cast.bo.balance(), cast.cy.balance()] }
 
 fn break_count(cast: Cast) -> Int {
   cast.teacher.send(Server.studio.periods()).count(it => it.period.kind is :time_off)
-}
-
-// The question has to be just above the box, and the box clear.
-pub fn expect_question(tab: BrowserTab, lessons: Int, minutes: Int) {
-  noun = if lessons == 1 { "lesson" } else { "lessons" }
-  expect tab.texts(css("p:has(+ label > [type=checkbox])"))
-    == ["This would remove {lessons} released or canceled {noun}, which earned {minutes} minutes."]
-  expect not tab.is_checked(go_ahead) and tab.count(css(".form-error")) == 0
 }
 
 fn begin_break(cast: Cast, first: Str, last: Str) -> BrowserTab {
@@ -44,12 +35,12 @@ test "a tick doesn't cover the lessons that a change of dates brings in" {
   play(() => {
     cast = spring_term.with_releases()
     tab = begin_break(cast, "17", "17")
-    tab.click(go_ahead)
+    tab.click(consent_box)
     add_with_days(tab, "08", "17")
     expect break_count(cast) == 0 and balances(cast) == [30, 45, 60]
     expect_question(tab, lessons: 3, minutes: 135)
 
-    tab.click(go_ahead)
+    tab.click(consent_box)
     tab.click("Add")
     expect break_count(cast) == 1 and balances(cast) == [0, 0, 0]
   })
@@ -60,7 +51,7 @@ test "a tick doesn't cover a release that comes in while she's reading" {
     cast = spring_term.with_releases()
     tab = begin_break(cast, "08", "12")
     cast.cy.release(10)
-    tab.click(go_ahead)
+    tab.click(consent_box)
     tab.click("Add")
     expect break_count(cast) == 0 and balances(cast) == [30, 45, 120]
     expect_question(tab, lessons: 3, minutes: 135)
@@ -76,7 +67,7 @@ test "a tick for one lesson doesn't cover another" {
     cast = spring_term.with_releases()
     cast.bo.reclaim(9)
     tab = begin_break(cast, "17", "17")
-    tab.click(go_ahead)
+    tab.click(consent_box)
     add_with_days(tab, "09", "09")
     expect break_count(cast) == 0 and balances(cast) == [30, 0, 60]
     expect_question(tab, lessons: 1, minutes: 30)
@@ -97,7 +88,7 @@ test "a tick doesn't cover minutes that a lesson has earned since" {
     cast.ann.client.send(Server.lessons.release(cast.ann.lesson(2), true))
     tab = begin_break(cast, "02", "02")
     expect_question(tab, lessons: 1, minutes: 0)
-    tab.click(go_ahead)
+    tab.click(consent_box)
     cast.teacher.send(Server.cancellations.waive_notice(cast.ann.lesson(2)))
     tab.click("Add")
     expect_question(tab, lessons: 1, minutes: 30)
@@ -109,7 +100,7 @@ test "a tick outlasts a slip, and covers other dates that remove the same lesson
   play(() => {
     cast = spring_term.with_releases()
     tab = begin_break(cast, "17", "17")
-    tab.click(go_ahead)
+    tab.click(consent_box)
     add_with_days(tab, "17", "15")
     expect tab.has_text(css("dialog"), "The last day can't be before the first.")
     add_with_days(tab, "15", "19")
@@ -126,7 +117,7 @@ test "editing a term asks afresh, even if it would now remove fewer lessons" {
       tab.type("Last day", last)
       tab.click("Save")
       expect_question(tab, lessons, minutes)
-      tab.click(go_ahead)
+      tab.click(consent_box)
     }
 
     tab.click("Save")
@@ -142,13 +133,13 @@ test "moving a weekly lesson asks afresh about a cancellation that has come in" 
     tab.type("Day", "Friday")
     tab.click("Save")
     expect_question(tab, lessons: 1, minutes: 30)
-    tab.click(go_ahead)
+    tab.click(consent_box)
     teacher.send(Server.cancellations.cancel(ann.lesson(16)))
     tab.click("Save")
     expect_question(tab, lessons: 2, minutes: 60)
     expect ann.balance() == 60
 
-    tab.click(go_ahead)
+    tab.click(consent_box)
     tab.click("Save")
     expect ann.balance() == 0 and tab.count(css("dialog")) == 0
   })

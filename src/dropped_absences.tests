@@ -2,11 +2,9 @@
 import calls { Seen }
 import test_tabs { css }
 import server/scenarios { checkpoint, set_peer, wait }
-import ./closed_time { closed_on }
-import ./held_up_mail { warnings }
+import ./emails { let_mail_go, mail_to, timetable_news }
 import ./leaving
 import ./lesson { between, march }
-import ./lesson_mail { mail_to }
 import ./lessons
 import ./main { play }
 import ./parents { invited }
@@ -15,10 +13,6 @@ import ./spring_term { Cast, weekly_time }
 import ./studio { Dates }
 
 with scenarios
-
-pub fn timetable_news(lessons: Str, minutes: Int) -> Text {
-  "Your piano timetable has changed. These released or canceled lessons have been removed, or moved to another day: {lessons}. That takes {minutes} minutes back from your makeup balance. Any lesson booked in their place is on, unless you release it afresh."
-}
 
 test "giving a weekly lesson a last day and adding another tells the family of each step" {
   play(() => {
@@ -52,7 +46,7 @@ test "moving a canceled lesson to another day tells its family, and moving a boo
     cast.move(ann, weekly_time(:thursday, between(1500, 1530)))
     expect not ann.lesson(11).value.is_canceled and ann.balance() == 0
     expect mail_to("ann", since)[1..] == [timetable_news("Tue, Mar 9 at 3:00 PM", 30)]
-    expect closed_on(cast, 9).map(it => it.span) == [between(1500, 1530)]
+    expect cast.closed_on(9).map(it => it.span) == [between(1500, 1530)]
 
     later = checkpoint()
     cast.move(cy, weekly_time(:friday, between(1600, 1700)))
@@ -68,7 +62,7 @@ test "each parent gets one email for a change, about all of their own family's l
       Server.pupils.add(ann.family_id, "Alf", weekly_time(:friday, between(1500, 1545)))
     )
     ann.release(5)
-    wait(20s)
+    let_mail_go()
     since = checkpoint()
     teacher.send(Server.studio.remove_period(Seen.of(teacher.send(Server.studio.periods())[0])))
     ames = timetable_news("Fri, Mar 5 at 3:00 PM; Tue, Mar 9 at 3:00 PM", 75)
@@ -98,7 +92,7 @@ test "a late release that a break takes away is asked about and emailed, with no
 test "removing a pupil or a family sends none" {
   play(() => {
     Cast { teacher, ann, bo, .. } = spring_term.with_releases()
-    wait(20s)
+    let_mail_go()
     since = checkpoint()
     teacher.send(Server.leaving.remove_pupil(ann.pupil_id))
     teacher.send(Server.leaving.remove_family(bo.family_id, Seen.of(45)))
@@ -110,14 +104,14 @@ test "removing a pupil or a family sends none" {
 test "that email is tried, and warned of, until a lesson that has moved starts" {
   play(() => {
     cast = spring_term.with_releases()
-    wait(20s)
+    let_mail_go()
     set_peer("smtp", :down)
     cast.move(cast.ann, weekly_time(:thursday, between(1500, 1530)))
     wait(1h)
     thursday = "Ames: Ada's lesson on Thu, Mar 11 at 3:00 PM"
-    expect warnings(cast) == ["Ames: Ada's lesson on Tue, Mar 9 at 3:00 PM", thursday]
+    expect cast.warnings() == ["Ames: Ada's lesson on Tue, Mar 9 at 3:00 PM", thursday]
     wait(24h * 9)
-    expect warnings(cast) == [thursday]
+    expect cast.warnings() == [thursday]
 
     since = checkpoint()
     set_peer("smtp", :ok)

@@ -3,11 +3,12 @@ import calls { Edit }
 import test_tabs { css, open_blank_tab, open_tab }
 import server/scenarios { becomes_true, wait }
 import ./account { sign_in_by_form }
+import ./forms { add_dates, consent_box }
 import ./lesson { between }
 import ./main { play }
 import ./parents { joined }
 import ./spring_term { Cast }
-import ./studio { add_dates, Notice }
+import ./studio { Notice }
 
 with scenarios
 
@@ -74,7 +75,7 @@ test "the teacher is asked before a break takes a family's minutes" with test_ta
     add_dates(tab, "Add a break", "Half term", "2027-03-08", "2027-03-12")
     expect tab.has_text(css("dialog"), "This would remove 2 released or canceled lessons")
       and bo.balance() == 45
-    tab.click("Go ahead, and take back those minutes")
+    tab.click(consent_box)
     tab.click("Add")
     expect bo.balance() == 0 and bo.open_tab().texts(css(".lessons time b")) == ["2", "16", "23"]
   })

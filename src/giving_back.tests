@@ -5,9 +5,9 @@ import test_tabs { BrowserTab, css, role }
 import server/scenarios { checkpoint, Reply, wait }
 import ../share/times { Span }
 import ./cancellations
+import ./emails { mail_to }
 import ./leaving
 import ./lesson { between, march }
-import ./lesson_mail { mail_to }
 import ./lessons { ListedLesson }
 import ./main { play }
 import ./pupils { WeeklyTime }

@@ -3,17 +3,16 @@ import tasks
 import test_tabs { css }
 import server/scenarios { checkpoint, power_loss, set_peer, start, stored_rows, wait }
 import ./cancellations
+import ./emails { let_mail_go, mail_to }
 import ./families
 import ./family
 import ./leaving
 import ./lesson { between, march }
-import ./lesson_mail { mail_to }
 import ./main { play }
 import ./parents { invited }
 import ./pupils
 import ./relay { Relay, Stage }
 import ./spring_term { Cast, weekly_time }
-import ./week
 
 with scenarios, test_tabs
 
@@ -23,7 +22,7 @@ test "a cancellation's email outlasts an outage of 74 hours, and the teacher is 
   set_time_limit(2m)
   play(() => {
     cast = spring_term.begin()
-    wait(20s)
+    let_mail_go()
     set_peer("smtp", :down)
     since = checkpoint()
     cast.cancel(cast.ann, 23)
@@ -59,7 +58,7 @@ test "it arrives within an hour of a full mailbox" {
 test "each of several cancellations that race with the mail is emailed once" {
   play(() => {
     Cast { teacher, ann, .. } = spring_term.begin()
-    wait(20s)
+    let_mail_go()
     (attempts, since) =
       ([9, 16, 23].map(day => Server.cancellations.cancel(ann.lesson(day))), checkpoint())
     simulate(only: [], () => {
@@ -74,25 +73,19 @@ test "each of several cancellations that race with the mail is emailed once" {
   })
 }
 
-// Each as in "Ames: Ada's lesson on Tue, Mar 9 at 3:00 PM".
-pub fn warnings(cast: Cast) -> List<Text> {
-  cast.teacher.send(Server.week.untold())
-    .flat_map(it => it.lessons.map(title => "{it.family}: {title}"))
-}
-
 test "a warning comes after an hour, and goes when its email is dropped or its lesson starts" {
   play(() => {
     cast = spring_term.begin()
     _ = invited(cast.teacher, cast.ann.family_id, "al")
-    wait(20s)
+    let_mail_go()
     set_peer("smtp", :down)
     for day in [9, 2] { cast.cancel(cast.ann, day) }
     cast.undo(cast.ann, 9)
     cast.cancel(cast.cy, 10)
     wait(1h - 5s)
-    expect warnings(cast).is_empty()
+    expect cast.warnings().is_empty()
     wait(5s)
-    expect warnings(cast) == [
+    expect cast.warnings() == [
       "Ames: Ada's lesson on Tue, Mar 2 at 3:00 PM",
       "Ames: Ada's lesson on Tue, Mar 9 at 3:00 PM",
       "Cole: Cleo's lesson on Wed, Mar 10 at 4:00 PM",
@@ -100,7 +93,7 @@ test "a warning comes after an hour, and goes when its email is dropped or its l
 
     cast.teacher.send(Server.leaving.remove_pupil(cast.cy.pupil_id))
     wait(29h)
-    expect warnings(cast) == ["Ames: Ada's lesson on Tue, Mar 9 at 3:00 PM"]
+    expect cast.warnings() == ["Ames: Ada's lesson on Tue, Mar 9 at 3:00 PM"]
   })
 }
 
@@ -114,7 +107,7 @@ test "a family with no parent's account gets its minutes, and no warning" {
     teacher.send(Server.cancellations.cancel_day(march(10)))
     expect teacher.send(Server.family.summary(dunn)).balance == 30 and cy.balance() == 60
     wait(2h)
-    expect warnings(cast) == ["Cole: Cleo's lesson on Wed, Mar 10 at 4:00 PM"]
+    expect cast.warnings() == ["Cole: Cleo's lesson on Wed, Mar 10 at 4:00 PM"]
   })
 }
 
@@ -127,7 +120,7 @@ test "an email about a lesson that has gone by brings no warning, and is still s
     cast.teacher.send(Server.cancellations.cancel(yesterday))
     expect cast.ann.balance() == 30
     wait(2h)
-    expect warnings(cast).is_empty()
+    expect cast.warnings().is_empty()
 
     since = checkpoint()
     set_peer("smtp", :ok)
@@ -145,7 +138,7 @@ test "a makeup that's given back is warned of until its email has gone" {
     set_peer("smtp", :down)
     cast.teacher.send(Server.cancellations.give_back(cast.cy.lesson(9, :makeup)))
     wait(1h)
-    expect warnings(cast) == ["Cole: Cleo's makeup on Tue, Mar 9 at 3:00 PM"]
+    expect cast.warnings() == ["Cole: Cleo's makeup on Tue, Mar 9 at 3:00 PM"]
 
     since = checkpoint()
     set_peer("smtp", :ok)
@@ -153,7 +146,7 @@ test "a makeup that's given back is warned of until its email has gone" {
     expect mail_to("cy", since) == [
       "Your piano makeup on Tue, Mar 9 at 3:00 PM is off. Its 30 minutes are back in your makeup balance.",
     ]
-    expect warnings(cast).is_empty()
+    expect cast.warnings().is_empty()
   })
 }
 
@@ -226,7 +219,7 @@ test "a relay that's slow over every mail still gets one" {
 test "held-up emails are sent in order after a crash, unless their parent has been removed" {
   play(() => {
     cast = spring_term.begin()
-    wait(20s)
+    let_mail_go()
     set_peer("smtp", :down)
     for day in [23, 9, 16] { cast.cancel(cast.ann, day) }
     cast.cancel(cast.bo, 9)

@@ -1,9 +1,10 @@
 // Who is told of a canceled lesson, or of losing one that was released or canceled. After each
 // request, these compare a parent's mail with what has changed in their list of lessons.
 import calls { Edit, Seen }
-import server/scenarios { Checkpoint, checkpoint, wait }
+import server/scenarios { checkpoint, wait }
 import ../share/times { Span }
 import ./cancellations
+import ./emails { mail_to }
 import ./lesson { march }
 import ./lessons { ShownLesson }
 import ./main { play }
@@ -13,12 +14,6 @@ import ./state { Weekday }
 import ./studio { Dates, Notice }
 
 with scenarios
-
-// The first line of each mail that the parent has had since then.
-pub fn mail_to(name: Str, since: Checkpoint) -> List<Text> {
-  wait(20s)
-  since.outgoing_calls("MAIL {name}@example.com").map(mail => copy mail.body.lines()[0])
-}
 
 type Hour = Int where 17 <= it <= 19
 

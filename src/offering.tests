@@ -2,15 +2,15 @@ import calls { Edit }
 import tasks
 import server/scenarios { checkpoint, wait }
 import ./cancellations
+import ./emails { mail_to }
 import ./lesson { between, march }
-import ./lesson_mail { mail_to }
 import ./lessons
 import ./main { play }
 import ./minutes
 import ./pupils
-import ./spring_term { Cast, not_open, Parent, weekly_time }
+import ./spring_term { asking, Cast, not_open, Parent, weekly_time }
 import ./studio { Dates, Notice }
-import ./waiting { asking }
+import ./waiting
 import ./families
 
 with scenarios

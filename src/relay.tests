@@ -1,6 +1,7 @@
 // A mail relay that a scene plays by hand. Stet's own counts a mail as soon as it's sent, so it
 // can't show one that's overtaken or refused.
 import server/scenarios { close, kill, listen_at, start, wait, write }
+import ./emails { let_mail_go }
 
 // Where the relay can keep a mail waiting. At `:end` it has all of the text.
 pub type Stage = sender | recipient | end
@@ -15,7 +16,7 @@ const port = 2525
 
 // Restarts the server with this relay, which only answers while the scene is playing it.
 pub fn Relay.new() -> Relay {
-  wait(20s)  // for the invitations
+  let_mail_go()
   kill()
   start(["SMTP=127.0.0.1:{port}"])
   var relay = Relay {}

@@ -10,6 +10,7 @@ import server/scenarios { Reply, TestClient, wait }
 import ../share/consent
 import ../share/times { Span }
 import ./account { signed_in }
+import ./away { ClosedTime }
 import ./cancellations
 import ./families
 import ./family
@@ -20,7 +21,8 @@ import ./parents { invited }
 import ./pupils { WeeklyTime }
 import ./state { Weekday }
 import ./studio { Dates, Notice }
-import ./waiting { asking, ListedOffer, Request, ShownOffer }
+import ./waiting { ListedOffer, Request, ShownOffer }
+import ./week
 
 pub const not_open = "That time isn't open any more. Please choose another."
 
@@ -65,6 +67,15 @@ pub fn on_the_morning(who: Who, makeup: Span) -> Cast {
   cast
 }
 
+// Ada has March 17 from 4:00 to 4:30 until 9:00 PM, and Ben is next.
+pub fn ada_and_then_ben() -> Cast {
+  cast = with_releases()
+  cast.ann.join(30, :wednesday)
+  cast.bo.join(45, :wednesday)
+  expect cast.ann.offered() == "Ada 17 4:00 PM to 4:30 PM" and cast.bo.offered() == ""
+  cast
+}
+
 pub fn enter_term(teacher: TestClient) {
   _ = teacher.send(Server.studio.save_settings(none, calls.Edit.of(Notice {}, Notice {})))
   teacher.send(Server.studio.add_period(none, Dates {
@@ -84,6 +95,15 @@ pub fn go_ahead<T: Owned>(teacher: TestClient, form: fn(Text?) -> ExportCall<T>)
 
 pub fn weekly_time(weekday: Weekday, span: Span) -> WeeklyTime {
   WeeklyTime { weekday, start: times.on_the_clock(span.start), minutes: span.minutes() }
+}
+
+pub fn asking(minutes: Int, weekday: Weekday, hours: Span = between(1500, 1800)) -> Request {
+  Request {
+    minutes,
+    weekdays: [weekday],
+    earliest_start: times.on_the_clock(hours.start),
+    latest_finish: times.on_the_clock(hours.end),
+  }
 }
 
 pub fn enroll(
@@ -112,6 +132,18 @@ pub fn Cast.cancel(self, parent: Parent, day: Int, kind: Kind = :weekly) {
 
 pub fn Cast.undo(self, parent: Parent, day: Int, kind: Kind = :weekly) {
   @teacher.send(Server.cancellations.restore(parent.lesson(day, kind)))
+}
+
+// What the teacher's week shows as closed on that day.
+pub fn Cast.closed_on(self, day: Int) -> List<ClosedTime> {
+  days = @teacher.send(Server.week.around(march(day))).days
+  days.flat_map(it => it.closed).filter(it => it.date == march(day))
+}
+
+// Whom the week says that she hasn't told, as in "Ames: Ada's lesson on Tue, Mar 9 at 3:00 PM".
+pub fn Cast.warnings(self) -> List<Text> {
+  @teacher.send(Server.week.untold())
+    .flat_map(it => it.lessons.map(title => "{it.family}: {title}"))
 }
 
 pub fn Parent.open_tab(self, screen: Str = "") -> BrowserTab {

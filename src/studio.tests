@@ -1,20 +1,12 @@
 import test_tabs { BrowserTab, css }
 import server/scenarios { wait }
 import ./account { signed_in }
-import ./consent { expect_question }
+import ./forms { add_dates, consent_box, expect_question }
 import ./leaving
 import ./lesson { between }
 import ./main { play }
 import ./pupils
 import ./spring_term { Cast, weekly_time }
-
-pub fn add_dates(tab: BrowserTab, button: Str, name: Str, first: Str, last: Str) {
-  tab.click(button)
-  tab.type("Name", name)
-  tab.type("First day", first)
-  tab.type("Last day", last)
-  tab.click("Add")
-}
 
 test "the teacher saves her notice, in a time zone that exists" with scenarios, test_tabs {
   play(() => {
@@ -82,8 +74,8 @@ test "the teacher is asked before a new time zone takes back a release" with sce
     move_studio(tab, "America/New_York")
     expect_question(tab, lessons: 1, minutes: 30)
     expect ann.balance() == 30
-    tab.click("Go ahead, and take back those minutes")
+    tab.click(consent_box)
     tab.click("Save notice")
-    expect ann.balance() == 0 and not tab.is_visible("Go ahead, and take back those minutes")
+    expect ann.balance() == 0 and not tab.is_visible(consent_box)
   })
 }

@@ -4,18 +4,9 @@ import ./leaving
 import ./lesson { between, march }
 import ./main { play }
 import ./pupils { WeeklyTime }
-import ./spring_term { Cast, Parent, weekly_time }
+import ./spring_term { asking, Cast, Parent, weekly_time }
 
 with scenarios
-
-pub fn asking(minutes: Int, weekday: Weekday, hours: Span = between(1500, 1800)) -> Request {
-  Request {
-    minutes,
-    weekdays: [weekday],
-    earliest_start: times.on_the_clock(hours.start),
-    latest_finish: times.on_the_clock(hours.end),
-  }
-}
 
 test "a request needs a weekday, and hours that leave room for it" {
   play(() => {

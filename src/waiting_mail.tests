@@ -1,16 +1,14 @@
 // Who is told of an offer, or of leaving the list, and when.
 import calls { Edit }
 import server/scenarios { checkpoint, kill, set_peer, start, wait }
-import ./answering { ada_and_then_ben }
+import ./emails { mail_to }
 import ./leaving
 import ./lesson { between, march }
-import ./lesson_mail { mail_to }
 import ./lessons
 import ./main { play }
 import ./parents { invited }
-import ./spring_term { Cast, go_ahead }
+import ./spring_term { ada_and_then_ben, asking, Cast, go_ahead }
 import ./studio { Dates, Notice }
-import ./waiting { asking }
 
 with scenarios
 

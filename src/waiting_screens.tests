@@ -2,12 +2,11 @@
 import test_tabs { css, open_tab }
 import server/scenarios { becomes_true, wait }
 import ./account { sign_in_by_form }
-import ./answering { ada_and_then_ben }
 import ./lesson { between }
 import ./lessons
 import ./main { play }
-import ./spring_term { Cast }
-import ./waiting { asking }
+import ./spring_term { ada_and_then_ben, asking, Cast }
+import ./waiting
 
 with scenarios, test_tabs
 
