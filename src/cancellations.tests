@@ -82,11 +82,12 @@ test "the rest of today can be canceled when only an opening is left" with test_
 
 test "undoing a lesson that has gone by leaves the rest of its day canceled" {
   play(() => {
-    Cast { teacher, ann, bo, cy } = spring_term.with_releases()
+    cast = spring_term.with_releases()
+    Cast { teacher, ann, bo, cy } = cast
     _ = teacher.send(
       Server.pupils.add(bo.family_id, "Bea", weekly_time(:tuesday, between(1700, 1730)))
     )
-    teacher.send(Server.cancellations.cancel(ann.lesson(9)))
+    cast.cancel(ann, 9)
     earlier = ann.lesson(9)
     wait(24h * 8 + 6h + 32m)
     teacher.send(Server.cancellations.cancel_day(march(9)))
@@ -97,17 +98,16 @@ test "undoing a lesson that has gone by leaves the rest of its day canceled" {
 
 test "a lesson that's added or moved to a canceled day is canceled too" {
   play(() => {
-    Cast { teacher, ann, cy, .. } = spring_term.begin()
+    cast = spring_term.begin()
+    Cast { teacher, ann, cy, .. } = cast
     teacher.send(Server.cancellations.cancel_day(march(9)))
     dee = enroll(teacher, "Dunn", "Dot", "dee", weekly_time(:tuesday, between(1700, 1730)))
-    cleos = copy teacher.send(Server.pupils.list(cy.family_id))[0].weekly_lessons[0]
-    moving = Edit.of(cleos.time, weekly_time(:tuesday, between(1800, 1900)))
-    _ = teacher.send(Server.pupils.change_weekly(cleos.id, none, moving))
+    cast.move(cy, weekly_time(:tuesday, between(1800, 1900)), may_ask: false)
     expect dee.lesson(9).value.is_canceled and cy.lesson(9).value.is_canceled
     expect (dee.balance(), cy.balance()) == (30, 60)
 
     // Putting a lesson back says that she'll be there after all.
-    teacher.send(Server.cancellations.restore(ann.lesson(9)))
+    cast.undo(ann, 9)
     eve = enroll(teacher, "Eyre", "Ed", "eve", weekly_time(:tuesday, between(1730, 1800)))
     expect not eve.lesson(9).value.is_canceled and dee.lesson(9).value.is_canceled
   })
@@ -156,14 +156,15 @@ test "a family is told of a move to a canceled day only once it's saved" with te
 
 test "a canceled makeup's time is closed until the teacher undoes that" {
   play(() => {
-    Cast { teacher, ann, cy, .. } = spring_term.with_releases()
+    cast = spring_term.with_releases()
+    Cast { teacher, ann, cy, .. } = cast
     cy.book(9, between(1500, 1530))
-    teacher.send(Server.cancellations.cancel(cy.lesson(9, :makeup)))
+    cast.cancel(cy, 9, :makeup)
     expect cy.all_openings() == [between(1530, 1615)]
     expect cy.book(9, between(1525, 1555)) fails e and e.message.starts_with("That time isn't open")
     expect ann.reclaim(9) fails e and e.message.ends_with("The teacher is away then.")
 
-    teacher.send(Server.cancellations.restore(cy.lesson(9, :makeup)))
+    cast.undo(cy, 9, :makeup)
     teacher.send(Server.lessons.release(cy.lesson(9, :makeup), false))
     ann.reclaim(9)
   })
@@ -171,13 +172,14 @@ test "a canceled makeup's time is closed until the teacher undoes that" {
 
 test "undoing a cancellation brings back what the family had said" with test_tabs {
   play(() => {
-    Cast { teacher, ann, .. } = spring_term.with_releases()
-    for day in [2, 9] { teacher.send(Server.cancellations.cancel(ann.lesson(day))) }
+    cast = spring_term.with_releases()
+    Cast { teacher, ann, .. } = cast
+    for day in [2, 9] { cast.cancel(ann, day) }
     wait(1m)
     (tab, since) = (teacher.open_tab("/week"), checkpoint())
     tab.click(role(:button, "Ada's lesson on Tue, Mar 2"))
     tab.click("Undo")
-    teacher.send(Server.cancellations.restore(ann.lesson(9)))
+    cast.undo(ann, 9)
     expect ann.lesson(9).value.status is :released and ann.balance() == 30
     expect mail_to("ann", since) == [
       "Your piano lesson on Tue, Mar 2 at 3:00 PM is back on. Its 30 minutes have left your makeup balance again.",
@@ -187,14 +189,13 @@ test "undoing a cancellation brings back what the family had said" with test_tab
 
 test "the teacher can't strand a makeup, or take back minutes that are spent" {
   play(() => {
-    Cast { teacher, ann, cy, .. } = spring_term.begin()
+    cast = spring_term.begin()
+    Cast { ann, cy, .. } = cast
     cy.release(10)
-    teacher.send(Server.cancellations.cancel(ann.lesson(9)))
+    cast.cancel(ann, 9)
     ann.book(10, between(1600, 1630))
-    expect teacher.send(Server.cancellations.cancel(cy.lesson(10))) fails e
-      and e.message.ends_with("Give it back first.")
-    expect teacher.send(Server.cancellations.restore(ann.lesson(9))) fails e
-      and e.message.starts_with("The family has spent those minutes")
+    expect cast.cancel(cy, 10) fails e and e.message.ends_with("Give it back first.")
+    expect cast.undo(ann, 9) fails e and e.message.starts_with("The family has spent those minutes")
   })
 }
 

@@ -110,12 +110,13 @@ test "the teacher changes a makeup, and its pupil is still waiting" {
 
 test "only a booked makeup can be changed, and not by another family" {
   play(() => {
-    Cast { teacher, bo, cy, .. } = spring_term.with_releases()
+    cast = spring_term.with_releases()
+    Cast { teacher, bo, cy, .. } = cast
     cy.book(9, between(1500, 1530))
     expect bo.client.send(cy.changing(9, 9, between(1530, 1600))) fails e and e.kind is :not_found
 
     if each(false, true) {
-      teacher.send(Server.cancellations.cancel(cy.lesson(9, :makeup)))
+      cast.cancel(cy, 9, :makeup)
     } else {
       wait(24h * 8)
       cy.client.send(Server.lessons.release(cy.lesson(9, :makeup), true))

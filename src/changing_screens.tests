@@ -105,12 +105,13 @@ test "a form doesn't undo someone else's change, however often it's saved" {
 
 test "a makeup has no button once it's released, is canceled or has started" {
   play(() => {
-    Cast { teacher, ann, .. } = on_the_morning(:ann, between(1530, 1600))
+    cast = on_the_morning(:ann, between(1530, 1600))
+    Cast { teacher, ann, .. } = cast
     address: Text = "/families/{ann.family_id}"
     expect change_buttons(teacher.open_tab(address)) == 1
     match each(0, 1, 2) {
       0 => ann.client.send(Server.lessons.release(ann.lesson(9, :makeup), true))
-      1 => teacher.send(Server.cancellations.cancel(ann.lesson(9, :makeup)))
+      1 => cast.cancel(ann, 9, :makeup)
       else => wait(5h + 31m)
     }
 
@@ -162,10 +163,11 @@ test "a form that's saved after the deadline is refused, and the teacher can mak
 
 test "the form starts from the present time even if that could no longer be booked" {
   play(() => {
-    Cast { teacher, ann, cy, .. } = on_the_morning(:ann, between(1530, 1600))
+    cast = on_the_morning(:ann, between(1530, 1600))
+    Cast { teacher, ann, cy, .. } = cast
     ann.client.send(Server.lessons.release(ann.lesson(9, :makeup), true))
     cy.book(9, between(1515, 1545))
-    teacher.send(Server.cancellations.cancel(ann.lesson(9, :makeup)))
+    cast.cancel(ann, 9, :makeup)
     tab = teacher.open_tab("/families/{cy.family_id}")
     tab.click("Change Cleo's makeup on Tue, Mar 9")
     expect tab.value("Starts at") == "915" and options(tab, 3) == ["3:00 PM", "3:15 PM"]

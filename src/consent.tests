@@ -127,14 +127,15 @@ test "editing a term asks afresh, even if it would now remove fewer lessons" {
 
 test "moving a weekly lesson asks afresh about a cancellation that has come in" {
   play(() => {
-    Cast { teacher, ann, .. } = spring_term.with_releases()
+    cast = spring_term.with_releases()
+    Cast { teacher, ann, .. } = cast
     tab = teacher.open_tab("/families/{ann.family_id}/people")
     tab.click("Edit Ada's Tuesday lesson")
     tab.type("Day", "Friday")
     tab.click("Save")
     expect_question(tab, lessons: 1, minutes: 30)
     tab.click(consent_box)
-    teacher.send(Server.cancellations.cancel(ann.lesson(16)))
+    cast.cancel(ann, 16)
     tab.click("Save")
     expect_question(tab, lessons: 2, minutes: 60)
     expect ann.balance() == 60

@@ -72,9 +72,8 @@ fn Scene.make(self, request: Request) {
       _ = @attempt(Server.pupils.add(@cast.parent(who).family_id, "New", time))
     }
     :move_cleo(start) => {
-      cleos = copy @cast.teacher.send(Server.pupils.list(@cast.cy.family_id))[0].weekly_lessons[0]
-      moving = Edit.of(cleos.time, weekly_time(:tuesday, quarters(5 + start, 2)))
-      _ = @attempt_form(ticked => Server.pupils.change_weekly(cleos.id, ticked, moving))
+      time = weekly_time(:tuesday, quarters(5 + start, 2))
+      _ = @attempt_form(ticked => @cast.moving(@cast.cy, time, ticked))
     }
     :cancel_first => {
       first = @lessons().first_where(it => not it.is_canceled) else return

@@ -1,5 +1,5 @@
 // The teacher gives a makeup back, which unlike canceling it doesn't say that she's away.
-import calls { Edit, ExportCall, Seen }
+import calls { Seen }
 import tasks
 import test_tabs { BrowserTab, css, role }
 import server/scenarios { checkpoint, Reply, wait }
@@ -10,16 +10,10 @@ import ./leaving
 import ./lesson { between, march }
 import ./lessons { ListedLesson }
 import ./main { play }
-import ./pupils { WeeklyTime }
-import ./spring_term { Cast, enroll, on_the_morning, Parent, weekly_time }
+import ./spring_term { Cast, enroll, on_the_morning, weekly_time }
 import ./studio { Dates }
 
 with scenarios
-
-fn moving(cast: Cast, parent: Parent, time: WeeklyTime) -> ExportCall<WeeklyTime> {
-  weekly = copy cast.teacher.send(Server.pupils.list(parent.family_id))[0].weekly_lessons[0]
-  Server.pupils.change_weekly(weekly.id, none, Edit.of(weekly.time, time))
-}
 
 fn open_cleos_makeup(cast: Cast) -> BrowserTab {
   tab = cast.teacher.open_tab("/week?date=2027-03-09")
@@ -34,7 +28,7 @@ test "the teacher can clear a makeup out of her way without seeming to be away" 
     cy.book(9, between(1600, 1615))
     expect cy.balance() == 45
     (shortening, since) =
-      (moving(cast, bo, weekly_time(:tuesday, between(1530, 1600))), checkpoint())
+      (cast.moving(bo, weekly_time(:tuesday, between(1530, 1600))), checkpoint())
     expect teacher.send(shortening) fails e
       and e.message == "The makeup on Tue, Mar 9 at 4:00 PM needs that time. Give it back first."
 
@@ -147,7 +141,7 @@ fn attempt(cast: Cast, change: Change) -> Reply {
       term = copy teacher.send(Server.studio.periods())[0]
       teacher.post_call(Server.studio.remove_period(Seen.of(term)))
     }
-    :move_ben => teacher.post_call(moving(cast, bo, weekly_time(:tuesday, between(1700, 1745))))
+    :move_ben => teacher.post_call(cast.moving(bo, weekly_time(:tuesday, between(1700, 1745))))
     :remove_ada => teacher.post_call(Server.leaving.remove_pupil(ann.pupil_id))
     :remove_cleo => teacher.post_call(Server.leaving.remove_pupil(cy.pupil_id))
     :remove_the_coles => {

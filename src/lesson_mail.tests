@@ -51,13 +51,8 @@ fn make(cast: Cast, request: Request) {
       teacher.post_call(Server.pupils.add_weekly(cast.parent(who).pupil_id, at(day, hour)))
     }
     :move(who, day, hour, ticks) => {
-      weekly =
-        copy teacher.send(Server.pupils.list(cast.parent(who).family_id))[0].weekly_lessons[0]
-      moving = Edit.of(weekly.time, at(day, hour))
-      go_ahead(
-        teacher,
-        code => Server.pupils.change_weekly(weekly.id, if ticks { code } else { none }, moving),
-      )
+      (parent, time) = (cast.parent(who), at(day, hour))
+      go_ahead(teacher, code => cast.moving(parent, time, if ticks { code } else { none }))
     }
     :remove_latest_weekly(who) => {
       pupil = copy teacher.send(Server.pupils.list(cast.parent(who).family_id))[0]

@@ -76,11 +76,10 @@ test "the teacher can release a family's lesson, and another family can't" {
 
 test "a lesson that has moved isn't released from a screen that's behind" {
   play(() => {
-    Cast { teacher, ann, .. } = spring_term.begin()
+    cast = spring_term.begin()
+    Cast { ann, .. } = cast
     tuesday = ann.lesson(9)
-    weekly = copy teacher.send(Server.pupils.list(ann.family_id))[0].weekly_lessons[0]
-    to_friday = Edit.of(weekly.time, weekly_time(:friday, between(1500, 1530)))
-    _ = teacher.send(Server.pupils.change_weekly(weekly.id, none, to_friday))
+    cast.move(ann, weekly_time(:friday, between(1500, 1530)), may_ask: false)
     expect ann.client.send(Server.lessons.release(tuesday, false)) fails e
       and e.code == "changed_elsewhere"
   })
@@ -113,18 +112,18 @@ test "each change to the dates reaches a family's lessons, and asks before it dr
 
 test "each change to a weekly lesson reaches its family, and asks before it drops a release" {
   play(() => {
-    Cast { teacher, ann, .. } = spring_term.with_releases()
+    cast = spring_term.with_releases()
+    Cast { teacher, ann, .. } = cast
     teacher.send(Server.pupils.add_weekly(ann.pupil_id, weekly_time(:saturday, between(900, 930))))
     expect days_to_come(ann) == [2, 6, 9, 13, 16, 20, 23]
 
-    weekly = copy teacher.send(Server.pupils.list(ann.family_id))[0].weekly_lessons
-    to_friday = Edit.of(weekly[0].time, weekly_time(:friday, between(1500, 1530)))
-    expect teacher.send(Server.pupils.change_weekly(weekly[0].id, none, to_friday)) fails e
-      and consent.is_question(e)
-    _ = go_ahead(teacher, ticked => Server.pupils.change_weekly(weekly[0].id, ticked, to_friday))
+    fridays = weekly_time(:friday, between(1500, 1530))
+    expect teacher.send(cast.moving(ann, fridays)) fails e and consent.is_question(e)
+    cast.move(ann, fridays)
     expect days_to_come(ann) == [5, 6, 12, 13, 19, 20, 26] and ann.balance() == 0
 
-    teacher.send(Server.pupils.remove_weekly(Seen.of(weekly[1])))
+    saturdays = copy teacher.send(Server.pupils.list(ann.family_id))[0].weekly_lessons[1]
+    teacher.send(Server.pupils.remove_weekly(Seen.of(saturdays)))
     expect days_to_come(ann) == [5, 12, 19, 26]
   })
 }

@@ -1,7 +1,6 @@
 import tasks
 import test_tabs { css }
 import server/scenarios { becomes_true, kill, start, wait }
-import ./cancellations
 import ./lesson { between, march }
 import ./lessons
 import ./main { play }
@@ -56,18 +55,19 @@ test "an opening shrinks as its time goes by" {
 
 test "a break that starts today covers a vacancy that's under way" {
   play(() => {
-    Cast { teacher, ann, bo, .. } = spring_term.with_releases()
+    cast = spring_term.with_releases()
+    Cast { teacher, ann, bo, .. } = cast
     ann.book(17, between(1630, 1700))
     wait(24h * 16 + 7h + 5m)
     ill = Dates { kind: :time_off, name: "Ill", first: march(17), last: march(19) }
     expect teacher.send(Server.studio.add_period(none, ill)) fails e
       and e.message == "The makeup on Wed, Mar 17 at 4:30 PM needs that time. Give it back first."
 
-    teacher.send(Server.cancellations.cancel(ann.lesson(17, :makeup)))
+    cast.cancel(ann, 17, :makeup)
     teacher.send(Server.studio.add_period(none, ill))
     expect bo.all_openings().is_empty()
     expect bo.book(17, between(1610, 1630)) fails e and e.message == not_open
-    expect teacher.send(Server.cancellations.restore(ann.lesson(17, :makeup))) fails e
+    expect cast.undo(ann, 17, :makeup) fails e
       and e.message == "That's now a day off, so that lesson can't be put back."
   })
 }

@@ -118,11 +118,20 @@ pub fn enroll(
   Parent { client: invited(teacher, family_id, parent), family_id, pupil_id }
 }
 
-// Changes the family's first weekly lesson, ticking the box if she's asked.
-pub fn Cast.move(self, parent: Parent, time: WeeklyTime) {
+// The form that changes the family's first weekly lesson, with the code of a tick if there is one.
+pub fn Cast.moving(
+  self,
+  parent: Parent,
+  time: WeeklyTime,
+  ticked: Text? = none,
+) -> ExportCall<WeeklyTime> {
   weekly = copy @teacher.send(Server.pupils.list(parent.family_id))[0].weekly_lessons[0]
-  moving = calls.Edit.of(weekly.time, time)
-  reply = go_ahead(@teacher, code => Server.pupils.change_weekly(weekly.id, code, moving))
+  Server.pupils.change_weekly(weekly.id, ticked, calls.Edit.of(weekly.time, time))
+}
+
+// Sends that form. If she's asked she ticks the box, unless the scene says that she mustn't be.
+pub fn Cast.move(self, parent: Parent, time: WeeklyTime, may_ask: Bool = true) {
+  reply = go_ahead(@teacher, code => @moving(parent, time, if may_ask { code } else { none }))
   expect reply.status() == 200
 }
 
