@@ -1,7 +1,7 @@
 import calls { Seen }
-import test_tabs { css }
+import test_tabs { css, open_tab }
 import server/scenarios { wait }
-import ./account { signed_in }
+import ./account { sign_in_by_form, signed_in }
 import ./cancellations
 import ./lesson { between, march }
 import ./lessons
@@ -32,6 +32,36 @@ test "the sample loads on any day, and clears without a trace" with test_tabs {
     expect parent.send(Server.account.me()) fails e and e.kind is :signed_out
     tab.click("Look round a sample studio first")
     expect tab.texts(css(".stats dd"))[3] == owed
+  })
+}
+
+test "the example in README.md runs as shown, on any day of the week" with test_tabs {
+  play(() => {
+    wait(24h * each(0..7))
+    tab = open_tab("/")
+    sign_in_by_form(tab, "teacher", "a-password")
+    tab.click("Look round a sample studio first")
+    tab.click("Families")
+    tab.click("Whitfield")
+    expect tab.texts(css(".balance p")) == ["0 minutes"]
+
+    tab.click("Release Noah's lesson on Tue, May 4")
+    tab.click("Release it")
+    expect tab.texts(css(".balance p")) == ["45 minutes"]
+
+    tab.click("Openings")
+    expect tab.texts(css(".openings :is(h2, p)")).reversed()[..2]
+      == ["3:00 – 3:30 PM", "Tue, Mar 23"]
+    tab.click("Book on Tue, Mar 23 from 3:00 PM")
+    tab.type("Pupil", "Noah")
+    expect tab.is_visible("This spends 30 of your 45 minutes, and leaves 15.")
+    tab.click("Book the makeup")
+
+    tab.click("Lessons")
+    expect tab.texts(css(".balance p")) == ["15 minutes"]
+    expect tab.texts(css(".lessons p")).has("Noah 3:00 – 3:30 PM Makeup")
+    tab.click("Week")
+    expect tab.texts(css(".owed li")).has("Whitfield 30 booked, 15 still to book 45 min")
   })
 }
 
