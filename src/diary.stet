@@ -32,6 +32,7 @@ pub data LessonIndexes {
   date: store.Index<Date>,
   family: store.Index<Text>,
   changed: store.Index<Moment>,
+  closing: store.Index<Date>,  // Each change may ask what's closed on every day to come.
 }
 
 pub LessonIndexes is store.Indexes<Text, Lesson> {
@@ -39,6 +40,7 @@ pub LessonIndexes is store.Indexes<Text, Lesson> {
     @date.add(lesson.date)
     @family.add(lesson.family_id)
     if lesson.changed_at is some(at) { @changed.add(at) }
+    if lesson.closes_its_time() { @closing.add(lesson.date) }
   }
 }
 
@@ -65,7 +67,7 @@ pub fn Diary.closed_times(self, date: Date) -> List<Span> {
   }
 
   var closed = @saved_closed_on(date)
-  for row in @lessons.all_with_key(it => it.date, date) {
+  for row in @lessons.all_with_key(it => it.closing, date) {
     invariant every span in closed {
       @saved_closed_on(date).has(span) or any id: Text { @closed_by(id, date) == span }
     }
@@ -75,7 +77,7 @@ pub fn Diary.closed_times(self, date: Date) -> List<Span> {
       if @closed_by(id, date) is some(span) { _rest.rows_left().has(id) or closed.has(span) }
     }
 
-    if row.value().closes_its_time() { closed.push(row.value().span) }
+    closed.push(row.value().span)
   }
 
   closed
